@@ -1,0 +1,25 @@
+# Notes
+
+## Open questions about the spec
+- **What if a replaced screen is in the history twice?** The spec says both that Back lists exactly
+  what can lie beneath, and that a replaced screen is never a return destination for its
+  replacement. They disagree when, say, Log in opens Sign up, Sign up is replaced by Log in, and that
+  is replaced by Home: the first Log in still lies beneath Home. We take "replaced screen" to mean
+  the visit that was replaced. So Home's Back lists Log in, as a real app would go there, and the
+  command warns about it and names the buttons that get there.
+- **Does a dialog stay in the history?** We say no. Any of its buttons dismisses it first, and then
+  acts on the screen that owns it. So "replace" in a dialog replaces the owner, and Back never leads
+  to a dialog.
+- **Is Close different from Back?** The spec gives one way of going back, so both go back one step.
+- **What does a tab do to the history?** We say that it starts a new one, with nothing beneath.
+
+## Rules that must always hold
+1. A Back or Close button lists exactly the screens that can lie directly beneath its own in the
+   history: none is missing, and none is made up.
+2. Replacing a screen never makes it a return destination for its replacement.
+3. A tab bar link is drawn once, however many screens share it.
+4. Every screen and dialog is on the sheet once: a screen in its journey's row, and a dialog beneath
+   a screen that shows it.
+5. Every arrow leaves its own button and ends at the screen that the button leads to. It crosses no
+   screen, and never runs along an arrow that goes elsewhere.
+6. A mistake in the kit file is reported with its line, and never turns into a wrong sheet.
