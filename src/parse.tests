@@ -1,0 +1,72 @@
+const shop = """
+  # A comment.
+  kit Corner  shop
+  about Three views
+
+  screen Home
+    Next -> -> open CAFÉ
+    Leave->show Sure?
+  screen Café
+  \tBack -> back
+    Done -> replace home
+  dialog Sure?
+    No -> close
+  """
+
+test "a kit is read with its views and buttons" {
+  kit = parse(shop)
+  expect kit.name == "Corner shop" and kit.about == "Three views"
+  expect kit.views.map(view => "{view.kind.name} {view.name}")
+    == ["screen Home", "screen Café", "dialog Sure?"]
+  expect kit.views.flat_map(view => view.buttons) == [
+    Button { label: "Next ->", action: :open(ViewId(1)), line: 6 },
+    Button { label: "Leave", action: :show(ViewId(2)), line: 7 },
+    Button { label: "Back", action: :back, line: 9 },
+    Button { label: "Done", action: :replace(ViewId(0)), line: 10 },
+    Button { label: "No", action: :back, line: 12 },
+  ]
+}
+
+test "a file from Windows reads the same" {
+  expect parse("\u{feff}" + shop.replace("\n", "\r\n")) == parse(shop)
+}
+
+fn complaint(source: Str) -> Text {
+  _ = parse(source) catch e { return "{e.line}: {e.message}" }
+  "accepted"
+}
+
+test "a mistake in a heading is reported with its line" {
+  expect complaint("") == "1: the kit has no screens"
+  expect complaint("\ndialog A\nscreen B")
+    == "2: the app has to start on a screen, so put one first"
+  expect complaint("screen A\nGo -> back")
+    == "2: expected kit, about, screen or dialog, or an indented button"
+  expect complaint("screen") == "1: expected something after 'screen'"
+  expect complaint("screen A\ndialog a") == "2: 'a' is already on line 1"
+  expect complaint("screen A -> B")
+    == "1: a name can't contain '->'. If this is a button, indent it"
+  expect complaint("kit A\nkit B") == "2: there is already a line for 'kit'"
+  expect complaint("kit A\n Go -> back") == "2: nothing can be indented below 'kit'"
+  expect complaint(" screen A") == "1: an indented line needs a heading above it"
+  expect complaint("screen A\u{1b}") == "1: the line has a control character"
+}
+
+test "a mistake in a button is reported with its line" {
+  expect complaint("screen A\n Go") == "2: expected a button, as in 'Next -> open Cart'"
+  expect complaint("screen A\n -> back") == "2: the button needs a label before '->'"
+  expect complaint("screen A\n Go -> open B") == "2: there is no screen called 'B'"
+  expect complaint("screen A\n Go -> show A") == "2: 'A' is a screen, but a dialog is needed here"
+  expect complaint("screen A\n Go -> replace D\ndialog D")
+    == "2: 'D' is a dialog, but a screen is needed here"
+  expect complaint("screen A\n Go -> {each("", "open", "back A", "fly A")}")
+    == "2: expected open SCREEN, replace SCREEN, show DIALOG, back or close after '->'"
+}
+
+test "a damaged file is read, or refused at one of its lines" (position: u16, new_byte: u8?) {
+  var bytes = copy shop.bytes
+  at = Int(position) % bytes.size
+  if new_byte is some(byte) { bytes[at] = byte } else { bytes.truncate(at) }
+  source = bytes.utf8_lossy()
+  _ = parse(source) catch e { expect 1 <= e.line <= max(source.lines().size, 1) }
+}
