@@ -2,7 +2,9 @@
 import cli
 import io
 import system
+import ./history
 import ./parse
+import ./report
 
 // Draws how an interface kit's screens connect.
 data Options {
@@ -33,7 +35,7 @@ fn run(options: Options) {
     fail Failure { exit: :bad_kit, message: "line {e.line}: {e.message}" }
   }
 
-  output = "{kit.count(:screen).with_noun("screen", "screens")}\n"
+  output = report.routes(kit, history.resolve(kit))
   io.with_stdout(add => add(output)) catch e { fail Failure { exit: :lost_output, message: "{e}" } }
 }
 

@@ -2,5 +2,5 @@
 # Runs the built program, $PROGRAM, in an empty folder.
 set -eu
 
-printf 'screen Home\n' > home.kit
-"$PROGRAM" home.kit | grep -q '1 screen'
+printf 'screen Home\n Cart -> open Cart\nscreen Cart\n Back -> back\n' > home.kit
+"$PROGRAM" home.kit | grep -q 'Cart: Back -> Home'

@@ -1,0 +1,113 @@
+import ./parse
+import ./samples
+
+// Lists what can lie beneath the named view, with "-" for nothing.
+fn beneath(source: Str, name: Str) -> Text {
+  kit = parse.parse(source)
+  at = kit.views.find_where(view => view.name == name) else panic("the test names one of its views")
+  returns = resolve(kit)[at]
+  var names = returns.screens.map(id => kit.views[id].name).sorted()
+  if returns.can_be_first { names.push("-") }
+  names.join(" ")
+}
+
+const shop = """
+  screen Home
+    Search -> open Search
+    Deal -> open Product
+  screen Search
+    Result -> open Product
+  screen Product
+    Buy -> open Checkout
+    Share -> show Share
+  screen Checkout
+    Pay -> show Confirm
+  screen Receipt
+    Share -> show Share
+    Track -> replace Tracking
+  screen Tracking
+  screen Terms
+  screen Draft
+    Preview -> open Product
+  dialog Share
+  dialog Confirm
+    Terms -> open Terms
+    Yes -> replace Receipt
+    Other card -> show Cards
+  dialog Cards
+  """
+
+test "Back leads to every screen that opens this one, if the user can get there" {
+  expect beneath(shop, "Product") == "Home Search"
+  expect beneath(shop, "Home") == "-"
+  expect beneath(shop, "Draft") == ""
+}
+
+test "a replacement takes over what was beneath the screen that it replaced" {
+  expect beneath(shop, "Receipt") == "Product"
+  expect beneath(shop, "Tracking") == "Product"
+  expect beneath("screen Splash\n Go -> replace Home\nscreen Home", "Home") == "-"
+}
+
+test "a dialog closes to its owners, and is never beneath anything" {
+  expect beneath(shop, "Share") == "Product Receipt"
+  expect beneath(shop, "Terms") == "Checkout"
+  expect beneath(shop, "Cards") == "Checkout"
+}
+
+test "a shared dialog replaces only the screen that showed it" {
+  kit = """
+    screen Home
+      A -> open A
+      Other -> open Other
+    screen A
+      Ask -> show Ask
+    screen Other
+      B -> open B
+    screen B
+    screen Done
+    dialog Ask
+      Yes -> replace Done
+    """
+  expect beneath(kit, "Done") == "Home"
+  expect beneath(kit.replace("screen B", "screen B\n Ask -> show Ask"), "Done") == "Home Other"
+}
+
+test "a screen can lie beneath itself, and that earlier visit outlasts a replacement" {
+  kit = "screen Product\n Related -> open Product\n Buy -> replace Thanks\nscreen Thanks"
+  expect beneath(kit, "Product") == "Product -"
+  expect beneath(kit, "Thanks") == "Product -"
+}
+
+// Uses the app as a person would, with a whole history, and notes each view with the one beneath
+// it.
+fn pairs_seen(kit: Kit, max_height: Int) -> Set<(ViewId, ViewId?)> {
+  var seen = Set<List<ViewId>>(), waiting: List<List<ViewId>> = [[ViewId(0)]]
+  var pairs = Set<(ViewId, ViewId?)>()
+  while waiting.pop() is some(stack) {
+    if stack.size > max_height or not seen.add(stack) { continue }
+    top = stack[stack.size - 1]
+    pairs.add((top, if stack.size > 1 { stack[stack.size - 2] } else { none }))
+    for button in kit.views[top].buttons {
+      var next = copy stack
+      if kit.views[top].kind is :dialog or button.action is :back { _ = next.pop() }
+      if button.action is :replace(_) { _ = next.pop() }
+      if button.action.target() is some(target) { next.push(target) }
+      if not next.is_empty() { waiting.push(next) }
+    }
+  }
+
+  pairs
+}
+
+test "the returns are those that a person finds by pressing every button" (seed: u64) {
+  kit = samples.random_kit(seed, max_screens: 5)
+  var listed = Set<(ViewId, ViewId?)>()
+  for view, returns in resolve(kit) {
+    for screen in returns.screens { listed.add((ViewId(view), screen)) }
+    if returns.can_be_first { listed.add((ViewId(view), none)) }
+  }
+
+  // No screen has to be passed twice on the way to a pair, so a taller history adds nothing.
+  expect listed == pairs_seen(kit, max_height: kit.count(:screen) + 1)
+}

@@ -1,0 +1,26 @@
+// Generated kits, for the tests of every module.
+import random
+import ./kit { Kit }
+import ./parse
+
+// Writes a kit of screens S0, S1… and dialogs D0, D1…, with buttons that lead anywhere.
+pub fn random_kit(seed: u64, max_screens: Int) -> Kit {
+  var rng = random.new(seed), text = ""
+  screens = 1 + rng.below(max_screens)
+  dialogs = rng.below(max_screens / 2 + 2)
+  for view in 0..screens + dialogs {
+    text.add(if view < screens { "screen S{view}\n" } else { "dialog D{view - screens}\n" })
+    for button in 0..rng.below(5) {
+      action = match rng.below(8) {
+        0..=2 => "open S{rng.below(screens)}"
+        3 | 4 => "replace S{rng.below(screens)}"
+        5 if dialogs > 0 => "show D{rng.below(dialogs)}"
+        else => "back"
+      }
+
+      text.add("  Button {button} -> {action}\n")
+    }
+  }
+
+  parse.parse(text)
+}
