@@ -73,6 +73,12 @@ test "a shared dialog replaces only the screen that showed it" {
   expect beneath(kit.replace("screen B", "screen B\n Ask -> show Ask"), "Done") == "Home Other"
 }
 
+test "a tab starts a new history" {
+  kit = "screen Home\n tabs Main\n Go -> open Cart\nscreen Cart\nscreen Me\ntabs Main\n Me -> Me\n Cart -> Cart"
+  expect beneath(kit, "Me") == "-"
+  expect beneath(kit, "Cart") == "Home -"
+}
+
 test "a screen can lie beneath itself, and that earlier visit outlasts a replacement" {
   kit = "screen Product\n Related -> open Product\n Buy -> replace Thanks\nscreen Thanks"
   expect beneath(kit, "Product") == "Product -"
@@ -92,6 +98,7 @@ fn pairs_seen(kit: Kit, max_height: Int) -> Set<(ViewId, ViewId?)> {
       var next = copy stack
       if kit.views[top].kind is :dialog or button.action is :back { _ = next.pop() }
       if button.action is :replace(_) { _ = next.pop() }
+      if button.action is :tab(_) { next.clear() }
       if button.action.target() is some(target) { next.push(target) }
       if not next.is_empty() { waiting.push(next) }
     }

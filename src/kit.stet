@@ -9,8 +9,9 @@ pub type Kind = screen | dialog
 pub data View { name: Text, kind: Kind, line: Int, buttons: List<Button> = [] }
 pub data Button { label: Text, action: Action, line: Int }
 
-// `show` names a dialog, and the other actions name screens.
-pub type Action = open(ViewId) | replace(ViewId) | show(ViewId) | back
+// `show` names a dialog, and the other actions name screens. A screen has a `tab` button for each
+// link of its tab bar.
+pub type Action = open(ViewId) | replace(ViewId) | show(ViewId) | tab(ViewId) | back
 
 pub const start = ViewId(0)
 
@@ -21,7 +22,39 @@ pub fn Kit.count(self, kind: Kind) -> Int { @views.count(view => view.kind == ki
 // Returns none for Back, since where that leads depends on the history.
 pub fn Action.target(self) -> ViewId? {
   match self {
-    :open(target) | :replace(target) | :show(target) => target
+    :open(target) | :replace(target) | :show(target) | :tab(target) => target
     :back => none
   }
+}
+
+pub data TabLink { label: Text, target: ViewId }
+
+pub fn Button.tab_link(self) -> TabLink? {
+  if @action is :tab(target) { TabLink { label: @label, target } } else { none }
+}
+
+// Returns the links that the sheet's one tab bar shows, in the order that they first appear.
+pub fn Kit.tab_links(self) -> List<TabLink> {
+  // No link is there twice, however many screens or bars have it.
+  claim every i in 0..result.size {
+    every j in 0..i { result[i] != result[j] }
+  }
+
+  // Each link of each screen is there.
+  claim every view in @views {
+    every button in view.buttons {
+      if button.action is :tab(target) {
+        any link in result { link.label == button.label and link.target == target }
+      }
+    }
+  }
+
+  var links = List<TabLink>()
+  for view in @views {
+    for button in view.buttons {
+      if button.tab_link() is some(link) { links.push_unique(link) }
+    }
+  }
+
+  links
 }

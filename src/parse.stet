@@ -7,8 +7,11 @@ pub data Mistake { line: Int, message: Text }
 data Line { number: Int, text: Text }
 data Section { keyword: Text, name: Text, line: Int, body: List<Line> = [] }
 
-// Views are found by `unicode.name_key`, so that a name's case doesn't matter.
-type Names = Map<Text, ViewId>
+data Declared { id: ViewId, kind: Kind, line: Int }
+
+// Views and tab bars are found by `unicode.name_key`, so that a name's case doesn't matter.
+type Names = Map<Text, Declared>
+type Bars = Map<Text, List<Button>>
 
 pub fn parse(source: Str) -> Kit {
   sections = split_sections(source)
@@ -21,8 +24,11 @@ pub fn parse(source: Str) -> Kit {
       "about" => set_once(edit kit.about, section)
       "screen" => declare(edit kit, edit names, section, :screen)
       "dialog" => declare(edit kit, edit names, section, :dialog)
-      else =>
-        fail mistake(section.line, "expected kit, about, screen or dialog, or an indented button")
+      "tabs" => {}
+      else => fail mistake(
+        section.line,
+        "expected kit, about, screen, dialog or tabs, or an indented button",
+      )
     }
   }
 
@@ -31,10 +37,11 @@ pub fn parse(source: Str) -> Kit {
     fail mistake(first.line, "the app has to start on a screen, so put one first")
   }
 
+  bars = parse_bars(names, sections)
   for section in sections {
     if Kind.from_name(section.keyword) is none { continue }
-    id = names[unicode.name_key(section.name)]
-    kit.views[id].buttons = section.body.map(line => parse_button(kit, names, line))
+    id = names[unicode.name_key(section.name)].id
+    fill_view(edit kit.views[id], names, bars, section.body)
   }
 
   kit
@@ -91,10 +98,10 @@ fn declare(edit kit: Kit, edit names: Names, section: Section, kind: Kind) {
 
   key = unicode.name_key(name)
   if names.get(key) is some(earlier) {
-    fail mistake(section.line, "'{name}' is already on line {kit.views[earlier].line}")
+    fail mistake(section.line, "'{name}' is already on line {earlier.line}")
   }
 
-  names[key] = ViewId(kit.views.size)
+  names[key] = Declared { id: ViewId(kit.views.size), kind, line: section.line }
   kit.views.push(View { name, kind, line: section.line })
 }
 
@@ -111,30 +118,82 @@ fn split_at_arrow(line: Line) -> (Text, Text)? {
   (label.trim(), rest.trim())
 }
 
-fn parse_button(kit: Kit, names: Names, line: Line) -> Button {
-  (label, rest) = split_at_arrow(line)
-    else fail mistake(line.number, "expected a button, as in 'Next -> open Cart'")
-  action: Action = match rest.cut(' ') {
-    ("open", some(name)) => :open(find_view(kit, names, name, :screen, line))
-    ("replace", some(name)) => :replace(find_view(kit, names, name, :screen, line))
-    ("show", some(name)) => :show(find_view(kit, names, name, :dialog, line))
+fn parse_bars(names: Names, sections: [Section]) -> Bars {
+  var bars = Bars()
+  for section in sections {
+    if section.keyword != "tabs" { continue }
+    key = unicode.name_key(section.required_name())
+    if bars.has(key) {
+      fail mistake(section.line, "there is already a tab bar called '{section.name}'")
+    }
+
+    if section.body.is_empty() {
+      fail mistake(section.line, "the tab bar has no tabs indented below it")
+    }
+
+    bars[key] = section.body.map(line => {
+      (label, name) = split_at_arrow(line)
+        else fail mistake(line.number, "expected a tab, as in 'Shop -> Catalog'")
+      Button { label, action: :tab(find_view(names, name, :screen, line)), line: line.number }
+    })
+  }
+
+  bars
+}
+
+// Fills in a declared view from the buttons and settings below its heading.
+fn fill_view(edit view: View, names: Names, bars: Bars, body: [Line]) {
+  var settings = Set<Text>()
+  for line in body {
+    if split_at_arrow(line) is some((label, rest)) {
+      view.buttons.push(Button {
+        label,
+        action: parse_action(names, rest, line),
+        line: line.number,
+      })
+
+      continue
+    }
+
+    (setting, value) = line.text.cut(' ')
+    match (setting, value) {
+      ("tabs", some(name)) => view.buttons.extend(
+        bars.get(unicode.name_key(name))
+          else fail mistake(line.number, "there is no tab bar called '{name}'")
+      )
+      else =>
+        fail mistake(line.number, "expected a button, as in 'Next -> open Cart', or a setting")
+    }
+
+    if view.kind is :dialog {
+      fail mistake(line.number, "only a screen can have '{setting}'")
+    }
+
+    if not settings.add(setting) {
+      fail mistake(line.number, "this screen already has '{setting}'")
+    }
+  }
+}
+
+fn parse_action(names: Names, text: Str, line: Line) -> Action {
+  match text.cut(' ') {
+    ("open", some(name)) => :open(find_view(names, name, :screen, line))
+    ("replace", some(name)) => :replace(find_view(names, name, :screen, line))
+    ("show", some(name)) => :show(find_view(names, name, :dialog, line))
     ("back" | "close", none) => :back
     else => fail mistake(
       line.number,
       "expected open SCREEN, replace SCREEN, show DIALOG, back or close after '->'",
     )
   }
-
-  Button { label, action, line: line.number }
 }
 
-fn find_view(kit: Kit, names: Names, name: Str, kind: Kind, line: Line) -> ViewId {
-  id = names.get(unicode.name_key(name))
+fn find_view(names: Names, name: Str, kind: Kind, line: Line) -> ViewId {
+  found = names.get(unicode.name_key(name))
     else fail mistake(line.number, "there is no {kind.name} called '{name}'")
-  found = kit.views[id].kind
-  if found != kind {
-    fail mistake(line.number, "'{name}' is a {found.name}, but a {kind.name} is needed here")
+  if found.kind != kind {
+    fail mistake(line.number, "'{name}' is a {found.kind.name}, but a {kind.name} is needed here")
   }
 
-  id
+  found.id
 }

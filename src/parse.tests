@@ -41,7 +41,7 @@ test "a mistake in a heading is reported with its line" {
   expect complaint("\ndialog A\nscreen B")
     == "2: the app has to start on a screen, so put one first"
   expect complaint("screen A\nGo -> back")
-    == "2: expected kit, about, screen or dialog, or an indented button"
+    == "2: expected kit, about, screen, dialog or tabs, or an indented button"
   expect complaint("screen") == "1: expected something after 'screen'"
   expect complaint("screen A\ndialog a") == "2: 'a' is already on line 1"
   expect complaint("screen A -> B")
@@ -53,7 +53,8 @@ test "a mistake in a heading is reported with its line" {
 }
 
 test "a mistake in a button is reported with its line" {
-  expect complaint("screen A\n Go") == "2: expected a button, as in 'Next -> open Cart'"
+  expect complaint("screen A\n Go")
+    == "2: expected a button, as in 'Next -> open Cart', or a setting"
   expect complaint("screen A\n -> back") == "2: the button needs a label before '->'"
   expect complaint("screen A\n Go -> open B") == "2: there is no screen called 'B'"
   expect complaint("screen A\n Go -> show A") == "2: 'A' is a screen, but a dialog is needed here"
@@ -61,6 +62,37 @@ test "a mistake in a button is reported with its line" {
     == "2: 'D' is a dialog, but a screen is needed here"
   expect complaint("screen A\n Go -> {each("", "open", "back A", "fly A")}")
     == "2: expected open SCREEN, replace SCREEN, show DIALOG, back or close after '->'"
+}
+
+test "a link that several screens or bars share is one link" {
+  kit = parse("""
+    screen Home
+      tabs Guest
+    screen Account
+      tabs member
+    screen Orders
+      tabs Member
+    tabs Guest
+      Shop -> Home
+    tabs Member
+      Shop -> Home
+      Me -> Account
+    tabs Unused
+      Orders -> Orders
+    """)
+  expect kit.views.map(view => view.buttons.size) == [1, 2, 2]
+  expect kit.tab_links().map(link => "{link.label} {Int(link.target)}") == ["Shop 0", "Me 1"]
+}
+
+test "a mistake in a tab bar is reported with its line" {
+  bar = "screen A\ntabs T\n Go -> A\n"
+  expect complaint("screen A\n tabs T") == "2: there is no tab bar called 'T'"
+  expect complaint("screen A\ntabs T") == "2: the tab bar has no tabs indented below it"
+  expect complaint(bar + " Go") == "4: expected a tab, as in 'Shop -> Catalog'"
+  expect complaint(bar + " Go -> D\ndialog D") == "4: 'D' is a dialog, but a screen is needed here"
+  expect complaint(bar + "tabs t") == "4: there is already a tab bar called 't'"
+  expect complaint(bar + "dialog D\n tabs T") == "5: only a screen can have 'tabs'"
+  expect complaint(bar + "screen B\n tabs T\n tabs T") == "6: this screen already has 'tabs'"
 }
 
 test "a damaged file is read, or refused at one of its lines" (position: u16, new_byte: u8?) {

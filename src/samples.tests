@@ -8,8 +8,14 @@ pub fn random_kit(seed: u64, max_screens: Int) -> Kit {
   var rng = random.new(seed), text = ""
   screens = 1 + rng.below(max_screens)
   dialogs = rng.below(max_screens / 2 + 2)
+  for bar in 0..2 {
+    text.add("tabs Bar {bar}\n")
+    for tab in 0..1 + rng.below(3) { text.add("  Tab {tab} -> S{rng.below(screens)}\n") }
+  }
+
   for view in 0..screens + dialogs {
     text.add(if view < screens { "screen S{view}\n" } else { "dialog D{view - screens}\n" })
+    if view < screens and rng.below(5) == 0 { text.add("  tabs Bar {rng.below(2)}\n") }
     for button in 0..rng.below(5) {
       action = match rng.below(8) {
         0..=2 => "open S{rng.below(screens)}"
