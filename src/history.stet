@@ -2,7 +2,10 @@
 //
 // A history can be any length, so there are endlessly many. But what a button puts on top, and what
 // then lies beneath that, depends only on the top of the history. So the search visits those tops.
+part history_proofs
+
 import ./kit { Action, Kit, ViewId, start }
+import ./navigation { History, Route, beneath_top_of, can_lie_beneath, history_after, top_of }
 
 // The top of a history: a screen, the screen under it, and the dialog over it.
 pub data Place { under: ViewId?, screen: ViewId, dialog: ViewId? = none }
@@ -27,11 +30,30 @@ fn Place.after(self, action: Action) -> Place? {
 
 // Returns every place that the user can get to, nearest first.
 fn explore(kit: Kit) -> Set<Place> {
+  claim every place in result { can_reach(kit, place) }
+  claim is_closed(kit, result)
+
   var places = Set<Place>(), done = 0
+  prove place_of(history_after(kit, Route { presses: [] })) == Place { under: none, screen: start }
   places.add(Place { under: none, screen: start })
   while done < places.size {
+    invariant places.has(Place { under: none, screen: start })
+    invariant every known in places { can_reach(kit, known) }
+    invariant done <= places.size
+    invariant every at in 0..done { leads_within(kit, places.key_at(at), places) }
+
     place = places.key_at(done)
-    for button in kit.views[place.top()].buttons {
+    buttons = kit.views[place.top()].buttons
+    for number, button in buttons {
+      invariant places.has(Place { under: none, screen: start })
+      invariant every known in places { can_reach(kit, known) }
+      invariant done < places.size and places.key_at(done) == place
+      invariant every at in 0..done { leads_within(kit, places.key_at(at), places) }
+      invariant every earlier in buttons[..number] {
+        if place.after(earlier.action) is some(next) { places.has(next) }
+      }
+
+      proof one_press_further(kit, place, number)
       if place.after(button.action) is some(next) { places.add(next) }
     }
 
@@ -51,8 +73,39 @@ pub fn Returns.is_reachable(self) -> Bool { @can_be_first or not @screens.is_emp
 
 // Returns an entry for each of the kit's views.
 pub fn resolve(kit: Kit) -> List<Returns> {
+  claim result.size == kit.views.size
+
+  // Back lists exactly the screens that can lie directly beneath its own.
+  claim every view: ViewId, screen: ViewId {
+    if Int(view) < result.size {
+      result[Int(view)].screens.has(screen) == can_lie_beneath(kit, screen, view)
+    }
+  }
+
+  claim every view: ViewId {
+    if Int(view) < result.size {
+      result[Int(view)].can_be_first == can_lie_beneath(kit, none, view)
+    }
+  }
+
   var returns = List.filled(kit.views.size, Returns {})
-  for place in explore(kit) {
+  places = explore(kit)
+  proof places_are_exact(kit, places)
+  for at in 0..places.size {
+    invariant returns.size == kit.views.size
+    invariant every view: ViewId, screen: ViewId {
+      if Int(view) < returns.size {
+        returns[Int(view)].screens.has(screen) == is_among(places, at, screen, view)
+      }
+    }
+
+    invariant every view: ViewId {
+      if Int(view) < returns.size {
+        returns[Int(view)].can_be_first == is_among(places, at, none, view)
+      }
+    }
+
+    place = places.key_at(at)
     edit entry = returns[Int(place.top())]
     if place.beneath() is some(screen) {
       entry.screens.add(screen)

@@ -1,0 +1,106 @@
+// What it means to use the app, with a whole history. The claims in ./history are stated in these
+// terms. None of this is built, and it shares no logic with the search that it judges.
+import ./kit { Action, Kit, ViewId }
+
+// The screens that the user came through, oldest first, and the dialog that's open over the last.
+pub spec data History { screens: List<ViewId>, dialog: ViewId? }
+
+pub spec fn top_of(history: History) -> ViewId? {
+  if history.dialog is none { history.screens.last() } else { history.dialog }
+}
+
+pub spec fn beneath_top_of(history: History) -> ViewId? {
+  history.screens.get(history.screens.size - if history.dialog is none { 2 } else { 1 })
+}
+
+pub spec fn act(history: History, action: Action) -> History {
+  screens = history.screens
+  earlier = screens[..max(screens.size - 1, 0)]
+  match action {
+    :open(screen) => History { screens: screens + [screen], dialog: none }
+    :replace(screen) => History { screens: earlier + [screen], dialog: none }
+    :show(dialog) => History { screens, dialog }
+    :tab(screen) => History { screens: [screen], dialog: none }
+    :back if history.dialog is none and screens.size > 1 => History {
+      screens: earlier,
+      dialog: none,
+    }
+    :back => History { screens, dialog: none }
+  }
+}
+
+// Presses the top view's button with this number. If it has no such button, nothing happens.
+pub spec fn press(kit: Kit, history: History, number: Int) -> History {
+  top = top_of(history) else return history
+  view = kit.views.get(Int(top)) else return history
+  button = view.buttons.get(number) else return history
+  act(history, button.action)
+}
+
+// The numbers of the buttons that someone presses after starting the app, however many they are.
+pub spec data Route { presses: List<Int> }
+
+pub spec fn Route.then(self, number: Int) -> Route { Route { presses: @presses + [number] } }
+
+pub spec fn Route.before_last(self) -> Route {
+  Route { presses: @presses[..max(@presses.size - 1, 0)] }
+}
+
+pub spec fn history_after(kit: Kit, route: Route) -> History {
+  claim result.screens.size > 0
+  decreases route.presses.size
+
+  last = route.presses.last() else return History { screens: [ViewId(0)], dialog: none }
+  press(kit, history_after(kit, route.before_last()), last)
+}
+
+// Some way of using the app has `view` on top and `lower` directly beneath it.
+pub spec fn can_lie_beneath(kit: Kit, lower: ViewId?, view: ViewId) -> Bool {
+  any route: Route {
+    top_of(history_after(kit, route)) == view and beneath_top_of(history_after(kit, route)) == lower
+  }
+}
+
+// The only way to `replacement` is a button of `replaced` that replaces it.
+pub spec fn only_replaces(kit: Kit, replaced: ViewId, replacement: ViewId) -> Bool {
+  replacement != ViewId(0) and every at, view in kit.views {
+    every button in view.buttons {
+      button.action != :show(replaced)
+        and if button.action.target() == replacement {
+          at == Int(replaced) and button.action is :replace(_)
+        }
+    }
+  }
+}
+
+// The harm that must never happen: Back on a receipt doesn't return to the checkout that it
+// replaced, unless another visit to the checkout was already lying beneath that one.
+pub proof fn no_return_to_the_replaced(kit: Kit, replaced: ViewId, replacement: ViewId) {
+  require only_replaces(kit, replaced, replacement)
+  claim if can_lie_beneath(kit, replaced, replacement) { can_lie_beneath(kit, replaced, replaced) }
+
+  prove every route: Route {
+    if top_of(history_after(kit, route)) == replacement
+        and beneath_top_of(history_after(kit, route)) == replaced {
+      can_lie_beneath(kit, replaced, replaced)
+    }
+  } by {
+    inherits_what_is_beneath(kit, replaced, replacement, route)
+  }
+}
+
+proof fn inherits_what_is_beneath(kit: Kit, replaced: ViewId, replacement: ViewId, route: Route) {
+  require only_replaces(kit, replaced, replacement)
+
+  spec history = history_after(kit, route)
+  claim history.dialog != replaced and history.dialog != replacement
+  claim every at, screen in history.screens {
+    if screen == replacement { can_lie_beneath(kit, history.screens.get(at - 1), replaced) }
+  }
+
+  decreases route.presses.size
+
+  if route.presses.size > 0 {
+    inherits_what_is_beneath(kit, replaced, replacement, route.before_last())
+  }
+}
