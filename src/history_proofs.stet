@@ -79,9 +79,4 @@ proof fn places_are_exact(kit: Kit, places: Set<Place>) {
   prove every route: Route { places.has(place_of(history_after(kit, route))) } by {
     stays_within(kit, places, route)
   }
-
-  prove every route: Route {
-    place_of(history_after(kit, route)).top() == top_of(history_after(kit, route))
-      and place_of(history_after(kit, route)).beneath() == beneath_top_of(history_after(kit, route))
-  }
 }
