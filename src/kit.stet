@@ -6,7 +6,14 @@ pub data Kit { name: Text, about: Text, views: List<View> }
 pub type ViewId = index of Kit.views
 pub type Kind = screen | dialog
 
-pub data View { name: Text, kind: Kind, line: Int, buttons: List<Button> = [] }
+pub data View {
+  name: Text,
+  kind: Kind,
+  line: Int,
+  buttons: List<Button> = [],
+  journey: Text? = none,  // The name of the journey that starts here.
+}
+
 pub data Button { label: Text, action: Action, line: Int }
 
 // `show` names a dialog, and the other actions name screens. A screen has a `tab` button for each
@@ -18,6 +25,25 @@ pub const start = ViewId(0)
 pub fn Kit.ids(self) -> List<ViewId> { List.filled_by(@views.size, at => ViewId(at)) }
 
 pub fn Kit.count(self, kind: Kind) -> Int { @views.count(view => view.kind == kind) }
+
+// Returns the dialogs that a screen shows, and those that they show in turn.
+pub fn Kit.dialogs_of(self, screen: ViewId) -> List<ViewId> {
+  var views = Set.of([screen]), done = 0
+  while done < views.size {
+    for button in @views[views.key_at(done)].buttons {
+      if button.action is :show(dialog) { views.add(dialog) }
+    }
+
+    done += 1
+  }
+
+  copy views.keys()[1..]
+}
+
+// Returns all the buttons that act on a screen: its own, and then those of its dialogs.
+pub fn Kit.buttons_with_dialogs(self, screen: ViewId) -> List<Button> {
+  @views[screen].buttons + @dialogs_of(screen).flat_map(dialog => @views[dialog].buttons)
+}
 
 // Returns none for Back, since where that leads depends on the history.
 pub fn Action.target(self) -> ViewId? {

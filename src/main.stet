@@ -3,6 +3,7 @@ import cli
 import io
 import system
 import ./history
+import ./journeys
 import ./parse
 import ./report
 
@@ -35,7 +36,8 @@ fn run(options: Options) {
     fail Failure { exit: :bad_kit, message: "line {e.line}: {e.message}" }
   }
 
-  output = report.routes(kit, history.resolve(kit))
+  returns = history.resolve(kit)
+  output = report.routes(kit, returns, journeys.group(kit, returns))
   io.with_stdout(add => add(output)) catch e { fail Failure { exit: :lost_output, message: "{e}" } }
 }
 

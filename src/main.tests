@@ -18,7 +18,8 @@ fn refusal(exit_code: u8, message: Str) -> CommandResult {
 
 test "the kit comes from a file or from standard input" with scenarios {
   with_tool(() => {
-    expect run_command("shop.kit") == CommandResult { stdout: "Cart: Back -> Home\n" }
+    expect run_command("shop.kit")
+      == CommandResult { stdout: "Home: Home, Cart\n  Cart: Back -> Home\n" }
     expect run_command("-", input: shop) == run_command("shop.kit")
   })
 }

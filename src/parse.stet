@@ -157,6 +157,7 @@ fn fill_view(edit view: View, names: Names, bars: Bars, body: [Line]) {
 
     (setting, value) = line.text.cut(' ')
     match (setting, value) {
+      ("journey", some(name)) => view.journey = name
       ("tabs", some(name)) => view.buttons.extend(
         bars.get(unicode.name_key(name))
           else fail mistake(line.number, "there is no tab bar called '{name}'")

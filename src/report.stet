@@ -1,14 +1,17 @@
 // The return routes as plain text.
 import ./history { Returns }
+import ./journeys { Journey }
 import ./kit { Kit }
 
-// Lists each Back and Close button with where it leads.
-pub fn routes(kit: Kit, returns: [Returns]) -> Text {
+// Lists each journey's screens, and then its Back and Close buttons with where they lead.
+pub fn routes(kit: Kit, returns: [Returns], journeys: [Journey]) -> Text {
   var text = ""
-  for at, view in kit.views {
-    for button in view.buttons {
-      if button.action is :back {
-        text.add("{view.name}: {button.label} -> {destinations(kit, returns[at])}\n")
+  for journey in journeys {
+    text.add("{journey.name}: {journey.columns.map(column => column.view.name).join(", ")}\n")
+    for view in journey.columns.flat_map(column => column.views()) {
+      for button in view.buttons {
+        if button.action is not :back { continue }
+        text.add("  {view.name}: {button.label} -> {destinations(kit, returns[Int(view)])}\n")
       }
     }
   }

@@ -12,9 +12,12 @@ test "each Back button is listed with its destinations" {
     screen Draft
       Back -> back
     """)
-  expect routes(kit, history.resolve(kit)).lines() == [
-    "Home: Back -> Cart | (nothing beneath)",
-    "Cart: Done -> Home | Cart",
-    "Draft: Back -> (never reached)",
+  returns = history.resolve(kit)
+  expect routes(kit, returns, journeys.group(kit, returns)).lines() == [
+    "Home: Home, Cart",
+    "  Home: Back -> Cart | (nothing beneath)",
+    "  Cart: Done -> Home | Cart",
+    "Not reachable: Draft",
+    "  Draft: Back -> (never reached)",
   ]
 }

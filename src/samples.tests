@@ -16,6 +16,7 @@ pub fn random_kit(seed: u64, max_screens: Int) -> Kit {
   for view in 0..screens + dialogs {
     text.add(if view < screens { "screen S{view}\n" } else { "dialog D{view - screens}\n" })
     if view < screens and rng.below(5) == 0 { text.add("  tabs Bar {rng.below(2)}\n") }
+    if view < screens and rng.below(9) == 0 { text.add("  journey From {view}\n") }
     for button in 0..rng.below(5) {
       action = match rng.below(8) {
         0..=2 => "open S{rng.below(screens)}"

@@ -1,0 +1,90 @@
+import ./parse
+import ./samples
+
+// Describes each row, as in "Name: Screen Screen+Dialog".
+fn rows(source: Str) -> List<Text> {
+  kit = parse.parse(source)
+  group(kit, history.resolve(kit)).map(journey => {
+    columns = journey.columns.map(column => column.views().map(id => kit.views[id].name).join("+"))
+    "{journey.name}: {columns.join(" ")}"
+  })
+}
+
+test "the start, each tab and each named journey begin a row" {
+  expect rows("""
+    tabs Main
+      Me -> Profile
+      Shop -> Home
+    screen Welcome
+      Go -> open Login
+    screen Login
+      Go -> replace Home
+    screen Home
+      tabs Main
+      Go -> open Cart
+    screen Cart
+      journey Buying
+      Go -> open Pay
+    screen Pay
+    screen Profile
+      Go -> open Card
+    screen Card
+    """)
+    == ["Welcome: Welcome Login", "Home: Home", "Buying: Cart Pay", "Profile: Profile Card"]
+}
+
+test "a long side branch gets its own row, and a short one stays beside its screen" {
+  var source = "screen Hub\n Go -> open A1\n Go -> open B1\n Go -> open C1\n"
+  for (letter, length) in [("A", 4), ("B", 3), ("C", 2)] {
+    for at in 1..length {
+      source.add("screen {letter}{at}\n Go -> open {letter}{at + 1}\n")
+    }
+
+    source.add("screen {letter}{length}\n")
+  }
+
+  expect rows(source) == ["Hub: Hub C1 C2 A1 A2 A3 A4", "B1: B1 B2 B3"]
+}
+
+test "dialogs go beneath their first owner, and what can't be reached goes last" {
+  expect rows("""
+    screen Home
+      Go -> show Ask
+    screen Draft
+      Go -> show Share
+      Go -> show Scrap
+    screen Done
+      Go -> show Share
+      Go -> show Sure
+    dialog Ask
+      Go -> show Sure
+    dialog Sure
+      Go -> open Done
+    dialog Share
+    dialog Scrap
+    dialog Lost
+    """)
+    == ["Home: Home+Ask+Sure Done+Share", "Not reachable: Draft+Scrap Lost"]
+}
+
+test "each view is there once, and a dialog is beneath a screen that it can close to" (seed: u64) {
+  kit = samples.random_kit(seed, max_screens: 14)
+  returns = history.resolve(kit)
+  var placed = List<Int>()
+  for journey in group(kit, returns) {
+    for column in journey.columns {
+      for view in column.views() {
+        placed.push(Int(view))
+        expect returns[Int(view)].is_reachable() == journey.is_reachable
+      }
+
+      if not journey.is_reachable { continue }
+      expect kit.views[column.view].kind is :screen
+      for dialog in column.dialogs {
+        expect kit.views[dialog].kind is :dialog and returns[Int(dialog)].screens.has(column.view)
+      }
+    }
+  }
+
+  expect placed.sorted() == List.filled_by(kit.views.size, at => at)
+}
