@@ -1,0 +1,203 @@
+// Lays out the inside of each screen and dialog, measured from its own top left corner.
+//
+// Back buttons are at the top of a screen, and their arrows leave to the left. The others are at
+// the bottom, and leave to the right. Arrows from two neighbors share the gutter between them, so
+// each side uses heights of its own (`Side.align`), and they can never run along each other.
+import ./history { Returns }
+import ./journeys { Journey }
+import ./kit { Button, Kind, Kit, ViewId }
+import ./lettering { Font }
+
+// The height of a line of text. The top of every card is at a multiple of this.
+pub const pitch = 14
+
+pub const screen_width = 168
+const dialog_width = 148
+const min_screen_height = 22 * pitch
+const min_body_height = 6 * pitch
+const padding = 12
+
+// A button reaches this far above the middle of its first line, and below that of its last.
+const button_reach = 11
+pub const list_indent = 10
+
+pub type Side = left | right
+
+// Returns the first height from `y` on at which an arrow may meet this side of a card.
+pub fn Side.align(self, y: Int) -> Int {
+  offset = match self {
+    :left => 0
+    :right => pitch / 2
+  }
+
+  y + (offset - y).floor_mod(pitch)
+}
+
+pub data Rect { x: Int, y: Int, width: Int, height: Int }
+
+pub fn Rect.right(self) -> Int { @x + @width }
+pub fn Rect.bottom(self) -> Int { @y + @height }
+
+// `y` is the middle of the first line.
+pub data Lines { y: Int, rows: List<Text> }
+
+fn Lines.next_y(self) -> Int { @y + @rows.size * pitch }
+
+// Where an arrow leaves a button. A Back button has one for each screen that it lists.
+pub data Exit { target: ViewId, listed: Lines }
+
+// A button as it's drawn.
+pub data Key { button: Button, rect: Rect, label: Lines, exits: List<Exit>, remark: Lines? = none }
+
+pub fn Key.side(self) -> Side {
+  if @button.action is :back { :left } else { :right }
+}
+
+pub data Card {
+  view: ViewId,
+  kind: Kind,
+  rect: Rect,  // On the sheet, unlike the rest.
+  title: Lines,
+  keys: List<Key>,
+  body: Rect,    // The space between the buttons.
+  ports_y: Int,  // Arrows arrive at the sides from here down, clear of those that leave.
+}
+
+// Returns each column's cards from the top down, placed as if the column's corner were at 0, 0.
+pub fn measure(kit: Kit, returns: [Returns], journey: Journey) -> List<List<Card>> {
+  // A row's screens share their heights, so that an arrow can cross straight to the next one.
+  screens = journey.columns.map(column => column.view).filter(view => view.kind is :screen)
+  ports_y = screens.map(view => head_of(kit, returns, view).bottom).max() else 0
+  tallest_foot = screens.map(view => foot_height(kit, returns, view)).max() else 0
+  height = max(min_screen_height, ports_y + min_body_height + tallest_foot)
+
+  journey.columns.map(column => {
+    var y = 0
+    column.views().map(view => {
+      var card = match view.kind {
+        :screen => screen_card(kit, returns, view, height, ports_y)
+        :dialog => dialog_card(kit, returns, view)
+      }
+
+      card.rect.y = y
+      y += card.rect.height + pitch
+      card
+    })
+  })
+}
+
+// Buttons one above another. `bottom` is a multiple of the pitch.
+data Stack { keys: List<Key> = [], bottom: Int }
+
+fn stack(kit: Kit, returns: Returns, buttons: [Button], top: Int, card_width: Int) -> Stack {
+  var keys = List<Key>(), bottom = top
+  for button in buttons {
+    key = key_below(kit, returns, button, bottom, card_width - 2 * padding)
+    bottom = key.rect.bottom()
+    keys.push(key)
+  }
+
+  Stack { keys, bottom: bottom.round_up(pitch) }
+}
+
+fn key_below(kit: Kit, returns: Returns, button: Button, top: Int, width: Int) -> Key {
+  side: Side = if button.action is :back { :left } else { :right }
+  text_width = width - 2 * list_indent
+  label = Lines {
+    y: side.align(top + 3 + button_reach),
+    rows: Font.label.wrap(button.label, text_width),
+  }
+
+  var exits = List<Exit>(), remark: Lines? = none, next_y = label.next_y()
+  if button.action.target() is some(target) {
+    exits.push(Exit { target, listed: Lines { y: label.y, rows: [] } })
+  } else if returns.screens.is_empty() {
+    remark = Lines { y: next_y, rows: ["nothing beneath"] }
+    next_y += pitch
+  } else {
+    for target in returns.screens {
+      listed = Lines { y: next_y, rows: Font.small.wrap("to {target.name}", text_width) }
+      next_y = listed.next_y()
+      exits.push(Exit { target, listed })
+    }
+  }
+
+  y = label.y - button_reach
+  Key {
+    button,
+    label,
+    exits,
+    remark,
+    rect: Rect { x: padding, y, width, height: next_y - pitch + button_reach - y },
+  }
+}
+
+fn title_of(kit: Kit, view: ViewId, y: Int, card_width: Int) -> Lines {
+  Lines { y, rows: Font.title.wrap(view.name, card_width - 2 * padding) }
+}
+
+fn screen_title(kit: Kit, view: ViewId) -> Lines {
+  title_of(kit, view, 2 * pitch + 2, screen_width)
+}
+
+// A screen's Back buttons, which are below its title.
+fn head_of(kit: Kit, returns: [Returns], view: ViewId) -> Stack {
+  top = screen_title(kit, view).next_y() - 2
+  stack(
+    kit,
+    returns[Int(view)],
+    view.buttons.filter(button => button.action is :back),
+    top,
+    screen_width,
+  )
+}
+
+// A screen's other buttons. Its tabs aren't among them, since the sheet draws those just once.
+fn foot_of(kit: Kit, returns: [Returns], view: ViewId, top: Int) -> Stack {
+  buttons = view.buttons.filter(button => button.action is :open(_) | :replace(_) | :show(_))
+  stack(kit, returns[Int(view)], buttons, top, screen_width)
+}
+
+fn foot_height(kit: Kit, returns: [Returns], view: ViewId) -> Int {
+  foot_of(kit, returns, view, 0).bottom + pitch
+}
+
+fn screen_card(kit: Kit, returns: [Returns], view: ViewId, height: Int, ports_y: Int) -> Card {
+  head = head_of(kit, returns, view)
+  foot_top = height - foot_height(kit, returns, view)
+  Card {
+    view,
+    kind: :screen,
+    rect: Rect { x: 0, y: 0, width: screen_width, height },
+    title: screen_title(kit, view),
+    keys: head.keys + foot_of(kit, returns, view, foot_top).keys,
+    body: Rect {
+      x: padding,
+      y: head.bottom + 6,
+      width: screen_width - 2 * padding,
+      height: foot_top - head.bottom - 6,
+    },
+    ports_y,
+  }
+}
+
+fn dialog_card(kit: Kit, returns: [Returns], view: ViewId) -> Card {
+  title = title_of(kit, view, Side.right.align(pitch), dialog_width)
+  top = title.next_y() - pitch / 2
+  buttons = stack(kit, returns[Int(view)], view.buttons, top, dialog_width)
+  last_y = buttons.keys.last()?.rect.bottom() else top
+  Card {
+    view,
+    kind: :dialog,
+    rect: Rect {
+      x: (screen_width - dialog_width) / 2,
+      y: 0,
+      width: dialog_width,
+      height: (last_y + 8).round_up(pitch),
+    },
+    title,
+    keys: buttons.keys,
+    body: Rect { x: padding, y: top, width: dialog_width - 2 * padding, height: 0 },
+    ports_y: title.y,
+  }
+}

@@ -1,0 +1,61 @@
+// Fits text to a width. The viewer picks the font, so widths are generous guesses for Helvetica.
+import unicode
+import unicode/wrapping
+
+pub table Font | size: Int | is_bold: Bool {
+  heading      | 30        | true
+  journey      | 17        | true
+  subheading   | 14        | false
+  title        | 13        | true
+  label        | 11        | true
+  small        | 11        | false
+}
+
+// The width of a character, in hundredths of the font's size.
+fn advance(c: Char) -> Int {
+  match c {
+    'i' | 'j' | 'l' | 'I' | ' ' | '.' | ',' | '\'' => 28
+    'f' | 'r' | 't' | '-' | '(' | ')' | '!' | ':' | ';' | '/' => 37
+    'm' | 'w' | 'M' | 'W' | '@' | '%' => 95
+    'A'..='Z' | '&' => 75
+    '!'..='~' => 59
+    else => [0, 80, 125][unicode.char_width(c)]
+  }
+}
+
+pub fn Font.width(self, text: Str) -> Int {
+  var hundredths = 0
+  for c in text.chars { hundredths += advance(c) }
+  (hundredths * @size).ceil_div(100)
+}
+
+// Breaks text into lines at its spaces, and inside any word that's too wide. Nothing is cut off.
+pub fn Font.wrap(self, text: Str, max_width: Int) -> List<Text> {
+  var lines = List<Text>()
+  for row in wrapping.at_spaces(text, F64(max_width), word => F64(@width(word))) {
+    var line = ""
+    for grapheme in unicode.graphemes(row) {
+      if not line.is_empty() and @width(line + grapheme) > max_width {
+        lines.push(replace(edit line, ""))
+      }
+
+      line.add(grapheme)
+    }
+
+    lines.push(line)
+  }
+
+  lines
+}
+
+expect Font.label.wrap("Pay with a saved card", 80) == ["Pay with a", "saved card"]
+expect Font.label.wrap("Zahlungsmethoden", 60) == ["Zahlungs", "methoden"]
+
+test "wrapping loses nothing but spaces, and no line is too wide" (font: Font, words: List<Text>) {
+  text = unicode.words(words.join(" ")).join(" ")
+  lines = font.wrap(text, 90)
+  expect lines.join("").replace(" ", "") == text.replace(" ", "")
+  for line in lines {
+    expect font.width(line) <= 90 or unicode.grapheme_count(line) == 1
+  }
+}
