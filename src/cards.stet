@@ -38,9 +38,18 @@ pub data Rect { x: Int, y: Int, width: Int, height: Int }
 pub fn Rect.right(self) -> Int { @x + @width }
 pub fn Rect.bottom(self) -> Int { @y + @height }
 
+pub fn Rect.moved(self, right: Int, down: Int) -> Rect {
+  Rect { ..self, x: @x + right, y: @y + down }
+}
+
 // `y` is the middle of the first line.
 pub data Lines { y: Int, rows: List<Text> }
 
+pub fn Lines.bottom(self, font: Font) -> Int {
+  @y + @rows.size * font.line_height - font.line_height / 2
+}
+
+// The middle of the line that would come next on a card.
 fn Lines.next_y(self) -> Int { @y + @rows.size * pitch }
 
 // Where an arrow leaves a button. A Back button has one for each screen that it lists.
@@ -56,7 +65,8 @@ pub fn Key.side(self) -> Side {
 pub data Card {
   view: ViewId,
   kind: Kind,
-  rect: Rect,  // On the sheet, unlike the rest.
+  rect: Rect,               // On the sheet, unlike the rest.
+  is_tucked: Bool = false,  // It hangs from the card above it.
   title: Lines,
   keys: List<Key>,
   body: Rect,    // The space between the buttons.
@@ -80,6 +90,7 @@ pub fn measure(kit: Kit, returns: [Returns], journey: Journey) -> List<List<Card
       }
 
       card.rect.y = y
+      card.is_tucked = view != column.view
       y += card.rect.height + pitch
       card
     })

@@ -22,6 +22,10 @@ pub type Action = open(ViewId) | replace(ViewId) | show(ViewId) | tab(ViewId) | 
 
 pub const start = ViewId(0)
 
+pub fn Kit.title(self) -> Str {
+  if @name.is_empty() { "Screen flow" } else { @name }
+}
+
 pub fn Kit.ids(self) -> List<ViewId> { List.filled_by(@views.size, at => ViewId(at)) }
 
 pub fn Kit.count(self, kind: Kind) -> Int { @views.count(view => view.kind == kind) }
@@ -43,6 +47,19 @@ pub fn Kit.dialogs_of(self, screen: ViewId) -> List<ViewId> {
 // Returns all the buttons that act on a screen: its own, and then those of its dialogs.
 pub fn Kit.buttons_with_dialogs(self, screen: ViewId) -> List<Button> {
   @views[screen].buttons + @dialogs_of(screen).flat_map(dialog => @views[dialog].buttons)
+}
+
+// An action without its target.
+pub type Move = open | replace | show | tab | back
+
+pub fn Action.move(self) -> Move {
+  match self {
+    :open(_) => :open
+    :replace(_) => :replace
+    :show(_) => :show
+    :tab(_) => :tab
+    :back => :back
+  }
 }
 
 // Returns none for Back, since where that leads depends on the history.

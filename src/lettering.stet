@@ -2,13 +2,13 @@
 import unicode
 import unicode/wrapping
 
-pub table Font | size: Int | is_bold: Bool {
-  heading      | 30        | true
-  journey      | 17        | true
-  subheading   | 14        | false
-  title        | 13        | true
-  label        | 11        | true
-  small        | 11        | false
+pub table Font | size: Int | line_height: Int | is_bold: Bool {
+  heading      | 30        | 36               | true
+  journey      | 17        | 22               | true
+  subheading   | 14        | 22               | false
+  title        | 13        | 14               | true
+  label        | 11        | 14               | true
+  small        | 11        | 14               | false
 }
 
 // The width of a character, in hundredths of the font's size.

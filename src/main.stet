@@ -4,15 +4,19 @@ import io
 import system
 import ./history
 import ./journeys
+import ./layout
 import ./parse
 import ./report
+import ./svg
 
-// Draws how an interface kit's screens connect.
+// Draws how an interface kit's screens connect, as an SVG sheet.
 data Options {
   kit: cli.FileOrDash,  // the kit file, or - for standard input
+  out: cli.File?,       // save to this file instead of printing
+  routes: Bool,         // list the journeys and return routes as text, instead of drawing
 }
 
-Options is cli.Cli { kit as "KIT" }
+Options is cli.Cli { kit as "KIT", out as "-o --out FILE" }
 
 table Exit    | code: u8 {
   bad_kit     | 1
@@ -30,15 +34,35 @@ fn read_source(file: cli.FileOrDash) -> Text {
   bytes.into_text() else fail Failure { exit: :bad_input, message: "the kit file isn't UTF-8 text" }
 }
 
+fn check_destination(options: Options) {
+  (some(input), some(out)) = (options.kit.path(), options.out) else return
+  is_input = io.is_same_file(input, out.path()) catch e {
+    fail Failure { exit: :bad_input, message: "{e}" }
+  }
+
+  if is_input {
+    fail Failure { exit: :bad_input, message: "--out would overwrite the kit file" }
+  }
+}
+
 fn run(options: Options) {
+  check_destination(options)
   source = read_source(options.kit)
   kit = parse.parse(source) catch e {
     fail Failure { exit: :bad_kit, message: "line {e.line}: {e.message}" }
   }
 
   returns = history.resolve(kit)
-  output = report.routes(kit, returns, journeys.group(kit, returns))
-  io.with_stdout(add => add(output)) catch e { fail Failure { exit: :lost_output, message: "{e}" } }
+  rows = journeys.group(kit, returns)
+  output = if options.routes {
+    report.routes(kit, returns, rows)
+  } else {
+    svg.draw(kit, layout.arrange(kit, returns, rows))
+  }
+
+  io.save_or_print(options.out?.path(), add => add(output)) catch e {
+    fail Failure { exit: :lost_output, message: "{e}" }
+  }
 }
 
 fn main() -> u8 {

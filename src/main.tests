@@ -1,5 +1,5 @@
 // These tests run the real main on a simulated machine.
-import server/scenarios { CommandResult, run_command, write_file }
+import server/scenarios { CommandResult, read_file, run_command, write_file }
 
 const shop = """
   screen Home
@@ -18,9 +18,24 @@ fn refusal(exit_code: u8, message: Str) -> CommandResult {
 
 test "the kit comes from a file or from standard input" with scenarios {
   with_tool(() => {
-    expect run_command("shop.kit")
+    expect run_command("shop.kit --routes")
       == CommandResult { stdout: "Home: Home, Cart\n  Cart: Back -> Home\n" }
     expect run_command("-", input: shop) == run_command("shop.kit")
+  })
+}
+
+test "the sheet is printed or saved, but never over the kit" with scenarios {
+  with_tool(() => {
+    printed = run_command("shop.kit").stdout
+    expect printed.starts_with("<svg ") and printed.ends_with("</svg>\n")
+    expect run_command("shop.kit -o shop.svg") == CommandResult {}
+    expect read_file("shop.svg") == printed
+
+    expect run_command("- -o shop.svg", input: "oops").exit_code == 1
+    expect read_file("shop.svg") == printed
+
+    expect run_command("shop.kit -o ./shop.kit") == refusal(2, "--out would overwrite the kit file")
+    expect read_file("shop.kit") == shop
   })
 }
 

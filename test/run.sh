@@ -3,4 +3,4 @@
 set -eu
 
 printf 'screen Home\n Cart -> open Cart\nscreen Cart\n Back -> back\n' > home.kit
-"$PROGRAM" home.kit | grep -q 'Cart: Back -> Home'
+"$PROGRAM" home.kit --routes | grep -q 'Cart: Back -> Home'
