@@ -38,10 +38,6 @@ pub data Rect { x: Int, y: Int, width: Int, height: Int }
 pub fn Rect.right(self) -> Int { @x + @width }
 pub fn Rect.bottom(self) -> Int { @y + @height }
 
-pub fn Rect.moved(self, right: Int, down: Int) -> Rect {
-  Rect { ..self, x: @x + right, y: @y + down }
-}
-
 // `y` is the middle of the first line.
 pub data Lines { y: Int, rows: List<Text> }
 
@@ -65,6 +61,8 @@ pub fn Key.side(self) -> Side {
 pub data Card {
   view: ViewId,
   kind: Kind,
+  row: Int = 0,
+  column: Int = 0,
   rect: Rect,               // On the sheet, unlike the rest.
   is_tucked: Bool = false,  // It hangs from the card above it.
   title: Lines,
@@ -73,28 +71,30 @@ pub data Card {
   ports_y: Int,  // Arrows arrive at the sides from here down, clear of those that leave.
 }
 
-// Returns each column's cards from the top down, placed as if the column's corner were at 0, 0.
-pub fn measure(kit: Kit, returns: [Returns], journey: Journey) -> List<List<Card>> {
+// Returns a row's cards, each placed as if its column's corner were at 0, 0.
+pub fn measure(kit: Kit, returns: [Returns], journey: Journey, row: Int) -> List<Card> {
   // A row's screens share their heights, so that an arrow can cross straight to the next one.
   screens = journey.columns.map(column => column.view).filter(view => view.kind is :screen)
   ports_y = screens.map(view => head_of(kit, returns, view).bottom).max() else 0
   tallest_foot = screens.map(view => foot_height(kit, returns, view)).max() else 0
   height = max(min_screen_height, ports_y + min_body_height + tallest_foot)
 
-  journey.columns.map(column => {
+  var cards = List<Card>()
+  for number, column in journey.columns {
     var y = 0
-    column.views().map(view => {
-      var card = match view.kind {
+    for view in column.views() {
+      card = match view.kind {
         :screen => screen_card(kit, returns, view, height, ports_y)
         :dialog => dialog_card(kit, returns, view)
       }
 
-      card.rect.y = y
-      card.is_tucked = view != column.view
-      y += card.rect.height + pitch
-      card
-    })
-  })
+      rect = Rect { ..card.rect, y }
+      y += rect.height + pitch
+      cards.push(Card { ..card, rect, row, column: number, is_tucked: view != column.view })
+    }
+  }
+
+  cards
 }
 
 // Buttons one above another. `bottom` is a multiple of the pitch.

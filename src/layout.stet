@@ -1,15 +1,16 @@
 // Places the cards on the sheet, in a grid with a row for each journey.
-import ./cards { Card, Lines, Rect, pitch, screen_width }
+import ./cards { Lines, Rect, pitch, screen_width }
 import ./history { Returns }
 import ./journeys { Journey }
-import ./kit { Kit, ViewId }
+import ./kit { Kit }
+import ./lanes { Span }
 import ./lettering { Font }
+import ./wiring { Arrow, Cards, Grid }
 
 pub const margin = 3 * pitch
 const min_width = 900
 const name_width = 140
-const gutter_width = 56
-const channel_height = 2 * pitch
+pub const band_padding = 22
 
 // A journey's strip of the sheet.
 pub data Band { rect: Rect, name: Lines, screen_count: Int, is_reachable: Bool }
@@ -20,10 +21,9 @@ pub data Sheet {
   heading: Lines,
   subheading: Lines,
   bands: List<Band>,
-  cards: Map<ViewId, Card>,
+  cards: Cards,
+  arrows: List<Arrow>,
 }
-
-pub const band_padding = 22
 
 pub fn arrange(kit: Kit, returns: [Returns], rows: [Journey]) -> Sheet {
   heading = Lines {
@@ -36,31 +36,73 @@ pub fn arrange(kit: Kit, returns: [Returns], rows: [Journey]) -> Sheet {
     rows: Font.subheading.wrap(summary(kit, rows), min_width - 2 * margin),
   }
 
-  columns = rows.map(journey => journey.columns.size).max() else panic("a kit has a screen")
-  first_left = margin + band_padding + name_width + gutter_width
-  width = max(min_width, first_left + columns * (screen_width + gutter_width) + margin)
+  var placed = Cards()
+  for row, journey in rows {
+    for card in cards.measure(kit, returns, journey, row) { placed[card.view] = card }
+  }
 
-  var bands = List<Band>(), placed = Map<ViewId, Card>()
-  var y = (subheading.bottom(:subheading) + 2 * pitch).round_up(pitch)
-  for journey in rows {
-    top = y + channel_height
+  // The lanes that the arrows need set the height of each channel, and then the width of each
+  // gutter.
+  wires = wiring.plan(placed)
+  var grid = Grid { channels: wiring.channel_lanes(wires, placed) }
+  top = (subheading.bottom(:subheading) + 2 * pitch).round_up(pitch)
+  var bands = place_rows(kit, rows, top, edit placed, edit grid)
+  grid.gutters = wiring.gutter_lanes(wires, placed, grid)
+  right = place_columns(rows, edit placed, edit grid)
+
+  width = max(min_width, right + margin)
+  for edit band in bands { band.rect.width = width - 2 * margin }
+  Sheet {
+    width,
+    height: bands[bands.size - 1].rect.bottom() + margin,
+    heading,
+    subheading,
+    bands,
+    arrows: wires.map(wire => wire.arrow(placed, grid)),
+    cards: placed,
+  }
+}
+
+// Moves the cards down to their rows. The bands that it returns have no width yet.
+fn place_rows(
+  kit: Kit,
+  rows: [Journey],
+  first_y: Int,
+  edit placed: Cards,
+  edit grid: Grid,
+) -> List<Band> {
+  var bands = List<Band>(), y = first_y
+  for row, journey in rows {
+    top = y + grid.channel_height(row)
+    grid.row_tops.push(top)
     name = Lines { y: top + pitch, rows: Font.journey.wrap(journey.name, name_width) }
     var bottom = (name.bottom(:journey) + 2 * pitch).round_up(pitch)
-    for column, stack in cards.measure(kit, returns, journey) {
-      for card in stack {
-        rect = card.rect.moved(first_left + column * (screen_width + gutter_width), top)
-        placed[card.view] = Card { ..card, rect }
-        bottom = max(bottom, rect.bottom())
-      }
+    for view in journey.columns.flat_map(column => column.views()) {
+      placed[view].rect.y += top
+      bottom = max(bottom, placed[view].rect.bottom())
     }
 
-    rect = Rect { x: margin, y, width: width - 2 * margin, height: bottom + 2 * pitch - y }
+    rect = Rect { x: margin, y, width: 0, height: bottom + 2 * pitch - y }
     screen_count = journey.columns.count(column => column.view.kind is :screen)
     bands.push(Band { rect, name, screen_count, is_reachable: journey.is_reachable })
     y = rect.bottom() + pitch
   }
 
-  Sheet { width, height: y - pitch + margin, heading, subheading, bands, cards: placed }
+  bands
+}
+
+// Moves the cards across to their columns, and returns where the last gutter ends.
+fn place_columns(rows: [Journey], edit placed: Cards, edit grid: Grid) -> Int {
+  columns = rows.map(journey => journey.columns.size).max() else panic("a kit has a screen")
+  var x = margin + band_padding + name_width
+  for gutter in 0..=columns {
+    end = x + grid.gutter_width(gutter)
+    grid.gutter_edges.push(Span { from: x, to: end })
+    x = end + screen_width
+  }
+
+  for _, edit card in placed { card.rect.x += grid.gutter_edges[card.column].to }
+  grid.gutter_edges[columns].to
 }
 
 fn summary(kit: Kit, rows: [Journey]) -> Text {

@@ -1,4 +1,6 @@
+import ./kit { Move, ViewId }
 import ./samples
+import ./wiring { Point }
 
 fn sheet_of(kit: Kit) -> Sheet {
   returns = history.resolve(kit)
@@ -40,5 +42,79 @@ test "each journey is a row, with dialogs beneath their owners and nothing overl
     expect sheet.cards.all(
       (other, neighbor) => other == view or not card.rect.touches(neighbor.rect)
     )
+  }
+}
+
+fn Rect.has_on_edge(self, point: Point) -> Bool {
+  dot = Rect { x: point.x, y: point.y, width: 0, height: 0 }
+  @touches(dot) and not @holds(dot)
+}
+
+fn Arrow.segments(self) -> List<Rect> {
+  List.filled_by(@points.size - 1, at => {
+    (a, b) = (@points[at], @points[at + 1])
+    Rect { x: min(a.x, b.x), y: min(a.y, b.y), width: (a.x - b.x).abs(), height: (a.y - b.y).abs() }
+  })
+}
+
+// What a button should have arrows to, from the kit and its history alone.
+fn destinations(action: kit.Action, returns: Returns) -> List<ViewId> {
+  if action.target() is some(target) { [target] } else { returns.screens.keys() }
+}
+
+test "each button has one arrow to each place that it leads, and there are no others" (seed: u64) {
+  kit = samples.random_kit(seed, max_screens: 12)
+  sheet = sheet_of(kit)
+  returns = history.resolve(kit)
+  var found = 0
+  for view, card in sheet.cards {
+    for key in card.keys {
+      rect = Rect { ..key.rect, x: card.rect.x + key.rect.x, y: card.rect.y + key.rect.y }
+      leaving = sheet.arrows.filter(arrow => rect.has_on_edge(arrow.points[0]))
+      expect leaving.map(arrow => arrow.target)
+        == destinations(key.button.action, returns[Int(view)])
+      expect leaving.all(arrow => arrow.move == key.button.action.move())
+      found += leaving.size
+    }
+  }
+
+  expect found == sheet.arrows.size
+}
+
+test "an arrow ends on its target, and touches no card on the way" (seed: u64) {
+  sheet = sheet_of(samples.random_kit(seed, max_screens: 12))
+  for arrow in sheet.arrows {
+    expect sheet.cards[arrow.target].rect.has_on_edge(arrow.points[arrow.points.size - 1])
+    segments = arrow.segments()
+    for at, segment in segments {
+      expect (segment.width == 0) != (segment.height == 0)
+      expect Rect { x: 0, y: 0, width: sheet.width, height: sheet.height }.holds(segment)
+      for view, card in sheet.cards {
+        is_leaving = at == 0 and card.rect.holds(Rect {
+          x: arrow.points[0].x,
+          y: arrow.points[0].y,
+          width: 0,
+          height: 0,
+        })
+
+        is_arriving = at == segments.size - 1 and view == arrow.target
+        expect is_leaving or is_arriving or not card.rect.touches(segment)
+      }
+    }
+  }
+}
+
+test "arrows that go to different places may cross, but never run together" (seed: u64) {
+  arrows = sheet_of(samples.random_kit(seed, max_screens: 10)).arrows
+  for at, first in arrows {
+    for second in arrows[..at] {
+      if first.target == second.target and first.move == second.move { continue }
+      for a in first.segments() {
+        near = Rect { x: a.x - 2, y: a.y - 2, width: a.width + 4, height: a.height + 4 }
+        for b in second.segments() {
+          expect (a.width == 0) != (b.width == 0) or not near.touches(b)
+        }
+      }
+    }
   }
 }

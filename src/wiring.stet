@@ -1,0 +1,219 @@
+// Finds a way for each arrow that crosses no card.
+//
+// Arrows run up and down in gutters, and across in channels. Gutter n is to the left of column n,
+// and channel n is above row n. An arrow leaves its button into a gutter. If its target isn't
+// beside that gutter, it crosses over in the channel above the target.
+import ./cards { Card, Side, pitch }
+import ./kit { Move, ViewId }
+import ./lanes { Demand, Lanes, Span }
+
+pub data Point { x: Int, y: Int }
+
+pub type Cards = Map<ViewId, Card>
+type Entry = side(Side) | top
+
+// Arrows of one kind that arrive at the same spot merge as soon as they meet.
+pub data Bundle { target: ViewId, move: Move, entry: Entry }
+
+// `start` is measured from the corner of the source's card.
+pub data Wire { source: ViewId, start: Point, gutter: Int, bundle: Bundle, way: Way }
+
+// A straight wire goes to the next screen in its row, without turning.
+type Way = straight | by_gutter | by_channel
+
+pub fn plan(cards: Cards) -> List<Wire> {
+  var wires = List<Wire>()
+  for source, card in cards {
+    for key in card.keys {
+      x = match key.side() {
+        :left => key.rect.x
+        :right => key.rect.right()
+      }
+
+      gutter = gutter_beside(card, key.side())
+      for exit in key.exits {
+        target = cards[exit.target]
+        bundle = Bundle {
+          target: exit.target,
+          move: key.button.action.move(),
+          entry: entry_from(gutter, target),
+        }
+
+        wires.push(Wire {
+          source,
+          start: Point { x, y: exit.listed.y },
+          gutter,
+          bundle,
+          way: way_to(target, bundle.entry, card, gutter),
+        })
+      }
+    }
+  }
+
+  wires
+}
+
+fn gutter_beside(card: Card, side: Side) -> Int {
+  match side {
+    :left => card.column
+    :right => card.column + 1
+  }
+}
+
+// A dialog has a card above it, so it can't be entered from the top.
+fn entry_from(gutter: Int, target: Card) -> Entry {
+  if target.kind is :dialog or gutter == gutter_beside(target, :right) { return :side(:right) }
+  if gutter == gutter_beside(target, :left) { :side(:left) } else { :top }
+}
+
+fn way_to(target: Card, entry: Entry, source: Card, gutter: Int) -> Way {
+  if entry is not :side(side) or gutter_beside(target, side) != gutter { return :by_channel }
+  are_neighbors = source.kind is :screen
+    and target.kind is :screen
+    and source.row == target.row
+    and source.column != target.column
+  if are_neighbors { :straight } else { :by_gutter }
+}
+
+// Each kind of arrow has its own spot on each edge. Only `show` leads to a dialog.
+table port_number(move: Move) -> Int {
+  :show    => 0
+  :back    => 1
+  :tab     => 2
+  :open    => 3
+  :replace => 4
+}
+
+fn port(cards: Cards, bundle: Bundle) -> Point {
+  card = cards[bundle.target]
+  number = port_number(bundle.move)
+  :side(side) = bundle.entry
+    else return Point { x: card.rect.x + 6 + number * 2 * pitch, y: card.rect.y }
+  Point { x: edge_x(card, side), y: card.rect.y + side.align(card.ports_y + number * pitch) }
+}
+
+fn edge_x(card: Card, side: Side) -> Int {
+  match side {
+    :left => card.rect.x
+    :right => card.rect.right()
+  }
+}
+
+fn Wire.origin(self, cards: Cards) -> Point {
+  corner = cards[@source].rect
+  Point { x: corner.x + @start.x, y: corner.y + @start.y }
+}
+
+// The gutter that a wire comes down after its channel, unless it drops into the top of its target.
+fn Wire.last_gutter(self, cards: Cards) -> Int? {
+  if @bundle.entry is :side(side) { gutter_beside(cards[@bundle.target], side) } else { none }
+}
+
+// A gutter's lanes are counted from both of its sides, so that arrows turn near their own cards.
+pub data GutterHalf { gutter: Int, side: Side }
+
+fn Bundle.half_of(self, gutter: Int) -> GutterHalf {
+  GutterHalf { gutter, side: if @move is :back | :tab { :right } else { :left } }
+}
+
+// Where the corridors are. The layout fills this in: first the rows, and then the columns.
+pub data Grid {
+  channels: Lanes<Int, Bundle>,
+  row_tops: List<Int> = [],
+  gutters: Lanes<GutterHalf, Bundle> = Demand<GutterHalf, Bundle>().share_out(),
+  gutter_edges: List<Span> = [],
+}
+
+const lane_gap = 10
+
+// The room between a card and the nearest lane, which is enough for a bend and an arrowhead.
+const clearance = 20
+
+pub fn Grid.channel_height(self, row: Int) -> Int {
+  max(clearance + @channels.count(row) * lane_gap + 6, 2 * pitch).round_up(pitch)
+}
+
+pub fn Grid.gutter_width(self, gutter: Int) -> Int {
+  count = Side.all.sum(side => @gutters.count(GutterHalf { gutter, side }))
+  2 * clearance + max(count - 1, 2) * lane_gap
+}
+
+fn Grid.channel_y(self, cards: Cards, bundle: Bundle) -> Int {
+  row = cards[bundle.target].row
+  @row_tops[row] - clearance - @channels.number(row, bundle) * lane_gap
+}
+
+fn Grid.gutter_x(self, gutter: Int, bundle: Bundle) -> Int {
+  half = bundle.half_of(gutter)
+  inset = clearance + @gutters.number(half, bundle) * lane_gap
+  match half.side {
+    :left => @gutter_edges[gutter].from + inset
+    :right => @gutter_edges[gutter].to - inset
+  }
+}
+
+// Nothing has a width yet, so a channel is measured in steps: gutter, column, gutter and so on.
+pub fn channel_lanes(wires: [Wire], cards: Cards) -> Lanes<Int, Bundle> {
+  var demand = Demand<Int, Bundle>()
+  for wire in wires {
+    if wire.way is not :by_channel { continue }
+    target = cards[wire.bundle.target]
+    end = if wire.last_gutter(cards) is some(gutter) { 2 * gutter } else { 2 * target.column + 1 }
+    demand.ask(target.row, wire.bundle, Span.between(2 * wire.gutter, end))
+  }
+
+  demand.share_out()
+}
+
+// The rows have to be placed first.
+pub fn gutter_lanes(wires: [Wire], cards: Cards, grid: Grid) -> Lanes<GutterHalf, Bundle> {
+  var demand = Demand<GutterHalf, Bundle>()
+  for wire in wires {
+    bundle = wire.bundle
+    start_y = wire.origin(cards).y
+    end_y = port(cards, bundle).y
+    match wire.way {
+      :straight => {}
+      :by_gutter => demand.ask(bundle.half_of(wire.gutter), bundle, Span.between(start_y, end_y))
+      :by_channel => {
+        y = grid.channel_y(cards, bundle)
+        demand.ask(bundle.half_of(wire.gutter), bundle, Span.between(start_y, y))
+        if wire.last_gutter(cards) is some(gutter) {
+          demand.ask(bundle.half_of(gutter), bundle, Span.between(y, end_y))
+        }
+      }
+    }
+  }
+
+  demand.share_out()
+}
+
+// `points` are its start, its corners and its tip.
+pub data Arrow { target: ViewId, move: Move, points: List<Point> }
+
+pub fn Wire.arrow(self, cards: Cards, grid: Grid) -> Arrow {
+  start = @origin(cards)
+  end = port(cards, @bundle)
+  points: List<Point> = match @way {
+    :straight => [start, Point { x: end.x, y: start.y }]
+    :by_gutter => {
+      x = grid.gutter_x(@gutter, @bundle)
+      [start, Point { x, y: start.y }, Point { x, y: end.y }, end]
+    }
+    :by_channel => {
+      x = grid.gutter_x(@gutter, @bundle)
+      y = grid.channel_y(cards, @bundle)
+      var corners: List<Point> = [start, Point { x, y: start.y }, Point { x, y }]
+      if @last_gutter(cards) is some(gutter) {
+        last_x = grid.gutter_x(gutter, @bundle)
+        corners.extend([Point { x: last_x, y }, Point { x: last_x, y: end.y }, end])
+      } else {
+        corners.extend([Point { x: end.x, y }, end])
+      }
+
+      corners
+    }
+  }
+
+  Arrow { target: @bundle.target, move: @bundle.move, points }
+}
