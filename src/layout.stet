@@ -20,6 +20,7 @@ pub data Sheet {
   height: Int,
   heading: Lines,
   subheading: Lines,
+  legend_y: Int,
   bands: List<Band>,
   cards: Cards,
   arrows: List<Arrow>,
@@ -36,6 +37,8 @@ pub fn arrange(kit: Kit, returns: [Returns], rows: [Journey]) -> Sheet {
     rows: Font.subheading.wrap(summary(kit, rows), min_width - 2 * margin),
   }
 
+  legend_y = subheading.bottom(:subheading) + 20
+
   var placed = Cards()
   for row, journey in rows {
     for card in cards.measure(kit, returns, journey, row) { placed[card.view] = card }
@@ -45,7 +48,7 @@ pub fn arrange(kit: Kit, returns: [Returns], rows: [Journey]) -> Sheet {
   // gutter.
   wires = wiring.plan(placed)
   var grid = Grid { channels: wiring.channel_lanes(wires, placed) }
-  top = (subheading.bottom(:subheading) + 2 * pitch).round_up(pitch)
+  top = (legend_y + 2 * pitch).round_up(pitch)
   var bands = place_rows(kit, rows, top, edit placed, edit grid)
   grid.gutters = wiring.gutter_lanes(wires, placed, grid)
   right = place_columns(rows, edit placed, edit grid)
@@ -57,6 +60,7 @@ pub fn arrange(kit: Kit, returns: [Returns], rows: [Journey]) -> Sheet {
     height: bands[bands.size - 1].rect.bottom() + margin,
     heading,
     subheading,
+    legend_y,
     bands,
     arrows: wires.map(wire => wire.arrow(placed, grid)),
     cards: placed,

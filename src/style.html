@@ -15,4 +15,13 @@ text { font-family: Helvetica, Arial, "Liberation Sans", sans-serif; fill: #2024
 .key.back { fill: #e0f4ee }
 .label { fill: #fff }
 .label.back { fill: #0a6b58 }
+.arrow.open { color: #3556d8 }
+.arrow.replace { color: #c9540f }
+.arrow.show { color: #9140bf }
+.arrow.tab { color: #20243a }
+.arrow.back { color: #22a084 }
+.line { fill: none; stroke: currentColor; stroke-width: 1.8 }
+.back .line { stroke-width: 1.3; stroke-dasharray: 4 3 }
+.head { fill: currentColor }
+.tail { fill: #fff; stroke: currentColor; stroke-width: 1.5 }
 </style>

@@ -1,7 +1,8 @@
 // Draws a sheet that's already laid out.
 import markup
+import ./arrows
 import ./cards { Card, Key, Rect, list_indent, pitch }
-import ./kit { Kit }
+import ./kit { Kit, Move }
 import ./layout { Band, Sheet, band_padding, margin }
 import ./shapes { group_at, line_of_text, rounded, text }
 
@@ -15,6 +16,9 @@ pub fn draw(kit: Kit, sheet: Sheet) -> Text {
   ]
   for band in sheet.bands { parts.push(draw_band(band)) }
   for _, card in sheet.cards { parts.push(draw_card(card)) }
+  for arrow in sheet.arrows { parts.push(arrows.draw(arrow.move, arrow.points)) }
+  moves = Move.all.filter(move => sheet.arrows.any(arrow => arrow.move == move))
+  parts.push(arrows.legend(moves, margin, sheet.legend_y))
 
   view_box = "0 0 {sheet.width} {sheet.height}"
   page: Html = """

@@ -34,7 +34,14 @@ test "the sheet says what each button is, and lists where Back leads" {
   expect wording(svg).join("|").starts_with("Shop|Small|3 screens · 1 dialog · 1 journey|")
   expect wording(svg)
     .join("|")
-    .ends_with("|Home|Browse|Deal|List|Pick|Peek|Item|Back|to Home|to List|Buy|Sure?|No|to Item")
+    .contains("|Home|Browse|Deal|List|Pick|Peek|Item|Back|to Home|to List|Buy|Sure?|No|to Item|")
+}
+
+test "each arrow is drawn, and the legend has just the kinds in use" {
+  svg = picture("screen A\n Go -> open B\n Also -> open B\nscreen B\n Back -> back")
+  drawn = svg.cut_text("class=\"legend\"").0
+  expect drawn.count("class=\"arrow open\"") == 2 and drawn.count("class=\"arrow back\"") == 1
+  expect wording(svg).last_items(3) == ["to A", "Opens a screen", "Goes back"]
 }
 
 test "names can't break out of the markup" {
