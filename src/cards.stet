@@ -5,7 +5,7 @@
 // each side uses heights of its own (`Side.align`), and they can never run along each other.
 import ./history { Returns }
 import ./journeys { Journey }
-import ./kit { Button, Kind, Kit, ViewId }
+import ./kit { Button, Kind, Kit, TabLink, ViewId }
 import ./lettering { Font }
 
 // The height of a line of text. The top of every card is at a multiple of this.
@@ -16,6 +16,7 @@ const dialog_width = 148
 const min_screen_height = 22 * pitch
 const min_body_height = 6 * pitch
 const padding = 12
+const tabs_per_line = 6
 
 // A button reaches this far above the middle of its first line, and below that of its last.
 const button_reach = 11
@@ -58,6 +59,9 @@ pub fn Key.side(self) -> Side {
   if @button.action is :back { :left } else { :right }
 }
 
+// A screen only marks which tabs it has. Their arrows leave the sheet's one tab bar.
+pub data TabMark { link: TabLink, x: Int, y: Int }
+
 pub data Card {
   view: ViewId,
   kind: Kind,
@@ -67,6 +71,7 @@ pub data Card {
   is_tucked: Bool = false,  // It hangs from the card above it.
   title: Lines,
   keys: List<Key>,
+  tab_marks: List<TabMark> = [],
   body: Rect,    // The space between the buttons.
   ports_y: Int,  // Arrows arrive at the sides from here down, clear of those that leave.
 }
@@ -169,19 +174,35 @@ fn foot_of(kit: Kit, returns: [Returns], view: ViewId, top: Int) -> Stack {
   stack(kit, returns[Int(view)], buttons, top, screen_width)
 }
 
+fn tabs_of(kit: Kit, view: ViewId) -> List<TabLink> {
+  view.buttons.filter_map(button => button.tab_link())
+}
+
+fn tab_marks(links: [TabLink], top: Int) -> List<TabMark> {
+  across = min(links.size, tabs_per_line)
+  List.filled_by(links.size, at => TabMark {
+    link: links[at],
+    x: padding + (screen_width - 2 * padding) * (2 * (at % across) + 1) / (2 * across),
+    y: top + (2 * (at / across) + 1) * pitch - 2,
+  })
+}
+
 fn foot_height(kit: Kit, returns: [Returns], view: ViewId) -> Int {
-  foot_of(kit, returns, view, 0).bottom + pitch
+  foot_of(kit, returns, view, 0).bottom
+    + max(tabs_of(kit, view).size.ceil_div(tabs_per_line) * 2 * pitch, pitch)
 }
 
 fn screen_card(kit: Kit, returns: [Returns], view: ViewId, height: Int, ports_y: Int) -> Card {
   head = head_of(kit, returns, view)
   foot_top = height - foot_height(kit, returns, view)
+  foot = foot_of(kit, returns, view, foot_top)
   Card {
     view,
     kind: :screen,
     rect: Rect { x: 0, y: 0, width: screen_width, height },
     title: screen_title(kit, view),
-    keys: head.keys + foot_of(kit, returns, view, foot_top).keys,
+    keys: head.keys + foot.keys,
+    tab_marks: tab_marks(tabs_of(kit, view), foot.bottom),
     body: Rect {
       x: padding,
       y: head.bottom + 6,

@@ -2,18 +2,21 @@
 import ./cards { Lines, Rect, pitch, screen_width }
 import ./history { Returns }
 import ./journeys { Journey }
-import ./kit { Kit }
+import ./kit { Kit, TabLink }
 import ./lanes { Span }
 import ./lettering { Font }
 import ./wiring { Arrow, Cards, Grid }
 
 pub const margin = 3 * pitch
 const min_width = 900
-const name_width = 140
+const name_width = 150
+pub const tab_label_x = 34
 pub const band_padding = 22
 
-// A journey's strip of the sheet.
-pub data Band { rect: Rect, name: Lines, screen_count: Int, is_reachable: Bool }
+// The strip of the sheet that holds a journey, or the tab bar.
+pub data Band { rect: Rect, name: Lines, caption: Text, is_reachable: Bool = true }
+
+pub data Tab { link: TabLink, rect: Rect }
 
 pub data Sheet {
   width: Int,
@@ -22,6 +25,7 @@ pub data Sheet {
   subheading: Lines,
   legend_y: Int,
   bands: List<Band>,
+  tabs: List<Tab>,
   cards: Cards,
   arrows: List<Arrow>,
 }
@@ -46,10 +50,17 @@ pub fn arrange(kit: Kit, returns: [Returns], rows: [Journey]) -> Sheet {
 
   // The lanes that the arrows need set the height of each channel, and then the width of each
   // gutter.
-  wires = wiring.plan(placed)
+  links = kit.tab_links()
+  wires = wiring.plan(placed, links)
   var grid = Grid { channels: wiring.channel_lanes(wires, placed) }
-  top = (legend_y + 2 * pitch).round_up(pitch)
-  var bands = place_rows(kit, rows, top, edit placed, edit grid)
+  var bands = List<Band>(), y = (legend_y + 2 * pitch).round_up(pitch)
+  if not links.is_empty() {
+    band = place_tabs(links, y, edit grid)
+    y = band.rect.bottom() + pitch
+    bands.push(band)
+  }
+
+  bands.append(place_rows(kit, rows, y, edit placed, edit grid))
   grid.gutters = wiring.gutter_lanes(wires, placed, grid)
   right = place_columns(rows, edit placed, edit grid)
 
@@ -62,8 +73,32 @@ pub fn arrange(kit: Kit, returns: [Returns], rows: [Journey]) -> Sheet {
     subheading,
     legend_y,
     bands,
+    tabs: List.filled_by(links.size, at => Tab { link: links[at], rect: grid.tabs[at] }),
     arrows: wires.map(wire => wire.arrow(placed, grid)),
     cards: placed,
+  }
+}
+
+// Lines up the tabs as if the first column began at 0. The band that it returns has no width yet.
+fn place_tabs(links: [TabLink], y: Int, edit grid: Grid) -> Band {
+  var x = 0
+  for link in links {
+    rect = Rect {
+      x,
+      y: y + pitch + 4,
+      width: Font.title.width(link.label) + tab_label_x + pitch,
+      height: 34,
+    }
+
+    grid.tabs.push(rect)
+    x = rect.right() + 6
+  }
+
+  height = (grid.tabs[0].bottom() + wiring.tab_drop(links.size) - y).round_up(pitch)
+  Band {
+    rect: Rect { x: margin, y, width: 0, height },
+    name: Lines { y: y + 2 * pitch + 2, rows: ["Tab bar"] },
+    caption: "Screens show these numbers",
   }
 }
 
@@ -88,14 +123,15 @@ fn place_rows(
 
     rect = Rect { x: margin, y, width: 0, height: bottom + 2 * pitch - y }
     screen_count = journey.columns.count(column => column.view.kind is :screen)
-    bands.push(Band { rect, name, screen_count, is_reachable: journey.is_reachable })
+    caption = screen_count.with_noun("screen", "screens")
+    bands.push(Band { rect, name, caption, is_reachable: journey.is_reachable })
     y = rect.bottom() + pitch
   }
 
   bands
 }
 
-// Moves the cards across to their columns, and returns where the last gutter ends.
+// Moves the cards and tabs across to their columns, and returns where the last of them ends.
 fn place_columns(rows: [Journey], edit placed: Cards, edit grid: Grid) -> Int {
   columns = rows.map(journey => journey.columns.size).max() else panic("a kit has a screen")
   var x = margin + band_padding + name_width
@@ -106,7 +142,8 @@ fn place_columns(rows: [Journey], edit placed: Cards, edit grid: Grid) -> Int {
   }
 
   for _, edit card in placed { card.rect.x += grid.gutter_edges[card.column].to }
-  grid.gutter_edges[columns].to
+  for edit tab in grid.tabs { tab.x += grid.gutter_edges[0].to }
+  max(grid.gutter_edges[columns].to, (grid.tabs.last()?.right() else 0) + band_padding)
 }
 
 fn summary(kit: Kit, rows: [Journey]) -> Text {

@@ -21,7 +21,8 @@ test "each journey is a row, with dialogs beneath their owners and nothing overl
   kit = samples.random_kit(seed, max_screens: 12)
   sheet = sheet_of(kit)
   expect sheet.cards.size == kit.views.size
-  for row, journey in journeys.group(kit, history.resolve(kit)) {
+  for number, journey in journeys.group(kit, history.resolve(kit)) {
+    row = if sheet.tabs.is_empty() { number } else { number + 1 }
     band = sheet.bands[row].rect
     expect Rect { x: 0, y: 0, width: sheet.width, height: sheet.height }.holds(band)
     if row > 0 { expect sheet.bands[row - 1].rect.bottom() < band.y }
@@ -78,6 +79,14 @@ test "each button has one arrow to each place that it leads, and there are no ot
     }
   }
 
+  for tab in sheet.tabs {
+    expect sheet.bands[0].rect.holds(tab.rect)
+    leaving = sheet.arrows.filter(arrow => tab.rect.has_on_edge(arrow.points[0]))
+    expect leaving.map(arrow => (arrow.move, arrow.target)) == [(Move.tab, tab.link.target)]
+    found += 1
+  }
+
+  expect sheet.tabs.map(tab => tab.link) == kit.tab_links()
   expect found == sheet.arrows.size
 }
 

@@ -3,8 +3,8 @@ import markup
 import ./arrows
 import ./cards { Card, Key, Rect, list_indent, pitch }
 import ./kit { Kit, Move }
-import ./layout { Band, Sheet, band_padding, margin }
-import ./shapes { group_at, line_of_text, rounded, text }
+import ./layout { Band, Sheet, Tab, band_padding, margin, tab_label_x }
+import ./shapes { circle, group_at, line_of_text, rounded, text }
 
 const style: Html = embed "style.html"
 
@@ -15,7 +15,8 @@ pub fn draw(kit: Kit, sheet: Sheet) -> Text {
     text("muted", :subheading, margin, sheet.subheading),
   ]
   for band in sheet.bands { parts.push(draw_band(band)) }
-  for _, card in sheet.cards { parts.push(draw_card(card)) }
+  for at, tab in sheet.tabs { parts.push(draw_tab(tab, at)) }
+  for _, card in sheet.cards { parts.push(draw_card(card, sheet.tabs)) }
   for arrow in sheet.arrows { parts.push(arrows.draw(arrow.move, arrow.points)) }
   moves = Move.all.filter(move => sheet.arrows.any(arrow => arrow.move == move))
   parts.push(arrows.legend(moves, margin, sheet.legend_y))
@@ -32,15 +33,36 @@ pub fn draw(kit: Kit, sheet: Sheet) -> Text {
 
 fn draw_band(band: Band) -> Html {
   x = band.rect.x + band_padding
-  count = band.screen_count.with_noun("screen", "screens")
-  group_at("journey", 0, 0, [
+  group_at("row", 0, 0, [
     rounded(if band.is_reachable { "band" } else { "band unreachable" }, band.rect, 18),
     text("name", :journey, x, band.name),
-    line_of_text("muted", :small, x, band.name.bottom(:journey) + 10, count),
+    line_of_text("muted", :small, x, band.name.bottom(:journey) + 10, band.caption),
   ])
 }
 
-fn draw_card(card: Card) -> Html {
+fn tab_number(at: Int, x: Int, y: Int, is_current: Bool) -> Html {
+  Html.join([
+    circle(if is_current { "ink" } else { "wire" }, x, y, 9),
+    line_of_text(
+      if is_current { "label centered" } else { "muted centered" },
+      :label,
+      x,
+      y,
+      "{at + 1}",
+    ),
+  ])
+}
+
+fn draw_tab(tab: Tab, at: Int) -> Html {
+  middle = tab.rect.height / 2
+  group_at("tab", tab.rect.x, tab.rect.y, [
+    rounded("outline", Rect { ..tab.rect, x: 0, y: 0 }, 10),
+    tab_number(at, 18, middle, is_current: true),
+    line_of_text("title", :title, tab_label_x, middle, tab.link.label),
+  ])
+}
+
+fn draw_card(card: Card, tabs: [Tab]) -> Html {
   middle = card.rect.width / 2
   outline = Rect { ..card.rect, x: 0, y: 0 }
   var parts: List<Html> = match card.kind {
@@ -59,6 +81,11 @@ fn draw_card(card: Card) -> Html {
 
   parts.push(text("title centered", :title, middle, card.title))
   for key in card.keys { parts.push(draw_key(key)) }
+  for mark in card.tab_marks {
+    at = tabs.find_where(tab => tab.link == mark.link) else panic("the tab bar has every link")
+    parts.push(tab_number(at, mark.x, mark.y, is_current: mark.link.target == card.view))
+  }
+
   group_at(card.kind.name, card.rect.x, card.rect.y, parts)
 }
 

@@ -44,6 +44,24 @@ test "each arrow is drawn, and the legend has just the kinds in use" {
   expect wording(svg).last_items(3) == ["to A", "Opens a screen", "Goes back"]
 }
 
+test "a tab that three screens share is drawn once" {
+  svg = picture("""
+    tabs Guest
+      First -> A
+    tabs Member
+      First -> A
+      Second -> B
+    screen A
+      tabs Member
+    screen B
+      tabs Member
+    screen C
+      tabs Guest
+    """)
+  expect svg.cut_text("class=\"legend\"").0.count("class=\"arrow tab\"") == 2
+  expect wording(svg).join("|").ends_with("|1|First|2|Second|A|1|2|B|1|2|C|1|Switches tab")
+}
+
 test "names can't break out of the markup" {
   svg = picture("kit </title><script>\nscreen <b> & \u{ffff}")
   expect not svg.contains("<script>") and svg.contains("&lt;b&gt; &amp; \u{fffd}")

@@ -3,8 +3,8 @@
 // Arrows run up and down in gutters, and across in channels. Gutter n is to the left of column n,
 // and channel n is above row n. An arrow leaves its button into a gutter. If its target isn't
 // beside that gutter, it crosses over in the channel above the target.
-import ./cards { Card, Side, pitch }
-import ./kit { Move, ViewId }
+import ./cards { Card, Rect, Side, pitch }
+import ./kit { Move, TabLink, ViewId }
 import ./lanes { Demand, Lanes, Span }
 
 pub data Point { x: Int, y: Int }
@@ -15,14 +15,24 @@ type Entry = side(Side) | top
 // Arrows of one kind that arrive at the same spot merge as soon as they meet.
 pub data Bundle { target: ViewId, move: Move, entry: Entry }
 
-// `start` is measured from the corner of the source's card.
-pub data Wire { source: ViewId, start: Point, gutter: Int, bundle: Bundle, way: Way }
+// A button's point is measured from the corner of its card. A tab is known by its position.
+type Source = button(ViewId, Point) | tab(Int)
+
+pub data Wire { source: Source, gutter: Int, bundle: Bundle, way: Way }
 
 // A straight wire goes to the next screen in its row, without turning.
 type Way = straight | by_gutter | by_channel
 
-pub fn plan(cards: Cards) -> List<Wire> {
+pub fn plan(cards: Cards, tab_links: [TabLink]) -> List<Wire> {
   var wires = List<Wire>()
+
+  // The tab bar is above the rows, and its arrows come down the first gutter.
+  for at, link in tab_links {
+    bundle = Bundle { target: link.target, move: :tab, entry: entry_from(0, cards[link.target]) }
+    way: Way = if bundle.entry is :top { :by_channel } else { :by_gutter }
+    wires.push(Wire { source: :tab(at), gutter: 0, bundle, way })
+  }
+
   for source, card in cards {
     for key in card.keys {
       x = match key.side() {
@@ -40,8 +50,7 @@ pub fn plan(cards: Cards) -> List<Wire> {
         }
 
         wires.push(Wire {
-          source,
-          start: Point { x, y: exit.listed.y },
+          source: :button(source, Point { x, y: exit.listed.y }),
           gutter,
           bundle,
           way: way_to(target, bundle.entry, card, gutter),
@@ -99,10 +108,21 @@ fn edge_x(card: Card, side: Side) -> Int {
   }
 }
 
-fn Wire.origin(self, cards: Cards) -> Point {
-  corner = cards[@source].rect
-  Point { x: corner.x + @start.x, y: corner.y + @start.y }
+// Where a wire sets off sideways for its gutter. Each tab does that at a height of its own.
+fn Wire.origin(self, cards: Cards, grid: Grid) -> Point {
+  match @source {
+    :button(view, point) => Point {
+      x: cards[view].rect.x + point.x,
+      y: cards[view].rect.y + point.y,
+    }
+    :tab(at) => Point {
+      x: grid.tabs[at].x + grid.tabs[at].width / 2,
+      y: grid.tabs[at].bottom() + tab_drop(at),
+    }
+  }
 }
+
+pub fn tab_drop(at: Int) -> Int { pitch + at * lane_gap }
 
 // The gutter that a wire comes down after its channel, unless it drops into the top of its target.
 fn Wire.last_gutter(self, cards: Cards) -> Int? {
@@ -119,6 +139,7 @@ fn Bundle.half_of(self, gutter: Int) -> GutterHalf {
 // Where the corridors are. The layout fills this in: first the rows, and then the columns.
 pub data Grid {
   channels: Lanes<Int, Bundle>,
+  tabs: List<Rect> = [],
   row_tops: List<Int> = [],
   gutters: Lanes<GutterHalf, Bundle> = Demand<GutterHalf, Bundle>().share_out(),
   gutter_edges: List<Span> = [],
@@ -170,7 +191,7 @@ pub fn gutter_lanes(wires: [Wire], cards: Cards, grid: Grid) -> Lanes<GutterHalf
   var demand = Demand<GutterHalf, Bundle>()
   for wire in wires {
     bundle = wire.bundle
-    start_y = wire.origin(cards).y
+    start_y = wire.origin(cards, grid).y
     end_y = port(cards, bundle).y
     match wire.way {
       :straight => {}
@@ -192,9 +213,9 @@ pub fn gutter_lanes(wires: [Wire], cards: Cards, grid: Grid) -> Lanes<GutterHalf
 pub data Arrow { target: ViewId, move: Move, points: List<Point> }
 
 pub fn Wire.arrow(self, cards: Cards, grid: Grid) -> Arrow {
-  start = @origin(cards)
+  start = @origin(cards, grid)
   end = port(cards, @bundle)
-  points: List<Point> = match @way {
+  var points: List<Point> = match @way {
     :straight => [start, Point { x: end.x, y: start.y }]
     :by_gutter => {
       x = grid.gutter_x(@gutter, @bundle)
@@ -213,6 +234,10 @@ pub fn Wire.arrow(self, cards: Cards, grid: Grid) -> Arrow {
 
       corners
     }
+  }
+
+  if @source is :tab(at) {
+    points.insert(0, Point { x: start.x, y: grid.tabs[at].bottom() })
   }
 
   Arrow { target: @bundle.target, move: @bundle.move, points }
