@@ -20,7 +20,8 @@ const min_journey_screens = 3
 pub fn group(kit: Kit, returns: [Returns]) -> List<Journey> {
   heads = given_heads(kit, returns)
   tree = grow_tree(kit, heads)
-  var journeys = split_rows(tree, heads).map(row => Journey {
+  rows = split_rows(tree, heads).map(row => reading_order(kit, tree, row))
+  var journeys = rows.map(row => Journey {
     name: kit.views[row[0]].journey else kit.views[row[0]].name,
     is_reachable: true,
     columns: row.map(view => Column { view }),
@@ -54,6 +55,11 @@ fn given_heads(kit: Kit, returns: [Returns]) -> List<ViewId> {
   )
 }
 
+fn next_screens(kit: Kit, screen: ViewId) -> List<ViewId> {
+  kit.buttons_with_dialogs(screen)
+    .filter_map(button => if button.action is :open(next) | :replace(next) { next } else { none })
+}
+
 data Node { children: List<ViewId> = [], size: Int = 1 }
 type Tree = Map<ViewId, Node>
 
@@ -61,8 +67,8 @@ type Tree = Map<ViewId, Node>
 fn grow_tree(kit: Kit, heads: [ViewId]) -> Tree {
   var tree = Map.of(heads, head => (head, Node {})), done = 0
   while done < tree.size {
-    for button in kit.buttons_with_dialogs(tree.key_at(done)) {
-      if button.action is :open(next) | :replace(next) and not tree.has(next) {
+    for next in next_screens(kit, tree.key_at(done)) {
+      if not tree.has(next) {
         tree[next] = Node {}
         tree.value_at(done).children.push(next)
       }
@@ -79,29 +85,50 @@ fn grow_tree(kit: Kit, heads: [ViewId]) -> Tree {
   tree
 }
 
-// A row follows its longest branch. Short side trips come just after the screen that they leave,
-// which keeps their arrows short. Rows are in the order of their first screens in the kit file.
-fn split_rows(tree: Tree, heads: [ViewId]) -> List<List<ViewId>> {
-  var rows = List<List<ViewId>>(), waiting_heads = copy heads
+// A row keeps its longest branch and its short side trips. Rows are in the order of their first
+// screens in the kit file.
+fn split_rows(tree: Tree, heads: [ViewId]) -> List<Set<ViewId>> {
+  var rows = List<Set<ViewId>>(), waiting_heads = copy heads
   while waiting_heads.pop() is some(head) {
-    var row = List<ViewId>(), waiting: List<ViewId> = [head]
-    while waiting.pop() is some(screen) {
-      row.push(screen)
-      branches = tree[screen].children.sorted_by(child => tree[child].size)
-      for at, branch in reverse branches {
-        is_longest = at == branches.size - 1
-        if is_longest or tree[branch].size < min_journey_screens {
-          waiting.push(branch)
+    var row = Set.of([head]), done = 0
+    while done < row.size {
+      branches = tree[row.key_at(done)].children.sorted_by(child => -tree[child].size)
+      for at, branch in branches {
+        if at == 0 or tree[branch].size < min_journey_screens {
+          row.add(branch)
         } else {
           waiting_heads.push(branch)
         }
       }
+
+      done += 1
     }
 
     rows.push(row)
   }
 
-  rows.sorted_by(row => Int(row[0]))
+  rows.sorted_by(row => Int(row.key_at(0)))
+}
+
+type Visit = enter(ViewId) | leave(ViewId)
+
+// Puts each screen after those that lead to it, as far as loops allow, so that arrows run to the
+// right. That's the reverse of the order in which a depth-first walk leaves them. The walk takes
+// long branches first, which puts short side trips next to the screen that they leave.
+fn reading_order(kit: Kit, tree: Tree, row: Set<ViewId>) -> List<ViewId> {
+  var entered = Set<ViewId>(), left = List<ViewId>(), visits: List<Visit> = [:enter(row.key_at(0))]
+  while visits.pop() is some(visit) {
+    match visit {
+      :leave(screen) => left.push(screen)
+      :enter(screen) => if entered.add(screen) {
+        visits.push(:leave(screen))
+        onward = next_screens(kit, screen).filter(next => row.has(next))
+        for next in onward.sorted_by(next => tree[next].size) { visits.push(:enter(next)) }
+      }
+    }
+  }
+
+  left.reversed()
 }
 
 // A dialog with several owners goes beneath the first.

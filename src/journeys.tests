@@ -46,6 +46,22 @@ test "a long side branch gets its own row, and a short one stays beside its scre
   expect rows(source) == ["Hub: Hub C1 C2 A1 A2 A3 A4", "B1: B1 B2 B3"]
 }
 
+test "a shortcut doesn't pull a screen ahead of the others that lead to it" {
+  expect rows("""
+    screen Home
+      Deal -> open Item
+      Search -> open List
+    screen Item
+      Again -> open Home
+    screen List
+      Pick -> open Item
+      Map -> replace Map
+    screen Map
+      Pick -> open Item
+    """)
+    == ["Home: Home List Map Item"]
+}
+
 test "dialogs go beneath their first owner, and what can't be reached goes last" {
   expect rows("""
     screen Home
