@@ -8,14 +8,17 @@ tabs Main
   Profile -> Profile
 
 screen Welcome
+  look picture
   journey Getting started
   Get started -> replace Sign in
 
 screen Sign in
+  look form
   Continue -> replace Explore
   Forgot password -> open Reset password
 
 screen Reset password
+  look form
   Back -> back
   Send link -> show Link sent
 
@@ -23,12 +26,14 @@ dialog Link sent
   Close -> close
 
 screen Explore
+  look grid
   journey Finding a stay
   tabs Main
   Search -> open Results
   Today's pick -> open Stay
 
 screen Results
+  look list
   tabs Main
   Back -> back
   Show on map -> replace Map
@@ -39,11 +44,13 @@ dialog Filters
   Apply -> close
 
 screen Map
+  look map
   tabs Main
   Back -> back
   View stay -> open Stay
 
 screen Stay
+  look picture
   Back -> back
   Reserve -> open Dates
   Share -> show Share
@@ -52,11 +59,13 @@ dialog Share
   Close -> close
 
 screen Dates
+  look form
   journey Booking
   Back -> back
   Continue -> replace Checkout
 
 screen Checkout
+  look list
   Back -> back
   Pay -> show Confirm payment
 
@@ -65,33 +74,39 @@ dialog Confirm payment
   Cancel -> close
 
 screen Booked
+  look success
   Close -> close
   View trip -> replace Trip
 
 screen Trips
+  look grid
   journey On the trip
   tabs Main
   Next trip -> open Trip
 
 screen Trip
+  look map
   Back -> back
   Message host -> open Chat
 
 screen Chat
+  look chat
   Back -> back
 
 screen Profile
+  look profile
   journey Account
   tabs Main
   Edit details -> open Your details
-  Saved stays -> open Saved
+  Help -> open Help
 
 screen Your details
+  look form
   Back -> back
   Save -> show Details saved
 
 dialog Details saved
   Done -> close
 
-screen Saved
+screen Help
   Back -> back

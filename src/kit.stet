@@ -6,11 +6,15 @@ pub data Kit { name: Text, about: Text, views: List<View> }
 pub type ViewId = index of Kit.views
 pub type Kind = screen | dialog
 
+// What's sketched inside a screen's outline.
+pub type Look = text | picture | list | grid | form | map | chat | profile | success
+
 pub data View {
   name: Text,
   kind: Kind,
   line: Int,
   buttons: List<Button> = [],
+  look: Look = :text,
   journey: Text? = none,  // The name of the journey that starts here.
 }
 

@@ -1,6 +1,6 @@
 // Reads a kit file. A line at the margin is a heading, and the indented lines below it are its own.
 import unicode
-import ./kit { Action, Button, Kind, Kit, View, ViewId }
+import ./kit { Action, Button, Kind, Kit, Look, View, ViewId }
 
 pub data Mistake { line: Int, message: Text }
 
@@ -157,6 +157,8 @@ fn fill_view(edit view: View, names: Names, bars: Bars, body: [Line]) {
 
     (setting, value) = line.text.cut(' ')
     match (setting, value) {
+      ("look", some(name)) => view.look = Look.from_name(name)
+        else fail mistake(line.number, "the looks are {Look.all.map(look => look.name).join(", ")}")
       ("journey", some(name)) => view.journey = name
       ("tabs", some(name)) => view.buttons.extend(
         bars.get(unicode.name_key(name))

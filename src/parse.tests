@@ -64,6 +64,13 @@ test "a mistake in a button is reported with its line" {
     == "2: expected open SCREEN, replace SCREEN, show DIALOG, back or close after '->'"
 }
 
+test "a screen can name a journey and choose a look" {
+  view = parse("screen A\n journey First steps\n look map").views[0]
+  expect view.journey == "First steps" and view.look is :map
+  expect complaint("screen A\n look nice")
+    == "2: the looks are text, picture, list, grid, form, map, chat, profile, success"
+}
+
 test "a link that several screens or bars share is one link" {
   kit = parse("""
     screen Home

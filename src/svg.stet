@@ -4,6 +4,7 @@ import ./arrows
 import ./cards { Card, Key, Rect, list_indent, pitch }
 import ./kit { Kit, Move }
 import ./layout { Band, Sheet, Tab, band_padding, margin, tab_label_x }
+import ./looks
 import ./shapes { circle, group_at, line_of_text, rounded, text }
 
 const style: Html = embed "style.html"
@@ -16,7 +17,7 @@ pub fn draw(kit: Kit, sheet: Sheet) -> Text {
   ]
   for band in sheet.bands { parts.push(draw_band(band)) }
   for at, tab in sheet.tabs { parts.push(draw_tab(tab, at)) }
-  for _, card in sheet.cards { parts.push(draw_card(card, sheet.tabs)) }
+  for _, card in sheet.cards { parts.push(draw_card(kit, card, sheet.tabs)) }
   for arrow in sheet.arrows { parts.push(arrows.draw(arrow.move, arrow.points)) }
   moves = Move.all.filter(move => sheet.arrows.any(arrow => arrow.move == move))
   parts.push(arrows.legend(moves, margin, sheet.legend_y))
@@ -62,14 +63,14 @@ fn draw_tab(tab: Tab, at: Int) -> Html {
   ])
 }
 
-fn draw_card(card: Card, tabs: [Tab]) -> Html {
+fn draw_card(kit: Kit, card: Card, tabs: [Tab]) -> Html {
   middle = card.rect.width / 2
   outline = Rect { ..card.rect, x: 0, y: 0 }
   var parts: List<Html> = match card.kind {
     :screen => [
       rounded("outline", outline, 20),
       rounded("ink", Rect { x: middle - 18, y: 8, width: 36, height: 5 }, 2),
-      rounded("wire", card.body, 6),
+      looks.draw(kit.views[card.view].look, card.body),
     ]
     // The neck hangs a dialog from the card above it.
     :dialog if card.is_tucked => [
