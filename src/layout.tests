@@ -1,4 +1,5 @@
 import ./kit { Move, ViewId }
+import ./parse
 import ./samples
 import ./wiring { Point }
 
@@ -126,4 +127,14 @@ test "arrows that go to different places may cross, but never run together" (see
       }
     }
   }
+}
+
+test "an arrow from a lower row doesn't climb over the row that it's going to" {
+  sheet = sheet_of(
+    parse.parse(
+      "screen A\n Go -> open B\nscreen B\n Go -> open C\nscreen C\n journey Next\n Back -> back"
+    )
+  )
+  arrow = sheet.arrows.first_where(arrow => arrow.move is :back) else panic("C goes back")
+  expect arrow.points.all(point => point.y > sheet.cards[arrow.target].rect.y)
 }

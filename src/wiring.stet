@@ -2,7 +2,8 @@
 //
 // Arrows run up and down in gutters, and across in channels. Gutter n is to the left of column n,
 // and channel n is above row n. An arrow leaves its button into a gutter. If its target isn't
-// beside that gutter, it crosses over in the channel above the target.
+// beside that gutter, it crosses over in a channel: the one below the target's row if it comes
+// from further down, and otherwise the one above.
 import ./cards { Card, Rect, Side, pitch }
 import ./kit { Move, TabLink, ViewId }
 import ./lanes { Demand, Lanes, Span }
@@ -21,15 +22,16 @@ type Source = button(ViewId, Point) | tab(Int)
 pub data Wire { source: Source, gutter: Int, bundle: Bundle, way: Way }
 
 // A straight wire goes to the next screen in its row, without turning.
-type Way = straight | by_gutter | by_channel
+type Way = straight | by_gutter | by_channel(Int)
 
 pub fn plan(cards: Cards, tab_links: [TabLink]) -> List<Wire> {
   var wires = List<Wire>()
 
   // The tab bar is above the rows, and its arrows come down the first gutter.
   for at, link in tab_links {
-    bundle = Bundle { target: link.target, move: :tab, entry: entry_from(0, cards[link.target]) }
-    way: Way = if bundle.entry is :top { :by_channel } else { :by_gutter }
+    target = cards[link.target]
+    bundle = Bundle { target: link.target, move: :tab, entry: entry_from(0, 0, target) }
+    way: Way = if bundle.entry is :top { :by_channel(target.row) } else { :by_gutter }
     wires.push(Wire { source: :tab(at), gutter: 0, bundle, way })
   }
 
@@ -46,7 +48,7 @@ pub fn plan(cards: Cards, tab_links: [TabLink]) -> List<Wire> {
         bundle = Bundle {
           target: exit.target,
           move: key.button.action.move(),
-          entry: entry_from(gutter, target),
+          entry: entry_from(card.row, gutter, target),
         }
 
         wires.push(Wire {
@@ -70,13 +72,18 @@ fn gutter_beside(card: Card, side: Side) -> Int {
 }
 
 // A dialog has a card above it, so it can't be entered from the top.
-fn entry_from(gutter: Int, target: Card) -> Entry {
+fn entry_from(row: Int, gutter: Int, target: Card) -> Entry {
   if target.kind is :dialog or gutter == gutter_beside(target, :right) { return :side(:right) }
-  if gutter == gutter_beside(target, :left) { :side(:left) } else { :top }
+  if gutter == gutter_beside(target, :left) { return :side(:left) }
+  if row <= target.row { return :top }
+  :side(if gutter < target.column { :left } else { :right })
 }
 
 fn way_to(target: Card, entry: Entry, source: Card, gutter: Int) -> Way {
-  if entry is not :side(side) or gutter_beside(target, side) != gutter { return :by_channel }
+  if entry is not :side(side) or gutter_beside(target, side) != gutter {
+    return :by_channel(if source.row > target.row { target.row + 1 } else { target.row })
+  }
+
   are_neighbors = source.kind is :screen
     and target.kind is :screen
     and source.row == target.row
@@ -159,8 +166,7 @@ pub fn Grid.gutter_width(self, gutter: Int) -> Int {
   2 * clearance + max(count - 1, 2) * lane_gap
 }
 
-fn Grid.channel_y(self, cards: Cards, bundle: Bundle) -> Int {
-  row = cards[bundle.target].row
+fn Grid.channel_y(self, row: Int, bundle: Bundle) -> Int {
   @row_tops[row] - clearance - @channels.number(row, bundle) * lane_gap
 }
 
@@ -177,10 +183,10 @@ fn Grid.gutter_x(self, gutter: Int, bundle: Bundle) -> Int {
 pub fn channel_lanes(wires: [Wire], cards: Cards) -> Lanes<Int, Bundle> {
   var demand = Demand<Int, Bundle>()
   for wire in wires {
-    if wire.way is not :by_channel { continue }
+    :by_channel(row) = wire.way else continue
     target = cards[wire.bundle.target]
     end = if wire.last_gutter(cards) is some(gutter) { 2 * gutter } else { 2 * target.column + 1 }
-    demand.ask(target.row, wire.bundle, Span.between(2 * wire.gutter, end))
+    demand.ask(row, wire.bundle, Span.between(2 * wire.gutter, end))
   }
 
   demand.share_out()
@@ -196,8 +202,8 @@ pub fn gutter_lanes(wires: [Wire], cards: Cards, grid: Grid) -> Lanes<GutterHalf
     match wire.way {
       :straight => {}
       :by_gutter => demand.ask(bundle.half_of(wire.gutter), bundle, Span.between(start_y, end_y))
-      :by_channel => {
-        y = grid.channel_y(cards, bundle)
+      :by_channel(row) => {
+        y = grid.channel_y(row, bundle)
         demand.ask(bundle.half_of(wire.gutter), bundle, Span.between(start_y, y))
         if wire.last_gutter(cards) is some(gutter) {
           demand.ask(bundle.half_of(gutter), bundle, Span.between(y, end_y))
@@ -221,9 +227,9 @@ pub fn Wire.arrow(self, cards: Cards, grid: Grid) -> Arrow {
       x = grid.gutter_x(@gutter, @bundle)
       [start, Point { x, y: start.y }, Point { x, y: end.y }, end]
     }
-    :by_channel => {
+    :by_channel(row) => {
       x = grid.gutter_x(@gutter, @bundle)
-      y = grid.channel_y(cards, @bundle)
+      y = grid.channel_y(row, @bundle)
       var corners: List<Point> = [start, Point { x, y: start.y }, Point { x, y }]
       if @last_gutter(cards) is some(gutter) {
         last_x = grid.gutter_x(gutter, @bundle)
