@@ -116,3 +116,35 @@ pub fn resolve(kit: Kit) -> List<Returns> {
 
   returns
 }
+
+data Arrival { previous: Place, label: Text }
+
+// The shortest way to each place, for showing someone why a screen is listed.
+pub type Directions { arrivals: Map<Place, Arrival?>, nearest: Map<(ViewId, ViewId?), Place> }
+
+pub fn Directions.new(kit: Kit) -> Directions {
+  places = explore(kit)
+  var directions = Directions { arrivals: Map(), nearest: Map() }
+  directions.arrivals.put(places.key_at(0), none)
+  for place in places {
+    _ = directions.nearest.get_or_insert((place.top(), place.beneath()), place)
+    for button in kit.views[place.top()].buttons {
+      if place.after(button.action) is some(next) and not directions.arrivals.has(next) {
+        directions.arrivals.put(next, Arrival { previous: place, label: button.label })
+      }
+    }
+  }
+
+  directions
+}
+
+// Returns the labels to press for `view` to be on top of `beneath`, which `resolve` has to list.
+pub fn Directions.to(self, view: ViewId, beneath: ViewId) -> List<Text> {
+  var labels = List<Text>(), place = @nearest[(view, beneath)]
+  while @arrivals[place] is some(arrival) {
+    labels.push(arrival.label)
+    place = arrival.previous
+  }
+
+  labels.reversed()
+}

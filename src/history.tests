@@ -85,6 +85,15 @@ test "a screen can lie beneath itself, and that earlier visit outlasts a replace
   expect beneath(kit, "Thanks") == "Product -"
 }
 
+fn pressed(kit: Kit, stack: [ViewId], action: Action) -> List<ViewId> {
+  var next = copy stack
+  if kit.views[stack[stack.size - 1]].kind is :dialog or action is :back { _ = next.pop() }
+  if action is :replace(_) { _ = next.pop() }
+  if action is :tab(_) { next.clear() }
+  if action.target() is some(target) { next.push(target) }
+  next
+}
+
 // Uses the app as a person would, with a whole history, and notes each view with the one beneath
 // it.
 fn pairs_seen(kit: Kit, max_height: Int) -> Set<(ViewId, ViewId?)> {
@@ -95,11 +104,7 @@ fn pairs_seen(kit: Kit, max_height: Int) -> Set<(ViewId, ViewId?)> {
     top = stack[stack.size - 1]
     pairs.add((top, if stack.size > 1 { stack[stack.size - 2] } else { none }))
     for button in kit.views[top].buttons {
-      var next = copy stack
-      if kit.views[top].kind is :dialog or button.action is :back { _ = next.pop() }
-      if button.action is :replace(_) { _ = next.pop() }
-      if button.action is :tab(_) { next.clear() }
-      if button.action.target() is some(target) { next.push(target) }
+      next = pressed(kit, stack, button.action)
       if not next.is_empty() { waiting.push(next) }
     }
   }
@@ -117,4 +122,22 @@ test "the returns are those that a person finds by pressing every button" (seed:
 
   // No screen has to be passed twice on the way to a pair, so a taller history adds nothing.
   expect listed == pairs_seen(kit, max_height: kit.count(:screen) + 1)
+}
+
+test "following the directions puts each listed screen beneath its view" (seed: u64) {
+  kit = samples.random_kit(seed, max_screens: 8)
+  directions = Directions(kit)
+  for view, returns in resolve(kit) {
+    for screen in returns.screens {
+      var stack: List<ViewId> = [ViewId(0)]
+      for label in directions.to(ViewId(view), screen) {
+        button = kit.views[stack[stack.size - 1]].buttons.first_where(
+          button => button.label == label
+        ) else panic("the directions name a button that isn't there")
+        stack = pressed(kit, stack, button.action)
+      }
+
+      expect stack.last_items(2) == [screen, ViewId(view)]
+    }
+  }
 }

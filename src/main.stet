@@ -8,6 +8,7 @@ import ./layout
 import ./parse
 import ./report
 import ./svg
+import ./warnings
 
 // Draws how an interface kit's screens connect, as an SVG sheet.
 data Options {
@@ -53,6 +54,10 @@ fn run(options: Options) {
   }
 
   returns = history.resolve(kit)
+  for warning in warnings.find(kit, returns) {
+    io.print_error("screenflow: line {warning.line}: warning: {warning.message}")
+  }
+
   rows = journeys.group(kit, returns)
   output = if options.routes {
     report.routes(kit, returns, rows)

@@ -48,3 +48,12 @@ test "a kit that is wrong or can't be read is refused" with scenarios {
     expect run_command("latin.kit") == refusal(2, "the kit file isn't UTF-8 text")
   })
 }
+
+test "a warning goes to standard error, and the output is still made" with scenarios {
+  with_tool(() => {
+    expect run_command("- --routes", input: "screen A\nscreen B") == CommandResult {
+      stdout: "A: A\nNot reachable: B\n",
+      stderr: "screenflow: line 2: warning: 'B' can't be reached from the first screen\n",
+    }
+  })
+}

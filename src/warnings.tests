@@ -1,0 +1,39 @@
+import ./parse
+
+fn warnings_for(source: Str) -> List<Text> {
+  kit = parse.parse(source)
+  find(kit, history.resolve(kit)).map(warning => "{warning.line}: {warning.message}")
+}
+
+test "a Back button with nowhere to go, and a view that can't be reached" {
+  expect warnings_for(
+    "screen Splash\n Go -> replace Home\nscreen Home\n Back -> back\ndialog Old\n Close -> close"
+  )
+    == [
+      "4: nothing ever lies beneath 'Home' to go back to",
+      "5: 'Old' can't be reached from the first screen",
+    ]
+}
+
+test "an earlier visit to a replaced screen is pointed out, with the way there" {
+  source = """
+    screen Log in
+      New here -> open Sign up
+      Submit -> replace Home
+    screen Sign up
+      Have an account -> replace Log in
+    screen Home
+      Back -> back
+    """
+  expect warnings_for(source) == [
+    "7: 'Home' replaces 'Log in', but can still go back to it after pressing: New here > Have an account > Submit",
+  ]
+  expect warnings_for(source.replace("replace Log in", "back"))
+    == ["7: nothing ever lies beneath 'Home' to go back to"]
+}
+
+test "an ordinary replacement needs no warning" {
+  expect warnings_for(
+    "screen A\n Go -> open B\nscreen B\n Go -> replace C\nscreen C\n Back -> back"
+  ).is_empty()
+}
