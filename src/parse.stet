@@ -54,7 +54,9 @@ fn split_sections(source: Str) -> List<Section> {
   for index, raw in source.trim_prefix("\u{feff}").lines() {
     number = index + 1
     text = unicode.words(raw).join(" ")
-    if text.is_empty() or text.starts_with("#") { continue }
+
+    // A comment needs its space, so that a button such as "#1 seller" isn't silently dropped.
+    if text.is_empty() or text == "#" or text.starts_with("# ") { continue }
     if text.chars.any(c => unicode.category(c).label == "Cc") {
       fail mistake(number, "the line has a control character")
     }

@@ -27,6 +27,11 @@ test "a kit is read with its views and buttons" {
   ]
 }
 
+test "a label that begins with # isn't a comment" {
+  buttons = parse("#\nscreen A\n #1 seller -> open A\n # Old -> back").views[0].buttons
+  expect buttons.map(button => button.label) == ["#1 seller"]
+}
+
 test "a file from Windows reads the same" {
   expect parse("\u{feff}" + shop.replace("\n", "\r\n")) == parse(shop)
 }
