@@ -1,0 +1,24 @@
+#!/bin/sh
+# Draws a kit far larger than any that's sold: 2,000 screens, which share a dialog and a tab bar.
+set -eu
+
+awk 'BEGIN {
+  print "tabs Main\n First -> S0\n Second -> S1000\ndialog Offline\n Close -> close" > "shared.kit"
+  for (i = 0; i < 2000; i++) {
+    print "screen S" i "\n tabs Main\n Back -> back\n Retry -> show Offline"
+    if (i < 1999) print " Next -> " (i % 2 ? "open" : "replace") " S" i + 1
+    print " Jump -> open S" (i * 7 + 3) % 2000
+  }
+}' > screens.kit
+cat screens.kit shared.kit > large.kit
+
+"$PROGRAM" large.kit -o large.svg 2> warnings
+test "$(grep -c '<g class="screen"' large.svg)" = 2000
+test "$(grep -c '<g class="dialog"' large.svg)" = 1
+tail -n 1 large.svg | grep -q '</svg>'
+
+# There is one arrow for each tab, and one in the legend.
+test "$(grep -c '<g class="arrow tab"' large.svg)" = 3
+
+"$PROGRAM" large.kit --routes > routes 2> warnings
+test "$(grep 'Offline: Close' routes | tr '|' '\n' | wc -l)" -eq 2000
