@@ -4,8 +4,11 @@ import ./cards { Rect }
 import ./kit { Look }
 import ./shapes { circle, group_at, path, rounded }
 
+// One screen with many buttons stretches its whole row, and sketches needn't fill all of that.
+const max_height = 280
+
 pub fn draw(look: Look, body: Rect) -> Html {
-  (width, height) = (body.width, body.height - 2)
+  (width, height) = (body.width, min(body.height - 2, max_height))
   parts = match look {
     :text => repeat(0, height, 12, (at, y) => bar(0, y + 3, width - [0, 14, 6, 56][at % 4]))
     :picture => [
@@ -113,4 +116,10 @@ test "every look draws something, in the least space and in plenty" {
   look = each(Look.all)
   drawn = draw(look, Rect { x: 0, y: 0, width: 144, height: each(78, 400) })
   expect drawn.text().count("<rect") >= 1 and not drawn.text().contains("=\"-")
+}
+
+test "a sketch stops growing in a very tall screen" {
+  look = each(Look.all)
+  tall = Rect { x: 0, y: 0, width: 144, height: 400 }
+  expect draw(look, Rect { ..tall, height: 100_000 }).text() == draw(look, tall).text()
 }
