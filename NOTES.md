@@ -23,3 +23,20 @@
 5. Every arrow leaves its own button and ends at the screen that the button leads to. It crosses no
    screen, and never runs along an arrow that goes elsewhere.
 6. A mistake in the kit file is reported with its line, and never turns into a wrong sheet.
+
+## Other rules
+- A dialog that shows another dialog gives way to it, so the second closes to the screen.
+- A dialog with several owners is drawn once, beneath the first on the sheet. Its Close lists them all.
+- A screen that several journeys lead to joins the one whose first screen, tab or `journey` line is
+  the fewest screens away. Rows are in the order of their first screens in the kit file.
+- A row with no `journey` line is named after its first screen.
+- Only routes from the first screen count. What can't be reached goes in a last row, "Not reachable",
+  and is never a return destination.
+- A Back button on a screen that's only sometimes first in the history lists just its screens on the
+  sheet. `--routes` adds "(nothing beneath)".
+- All tab bars are merged into one on the sheet, where a link is a label and its screen. Each screen
+  shows the numbers of its own tabs. A bar that no screen uses isn't drawn.
+- Arrows of one kind to one screen may merge.
+- Long names wrap, and are never cut off.
+- Only the first mistake in a kit is reported, and then nothing is written.
+- `--out` refuses to overwrite the kit file.

@@ -1,6 +1,54 @@
 #!/bin/sh
-# Runs the built program, $PROGRAM, in an empty folder.
+# Runs the built program, $PROGRAM, in an empty folder, on the example in README.md.
 set -eu
 
-printf 'screen Home\n Cart -> open Cart\nscreen Cart\n Back -> back\n' > home.kit
-"$PROGRAM" home.kit --routes | grep -q 'Cart: Back -> Home'
+cat > shop.kit <<'END'
+kit Corner Shop
+about A small storefront
+
+tabs Main
+  Shop -> Home
+  Orders -> Orders
+
+screen Home
+  look grid
+  tabs Main
+  Cart -> open Checkout
+
+screen Checkout
+  Back -> back
+  Pay -> show Confirm
+
+dialog Confirm
+  Pay now -> replace Receipt
+  Cancel -> close
+
+screen Receipt
+  look success
+  Back -> back
+
+screen Orders
+  journey After the sale
+  tabs Main
+  Last order -> open Receipt
+END
+
+cat > expected <<'END'
+Home: Home, Checkout
+  Checkout: Back -> Home
+  Confirm: Cancel -> Checkout
+After the sale: Orders, Receipt
+  Receipt: Back -> Orders | Home
+END
+
+"$PROGRAM" shop.kit --routes > routes
+diff expected routes
+
+"$PROGRAM" shop.kit -o shop.svg 2> warnings
+test ! -s warnings
+"$PROGRAM" - < shop.kit | cmp - shop.svg
+grep -q '>to Home</text>' shop.svg
+
+code=0
+"$PROGRAM" shop.kit -o missing/shop.svg 2> error || code=$?
+test "$code" = 3
