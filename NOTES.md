@@ -38,5 +38,5 @@
   shows the numbers of its own tabs. A bar that no screen uses isn't drawn.
 - Arrows of one kind to one screen may merge.
 - Long names wrap, and are never cut off.
-- Only the first mistake in a kit is reported, and then nothing is written.
+- One mistake in a kit is reported at a time, and then nothing is written.
 - `--out` refuses to overwrite the kit file.
