@@ -7,9 +7,10 @@
   is replaced by Home: the first Log in still lies beneath Home. We take "replaced screen" to mean
   the visit that was replaced. So Home's Back lists Log in, as a real app would go there, and the
   command warns about it and names the buttons that get there.
-- **Does a dialog stay in the history?** We say no. Any of its buttons dismisses it first, and then
-  acts on the screen that owns it. So "replace" in a dialog replaces the owner, and Back never leads
-  to a dialog.
+- **Does a dialog stay in the history?** We say no. Any of its buttons dismisses it, so Back never
+  leads to a dialog. `open`, `replace` and `show` then act on the screen that owns it, so `replace` in
+  a dialog replaces the owner. `back` and `close` only dismiss it: `Discard -> back` in a dialog leads
+  to the owner, and not to what's beneath the owner.
 - **Is Close different from Back?** The spec gives one way of going back, so both go back one step.
 - **What does a tab do to the history?** We say that it starts a new one, with nothing beneath.
 

@@ -48,7 +48,7 @@ pub fn Kit.dialogs_of(self, screen: ViewId) -> List<ViewId> {
   copy views.keys()[1..]
 }
 
-// Returns all the buttons that act on a screen: its own, and then those of its dialogs.
+// Returns a screen's own buttons, and then those of its dialogs.
 pub fn Kit.buttons_with_dialogs(self, screen: ViewId) -> List<Button> {
   @views[screen].buttons + @dialogs_of(screen).flat_map(dialog => @views[dialog].buttons)
 }

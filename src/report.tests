@@ -21,3 +21,17 @@ test "each Back button is listed with its destinations" {
     "  Draft: Back -> (never reached)",
   ]
 }
+
+test "Back in a dialog only dismisses it, just as Close does" {
+  kit = parse.parse("""
+    screen Inbox
+      Write -> open Draft
+    screen Draft
+      Leave -> show Unsaved
+    dialog Unsaved
+      Discard -> {each("back", "close")}
+    """)
+  returns = history.resolve(kit)
+  expect routes(kit, returns, journeys.group(kit, returns)).lines()
+    == ["Inbox: Inbox, Draft", "  Unsaved: Discard -> Draft"]
+}
