@@ -120,8 +120,19 @@ test "the returns are those that a person finds by pressing every button" (seed:
     if returns.can_be_first { listed.add((ViewId(view), none)) }
   }
 
-  // No screen has to be passed twice on the way to a pair, so a taller history adds nothing.
-  expect listed == pairs_seen(kit, max_height: kit.count(:screen) + 1)
+  // No screen has to lie twice beneath the top one, which may have a dialog over it. So a taller
+  // history adds nothing.
+  expect listed == pairs_seen(kit, max_height: kit.count(:screen) + 2)
+}
+
+test "a destination may take every screen, one more visit and a dialog to find" {
+  kit =
+    "screen A\n Go -> open B\nscreen B\n Go -> open B\n Ask -> show D\ndialog D\n Go -> replace A"
+  expect beneath(kit, "A") == "A B -"
+
+  a_over_b: (ViewId, ViewId?) = (ViewId(0), ViewId(1))
+  expect not pairs_seen(parse.parse(kit), max_height: 3).has(a_over_b)
+  expect pairs_seen(parse.parse(kit), max_height: 4).has(a_over_b)
 }
 
 test "following the directions puts each listed screen beneath its view" (seed: u64) {

@@ -1,3 +1,5 @@
+import ./samples
+
 const shop = """
   # A comment.
   kit Corner  shop
@@ -25,6 +27,11 @@ test "a kit is read with its views and buttons" {
     Button { label: "Done", action: :replace(ViewId(0)), line: 10 },
     Button { label: "No", action: :back, line: 12 },
   ]
+}
+
+test "a generated kit is read just as it was written" (seed: u64) {
+  sample = samples.random_sample(seed, max_screens: 12)
+  expect parse(sample.source()) == sample.kit
 }
 
 test "a label that begins with # isn't a comment" {

@@ -1,44 +1,168 @@
-// Generated kits, for the tests of every module.
+// Generated kits, for the tests of every module. Each is made along with the text of its file, and
+// without the reader, so that no test has to take the reader's word for what the file says.
 import random
-import ./kit { Kit }
-import ./parse
+import unicode
+import ./kit { Action, Button, Kind, Kit, Look, View, ViewId }
 
-// Every third name takes several lines on the sheet.
-fn name(letter: Str, number: Int) -> Text {
-  "{letter}{number}" + if number % 3 == 2 { " with a name that has to wrap" } else { "" }
+pub data Sample { kit: Kit, lines: List<Text>, line_ending: Text }
+
+pub fn Sample.source(self) -> Text { @lines.join(@line_ending) }
+
+pub fn random_kit(seed: u64, max_screens: Int) -> Kit { random_sample(seed, max_screens).kit }
+
+type Section = title | about | bar(Int) | view(ViewId)
+
+// A screen has this bar's tabs after its first `at` buttons.
+data BarUse { screen: ViewId, at: Int, bar: Int }
+
+type Writer {
+  rng: random.Rng,
+  kit: Kit = Kit { name: "", about: "", views: [] },
+  lines: List<Text> = [],
+  bars: List<List<Button>> = [[], []],
+  bar_uses: List<BarUse> = [],
 }
 
-// Writes a kit of screens S0, S1… and dialogs D0, D1…, with buttons that lead anywhere.
-pub fn random_kit(seed: u64, max_screens: Int) -> Kit {
-  var rng = random.new(seed), text = ""
-  screens = 1 + rng.below(max_screens)
-  dialogs = rng.below(max_screens / 2 + 2)
-  for bar in 0..2 {
-    text.add("tabs Bar {bar}\n")
-    for tab in 0..1 + rng.below(3) { text.add("  Tab {tab} -> {name("S", rng.below(screens))}\n") }
-  }
+// Makes a kit whose buttons lead anywhere, and writes it as untidily as README.md allows.
+pub fn random_sample(seed: u64, max_screens: Int) -> Sample {
+  var writer = Writer { rng: random.new(seed) }
+  writer.name_views(max_screens)
 
-  for view in 0..screens + dialogs {
-    text.add(
-      if view < screens {
-        "screen {name("S", view)}\n"
-      } else {
-        "dialog {name("D", view - screens)}\n"
+  // In a sparse kit much can't be reached, and in a busy one Back has many destinations.
+  min_buttons = writer.rng.below(3)
+  for section in writer.order_sections() {
+    match section {
+      :title => {
+        writer.kit.name = "Tea & <Toast>"
+        _ = writer.heading("kit {writer.kit.name}")
       }
-    )
-    if view < screens and rng.below(5) == 0 { text.add("  tabs Bar {rng.below(2)}\n") }
-    if view < screens and rng.below(9) == 0 { text.add("  journey From {view}\n") }
-    for button in 0..rng.below(5) {
-      action = match rng.below(8) {
-        0..=2 => "open {name("S", rng.below(screens))}"
-        3 | 4 => "replace {name("S", rng.below(screens))}"
-        5 if dialogs > 0 => "show {name("D", rng.below(dialogs))}"
-        else => "back"
+      :about => {
+        writer.kit.about = "From cart -> door"
+        _ = writer.heading("about {writer.kit.about}")
       }
-
-      text.add("  Button {button}{" that wraps".repeat([0, 0, 2, 5][rng.below(4)])} -> {action}\n")
+      :bar(bar) => writer.write_bar(bar)
+      :view(id) => writer.write_view(id, min_buttons)
     }
   }
 
-  parse.parse(text)
+  // A bar may be written below its screens, so its lines are only known now.
+  var kit = take writer.kit
+  for use in writer.bar_uses {
+    edit buttons = kit.views[use.screen].buttons
+    buttons = buttons[..use.at] + writer.bars[use.bar] + buttons[use.at..]
+  }
+
+  Sample { kit, lines: writer.lines, line_ending: ["\n", "\r\n"][writer.rng.below(2)] }
+}
+
+fn Writer.one_of(edit self, choices: [Str]) -> Text { choices[@rng.below(choices.size)] }
+
+// Some names take several lines on the sheet, and some have words or signs of the file's own.
+fn Writer.name_views(edit self, max_screens: Int) {
+  var kinds = List.filled(1 + @rng.below(max_screens), Kind.screen)
+  kinds.grow_by(@rng.below(max_screens / 2 + 2), :dialog)
+  @rng.shuffle(edit kinds[1..])
+  for at, kind in kinds {
+    long = " with a name that has to wrap"
+    ending = @one_of(["", "", long, long, " café <&>", " # back"])
+    letter = if kind is :screen { "S" } else { "D" }
+    @kit.views.push(View { name: "{letter}{at}{ending}", kind, line: 0 })
+  }
+}
+
+fn Writer.order_sections(edit self) -> List<Section> {
+  var sections = List.filled_by(@kit.views.size, at => Section.view(ViewId(at)))
+  for section in [Section.title, :about, :bar(0), :bar(1)] {
+    if section is :bar(_) or @rng.below(2) == 0 {
+      sections.insert(@rng.below(sections.size + 1), section)
+    }
+  }
+
+  sections
+}
+
+// Returns the number of the line.
+fn Writer.write(edit self, indent: Str, text: Str) -> Int {
+  if @rng.below(6) == 0 {
+    @lines.push(@one_of(["", " \t", "#", "# screen Old", "  # Old -> back"]))
+  }
+
+  spaced = text.replace(" ", @one_of([" ", " ", "  ", "\t", "\u{a0}"]))
+  @lines.push("{indent}{spaced}{@one_of(["", " "])}")
+  @lines.size
+}
+
+fn Writer.heading(edit self, text: Str) -> Int { @write("", text) }
+
+fn Writer.indented(edit self, text: Str) -> Int { @write(@one_of([" ", "    ", "\t"]), text) }
+
+fn Writer.in_any_case(edit self, name: Str) -> Text {
+  @one_of([name, unicode.upper(name), unicode.lower(name)])
+}
+
+// Chooses a view, and a way to spell its name.
+fn Writer.choose(edit self, kind: Kind) -> (ViewId, Text)? {
+  ids = @kit.ids().filter(id => @kit.views[id].kind == kind)
+  id = try @rng.choice(ids)
+  (id, @in_any_case(@kit.views[id].name))
+}
+
+fn Writer.write_button(edit self, label: Str, action: Action, words: Str) -> Button {
+  Button { label, action, line: @indented("{label}{@one_of([" -> ", "->"])}{words}") }
+}
+
+fn Writer.write_bar(edit self, bar: Int) {
+  _ = @heading("tabs Bar {bar}")
+  for at in 0..1 + @rng.below([3, 3, 8][@rng.below(3)]) {
+    (screen, name) = @choose(:screen) else panic("a kit has a screen")
+    button = @write_button("Tab {at}", :tab(screen), name)
+    @bars[bar].push(button)
+  }
+}
+
+type Entry = button | look | journey | tabs
+
+fn Writer.write_view(edit self, id: ViewId, min_buttons: Int) {
+  var view = @kit.views[id], entries = List.filled(@rng.between(min_buttons, 4), Entry.button)
+  view.line = @heading("{view.kind.name} {view.name}")
+  for (setting, odds) in [(Entry.look, 2), (Entry.tabs, 5), (Entry.journey, 9)] {
+    if view.kind is :screen and @rng.below(odds) == 0 { entries.push(setting) }
+  }
+
+  @rng.shuffle(edit entries)
+  for entry in entries {
+    match entry {
+      :button => {
+        start = @one_of(["Button ", "Button ", "#", "look ", "On -> "])
+        label = "{start}{view.buttons.size}{" that wraps".repeat([0, 0, 2, 5][@rng.below(4)])}"
+        (action, words) = @choose_action()
+        view.buttons.push(@write_button(label, action, words))
+      }
+      :look => {
+        view.look = Look.all[@rng.below(Look.all.size)]
+        _ = @indented("look {view.look.name}")
+      }
+      :journey => {
+        view.journey = "From {Int(id)}"
+        _ = @indented("journey From {Int(id)}")
+      }
+      :tabs => {
+        bar = @rng.below(2)
+        @bar_uses.push(BarUse { screen: id, at: view.buttons.size, bar })
+        _ = @indented("tabs {@in_any_case("Bar {bar}")}")
+      }
+    }
+  }
+
+  @kit.views[id] = view
+}
+
+fn Writer.choose_action(edit self) -> (Action, Text) {
+  (screen, name) = @choose(:screen) else panic("a kit has a screen")
+  match (@rng.below(9), @choose(:dialog)) {
+    (0..=2, _) => (:open(screen), "open {name}")
+    (3 | 4, _) => (:replace(screen), "replace {name}")
+    (5 | 6, some((dialog, dialog_name))) => (:show(dialog), "show {dialog_name}")
+    else => (:back, @one_of(["back", "close"]))
+  }
 }
