@@ -39,5 +39,6 @@
   shows the numbers of its own tabs. A bar that no screen uses isn't drawn.
 - Arrows of one kind to one screen may merge.
 - Long names wrap, and are never cut off.
+- Lines end with LF or CR LF. Any other line break inside a line, such as a lone CR, is a mistake.
 - One mistake in a kit is reported at a time, and then nothing is written.
 - `--out` refuses to overwrite the kit file.

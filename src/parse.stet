@@ -53,6 +53,13 @@ fn split_sections(source: Str) -> List<Section> {
   var sections = List<Section>()
   for index, raw in source.trim_prefix("\u{feff}").lines() {
     number = index + 1
+
+    // Some editors show two lines here. Read as one, a button would vanish into a label or a
+    // comment.
+    if unicode.trim(raw).chars.any(is_line_break) {
+      fail mistake(number, "the line has an unusual line break inside it")
+    }
+
     text = unicode.words(raw).join(" ")
 
     // A comment needs its space, so that a button such as "#1 seller" isn't silently dropped.
@@ -73,6 +80,10 @@ fn split_sections(source: Str) -> List<Section> {
   }
 
   sections
+}
+
+fn is_line_break(c: Char) -> Bool {
+  c is '\r' | '\u{b}' | '\u{c}' | '\u{85}' | '\u{2028}' | '\u{2029}'
 }
 
 fn Section.required_name(self) -> Str {

@@ -1,3 +1,4 @@
+import sim
 import ./samples
 
 const shop = """
@@ -112,6 +113,41 @@ test "a mistake in a tab bar is reported with its line" {
   expect complaint(bar + "tabs t") == "4: there is already a tab bar called 't'"
   expect complaint(bar + "dialog D\n tabs T") == "5: only a screen can have 'tabs'"
   expect complaint(bar + "screen B\n tabs T\n tabs T") == "6: this screen already has 'tabs'"
+}
+
+test "an unusual line break doesn't hide a button in the line before it" {
+  line_break = each("\r", "\u{b}", "\u{c}", "\u{85}", "\u{2028}", "\u{2029}")
+  expect complaint("screen A\n {each("Back -> back", "# Old")}{line_break} Go -> open A")
+    == "2: the line has an unusual line break inside it"
+  expect parse("screen A{line_break}\n{line_break}\n") == parse("screen A")
+}
+
+test "a wrong line anywhere in a generated kit is reported with its number" (seed: u64) {
+  var sample = samples.random_sample(seed, max_screens: 6)
+  view = sample.kit.views[Sim.below(sample.kit.views.size)]
+  own_lines = [view.line]
+    + view.buttons.filter(button => button.action is not :tab(_)).map(button => button.line)
+  above = own_lines[Sim.below(own_lines.size)]
+  sample.lines.insert(above, "")
+  wrong_lines: List<Text> = [
+    " Go -> open Nowhere",
+    " Go -> {if view.kind is :screen { "show" } else { "replace" }} {view.name}",
+    " Go -> {view.name}",
+    " Go -> back {view.name}",
+    " Go > back",
+    " -> back",
+    " look nice",
+    " journey",
+    " tabs Nowhere",
+    " screen Indented",
+    "Unindented -> back",
+    "screen {unicode.upper(view.name)}",
+    "dialog {view.name}",
+  ]
+  for wrong in wrong_lines {
+    sample.lines[above] = wrong
+    expect complaint(sample.source()).starts_with("{above + 1}: ")
+  }
 }
 
 test "a damaged file is read, or refused at one of its lines" (position: u16, new_byte: u8?) {
