@@ -1,0 +1,167 @@
+// The rules of the sheet, tried on generated kits: from the file that's written to the SVG that the
+// user gets. None of these looks at the layout.
+import ./history
+import ./journeys
+import ./kit { Button, Kit, View }
+import ./layout
+import ./parse
+import ./samples
+import ./svg
+import ./viewer { Area, Group, Page, Spot, Words }
+
+// Returns a kit as it was written, and the page that's drawn from its file.
+fn drawn(seed: u64) -> (Kit, Page) {
+  sample = samples.random_sample(seed, max_screens: 10)
+  as_read = parse.parse(sample.source())
+  returns = history.resolve(as_read)
+  sheet = layout.arrange(as_read, returns, journeys.group(as_read, returns))
+  (sample.kit, viewer.open(svg.draw(as_read, sheet)))
+}
+
+// No generated word is long enough to be broken.
+fn unwrapped(lines: [Words]) -> Text { lines.map(line => line.text).join(" ") }
+
+fn title_of(group: Group) -> Text {
+  unwrapped(group.words_in(group.outline()).filter(line => line.class.starts_with("title")))
+}
+
+// Returns the screens and dialogs by their titles.
+fn frames_of(page: Page) -> Map<Text, Group> {
+  Map.of(page.of_class(["screen", "dialog"]), frame => (title_of(frame), frame))
+}
+
+// `legs` are its straight stretches, from its tail to the tip of its head.
+data Arrow { kind: Text, tail: Spot, tip: Spot, legs: List<Area> }
+
+fn arrows_of(page: Page) -> List<Arrow> { page.of_class(["arrow"]).map(follow) }
+
+fn follow(group: Group) -> Arrow {
+  [line, head, ..] = group.strokes else panic("an arrow has a line and a head")
+  [tip, barb, other_barb] = head.spots else panic("a head is a triangle")
+  spots = line.spots.reversed() + [tip]
+
+  // The line runs from the dot into the head.
+  expect line.class == "line" and head.class == "head" and group.dots == [spots[0]]
+  base = Spot { x: (barb.x + other_barb.x) / 2, y: (barb.y + other_barb.y) / 2 }
+  expect Area.between(base, tip).has_on_edge(line.spots[0])
+
+  var legs = List<Area>(), corner = spots[0]
+  for at in 1..spots.size {
+    expect spots[at].x == spots[at - 1].x or spots[at].y == spots[at - 1].y
+    goes_straight_on = spots.get(at + 1) is some(next)
+      and (next.x == corner.x or next.y == corner.y)
+      and Area.between(corner, next).has_on_edge(spots[at])
+    if not goes_straight_on {
+      legs.push(Area.between(corner, spots[at]))
+      corner = spots[at]
+    }
+  }
+
+  Arrow { kind: group.class.trim_prefix("arrow "), tail: spots[0], tip, legs }
+}
+
+fn Arrow.destination(self, frames: Map<Text, Group>) -> Text {
+  [name] = frames.filter_map((title, frame) => if frame.outline().has_on_edge(@tip) {
+    title
+  } else {
+    none
+  }) else panic("the arrow doesn't end at one screen")
+
+  name
+}
+
+// Returns the names of the views that a button leads to. `history.resolve` is proved.
+fn destinations(kit: Kit, button: Button, returns: history.Returns) -> List<Text> {
+  match button.action {
+    :open(id) | :replace(id) | :show(id) | :tab(id) => [kit.views[id].name]
+    :back => returns.screens.map(id => kit.views[id].name).sorted()
+  }
+}
+
+table kind_of_arrow(action: kit.Action) -> Str {
+  :open(_)    => "open"
+  :replace(_) => "replace"
+  :show(_)    => "show"
+  :tab(_)     => "tab"
+  :back       => "back"
+}
+
+fn keys_of(frame: Group) -> List<Area> {
+  frame.panels.filter(panel => panel.class.starts_with("key ")).map(panel => panel.area)
+}
+
+fn key_labeled(frame: Group, label: Str) -> Area {
+  keys_of(frame)
+      .first_where(key => unwrapped(frame.words_in(key).filter(line => line.is_bold)) == label)
+    else panic("the button isn't drawn")
+}
+
+// Each name on a Back button begins beside the arrow that goes there.
+fn expect_listing(lines: [Words], leaving: [Arrow], frames: Map<Text, Group>) {
+  names = leaving.map(arrow => "to {arrow.destination(frames)}").join(" ")
+  expect unwrapped(lines) == if leaving.is_empty() { "nothing beneath" } else { names }
+  for at, first_line in lines.filter(line => line.text.starts_with("to S")) {
+    expect 0 < first_line.at.y - leaving[at].tail.y < 8
+  }
+}
+
+test "each button has an arrow to each place that it leads, and Back names them" (seed: u64) {
+  (kit, page) = drawn(seed)
+  (frames, arrows, returns) = (frames_of(page), arrows_of(page), history.resolve(kit))
+  var found = 0
+  for at, view in kit.views {
+    frame = frames[view.name]
+    buttons = view.buttons.filter(button => button.action is not :tab(_))
+    expect keys_of(frame).size == buttons.size
+    for button in buttons {
+      key = key_labeled(frame, button.label)
+      expect frame.outline().holds(key)
+      leaving = arrows.filter(arrow => key.has_on_edge(arrow.tail)).sorted_by(arrow => arrow.tail.y)
+      expect leaving.map(arrow => arrow.destination(frames)).sorted()
+        == destinations(kit, button, returns[at])
+      expect leaving.all(arrow => arrow.kind == kind_of_arrow(button.action))
+      if button.action is :back {
+        expect_listing(frame.words_in(key).filter(line => not line.is_bold), leaving, frames)
+      }
+
+      found += leaving.size
+    }
+  }
+
+  expect found == arrows.count(arrow => arrow.kind != "tab")
+}
+
+test "an arrow stays on the page, and crosses no screen, dialog or tab" (seed: u64) {
+  (_, page) = drawn(seed)
+  outlines = page.of_class(["screen", "dialog", "tab"]).map(group => group.outline())
+  for arrow in arrows_of(page) {
+    for at, leg in arrow.legs {
+      expect page.area.holds(leg)
+      for outline in outlines.filter(outline => outline.touches(leg)) {
+        if at == 0 and outline.touches(Area.between(arrow.tail, arrow.tail)) {
+          // It only crosses the margin beside its button.
+          expect not outline.grown(-13).touches(leg)
+        } else {
+          expect at == arrow.legs.size - 1 and outline.has_on_edge(arrow.tip)
+          expect not outline.grown(-1).touches(leg)
+        }
+      }
+    }
+  }
+}
+
+fn run_together(a: Area, b: Area) -> Bool {
+  (a.left == a.right) == (b.left == b.right) and a.grown(2).touches(b)
+}
+
+test "an arrow never runs along one that goes elsewhere, or one of another kind" (seed: u64) {
+  (_, page) = drawn(seed)
+  (frames, arrows) = (frames_of(page), arrows_of(page))
+  purposes = arrows.map(arrow => (arrow.kind, arrow.destination(frames)))
+  for at, arrow in arrows {
+    for other in 0..at {
+      if purposes[at] == purposes[other] { continue }
+      expect not arrow.legs.any(a => arrows[other].legs.any(b => run_together(a, b)))
+    }
+  }
+}
