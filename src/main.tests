@@ -1,5 +1,7 @@
 // These tests run the real main on a simulated machine.
 import server/scenarios { CommandResult, read_file, run_command, write_file }
+import ./kit { View }
+import ./samples
 
 const shop = """
   screen Home
@@ -55,5 +57,36 @@ test "a warning goes to standard error, and the output is still made" with scena
       stdout: "A: A\nNot reachable: B\n",
       stderr: "screenflow: line 2: warning: 'B' can't be reached from the first screen\n",
     }
+  })
+}
+
+// The order of a button's destinations isn't promised. A generated screen's name begins with S.
+fn with_destinations_sorted(line: Str) -> Text {
+  (button, some(names)) = line.cut_text(" -> S") else return line
+  "{button} -> {"S{names}".split_text(" | ").list().sorted().join(" | ")}"
+}
+
+fn expected_destinations(views: [View], returns: history.Returns) -> Text {
+  var names = returns.screens.map(id => views[Int(id)].name)
+  if returns.can_be_first { names.push("(nothing beneath)") }
+  if names.is_empty() { "(never reached)" } else { names.sorted().join(" | ") }
+}
+
+test "--routes lists every Back button of a generated kit, and where it leads" (seed: u64)
+    with scenarios {
+  sample = samples.random_sample(seed, max_screens: 8)
+  (views, returns) = (sample.kit.views, history.resolve(sample.kit))
+  var expected = List<Text>()
+  for at, view in views {
+    for button in view.buttons.filter(button => button.action is :back) {
+      expected.push("  {view.name}: {button.label} -> {expected_destinations(views, returns[at])}")
+    }
+  }
+
+  with_tool(() => {
+    printed = run_command("- --routes", input: sample.source())
+    buttons = printed.stdout.lines().filter(line => line.starts_with(" "))
+    expect printed.exit_code == 0
+    expect buttons.map(with_destinations_sorted).sorted() == expected.sorted()
   })
 }

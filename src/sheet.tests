@@ -96,7 +96,8 @@ fn key_labeled(frame: Group, label: Str) -> Area {
     else panic("the button isn't drawn")
 }
 
-// Each name on a Back button begins beside the arrow that goes there.
+// Each name on a Back button begins beside the arrow that goes there. A generated screen's name
+// begins with S.
 fn expect_listing(lines: [Words], leaving: [Arrow], frames: Map<Text, Group>) {
   names = leaving.map(arrow => "to {arrow.destination(frames)}").join(" ")
   expect unwrapped(lines) == if leaving.is_empty() { "nothing beneath" } else { names }
@@ -162,6 +163,70 @@ test "an arrow never runs along one that goes elsewhere, or one of another kind"
     for other in 0..at {
       if purposes[at] == purposes[other] { continue }
       expect not arrow.legs.any(a => arrows[other].legs.any(b => run_together(a, b)))
+    }
+  }
+}
+
+// Describes each as it's written, as in "Shop -> Home".
+fn tab_links_of(kit: Kit, view: View) -> List<Text> {
+  view.buttons.filter_map(button => if button.action is :tab(id) {
+    "{button.label} -> {kit.views[id].name}"
+  } else {
+    none
+  })
+}
+
+test "each tab link is drawn once, and each screen shows the numbers of its own" (seed: u64) {
+  (kit, page) = drawn(seed)
+  frames = frames_of(page)
+  arrows = arrows_of(page).filter(arrow => arrow.kind == "tab")
+  var links = Map<Text, Text>()
+  for tab in page.of_class(["tab"]) {
+    [arrow] = arrows.filter(arrow => tab.outline().has_on_edge(arrow.tail))
+      else panic("a tab has one arrow")
+    expect page.area.holds(tab.outline()) and tab.words[0].text == "{links.size + 1}"
+    links[tab.words[0].text] = "{title_of(tab)} -> {arrow.destination(frames)}"
+  }
+
+  written = Set.of(kit.views.flat_map(view => tab_links_of(kit, view)))
+  expect links.values().sorted() == written.keys().sorted() and arrows.size == written.size
+  for view in kit.views {
+    frame = frames[view.name]
+    numbers = frame.dots.flat_map(dot => frame.words_in(Area.between(dot, dot).grown(9)))
+    expect numbers.map(number => links[number.text]) == tab_links_of(kit, view)
+    expect frame.dots.all(dot => frame.outline().holds(Area.between(dot, dot).grown(9)))
+  }
+}
+
+test "each view is drawn once, in its journey's row or beneath what shows it" (seed: u64) {
+  (kit, page) = drawn(seed)
+  expect page.of_class(["screen", "dialog"])
+      .map(frame => "{frame.class} {title_of(frame)}")
+      .sorted()
+    == kit.views.map(view => "{view.kind.name} {view.name}").sorted()
+
+  frames = frames_of(page)
+  outlines = kit.views.map(view => frames[view.name].outline())
+  for at, outline in outlines {
+    expect not outlines[..at].any(other => other.touches(outline))
+  }
+
+  rows = journeys.group(kit, history.resolve(kit))
+  bands = page.of_class(["row"]).filter(band => band.words[0].text != "Tab bar")
+  expect bands.size == rows.size
+  for row, journey in rows {
+    band = bands[row]
+    expect unwrapped(band.words.filter(line => line.class == "name")) == journey.name
+    expect page.area.holds(band.outline())
+    for column in journey.columns {
+      expect column.views().all(id => band.outline().holds(outlines[Int(id)]))
+      owner = outlines[Int(column.view)]
+      beneath = Area { ..owner, top: owner.bottom, bottom: band.outline().bottom }
+      for at, dialog in column.dialogs {
+        expect beneath.holds(outlines[Int(dialog)])
+        above = column.views()[..at + 1].flat_map(id => kit.views[id].buttons)
+        expect above.any(button => button.action == :show(dialog))
+      }
     }
   }
 }
