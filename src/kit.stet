@@ -26,6 +26,27 @@ pub type Action = open(ViewId) | replace(ViewId) | show(ViewId) | tab(ViewId) | 
 
 pub const start = ViewId(0)
 
+pub spec fn Kit.has(self, kind: Kind, view: ViewId) -> Bool {
+  Int(view) < @views.size and @views[view].kind == kind
+}
+
+pub spec fn Kit.allows(self, kind: Kind, action: Action) -> Bool {
+  match action {
+    :open(screen) | :replace(screen) => @has(:screen, screen)
+    :show(dialog) => @has(:dialog, dialog)
+    :tab(screen) => kind is :screen and @has(:screen, screen)
+    :back => true
+  }
+}
+
+// The app starts on a screen, each button names a view of the right kind, and only screens have
+// tabs.
+pub spec fn Kit.is_well_formed(self) -> Bool {
+  @has(:screen, start) and every view in @views {
+    every button in view.buttons { @allows(view.kind, button.action) }
+  }
+}
+
 pub fn Kit.title(self) -> Str {
   if @name.is_empty() { "Screen flow" } else { @name }
 }

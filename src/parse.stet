@@ -1,4 +1,6 @@
 // Reads a kit file. A line at the margin is a heading, and the indented lines below it are its own.
+part parse_proofs
+
 import unicode
 import ./kit { Action, Button, Kind, Kit, Look, View, ViewId }
 
@@ -14,11 +16,16 @@ type Names = Map<Text, Declared>
 type Bars = Map<Text, List<Button>>
 
 pub fn parse(source: Str) -> Kit {
+  claim if succeeds { result.is_well_formed() }
+
   sections = split_sections(source)
   var kit = Kit { name: "", about: "", views: [] }, names = Names()
 
   // A button may name a view that comes later, so all of them are declared first.
   for section in sections {
+    invariant every _, declared in names { kit.has(declared.kind, declared.id) }
+    invariant every view in kit.views { view.buttons.is_empty() }
+
     match section.keyword {
       "kit" => set_once(edit kit.name, section)
       "about" => set_once(edit kit.about, section)
@@ -39,6 +46,10 @@ pub fn parse(source: Str) -> Kit {
 
   bars = parse_bars(names, sections)
   for section in sections {
+    invariant kit.has(:screen, ViewId(0))
+    invariant every _, declared in names { kit.has(declared.kind, declared.id) }
+    invariant every view in kit.views { are_allowed(names, view.kind, view.buttons) }
+
     if Kind.from_name(section.keyword) is none { continue }
     id = names[unicode.name_key(section.name)].id
     fill_view(edit kit.views[id], names, bars, section.body)
@@ -132,8 +143,14 @@ fn split_at_arrow(line: Line) -> (Text, Text)? {
 }
 
 fn parse_bars(names: Names, sections: [Section]) -> Bars {
+  claim if succeeds {
+    every _, tabs in result { are_allowed(names, :screen, tabs) }
+  }
+
   var bars = Bars()
   for section in sections {
+    invariant every _, tabs in bars { are_allowed(names, :screen, tabs) }
+
     if section.keyword != "tabs" { continue }
     key = unicode.name_key(section.required_name())
     if bars.has(key) {
@@ -144,20 +161,43 @@ fn parse_bars(names: Names, sections: [Section]) -> Bars {
       fail mistake(section.line, "the tab bar has no tabs indented below it")
     }
 
-    bars[key] = section.body.map(line => {
-      (label, name) = split_at_arrow(line)
-        else fail mistake(line.number, "expected a tab, as in 'Shop -> Catalog'")
-      Button { label, action: :tab(find_view(names, name, :screen, line)), line: line.number }
-    })
+    bars[key] = parse_tabs(names, section.body)
   }
 
   bars
 }
 
+fn parse_tabs(names: Names, body: [Line]) -> List<Button> {
+  claim if succeeds { are_allowed(names, :screen, result) }
+
+  var tabs = List<Button>()
+  for line in body {
+    invariant are_allowed(names, :screen, tabs)
+
+    (label, name) =
+      split_at_arrow(line) else fail mistake(line.number, "expected a tab, as in 'Shop -> Catalog'")
+    tabs.push(Button {
+      label,
+      action: :tab(find_view(names, name, :screen, line)),
+      line: line.number,
+    })
+  }
+
+  tabs
+}
+
 // Fills in a declared view from the buttons and settings below its heading.
 fn fill_view(edit view: View, names: Names, bars: Bars, body: [Line]) {
+  proved require every _, tabs in bars { are_allowed(names, :screen, tabs) }
+  proved require are_allowed(names, view.kind, view.buttons)
+  claim if succeeds {
+    view.kind == (old view).kind and are_allowed(names, view.kind, view.buttons)
+  }
+
   var settings = Set<Text>()
   for line in body {
+    invariant view.kind == (old view).kind and are_allowed(names, view.kind, view.buttons)
+
     if split_at_arrow(line) is some((label, rest)) {
       view.buttons.push(Button {
         label,
@@ -205,6 +245,8 @@ fn parse_action(names: Names, text: Str, line: Line) -> Action {
 }
 
 fn find_view(names: Names, name: Str, kind: Kind, line: Line) -> ViewId {
+  claim if succeeds { is_declared(names, kind, result) }
+
   found = names.get(unicode.name_key(name))
     else fail mistake(line.number, "there is no {kind.name} called '{name}'")
   if found.kind != kind {

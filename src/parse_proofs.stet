@@ -1,0 +1,19 @@
+// Why a kit that's accepted is well formed: each of its actions is looked up among the names.
+part of parse
+
+spec fn is_declared(names: Names, kind: Kind, view: ViewId) -> Bool {
+  any _, declared in names { declared.kind == kind and declared.id == view }
+}
+
+spec fn names_allow(names: Names, kind: Kind, action: Action) -> Bool {
+  match action {
+    :open(screen) | :replace(screen) => is_declared(names, :screen, screen)
+    :show(dialog) => is_declared(names, :dialog, dialog)
+    :tab(screen) => kind is :screen and is_declared(names, :screen, screen)
+    :back => true
+  }
+}
+
+spec fn are_allowed(names: Names, kind: Kind, buttons: [Button]) -> Bool {
+  every button in buttons { names_allow(names, kind, button.action) }
+}
