@@ -152,3 +152,32 @@ test "following the directions puts each listed screen beneath its view" (seed: 
     }
   }
 }
+
+// Follows a screen's `open` buttons, and then any number of `replace` buttons.
+fn opened_from(kit: Kit, opener: ViewId) -> Set<ViewId> {
+  var opened = Set<ViewId>(), done = 0
+  for button in kit.buttons_with_dialogs(opener) {
+    if button.action is :open(screen) { opened.add(screen) }
+  }
+
+  while done < opened.size {
+    for button in kit.buttons_with_dialogs(opened.key_at(done)) {
+      if button.action is :replace(screen) { opened.add(screen) }
+    }
+
+    done += 1
+  }
+
+  opened
+}
+
+// ./replacing proves that only these are listed. This shows that its bound has no slack.
+test "a screen returns to just those that open it, or open what it replaces" (seed: u64) {
+  kit = samples.random_kit(seed, max_screens: 12)
+  returns = resolve(kit)
+  screens = kit.ids().filter(id => kit.views[id].kind is :screen)
+  for opener in screens.filter(id => returns[Int(id)].is_reachable()) {
+    expect Set.of(screens.filter(id => returns[Int(id)].screens.has(opener)))
+      == opened_from(kit, opener)
+  }
+}

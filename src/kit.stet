@@ -55,6 +55,49 @@ pub fn Kit.ids(self) -> List<ViewId> { List.filled_by(@views.size, at => ViewId(
 
 pub fn Kit.count(self, kind: Kind) -> Int { @views.count(view => view.kind == kind) }
 
+pub spec fn Kit.has_button(self, view: ViewId, action: Action) -> Bool {
+  Int(view) < @views.size and any button in @views[view].buttons { button.action == action }
+}
+
+// A number of steps, which has no limit.
+pub spec data Steps { count: Int }
+
+pub spec fn Kit.shows_after(self, steps: Int, screen: ViewId, view: ViewId) -> Bool {
+  decreases steps
+
+  if steps <= 0 { return view == screen }
+  any earlier: ViewId {
+    @shows_after(steps - 1, screen, earlier) and @has_button(earlier, :show(view))
+  }
+}
+
+// The view is the screen itself, or a dialog that it shows, directly or through other dialogs.
+pub spec fn Kit.owns(self, screen: ViewId, view: ViewId) -> Bool {
+  any steps: Steps { steps.count >= 0 and @shows_after(steps.count, screen, view) }
+}
+
+proof fn owns_after(kit: Kit, steps: Steps, screen: ViewId, view: ViewId) {
+  require steps.count >= 0, kit.shows_after(steps.count, screen, view)
+  claim kit.owns(screen, view)
+}
+
+pub proof fn owns_itself(kit: Kit, screen: ViewId) {
+  claim kit.owns(screen, screen)
+
+  owns_after(kit, Steps { count: 0 }, screen, screen)
+}
+
+pub proof fn owns_what_is_shown(kit: Kit, screen: ViewId, view: ViewId, dialog: ViewId) {
+  require kit.owns(screen, view), kit.has_button(view, :show(dialog))
+  claim kit.owns(screen, dialog)
+
+  prove every steps: Steps {
+    if steps.count >= 0 and kit.shows_after(steps.count, screen, view) { kit.owns(screen, dialog) }
+  } by {
+    owns_after(kit, Steps { count: steps.count + 1 }, screen, dialog)
+  }
+}
+
 // Returns the dialogs that a screen shows, and those that they show in turn.
 pub fn Kit.dialogs_of(self, screen: ViewId) -> List<ViewId> {
   var views = Set.of([screen]), done = 0

@@ -29,12 +29,16 @@ pub spec fn act(history: History, action: Action) -> History {
   }
 }
 
+pub spec fn action_of(kit: Kit, history: History, number: Int) -> Action? {
+  top = try top_of(history)
+  view = try kit.views.get(Int(top))
+  view.buttons.get(number)?.action
+}
+
 // Presses the top view's button with this number. If it has no such button, nothing happens.
 pub spec fn press(kit: Kit, history: History, number: Int) -> History {
-  top = top_of(history) else return history
-  view = kit.views.get(Int(top)) else return history
-  button = view.buttons.get(number) else return history
-  act(history, button.action)
+  action = action_of(kit, history, number) else return history
+  act(history, action)
 }
 
 // The numbers of the buttons that someone presses after starting the app, however many they are.

@@ -1,0 +1,138 @@
+// Replacing a screen never makes it a return destination for its replacement. These claims hold
+// however many ways lead to the replacement, and whether a screen's button or a dialog's replaces.
+import ./kit { Action, Kit, Steps, ViewId, owns_itself, owns_what_is_shown }
+import ./navigation { Route, action_of, beneath_top_of, can_lie_beneath, history_after, top_of }
+
+// A replacement takes over all that lay beneath the replaced screen, and nothing more.
+pub proof fn replacing_ends_the_visit(kit: Kit, route: Route, number: Int, replacement: ViewId) {
+  spec before = history_after(kit, route)
+  spec after = history_after(kit, route.then(number))
+
+  require action_of(kit, before, number) == :replace(replacement)
+
+  claim after.screens == before.screens[..before.screens.size - 1] + [replacement]
+  claim after.dialog is none
+}
+
+// The screen or one of its dialogs has a button for this action.
+pub spec fn offers(kit: Kit, screen: ViewId, action: Action) -> Bool {
+  any view: ViewId { kit.owns(screen, view) and kit.has_button(view, action) }
+}
+
+spec fn opens_after(kit: Kit, replacements: Int, opener: ViewId, screen: ViewId) -> Bool {
+  claim if result {
+    any first: ViewId { offers(kit, opener, :open(first)) }
+  }
+
+  decreases replacements
+
+  if replacements <= 0 { return offers(kit, opener, :open(screen)) }
+  any replaced: ViewId {
+    opens_after(kit, replacements - 1, opener, replaced) and offers(kit, replaced, :replace(screen))
+  }
+}
+
+// The kit file has `opener` open the screen, or open another that turns into it by replacements.
+pub spec fn opens(kit: Kit, opener: ViewId, screen: ViewId) -> Bool {
+  any steps: Steps {
+    steps.count >= 0 and opens_after(kit, steps.count, opener, screen)
+  }
+}
+
+// The harm that must never happen: Back on a receipt returns to a checkout that only replaces it.
+pub proof fn only_openers_are_returned_to(kit: Kit, lower: ViewId, screen: ViewId) {
+  require kit.is_well_formed(), kit.has(:screen, screen)
+  claim if can_lie_beneath(kit, lower, screen) { opens(kit, lower, screen) }
+
+  prove every route: Route {
+    if top_of(history_after(kit, route)) == screen
+        and beneath_top_of(history_after(kit, route)) == lower {
+      opens(kit, lower, screen)
+    }
+  } by {
+    dialog_is_owned(kit, route)
+    each_opens_the_next(kit, route)
+  }
+}
+
+// README.md's Checkout is such a screen: it only goes back, or shows a dialog that replaces it.
+pub proof fn no_return_to_what_opens_nothing(kit: Kit, replaced: ViewId, screen: ViewId) {
+  require kit.is_well_formed(), kit.has(:screen, screen)
+  require every next: ViewId { not offers(kit, replaced, :open(next)) }
+  claim not can_lie_beneath(kit, replaced, screen)
+
+  only_openers_are_returned_to(kit, replaced, screen)
+}
+
+pub proof fn dialog_is_owned(kit: Kit, route: Route) {
+  require kit.is_well_formed()
+
+  spec history = history_after(kit, route)
+  claim if history.dialog is some(dialog) {
+    kit.has(:dialog, dialog) and kit.owns(history.screens[history.screens.size - 1], dialog)
+  }
+
+  decreases route.presses.size
+
+  if route.presses.size > 0 and history.dialog is some(dialog) {
+    dialog_is_owned(kit, route.before_last())
+    before = history_after(kit, route.before_last())
+    screen = before.screens[before.screens.size - 1]
+    owns_itself(kit, screen)
+    if before.dialog != dialog {
+      owns_what_is_shown(kit, screen, before.dialog else screen, dialog)
+    }
+  }
+}
+
+pub proof fn pressed_is_offered(kit: Kit, route: Route, number: Int) {
+  require kit.is_well_formed()
+
+  spec history = history_after(kit, route)
+  spec screen = history.screens[history.screens.size - 1]
+  claim if action_of(kit, history, number) is some(action) { offers(kit, screen, action) }
+
+  dialog_is_owned(kit, route)
+  owns_itself(kit, screen)
+  prove kit.owns(screen, history.dialog else screen)
+}
+
+proof fn each_opens_the_next(kit: Kit, route: Route) {
+  require kit.is_well_formed()
+
+  spec screens = history_after(kit, route).screens
+  claim every at in 1..screens.size { opens(kit, screens[at - 1], screens[at]) }
+
+  decreases route.presses.size
+
+  if route.presses.last() is some(number) {
+    each_opens_the_next(kit, route.before_last())
+    pressed_is_offered(kit, route.before_last(), number)
+    before = history_after(kit, route.before_last())
+    top = before.screens[before.screens.size - 1]
+    match action_of(kit, before, number) {
+      some(:open(next)) => is_opened(kit, Steps { count: 0 }, top, next)
+      some(:replace(next)) if before.screens.size > 1 =>
+        opens_the_replacement(kit, before.screens[before.screens.size - 2], top, next)
+      else => {}
+    }
+  }
+}
+
+proof fn is_opened(kit: Kit, steps: Steps, opener: ViewId, screen: ViewId) {
+  require steps.count >= 0, opens_after(kit, steps.count, opener, screen)
+  claim opens(kit, opener, screen)
+}
+
+proof fn opens_the_replacement(kit: Kit, opener: ViewId, replaced: ViewId, screen: ViewId) {
+  require opens(kit, opener, replaced), offers(kit, replaced, :replace(screen))
+  claim opens(kit, opener, screen)
+
+  prove every steps: Steps {
+    if steps.count >= 0 and opens_after(kit, steps.count, opener, replaced) {
+      opens(kit, opener, screen)
+    }
+  } by {
+    is_opened(kit, Steps { count: steps.count + 1 }, opener, screen)
+  }
+}
