@@ -1,4 +1,5 @@
 // An interface kit: its screens and dialogs, and what their buttons do.
+part kit_proofs
 
 // A view is a screen or a dialog. The app starts on the first view, which is a screen.
 pub data Kit { name: Text, about: Text, views: List<View> }
@@ -76,44 +77,51 @@ pub spec fn Kit.owns(self, screen: ViewId, view: ViewId) -> Bool {
   any steps: Steps { steps.count >= 0 and @shows_after(steps.count, screen, view) }
 }
 
-proof fn owns_after(kit: Kit, steps: Steps, screen: ViewId, view: ViewId) {
-  require steps.count >= 0, kit.shows_after(steps.count, screen, view)
-  claim kit.owns(screen, view)
-}
-
-pub proof fn owns_itself(kit: Kit, screen: ViewId) {
-  claim kit.owns(screen, screen)
-
-  owns_after(kit, Steps { count: 0 }, screen, screen)
-}
-
-pub proof fn owns_what_is_shown(kit: Kit, screen: ViewId, view: ViewId, dialog: ViewId) {
-  require kit.owns(screen, view), kit.has_button(view, :show(dialog))
-  claim kit.owns(screen, dialog)
-
-  prove every steps: Steps {
-    if steps.count >= 0 and kit.shows_after(steps.count, screen, view) { kit.owns(screen, dialog) }
-  } by {
-    owns_after(kit, Steps { count: steps.count + 1 }, screen, dialog)
-  }
+// The screen or one of its dialogs has a button for this action.
+pub spec fn Kit.offers(self, screen: ViewId, action: Action) -> Bool {
+  any view: ViewId { @owns(screen, view) and @has_button(view, action) }
 }
 
 // Returns the dialogs that a screen shows, and those that they show in turn.
 pub fn Kit.dialogs_of(self, screen: ViewId) -> List<ViewId> {
+  claim every view: ViewId { result.has(view) == (view != screen and @owns(screen, view)) }
+
   var views = Set.of([screen]), done = 0
+  proof owns_itself(self, screen)
   while done < views.size {
-    for button in @views[views.key_at(done)].buttons {
-      if button.action is :show(dialog) { views.add(dialog) }
+    invariant done <= views.size and views.size > 0 and views.key_at(0) == screen
+    invariant every known in views { @owns(screen, known) }
+    invariant every at in 0..done { shows_within(self, views.key_at(at), views) }
+
+    view = views.key_at(done)
+    for number, button in @views[view].buttons {
+      invariant done < views.size and views.key_at(0) == screen and views.key_at(done) == view
+      invariant every known in views { @owns(screen, known) }
+      invariant every at in 0..done { shows_within(self, views.key_at(at), views) }
+      invariant every earlier in @views[view].buttons[..number] {
+        if earlier.action is :show(dialog) { views.has(dialog) }
+      }
+
+      if button.action is :show(dialog) {
+        proof owns_what_is_shown(self, screen, view, dialog)
+        views.add(dialog)
+      }
     }
 
     done += 1
   }
 
+  proof owns_no_others(self, screen, views)
   copy views.keys()[1..]
 }
 
 // Returns a screen's own buttons, and then those of its dialogs.
 pub fn Kit.buttons_with_dialogs(self, screen: ViewId) -> List<Button> {
+  claim every action: Action {
+    result.any(button => button.action == action) == @offers(screen, action)
+  }
+
+  proof owns_itself(self, screen)
   @views[screen].buttons + @dialogs_of(screen).flat_map(dialog => @views[dialog].buttons)
 }
 

@@ -1,6 +1,6 @@
 // Replacing a screen never makes it a return destination for its replacement. These claims hold
 // however many ways lead to the replacement, and whether a screen's button or a dialog's replaces.
-import ./kit { Action, Kit, Steps, ViewId, owns_itself, owns_what_is_shown }
+import ./kit { Kit, Steps, ViewId, owns_itself, owns_what_is_shown }
 import ./navigation { Route, action_of, beneath_top_of, can_lie_beneath, history_after, top_of }
 
 // A replacement takes over all that lay beneath the replaced screen, and nothing more.
@@ -14,21 +14,16 @@ pub proof fn replacing_ends_the_visit(kit: Kit, route: Route, number: Int, repla
   claim after.dialog is none
 }
 
-// The screen or one of its dialogs has a button for this action.
-pub spec fn offers(kit: Kit, screen: ViewId, action: Action) -> Bool {
-  any view: ViewId { kit.owns(screen, view) and kit.has_button(view, action) }
-}
-
 spec fn opens_after(kit: Kit, replacements: Int, opener: ViewId, screen: ViewId) -> Bool {
   claim if result {
-    any first: ViewId { offers(kit, opener, :open(first)) }
+    any first: ViewId { kit.offers(opener, :open(first)) }
   }
 
   decreases replacements
 
-  if replacements <= 0 { return offers(kit, opener, :open(screen)) }
+  if replacements <= 0 { return kit.offers(opener, :open(screen)) }
   any replaced: ViewId {
-    opens_after(kit, replacements - 1, opener, replaced) and offers(kit, replaced, :replace(screen))
+    opens_after(kit, replacements - 1, opener, replaced) and kit.offers(replaced, :replace(screen))
   }
 }
 
@@ -58,7 +53,7 @@ pub proof fn only_openers_are_returned_to(kit: Kit, lower: ViewId, screen: ViewI
 // README.md's Checkout is such a screen: it only goes back, or shows a dialog that replaces it.
 pub proof fn no_return_to_what_opens_nothing(kit: Kit, replaced: ViewId, screen: ViewId) {
   require kit.is_well_formed(), kit.has(:screen, screen)
-  require every next: ViewId { not offers(kit, replaced, :open(next)) }
+  require every next: ViewId { not kit.offers(replaced, :open(next)) }
   claim not can_lie_beneath(kit, replaced, screen)
 
   only_openers_are_returned_to(kit, replaced, screen)
@@ -90,7 +85,7 @@ pub proof fn pressed_is_offered(kit: Kit, route: Route, number: Int) {
 
   spec history = history_after(kit, route)
   spec screen = history.screens[history.screens.size - 1]
-  claim if action_of(kit, history, number) is some(action) { offers(kit, screen, action) }
+  claim if action_of(kit, history, number) is some(action) { kit.offers(screen, action) }
 
   dialog_is_owned(kit, route)
   owns_itself(kit, screen)
@@ -125,7 +120,7 @@ proof fn is_opened(kit: Kit, steps: Steps, opener: ViewId, screen: ViewId) {
 }
 
 proof fn opens_the_replacement(kit: Kit, opener: ViewId, replaced: ViewId, screen: ViewId) {
-  require opens(kit, opener, replaced), offers(kit, replaced, :replace(screen))
+  require opens(kit, opener, replaced), kit.offers(replaced, :replace(screen))
   claim opens(kit, opener, screen)
 
   prove every steps: Steps {
