@@ -1,4 +1,6 @@
 // Groups a kit's screens into journeys, which are the sheet's rows.
+part journeys_proofs
+
 import ./history { Returns }
 import ./kit { Kit, ViewId, start }
 
@@ -56,20 +58,37 @@ fn given_heads(kit: Kit, returns: [Returns]) -> List<ViewId> {
 }
 
 fn next_screens(kit: Kit, screen: ViewId) -> List<ViewId> {
+  claim every next: ViewId { result.has(next) == leads_to(kit, screen, next) }
+
   kit.buttons_with_dialogs(screen)
     .filter_map(button => if button.action is :open(next) | :replace(next) { next } else { none })
 }
 
-data Node { children: List<ViewId> = [], size: Int = 1 }
+data Node { parent: ViewId? = none, children: List<ViewId> = [], size: Int = 1 }
 type Tree = Map<ViewId, Node>
 
 // Hangs each screen from the one that leads to it in the fewest steps from a head.
 fn grow_tree(kit: Kit, heads: [ViewId]) -> Tree {
+  proved require every head: ViewId { heads.count_of(head) <= 1 }
+  claim is_linked(result, heads) and has_parents_first(result) and follows_buttons(kit, result)
+  claim every screen, _ in result { leads_within(kit, screen, result) }
+
   var tree = Map.of(heads, head => (head, Node {})), done = 0
   while done < tree.size {
-    for next in next_screens(kit, tree.key_at(done)) {
+    invariant is_linked(tree, heads) and has_parents_first(tree) and follows_buttons(kit, tree)
+    invariant done <= tree.size
+    invariant every at in 0..done { leads_within(kit, tree.key_at(at), tree) }
+
+    screen = tree.key_at(done)
+    onward = next_screens(kit, screen)
+    for number, next in onward {
+      invariant is_linked(tree, heads) and has_parents_first(tree) and follows_buttons(kit, tree)
+      invariant done < tree.size and tree.key_at(done) == screen
+      invariant every at in 0..done { leads_within(kit, tree.key_at(at), tree) }
+      invariant every earlier in onward[..number] { tree.has(earlier) }
+
       if not tree.has(next) {
-        tree[next] = Node {}
+        tree[next] = Node { parent: screen }
         tree.value_at(done).children.push(next)
       }
     }
@@ -77,23 +96,75 @@ fn grow_tree(kit: Kit, heads: [ViewId]) -> Tree {
     done += 1
   }
 
+  add_up_sizes(edit tree)
+  tree
+}
+
+fn add_up_sizes(edit tree: Tree) {
+  claim has_same_shape(tree, old tree)
+
   for at in reverse 0..tree.size {
+    invariant has_same_shape(tree, old tree)
+
     below = tree.value_at(at).children.sum(child => tree[child].size)
     tree.value_at(at).size += below
   }
-
-  tree
 }
 
 // A row keeps its longest branch and its short side trips. Rows are in the order of their first
 // screens in the kit file.
 fn split_rows(tree: Tree, heads: [ViewId]) -> List<Set<ViewId>> {
+  proved require is_linked(tree, heads) and has_parents_first(tree)
+  claim every screen: ViewId { times_in_rows(result, screen) == Int(tree.has(screen)) }
+  claim every row in result { is_connected(tree, row) }
+
   var rows = List<Set<ViewId>>(), waiting_heads = copy heads
+  spec var split = SpecSet<ViewId>()
   while waiting_heads.pop() is some(head) {
+    invariant every finished in rows { is_connected(tree, finished) }
+    invariant every screen: ViewId { split.has(screen) == (times_in_rows(rows, screen) > 0) }
+    invariant every screen: ViewId {
+      times_in_rows(rows, screen) + waiting_heads.count_of(screen)
+        == Int(is_due(tree, split, screen))
+    }
+
     var row = Set.of([head]), done = 0
     while done < row.size {
-      branches = tree[row.key_at(done)].children.sorted_by(child => -tree[child].size)
+      invariant done <= row.size and is_connected(tree, row)
+      invariant every screen: ViewId {
+        split.has(screen)
+          == (times_in_rows(rows, screen) > 0 or any at in 0..done { row.key_at(at) == screen })
+      }
+
+      invariant every screen: ViewId {
+        times_in_rows(rows, screen) + waiting_heads.count_of(screen) + Int(row.has(screen))
+          == Int(is_due(tree, split, screen))
+      }
+
+      parent = row.key_at(done)
+      prove not split.has(parent)
+      branches = tree[parent].children.sorted_by(child => -tree[child].size)
+      prove every screen: ViewId {
+        branches.count_of(screen) == Int(parent_of(tree, screen) == parent)
+      } by {
+        permutation_count_of(branches, tree[parent].children, screen)
+      }
+
+      spec row_before = row
       for at, branch in branches {
+        invariant is_connected(tree, row) and row_before.size <= row.size
+        invariant every earlier in 0..row_before.size {
+          row.key_at(earlier) == row_before.key_at(earlier)
+        }
+
+        invariant every screen: ViewId {
+          times_in_rows(rows, screen) + waiting_heads.count_of(screen) + Int(row.has(screen))
+            == Int(is_due(tree, split, screen)) + branches[..at].count_of(screen)
+        }
+
+        prove parent_of(tree, branch) == parent
+        prove branches[..at].count_of(branch) == 0
+        prove not row.has(branch)
         if at == 0 or tree[branch].size < min_journey_screens {
           row.add(branch)
         } else {
@@ -101,12 +172,14 @@ fn split_rows(tree: Tree, heads: [ViewId]) -> List<Set<ViewId>> {
         }
       }
 
+      spec split = split.with_key(parent)
       done += 1
     }
 
     rows.push(row)
   }
 
+  proof all_are_split(tree, heads, split, tree.size)
   rows.sorted_by(row => Int(row.key_at(0)))
 }
 
@@ -116,18 +189,50 @@ type Visit = enter(ViewId) | leave(ViewId)
 // right. That's the reverse of the order in which a depth-first walk leaves them. The walk takes
 // long branches first, which puts short side trips next to the screen that they leave.
 fn reading_order(kit: Kit, tree: Tree, row: Set<ViewId>) -> List<ViewId> {
+  proved require follows_buttons(kit, tree) and is_connected(tree, row)
+  claim every screen: ViewId { result.count_of(screen) == Int(row.has(screen)) }
+
   var entered = Set<ViewId>(), left = List<ViewId>(), visits: List<Visit> = [:enter(row.key_at(0))]
   while visits.pop() is some(visit) {
+    invariant entered.has(row.key_at(0)) or visits.has(:enter(row.key_at(0)))
+    invariant every screen: ViewId {
+      if entered.has(screen) or visits.has(:enter(screen)) { row.has(screen) }
+    }
+
+    invariant every screen: ViewId {
+      left.count_of(screen) + visits.count_of(:leave(screen)) == Int(entered.has(screen))
+    }
+
+    invariant every screen: ViewId, next: ViewId {
+      if entered.has(screen) and row.has(next) and leads_to(kit, screen, next) {
+        entered.has(next) or visits.has(:enter(next))
+      }
+    }
+
     match visit {
       :leave(screen) => left.push(screen)
       :enter(screen) => if entered.add(screen) {
         visits.push(:leave(screen))
-        onward = next_screens(kit, screen).filter(next => row.has(next))
-        for next in onward.sorted_by(next => tree[next].size) { visits.push(:enter(next)) }
+        onward =
+          next_screens(kit, screen).filter(next => row.has(next)).sorted_by(next => tree[next].size)
+        spec waiting = visits
+        for next in onward { visits.push(:enter(next)) }
+        prove every next: ViewId {
+          if waiting.has(:enter(next)) { visits.has(:enter(next)) }
+        }
+
+        prove every next: ViewId {
+          if onward.has(next) { visits.has(:enter(next)) }
+        }
+
+        prove every next: ViewId {
+          if row.has(next) and leads_to(kit, screen, next) { onward.has(next) }
+        }
       }
     }
   }
 
+  proof all_are_entered(kit, tree, row, entered, row.size)
   left.reversed()
 }
 
