@@ -5,7 +5,9 @@
 part history_proofs
 
 import ./kit { Action, Kit, ViewId, start }
-import ./navigation { History, Route, beneath_top_of, can_lie_beneath, history_after, top_of }
+import ./navigation {
+  History, Route, beneath_top_of, can_be_reached, can_lie_beneath, history_after, top_of,
+}
 
 // The top of a history: a screen, the screen under it, and the dialog over it.
 pub data Place { under: ViewId?, screen: ViewId, dialog: ViewId? = none }
@@ -71,6 +73,21 @@ pub data Returns {
 
 pub fn Returns.is_reachable(self) -> Bool { @can_be_first or not @screens.is_empty() }
 
+// What `resolve` guarantees, for the code that's given its answer.
+pub spec fn are_exact(kit: Kit, returns: [Returns]) -> Bool {
+  returns.size == kit.views.size and every view: ViewId {
+    if Int(view) < returns.size { is_exact(kit, view, returns[Int(view)]) }
+  }
+}
+
+pub spec fn is_exact(kit: Kit, view: ViewId, returns: Returns) -> Bool {
+  returns.is_reachable() == can_be_reached(kit, view)
+    and returns.can_be_first == can_lie_beneath(kit, none, view)
+    and every screen: ViewId {
+      returns.screens.has(screen) == can_lie_beneath(kit, screen, view)
+    }
+}
+
 // Returns an entry for each of the kit's views.
 pub fn resolve(kit: Kit) -> List<Returns> {
   claim result.size == kit.views.size
@@ -88,25 +105,27 @@ pub fn resolve(kit: Kit) -> List<Returns> {
     }
   }
 
-  var returns = List.filled(kit.views.size, Returns {})
+  claim are_exact(kit, result)
+
+  var resolved = List.filled(kit.views.size, Returns {})
   places = explore(kit)
   proof places_are_exact(kit, places)
   for at in 0..places.size {
-    invariant returns.size == kit.views.size
+    invariant resolved.size == kit.views.size
     invariant every view: ViewId, screen: ViewId {
-      if Int(view) < returns.size {
-        returns[Int(view)].screens.has(screen) == is_among(places, at, screen, view)
+      if Int(view) < resolved.size {
+        resolved[Int(view)].screens.has(screen) == is_among(places, at, screen, view)
       }
     }
 
     invariant every view: ViewId {
-      if Int(view) < returns.size {
-        returns[Int(view)].can_be_first == is_among(places, at, none, view)
+      if Int(view) < resolved.size {
+        resolved[Int(view)].can_be_first == is_among(places, at, none, view)
       }
     }
 
     place = places.key_at(at)
-    edit entry = returns[Int(place.top())]
+    edit entry = resolved[Int(place.top())]
     if place.beneath() is some(screen) {
       entry.screens.add(screen)
     } else {
@@ -114,7 +133,13 @@ pub fn resolve(kit: Kit) -> List<Returns> {
     }
   }
 
-  returns
+  prove every view: ViewId {
+    if Int(view) < resolved.size { is_exact(kit, view, resolved[Int(view)]) }
+  } by {
+    reachable_is_exact(kit, view, resolved[Int(view)])
+  }
+
+  resolved
 }
 
 data Arrival { previous: Place, label: Text }

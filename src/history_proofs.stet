@@ -80,3 +80,20 @@ proof fn places_are_exact(kit: Kit, places: Set<Place>) {
     stays_within(kit, places, route)
   }
 }
+
+proof fn reachable_is_exact(kit: Kit, view: ViewId, entry: Returns) {
+  require entry.can_be_first == can_lie_beneath(kit, none, view)
+  require every screen: ViewId {
+    entry.screens.has(screen) == can_lie_beneath(kit, screen, view)
+  }
+
+  claim is_exact(kit, view, entry)
+
+  if not entry.screens.is_empty() { prove can_lie_beneath(kit, entry.screens.key_at(0), view) }
+  prove every route: Route {
+    if top_of(history_after(kit, route)) == view { entry.is_reachable() }
+  } by {
+    prove can_lie_beneath(kit, beneath_top_of(history_after(kit, route)), view)
+    prove if beneath_top_of(history_after(kit, route)) is some(screen) { entry.screens.has(screen) }
+  }
+}

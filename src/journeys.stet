@@ -1,8 +1,10 @@
 // Groups a kit's screens into journeys, which are the sheet's rows.
 part journeys_proofs
 
-import ./history { Returns }
-import ./kit { Kit, ViewId, start }
+import ./history { Returns, are_exact }
+import ./kit { Action, Kit, Steps, ViewId, start }
+import ./navigation { Route, action_of, can_be_reached, history_after, top_of }
+import ./replacing { dialog_is_owned, pressed_is_offered }
 
 // A screen and the dialogs that are tucked beneath it. A dialog that no screen shows has a column
 // of its own.
@@ -19,11 +21,10 @@ pub data Journey { name: Text, is_reachable: Bool, columns: List<Column> }
 // A side branch with fewer screens than this stays in the row that it branches from.
 const min_journey_screens = 3
 
-pub fn group(kit: Kit, returns: [Returns]) -> List<Journey> {
-  heads = given_heads(kit, returns)
-  tree = grow_tree(kit, heads)
-  rows = split_rows(tree, heads).map(row => reading_order(kit, tree, row))
-  var journeys = rows.map(row => Journey {
+pub fn group(kit: Kit, resolved: [Returns]) -> List<Journey> {
+  proved require kit.is_well_formed() and are_exact(kit, resolved)
+
+  var journeys = rows_of(kit, resolved).map(row => Journey {
     name: kit.views[row[0]].journey else kit.views[row[0]].name,
     is_reachable: true,
     columns: row.map(view => Column { view }),
@@ -34,7 +35,7 @@ pub fn group(kit: Kit, returns: [Returns]) -> List<Journey> {
   var tucked = Set<ViewId>()
   for edit journey in journeys { tuck_dialogs(kit, edit journey.columns, edit tucked) }
 
-  unreached = kit.ids().filter(id => not returns[Int(id)].is_reachable())
+  unreached = kit.ids().filter(id => not resolved[Int(id)].is_reachable())
   var strays = unreached.filter(id => id.kind is :screen).map(view => Column { view })
   tuck_dialogs(kit, edit strays, edit tucked)
   for view in unreached {
@@ -48,11 +49,45 @@ pub fn group(kit: Kit, returns: [Returns]) -> List<Journey> {
   journeys
 }
 
+fn rows_of(kit: Kit, resolved: [Returns]) -> List<List<ViewId>> {
+  proved require kit.is_well_formed() and are_exact(kit, resolved)
+
+  // Each screen that the user can get to is in one row, once, and nothing else is.
+  claim every view: ViewId {
+    result.sum(row => row.count_of(view)) == Int(is_reached_screen(kit, view))
+  }
+
+  heads = given_heads(kit, resolved)
+  tree = grow_tree(kit, heads)
+  proof tree_has_only_the_reached(kit, tree, heads, tree.size)
+  proof tree_has_all_the_reached(kit, tree)
+  prove every view: ViewId { tree.has(view) == is_reached_screen(kit, view) }
+  rows = split_rows(tree, heads)
+  var ordered = List<List<ViewId>>()
+  for at, row in rows {
+    invariant every view: ViewId {
+      ordered.sum(screens => screens.count_of(view)) == times_in_rows(rows[..at], view)
+    }
+
+    ordered.push(reading_order(kit, tree, row))
+  }
+
+  ordered
+}
+
 // The first screen, each tab's screen and each screen that names a journey always begin a row.
-fn given_heads(kit: Kit, returns: [Returns]) -> List<ViewId> {
+fn given_heads(kit: Kit, resolved: [Returns]) -> List<ViewId> {
+  proved require kit.is_well_formed() and are_exact(kit, resolved)
+  claim every view: ViewId { result.count_of(view) <= 1 }
+  claim every head in result { is_reached_screen(kit, head) }
+  claim every view: ViewId {
+    if begins_a_history(kit, view) { result.has(view) }
+  }
+
+  proof is_reached(kit, Route { presses: [] }, start)
   tabs = Set.of(kit.tab_links().map(link => link.target))
   kit.ids().filter(
-    id => returns[Int(id)].is_reachable()
+    id => resolved[Int(id)].is_reachable()
       and (id == start or tabs.has(id) or id.journey is not none)
   )
 }

@@ -89,3 +89,119 @@ proof fn all_are_entered(kit: Kit, tree: Tree, row: Set<ViewId>, entered: Set<Vi
 
   if count > 0 { all_are_entered(kit, tree, row, entered, count - 1) }
 }
+
+spec fn is_reached_screen(kit: Kit, view: ViewId) -> Bool {
+  kit.has(:screen, view) and can_be_reached(kit, view)
+}
+
+spec fn begins_a_history(kit: Kit, screen: ViewId) -> Bool {
+  screen == start
+    or (can_be_reached(kit, screen) and any view: ViewId { kit.has_button(view, :tab(screen)) })
+}
+
+proof fn is_reached(kit: Kit, route: Route, view: ViewId) {
+  require top_of(history_after(kit, route)) == view
+  claim can_be_reached(kit, view)
+}
+
+proof fn target_is_reached(kit: Kit, view: ViewId, action: Action, target: ViewId) {
+  require can_be_reached(kit, view), kit.has_button(view, action), action.target() == target
+  claim can_be_reached(kit, target)
+
+  number = kit.views[view].buttons.find_where(button => button.action == action) else return
+  prove every route: Route {
+    if top_of(history_after(kit, route)) == view { can_be_reached(kit, target) }
+  } by {
+    is_reached(kit, route.then(number), target)
+  }
+}
+
+proof fn shown_is_reached(kit: Kit, steps: Int, screen: ViewId, view: ViewId) {
+  require can_be_reached(kit, screen), kit.shows_after(steps, screen, view)
+  claim can_be_reached(kit, view)
+  decreases steps
+
+  if steps <= 0 { return }
+  prove every earlier: ViewId {
+    if kit.shows_after(steps - 1, screen, earlier) and kit.has_button(earlier, :show(view)) {
+      can_be_reached(kit, view)
+    }
+  } by {
+    shown_is_reached(kit, steps - 1, screen, earlier)
+    target_is_reached(kit, earlier, :show(view), view)
+  }
+}
+
+proof fn owned_is_reached(kit: Kit, screen: ViewId, view: ViewId) {
+  require can_be_reached(kit, screen), kit.owns(screen, view)
+  claim can_be_reached(kit, view)
+
+  prove every steps: Steps {
+    if kit.shows_after(steps.count, screen, view) { can_be_reached(kit, view) }
+  } by {
+    shown_is_reached(kit, steps.count, screen, view)
+  }
+}
+
+proof fn next_is_reached(kit: Kit, screen: ViewId, next: ViewId) {
+  require kit.is_well_formed(), can_be_reached(kit, screen), leads_to(kit, screen, next)
+  claim is_reached_screen(kit, next)
+
+  action: Action = if kit.offers(screen, :open(next)) { :open(next) } else { :replace(next) }
+  prove every view: ViewId {
+    if kit.owns(screen, view) and kit.has_button(view, action) { is_reached_screen(kit, next) }
+  } by {
+    owned_is_reached(kit, screen, view)
+    target_is_reached(kit, view, action, next)
+  }
+}
+
+proof fn tree_has_only_the_reached(kit: Kit, tree: Tree, heads: [ViewId], count: Int) {
+  require kit.is_well_formed(), every head in heads { is_reached_screen(kit, head) }
+  require is_linked(tree, heads), has_parents_first(tree), follows_buttons(kit, tree)
+  require 0 <= count <= tree.size
+  claim every at in 0..count { is_reached_screen(kit, tree.key_at(at)) }
+  decreases count
+
+  if count == 0 { return }
+  tree_has_only_the_reached(kit, tree, heads, count - 1)
+  screen = tree.key_at(count - 1)
+  if parent_of(tree, screen) is some(parent) { next_is_reached(kit, parent, screen) }
+}
+
+spec fn is_closed(kit: Kit, tree: Tree) -> Bool {
+  every screen: ViewId {
+    if tree.has(screen) {
+      leads_within(kit, screen, tree)
+    } else {
+      not begins_a_history(kit, screen)
+    }
+  }
+}
+
+proof fn tree_has_all_the_reached(kit: Kit, tree: Tree) {
+  require kit.is_well_formed(), is_closed(kit, tree)
+  claim every view: ViewId {
+    if is_reached_screen(kit, view) { tree.has(view) }
+  }
+
+  prove every route: Route {
+    if top_of(history_after(kit, route)) is some(top) and kit.has(:screen, top) { tree.has(top) }
+  } by {
+    dialog_is_owned(kit, route)
+    history_is_in_tree(kit, tree, route)
+  }
+}
+
+proof fn history_is_in_tree(kit: Kit, tree: Tree, route: Route) {
+  require kit.is_well_formed(), is_closed(kit, tree)
+  claim every screen in history_after(kit, route).screens { tree.has(screen) }
+  decreases route.presses.size
+
+  number = route.presses.last() else return
+  history_is_in_tree(kit, tree, route.before_last())
+  pressed_is_offered(kit, route.before_last(), number)
+  if action_of(kit, history_after(kit, route.before_last()), number) is some(:tab(screen)) {
+    is_reached(kit, route, screen)
+  }
+}

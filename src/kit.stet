@@ -40,11 +40,12 @@ pub spec fn Kit.allows(self, kind: Kind, action: Action) -> Bool {
   }
 }
 
-// The app starts on a screen, each button names a view of the right kind, and only screens have
-// tabs.
+// The app starts on a screen, each button names a view of the right kind, and only a screen has
+// tabs or begins a journey.
 pub spec fn Kit.is_well_formed(self) -> Bool {
   @has(:screen, start) and every view in @views {
-    every button in view.buttons { @allows(view.kind, button.action) }
+    (view.kind is :screen or view.journey is none)
+      and every button in view.buttons { @allows(view.kind, button.action) }
   }
 }
 
@@ -164,6 +165,15 @@ pub fn Kit.tab_links(self) -> List<TabLink> {
     every button in view.buttons {
       if button.action is :tab(target) {
         any link in result { link.label == button.label and link.target == target }
+      }
+    }
+  }
+
+  // None is made up.
+  claim every link in result {
+    any view in @views {
+      any button in view.buttons {
+        button.label == link.label and button.action == :tab(link.target)
       }
     }
   }

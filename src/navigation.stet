@@ -65,6 +65,10 @@ pub spec fn can_lie_beneath(kit: Kit, lower: ViewId?, view: ViewId) -> Bool {
   }
 }
 
+pub spec fn can_be_reached(kit: Kit, view: ViewId) -> Bool {
+  any route: Route { top_of(history_after(kit, route)) == view }
+}
+
 // The only way to `replacement` is a button of `replaced` that replaces it.
 pub spec fn only_replaces(kit: Kit, replaced: ViewId, replacement: ViewId) -> Bool {
   replacement != ViewId(0) and every at, view in kit.views {

@@ -24,7 +24,7 @@ pub fn parse(source: Str) -> Kit {
   // A button may name a view that comes later, so all of them are declared first.
   for section in sections {
     invariant every _, declared in names { kit.has(declared.kind, declared.id) }
-    invariant every view in kit.views { view.buttons.is_empty() }
+    invariant every view in kit.views { view.buttons.is_empty() and view.journey is none }
 
     match section.keyword {
       "kit" => set_once(edit kit.name, section)
@@ -48,7 +48,7 @@ pub fn parse(source: Str) -> Kit {
   for section in sections {
     invariant kit.has(:screen, ViewId(0))
     invariant every _, declared in names { kit.has(declared.kind, declared.id) }
-    invariant every view in kit.views { are_allowed(names, view.kind, view.buttons) }
+    invariant every view in kit.views { is_allowed(names, view) }
 
     if Kind.from_name(section.keyword) is none { continue }
     id = names[unicode.name_key(section.name)].id
@@ -189,14 +189,12 @@ fn parse_tabs(names: Names, body: [Line]) -> List<Button> {
 // Fills in a declared view from the buttons and settings below its heading.
 fn fill_view(edit view: View, names: Names, bars: Bars, body: [Line]) {
   proved require every _, tabs in bars { are_allowed(names, :screen, tabs) }
-  proved require are_allowed(names, view.kind, view.buttons)
-  claim if succeeds {
-    view.kind == (old view).kind and are_allowed(names, view.kind, view.buttons)
-  }
+  proved require is_allowed(names, view)
+  claim if succeeds { view.kind == (old view).kind and is_allowed(names, view) }
 
   var settings = Set<Text>()
   for line in body {
-    invariant view.kind == (old view).kind and are_allowed(names, view.kind, view.buttons)
+    invariant view.kind == (old view).kind and is_allowed(names, view)
 
     if split_at_arrow(line) is some((label, rest)) {
       view.buttons.push(Button {

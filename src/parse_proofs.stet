@@ -17,3 +17,7 @@ spec fn names_allow(names: Names, kind: Kind, action: Action) -> Bool {
 spec fn are_allowed(names: Names, kind: Kind, buttons: [Button]) -> Bool {
   every button in buttons { names_allow(names, kind, button.action) }
 }
+
+spec fn is_allowed(names: Names, view: View) -> Bool {
+  (view.kind is :screen or view.journey is none) and are_allowed(names, view.kind, view.buttons)
+}
