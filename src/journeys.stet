@@ -21,32 +21,132 @@ pub data Journey { name: Text, is_reachable: Bool, columns: List<Column> }
 // A side branch with fewer screens than this stays in the row that it branches from.
 const min_journey_screens = 3
 
+pub spec fn times_in(columns: [Column], view: ViewId) -> Int {
+  columns.sum(column => Int(column.view == view) + column.dialogs.count_of(view))
+}
+
+pub spec fn times_placed(journeys: [Journey], view: ViewId) -> Int {
+  journeys.sum(journey => times_in(journey.columns, view))
+}
+
+pub spec fn has_own_dialogs(kit: Kit, column: Column) -> Bool {
+  every dialog in column.dialogs { kit.shows(column.view, dialog) }
+}
+
+// A column is a screen above dialogs that it shows, or else a dialog that no screen shows.
+pub spec fn is_sound(kit: Kit, column: Column) -> Bool {
+  if kit.has(:screen, column.view) {
+    has_own_dialogs(kit, column)
+  } else {
+    column.dialogs.is_empty() and every screen: ViewId {
+      not (kit.has(:screen, screen) and kit.shows(screen, column.view))
+    }
+  }
+}
+
+pub spec fn are_sound(kit: Kit, columns: [Column], is_reachable: Bool) -> Bool {
+  every column in columns {
+    is_sound(kit, column) and can_be_reached(kit, column.view) == is_reachable
+  }
+}
+
+// Every screen and dialog is there once, and just what can't be reached is in a row that says so.
+pub spec fn are_complete(kit: Kit, journeys: [Journey]) -> Bool {
+  (every view: ViewId {
+    times_placed(journeys, view) == Int(Int(view) < kit.views.size)
+  }) and every journey in journeys { are_sound(kit, journey.columns, journey.is_reachable) }
+}
+
 pub fn group(kit: Kit, resolved: [Returns]) -> List<Journey> {
   proved require kit.is_well_formed() and are_exact(kit, resolved)
-
-  var journeys = rows_of(kit, resolved).map(row => Journey {
-    name: kit.views[row[0]].journey else kit.views[row[0]].name,
-    is_reachable: true,
-    columns: row.map(view => Column { view }),
-  })
+  claim are_complete(kit, result)
 
   // Dialogs go to the journeys first, so that one that the user can reach is never among the
   // strays.
-  var tucked = Set<ViewId>()
-  for edit journey in journeys { tuck_dialogs(kit, edit journey.columns, edit tucked) }
-
-  unreached = kit.ids().filter(id => not resolved[Int(id)].is_reachable())
-  var strays = unreached.filter(id => id.kind is :screen).map(view => Column { view })
-  tuck_dialogs(kit, edit strays, edit tucked)
-  for view in unreached {
-    if view.kind is :dialog and not tucked.has(view) { strays.push(Column { view }) }
-  }
-
+  (reached, tucked) = reached_journeys(kit, resolved)
+  proof reached_dialogs_are_shown(kit)
+  strays = stray_columns(kit, resolved, tucked)
+  var journeys = reached
   if not strays.is_empty() {
     journeys.push(Journey { name: "Not reachable", is_reachable: false, columns: strays })
   }
 
   journeys
+}
+
+// Also returns the dialogs that they hold.
+fn reached_journeys(kit: Kit, resolved: [Returns]) -> (List<Journey>, Set<ViewId>) {
+  proved require kit.is_well_formed() and are_exact(kit, resolved)
+  claim every journey in result.0 { are_sound(kit, journey.columns, journey.is_reachable) }
+  claim every view: ViewId { result.1.has(view) == is_shown_when_reached(kit, view) }
+  claim every view: ViewId {
+    times_placed(result.0, view) == Int(is_reached_screen(kit, view)) + Int(result.1.has(view))
+  }
+
+  var journeys = List<Journey>(), tucked = Set<ViewId>()
+  rows = rows_of(kit, resolved)
+  prove every view: ViewId {
+    is_reached_screen(kit, view) == any row in rows { row.has(view) }
+  } by {
+    is_in_some_row(rows, view)
+  }
+
+  for at, row in rows {
+    invariant every journey in journeys { are_sound(kit, journey.columns, journey.is_reachable) }
+    invariant every view: ViewId {
+      tucked.has(view) == any earlier in 0..at { is_shown_by(kit, rows[earlier], view) }
+    }
+
+    invariant every view: ViewId {
+      times_placed(journeys, view)
+        == rows[..at].sum(earlier => earlier.count_of(view)) + Int(tucked.has(view))
+    }
+
+    head = kit.views[row[0]]
+    columns = tuck_dialogs(kit, row, edit tucked)
+    journeys.push(Journey { name: head.journey else head.name, is_reachable: true, columns })
+  }
+
+  (journeys, tucked)
+}
+
+fn stray_columns(kit: Kit, resolved: [Returns], take tucked: Set<ViewId>) -> List<Column> {
+  proved require kit.is_well_formed() and are_exact(kit, resolved)
+  proved require every view: ViewId { tucked.has(view) == is_reached_dialog(kit, view) }
+  claim are_sound(kit, result, is_reachable: false)
+  claim every view: ViewId { times_in(result, view) == Int(is_stray(kit, view)) }
+
+  unreached = kit.ids().filter(id => not resolved[Int(id)].is_reachable())
+  screens = unreached.filter(id => id.kind is :screen)
+  prove every view: ViewId { unreached.count_of(view) == Int(is_stray(kit, view)) }
+  prove every view: ViewId {
+    screens.count_of(view) == Int(is_stray(kit, view) and kit.has(:screen, view))
+  }
+
+  var strays = tuck_dialogs(kit, screens, edit tucked)
+  prove every view: ViewId {
+    if tucked.has(view) { kit.has(:dialog, view) }
+  }
+
+  for at, view in unreached {
+    invariant are_sound(kit, strays, is_reachable: false)
+    invariant every other: ViewId {
+      times_in(strays, other)
+        == if kit.has(:screen, other) or tucked.has(other) {
+          Int(is_stray(kit, other))
+        } else {
+          unreached[..at].count_of(other)
+        }
+    }
+
+    if view.kind is :dialog and not tucked.has(view) {
+      proof reached_dialogs_are_shown(kit)
+      prove is_sound(kit, Column { view })
+      strays.push(Column { view })
+    }
+  }
+
+  strays
 }
 
 fn rows_of(kit: Kit, resolved: [Returns]) -> List<List<ViewId>> {
@@ -271,11 +371,59 @@ fn reading_order(kit: Kit, tree: Tree, row: Set<ViewId>) -> List<ViewId> {
   left.reversed()
 }
 
-// A dialog with several owners goes beneath the first.
-fn tuck_dialogs(kit: Kit, edit columns: List<Column>, edit tucked: Set<ViewId>) {
-  for edit column in columns {
-    for dialog in kit.dialogs_of(column.view) {
-      if tucked.add(dialog) { column.dialogs.push(dialog) }
-    }
+// Returns a column for each screen. A dialog with several owners goes beneath the first.
+fn tuck_dialogs(kit: Kit, screens: [ViewId], edit tucked: Set<ViewId>) -> List<Column> {
+  claim every column in result { screens.has(column.view) and has_own_dialogs(kit, column) }
+  claim every view: ViewId {
+    tucked.has(view) == ((old tucked).has(view) or is_shown_by(kit, screens, view))
   }
+
+  claim every view: ViewId {
+    times_in(result, view) == screens.count_of(view) + times_added(old tucked, tucked, view)
+  }
+
+  var columns = List<Column>()
+  for at, screen in screens {
+    invariant every column in columns { screens.has(column.view) and has_own_dialogs(kit, column) }
+    invariant every view: ViewId {
+      tucked.has(view) == ((old tucked).has(view) or is_shown_by(kit, screens[..at], view))
+    }
+
+    invariant every view: ViewId {
+      times_in(columns, view)
+        == screens[..at].count_of(view) + times_added(old tucked, tucked, view)
+    }
+
+    columns.push(column_for(kit, screen, edit tucked))
+  }
+
+  columns
+}
+
+fn column_for(kit: Kit, screen: ViewId, edit tucked: Set<ViewId>) -> Column {
+  claim result.view == screen and has_own_dialogs(kit, result)
+  claim every view: ViewId {
+    tucked.has(view) == ((old tucked).has(view) or kit.shows(screen, view))
+  }
+
+  claim every view: ViewId {
+    result.dialogs.count_of(view) == times_added(old tucked, tucked, view)
+  }
+
+  var column = Column { view: screen }
+  dialogs = kit.dialogs_of(screen)
+  for at, dialog in dialogs {
+    invariant column.view == screen and has_own_dialogs(kit, column)
+    invariant every view: ViewId {
+      tucked.has(view) == ((old tucked).has(view) or dialogs[..at].has(view))
+    }
+
+    invariant every view: ViewId {
+      column.dialogs.count_of(view) == times_added(old tucked, tucked, view)
+    }
+
+    if tucked.add(dialog) { column.dialogs.push(dialog) }
+  }
+
+  column
 }

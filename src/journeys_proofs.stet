@@ -205,3 +205,58 @@ proof fn history_is_in_tree(kit: Kit, tree: Tree, route: Route) {
     is_reached(kit, route, screen)
   }
 }
+
+spec fn is_reached_dialog(kit: Kit, view: ViewId) -> Bool {
+  kit.has(:dialog, view) and can_be_reached(kit, view)
+}
+
+spec fn is_stray(kit: Kit, view: ViewId) -> Bool {
+  Int(view) < kit.views.size and not can_be_reached(kit, view)
+}
+
+spec fn is_shown_by(kit: Kit, screens: [ViewId], dialog: ViewId) -> Bool {
+  any screen in screens { kit.shows(screen, dialog) }
+}
+
+spec fn is_shown_when_reached(kit: Kit, dialog: ViewId) -> Bool {
+  any screen: ViewId { is_reached_screen(kit, screen) and kit.shows(screen, dialog) }
+}
+
+spec fn times_added(before: Set<ViewId>, after: Set<ViewId>, view: ViewId) -> Int {
+  Int(after.has(view)) - Int(before.has(view))
+}
+
+proof fn reached_dialogs_are_shown(kit: Kit) {
+  require kit.is_well_formed()
+  claim every view: ViewId {
+    is_shown_when_reached(kit, view) == is_reached_dialog(kit, view)
+  }
+
+  prove every screen: ViewId, view: ViewId {
+    if is_reached_screen(kit, screen) and kit.shows(screen, view) { is_reached_dialog(kit, view) }
+  } by {
+    owned_is_reached(kit, screen, view)
+  }
+
+  prove every route: Route {
+    if top_of(history_after(kit, route)) is some(top) and kit.has(:dialog, top) {
+      is_shown_when_reached(kit, top)
+    }
+  } by {
+    dialog_is_owned(kit, route)
+    history_has_reached_screens(kit, route)
+  }
+}
+
+proof fn history_has_reached_screens(kit: Kit, route: Route) {
+  require kit.is_well_formed()
+  claim every screen in history_after(kit, route).screens { is_reached_screen(kit, screen) }
+  decreases route.presses.size
+
+  if top_of(history_after(kit, route)) is some(top) { is_reached(kit, route, top) }
+  if route.presses.size > 0 { history_has_reached_screens(kit, route.before_last()) }
+}
+
+proof fn is_in_some_row(rows: [List<ViewId>], view: ViewId) {
+  claim (rows.sum(row => row.count_of(view)) > 0) == any row in rows { row.has(view) }
+}

@@ -53,7 +53,11 @@ pub fn Kit.title(self) -> Str {
   if @name.is_empty() { "Screen flow" } else { @name }
 }
 
-pub fn Kit.ids(self) -> List<ViewId> { List.filled_by(@views.size, at => ViewId(at)) }
+pub fn Kit.ids(self) -> List<ViewId> {
+  claim every view: ViewId { result.count_of(view) == Int(Int(view) < @views.size) }
+
+  List.filled_by(@views.size, at => ViewId(at))
+}
 
 pub fn Kit.count(self, kind: Kind) -> Int { @views.count(view => view.kind == kind) }
 
@@ -78,6 +82,12 @@ pub spec fn Kit.owns(self, screen: ViewId, view: ViewId) -> Bool {
   any steps: Steps { steps.count >= 0 and @shows_after(steps.count, screen, view) }
 }
 
+pub spec fn Kit.shows(self, screen: ViewId, dialog: ViewId) -> Bool {
+  claim if result and @is_well_formed() { @has(:dialog, dialog) }
+
+  dialog != screen and @owns(screen, dialog)
+}
+
 // The screen or one of its dialogs has a button for this action.
 pub spec fn Kit.offers(self, screen: ViewId, action: Action) -> Bool {
   any view: ViewId { @owns(screen, view) and @has_button(view, action) }
@@ -85,7 +95,7 @@ pub spec fn Kit.offers(self, screen: ViewId, action: Action) -> Bool {
 
 // Returns the dialogs that a screen shows, and those that they show in turn.
 pub fn Kit.dialogs_of(self, screen: ViewId) -> List<ViewId> {
-  claim every view: ViewId { result.has(view) == (view != screen and @owns(screen, view)) }
+  claim every view: ViewId { result.has(view) == @shows(screen, view) }
 
   var views = Set.of([screen]), done = 0
   proof owns_itself(self, screen)
