@@ -3,10 +3,11 @@
 // Back buttons are at the top of a screen, and their arrows leave to the left. The others are at
 // the bottom, and leave to the right. Arrows from two neighbors share the gutter between them, so
 // each side uses heights of its own (`Side.align`), and they can never run along each other.
-import ./history { Returns }
+import ./history { Returns, are_exact, is_exact }
 import ./journeys { Journey }
 import ./kit { Button, Kind, Kit, TabLink, ViewId }
 import ./lettering { Font }
+import ./navigation { can_lie_beneath }
 
 // The height of a line of text. The top of every card is at a multiple of this.
 pub const pitch = 14
@@ -76,12 +77,49 @@ pub data Card {
   ports_y: Int,  // Arrows arrive at the sides from here down, clear of those that leave.
 }
 
+// Back has one exit for each screen that can lie directly beneath, and says so if there are none.
+// Any other button has one, to the view that it names.
+pub spec fn has_right_exits(kit: Kit, view: ViewId, key: Key) -> Bool {
+  match key.button.action {
+    :back => (every screen: ViewId {
+      key.exits.count(exit => exit.target == screen) == Int(can_lie_beneath(kit, screen, view))
+    })
+      and (key.remark is not none) == key.exits.is_empty()
+      and every exit in key.exits { names_its_target(kit, exit, key.rect.width) }
+    :open(target) | :replace(target) | :show(target) =>
+      key.exits.size == 1 and key.exits[0].target == target
+    :tab(_) => false
+  }
+}
+
+spec fn names_its_target(kit: Kit, exit: Exit, width: Int) -> Bool {
+  listing(kit, exit.target, width) returns _
+    and exit.listed.rows == listing(kit, exit.target, width)
+}
+
+// Each of the view's buttons is on the card once: a tab as a mark, and any other as a key.
+pub spec fn is_faithful(kit: Kit, card: Card) -> Bool {
+  view = kit.views.get(Int(card.view)) else return false
+  card.kind == view.kind
+    and card.tab_marks.map(mark => mark.link)
+      == view.buttons.filter_map(button => button.tab_link())
+    and (every key in card.keys { has_right_exits(kit, card.view, key) })
+    and every button: Button {
+      if button.action is not :tab(_) {
+        card.keys.map(key => key.button).count_of(button) == view.buttons.count_of(button)
+      }
+    }
+}
+
 // Returns a row's cards, each placed as if its column's corner were at 0, 0.
-pub fn measure(kit: Kit, returns: [Returns], journey: Journey, row: Int) -> List<Card> {
+pub fn measure(kit: Kit, resolved: [Returns], journey: Journey, row: Int) -> List<Card> {
+  proved require kit.is_well_formed() and are_exact(kit, resolved)
+  claim every card in result { is_faithful(kit, card) }
+
   // A row's screens share their heights, so that an arrow can cross straight to the next one.
   screens = journey.columns.map(column => column.view).filter(view => view.kind is :screen)
-  ports_y = screens.map(view => head_of(kit, returns, view).bottom).max() else 0
-  tallest_foot = screens.map(view => foot_height(kit, returns, view)).max() else 0
+  ports_y = screens.map(view => head_of(kit, resolved, view).bottom).max() else 0
+  tallest_foot = screens.map(view => foot_height(kit, resolved, view)).max() else 0
   height = max(min_screen_height, ports_y + min_body_height + tallest_foot)
 
   var cards = List<Card>()
@@ -89,8 +127,8 @@ pub fn measure(kit: Kit, returns: [Returns], journey: Journey, row: Int) -> List
     var y = 0
     for view in column.views() {
       card = match view.kind {
-        :screen => screen_card(kit, returns, view, height, ports_y)
-        :dialog => dialog_card(kit, returns, view)
+        :screen => screen_card(kit, resolved, view, height, ports_y)
+        :dialog => dialog_card(kit, resolved, view)
       }
 
       rect = Rect { ..card.rect, y }
@@ -105,10 +143,25 @@ pub fn measure(kit: Kit, returns: [Returns], journey: Journey, row: Int) -> List
 // Buttons one above another. `bottom` is a multiple of the pitch.
 data Stack { keys: List<Key> = [], bottom: Int }
 
-fn stack(kit: Kit, returns: Returns, buttons: [Button], top: Int, card_width: Int) -> Stack {
+fn stack(
+  kit: Kit,
+  resolved: [Returns],
+  view: ViewId,
+  buttons: [Button],
+  top: Int,
+  card_width: Int,
+) -> Stack {
+  proved require are_exact(kit, resolved)
+    and every button in buttons { button.action is not :tab(_) }
+  claim result.keys.map(key => key.button) == buttons
+  claim every key in result.keys { has_right_exits(kit, view, key) }
+
   var keys = List<Key>(), bottom = top
-  for button in buttons {
-    key = key_below(kit, returns, button, bottom, card_width - 2 * padding)
+  for at, button in buttons {
+    invariant keys.map(key => key.button) == buttons[..at]
+    invariant every key in keys { has_right_exits(kit, view, key) }
+
+    key = key_below(kit, resolved, view, button, bottom, card_width - 2 * padding)
     bottom = key.rect.bottom()
     keys.push(key)
   }
@@ -116,7 +169,18 @@ fn stack(kit: Kit, returns: Returns, buttons: [Button], top: Int, card_width: In
   Stack { keys, bottom: bottom.round_up(pitch) }
 }
 
-fn key_below(kit: Kit, returns: Returns, button: Button, top: Int, width: Int) -> Key {
+fn key_below(
+  kit: Kit,
+  resolved: [Returns],
+  view: ViewId,
+  button: Button,
+  top: Int,
+  width: Int,
+) -> Key {
+  proved require are_exact(kit, resolved) and button.action is not :tab(_)
+  claim result.button == button and has_right_exits(kit, view, result)
+
+  beneath = resolved[Int(view)].screens
   side: Side = if button.action is :back { :left } else { :right }
   text_width = width - 2 * list_indent
   label = Lines {
@@ -127,12 +191,18 @@ fn key_below(kit: Kit, returns: Returns, button: Button, top: Int, width: Int) -
   var exits = List<Exit>(), remark: Lines? = none, next_y = label.next_y()
   if button.action.target() is some(target) {
     exits.push(Exit { target, listed: Lines { y: label.y, rows: [] } })
-  } else if returns.screens.is_empty() {
+  } else if beneath.is_empty() {
     remark = Lines { y: next_y, rows: ["nothing beneath"] }
     next_y += pitch
   } else {
-    for target in returns.screens {
-      listed = Lines { y: next_y, rows: Font.small.wrap("to {target.name}", text_width) }
+    for target in beneath {
+      invariant every exit in exits { names_its_target(kit, exit, width) }
+      invariant every screen: ViewId {
+        exits.count(exit => exit.target == screen)
+          == Int(beneath.has(screen) and not _rest.has(screen))
+      }
+
+      listed = Lines { y: next_y, rows: listing(kit, target, width) }
       next_y = listed.next_y()
       exits.push(Exit { target, listed })
     }
@@ -148,6 +218,11 @@ fn key_below(kit: Kit, returns: Returns, button: Button, top: Int, width: Int) -
   }
 }
 
+// What a Back button of this width says about one of its destinations.
+fn listing(kit: Kit, target: ViewId, width: Int) -> List<Text> {
+  Font.small.wrap("to {target.name}", width - 2 * list_indent)
+}
+
 fn title_of(kit: Kit, view: ViewId, y: Int, card_width: Int) -> Lines {
   Lines { y, rows: Font.title.wrap(view.name, card_width - 2 * padding) }
 }
@@ -157,11 +232,14 @@ fn screen_title(kit: Kit, view: ViewId) -> Lines {
 }
 
 // A screen's Back buttons, which are below its title.
-fn head_of(kit: Kit, returns: [Returns], view: ViewId) -> Stack {
+fn head_of(kit: Kit, resolved: [Returns], view: ViewId) -> Stack {
+  proved require are_exact(kit, resolved)
+
   top = screen_title(kit, view).next_y() - 2
   stack(
     kit,
-    returns[Int(view)],
+    resolved,
+    view,
     view.buttons.filter(button => button.action is :back),
     top,
     screen_width,
@@ -169,9 +247,11 @@ fn head_of(kit: Kit, returns: [Returns], view: ViewId) -> Stack {
 }
 
 // A screen's other buttons. Its tabs aren't among them, since the sheet draws those just once.
-fn foot_of(kit: Kit, returns: [Returns], view: ViewId, top: Int) -> Stack {
+fn foot_of(kit: Kit, resolved: [Returns], view: ViewId, top: Int) -> Stack {
+  proved require are_exact(kit, resolved)
+
   buttons = view.buttons.filter(button => button.action is :open(_) | :replace(_) | :show(_))
-  stack(kit, returns[Int(view)], buttons, top, screen_width)
+  stack(kit, resolved, view, buttons, top, screen_width)
 }
 
 fn tabs_of(kit: Kit, view: ViewId) -> List<TabLink> {
@@ -187,15 +267,20 @@ fn tab_marks(links: [TabLink], top: Int) -> List<TabMark> {
   })
 }
 
-fn foot_height(kit: Kit, returns: [Returns], view: ViewId) -> Int {
-  foot_of(kit, returns, view, 0).bottom
+fn foot_height(kit: Kit, resolved: [Returns], view: ViewId) -> Int {
+  proved require are_exact(kit, resolved)
+
+  foot_of(kit, resolved, view, 0).bottom
     + max(tabs_of(kit, view).size.ceil_div(tabs_per_line) * 2 * pitch, pitch)
 }
 
-fn screen_card(kit: Kit, returns: [Returns], view: ViewId, height: Int, ports_y: Int) -> Card {
-  head = head_of(kit, returns, view)
-  foot_top = height - foot_height(kit, returns, view)
-  foot = foot_of(kit, returns, view, foot_top)
+fn screen_card(kit: Kit, resolved: [Returns], view: ViewId, height: Int, ports_y: Int) -> Card {
+  proved require kit.has(:screen, view) and are_exact(kit, resolved)
+  claim result.view == view and is_faithful(kit, result)
+
+  head = head_of(kit, resolved, view)
+  foot_top = height - foot_height(kit, resolved, view)
+  foot = foot_of(kit, resolved, view, foot_top)
   Card {
     view,
     kind: :screen,
@@ -213,10 +298,13 @@ fn screen_card(kit: Kit, returns: [Returns], view: ViewId, height: Int, ports_y:
   }
 }
 
-fn dialog_card(kit: Kit, returns: [Returns], view: ViewId) -> Card {
+fn dialog_card(kit: Kit, resolved: [Returns], view: ViewId) -> Card {
+  proved require kit.has(:dialog, view) and kit.is_well_formed() and are_exact(kit, resolved)
+  claim result.view == view and is_faithful(kit, result)
+
   title = title_of(kit, view, Side.right.align(pitch), dialog_width)
   top = title.next_y() - pitch / 2
-  buttons = stack(kit, returns[Int(view)], view.buttons, top, dialog_width)
+  buttons = stack(kit, resolved, view, view.buttons, top, dialog_width)
   last_y = buttons.keys.last()?.rect.bottom() else top
   Card {
     view,

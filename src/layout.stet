@@ -1,6 +1,6 @@
 // Places the cards on the sheet, in a grid with a row for each journey.
 import ./cards { Lines, Rect, pitch, screen_width }
-import ./history { Returns }
+import ./history { Returns, are_exact }
 import ./journeys { Journey }
 import ./kit { Kit, TabLink }
 import ./lanes { Span }
@@ -30,7 +30,9 @@ pub data Sheet {
   arrows: List<Arrow>,
 }
 
-pub fn arrange(kit: Kit, returns: [Returns], rows: [Journey]) -> Sheet {
+pub fn arrange(kit: Kit, resolved: [Returns], rows: [Journey]) -> Sheet {
+  proved require kit.is_well_formed() and are_exact(kit, resolved)
+
   heading = Lines {
     y: margin + pitch,
     rows: Font.heading.wrap(kit.title(), min_width - 2 * margin),
@@ -45,7 +47,7 @@ pub fn arrange(kit: Kit, returns: [Returns], rows: [Journey]) -> Sheet {
 
   var placed = Cards()
   for row, journey in rows {
-    for card in cards.measure(kit, returns, journey, row) { placed[card.view] = card }
+    for card in cards.measure(kit, resolved, journey, row) { placed[card.view] = card }
   }
 
   // The lanes that the arrows need set the height of each channel, and then the width of each
