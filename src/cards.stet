@@ -111,10 +111,27 @@ pub spec fn is_faithful(kit: Kit, card: Card) -> Bool {
     }
 }
 
+// The card is in the column that the journey has for it, and is tucked unless it heads that column.
+pub spec fn is_in_its_column(journey: Journey, card: Card) -> Bool {
+  journey.columns.get(card.column) is some(column)
+    and column.has(card.view)
+    and card.is_tucked == (card.view != column.view)
+}
+
 // Returns a row's cards, each placed as if its column's corner were at 0, 0.
 pub fn measure(kit: Kit, resolved: [Returns], journey: Journey, row: Int) -> List<Card> {
   proved require kit.is_well_formed() and are_exact(kit, resolved)
-  claim every card in result { is_faithful(kit, card) }
+  claim every card in result {
+    is_faithful(kit, card) and card.row == row and is_in_its_column(journey, card)
+  }
+
+  claim every column in journey.columns {
+    every view: ViewId {
+      if column.has(view) {
+        any card in result { card.view == view }
+      }
+    }
+  }
 
   // A row's screens share their heights, so that an arrow can cross straight to the next one.
   screens = journey.columns.map(column => column.view).filter(view => view.kind is :screen)
@@ -124,8 +141,28 @@ pub fn measure(kit: Kit, resolved: [Returns], journey: Journey, row: Int) -> Lis
 
   var cards = List<Card>()
   for number, column in journey.columns {
+    invariant every card in cards {
+      is_faithful(kit, card) and card.row == row and is_in_its_column(journey, card)
+    }
+
+    invariant every earlier in journey.columns[..number] {
+      every view: ViewId {
+        if earlier.has(view) {
+          any card in cards { card.view == view }
+        }
+      }
+    }
+
     var y = 0
-    for view in column.views() {
+    views = column.views()
+    spec before = cards
+    for at, view in views {
+      invariant every card in cards {
+        is_faithful(kit, card) and card.row == row and is_in_its_column(journey, card)
+      }
+
+      invariant cards.map(card => card.view) == before.map(card => card.view) + views[..at]
+
       card = match view.kind {
         :screen => screen_card(kit, resolved, view, height, ports_y)
         :dialog => dialog_card(kit, resolved, view)

@@ -10,6 +10,8 @@ import ./replacing { dialog_is_owned, pressed_is_offered }
 // of its own.
 pub data Column { view: ViewId, dialogs: List<ViewId> = [] }
 
+pub spec fn Column.has(self, view: ViewId) -> Bool { @view == view or @dialogs.has(view) }
+
 pub fn Column.views(self) -> List<ViewId> {
   var views: List<ViewId> = [@view]
   views.extend(@dialogs)

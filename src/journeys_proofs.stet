@@ -260,3 +260,18 @@ proof fn history_has_reached_screens(kit: Kit, route: Route) {
 proof fn is_in_some_row(rows: [List<ViewId>], view: ViewId) {
   claim (rows.sum(row => row.count_of(view)) > 0) == any row in rows { row.has(view) }
 }
+
+pub proof fn each_view_has_a_column(kit: Kit, journeys: [Journey], view: ViewId) {
+  require are_complete(kit, journeys), Int(view) < kit.views.size
+  claim any journey in journeys {
+    any column in journey.columns { column.has(view) }
+  }
+
+  prove times_placed(journeys, view) == 1
+  prove any journey in journeys { times_in(journey.columns, view) > 0 }
+  prove every journey in journeys {
+    if times_in(journey.columns, view) > 0 {
+      any column in journey.columns { column.has(view) }
+    }
+  }
+}

@@ -163,30 +163,33 @@ pub fn Button.tab_link(self) -> TabLink? {
   if @action is :tab(target) { TabLink { label: @label, target } } else { none }
 }
 
-// Returns the links that the sheet's one tab bar shows, in the order that they first appear.
-pub fn Kit.tab_links(self) -> List<TabLink> {
-  // No link is there twice, however many screens or bars have it.
-  claim every i in 0..result.size {
-    every j in 0..i { result[i] != result[j] }
+pub spec fn Kit.has_just_these_tabs(self, links: [TabLink]) -> Bool {
+  none_is_repeated = every i in 0..links.size {
+    every j in 0..i { links[i] != links[j] }
   }
 
-  // Each link of each screen is there.
-  claim every view in @views {
+  none_is_missing = every view in @views {
     every button in view.buttons {
       if button.action is :tab(target) {
-        any link in result { link.label == button.label and link.target == target }
+        any link in links { link.label == button.label and link.target == target }
       }
     }
   }
 
-  // None is made up.
-  claim every link in result {
+  none_is_made_up = every link in links {
     any view in @views {
       any button in view.buttons {
         button.label == link.label and button.action == :tab(link.target)
       }
     }
   }
+
+  none_is_repeated and none_is_missing and none_is_made_up
+}
+
+// Returns the links that the sheet's one tab bar shows, in the order that they first appear.
+pub fn Kit.tab_links(self) -> List<TabLink> {
+  claim @has_just_these_tabs(result)
 
   var links = List<TabLink>()
   for view in @views {

@@ -1,8 +1,10 @@
 // Places the cards on the sheet, in a grid with a row for each journey.
-import ./cards { Lines, Rect, pitch, screen_width }
+part layout_proofs
+
+import ./cards { Card, Lines, Rect, pitch, screen_width }
 import ./history { Returns, are_exact }
-import ./journeys { Journey }
-import ./kit { Kit, TabLink }
+import ./journeys { Journey, are_complete, each_view_has_a_column }
+import ./kit { Kit, TabLink, ViewId }
 import ./lanes { Span }
 import ./lettering { Font }
 import ./wiring { Arrow, Cards, Grid }
@@ -30,8 +32,26 @@ pub data Sheet {
   arrows: List<Arrow>,
 }
 
+// Each screen and dialog has one card, with its own buttons and where they lead. Each tab link has
+// one tab, and one arrow.
+pub spec fn is_faithful(kit: Kit, sheet: Sheet) -> Bool {
+  (every view: ViewId {
+    if Int(view) < kit.views.size { sheet.cards.has(view) }
+  })
+    and (every view, card in sheet.cards { card.view == view and cards.is_faithful(kit, card) })
+    and kit.has_just_these_tabs(sheet.tabs.map(tab => tab.link))
+    and sheet.arrows.map(arrow => (arrow.move, arrow.target))
+      == wiring.arrows_needed(sheet.cards, sheet.tabs.map(tab => tab.link))
+}
+
+spec fn is_in_its_row(rows: [Journey], card: Card) -> Bool {
+  rows.get(card.row) is some(journey) and cards.is_in_its_column(journey, card)
+}
+
 pub fn arrange(kit: Kit, resolved: [Returns], rows: [Journey]) -> Sheet {
-  proved require kit.is_well_formed() and are_exact(kit, resolved)
+  proved require kit.is_well_formed() and are_exact(kit, resolved) and are_complete(kit, rows)
+  claim is_faithful(kit, result)
+  claim every _, card in result.cards { is_in_its_row(rows, card) }
 
   heading = Lines {
     y: margin + pitch,
@@ -45,10 +65,8 @@ pub fn arrange(kit: Kit, resolved: [Returns], rows: [Journey]) -> Sheet {
 
   legend_y = subheading.bottom(:subheading) + 20
 
-  var placed = Cards()
-  for row, journey in rows {
-    for card in cards.measure(kit, resolved, journey, row) { placed[card.view] = card }
-  }
+  var placed = measure_cards(kit, resolved, rows)
+  spec measured = placed
 
   // The lanes that the arrows need set the height of each channel, and then the width of each
   // gutter.
@@ -68,6 +86,9 @@ pub fn arrange(kit: Kit, resolved: [Returns], rows: [Journey]) -> Sheet {
 
   width = max(min_width, right + margin)
   for edit band in bands { band.rect.width = width - 2 * margin }
+  tabs = List.filled_by(links.size, at => Tab { link: links[at], rect: grid.tabs[at] })
+  prove tabs.map(tab => tab.link) == links
+  proof moving_keeps_the_arrows(measured, placed, links)
   Sheet {
     width,
     height: bands[bands.size - 1].rect.bottom() + margin,
@@ -75,10 +96,36 @@ pub fn arrange(kit: Kit, resolved: [Returns], rows: [Journey]) -> Sheet {
     subheading,
     legend_y,
     bands,
-    tabs: List.filled_by(links.size, at => Tab { link: links[at], rect: grid.tabs[at] }),
-    arrows: wires.map(wire => wire.arrow(placed, grid)),
+    tabs,
+    arrows: wiring.route(wires, placed, grid),
     cards: placed,
   }
+}
+
+fn measure_cards(kit: Kit, resolved: [Returns], rows: [Journey]) -> Cards {
+  proved require kit.is_well_formed() and are_exact(kit, resolved) and are_complete(kit, rows)
+  claim are_right(kit, rows, result)
+  claim every view: ViewId {
+    if Int(view) < kit.views.size { result.has(view) }
+  } by {
+    each_view_has_a_column(kit, rows, view)
+  }
+
+  var placed = Cards()
+  for row, journey in rows {
+    invariant are_right(kit, rows, placed)
+    invariant every earlier in rows[..row] {
+      every column in earlier.columns {
+        every view: ViewId {
+          if column.has(view) { placed.has(view) }
+        }
+      }
+    }
+
+    for card in cards.measure(kit, resolved, journey, row) { placed[card.view] = card }
+  }
+
+  placed
 }
 
 // Lines up the tabs as if the first column began at 0. The band that it returns has no width yet.
@@ -112,6 +159,8 @@ fn place_rows(
   edit placed: Cards,
   edit grid: Grid,
 ) -> List<Band> {
+  claim are_only_moved(old placed, placed)
+
   var bands = List<Band>(), y = first_y
   for row, journey in rows {
     top = y + grid.channel_height(row)
@@ -135,6 +184,8 @@ fn place_rows(
 
 // Moves the cards and tabs across to their columns, and returns where the last of them ends.
 fn place_columns(rows: [Journey], edit placed: Cards, edit grid: Grid) -> Int {
+  claim are_only_moved(old placed, placed)
+
   columns = rows.map(journey => journey.columns.size).max() else panic("a kit has a screen")
   var x = margin + band_padding + name_width
   for gutter in 0..=columns {

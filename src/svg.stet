@@ -10,6 +10,8 @@ import ./shapes { circle, group_at, line_of_text, rounded, text }
 const style: Html = embed "style.html"
 
 pub fn draw(kit: Kit, sheet: Sheet) -> Text {
+  proved require layout.is_faithful(kit, sheet)
+
   var parts: List<Html> = [
     rounded("page", Rect { x: 0, y: 0, width: sheet.width, height: sheet.height }, 0),
     text("heading", :heading, margin, sheet.heading),

@@ -4,7 +4,7 @@
 // and channel n is above row n. An arrow leaves its button into a gutter. If its target isn't
 // beside that gutter, it crosses over in a channel: the one below the target's row if it comes
 // from further down, and otherwise the one above.
-import ./cards { Card, Rect, Side, pitch }
+import ./cards { Card, Key, Rect, Side, pitch }
 import ./kit { Move, TabLink, ViewId }
 import ./lanes { Demand, Lanes, Span }
 
@@ -24,7 +24,23 @@ pub data Wire { source: Source, gutter: Int, bundle: Bundle, way: Way }
 // A straight wire goes to the next screen in its row, without turning.
 type Way = straight | by_gutter | by_channel(Int)
 
+// The kind and the target of each arrow that has to leave these buttons.
+pub spec fn leaving(keys: [Key]) -> [(Move, ViewId)] {
+  keys.flat_map(key => key.exits.map(exit => (key.button.action.move(), exit.target)))
+}
+
+pub spec fn arrows_needed(cards: Cards, tab_links: [TabLink]) -> [(Move, ViewId)] {
+  tab_links.map(link => (Move.tab, link.target))
+    + cards.values().flat_map(card => leaving(card.keys))
+}
+
+pub spec fn purposes(wires: [Wire]) -> [(Move, ViewId)] {
+  wires.map(wire => (wire.bundle.move, wire.bundle.target))
+}
+
 pub fn plan(cards: Cards, tab_links: [TabLink]) -> List<Wire> {
+  claim purposes(result) == arrows_needed(cards, tab_links)
+
   var wires = List<Wire>()
 
   // The tab bar is above the rows, and its arrows come down the first gutter.
@@ -35,29 +51,48 @@ pub fn plan(cards: Cards, tab_links: [TabLink]) -> List<Wire> {
     wires.push(Wire { source: :tab(at), gutter: 0, bundle, way })
   }
 
-  for source, card in cards {
-    for key in card.keys {
-      x = match key.side() {
-        :left => key.rect.x
-        :right => key.rect.right()
+  for at in 0..cards.size {
+    invariant purposes(wires)
+      == tab_links.map(link => (Move.tab, link.target))
+        + cards.values()[..at].flat_map(card => leaving(card.keys))
+
+    wires.append(wires_from(cards.value_at(at), cards))
+  }
+
+  wires
+}
+
+fn wires_from(card: Card, cards: Cards) -> List<Wire> {
+  claim purposes(result) == leaving(card.keys)
+
+  var wires = List<Wire>()
+  for at, key in card.keys {
+    invariant purposes(wires) == leaving(card.keys[..at])
+
+    x = match key.side() {
+      :left => key.rect.x
+      :right => key.rect.right()
+    }
+
+    gutter = gutter_beside(card, key.side())
+    for number, exit in key.exits {
+      invariant purposes(wires)
+        == leaving(card.keys[..at])
+          + key.exits[..number].map(done => (key.button.action.move(), done.target))
+
+      target = cards[exit.target]
+      bundle = Bundle {
+        target: exit.target,
+        move: key.button.action.move(),
+        entry: entry_from(card.row, gutter, target),
       }
 
-      gutter = gutter_beside(card, key.side())
-      for exit in key.exits {
-        target = cards[exit.target]
-        bundle = Bundle {
-          target: exit.target,
-          move: key.button.action.move(),
-          entry: entry_from(card.row, gutter, target),
-        }
-
-        wires.push(Wire {
-          source: :button(source, Point { x, y: exit.listed.y }),
-          gutter,
-          bundle,
-          way: way_to(target, bundle.entry, card, gutter),
-        })
-      }
+      wires.push(Wire {
+        source: :button(card.view, Point { x, y: exit.listed.y }),
+        gutter,
+        bundle,
+        way: way_to(target, bundle.entry, card, gutter),
+      })
     }
   }
 
@@ -218,7 +253,13 @@ pub fn gutter_lanes(wires: [Wire], cards: Cards, grid: Grid) -> Lanes<GutterHalf
 // `points` are its start, its corners and its tip.
 pub data Arrow { target: ViewId, move: Move, points: List<Point> }
 
-pub fn Wire.arrow(self, cards: Cards, grid: Grid) -> Arrow {
+pub fn route(wires: [Wire], cards: Cards, grid: Grid) -> List<Arrow> {
+  claim result.map(arrow => (arrow.move, arrow.target)) == purposes(wires)
+
+  wires.map(wire => wire.arrow(cards, grid))
+}
+
+fn Wire.arrow(self, cards: Cards, grid: Grid) -> Arrow {
   start = @origin(cards, grid)
   end = port(cards, @bundle)
   var points: List<Point> = match @way {
