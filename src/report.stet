@@ -1,26 +1,93 @@
 // The return routes as plain text.
-import ./history { Returns }
-import ./journeys { Journey }
-import ./kit { Kit }
+import ./history { Returns, are_exact }
+import ./journeys { Journey, are_complete }
+import ./kit { Kit, ViewId }
 
 // Lists each journey's screens, and then its Back and Close buttons with where they lead.
-pub fn routes(kit: Kit, returns: [Returns], journeys: [Journey]) -> Text {
+pub fn routes(kit: Kit, resolved: [Returns], journeys: [Journey]) -> Text {
+  proved require are_exact(kit, resolved) and are_complete(kit, journeys)
+  claim result.bytes == journeys.flat_map(journey => journey_text(kit, resolved, journey))
+
   var text = ""
-  for journey in journeys {
-    text.add("{journey.name}: {journey.columns.map(column => column.view.name).join(", ")}\n")
-    for view in journey.columns.flat_map(column => column.views()) {
-      for button in view.buttons {
-        if button.action is not :back { continue }
-        text.add("  {view.name}: {button.label} -> {destinations(kit, returns[Int(view)])}\n")
-      }
+  for at, journey in journeys {
+    invariant text.bytes == journeys[..at].flat_map(done => journey_text(kit, resolved, done))
+
+    text.add(heading(kit, journey))
+    spec before = text
+    views = journey.columns.flat_map(column => column.views())
+    prove views == journey.columns.flat_map(column => [column.view] + column.dialogs)
+    for number, view in views {
+      invariant text.bytes
+        == before.bytes + views[..number].flat_map(done => view_text(kit, resolved, done))
+
+      text.add(back_lines(kit, resolved, view))
     }
   }
 
   text
 }
 
-fn destinations(kit: Kit, returns: Returns) -> Text {
-  var names = returns.screens.map(id => kit.views[id].name)
-  if returns.can_be_first { names.push("(nothing beneath)") }
-  if returns.is_reachable() { names.join(" | ") } else { "(never reached)" }
+fn heading(kit: Kit, journey: Journey) -> Text {
+  claim result.bytes == heading_text(kit, journey)
+
+  "{journey.name}: {journey.columns.map(column => column.view.name).join(", ")}\n"
 }
+
+fn back_lines(kit: Kit, resolved: [Returns], view: ViewId) -> Text {
+  claim result.bytes == view_text(kit, resolved, view)
+
+  var text = ""
+  beneath = resolved[Int(view)]
+  for button in view.buttons {
+    if button.action is :back {
+      text.add("  {view.name}: {button.label} -> {destinations(kit, beneath)}\n")
+    }
+  }
+
+  text
+}
+
+fn destinations(kit: Kit, beneath: Returns) -> Text {
+  claim result.bytes == destinations_text(kit, beneath)
+
+  var names = beneath.screens.map(id => kit.views[id].name)
+  if beneath.can_be_first { names.push("(nothing beneath)") }
+  if beneath.is_reachable() { names.join(" | ") } else { "(never reached)" }
+}
+
+// What has to be printed. None of the rest is built, and it calls none of the code above.
+spec fn journey_text(kit: Kit, resolved: [Returns], journey: Journey) -> [u8] {
+  views = journey.columns.flat_map(column => [column.view] + column.dialogs)
+  heading_text(kit, journey) + views.flat_map(view => view_text(kit, resolved, view))
+}
+
+spec fn heading_text(kit: Kit, journey: Journey) -> [u8] {
+  journey.name.bytes
+    + ": "
+    + journey.columns.map(column => name_of(kit, column.view)).join(", ")
+    + "\n"
+}
+
+spec fn view_text(kit: Kit, resolved: [Returns], id: ViewId) -> [u8] {
+  view = kit.views.get(Int(id)) else return []
+  beneath = resolved.get(Int(id)) else return []
+  view.buttons
+    .filter(button => button.action is :back)
+    .flat_map(
+      button => "  ".bytes
+        + view.name
+        + ": "
+        + button.label
+        + " -> "
+        + destinations_text(kit, beneath)
+        + "\n"
+    )
+}
+
+spec fn destinations_text(kit: Kit, beneath: Returns) -> [u8] {
+  names = beneath.screens.keys().map(screen => name_of(kit, screen))
+  if beneath.can_be_first { return (names + ["(nothing beneath)"]).join(" | ") }
+  if names.is_empty() { "(never reached)" } else { names.join(" | ") }
+}
+
+spec fn name_of(kit: Kit, id: ViewId) -> Text { kit.views.get(Int(id))?.name else "" }
