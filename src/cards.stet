@@ -157,10 +157,6 @@ pub fn measure(kit: Kit, resolved: [Returns], journey: Journey, row: Int) -> Lis
     views = column.views()
     spec before = cards
     for at, view in views {
-      invariant every card in cards {
-        is_faithful(kit, card) and card.row == row and is_in_its_column(journey, card)
-      }
-
       invariant cards.map(card => card.view) == before.map(card => card.view) + views[..at]
 
       card = match view.kind {
@@ -194,10 +190,7 @@ fn stack(
   claim every key in result.keys { has_right_exits(kit, view, key) }
 
   var keys = List<Key>(), bottom = top
-  for at, button in buttons {
-    invariant keys.map(key => key.button) == buttons[..at]
-    invariant every key in keys { has_right_exits(kit, view, key) }
-
+  for button in buttons {
     key = key_below(kit, resolved, view, button, bottom, card_width - 2 * padding)
     bottom = key.rect.bottom()
     keys.push(key)

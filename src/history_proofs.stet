@@ -41,13 +41,7 @@ proof fn one_press_further(kit: Kit, place: Place, number: Int) {
     prove if place.after(kit.views[place.top()].buttons[number].action) is some(next) {
       place_of(history_after(kit, route.then(number))) == next
     }
-
-    is_a_route(kit, route.then(number))
   }
-}
-
-proof fn is_a_route(kit: Kit, route: Route) {
-  claim can_reach(kit, place_of(history_after(kit, route)))
 }
 
 // Nothing is missed: every level of a history is a known place, so Back uncovers a known one too.
@@ -89,11 +83,9 @@ proof fn reachable_is_exact(kit: Kit, view: ViewId, entry: Returns) {
 
   claim is_exact(kit, view, entry)
 
-  if not entry.screens.is_empty() { prove can_lie_beneath(kit, entry.screens.key_at(0), view) }
   prove every route: Route {
     if top_of(history_after(kit, route)) == view { entry.is_reachable() }
   } by {
     prove can_lie_beneath(kit, beneath_top_of(history_after(kit, route)), view)
-    prove if beneath_top_of(history_after(kit, route)) is some(screen) { entry.screens.has(screen) }
   }
 }

@@ -89,12 +89,9 @@ fn reached_journeys(kit: Kit, resolved: [Returns]) -> (List<Journey>, Set<ViewId
   rows = rows_of(kit, resolved)
   prove every view: ViewId {
     is_reached_screen(kit, view) == any row in rows { row.has(view) }
-  } by {
-    is_in_some_row(rows, view)
   }
 
   for at, row in rows {
-    invariant every journey in journeys { are_sound(kit, journey.columns, journey.is_reachable) }
     invariant every view: ViewId {
       tucked.has(view) == any earlier in 0..at { is_shown_by(kit, rows[earlier], view) }
     }
@@ -163,7 +160,6 @@ fn rows_of(kit: Kit, resolved: [Returns]) -> List<List<ViewId>> {
   tree = grow_tree(kit, heads)
   proof tree_has_only_the_reached(kit, tree, heads, tree.size)
   proof tree_has_all_the_reached(kit, tree)
-  prove every view: ViewId { tree.has(view) == is_reached_screen(kit, view) }
   rows = split_rows(tree, heads)
   var ordered = List<List<ViewId>>()
   for at, row in rows {
@@ -212,9 +208,12 @@ fn grow_tree(kit: Kit, heads: [ViewId]) -> Tree {
 
   var tree = Map.of(heads, head => (head, Node {})), done = 0
   while done < tree.size {
-    invariant is_linked(tree, heads) and has_parents_first(tree) and follows_buttons(kit, tree)
-    invariant done <= tree.size
-    invariant every at in 0..done { leads_within(kit, tree.key_at(at), tree) }
+    // It's a tree at every step, and has all that its first `done` screens lead to.
+    invariant is_linked(tree, heads)
+      and has_parents_first(tree)
+      and follows_buttons(kit, tree)
+      and done <= tree.size
+      and every at in 0..done { leads_within(kit, tree.key_at(at), tree) }
 
     screen = tree.key_at(done)
     onward = next_screens(kit, screen)
@@ -241,8 +240,6 @@ fn add_up_sizes(edit tree: Tree) {
   claim has_same_shape(tree, old tree)
 
   for at in reverse 0..tree.size {
-    invariant has_same_shape(tree, old tree)
-
     below = tree.value_at(at).children.sum(child => tree[child].size)
     tree.value_at(at).size += below
   }
@@ -256,6 +253,8 @@ fn split_rows(tree: Tree, heads: [ViewId]) -> List<Set<ViewId>> {
   claim every row in result { is_connected(tree, row) }
 
   var rows = List<Set<ViewId>>(), waiting_heads = copy heads
+
+  // The screens whose branches have been shared out. Each branch is in a row or waiting, once.
   spec var split = SpecSet<ViewId>()
   while waiting_heads.pop() is some(head) {
     invariant every finished in rows { is_connected(tree, finished) }
@@ -352,11 +351,7 @@ fn reading_order(kit: Kit, tree: Tree, row: Set<ViewId>) -> List<ViewId> {
         visits.push(:leave(screen))
         onward =
           next_screens(kit, screen).filter(next => row.has(next)).sorted_by(next => tree[next].size)
-        spec waiting = visits
         for next in onward { visits.push(:enter(next)) }
-        prove every next: ViewId {
-          if waiting.has(:enter(next)) { visits.has(:enter(next)) }
-        }
 
         prove every next: ViewId {
           if onward.has(next) { visits.has(:enter(next)) }
@@ -386,11 +381,6 @@ fn tuck_dialogs(kit: Kit, screens: [ViewId], edit tucked: Set<ViewId>) -> List<C
 
   var columns = List<Column>()
   for at, screen in screens {
-    invariant every column in columns { screens.has(column.view) and has_own_dialogs(kit, column) }
-    invariant every view: ViewId {
-      tucked.has(view) == ((old tucked).has(view) or is_shown_by(kit, screens[..at], view))
-    }
-
     invariant every view: ViewId {
       times_in(columns, view)
         == screens[..at].count_of(view) + times_added(old tucked, tucked, view)
@@ -415,13 +405,8 @@ fn column_for(kit: Kit, screen: ViewId, edit tucked: Set<ViewId>) -> Column {
   var column = Column { view: screen }
   dialogs = kit.dialogs_of(screen)
   for at, dialog in dialogs {
-    invariant column.view == screen and has_own_dialogs(kit, column)
     invariant every view: ViewId {
       tucked.has(view) == ((old tucked).has(view) or dialogs[..at].has(view))
-    }
-
-    invariant every view: ViewId {
-      column.dialogs.count_of(view) == times_added(old tucked, tucked, view)
     }
 
     if tucked.add(dialog) { column.dialogs.push(dialog) }

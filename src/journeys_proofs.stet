@@ -201,9 +201,6 @@ proof fn history_is_in_tree(kit: Kit, tree: Tree, route: Route) {
   number = route.presses.last() else return
   history_is_in_tree(kit, tree, route.before_last())
   pressed_is_offered(kit, route.before_last(), number)
-  if action_of(kit, history_after(kit, route.before_last()), number) is some(:tab(screen)) {
-    is_reached(kit, route, screen)
-  }
 }
 
 spec fn is_reached_dialog(kit: Kit, view: ViewId) -> Bool {
@@ -253,25 +250,12 @@ proof fn history_has_reached_screens(kit: Kit, route: Route) {
   claim every screen in history_after(kit, route).screens { is_reached_screen(kit, screen) }
   decreases route.presses.size
 
-  if top_of(history_after(kit, route)) is some(top) { is_reached(kit, route, top) }
   if route.presses.size > 0 { history_has_reached_screens(kit, route.before_last()) }
-}
-
-proof fn is_in_some_row(rows: [List<ViewId>], view: ViewId) {
-  claim (rows.sum(row => row.count_of(view)) > 0) == any row in rows { row.has(view) }
 }
 
 pub proof fn each_view_has_a_column(kit: Kit, journeys: [Journey], view: ViewId) {
   require are_complete(kit, journeys), Int(view) < kit.views.size
   claim any journey in journeys {
     any column in journey.columns { column.has(view) }
-  }
-
-  prove times_placed(journeys, view) == 1
-  prove any journey in journeys { times_in(journey.columns, view) > 0 }
-  prove every journey in journeys {
-    if times_in(journey.columns, view) > 0 {
-      any column in journey.columns { column.has(view) }
-    }
   }
 }

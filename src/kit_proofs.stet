@@ -6,11 +6,7 @@ proof fn owns_after(kit: Kit, steps: Steps, screen: ViewId, view: ViewId) {
   claim kit.owns(screen, view)
 }
 
-pub proof fn owns_itself(kit: Kit, screen: ViewId) {
-  claim kit.owns(screen, screen)
-
-  owns_after(kit, Steps { count: 0 }, screen, screen)
-}
+pub proof fn owns_itself(kit: Kit, screen: ViewId) { claim kit.owns(screen, screen) }
 
 pub proof fn owns_what_is_shown(kit: Kit, screen: ViewId, view: ViewId, dialog: ViewId) {
   require kit.owns(screen, view), kit.has_button(view, :show(dialog))

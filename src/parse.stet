@@ -46,8 +46,6 @@ pub fn parse(source: Str) -> Kit {
 
   bars = parse_bars(names, sections)
   for section in sections {
-    invariant kit.has(:screen, ViewId(0))
-    invariant every _, declared in names { kit.has(declared.kind, declared.id) }
     invariant every view in kit.views { is_allowed(names, view) }
 
     if Kind.from_name(section.keyword) is none { continue }
@@ -149,8 +147,6 @@ fn parse_bars(names: Names, sections: [Section]) -> Bars {
 
   var bars = Bars()
   for section in sections {
-    invariant every _, tabs in bars { are_allowed(names, :screen, tabs) }
-
     if section.keyword != "tabs" { continue }
     key = unicode.name_key(section.required_name())
     if bars.has(key) {
@@ -172,8 +168,6 @@ fn parse_tabs(names: Names, body: [Line]) -> List<Button> {
 
   var tabs = List<Button>()
   for line in body {
-    invariant are_allowed(names, :screen, tabs)
-
     (label, name) =
       split_at_arrow(line) else fail mistake(line.number, "expected a tab, as in 'Shop -> Catalog'")
     tabs.push(Button {
@@ -194,8 +188,6 @@ fn fill_view(edit view: View, names: Names, bars: Bars, body: [Line]) {
 
   var settings = Set<Text>()
   for line in body {
-    invariant view.kind == (old view).kind and is_allowed(names, view)
-
     if split_at_arrow(line) is some((label, rest)) {
       view.buttons.push(Button {
         label,

@@ -73,7 +73,6 @@ pub proof fn dialog_is_owned(kit: Kit, route: Route) {
     dialog_is_owned(kit, route.before_last())
     before = history_after(kit, route.before_last())
     screen = before.screens[before.screens.size - 1]
-    owns_itself(kit, screen)
     if before.dialog != dialog {
       owns_what_is_shown(kit, screen, before.dialog else screen, dialog)
     }
@@ -88,8 +87,6 @@ pub proof fn pressed_is_offered(kit: Kit, route: Route, number: Int) {
   claim if action_of(kit, history, number) is some(action) { kit.offers(screen, action) }
 
   dialog_is_owned(kit, route)
-  owns_itself(kit, screen)
-  prove kit.owns(screen, history.dialog else screen)
 }
 
 proof fn each_opens_the_next(kit: Kit, route: Route) {
@@ -105,6 +102,8 @@ proof fn each_opens_the_next(kit: Kit, route: Route) {
     pressed_is_offered(kit, route.before_last(), number)
     before = history_after(kit, route.before_last())
     top = before.screens[before.screens.size - 1]
+
+    // Only these two presses put a screen directly on top of another.
     match action_of(kit, before, number) {
       some(:open(next)) => is_opened(kit, Steps { count: 0 }, top, next)
       some(:replace(next)) if before.screens.size > 1 =>
