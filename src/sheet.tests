@@ -7,7 +7,7 @@ import ./layout
 import ./parse
 import ./samples
 import ./svg
-import ./viewer { Area, Group, Page, Spot, Words }
+import ./viewer { Area, Group, Page, Panel, Spot, Words }
 
 // Returns a kit as it was written, and the page that's drawn from its file.
 fn drawn(seed: u64) -> (Kit, Page) {
@@ -117,6 +117,7 @@ test "each button has an arrow to each place that it leads, and Back names them"
     for button in buttons {
       key = key_labeled(frame, button.label)
       expect frame.outline().holds(key)
+      expect frame.panels.has(Panel { class: "key {kind_of_arrow(button.action)}", area: key })
       leaving = arrows.filter(arrow => key.has_on_edge(arrow.tail)).sorted_by(arrow => arrow.tail.y)
       expect leaving.map(arrow => arrow.destination(frames)).sorted()
         == destinations(kit, button, returns[at])
@@ -194,6 +195,10 @@ test "each tab link is drawn once, and each screen shows the numbers of its own"
     frame = frames[view.name]
     numbers = frame.dots.flat_map(dot => frame.words_in(Area.between(dot, dot).grown(9)))
     expect numbers.map(number => links[number.text]) == tab_links_of(kit, view)
+    for number in numbers {
+      expect number.class.starts_with("label") == links[number.text].ends_with("-> {view.name}")
+    }
+
     expect frame.dots.all(dot => frame.outline().holds(Area.between(dot, dot).grown(9)))
   }
 }
