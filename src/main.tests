@@ -41,6 +41,14 @@ test "the sheet is printed or saved, but never over the kit" with scenarios {
   })
 }
 
+test "a kit that comes through standard input isn't overwritten either" with scenarios {
+  with_tool(() => {
+    expect run_command("- -o shop.kit", input: shop)
+      == refusal(2, "--out would overwrite the kit file")
+    expect read_file("shop.kit") == shop
+  })
+}
+
 test "a kit that is wrong or can't be read is refused" with scenarios {
   with_tool(() => {
     expect run_command("-", input: "screen A\n Go -> open B")
