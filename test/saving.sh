@@ -1,0 +1,33 @@
+#!/bin/sh
+# Tries --out on real links, redirections and pipes.
+set -eu
+
+printf 'screen Home\n' > shop.kit
+ln -s shop.kit soft.kit
+ln shop.kit hard.kit
+
+expect_exit() {
+  code=0
+  sh -c "$2" > printed 2> error || code=$?
+  test "$code" = "$1" || { echo "exit $code, and not $1: $2"; exit 1; }
+}
+
+for command in \
+  '"$PROGRAM" shop.kit' \
+  '"$PROGRAM" soft.kit --routes' \
+  '< shop.kit "$PROGRAM" /dev/stdin' \
+  '< shop.kit "$PROGRAM" -' \
+  'cat shop.kit | "$PROGRAM" - --routes' \
+  'cat shop.kit | "$PROGRAM" /dev/stdin'
+do
+  # However the kit gets in, and whatever --out calls it, it's still there afterward.
+  for out in shop.kit ./shop.kit soft.kit hard.kit; do
+    expect_exit 2 "$command -o $out"
+    test "$(cat $out)" = 'screen Home'
+  done
+
+  # Any other file is replaced, even one of the kit's size.
+  printf 'screen Away\n' > other
+  for out in other /dev/null /dev/stderr /dev/stdout; do expect_exit 0 "$command -o $out"; done
+  cmp other printed
+done
