@@ -41,4 +41,4 @@
 - Long names wrap, and are never cut off.
 - Lines end with LF or CR LF. Any other line break inside a line, such as a lone CR, is a mistake.
 - One mistake in a kit is reported at a time, and then nothing is written.
-- `--out` refuses to overwrite the kit file.
+- `--out` refuses to overwrite the kit file. A piped kit has no name, so it refuses an exact copy too.

@@ -35,9 +35,19 @@ fn read_source(file: cli.FileOrDash) -> Text {
   bytes.into_text() else fail Failure { exit: :bad_input, message: "the kit file isn't UTF-8 text" }
 }
 
-fn check_destination(options: Options) {
-  (some(input), some(out)) = (options.kit.path(), options.out) else return
-  is_input = io.is_same_file(input, out.path()) catch e {
+fn is_the_kit(out: Path, input: Path?, source: Str) -> Bool {
+  if input is some(path) and io.is_same_file(path, out) { return true }
+
+  // A kit that came through a pipe has no name, so it's known by what it says.
+  io.stat(out) is some(stat)
+    and stat.kind is :file
+    and stat.size == source.size
+    and io.read(out) == source.bytes
+}
+
+fn check_destination(options: Options, source: Str) {
+  out = options.out else return
+  is_input = is_the_kit(out.path(), options.kit.path(), source) catch e {
     fail Failure { exit: :bad_input, message: "{e}" }
   }
 
@@ -47,8 +57,11 @@ fn check_destination(options: Options) {
 }
 
 fn run(options: Options) {
-  check_destination(options)
+  // Nothing is written for a kit with a mistake, or before --out has been checked.
+  claim before io.save_or_print(_, _) { parse.parse returned _ and check_destination returned _ }
+
   source = read_source(options.kit)
+  check_destination(options, source)
   kit = parse.parse(source) catch e {
     fail Failure { exit: :bad_kit, message: "line {e.line}: {e.message}" }
   }
