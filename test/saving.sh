@@ -31,3 +31,6 @@ do
   for out in other /dev/null /dev/stderr /dev/stdout; do expect_exit 0 "$command -o $out"; done
   cmp other printed
 done
+
+ln -s loop loop
+expect_exit 3 '"$PROGRAM" shop.kit -o loop'
