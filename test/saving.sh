@@ -6,6 +6,10 @@ printf 'screen Home\n' > shop.kit
 ln -s shop.kit soft.kit
 ln shop.kit hard.kit
 
+ln -s loop loop
+mkdir folder
+unusable="loop loop/x folder missing/x shop.kit/x $(printf '%0300d' 0)"
+
 expect_exit() {
   code=0
   sh -c "$2" > printed 2> error || code=$?
@@ -30,7 +34,8 @@ do
   printf 'screen Away\n' > other
   for out in other /dev/null /dev/stderr /dev/stdout; do expect_exit 0 "$command -o $out"; done
   cmp other printed
+
+  for out in $unusable; do expect_exit 3 "$command -o $out"; done
 done
 
-ln -s loop loop
-expect_exit 3 '"$PROGRAM" shop.kit -o loop'
+for input in $unusable; do expect_exit 2 "\"\$PROGRAM\" $input -o other"; done
