@@ -45,10 +45,11 @@ fn is_the_kit(out: Path, input: Path?, source: Str) -> Bool {
     and io.read(out) == source.bytes
 }
 
+// The kit has been read by now, so a path that can't be looked up is the output's.
 fn check_destination(options: Options, source: Str) {
   out = options.out else return
   is_input = is_the_kit(out.path(), options.kit.path(), source) catch e {
-    fail Failure { exit: :bad_input, message: "{e}" }
+    fail Failure { exit: :lost_output, message: "{e}" }
   }
 
   if is_input {
