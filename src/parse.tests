@@ -122,6 +122,11 @@ test "an unusual line break doesn't hide a button in the line before it" {
   expect parse("screen A{line_break}\n{line_break}\n") == parse("screen A")
 }
 
+test "a second action on a line doesn't hide the first in its label" {
+  expect complaint("screen A\n {each("Back -> back  Go", "Pay -> replace A  # was")} -> open A")
+    == "2: the line seems to have two buttons. If the first '->' is part of a label, write '→'"
+}
+
 test "a wrong line anywhere in a generated kit is reported with its number" (seed: u64) {
   var sample = samples.random_sample(seed, max_screens: 6)
   view = sample.kit.views[Sim.below(sample.kit.views.size)]
