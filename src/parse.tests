@@ -127,6 +127,18 @@ test "a second action on a line doesn't hide the first in its label" {
     == "2: the line seems to have two buttons. If the first '->' is part of a label, write '→'"
 }
 
+test "any two of a view's buttons, or of its tabs, are refused on one line" (seed: u64) {
+  sample = samples.random_sample(seed, max_screens: 6)
+  buttons = sample.kit.views[Sim.below(sample.kit.views.size)].buttons
+  for first in buttons {
+    alike = buttons.filter(other => (other.action is :tab(_)) == (first.action is :tab(_)))
+    second = alike[Sim.below(alike.size)]
+    var joined = copy sample
+    joined.lines[first.line - 1].add(sample.lines[second.line - 1])
+    expect complaint(joined.source()).starts_with("{first.line}: ")
+  }
+}
+
 test "a wrong line anywhere in a generated kit is reported with its number" (seed: u64) {
   var sample = samples.random_sample(seed, max_screens: 6)
   view = sample.kit.views[Sim.below(sample.kit.views.size)]
