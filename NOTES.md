@@ -40,5 +40,8 @@
 - Arrows of one kind to one screen may merge.
 - Long names wrap, and are never cut off.
 - Lines end with LF or CR LF. Any other line break inside a line, such as a lone CR, is a mistake.
+- An indented line with `->` is a button, even if it begins like a setting. Its label may have an
+  arrow too, but one that's followed by an action, or in a tab by a view's name, is a mistake.
+- A comment needs a line of its own. After a heading, `# …` is part of the name.
 - One mistake in a kit is reported at a time, and then nothing is written.
 - `--out` refuses to overwrite the kit file. A piped kit has no name, so it refuses an exact copy too.

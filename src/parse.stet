@@ -128,7 +128,8 @@ fn declare(edit kit: Kit, edit names: Names, section: Section, kind: Kind) {
 }
 
 // Splits "Label -> rest" at its last arrow, since a label may have one of its own and a name can't.
-fn split_at_arrow(line: Line) -> (Text, Text)? {
+// But if an earlier arrow `leads_somewhere` too, that would hide a button in the label.
+fn split_at_arrow(line: Line, leads_somewhere: fn(Str) -> Bool) -> (Text, Text)? {
   var parts = line.text.split_text("->").list()
   rest = try parts.pop()
   if parts.is_empty() { return none }
@@ -137,7 +138,23 @@ fn split_at_arrow(line: Line) -> (Text, Text)? {
     fail mistake(line.number, "the button needs a label before '->'")
   }
 
+  if parts[1..].any(part => leads_somewhere(part.trim())) {
+    fail mistake(
+      line.number,
+      "the line seems to have two buttons. If the first '->' is part of a label, write '→'",
+    )
+  }
+
   (label.trim(), rest.trim())
+}
+
+fn begins_with_action(text: Str) -> Bool {
+  text.cut(' ').0 is "open" | "replace" | "show" | "back" | "close"
+}
+
+fn begins_with_name(names: Names, text: Str) -> Bool {
+  words = "{unicode.name_key(text)} "
+  names.any((name, _) => words.starts_with("{name} "))
 }
 
 fn parse_bars(names: Names, sections: [Section]) -> Bars {
@@ -168,8 +185,8 @@ fn parse_tabs(names: Names, body: [Line]) -> List<Button> {
 
   var tabs = List<Button>()
   for line in body {
-    (label, name) =
-      split_at_arrow(line) else fail mistake(line.number, "expected a tab, as in 'Shop -> Catalog'")
+    (label, name) = split_at_arrow(line, text => begins_with_name(names, text))
+      else fail mistake(line.number, "expected a tab, as in 'Shop -> Catalog'")
     tabs.push(Button {
       label,
       action: :tab(find_view(names, name, :screen, line)),
@@ -188,7 +205,7 @@ fn fill_view(edit view: View, names: Names, bars: Bars, body: [Line]) {
 
   var settings = Set<Text>()
   for line in body {
-    if split_at_arrow(line) is some((label, rest)) {
+    if split_at_arrow(line, begins_with_action) is some((label, rest)) {
       view.buttons.push(Button {
         label,
         action: parse_action(names, rest, line),

@@ -127,6 +127,14 @@ test "a second action on a line doesn't hide the first in its label" {
     == "2: the line seems to have two buttons. If the first '->' is part of a label, write '→'"
 }
 
+test "a label may still have an arrow that leads nowhere" {
+  kit = parse(
+    "screen A\n Bus -> A -> open A\n Go -> backstage -> back\n tabs T\ntabs T\n Z -> Aa -> A"
+  )
+  expect kit.views[0].buttons.map(button => button.label)
+    == ["Bus -> A", "Go -> backstage", "Z -> Aa"]
+}
+
 test "any two of a view's buttons, or of its tabs, are refused on one line" (seed: u64) {
   sample = samples.random_sample(seed, max_screens: 6)
   buttons = sample.kit.views[Sim.below(sample.kit.views.size)].buttons
