@@ -62,6 +62,12 @@ test "a tab that three screens share is drawn once" {
   expect wording(svg).join("|").ends_with("|1|First|2|Second|A|1|2|B|1|2|C|1|Switches tab")
 }
 
+test "a tab that two bars share is drawn once, however its label was typed" {
+  label = each("Cafe\u{301}", "café")
+  svg = picture("screen A\n tabs T\nscreen B\n tabs U\ntabs T\n Café -> B\ntabs U\n {label} -> B")
+  expect wording(svg).join("|").ends_with("|1|Café|A|1|B|1|Switches tab")
+}
+
 test "names can't break out of the markup" {
   svg = picture("kit </title><script>\nscreen <b> & \u{ffff}")
   expect not svg.contains("<script>") and svg.contains("&lt;b&gt; &amp; \u{fffd}")
