@@ -1,6 +1,8 @@
 // An interface kit: its screens and dialogs, and what their buttons do.
 part kit_proofs
 
+import unicode
+
 // A view is a screen or a dialog. The app starts on the first view, which is a screen.
 pub data Kit { name: Text, about: Text, views: List<View> }
 
@@ -163,15 +165,21 @@ pub fn Button.tab_link(self) -> TabLink? {
   if @action is :tab(target) { TabLink { label: @label, target } } else { none }
 }
 
+spec fn read_alike(a: Str, b: Str) -> Bool { unicode.name_key(a) == unicode.name_key(b) }
+
 pub spec fn Kit.has_just_these_tabs(self, links: [TabLink]) -> Bool {
   none_is_repeated = every i in 0..links.size {
-    every j in 0..i { links[i] != links[j] }
+    every j in 0..i {
+      links[i].target != links[j].target or not read_alike(links[i].label, links[j].label)
+    }
   }
 
   none_is_missing = every view in @views {
     every button in view.buttons {
       if button.action is :tab(target) {
-        any link in links { link.label == button.label and link.target == target }
+        any link in links {
+          read_alike(link.label, button.label) and link.target == target
+        }
       }
     }
   }

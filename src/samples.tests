@@ -115,7 +115,7 @@ fn Writer.write_bar(edit self, bar: Int) {
   _ = @heading("tabs Bar {bar}")
   for at in 0..1 + @rng.below([3, 3, 8][@rng.below(3)]) {
     (screen, name) = @choose(:screen) else panic("a kit has a screen")
-    button = @write_button("Tab {at}", :tab(screen), name)
+    button = @write_button(@in_any_case("Tab {at}"), :tab(screen), name)
     @bars[bar].push(button)
   }
 }

@@ -168,10 +168,10 @@ test "an arrow never runs along one that goes elsewhere, or one of another kind"
   }
 }
 
-// Describes each as it's written, as in "Shop -> Home".
+// Describes each with its label in lower case, as in "shop -> Home".
 fn tab_links_of(kit: Kit, view: View) -> List<Text> {
   view.buttons.filter_map(button => if button.action is :tab(id) {
-    "{button.label} -> {kit.views[id].name}"
+    "{button.label.lower_ascii()} -> {kit.views[id].name}"
   } else {
     none
   })
@@ -186,7 +186,7 @@ test "each tab link is drawn once, and each screen shows the numbers of its own"
     [arrow] = arrows.filter(arrow => tab.outline().has_on_edge(arrow.tail))
       else panic("a tab has one arrow")
     expect page.area.holds(tab.outline()) and tab.words[0].text == "{links.size + 1}"
-    links[tab.words[0].text] = "{title_of(tab)} -> {arrow.destination(frames)}"
+    links[tab.words[0].text] = "{title_of(tab).lower_ascii()} -> {arrow.destination(frames)}"
   }
 
   written = Set.of(kit.views.flat_map(view => tab_links_of(kit, view)))
