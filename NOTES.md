@@ -35,8 +35,9 @@
   and is never a return destination.
 - A Back button on a screen that's only sometimes first in the history lists just its screens on the
   sheet. `--routes` adds "(nothing beneath)".
-- All tab bars are merged into one on the sheet, where a link is a label and its screen. Each screen
-  shows the numbers of its own tabs. A bar that no screen uses isn't drawn.
+- All tab bars are merged into one on the sheet, where a link is a label, in any case, and its
+  screen. It's spelled as on the first screen that has it. Each screen shows the numbers of its own
+  tabs. A bar that no screen uses isn't drawn.
 - Arrows of one kind to one screen may merge.
 - Long names wrap, and are never cut off.
 - Lines end with LF or CR LF. Any other line break inside a line, such as a lone CR, is a mistake.

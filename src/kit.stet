@@ -161,6 +161,10 @@ pub fn Action.target(self) -> ViewId? {
 
 pub data TabLink { label: Text, target: ViewId }
 
+pub fn TabLink.is_same_as(self, other: TabLink) -> Bool {
+  @target == other.target and unicode.name_key(@label) == unicode.name_key(other.label)
+}
+
 pub fn Button.tab_link(self) -> TabLink? {
   if @action is :tab(target) { TabLink { label: @label, target } } else { none }
 }
@@ -202,7 +206,9 @@ pub fn Kit.tab_links(self) -> List<TabLink> {
   var links = List<TabLink>()
   for view in @views {
     for button in view.buttons {
-      if button.tab_link() is some(link) { links.push_unique(link) }
+      if button.tab_link() is some(link) and not links.any(known => known.is_same_as(link)) {
+        links.push(link)
+      }
     }
   }
 

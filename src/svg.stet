@@ -85,7 +85,8 @@ fn draw_card(kit: Kit, card: Card, tabs: [Tab]) -> Html {
   parts.push(text("title centered", :title, middle, card.title))
   for key in card.keys { parts.push(draw_key(key)) }
   for mark in card.tab_marks {
-    at = tabs.find_where(tab => tab.link == mark.link) else panic("the tab bar has every link")
+    at = tabs.find_where(tab => tab.link.is_same_as(mark.link))
+      else panic("the tab bar has every link")
     parts.push(tab_number(at, mark.x, mark.y, is_current: mark.link.target == card.view))
   }
 
