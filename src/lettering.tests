@@ -1,0 +1,8 @@
+// In bold Arial, a title's 144 pixels hold this word with room to spare.
+expect Font.title.wrap("Восстановление пароля", 144) == ["Восстановление", "пароля"]
+
+// Each of these is at least 11 pixels wide on a button.
+test "wide characters don't run off a button" {
+  lines = Font.label.wrap(each("Щ", "—", "Œ", "❤\u{fe0f}").repeat(14), 124)
+  expect unicode.grapheme_count(lines[0]) * 11 <= 124
+}
