@@ -15,11 +15,34 @@ pub table Font | size: Int | line_height: Int | is_bold: Bool {
 fn advance(c: Char) -> Int {
   match c {
     'i' | 'j' | 'l' | 'I' | ' ' | '.' | ',' | '\'' => 28
-    'f' | 'r' | 't' | '-' | '(' | ')' | '!' | ':' | ';' | '/' => 37
-    'm' | 'w' | 'M' | 'W' | '@' | '%' => 95
-    'A'..='Z' | '&' => 75
-    '!'..='~' => 59
-    else => [0, 80, 125][unicode.char_width(c)]
+    'f' | 'r' | 't' | '-' | '(' | ')' | '!' | ':' | ';' | '/' => 39
+    'a' | 'c' | 'e' | 'k' | 's' | 'v' | 'x' | 'y' | 'z' | '0'..='9' => 56
+    'm' | 'M' | 'W' | '%' => 95
+    '@' => 102
+    'A'..='Z' | '&' | 'w' => 78
+    '!'..='~' => 62
+    else => advance_beyond_ascii(c)
+  }
+}
+
+const narrow = Set.of("ΙΪίι".char_list())
+const broad = Set.of("ďŉŵπσφψжмъ".char_list())
+const wide = Set.of("¼½¾æœǽŴẀẂẄΈΉΌΎΏΜΦΨΩωώЂЋЖМФЪфшщыюљњ".char_list())
+const widest = Set.of("ÆŒǼЉЊШЩЫЮ—―…‰₧".char_list())
+
+fn advance_beyond_ascii(c: Char) -> Int {
+  columns = unicode.char_width(c)
+  match c {
+    '\u{fe0f}' => 70  // This turns the character before it into an emoji.
+    _ if columns == 0 => 0
+    _ if columns == 2 => 125
+    _ if narrow.has(c) => 28
+    _ if broad.has(c) => 78
+    _ if wide.has(c) => 97
+    _ if widest.has(c) => 112
+    '\u{2100}'..='\u{2bff}' => 112  // Arrows, shapes and other symbols.
+    'à'..='ž' | 'ά'..='ώ' | 'а'..='џ' if unicode.is_lower(c) => 64
+    else => 80
   }
 }
 
