@@ -1,6 +1,20 @@
 #!/bin/sh
-# A very long name takes a moment, and not minutes.
+# Very long names take a moment and not minutes, wherever they are and whatever they're made of.
 set -eu
 
-awk 'BEGIN { printf "screen A"; for (i = 0; i < 100000; i++) printf "\342\200\213" }' > long.kit
-timeout 30 "$PROGRAM" long.kit -o long.svg
+# A letter, words, a Chinese character, an accent, a soft hyphen and a zero-width space.
+for piece in 'x' ' x' '\346\227\205' '\314\201' '\302\255' '\342\200\213'; do
+  name="A$(yes "$(printf "$piece")" | head -n 100000 | tr -d '\n')"
+  cat > long.kit <<END
+kit $name
+about $name
+tabs $name
+  $name -> $name
+screen $name
+  journey $name
+  tabs $name
+  $name -> open $name
+  $name -> back
+END
+  timeout 30 "$PROGRAM" long.kit -o long.svg || { printf 'exit %s for %s\n' $? "$piece"; exit 1; }
+done
