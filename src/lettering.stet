@@ -46,23 +46,30 @@ fn advance_beyond_ascii(c: Char) -> Int {
   }
 }
 
-pub fn Font.width(self, text: Str) -> Int {
+fn total_advance(text: Str) -> Int {
   var hundredths = 0
   for c in text.chars { hundredths += advance(c) }
-  (hundredths * @size).ceil_div(100)
+  hundredths
 }
+
+fn Font.pixels(self, hundredths: Int) -> Int { (hundredths * @size).ceil_div(100) }
+
+pub fn Font.width(self, text: Str) -> Int { @pixels(total_advance(text)) }
 
 // Breaks text into lines at its spaces, and inside any word that's too wide. Nothing is cut off.
 pub fn Font.wrap(self, text: Str, max_width: Int) -> List<Text> {
   var lines = List<Text>()
   for row in wrapping.at_spaces(text, F64(max_width), word => F64(@width(word))) {
-    var line = ""
+    var line = "", used = 0
     for grapheme in unicode.graphemes(row) {
-      if not line.is_empty() and @width(line + grapheme) > max_width {
+      needed = total_advance(grapheme)
+      if not line.is_empty() and @pixels(used + needed) > max_width {
         lines.push(replace(edit line, ""))
+        used = 0
       }
 
       line.add(grapheme)
+      used += needed
     }
 
     lines.push(line)
