@@ -1,6 +1,7 @@
 import ./parse
 import ./history
 import ./journeys
+import ./viewer
 
 fn picture(source: Str) -> Text {
   kit = parse.parse(source)
@@ -35,6 +36,16 @@ test "the sheet says what each button is, and lists where Back leads" {
   expect wording(svg)
     .join("|")
     .contains("|Home|Browse|Deal|List|Pick|Peek|Item|Back|to Home|to List|Buy|Sure?|No|to Item|")
+}
+
+test "a name that wraps on a Back button doesn't read as two destinations" {
+  page = viewer.open(
+    picture("screen Product was added to Cart\n Go -> open Cart\nscreen Cart\n Back -> back")
+  )
+  [first, second] = page.of_class(["screen"])[1].words.filter(line => not line.is_bold)
+    else panic("the name takes two lines")
+  expect first.text == "to Product was added" and second.text == "to Cart"
+  expect second.at.x > first.at.x
 }
 
 test "each arrow is drawn, and the legend has just the kinds in use" {
