@@ -96,14 +96,23 @@ fn key_labeled(frame: Group, label: Str) -> Area {
     else panic("the button isn't drawn")
 }
 
-// Each name on a Back button begins beside the arrow that goes there. A generated screen's name
-// begins with S.
+// Reads a Back button as a person would: each line that isn't indented begins another name, beside
+// the arrow that goes there.
 fn expect_listing(lines: [Words], leaving: [Arrow], frames: Map<Text, Group>) {
-  names = leaving.map(arrow => "to {arrow.destination(frames)}").join(" ")
-  expect unwrapped(lines) == if leaving.is_empty() { "nothing beneath" } else { names }
-  for at, first_line in lines.filter(line => line.text.starts_with("to S")) {
-    expect 0 < first_line.at.y - leaving[at].tail.y < 8
+  if leaving.is_empty() {
+    expect unwrapped(lines) == "nothing beneath"
+    return
   }
+
+  var entries = List<List<Words>>()
+  for line in lines {
+    if line.at.x <= lines[0].at.x { entries.push([]) }
+    entries[entries.size - 1].push(line)
+  }
+
+  expect entries.map(entry => unwrapped(entry))
+    == leaving.map(arrow => "to {arrow.destination(frames)}")
+  for at, entry in entries { expect 0 < entry[0].at.y - leaving[at].tail.y < 8 }
 }
 
 test "each button has an arrow to each place that it leads, and Back names them" (seed: u64) {
