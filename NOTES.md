@@ -39,7 +39,7 @@
   screen. It's spelled as on the first screen that has it. Each screen shows the numbers of its own
   tabs. A bar that no screen uses isn't drawn.
 - Arrows of one kind to one screen may merge.
-- Long names wrap, and are never cut off.
+- Long names wrap, and are never cut off. On a Back button, the rest of a wrapped name is indented.
 - Lines end with LF or CR LF. Any other line break inside a line, such as a lone CR, is a mistake.
 - An indented line with `->` is a button, even if it begins like a setting. Its label may have an
   arrow too, but one that's followed by an action, or in a tab by a view's name, is a mistake.

@@ -30,13 +30,12 @@ pub fn line_of_text(class: Str, font: Font, x: Int, y: Int, text: Str) -> Html {
     """
 }
 
-pub fn text(class: Str, font: Font, x: Int, lines: Lines) -> Html {
-  Html.join(
-    List.filled_by(
-      lines.rows.size,
-      at => line_of_text(class, font, x, lines.y + at * font.line_height, lines.rows[at]),
-    )
-  )
+// Each line but the first is moved right by `hanging_indent`.
+pub fn text(class: Str, font: Font, x: Int, lines: Lines, hanging_indent: Int = 0) -> Html {
+  Html.join(List.filled_by(lines.rows.size, at => {
+    indent = if at == 0 { 0 } else { hanging_indent }
+    line_of_text(class, font, x + indent, lines.y + at * font.line_height, lines.rows[at])
+  }))
 }
 
 // Draws the parts as if x, y were the sheet's corner.

@@ -9,6 +9,10 @@ import ./shapes { circle, group_at, line_of_text, rounded, text }
 
 const style: Html = embed "style.html"
 
+// This keeps the rest of a wrapped name from reading as another destination. It fits in the margin
+// that a button has on its right.
+const hanging_indent = list_indent - 2
+
 pub fn draw(kit: Kit, sheet: Sheet) -> Text {
   proved require layout.is_faithful(kit, sheet)
 
@@ -99,7 +103,10 @@ fn draw_key(key: Key) -> Html {
   if key.button.action is :back {
     x = key.rect.x + list_indent
     parts.push(text("label back", :label, x, key.label))
-    for exit in key.exits { parts.push(text("label back", :small, x, exit.listed)) }
+    for exit in key.exits {
+      parts.push(text("label back", :small, x, exit.listed, hanging_indent))
+    }
+
     if key.remark is some(remark) { parts.push(text("muted", :small, x, remark)) }
   } else {
     parts.push(text("label centered", :label, key.rect.x + key.rect.width / 2, key.label))
