@@ -142,6 +142,16 @@ test "each button has an arrow to each place that it leads, and Back names them"
   expect found == arrows.count(arrow => arrow.kind != "tab")
 }
 
+test "each line of text stays inside its button and its outline" (seed: u64) {
+  (_, page) = drawn(seed)
+  for group in page.of_class(["screen", "dialog", "tab", "row"]) {
+    expect group.words.all(line => group.outline().holds(line.area()))
+    for key in keys_of(group) {
+      expect group.words_in(key).all(line => key.holds(line.area()))
+    }
+  }
+}
+
 test "an arrow stays on the page, and crosses no screen, dialog or tab" (seed: u64) {
   (_, page) = drawn(seed)
   outlines = page.of_class(["screen", "dialog", "tab"]).map(group => group.outline())

@@ -2,6 +2,7 @@
 // with the code that lays out or draws the sheet. All positions are measured from the page's
 // corner.
 import html { Tag }
+import ./arial
 
 pub data Spot { x: Int, y: Int }
 pub data Area { left: Int, top: Int, right: Int, bottom: Int }
@@ -32,7 +33,14 @@ pub fn Area.has_on_edge(self, spot: Spot) -> Bool {
 }
 
 // One line of text. `at` is on its baseline.
-pub data Words { class: Text, at: Spot, is_bold: Bool, text: Text }
+pub data Words { class: Text, at: Spot, size: Int, is_bold: Bool, text: Text }
+
+// The space that the line takes in Arial, from its baseline to the top of its capitals.
+pub fn Words.area(self) -> Area {
+  width = (@text.char_list().sum(c => arial.widths[c]) * @size).ceil_div(100)
+  left = if @class.ends_with("centered") { @at.x - width / 2 } else { @at.x }
+  Area { left, top: @at.y - @size * 3 / 4, right: left + width, bottom: @at.y }
+}
 
 pub data Panel { class: Text, area: Area }
 pub data Stroke { class: Text, spots: List<Spot> }
@@ -98,7 +106,8 @@ fn Group.add(edit self, tag: Tag, next: html.Token, origin: Spot) {
     "text" => {
       :text(text) = next else panic("a text element is empty")
       at = origin.plus(number(tag, "x"), number(tag, "y"))
-      @words.push(Words { class, at, is_bold: number(tag, "font-weight") > 400, text })
+      size = number(tag, "font-size")
+      @words.push(Words { class, at, size, is_bold: number(tag, "font-weight") > 400, text })
     }
     "circle" => @dots.push(origin.plus(number(tag, "cx"), number(tag, "cy")))
     "path" => @strokes.push(Stroke { class, spots: spots_on(tag, origin) })
