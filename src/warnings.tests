@@ -1,4 +1,5 @@
 import ./parse
+import ./samples
 
 fn warnings_for(source: Str) -> List<Text> {
   kit = parse.parse(source)
@@ -36,4 +37,22 @@ test "an ordinary replacement needs no warning" {
   expect warnings_for(
     "screen A\n Go -> open B\nscreen B\n Go -> replace C\nscreen C\n Back -> back"
   ).is_empty()
+}
+
+test "a Back button that lists a screen which its own replaces always gets a warning" (seed: u64) {
+  kit = samples.random_kit(seed, max_screens: 8)
+  returns = history.resolve(kit)
+  var expected = List<Text>()
+  for id: ViewId, view in kit.views {
+    if not view.buttons.any(button => button.action is :back) { continue }
+    for listed in returns[Int(id)].screens {
+      is_replaced = kit.buttons_with_dialogs(listed).any(button => button.action == :replace(id))
+      if is_replaced and listed != id {
+        expected.push("'{view.name}' replaces '{kit.views[listed].name}'")
+      }
+    }
+  }
+
+  given = find(kit, returns).map(warning => "{warning.message.cut(',').0}")
+  expect given.filter(message => message.contains("' replaces '")).sorted() == expected.sorted()
 }
