@@ -104,3 +104,16 @@ test "each view is there once, and a dialog is beneath a screen that it can clos
 
   expect placed.sorted() == List.filled_by(kit.views.size, at => at)
 }
+
+test "the start, a tab's screen or a named journey is never in the middle of a row" (seed: u64) {
+  kit = samples.random_kit(seed, max_screens: 14)
+  buttons = kit.views.flat_map(view => view.buttons)
+  for journey in group(kit, history.resolve(kit)).filter(journey => journey.is_reachable) {
+    head = kit.views[journey.columns[0].view]
+    expect journey.name == (head.journey else head.name)
+    for column in journey.columns[1..] {
+      expect column.view != start and kit.views[column.view].journey is none
+      expect not buttons.any(button => button.action == :tab(column.view))
+    }
+  }
+}

@@ -38,6 +38,21 @@ test "the sheet says what each button is, and lists where Back leads" {
     .contains("|Home|Browse|Deal|List|Pick|Peek|Item|Back|to Home|to List|Buy|Sure?|No|to Item|")
 }
 
+test "a row counts its screens, and what can't be reached is set apart" {
+  svg = picture(
+    "screen A\n Go -> open B\n Ask -> show D\nscreen B\ndialog D\nscreen Draft\ndialog Lost"
+  )
+  expect wording(svg).join("|").contains(" · 1 journey|A|2 screens|Not reachable|1 screen|")
+  expect viewer.open(svg).of_class(["row"]).map(row => row.panels[0].class)
+    == ["band", "band unreachable"]
+}
+
+test "each screen is sketched with its own look" {
+  svg = picture("screen A\n Go -> open B\nscreen B\n look form")
+  expect svg.split_text("class=\"screen\"").map(part => part.contains("class=\"field\""))
+    == [false, false, true]
+}
+
 test "a name that wraps on a Back button doesn't read as two destinations" {
   page = viewer.open(
     picture("screen Product was added to Cart\n Go -> open Cart\nscreen Cart\n Back -> back")
