@@ -6,13 +6,24 @@
   replacement. They disagree when, say, Log in opens Sign up, Sign up is replaced by Log in, and that
   is replaced by Home: the first Log in still lies beneath Home. We take "replaced screen" to mean
   the visit that was replaced. So Home's Back lists Log in, as a real app would go there, and the
-  command warns about it and names the buttons that get there.
+  command warns about it and names the buttons that get there. The same goes for a screen that has
+  both `open Home` and `replace Home`. A screen that replaces itself gets no warning.
+  The alternative is to refuse such kits.
 - **Does a dialog stay in the history?** We say no. Any of its buttons dismisses it, so Back never
   leads to a dialog. `open`, `replace` and `show` then act on the screen that owns it, so `replace` in
   a dialog replaces the owner. `back` and `close` only dismiss it: `Discard -> back` in a dialog leads
   to the owner, and not to what's beneath the owner.
 - **Is Close different from Back?** The spec gives one way of going back, so both go back one step.
 - **What does a tab do to the history?** We say that it starts a new one, with nothing beneath.
+- **Are two screens with the same `journey` name one journey?** Each begins a row, so the sheet has
+  two rows of that name. We could merge them, or refuse the second.
+- **Does a tab count if only unreachable screens have it?** We draw it, and its screen begins a row,
+  so a draft can split a journey. We could ignore it.
+- **Should a shared dialog be beneath each of its owners?** We draw it once, beneath the first on the
+  sheet. The others have arrows to it, and its Close lists them all.
+- **How large can a kit be?** We assume a few hundred screens. Where every screen can lie beneath every
+  other, as with a menu of them all, the time grows with the cube of their number: 0.2 s for 250
+  screens, and 30 s for 1,000. More than that needs a different search.
 
 ## Rules that must always hold
 1. A Back or Close button lists exactly the screens that can lie directly beneath its own in the
@@ -27,12 +38,12 @@
 
 ## Other rules
 - A dialog that shows another dialog gives way to it, so the second closes to the screen.
-- A dialog with several owners is drawn once, beneath the first on the sheet. Its Close lists them all.
 - A screen that several journeys lead to joins the one whose first screen, tab or `journey` line is
   the fewest screens away. Rows are in the order of their first screens in the kit file.
 - A row with no `journey` line is named after its first screen.
 - Only routes from the first screen count. What can't be reached goes in a last row, "Not reachable",
-  and is never a return destination.
+  and is never a return destination. Its Back or Close says "nothing beneath" on the sheet, and
+  "(never reached)" in `--routes`.
 - A Back button on a screen that's only sometimes first in the history lists just its screens on the
   sheet. `--routes` adds "(nothing beneath)".
 - All tab bars are merged into one on the sheet, where a link is a label, in any case, and its
