@@ -35,3 +35,88 @@ test "Back in a dialog only dismisses it, just as Close does" {
   expect routes(kit, returns, journeys.group(kit, returns)).lines()
     == ["Inbox: Inbox, Draft", "  Unsaved: Discard -> Draft"]
 }
+
+fn routes_of(source: Str) -> List<Text> {
+  kit = parse.parse(source)
+  returns = history.resolve(kit)
+  routes(kit, returns, journeys.group(kit, returns)).lines().map(line => "{line}")
+}
+
+test "screens that name the same journey, in any case, are in one row" {
+  expect routes_of("""
+    screen Home
+      Bag -> open Bag
+    screen Bag
+      journey Checkout
+      Back -> back
+      Next -> open Address
+    screen Address
+      journey checkout
+      Back -> back
+      Next -> open Payment
+    screen Payment
+      journey CHECKOUT
+      Back -> back
+      Pay -> replace Thanks
+    screen Thanks
+      Close -> close
+    """)
+    == [
+      "Home: Home",
+      "Checkout: Bag, Address, Payment, Thanks",
+      "  Bag: Back -> Home",
+      "  Address: Back -> Bag",
+      "  Payment: Back -> Address",
+      "  Thanks: Close -> Address",
+    ]
+}
+
+test "a row that's named after its screen is joined too, before dialogs are placed" {
+  expect routes_of("""
+    screen Home
+      Buy -> open Cart
+      Help -> open Help
+    screen Cart
+      journey Buying
+      Back -> back
+      Ask -> show Chat
+    screen Help
+      journey home
+      Back -> back
+      Ask -> show Chat
+    dialog Chat
+      Close -> close
+    """)
+    == [
+      "Home: Home, Help",
+      "  Help: Back -> Home",
+      "  Chat: Close -> Cart | Help",
+      "Buying: Cart",
+      "  Cart: Back -> Home",
+    ]
+}
+
+test "the row of what can't be reached is never joined to another" {
+  expect routes_of("""
+    screen Home
+      journey Shop
+      Call -> open Offline
+    screen Draft
+      journey Shop
+      Back -> back
+      Ask -> show Sure
+    dialog Sure
+      Close -> close
+    screen Offline
+      journey Not reachable
+      Back -> back
+    """)
+    == [
+      "Shop: Home",
+      "Not reachable: Offline",
+      "  Offline: Back -> Home",
+      "Not reachable: Draft",
+      "  Draft: Back -> (never reached)",
+      "  Sure: Close -> (never reached)",
+    ]
+}

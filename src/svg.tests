@@ -47,6 +47,19 @@ test "a row counts its screens, and what can't be reached is set apart" {
     == ["band", "band unreachable"]
 }
 
+test "the heading and the captions count joined rows" {
+  svg = picture("""
+    screen A
+      Go -> open B
+    screen B
+      journey Café visit
+      Go -> open C
+    screen C
+      journey CAFE\u{301}  visit
+    """)
+  expect wording(svg).join("|").contains(" · 2 journeys|A|1 screen|Café visit|2 screens|A|")
+}
+
 test "each screen is sketched with its own look" {
   svg = picture("screen A\n Go -> open B\nscreen B\n look form")
   expect svg.split_text("class=\"screen\"").map(part => part.contains("class=\"field\""))
