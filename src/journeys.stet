@@ -1,6 +1,7 @@
 // Groups a kit's screens into journeys, which are the sheet's rows.
 part journeys_proofs
 
+import unicode
 import ./history { Returns, are_exact }
 import ./kit { Action, Kit, Steps, ViewId, start }
 import ./navigation { Route, action_of, can_be_reached, history_after, top_of }
@@ -59,9 +60,20 @@ pub spec fn are_complete(kit: Kit, journeys: [Journey]) -> Bool {
   }) and every journey in journeys { are_sound(kit, journey.columns, journey.is_reachable) }
 }
 
+// No two rows of reachable screens have the same name.
+spec fn are_named_apart(journeys: [Journey]) -> Bool {
+  every i in 0..journeys.size {
+    every j in 0..i {
+      if journeys[i].is_reachable and journeys[j].is_reachable {
+        unicode.name_key(journeys[i].name) != unicode.name_key(journeys[j].name)
+      }
+    }
+  }
+}
+
 pub fn group(kit: Kit, resolved: [Returns]) -> List<Journey> {
   proved require kit.is_well_formed() and are_exact(kit, resolved)
-  claim are_complete(kit, result)
+  claim are_complete(kit, result) and are_named_apart(result)
 
   // Dialogs go to the journeys first, so that one that the user can reach is never among the
   // strays.

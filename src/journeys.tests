@@ -105,15 +105,57 @@ test "each view is there once, and a dialog is beneath a screen that it can clos
   expect placed.sorted() == List.filled_by(kit.views.size, at => at)
 }
 
-test "the start, a tab's screen or a named journey is never in the middle of a row" (seed: u64) {
-  kit = samples.random_kit(seed, max_screens: 14)
+fn reached_rows(kit: Kit) -> List<Journey> {
+  group(kit, history.resolve(kit)).filter(journey => journey.is_reachable)
+}
+
+fn Journey.screens(self) -> List<ViewId> { @columns.map(column => column.view) }
+
+// Gives each `journey` line a name that nothing else has, so that no rows are joined.
+fn with_journeys_apart(take kit: Kit) -> Kit {
+  for at, edit view in kit.views {
+    if view.journey is not none { view.journey = "Journey {at}" }
+  }
+
+  kit
+}
+
+test "the start, a tab's screen or a named journey is only mid-row by joining" (seed: u64) {
+  kit = with_journeys_apart(samples.random_kit(seed, max_screens: 14))
   buttons = kit.views.flat_map(view => view.buttons)
-  for journey in group(kit, history.resolve(kit)).filter(journey => journey.is_reachable) {
+  for journey in reached_rows(kit) {
     head = kit.views[journey.columns[0].view]
     expect journey.name == (head.journey else head.name)
     for column in journey.columns[1..] {
       expect column.view != start and kit.views[column.view].journey is none
       expect not buttons.any(button => button.action == :tab(column.view))
+    }
+  }
+}
+
+test "rows that share a name are joined in the kit's order, and no others are" (seed: u64) {
+  kit = samples.random_kit(seed, max_screens: 14)
+  apart = reached_rows(with_journeys_apart(kit)).map(journey => journey.screens())
+  var expected = List<(Text, List<ViewId>)>()
+  for screens in apart.sorted_by(screens => Int(screens[0])) {
+    head = kit.views[screens[0]]
+    name = head.journey else head.name
+    match expected.find_where(row => unicode.lower(row.0) == unicode.lower(name)) {
+      some(at) => expected[at].1.extend(screens)
+      none => expected.push((name, screens))
+    }
+  }
+
+  expect reached_rows(kit).map(journey => (journey.name, journey.screens())) == expected
+}
+
+test "a dialog is beneath the first screen on the sheet that shows it" (seed: u64) {
+  kit = samples.random_kit(seed, max_screens: 14)
+  columns = group(kit, history.resolve(kit)).flat_map(journey => journey.columns)
+  for column in columns {
+    for dialog in column.dialogs {
+      expect columns.first_where(other => kit.dialogs_of(other.view).has(dialog))?.view
+        == column.view
     }
   }
 }

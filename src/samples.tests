@@ -30,6 +30,7 @@ pub fn random_sample(seed: u64, max_screens: Int) -> Sample {
 
   // In a sparse kit much can't be reached, and in a busy one Back has many destinations.
   min_buttons = writer.rng.below(3)
+  journey_odds = [9, 9, 2][writer.rng.below(3)]
   for section in writer.order_sections() {
     match section {
       :title => {
@@ -41,7 +42,7 @@ pub fn random_sample(seed: u64, max_screens: Int) -> Sample {
         _ = writer.heading("about {writer.kit.about}")
       }
       :bar(bar) => writer.write_bar(bar)
-      :view(id) => writer.write_view(id, min_buttons)
+      :view(id) => writer.write_view(id, min_buttons, journey_odds)
     }
   }
 
@@ -122,10 +123,10 @@ fn Writer.write_bar(edit self, bar: Int) {
 
 type Entry = button | look | journey | tabs
 
-fn Writer.write_view(edit self, id: ViewId, min_buttons: Int) {
+fn Writer.write_view(edit self, id: ViewId, min_buttons: Int, journey_odds: Int) {
   var view = @kit.views[id], entries = List.filled(@rng.between(min_buttons, 4), Entry.button)
   view.line = @heading("{view.kind.name} {view.name}")
-  for (setting, odds) in [(Entry.look, 2), (Entry.tabs, 5), (Entry.journey, 9)] {
+  for (setting, odds) in [(Entry.look, 2), (Entry.tabs, 5), (Entry.journey, journey_odds)] {
     if view.kind is :screen and @rng.below(odds) == 0 { entries.push(setting) }
   }
 
@@ -143,8 +144,9 @@ fn Writer.write_view(edit self, id: ViewId, min_buttons: Int) {
         _ = @indented("look {view.look.name}")
       }
       :journey => {
-        view.journey = "From {Int(id)}"
-        _ = @indented("journey From {Int(id)}")
+        name = @choose_journey_name(id)
+        view.journey = name
+        _ = @indented("journey {name}")
       }
       :tabs => {
         bar = @rng.below(2)
@@ -155,6 +157,13 @@ fn Writer.write_view(edit self, id: ViewId, min_buttons: Int) {
   }
 
   @kit.views[id] = view
+}
+
+// A journey may share its name with another, with a screen, or with the last row.
+fn Writer.choose_journey_name(edit self, id: ViewId) -> Text {
+  (_, screen_name) = @choose(:screen) else panic("a kit has a screen")
+  name = @one_of(["From {Int(id)}", "Café visit", "Café visit", screen_name, "Not reachable"])
+  @in_any_case(name)
 }
 
 fn Writer.choose_action(edit self) -> (Action, Text) {
