@@ -15,8 +15,6 @@
   to the owner, and not to what's beneath the owner.
 - **Is Close different from Back?** The spec gives one way of going back, so both go back one step.
 - **What does a tab do to the history?** We say that it starts a new one, with nothing beneath.
-- **Are two screens with the same `journey` name one journey?** Each begins a row, so the sheet has
-  two rows of that name. We could merge them, or refuse the second.
 - **Does a tab count if only unreachable screens have it?** We draw it, and its screen begins a row,
   so a draft can split a journey. We could ignore it.
 - **Should a shared dialog be beneath each of its owners?** We draw it once, beneath the first on the
@@ -35,12 +33,18 @@
 5. Every arrow leaves its own button and ends at the screen that the button leads to. It crosses no
    screen, and never runs along an arrow that goes elsewhere.
 6. A mistake in the kit file is reported with its line, and never turns into a wrong sheet.
+7. No two rows of reachable screens have the same name.
 
 ## Other rules
 - A dialog that shows another dialog gives way to it, so the second closes to the screen.
 - A screen that several journeys lead to joins the one whose first screen, tab or `journey` line is
   the fewest screens away. Rows are in the order of their first screens in the kit file.
 - A row with no `journey` line is named after its first screen.
+- Rows are worked out first, and then those that share a name are joined, in the order of their first
+  screens in the kit file. Each part keeps its own order, and the whole has the place and spelling of
+  the first. The heading and the captions count joined rows.
+- The row of what can't be reached is never joined to another, even to a journey called "Not
+  reachable".
 - Only routes from the first screen count. What can't be reached goes in a last row, "Not reachable",
   and is never a return destination. Its Back or Close says "nothing beneath" on the sheet, and
   "(never reached)" in `--routes`.

@@ -92,30 +92,30 @@ pub fn group(kit: Kit, resolved: [Returns]) -> List<Journey> {
 fn reached_journeys(kit: Kit, resolved: [Returns]) -> (List<Journey>, Set<ViewId>) {
   proved require kit.is_well_formed() and are_exact(kit, resolved)
   claim every journey in result.0 { are_sound(kit, journey.columns, journey.is_reachable) }
+  claim are_named_apart(result.0)
   claim every view: ViewId { result.1.has(view) == is_shown_when_reached(kit, view) }
   claim every view: ViewId {
     times_placed(result.0, view) == Int(is_reached_screen(kit, view)) + Int(result.1.has(view))
   }
 
   var journeys = List<Journey>(), tucked = Set<ViewId>()
-  rows = rows_of(kit, resolved)
+  rows = join_by_name(rows_of(kit, resolved))
   prove every view: ViewId {
-    is_reached_screen(kit, view) == any row in rows { row.has(view) }
+    is_reached_screen(kit, view) == any row in rows { row.screens.has(view) }
   }
 
   for at, row in rows {
     invariant every view: ViewId {
-      tucked.has(view) == any earlier in 0..at { is_shown_by(kit, rows[earlier], view) }
+      tucked.has(view) == any earlier in 0..at { is_shown_by(kit, rows[earlier].screens, view) }
     }
 
     invariant every view: ViewId {
       times_placed(journeys, view)
-        == rows[..at].sum(earlier => earlier.count_of(view)) + Int(tucked.has(view))
+        == rows[..at].sum(earlier => earlier.screens.count_of(view)) + Int(tucked.has(view))
     }
 
-    head = kit.views[row[0]]
-    columns = tuck_dialogs(kit, row, edit tucked)
-    journeys.push(Journey { name: head.journey else head.name, is_reachable: true, columns })
+    columns = tuck_dialogs(kit, row.screens, edit tucked)
+    journeys.push(Journey { name: row.name, is_reachable: true, columns })
   }
 
   (journeys, tucked)
@@ -160,12 +160,42 @@ fn stray_columns(kit: Kit, resolved: [Returns], take tucked: Set<ViewId>) -> Lis
   strays
 }
 
-fn rows_of(kit: Kit, resolved: [Returns]) -> List<List<ViewId>> {
+data Row { name: Text, screens: List<ViewId> }
+
+// A joined row has the place and the spelling of its first part.
+fn join_by_name(rows: [Row]) -> List<Row> {
+  claim every i in 0..result.size {
+    every j in 0..i {
+      unicode.name_key(result[i].name) != unicode.name_key(result[j].name)
+    }
+  }
+
+  claim every view: ViewId {
+    result.sum(row => row.screens.count_of(view)) == rows.sum(row => row.screens.count_of(view))
+  }
+
+  var joined = Map<Text, Row>()
+  for at, row in rows {
+    invariant every key, known in joined { key == unicode.name_key(known.name) }
+    invariant every view: ViewId {
+      joined.values().sum(known => known.screens.count_of(view))
+        == rows[..at].sum(done => done.screens.count_of(view))
+    }
+
+    edit whole =
+      joined.get_or_insert(unicode.name_key(row.name), Row { name: row.name, screens: [] })
+    whole.screens.extend(row.screens)
+  }
+
+  joined.values()
+}
+
+fn rows_of(kit: Kit, resolved: [Returns]) -> List<Row> {
   proved require kit.is_well_formed() and are_exact(kit, resolved)
 
   // Each screen that the user can get to is in one row, once, and nothing else is.
   claim every view: ViewId {
-    result.sum(row => row.count_of(view)) == Int(is_reached_screen(kit, view))
+    result.sum(row => row.screens.count_of(view)) == Int(is_reached_screen(kit, view))
   }
 
   heads = given_heads(kit, resolved)
@@ -173,13 +203,14 @@ fn rows_of(kit: Kit, resolved: [Returns]) -> List<List<ViewId>> {
   proof tree_has_only_the_reached(kit, tree, heads, tree.size)
   proof tree_has_all_the_reached(kit, tree)
   rows = split_rows(tree, heads)
-  var ordered = List<List<ViewId>>()
+  var ordered = List<Row>()
   for at, row in rows {
     invariant every view: ViewId {
-      ordered.sum(screens => screens.count_of(view)) == times_in_rows(rows[..at], view)
+      ordered.sum(done => done.screens.count_of(view)) == times_in_rows(rows[..at], view)
     }
 
-    ordered.push(reading_order(kit, tree, row))
+    head = kit.views[row.key_at(0)]
+    ordered.push(Row { name: head.journey else head.name, screens: reading_order(kit, tree, row) })
   }
 
   ordered
