@@ -120,3 +120,25 @@ test "the row of what can't be reached is never joined to another" {
       "  Sure: Close -> (never reached)",
     ]
 }
+
+test "a tab that only a draft has doesn't split a journey" {
+  expect routes_of("""
+    tabs Old
+      Pay -> Pay
+    screen Home
+      Cart -> open Cart
+    screen Cart
+      Back -> back
+      Next -> open Pay
+    screen Pay
+      Back -> back
+    screen Draft
+      tabs Old
+    """)
+    == [
+      "Home: Home, Cart, Pay",
+      "  Cart: Back -> Home",
+      "  Pay: Back -> Cart",
+      "Not reachable: Draft",
+    ]
+}

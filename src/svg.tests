@@ -107,6 +107,14 @@ test "a tab that two bars share is drawn once, however its label was typed" {
   expect wording(svg).join("|").ends_with("|1|Café|A|1|B|1|Switches tab")
 }
 
+test "a tab that only a draft has is still drawn" {
+  svg = picture("screen A\n Go -> open B\nscreen B\nscreen Draft\n tabs Old\ntabs Old\n Pay -> B")
+  expect svg.cut_text("class=\"legend\"").0.count("class=\"arrow tab\"") == 1
+  expect wording(svg)
+    .join("|")
+    .contains("|A|2 screens|Not reachable|1 screen|1|Pay|A|Go|B|Draft|1|")
+}
+
 test "names can't break out of the markup" {
   svg = picture("kit </title><script>\nscreen <b> & \u{ffff}")
   expect not svg.contains("<script>") and svg.contains("&lt;b&gt; &amp; \u{fffd}")
