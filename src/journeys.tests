@@ -1,13 +1,15 @@
 import ./parse
 import ./samples
 
-// Describes each row, as in "Name: Screen Screen+Dialog".
+// Describes a row, as in "Name: Screen Screen+Dialog".
+fn describe(kit: Kit, journey: Journey) -> Text {
+  columns = journey.columns.map(column => column.views().map(id => kit.views[id].name).join("+"))
+  "{journey.name}: {columns.join(" ")}"
+}
+
 fn rows(source: Str) -> List<Text> {
   kit = parse.parse(source)
-  group(kit, history.resolve(kit)).map(journey => {
-    columns = journey.columns.map(column => column.views().map(id => kit.views[id].name).join("+"))
-    "{journey.name}: {columns.join(" ")}"
-  })
+  group(kit, history.resolve(kit)).map(journey => describe(kit, journey))
 }
 
 test "the start, each tab and each named journey begin a row" {
@@ -109,6 +111,11 @@ fn reached_rows(kit: Kit) -> List<Journey> {
   group(kit, history.resolve(kit)).filter(journey => journey.is_reachable)
 }
 
+fn reached_views(kit: Kit) -> List<ViewId> {
+  returns = history.resolve(kit)
+  kit.ids().filter(id => returns[Int(id)].is_reachable())
+}
+
 fn Journey.screens(self) -> List<ViewId> { @columns.map(column => column.view) }
 
 // Gives each `journey` line a name that nothing else has, so that no rows are joined.
@@ -122,7 +129,7 @@ fn with_journeys_apart(take kit: Kit) -> Kit {
 
 test "the start, a tab's screen or a named journey is only mid-row by joining" (seed: u64) {
   kit = with_journeys_apart(samples.random_kit(seed, max_screens: 14))
-  buttons = kit.views.flat_map(view => view.buttons)
+  buttons = reached_views(kit).flat_map(id => kit.views[id].buttons)
   for journey in reached_rows(kit) {
     head = kit.views[journey.columns[0].view]
     expect journey.name == (head.journey else head.name)
@@ -158,4 +165,30 @@ test "a dialog is beneath the first screen on the sheet that shows it" (seed: u6
         == column.view
     }
   }
+}
+
+fn without_drafts(kit: Kit) -> Kit {
+  kept = reached_views(kit)
+  new_ids = Map.of_pairs(List.filled_by(kept.size, at => (kept[at], ViewId(at))))
+  var views = kept.map(id => kit.views[id])
+  for edit view in views {
+    for edit button in view.buttons {
+      button.action = match button.action {
+        :open(id) => :open(new_ids[id])
+        :replace(id) => :replace(new_ids[id])
+        :show(id) => :show(new_ids[id])
+        :tab(id) => :tab(new_ids[id])
+        :back => :back
+      }
+    }
+  }
+
+  Kit { ..kit, views }
+}
+
+test "what can't be reached never changes the rows of what can" (seed: u64) {
+  kit = samples.random_kit(seed, max_screens: 14)
+  tidied = without_drafts(kit)
+  expect reached_rows(kit).map(journey => describe(kit, journey))
+    == group(tidied, history.resolve(tidied)).map(journey => describe(tidied, journey))
 }
