@@ -15,8 +15,6 @@
   to the owner, and not to what's beneath the owner.
 - **Is Close different from Back?** The spec gives one way of going back, so both go back one step.
 - **What does a tab do to the history?** We say that it starts a new one, with nothing beneath.
-- **Does a tab count if only unreachable screens have it?** We draw it, and its screen begins a row,
-  so a draft can split a journey. We could ignore it.
 - **Should a shared dialog be beneath each of its owners?** We draw it once, beneath the first on the
   sheet. The others have arrows to it, and its Close lists them all.
 - **How large can a kit be?** We assume a few hundred screens. Where every screen can lie beneath every
@@ -34,6 +32,7 @@
    screen, and never runs along an arrow that goes elsewhere.
 6. A mistake in the kit file is reported with its line, and never turns into a wrong sheet.
 7. No two rows of reachable screens have the same name.
+8. Adding screens that can't be reached never changes the rows of those that can.
 
 ## Other rules
 - A dialog that shows another dialog gives way to it, so the second closes to the screen.

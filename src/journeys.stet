@@ -216,7 +216,8 @@ fn rows_of(kit: Kit, resolved: [Returns]) -> List<Row> {
   ordered
 }
 
-// The first screen, each tab's screen and each screen that names a journey always begin a row.
+// A row begins at the first screen, at each one that names a journey, and at the screen of each tab
+// that the user can get to.
 fn given_heads(kit: Kit, resolved: [Returns]) -> List<ViewId> {
   proved require kit.is_well_formed() and are_exact(kit, resolved)
   claim every view: ViewId { result.count_of(view) <= 1 }
@@ -226,11 +227,18 @@ fn given_heads(kit: Kit, resolved: [Returns]) -> List<ViewId> {
   }
 
   proof is_reached(kit, Route { presses: [] }, start)
-  tabs = Set.of(kit.tab_links().map(link => link.target))
-  kit.ids().filter(
-    id => resolved[Int(id)].is_reachable()
-      and (id == start or tabs.has(id) or id.journey is not none)
-  )
+  reached = kit.ids().filter(id => resolved[Int(id)].is_reachable())
+  tabs = tab_targets(kit, reached)
+  reached.filter(id => id == start or tabs.has(id) or id.journey is not none)
+}
+
+fn tab_targets(kit: Kit, views: [ViewId]) -> Set<ViewId> {
+  claim every screen: ViewId {
+    result.has(screen) == any view in views { kit.has_button(view, :tab(screen)) }
+  }
+
+  buttons = views.flat_map(view => view.buttons)
+  Set.of(buttons.filter_map(button => button.tab_link()?.target))
 }
 
 fn next_screens(kit: Kit, screen: ViewId) -> List<ViewId> {

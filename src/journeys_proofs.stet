@@ -96,7 +96,9 @@ spec fn is_reached_screen(kit: Kit, view: ViewId) -> Bool {
 
 spec fn begins_a_history(kit: Kit, screen: ViewId) -> Bool {
   screen == start
-    or (can_be_reached(kit, screen) and any view: ViewId { kit.has_button(view, :tab(screen)) })
+    or (can_be_reached(kit, screen) and any view: ViewId {
+      can_be_reached(kit, view) and kit.has_button(view, :tab(screen))
+    })
 }
 
 proof fn is_reached(kit: Kit, route: Route, view: ViewId) {
