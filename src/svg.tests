@@ -60,6 +60,21 @@ test "the heading and the captions count joined rows" {
   expect wording(svg).join("|").contains(" · 2 journeys|A|1 screen|Café visit|2 screens|A|")
 }
 
+test "Back and Close on a draft say that they're never reached" {
+  svg = picture("""
+    screen Home
+      Back -> back
+    screen Draft
+      Back -> back
+      Ask -> show Sure
+    dialog Sure
+      Close -> close
+    """)
+  expect wording(svg)
+    .join("|")
+    .contains("|Home|Back|nothing beneath|Draft|Back|never reached|Ask|Sure|Close|never reached|")
+}
+
 test "each screen is sketched with its own look" {
   svg = picture("screen A\n Go -> open B\nscreen B\n look form")
   expect svg.split_text("class=\"screen\"").map(part => part.contains("class=\"field\""))
