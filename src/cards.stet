@@ -7,7 +7,7 @@ import ./history { Returns, are_exact, is_exact }
 import ./journeys { Journey }
 import ./kit { Button, Kind, Kit, TabLink, ViewId }
 import ./lettering { Font }
-import ./navigation { can_lie_beneath }
+import ./navigation { can_be_reached, can_lie_beneath }
 
 // The height of a line of text. The top of every card is at a multiple of this.
 pub const pitch = 14
@@ -77,7 +77,7 @@ pub data Card {
   ports_y: Int,  // Arrows arrive at the sides from here down, clear of those that leave.
 }
 
-// Back has one exit for each screen that can lie directly beneath, and says so if there are none.
+// Back has one exit for each screen that can lie directly beneath, or else says why there are none.
 // Any other button has one, to the view that it names.
 pub spec fn has_right_exits(kit: Kit, view: ViewId, key: Key) -> Bool {
   match key.button.action {
@@ -85,11 +85,16 @@ pub spec fn has_right_exits(kit: Kit, view: ViewId, key: Key) -> Bool {
       key.exits.count(exit => exit.target == screen) == Int(can_lie_beneath(kit, screen, view))
     })
       and (key.remark is not none) == key.exits.is_empty()
+      and (if key.remark is some(remark) { gives_the_reason(kit, view, remark) })
       and every exit in key.exits { names_its_target(kit, exit, key.rect.width) }
     :open(target) | :replace(target) | :show(target) =>
       key.exits.size == 1 and key.exits[0].target == target
     :tab(_) => false
   }
+}
+
+spec fn gives_the_reason(kit: Kit, view: ViewId, remark: Lines) -> Bool {
+  remark.rows == [if can_be_reached(kit, view) { "nothing beneath" } else { "never reached" }]
 }
 
 spec fn names_its_target(kit: Kit, exit: Exit, width: Int) -> Bool {

@@ -98,9 +98,9 @@ fn key_labeled(frame: Group, label: Str) -> Area {
 
 // Reads a Back button as a person would: each line that isn't indented begins another name, beside
 // the arrow that goes there.
-fn expect_listing(lines: [Words], leaving: [Arrow], frames: Map<Text, Group>) {
+fn expect_listing(lines: [Words], leaving: [Arrow], frames: Map<Text, Group>, is_reachable: Bool) {
   if leaving.is_empty() {
-    expect unwrapped(lines) == "nothing beneath"
+    expect unwrapped(lines) == if is_reachable { "nothing beneath" } else { "never reached" }
     return
   }
 
@@ -132,7 +132,8 @@ test "each button has an arrow to each place that it leads, and Back names them"
         == destinations(kit, button, returns[at])
       expect leaving.all(arrow => arrow.kind == kind_of_arrow(button.action))
       if button.action is :back {
-        expect_listing(frame.words_in(key).filter(line => not line.is_bold), leaving, frames)
+        listing = frame.words_in(key).filter(line => not line.is_bold)
+        expect_listing(listing, leaving, frames, returns[at].is_reachable())
       }
 
       found += leaving.size
