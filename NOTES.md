@@ -45,8 +45,8 @@
 - The row of what can't be reached is never joined to another, even to a journey called "Not
   reachable".
 - Only routes from the first screen count. What can't be reached goes in a last row, "Not reachable",
-  and is never a return destination. Its Back or Close says "nothing beneath" on the sheet, and
-  "(never reached)" in `--routes`.
+  and is never a return destination. Its Back or Close says "never reached" on the sheet, and
+  "(never reached)" in `--routes`. A reachable screen with nowhere to go says "nothing beneath".
 - A Back button on a screen that's only sometimes first in the history lists just its screens on the
   sheet. `--routes` adds "(nothing beneath)".
 - All tab bars are merged into one on the sheet, where a link is a label, in any case, and its

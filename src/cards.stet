@@ -227,7 +227,8 @@ fn key_below(
   if button.action.target() is some(target) {
     exits.push(Exit { target, listed: Lines { y: label.y, rows: [] } })
   } else if beneath.is_empty() {
-    remark = Lines { y: next_y, rows: ["nothing beneath"] }
+    reason = if resolved[Int(view)].is_reachable() { "nothing beneath" } else { "never reached" }
+    remark = Lines { y: next_y, rows: [reason] }
     next_y += pitch
   } else {
     for target in beneath {
