@@ -59,6 +59,28 @@ test "a kit that is wrong or can't be read is refused" with scenarios {
   })
 }
 
+test "a setting that has run into the next button is refused" with scenarios {
+  with_tool(() => {
+    advice = "If it's all one label, give it a capital first letter"
+    expect run_command("- --routes", input: """
+      tabs Main bar
+        Home -> Home
+      screen Home
+        Go -> open Cart
+      screen Cart
+        tabs main bar Back -> back
+      """)
+      == refusal(1, "line 6: the line seems to have a setting and a button. {advice}")
+    expect run_command("- --routes", input: """
+      screen Home
+        look grid Cart -> open Cart
+      screen Cart
+        Back -> back
+      """)
+      == refusal(1, "line 2: the line seems to have a setting and a button. {advice}")
+  })
+}
+
 test "a warning goes to standard error, and the output is still made" with scenarios {
   with_tool(() => {
     expect run_command("- --routes", input: "screen A\nscreen B") == CommandResult {

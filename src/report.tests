@@ -142,3 +142,25 @@ test "a tab that only a draft has doesn't split a journey" {
       "Not reachable: Draft",
     ]
 }
+
+test "a label may still begin like a setting" {
+  expect routes_of("""
+    tabs Main
+      Home -> Home
+    screen Home
+      tabs Main
+      look around -> open Map
+    screen Map
+      look map -> back
+      Look map again -> back
+      tabs I follow -> back
+      journey so far -> back
+    """)
+    == [
+      "Home: Home, Map",
+      "  Map: look map -> Home",
+      "  Map: Look map again -> Home",
+      "  Map: tabs I follow -> Home",
+      "  Map: journey so far -> Home",
+    ]
+}
