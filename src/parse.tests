@@ -147,6 +147,34 @@ test "any two of a view's buttons, or of its tabs, are refused on one line" (see
   }
 }
 
+// Returns the positions of the buttons and settings below a view's heading.
+fn body_of(sample: samples.Sample, view: View) -> List<Int> {
+  var body = List<Int>()
+  for at in view.line..sample.lines.size {
+    line = sample.lines[at]
+    words = unicode.words(line)
+    if words.is_empty() or words[0] == "#" { continue }
+    if not line[0].is_space() { break }
+    body.push(at)
+  }
+
+  body
+}
+
+test "any two of a view's lines are refused as one, unless the first names a journey" (seed: u64) {
+  sample = samples.random_sample(seed, max_screens: 4)
+  for view in sample.kit.views {
+    body = body_of(sample, view)
+    for first in body {
+      line = sample.lines[first]
+      if line.trim().starts_with("journey") and not line.contains("->") { continue }
+      var joined = copy sample
+      joined.lines[first].add(sample.lines[body[Sim.below(body.size)]])
+      expect complaint(joined.source()).starts_with("{first + 1}: ")
+    }
+  }
+}
+
 test "a wrong line anywhere in a generated kit is reported with its number" (seed: u64) {
   var sample = samples.random_sample(seed, max_screens: 6)
   view = sample.kit.views[Sim.below(sample.kit.views.size)]

@@ -134,7 +134,9 @@ fn Writer.write_view(edit self, id: ViewId, min_buttons: Int, journey_odds: Int)
   for entry in entries {
     match entry {
       :button => {
-        start = @one_of(["Button ", "Button ", "#", "look ", "On -> "])
+        like_a_setting =
+          @one_of(["look Map ", "look maps ", "Tabs Bar 0 ", "tabs Bar 1", "journey "])
+        start = @one_of(["Button ", "Button ", "#", "look ", "On -> ", like_a_setting])
         label = "{start}{view.buttons.size}{" that wraps".repeat([0, 0, 2, 5][@rng.below(4)])}"
         (action, words) = @choose_action()
         view.buttons.push(@write_button(label, action, words))
