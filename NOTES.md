@@ -55,8 +55,10 @@
 - Arrows of one kind to one screen may merge.
 - Long names wrap, and are never cut off. On a Back button, the rest of a wrapped name is indented.
 - Lines end with LF or CR LF. Any other line break inside a line, such as a lone CR, is a mistake.
-- An indented line with `->` is a button, even if it begins like a setting. Its label may have an
-  arrow too, but one that's followed by an action, or in a tab by a view's name, is a mistake.
+- An indented line with `->` is a button. Its label may have an arrow too, but one that's followed by
+  an action, or in a tab by a view's name, is a mistake.
+- A label that's a `tabs` or `look` setting and then more words is a mistake in a dialog too, and even
+  if no screen uses that bar. A tab may have such a label, since a bar has no settings to lose.
 - A comment needs a line of its own. After a heading, `# …` is part of the name.
 - One mistake in a kit is reported at a time, and then nothing is written.
 - `--out` refuses to overwrite the kit file. A piped kit has no name, so it refuses an exact copy too.

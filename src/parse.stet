@@ -157,6 +157,19 @@ fn begins_with_name(names: Names, text: Str) -> Bool {
   names.any((name, _) => words.starts_with("{name} "))
 }
 
+// Whether the label is a whole setting and then more words, as when a line break was lost. A
+// journey's name may be any words, so there's no telling where that setting would end.
+fn hides_a_setting(bars: Bars, label: Str) -> Bool {
+  match label.cut(' ') {
+    ("look", some(rest)) => rest.cut(' ') is (name, some(_)) and Look.from_name(name) is not none
+    ("tabs", some(rest)) => {
+      words = unicode.name_key(rest)
+      bars.any((name, _) => words.starts_with("{name} "))
+    }
+    else => false
+  }
+}
+
 fn parse_bars(names: Names, sections: [Section]) -> Bars {
   claim if succeeds {
     every _, tabs in result { are_allowed(names, :screen, tabs) }
@@ -206,6 +219,13 @@ fn fill_view(edit view: View, names: Names, bars: Bars, body: [Line]) {
   var settings = Set<Text>()
   for line in body {
     if split_at_arrow(line, begins_with_action) is some((label, rest)) {
+      if hides_a_setting(bars, label) {
+        fail mistake(
+          line.number,
+          "the line seems to have a setting and a button. If it's all one label, give it a capital first letter",
+        )
+      }
+
       view.buttons.push(Button {
         label,
         action: parse_action(names, rest, line),

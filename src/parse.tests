@@ -135,6 +135,19 @@ test "a label may still have an arrow that leads nowhere" {
     == ["Bus -> A", "Go -> backstage", "Z -> Aa"]
 }
 
+test "a setting in a label is matched just as one on its own line is" {
+  bars = "\ntabs Café bar\n look map here -> A"
+  heading = each("screen A", "screen A\ndialog D")
+  for label in ["tabs CAFE\u{301}\tbar Go", "tabs café bar ->", "look  map Go on"] {
+    expect complaint("{heading}\n {label} -> back{bars}")
+      .starts_with("{heading.lines().size + 1}: the line seems to have a setting and a button.")
+  }
+
+  for label in ["tabs Café bar", "tabs Café Go", "tabs Cafe bar Go", "Tabs Café bar Go", "tabs"] {
+    expect complaint("{heading}\n {label} -> back{bars}") == "accepted"
+  }
+}
+
 test "any two of a view's buttons, or of its tabs, are refused on one line" (seed: u64) {
   sample = samples.random_sample(seed, max_screens: 6)
   buttons = sample.kit.views[Sim.below(sample.kit.views.size)].buttons
