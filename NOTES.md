@@ -37,7 +37,8 @@
 ## Other rules
 - A dialog that shows another dialog gives way to it, so the second closes to the screen.
 - A screen that several journeys lead to joins the one whose first screen, tab or `journey` line is
-  the fewest screens away. Rows are in the order of their first screens in the kit file.
+  the fewest screens away. Of those that are equally near, it joins the one where that comes first in
+  the kit file: a tab counts where its screen is. Rows are in the order of their first screens in the kit file.
 - A row with no `journey` line is named after its first screen.
 - Rows are worked out first, and then those that share a name are joined, in the order of their first
   screens in the kit file. Each part keeps its own order, and the whole has the place and spelling of

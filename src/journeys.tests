@@ -140,6 +140,47 @@ test "the start, a tab's screen or a named journey is only mid-row by joining" (
   }
 }
 
+// Returns how many screens away each screen is that `head` leads to.
+fn distances_from(kit: Kit, head: ViewId) -> Map<ViewId, Int> {
+  var distances = Map.of_pairs([(head, 0)]), done = 0
+  while done < distances.size {
+    further = distances.value_at(done) + 1
+    for button in kit.buttons_with_dialogs(distances.key_at(done)) {
+      if button.action is :open(next) | :replace(next) {
+        _ = distances.get_or_insert(next, further)
+      }
+    }
+
+    done += 1
+  }
+
+  distances
+}
+
+test "a screen joins the nearest journey, and of two as near, the first in the file" (seed: u64) {
+  kit = with_journeys_apart(samples.random_kit(seed, max_screens: 14))
+  reached = reached_views(kit)
+  actions = reached.flat_map(id => kit.views[id].buttons).map(button => button.action)
+
+  // Each screen's least distance from a head, and that head's place in the file.
+  var nearest = Map<ViewId, (Int, Int)>()
+  for head in reached {
+    if head != start and kit.views[head].journey is none and not actions.has(:tab(head)) {
+      continue
+    }
+
+    for screen, distance in distances_from(kit, head) {
+      way = (distance, Int(head))
+      if way < nearest.get_or_insert(screen, way) { nearest[screen] = way }
+    }
+  }
+
+  for journey in reached_rows(kit) {
+    screens = journey.screens()
+    expect screens.all(screen => nearest[screen].1 == nearest[screens[0]].1)
+  }
+}
+
 test "rows that share a name are joined in the kit's order, and no others are" (seed: u64) {
   kit = samples.random_kit(seed, max_screens: 14)
   apart = reached_rows(with_journeys_apart(kit)).map(journey => journey.screens())

@@ -164,3 +164,20 @@ test "a label may still begin like a setting" {
       "  Map: journey so far -> Home",
     ]
 }
+
+test "a screen that's equally near two journeys joins the first in the file, not in the bar" {
+  expect routes_of("""
+    tabs Main
+      Account -> Account
+      Shop -> Shop
+    screen Shop
+      tabs Main
+      Help -> open Help
+    screen Help
+      Back -> back
+    screen Account
+      tabs Main
+      Help -> open Help
+    """)
+    == ["Shop: Shop, Help", "  Help: Back -> Shop | Account", "Account: Account"]
+}
