@@ -33,6 +33,7 @@
 6. A mistake in the kit file is reported with its line, and never turns into a wrong sheet.
 7. No two rows of reachable screens have the same name.
 8. Adding screens that can't be reached never changes the rows of those that can.
+9. Every arrow and word is visible against what's behind it, and each kind of arrow has its own color.
 
 ## Other rules
 - A dialog that shows another dialog gives way to it, so the second closes to the screen.

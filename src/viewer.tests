@@ -28,6 +28,9 @@ pub fn Area.touches(self, other: Area) -> Bool {
   @left <= other.right and other.left <= @right and @top <= other.bottom and other.top <= @bottom
 }
 
+// Unlike `touches`, this is false if they only meet at an edge.
+pub fn Area.overlaps(self, other: Area) -> Bool { @grown(-1).touches(other) }
+
 pub fn Area.has_on_edge(self, spot: Spot) -> Bool {
   @touches(Area.between(spot, spot)) and not @holds(Area.between(spot, spot))
 }
@@ -80,9 +83,7 @@ pub fn open(svg: Str) -> Page {
       :start(tag) if tag.name == "g" => {
         depth += 1
         if depth > 1 { continue }
-        [x, y] = numbers(tag.get("transform")?.strip_prefix("translate"))
-          else panic("a group is only shifted")
-        origin = Spot { x, y }
+        origin = shifted(Spot { x: 0, y: 0 }, tag)
         page.groups.push(Group { class: class_of(tag) })
       }
       :end(name) if name == "g" => depth -= 1
@@ -98,18 +99,9 @@ pub fn open(svg: Str) -> Page {
 fn Group.add(edit self, tag: Tag, next: html.Token, origin: Spot) {
   class = class_of(tag)
   match tag.name {
-    "rect" => {
-      corner = origin.plus(number(tag, "x"), number(tag, "y"))
-      area = Area.between(corner, corner.plus(number(tag, "width"), number(tag, "height")))
-      @panels.push(Panel { class, area })
-    }
-    "text" => {
-      :text(text) = next else panic("a text element is empty")
-      at = origin.plus(number(tag, "x"), number(tag, "y"))
-      size = number(tag, "font-size")
-      @words.push(Words { class, at, size, is_bold: number(tag, "font-weight") > 400, text })
-    }
-    "circle" => @dots.push(origin.plus(number(tag, "cx"), number(tag, "cy")))
+    "rect" => @panels.push(Panel { class, area: area_of(tag, origin) })
+    "text" => @words.push(words_of(tag, next, origin))
+    "circle" => @dots.push(center_of(tag, origin))
     "path" => @strokes.push(Stroke { class, spots: spots_on(tag, origin) })
     else => panic("the viewer doesn't know this element")
   }
@@ -117,8 +109,36 @@ fn Group.add(edit self, tag: Tag, next: html.Token, origin: Spot) {
 
 fn Spot.plus(self, x: Int, y: Int) -> Spot { Spot { x: @x + x, y: @y + y } }
 
+pub fn shifted(origin: Spot, group: Tag) -> Spot {
+  [x, y] =
+    numbers(group.get("transform")?.strip_prefix("translate")) else panic("a group is only shifted")
+  origin.plus(x, y)
+}
+
+fn center_of(circle: Tag, origin: Spot) -> Spot {
+  origin.plus(number(circle, "cx"), number(circle, "cy"))
+}
+
+// A circle is read as the square around it.
+pub fn area_of(shape: Tag, origin: Spot) -> Area {
+  if shape.name == "circle" {
+    center = center_of(shape, origin)
+    return Area.between(center, center).grown(number(shape, "r"))
+  }
+
+  corner = origin.plus(number(shape, "x"), number(shape, "y"))
+  Area.between(corner, corner.plus(number(shape, "width"), number(shape, "height")))
+}
+
+pub fn words_of(tag: Tag, next: html.Token, origin: Spot) -> Words {
+  :text(text) = next else panic("a text element is empty")
+  at = origin.plus(number(tag, "x"), number(tag, "y"))
+  is_bold = number(tag, "font-weight") > 400
+  Words { class: class_of(tag), at, size: number(tag, "font-size"), is_bold, text }
+}
+
 // A bend is read as the corner that it rounds off.
-fn spots_on(path: Tag, origin: Spot) -> List<Spot> {
+pub fn spots_on(path: Tag, origin: Spot) -> List<Spot> {
   steps = path.get("d") else panic("a path has steps")
   if steps.bytes.any(c => c.is_letter() and not "MLQZ".has(c)) {
     panic("the viewer doesn't know this step")
