@@ -1,25 +1,7 @@
 # Notes
 
 ## Open questions about the spec
-- **What if a replaced screen is in the history twice?** The spec says both that Back lists exactly
-  what can lie beneath, and that a replaced screen is never a return destination for its
-  replacement. They disagree when, say, Log in opens Sign up, Sign up is replaced by Log in, and that
-  is replaced by Home: the first Log in still lies beneath Home. We take "replaced screen" to mean
-  the visit that was replaced. So Home's Back lists Log in, as a real app would go there, and the
-  command warns about it and names the buttons that get there. The same goes for a screen that has
-  both `open Home` and `replace Home`. A screen that replaces itself gets no warning.
-  The alternative is to refuse such kits.
-- **Does a dialog stay in the history?** We say no. Any of its buttons dismisses it, so Back never
-  leads to a dialog. `open`, `replace` and `show` then act on the screen that owns it, so `replace` in
-  a dialog replaces the owner. `back` and `close` only dismiss it: `Discard -> back` in a dialog leads
-  to the owner, and not to what's beneath the owner.
-- **Is Close different from Back?** The spec gives one way of going back, so both go back one step.
-- **What does a tab do to the history?** We say that it starts a new one, with nothing beneath.
-- **Should a shared dialog be beneath each of its owners?** We draw it once, beneath the first on the
-  sheet. The others have arrows to it, and its Close lists them all.
-- **How large can a kit be?** We assume a few hundred screens. Where every screen can lie beneath every
-  other, as with a menu of them all, the time grows with the cube of their number: 0.2 s for 250
-  screens, and 30 s for 1,000. More than that needs a different search.
+None.
 
 ## Rules that must always hold
 1. A Back or Close button lists exactly the screens that can lie directly beneath its own in the
@@ -36,7 +18,17 @@
 9. Every arrow and word is visible against what's behind it, and each kind of arrow has its own color.
 
 ## Other rules
+- "Replaced" means that visit. If Log in opens Sign up, which is replaced by Log in, which is replaced
+  by Home, the first Log in still lies beneath Home, and Home's Back lists it. The same goes for a
+  screen that has both `open Home` and `replace Home`. The command warns and names the buttons that
+  get there, unless a screen replaces itself. No kit is refused for it.
+- A dialog isn't in the history, so Back never leads to one. Any of its buttons dismisses it, and
+  `open`, `replace` and `show` then act on its owner. `back` and `close` only dismiss it.
+- Close is the same as Back: both go back one step.
+- A tab starts a new history, with nothing beneath.
 - A dialog that shows another dialog gives way to it, so the second closes to the screen.
+- A shared dialog is drawn once, beneath its first owner on the sheet, after rows are joined. The
+  others have arrows to it, and its Close lists them all.
 - A screen that several journeys lead to joins the one whose first screen, tab or `journey` line is
   the fewest screens away. Of those that are equally near, it joins the one where that comes first in
   the kit file: a tab counts where its screen is. Rows are in the order of their first screens in the kit file.
@@ -62,5 +54,6 @@
 - A label that's a `tabs` or `look` setting and then more words is a mistake in a dialog too, and even
   if no screen uses that bar. A tab may have such a label, since a bar has no settings to lose.
 - A comment needs a line of its own. After a heading, `# …` is part of the name.
+- A kit has a few hundred screens at most, so the search is fast enough. A larger one isn't refused.
 - One mistake in a kit is reported at a time, and then nothing is written.
 - `--out` refuses to overwrite the kit file. A piped kit has no name, so it refuses an exact copy too.
