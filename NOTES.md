@@ -12,7 +12,8 @@ None.
    a screen that shows it.
 5. Every arrow leaves its own button and ends at the screen that the button leads to. It crosses no
    screen, and never runs along an arrow that goes elsewhere.
-6. A mistake in the kit file is reported with its line, and never turns into a wrong sheet.
+6. A mistake in the kit file is reported with its line, and never turns into a wrong sheet. But a
+   `journey` line that has run into a button can't be told from a label, and is read as one.
 7. No two rows of reachable screens have the same name.
 8. Adding screens that can't be reached never changes the rows of those that can.
 9. Every arrow and word is visible against what's behind it, and each kind of arrow has its own color.
@@ -30,8 +31,9 @@ None.
 - A shared dialog is drawn once, beneath its first owner on the sheet, after rows are joined. The
   others have arrows to it, and its Close lists them all.
 - A screen that several journeys lead to joins the one whose first screen, tab or `journey` line is
-  the fewest screens away. Of those that are equally near, it joins the one where that comes first in
-  the kit file: a tab counts where its screen is. Rows are in the order of their first screens in the kit file.
+  the fewest screens away. If two are equally near, it joins the one whose first screen, tab's screen
+  or `journey` line comes first in the kit file.
+- Rows are in the order of their first screens in the kit file.
 - A row with no `journey` line is named after its first screen.
 - Rows are worked out first, and then those that share a name are joined, in the order of their first
   screens in the kit file. Each part keeps its own order, and the whole has the place and spelling of

@@ -272,6 +272,8 @@ fn grow_tree(kit: Kit, heads: [ViewId]) -> Tree {
       invariant is_linked(tree, heads) and has_parents_first(tree) and follows_buttons(kit, tree)
       invariant done < tree.size and tree.key_at(done) == screen
       invariant every at in 0..done { leads_within(kit, tree.key_at(at), tree) }
+
+      // So once this loop ends, the tree has all that `screen` leads to.
       invariant every earlier in onward[..number] { tree.has(earlier) }
 
       if not tree.has(next) {
