@@ -6,7 +6,8 @@ None.
 ## Rules that must always hold
 1. A Back or Close button lists exactly the screens that can lie directly beneath its own in the
    history: none is missing, and none is made up.
-2. Replacing a screen never makes it a return destination for its replacement.
+2. Replacing a screen never makes it a return destination for its replacement, and finishing a flow
+   never makes a removed screen one. Only another visit to it can be one.
 3. A tab bar link is drawn once, however many screens share it.
 4. Every screen and dialog is on the sheet once: a screen in its journey's row, and a dialog beneath
    a screen that shows it.
@@ -17,6 +18,9 @@ None.
 7. No two rows of reachable screens have the same name.
 8. Adding screens that can't be reached never changes the rows of those that can.
 9. Every arrow and word is visible against what's behind it, and each kind of arrow has its own color.
+10. `leave` and `back to` list exactly the screens where some presses make them land, however long
+    the history.
+11. The warning that a button's named visit can be missing is given just when some presses make it so.
 
 ## Other rules
 - "Replaced" means that visit. If Log in opens Sign up, which is replaced by Log in, which is replaced
@@ -24,9 +28,20 @@ None.
   screen that has both `open Home` and `replace Home`. The command warns and names the buttons that
   get there, unless a screen replaces itself. No kit is refused for it.
 - A dialog isn't in the history, so Back never leads to one. Any of its buttons dismisses it, and
-  `open`, `replace` and `show` then act on its owner. `back` and `close` only dismiss it.
+  then acts on its owner, except that plain `back` and `close` only dismiss it.
 - Close is the same as Back: both go back one step.
-- A tab starts a new history, with nothing beneath.
+- A tab or a `restart` starts a new history, with nothing beneath. Only a tab begins a row.
+- A button that can't act still dismisses its dialog. Staying on a screen that way isn't landing there.
+- `leave` and `back to` list their screens in the kit file's order, on the sheet too. Back and Close
+  keep the order in which the search finds theirs.
+- For rows, `replace … from` leads on from the screen where it's pressed, and not from FIRST. In a
+  shared dialog, it leads on from just the owners that can have FIRST in their history.
+- A `leave` has nowhere to go if it never lands, though its visit can be in the history. Each such
+  button gets that warning. If its visit is always missing, it only gets the warning about that.
+- A `replace … from` that can never act replaces nothing, so there's no warning that FIRST is still
+  beneath its screen.
+- If all the words after `replace` are a dialog's name, that's a mistake, even if a `from` would split
+  them into two screens' names.
 - A dialog that shows another dialog gives way to it, so the second closes to the screen.
 - A shared dialog is drawn once, beneath its first owner on the sheet, after rows are joined. The
   others have arrows to it, and its Close lists them all.
