@@ -64,17 +64,20 @@ fn head(tip: Point, from: Point) -> Text {
 table meaning(move: Move) -> Str {
   :open    => "Opens a screen"
   :replace => "Replaces this screen"
+  :restart => "Starts afresh"
   :show    => "Shows a dialog"
   :tab     => "Switches tab"
   :back    => "Goes back"
 }
+
+pub fn width_in_legend(move: Move) -> Int { 48 + Font.small.width(meaning(move)) + 16 }
 
 pub fn legend(moves: [Move], left: Int, y: Int) -> Html {
   var parts = List<Html>(), x = 3
   for move in moves {
     parts.push(draw(move, [Point { x, y: 0 }, Point { x: x + 40, y: 0 }]))
     parts.push(line_of_text("meaning", :small, x + 48, 0, meaning(move)))
-    x += 48 + Font.small.width(meaning(move)) + 16
+    x += width_in_legend(move)
   }
 
   group_at("legend", left, y, parts)

@@ -25,7 +25,7 @@ fn Place.after(self, action: Action) -> Place? {
     :open(screen) => Place { under: @screen, screen }
     :replace(screen) => Place { under: @under, screen }
     :show(dialog) => Place { ..self, dialog }
-    :tab(screen) => Place { under: none, screen }
+    :tab(screen) | :restart(screen) => Place { under: none, screen }
     :back => none
   }
 }

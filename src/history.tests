@@ -89,7 +89,7 @@ fn pressed(kit: Kit, stack: [ViewId], action: Action) -> List<ViewId> {
   var next = copy stack
   if kit.views[stack[stack.size - 1]].kind is :dialog or action is :back { _ = next.pop() }
   if action is :replace(_) { _ = next.pop() }
-  if action is :tab(_) { next.clear() }
+  if action is :tab(_) | :restart(_) { next.clear() }
   if action.target() is some(target) { next.push(target) }
   next
 }

@@ -245,7 +245,11 @@ fn next_screens(kit: Kit, screen: ViewId) -> List<ViewId> {
   claim every next: ViewId { result.has(next) == leads_to(kit, screen, next) }
 
   kit.buttons_with_dialogs(screen)
-    .filter_map(button => if button.action is :open(next) | :replace(next) { next } else { none })
+    .filter_map(button => if button.action is :open(next) | :replace(next) | :restart(next) {
+      next
+    } else {
+      none
+    })
 }
 
 data Node { parent: ViewId? = none, children: List<ViewId> = [], size: Int = 1 }

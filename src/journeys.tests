@@ -146,7 +146,7 @@ fn distances_from(kit: Kit, head: ViewId) -> Map<ViewId, Int> {
   while done < distances.size {
     further = distances.value_at(done) + 1
     for button in kit.buttons_with_dialogs(distances.key_at(done)) {
-      if button.action is :open(next) | :replace(next) {
+      if button.action is :open(next) | :replace(next) | :restart(next) {
         _ = distances.get_or_insert(next, further)
       }
     }
@@ -217,6 +217,7 @@ fn without_drafts(kit: Kit) -> Kit {
       button.action = match button.action {
         :open(id) => :open(new_ids[id])
         :replace(id) => :replace(new_ids[id])
+        :restart(id) => :restart(new_ids[id])
         :show(id) => :show(new_ids[id])
         :tab(id) => :tab(new_ids[id])
         :back => :back

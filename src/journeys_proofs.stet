@@ -2,7 +2,9 @@
 part of journeys
 
 spec fn leads_to(kit: Kit, screen: ViewId, next: ViewId) -> Bool {
-  kit.offers(screen, :open(next)) or kit.offers(screen, :replace(next))
+  kit.offers(screen, :open(next))
+    or kit.offers(screen, :replace(next))
+    or kit.offers(screen, :restart(next))
 }
 
 spec fn leads_within(kit: Kit, screen: ViewId, tree: Tree) -> Bool {

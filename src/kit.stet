@@ -25,7 +25,13 @@ pub data Button { label: Text, action: Action, line: Int }
 
 // `show` names a dialog, and the other actions name screens. A screen has a `tab` button for each
 // link of its tab bar.
-pub type Action = open(ViewId) | replace(ViewId) | show(ViewId) | tab(ViewId) | back
+pub type Action =
+  | open(ViewId)
+  | replace(ViewId)
+  | restart(ViewId)
+  | show(ViewId)
+  | tab(ViewId)
+  | back
 
 pub const start = ViewId(0)
 
@@ -35,7 +41,7 @@ pub spec fn Kit.has(self, kind: Kind, view: ViewId) -> Bool {
 
 pub spec fn Kit.allows(self, kind: Kind, action: Action) -> Bool {
   match action {
-    :open(screen) | :replace(screen) => @has(:screen, screen)
+    :open(screen) | :replace(screen) | :restart(screen) => @has(:screen, screen)
     :show(dialog) => @has(:dialog, dialog)
     :tab(screen) => kind is :screen and @has(:screen, screen)
     :back => true
@@ -139,12 +145,13 @@ pub fn Kit.buttons_with_dialogs(self, screen: ViewId) -> List<Button> {
 }
 
 // An action without its target.
-pub type Move = open | replace | show | tab | back
+pub type Move = open | replace | restart | show | tab | back
 
 pub fn Action.move(self) -> Move {
   match self {
     :open(_) => :open
     :replace(_) => :replace
+    :restart(_) => :restart
     :show(_) => :show
     :tab(_) => :tab
     :back => :back
@@ -154,7 +161,7 @@ pub fn Action.move(self) -> Move {
 // Returns none for Back, since where that leads depends on the history.
 pub fn Action.target(self) -> ViewId? {
   match self {
-    :open(target) | :replace(target) | :show(target) | :tab(target) => target
+    :open(target) | :replace(target) | :restart(target) | :show(target) | :tab(target) => target
     :back => none
   }
 }

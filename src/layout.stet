@@ -1,10 +1,11 @@
 // Places the cards on the sheet, in a grid with a row for each journey.
 part layout_proofs
 
+import ./arrows { width_in_legend }
 import ./cards { Card, Lines, Rect, pitch, screen_width }
 import ./history { Returns, are_exact }
 import ./journeys { Journey, are_complete, each_view_has_a_column }
-import ./kit { Kit, TabLink, ViewId }
+import ./kit { Kit, Move, TabLink, ViewId }
 import ./lanes { Span }
 import ./lettering { Font }
 import ./wiring { Arrow, Cards, Grid }
@@ -25,6 +26,7 @@ pub data Sheet {
   height: Int,
   heading: Lines,
   subheading: Lines,
+  legend: List<Move>,
   legend_y: Int,
   bands: List<Band>,
   tabs: List<Tab>,
@@ -84,7 +86,9 @@ pub fn arrange(kit: Kit, resolved: [Returns], rows: [Journey]) -> Sheet {
   grid.gutters = wiring.gutter_lanes(wires, placed, grid)
   right = place_columns(rows, edit placed, edit grid)
 
-  width = max(min_width, right + margin)
+  legend = Move.all.filter(move => wires.any(wire => wire.bundle.move == move))
+  legend_right = margin + legend.sum(width_in_legend)
+  width = max(min_width, max(right, legend_right) + margin)
   for edit band in bands { band.rect.width = width - 2 * margin }
   tabs = List.filled_by(links.size, at => Tab { link: links[at], rect: grid.tabs[at] })
   prove tabs.map(tab => tab.link) == links
@@ -94,6 +98,7 @@ pub fn arrange(kit: Kit, resolved: [Returns], rows: [Journey]) -> Sheet {
     height: bands[bands.size - 1].rect.bottom() + margin,
     heading,
     subheading,
+    legend,
     legend_y,
     bands,
     tabs,

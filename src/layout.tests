@@ -1,4 +1,4 @@
-import ./kit { Move, ViewId }
+import ./kit { ViewId }
 import ./parse
 import ./samples
 import ./wiring { Point }

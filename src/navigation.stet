@@ -20,7 +20,7 @@ pub spec fn act(history: History, action: Action) -> History {
     :open(screen) => History { screens: screens + [screen], dialog: none }
     :replace(screen) => History { screens: earlier + [screen], dialog: none }
     :show(dialog) => History { screens, dialog }
-    :tab(screen) => History { screens: [screen], dialog: none }
+    :tab(screen) | :restart(screen) => History { screens: [screen], dialog: none }
     :back if history.dialog is none and screens.size > 1 => History {
       screens: earlier,
       dialog: none,

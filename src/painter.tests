@@ -123,8 +123,8 @@ fn marks_for(tag: Tag, next: html.Token, element: Element, parent: Element) -> L
 
 // Returns the marks in the order that they're painted. A path has one for each of its stretches.
 pub fn paint(svg: Str) -> List<Mark> {
-  (_, some(rest)) = svg.cut_text("<style>") else panic("the sheet has a style")
-  rules = rules_of(rest.cut_text("</style>").0)
+  styles = svg.split_text("<style>").list()[1..].map(rest => "{rest.cut_text("</style>").0}")
+  rules = rules_of(styles.join(""))
   var style = Map<Text, Text>()
   for (property, value) in [
     ("color", "#000"),

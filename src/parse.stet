@@ -149,7 +149,7 @@ fn split_at_arrow(line: Line, leads_somewhere: fn(Str) -> Bool) -> (Text, Text)?
 }
 
 fn begins_with_action(text: Str) -> Bool {
-  text.cut(' ').0 is "open" | "replace" | "show" | "back" | "close"
+  text.cut(' ').0 is "open" | "replace" | "restart" | "show" | "back" | "close"
 }
 
 fn begins_with_name(names: Names, text: Str) -> Bool {
@@ -262,11 +262,12 @@ fn parse_action(names: Names, text: Str, line: Line) -> Action {
   match text.cut(' ') {
     ("open", some(name)) => :open(find_view(names, name, :screen, line))
     ("replace", some(name)) => :replace(find_view(names, name, :screen, line))
+    ("restart", some(name)) => :restart(find_view(names, name, :screen, line))
     ("show", some(name)) => :show(find_view(names, name, :dialog, line))
     ("back" | "close", none) => :back
     else => fail mistake(
       line.number,
-      "expected open SCREEN, replace SCREEN, show DIALOG, back or close after '->'",
+      "expected open SCREEN, replace SCREEN, restart SCREEN, show DIALOG, back or close after '->'",
     )
   }
 }

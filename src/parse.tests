@@ -73,8 +73,8 @@ test "a mistake in a button is reported with its line" {
   expect complaint("screen A\n Go -> show A") == "2: 'A' is a screen, but a dialog is needed here"
   expect complaint("screen A\n Go -> replace D\ndialog D")
     == "2: 'D' is a dialog, but a screen is needed here"
-  expect complaint("screen A\n Go -> {each("", "open", "back A", "fly A")}")
-    == "2: expected open SCREEN, replace SCREEN, show DIALOG, back or close after '->'"
+  expect complaint("screen A\n Go -> {each("", "open", "restart", "back A", "fly A")}")
+    == "2: expected open SCREEN, replace SCREEN, restart SCREEN, show DIALOG, back or close after '->'"
 }
 
 test "a screen can name a journey and choose a look" {

@@ -181,3 +181,15 @@ test "a screen that's equally near two journeys joins the first in the file, not
     """)
     == ["Shop: Shop, Help", "  Help: Back -> Shop | Account", "Account: Account"]
 }
+
+test "a restart leaves nothing beneath its screen, which stays in the row" {
+  expect routes_of("""
+    screen Welcome
+      Log in -> open Log in
+    screen Log in
+      Continue -> restart Home
+    screen Home
+      Back -> back
+    """)
+    == ["Welcome: Welcome, Log in, Home", "  Home: Back -> (nothing beneath)"]
+}

@@ -170,10 +170,11 @@ fn Writer.choose_journey_name(edit self, id: ViewId) -> Text {
 
 fn Writer.choose_action(edit self) -> (Action, Text) {
   (screen, name) = @choose(:screen) else panic("a kit has a screen")
-  match (@rng.below(9), @choose(:dialog)) {
+  match (@rng.below(10), @choose(:dialog)) {
     (0..=2, _) => (:open(screen), "open {name}")
     (3 | 4, _) => (:replace(screen), "replace {name}")
     (5 | 6, some((dialog, dialog_name))) => (:show(dialog), "show {dialog_name}")
+    (7, _) => (:restart(screen), "restart {name}")
     else => (:back, @one_of(["back", "close"]))
   }
 }

@@ -73,7 +73,7 @@ fn Arrow.destination(self, frames: Map<Text, Group>) -> Text {
 // Returns the names of the views that a button leads to. `history.resolve` is proved.
 fn destinations(kit: Kit, button: Button, returns: history.Returns) -> List<Text> {
   match button.action {
-    :open(id) | :replace(id) | :show(id) | :tab(id) => [kit.views[id].name]
+    :open(id) | :replace(id) | :restart(id) | :show(id) | :tab(id) => [kit.views[id].name]
     :back => returns.screens.map(id => kit.views[id].name).sorted()
   }
 }
@@ -81,6 +81,7 @@ fn destinations(kit: Kit, button: Button, returns: history.Returns) -> List<Text
 table kind_of_arrow(action: kit.Action) -> Str {
   :open(_)    => "open"
   :replace(_) => "replace"
+  :restart(_) => "restart"
   :show(_)    => "show"
   :tab(_)     => "tab"
   :back       => "back"

@@ -2,12 +2,15 @@
 import markup
 import ./arrows
 import ./cards { Card, Key, Rect, list_indent, pitch }
-import ./kit { Kit, Move }
+import ./kit { Kit }
 import ./layout { Band, Sheet, Tab, band_padding, margin, tab_label_x }
 import ./looks
 import ./shapes { circle, group_at, line_of_text, rounded, text }
 
 const style: Html = embed "style.html"
+
+// This is kept apart so that a kit with no `restart` draws byte for byte as it always has.
+const restart_style: Html = embed "restart_style.html"
 
 // This keeps the rest of a wrapped name from reading as another destination. It fits in the margin
 // that a button has on its right.
@@ -25,14 +28,15 @@ pub fn draw(kit: Kit, sheet: Sheet) -> Text {
   for at, tab in sheet.tabs { parts.push(draw_tab(tab, at)) }
   for _, card in sheet.cards { parts.push(draw_card(kit, card, sheet.tabs)) }
   for arrow in sheet.arrows { parts.push(arrows.draw(arrow.move, arrow.points)) }
-  moves = Move.all.filter(move => sheet.arrows.any(arrow => arrow.move == move))
-  parts.push(arrows.legend(moves, margin, sheet.legend_y))
+  parts.push(arrows.legend(sheet.legend, margin, sheet.legend_y))
 
+  var styles: List<Html> = [style]
+  if sheet.legend.has(:restart) { styles.push(restart_style) }
   view_box = "0 0 {sheet.width} {sheet.height}"
   page: Html = """
     <svg xmlns="http://www.w3.org/2000/svg" width="{sheet.width}" height="{sheet.height}" viewBox="{view_box}">
     <title>{kit.title()}</title>
-    {style}{parts}</svg>
+    {styles}{parts}</svg>
 
     """
   page.xml()

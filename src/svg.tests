@@ -98,6 +98,30 @@ test "each arrow is drawn, and the legend has just the kinds in use" {
   expect wording(svg).last_items(3) == ["to A", "Opens a screen", "Goes back"]
 }
 
+test "only a kit that restarts has that in its legend, or in its style" {
+  expect wording(picture("screen A\n Again -> restart A")).last() == "Starts afresh"
+  without = picture("screen A\n Again -> replace A")
+  expect not without.contains("Starts afresh") and not without.contains("restart")
+}
+
+test "the narrowest sheet has room for a legend with every kind of arrow" {
+  page = viewer.open(picture("""
+    tabs Main
+      First -> A
+    screen A
+      tabs Main
+      Go -> open A
+      Swap -> replace A
+      Again -> restart A
+      Ask -> show D
+    dialog D
+      Close -> close
+    """))
+  meanings = page.of_class(["legend"])[0].words
+  expect meanings.size == 6
+  expect meanings.all(line => line.area().right <= page.of_class(["row"])[0].outline().right)
+}
+
 test "a tab that three screens share is drawn once" {
   svg = picture("""
     tabs Guest

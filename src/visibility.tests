@@ -82,6 +82,7 @@ const everything = """
     Yes -> open Shop
     Again -> show Sure
     Instead -> replace Shop
+    Afresh -> restart Shop
     No -> close
   screen Draft
     tabs Main
@@ -106,8 +107,15 @@ test "no arrow or word of a generated kit is hidden" (seed: u64) {
 
 test "each kind of arrow has a color of its own" {
   by_kind = arrow_colors(painted(everything))
-  expect by_kind.size == 5
+  expect by_kind.size == 6
   for kind, color in by_kind {
     expect by_kind.filter((_, other) => not are_told_apart(color, other)).keys() == [kind]
   }
+}
+
+test "a restart button has the color of its arrow" {
+  marks = painted("screen A\n Again -> restart A")
+  label = marks.first_where(mark => mark.role == :words("Again")) else panic("the button is drawn")
+  key = marks.last_where(mark => mark.role is :backdrop and mark.area.holds(label.area))
+  expect key?.inks == [arrow_colors(marks)["arrow restart"]]
 }

@@ -133,6 +133,7 @@ table port_number(move: Move) -> Int {
   :tab     => 2
   :open    => 3
   :replace => 4
+  :restart => 5
 }
 
 fn port(cards: Cards, bundle: Bundle) -> Point {
