@@ -5,9 +5,10 @@
 // each side uses heights of its own (`Side.align`), and they can never run along each other.
 import ./history { Returns, are_exact, is_exact }
 import ./journeys { Journey }
-import ./kit { Button, Kind, Kit, TabLink, ViewId }
+import ./kit { Action, Button, Kind, Kit, TabLink, ViewId }
+import ./landings
 import ./lettering { Font }
-import ./navigation { can_be_reached, can_lie_beneath }
+import ./navigation { can_be_reached, can_land }
 
 // The height of a line of text. The top of every card is at a multiple of this.
 pub const pitch = 14
@@ -57,7 +58,7 @@ pub data Exit { target: ViewId, listed: Lines }
 pub data Key { button: Button, rect: Rect, label: Lines, exits: List<Exit>, remark: Lines? = none }
 
 pub fn Key.side(self) -> Side {
-  if @button.action is :back { :left } else { :right }
+  if @button.action.move() is :back { :left } else { :right }
 }
 
 // A screen only marks which tabs it has. Their arrows leave the sheet's one tab bar.
@@ -77,15 +78,16 @@ pub data Card {
   ports_y: Int,  // Arrows arrive at the sides from here down, clear of those that leave.
 }
 
-// Back has one exit for each screen that can lie directly beneath, or else says why there are none.
-// Any other button has one, to the view that it names.
+// A button that goes back has one exit for each screen where it can land, or else says why there
+// are none. Any other button has one, to the view that it names.
 pub spec fn has_right_exits(kit: Kit, view: ViewId, key: Key) -> Bool {
-  match key.button.action {
-    :back => (every screen: ViewId {
-      key.exits.count(exit => exit.target == screen) == Int(can_lie_beneath(kit, screen, view))
+  action = key.button.action
+  match action {
+    :back | :back_to(_) | :leave(_) => (every screen: ViewId {
+      key.exits.count(exit => exit.target == screen) == Int(can_land(kit, view, action, screen))
     })
       and (key.remark is not none) == key.exits.is_empty()
-      and (if key.remark is some(remark) { gives_the_reason(kit, view, remark) })
+      and (if key.remark is some(remark) { gives_the_reason(kit, view, action, remark) })
       and every exit in key.exits { names_its_target(kit, exit, key.rect.width) }
     :open(target) | :replace(target) | :restart(target) | :show(target) =>
       key.exits.size == 1 and key.exits[0].target == target
@@ -93,8 +95,15 @@ pub spec fn has_right_exits(kit: Kit, view: ViewId, key: Key) -> Bool {
   }
 }
 
-spec fn gives_the_reason(kit: Kit, view: ViewId, remark: Lines) -> Bool {
-  remark.rows == [if can_be_reached(kit, view) { "nothing beneath" } else { "never reached" }]
+spec fn gives_the_reason(kit: Kit, view: ViewId, action: Action, remark: Lines) -> Bool {
+  if not can_be_reached(kit, view) { return remark.rows == ["never reached"] }
+  remark.rows == [
+    if action is :back or can_land(kit, view, action, none) {
+      "nothing beneath"
+    } else {
+      "not in history"
+    },
+  ]
 }
 
 spec fn names_its_target(kit: Kit, exit: Exit, width: Int) -> Bool {
@@ -215,8 +224,7 @@ fn key_below(
   proved require are_exact(kit, resolved) and button.action is not :tab(_)
   claim result.button == button and has_right_exits(kit, view, result)
 
-  beneath = resolved[Int(view)].screens
-  side: Side = if button.action is :back { :left } else { :right }
+  side: Side = if button.action.move() is :back { :left } else { :right }
   text_width = width - 2 * list_indent
   label = Lines {
     y: side.align(top + 3 + button_reach),
@@ -226,17 +234,17 @@ fn key_below(
   var exits = List<Exit>(), remark: Lines? = none, next_y = label.next_y()
   if button.action.target() is some(target) {
     exits.push(Exit { target, listed: Lines { y: label.y, rows: [] } })
-  } else if beneath.is_empty() {
-    reason = if resolved[Int(view)].is_reachable() { "nothing beneath" } else { "never reached" }
-    remark = Lines { y: next_y, rows: [reason] }
-    next_y += pitch
   } else {
-    for target in beneath {
+    found = landings.of(kit, resolved, view, button.action)
+    if found.screens.is_empty() {
+      reason = why_nowhere(resolved[Int(view)].is_reachable(), found.can_find_nothing)
+      remark = Lines { y: next_y, rows: [reason] }
+      next_y += pitch
+    }
+
+    for at, target in found.screens {
       invariant every exit in exits { names_its_target(kit, exit, width) }
-      invariant every screen: ViewId {
-        exits.count(exit => exit.target == screen)
-          == Int(beneath.has(screen) and not _rest.has(screen))
-      }
+      invariant exits.map(exit => exit.target) == found.screens[..at]
 
       listed = Lines { y: next_y, rows: listing(kit, target, width) }
       next_y = listed.next_y()
@@ -252,6 +260,12 @@ fn key_below(
     remark,
     rect: Rect { x: padding, y, width, height: next_y - pitch + button_reach - y },
   }
+}
+
+table why_nowhere(is_reachable: Bool, can_find_nothing: Bool) -> Str {
+  false | _     => "never reached"
+  true  | true  => "nothing beneath"
+  true  | false => "not in history"
 }
 
 // What a Back button of this width says about one of its destinations.
@@ -276,7 +290,7 @@ fn head_of(kit: Kit, resolved: [Returns], view: ViewId) -> Stack {
     kit,
     resolved,
     view,
-    view.buttons.filter(button => button.action is :back),
+    view.buttons.filter(button => button.action.move() is :back),
     top,
     screen_width,
   )

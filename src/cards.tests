@@ -35,7 +35,7 @@ test "buttons fit in their card, apart, and each has an exit for all that it lea
       targets = key.exits.map(exit => exit.target)
       match key.button.action.target() {
         some(target) => expect targets == [target]
-        none => expect targets == returns[Int(card.view)].screens.keys()
+        none => expect targets == landings.of(kit, returns, card.view, key.button.action).screens
       }
     }
   }

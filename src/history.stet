@@ -19,14 +19,14 @@ pub fn Place.beneath(self) -> ViewId? {
   if @dialog is none { @under } else { @screen }
 }
 
-// Returns none for Back, which only uncovers a place that the user has been in before.
+// Returns none for going back, which only uncovers a place that the user has been in before.
 fn Place.after(self, action: Action) -> Place? {
   match action {
     :open(screen) => Place { under: @screen, screen }
     :replace(screen) => Place { under: @under, screen }
     :show(dialog) => Place { ..self, dialog }
     :tab(screen) | :restart(screen) => Place { under: none, screen }
-    :back => none
+    :back | :back_to(_) | :leave(_) => none
   }
 }
 
@@ -140,6 +140,22 @@ pub fn resolve(kit: Kit) -> List<Returns> {
   }
 
   resolved
+}
+
+// Returns `view` and each screen that can lie beneath it at any depth, with no visit to `stop` on
+// the way down. The presses that put one view on top of another work whatever lies beneath the two,
+// so any chain of Back destinations is a history that the user can make.
+pub fn descend(resolved: [Returns], view: ViewId, stop: ViewId? = none) -> Set<ViewId> {
+  var views = Set.of([view]), done = 0
+  while done < views.size {
+    for screen in resolved[Int(views.key_at(done))].screens {
+      if screen != stop { views.add(screen) }
+    }
+
+    done += 1
+  }
+
+  views
 }
 
 data Arrival { previous: Place, label: Text }

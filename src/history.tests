@@ -1,4 +1,5 @@
 import ./parse
+import ./person { pressed, stacks_seen }
 import ./samples
 
 // Lists what can lie beneath the named view, with "-" for nothing.
@@ -85,31 +86,12 @@ test "a screen can lie beneath itself, and that earlier visit outlasts a replace
   expect beneath(kit, "Thanks") == "Product -"
 }
 
-fn pressed(kit: Kit, stack: [ViewId], action: Action) -> List<ViewId> {
-  var next = copy stack
-  if kit.views[stack[stack.size - 1]].kind is :dialog or action is :back { _ = next.pop() }
-  if action is :replace(_) { _ = next.pop() }
-  if action is :tab(_) | :restart(_) { next.clear() }
-  if action.target() is some(target) { next.push(target) }
-  next
-}
-
-// Uses the app as a person would, with a whole history, and notes each view with the one beneath
-// it.
+// Notes each view that a person comes to, with the one beneath it.
 fn pairs_seen(kit: Kit, max_height: Int) -> Set<(ViewId, ViewId?)> {
-  var seen = Set<List<ViewId>>(), waiting: List<List<ViewId>> = [[ViewId(0)]]
-  var pairs = Set<(ViewId, ViewId?)>()
-  while waiting.pop() is some(stack) {
-    if stack.size > max_height or not seen.add(stack) { continue }
-    top = stack[stack.size - 1]
-    pairs.add((top, if stack.size > 1 { stack[stack.size - 2] } else { none }))
-    for button in kit.views[top].buttons {
-      next = pressed(kit, stack, button.action)
-      if not next.is_empty() { waiting.push(next) }
-    }
-  }
-
-  pairs
+  Set.of(stacks_seen(kit, max_height).map(stack => {
+    lower: ViewId? = if stack.size > 1 { stack[stack.size - 2] } else { none }
+    (stack[stack.size - 1], lower)
+  }))
 }
 
 test "the returns are those that a person finds by pressing every button" (seed: u64) {

@@ -213,6 +213,8 @@ fn without_drafts(kit: Kit) -> Kit {
   new_ids = Map.of_pairs(List.filled_by(kept.size, at => (kept[at], ViewId(at))))
   var views = kept.map(id => kit.views[id])
   for edit view in views {
+    // A button that needs a visit to a draft can never act, so it goes too.
+    view.buttons.retain(button => button.action.named_visit() is not some(id) or new_ids.has(id))
     for edit button in view.buttons {
       button.action = match button.action {
         :open(id) => :open(new_ids[id])
@@ -221,6 +223,8 @@ fn without_drafts(kit: Kit) -> Kit {
         :show(id) => :show(new_ids[id])
         :tab(id) => :tab(new_ids[id])
         :back => :back
+        :back_to(id) => :back_to(new_ids[id])
+        :leave(first) => :leave(first.map(id => new_ids[id]))
       }
     }
   }

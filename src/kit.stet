@@ -32,6 +32,8 @@ pub type Action =
   | show(ViewId)
   | tab(ViewId)
   | back
+  | back_to(ViewId)
+  | leave(first: ViewId?)  // With none, it leaves the current screen.
 
 pub const start = ViewId(0)
 
@@ -42,9 +44,10 @@ pub spec fn Kit.has(self, kind: Kind, view: ViewId) -> Bool {
 pub spec fn Kit.allows(self, kind: Kind, action: Action) -> Bool {
   match action {
     :open(screen) | :replace(screen) | :restart(screen) => @has(:screen, screen)
+    :back_to(screen) | :leave(some(screen)) => @has(:screen, screen)
     :show(dialog) => @has(:dialog, dialog)
     :tab(screen) => kind is :screen and @has(:screen, screen)
-    :back => true
+    :back | :leave(none) => true
   }
 }
 
@@ -144,7 +147,7 @@ pub fn Kit.buttons_with_dialogs(self, screen: ViewId) -> List<Button> {
   @views[screen].buttons + @dialogs_of(screen).flat_map(dialog => @views[dialog].buttons)
 }
 
-// An action without its target.
+// The kind of button and arrow that an action is drawn with.
 pub type Move = open | replace | restart | show | tab | back
 
 pub fn Action.move(self) -> Move {
@@ -154,15 +157,24 @@ pub fn Action.move(self) -> Move {
     :restart(_) => :restart
     :show(_) => :show
     :tab(_) => :tab
-    :back => :back
+    :back | :back_to(_) | :leave(_) => :back
   }
 }
 
-// Returns none for Back, since where that leads depends on the history.
+// Returns none if it goes back, since where that leads depends on the history.
 pub fn Action.target(self) -> ViewId? {
   match self {
     :open(target) | :replace(target) | :restart(target) | :show(target) | :tab(target) => target
-    :back => none
+    :back | :back_to(_) | :leave(_) => none
+  }
+}
+
+// Returns the screen that has to be in the history for the action to do anything.
+pub fn Action.named_visit(self) -> ViewId? {
+  match self {
+    :back_to(screen) => screen
+    :leave(first) => first
+    :open(_) | :replace(_) | :restart(_) | :show(_) | :tab(_) | :back => none
   }
 }
 

@@ -1,4 +1,5 @@
-import ./kit { ViewId }
+import ./kit { Action }
+import ./landings
 import ./parse
 import ./samples
 import ./wiring { Point }
@@ -60,8 +61,12 @@ fn Arrow.segments(self) -> List<Rect> {
 }
 
 // What a button should have arrows to, from the kit and its history alone.
-fn destinations(action: kit.Action, returns: Returns) -> List<ViewId> {
-  if action.target() is some(target) { [target] } else { returns.screens.keys() }
+fn destinations(kit: Kit, returns: [Returns], view: ViewId, action: Action) -> List<ViewId> {
+  if action.target() is some(target) {
+    [target]
+  } else {
+    landings.of(kit, returns, view, action).screens
+  }
 }
 
 test "each button has one arrow to each place that it leads, and there are no others" (seed: u64) {
@@ -74,7 +79,7 @@ test "each button has one arrow to each place that it leads, and there are no ot
       rect = Rect { ..key.rect, x: card.rect.x + key.rect.x, y: card.rect.y + key.rect.y }
       leaving = sheet.arrows.filter(arrow => rect.has_on_edge(arrow.points[0]))
       expect leaving.map(arrow => arrow.target)
-        == destinations(key.button.action, returns[Int(view)])
+        == destinations(kit, returns, view, key.button.action)
       expect leaving.all(arrow => arrow.move == key.button.action.move())
       found += leaving.size
     }

@@ -1,6 +1,7 @@
 // These tests run the real main on a simulated machine.
 import server/scenarios { CommandResult, read_file, run_command, write_file }
-import ./kit { View }
+import ./kit { Action, Kit, ViewId }
+import ./landings
 import ./samples
 
 const shop = """
@@ -90,26 +91,34 @@ test "a warning goes to standard error, and the output is still made" with scena
   })
 }
 
-// The order of a button's destinations isn't promised. A generated screen's name begins with S.
+// The order of a Back button's destinations isn't promised. A generated screen's name begins with
+// S.
 fn with_destinations_sorted(line: Str) -> Text {
   (button, some(names)) = line.cut_text(" -> S") else return line
   "{button} -> {"S{names}".split_text(" | ").list().sorted().join(" | ")}"
 }
 
-fn expected_destinations(views: [View], returns: history.Returns) -> Text {
-  var names = returns.screens.map(id => views[Int(id)].name)
-  if returns.can_be_first { names.push("(nothing beneath)") }
-  if names.is_empty() { "(never reached)" } else { names.sorted().join(" | ") }
+fn expected_destinations(kit: Kit, view: ViewId, action: Action) -> Text {
+  returns = history.resolve(kit)
+  found = landings.of(kit, returns, view, action)
+  var names = found.screens.map(id => kit.views[id].name)
+  if found.can_find_nothing { names.push("(nothing beneath)") }
+  if landings.missing_visit(returns, view, action) is some(id) {
+    names.push("({kit.views[id].name} not in history)")
+  }
+
+  if not found.screens.is_empty() { names.sort() }
+  if names.is_empty() { "(never reached)" } else { names.join(" | ") }
 }
 
 test "--routes lists every Back button of a generated kit, and where it leads" (seed: u64)
     with scenarios {
   sample = samples.random_sample(seed, max_screens: 8)
-  (views, returns) = (sample.kit.views, history.resolve(sample.kit))
   var expected = List<Text>()
-  for at, view in views {
-    for button in view.buttons.filter(button => button.action is :back) {
-      expected.push("  {view.name}: {button.label} -> {expected_destinations(views, returns[at])}")
+  for id: ViewId, view in sample.kit.views {
+    for button in view.buttons.filter(button => button.action is :back | :back_to(_) | :leave(_)) {
+      destinations = expected_destinations(sample.kit, id, button.action)
+      expected.push("  {view.name}: {button.label} -> {destinations}")
     }
   }
 

@@ -13,6 +13,20 @@ pub spec fn beneath_top_of(history: History) -> ViewId? {
   history.screens.get(history.screens.size - if history.dialog is none { 2 } else { 1 })
 }
 
+// The position of the visit that an action removes, with all above it, or that `back to` returns
+// to.
+pub spec fn visit_for(history: History, action: Action) -> Int? {
+  screens = history.screens
+  match action {
+    :leave(some(first)) => screens.find_last(first)
+    :leave(none) if screens.size > 0 => screens.size - 1
+    :back_to(screen) if history.dialog is none =>
+      screens[..max(screens.size - 1, 0)].find_last(screen)
+    :back_to(screen) => screens.find_last(screen)
+    else => none
+  }
+}
+
 pub spec fn act(history: History, action: Action) -> History {
   screens = history.screens
   earlier = screens[..max(screens.size - 1, 0)]
@@ -25,7 +39,15 @@ pub spec fn act(history: History, action: Action) -> History {
       screens: earlier,
       dialog: none,
     }
-    :back => History { screens, dialog: none }
+    :back_to(_) if visit_for(history, action) is some(at) => History {
+      screens: screens[..at + 1],
+      dialog: none,
+    }
+    :leave(_) if visit_for(history, action) is some(at) and at > 0 => History {
+      screens: screens[..at],
+      dialog: none,
+    }
+    :back | :back_to(_) | :leave(_) => History { screens, dialog: none }
   }
 }
 
@@ -67,6 +89,31 @@ pub spec fn can_lie_beneath(kit: Kit, lower: ViewId?, view: ViewId) -> Bool {
 
 pub spec fn can_be_reached(kit: Kit, view: ViewId) -> Bool {
   any route: Route { top_of(history_after(kit, route)) == view }
+}
+
+// Some presses make this button of `view` land on `screen`, or with none, find nothing to land on.
+pub spec fn can_land(kit: Kit, view: ViewId, action: Action, screen: ViewId?) -> Bool {
+  if action is :back { return can_lie_beneath(kit, screen, view) }
+  any route: Route {
+    top_of(history_after(kit, route)) == view and lands(history_after(kit, route), action, screen)
+  }
+}
+
+pub spec fn lands(history: History, action: Action, screen: ViewId?) -> Bool {
+  at = visit_for(history, action) else return false
+  if action is :leave(_) and at == 0 {
+    screen is none
+  } else {
+    screen == top_of(act(history, action))
+  }
+}
+
+// Some presses lead to `view` with a history that lacks the visit which the action names.
+pub spec fn can_be_missing(kit: Kit, view: ViewId, action: Action) -> Bool {
+  action.named_visit() is not none and any route: Route {
+    top_of(history_after(kit, route)) == view
+      and visit_for(history_after(kit, route), action) is none
+  }
 }
 
 // The only way to `replacement` is a button of `replaced` that replaces it.

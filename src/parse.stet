@@ -149,7 +149,7 @@ fn split_at_arrow(line: Line, leads_somewhere: fn(Str) -> Bool) -> (Text, Text)?
 }
 
 fn begins_with_action(text: Str) -> Bool {
-  text.cut(' ').0 is "open" | "replace" | "restart" | "show" | "back" | "close"
+  text.cut(' ').0 is "open" | "replace" | "restart" | "show" | "back" | "close" | "leave"
 }
 
 fn begins_with_name(names: Names, text: Str) -> Bool {
@@ -265,9 +265,13 @@ fn parse_action(names: Names, text: Str, line: Line) -> Action {
     ("restart", some(name)) => :restart(find_view(names, name, :screen, line))
     ("show", some(name)) => :show(find_view(names, name, :dialog, line))
     ("back" | "close", none) => :back
+    ("back", some(rest)) if rest.strip_prefix("to ") is some(name) =>
+      :back_to(find_view(names, name, :screen, line))
+    ("leave", some(name)) => :leave(find_view(names, name, :screen, line))
+    ("leave", none) => :leave(none)
     else => fail mistake(
       line.number,
-      "expected open SCREEN, replace SCREEN, restart SCREEN, show DIALOG, back or close after '->'",
+      "expected open SCREEN, replace SCREEN, restart SCREEN, show DIALOG, back, back to SCREEN, close, leave or leave FIRST after '->'",
     )
   }
 }

@@ -73,8 +73,17 @@ test "a mistake in a button is reported with its line" {
   expect complaint("screen A\n Go -> show A") == "2: 'A' is a screen, but a dialog is needed here"
   expect complaint("screen A\n Go -> replace D\ndialog D")
     == "2: 'D' is a dialog, but a screen is needed here"
-  expect complaint("screen A\n Go -> {each("", "open", "restart", "back A", "fly A")}")
-    == "2: expected open SCREEN, replace SCREEN, restart SCREEN, show DIALOG, back or close after '->'"
+  expect complaint(
+    "screen A\n Go -> {each("", "open", "restart", "back A", "back to", "close to A", "fly A")}"
+  )
+    == "2: expected open SCREEN, replace SCREEN, restart SCREEN, show DIALOG, back, back to SCREEN, close, leave or leave FIRST after '->'"
+}
+
+test "leave, back to and restart need a screen's name" {
+  action = each("leave", "back to", "restart")
+  expect complaint("screen A\n Go -> {action} B") == "2: there is no screen called 'B'"
+  expect complaint("screen A\n Go -> {action} D\ndialog D")
+    == "2: 'D' is a dialog, but a screen is needed here"
 }
 
 test "a screen can name a journey and choose a look" {
@@ -125,6 +134,12 @@ test "an unusual line break doesn't hide a button in the line before it" {
 test "a second action on a line doesn't hide the first in its label" {
   expect complaint("screen A\n {each("Back -> back  Go", "Pay -> replace A  # was")} -> open A")
     == "2: the line seems to have two buttons. If the first '->' is part of a label, write '→'"
+}
+
+test "the check for two buttons on a line knows the actions that finish a flow" {
+  action = each("leave Help", "leave", "back to Home", "restart Home")
+  expect complaint("screen Home\n Edit -> open Form\nscreen Form\n Cancel -> {action} -> open Home")
+    .starts_with("4: the line seems to have two buttons.")
 }
 
 test "a label may still have an arrow that leads nowhere" {

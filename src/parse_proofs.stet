@@ -8,9 +8,10 @@ spec fn is_declared(names: Names, kind: Kind, view: ViewId) -> Bool {
 spec fn names_allow(names: Names, kind: Kind, action: Action) -> Bool {
   match action {
     :open(screen) | :replace(screen) | :restart(screen) => is_declared(names, :screen, screen)
+    :back_to(screen) | :leave(some(screen)) => is_declared(names, :screen, screen)
     :show(dialog) => is_declared(names, :dialog, dialog)
     :tab(screen) => kind is :screen and is_declared(names, :screen, screen)
-    :back => true
+    :back | :leave(none) => true
   }
 }
 

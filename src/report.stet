@@ -1,9 +1,11 @@
 // The return routes as plain text.
 import ./history { Returns, are_exact }
 import ./journeys { Journey, are_complete }
-import ./kit { Kit, ViewId }
+import ./kit { Action, Kit, ViewId }
+import ./landings
+import ./navigation { can_be_missing, can_be_reached, can_land }
 
-// Lists each journey's screens, and then its Back and Close buttons with where they lead.
+// Lists each journey's screens, and then its buttons that go back, with where they lead.
 pub fn routes(kit: Kit, resolved: [Returns], journeys: [Journey]) -> Text {
   proved require are_exact(kit, resolved) and are_complete(kit, journeys)
   claim result.bytes == journeys.flat_map(journey => journey_text(kit, resolved, journey))
@@ -37,22 +39,29 @@ fn back_lines(kit: Kit, resolved: [Returns], view: ViewId) -> Text {
   claim result.bytes == view_text(kit, resolved, view)
 
   var text = ""
-  beneath = resolved[Int(view)]
   for button in view.buttons {
-    if button.action is :back {
-      text.add("  {view.name}: {button.label} -> {destinations(kit, beneath)}\n")
+    if button.action.move() is :back {
+      text.add(
+        "  {view.name}: {button.label} -> {destinations(kit, resolved, view, button.action)}\n"
+      )
     }
   }
 
   text
 }
 
-fn destinations(kit: Kit, beneath: Returns) -> Text {
-  claim result.bytes == destinations_text(kit, beneath)
+fn destinations(kit: Kit, resolved: [Returns], view: ViewId, action: Action) -> Text {
+  claim result.bytes == destinations_text(kit, resolved[Int(view)], view, action)
 
-  var names = beneath.screens.map(id => kit.views[id].name)
-  if beneath.can_be_first { names.push("(nothing beneath)") }
-  if beneath.is_reachable() { names.join(" | ") } else { "(never reached)" }
+  if not resolved[Int(view)].is_reachable() { return "(never reached)" }
+  found = landings.of(kit, resolved, view, action)
+  var names = found.screens.map(id => kit.views[id].name)
+  if found.can_find_nothing { names.push("(nothing beneath)") }
+  if landings.missing_visit(resolved, view, action) is some(named) {
+    names.push("({named.name} not in history)")
+  }
+
+  names.join(" | ")
 }
 
 // What has to be printed. None of the rest is built, and it calls none of the code above.
@@ -72,22 +81,33 @@ spec fn view_text(kit: Kit, resolved: [Returns], id: ViewId) -> [u8] {
   view = kit.views.get(Int(id)) else return []
   beneath = resolved.get(Int(id)) else return []
   view.buttons
-    .filter(button => button.action is :back)
+    .filter(button => button.action is :back | :back_to(_) | :leave(_))
     .flat_map(
       button => "  ".bytes
         + view.name
         + ": "
         + button.label
         + " -> "
-        + destinations_text(kit, beneath)
+        + destinations_text(kit, beneath, id, button.action)
         + "\n"
     )
 }
 
-spec fn destinations_text(kit: Kit, beneath: Returns) -> [u8] {
-  names = beneath.screens.keys().map(screen => name_of(kit, screen))
-  if beneath.can_be_first { return (names + ["(nothing beneath)"]).join(" | ") }
-  if names.is_empty() { "(never reached)" } else { names.join(" | ") }
+spec fn destinations_text(kit: Kit, beneath: Returns, view: ViewId, action: Action) -> [u8] {
+  if not can_be_reached(kit, view) { return "(never reached)" }
+  screens = if action is :back {
+    beneath.screens.keys()
+  } else {
+    kit.ids().filter(screen => can_land(kit, view, action, screen))
+  }
+
+  var parts = screens.map(screen => name_of(kit, screen).bytes)
+  if can_land(kit, view, action, none) { parts = parts + ["(nothing beneath)".bytes] }
+  if action.named_visit() is some(named) and can_be_missing(kit, view, action) {
+    parts = parts + ["(".bytes + name_of(kit, named) + " not in history)"]
+  }
+
+  parts.join(" | ")
 }
 
 spec fn name_of(kit: Kit, id: ViewId) -> Text { kit.views.get(Int(id))?.name else "" }

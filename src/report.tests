@@ -193,3 +193,78 @@ test "a restart leaves nothing beneath its screen, which stays in the row" {
     """)
     == ["Welcome: Welcome, Log in, Home", "  Home: Back -> (nothing beneath)"]
 }
+
+test "back to finds no visit from before a restart" {
+  expect routes_of("""
+    screen Welcome
+      Log in -> open Log in
+    screen Log in
+      Back -> back
+      Continue -> restart Home
+    screen Home
+      Back -> back
+      Account -> open Account
+    screen Account
+      Intro -> back to welcome
+      Log out -> show Sure
+    dialog Sure
+      Yes -> restart Welcome
+      No -> close
+    """)
+    == [
+      "Welcome: Welcome, Log in, Home, Account",
+      "  Log in: Back -> Welcome",
+      "  Home: Back -> (nothing beneath)",
+      "  Account: Intro -> (Welcome not in history)",
+      "  Sure: No -> Account",
+    ]
+}
+
+test "plain leave in a dialog leaves whichever screen showed it" {
+  expect routes_of("""
+    screen Account
+      Edit -> open Profile
+    screen Profile
+      Cancel -> show Discard?
+      Photo -> open Crop
+    screen Crop
+      Cancel -> show Discard?
+      Done -> leave
+    dialog Discard?
+      Discard -> leave
+      Keep editing -> close
+    """)
+    == [
+      "Account: Account, Profile, Crop",
+      "  Discard?: Discard -> Account | Profile",
+      "  Discard?: Keep editing -> Profile | Crop",
+      "  Crop: Done -> Profile",
+    ]
+}
+
+test "leave lists its screens in the kit file's order, and then what else can happen" {
+  expect routes_of("""
+    screen Home
+      Near -> open Near
+      Skip -> open Pay
+      Afresh -> restart Bag
+    screen Far
+      Go -> open Bag
+    screen Near
+      Go -> open Bag
+      On -> open Far
+    screen Bag
+      Back -> back
+      Go -> open Pay
+    screen Pay
+      Close -> leave BAG
+    screen Draft
+      Close -> leave Bag
+    """)
+      .filter(line => line.starts_with(" "))
+    == [
+      "  Bag: Back -> Near | Far | (nothing beneath)",
+      "  Pay: Close -> Far | Near | (nothing beneath) | (Bag not in history)",
+      "  Draft: Close -> (never reached)",
+    ]
+}

@@ -17,6 +17,7 @@ data BarUse { screen: ViewId, at: Int, bar: Int }
 
 type Writer {
   rng: random.Rng,
+  finishes_flows: Bool = false,
   kit: Kit = Kit { name: "", about: "", views: [] },
   lines: List<Text> = [],
   bars: List<List<Button>> = [[], []],
@@ -26,6 +27,7 @@ type Writer {
 // Makes a kit whose buttons lead anywhere, and writes it as untidily as README.md allows.
 pub fn random_sample(seed: u64, max_screens: Int) -> Sample {
   var writer = Writer { rng: random.new(seed) }
+  writer.finishes_flows = writer.rng.below(3) > 0
   writer.name_views(max_screens)
 
   // In a sparse kit much can't be reached, and in a busy one Back has many destinations.
@@ -170,11 +172,14 @@ fn Writer.choose_journey_name(edit self, id: ViewId) -> Text {
 
 fn Writer.choose_action(edit self) -> (Action, Text) {
   (screen, name) = @choose(:screen) else panic("a kit has a screen")
-  match (@rng.below(10), @choose(:dialog)) {
+  match (@rng.below(if @finishes_flows { 13 } else { 9 }), @choose(:dialog)) {
     (0..=2, _) => (:open(screen), "open {name}")
     (3 | 4, _) => (:replace(screen), "replace {name}")
     (5 | 6, some((dialog, dialog_name))) => (:show(dialog), "show {dialog_name}")
-    (7, _) => (:restart(screen), "restart {name}")
+    (9, _) => (:restart(screen), "restart {name}")
+    (10, _) => (:back_to(screen), "back to {name}")
+    (11, _) => (:leave(screen), "leave {name}")
+    (12, _) => (:leave(none), "leave")
     else => (:back, @one_of(["back", "close"]))
   }
 }

@@ -2,7 +2,8 @@
 // user gets. None of these looks at the layout.
 import ./history
 import ./journeys
-import ./kit { Button, Kit, View }
+import ./kit { Action, Kit, View, ViewId }
+import ./landings
 import ./layout
 import ./parse
 import ./samples
@@ -70,21 +71,37 @@ fn Arrow.destination(self, frames: Map<Text, Group>) -> Text {
   name
 }
 
-// Returns the names of the views that a button leads to. `history.resolve` is proved.
-fn destinations(kit: Kit, button: Button, returns: history.Returns) -> List<Text> {
-  match button.action {
-    :open(id) | :replace(id) | :restart(id) | :show(id) | :tab(id) => [kit.views[id].name]
-    :back => returns.screens.map(id => kit.views[id].name).sorted()
+// Returns the names of the views that a button leads to. `history.resolve` and `landings.of` have
+// checks of their own.
+fn destinations(kit: Kit, returns: [history.Returns], view: ViewId, action: Action) -> List<Text> {
+  targets: List<ViewId> = match action {
+    :open(id) | :replace(id) | :restart(id) | :show(id) | :tab(id) => [id]
+    :back => returns[Int(view)].screens.keys()
+    :back_to(_) | :leave(_) => landings.of(kit, returns, view, action).screens
+  }
+
+  targets.map(id => kit.views[id].name).sorted()
+}
+
+// What a button that goes back has to say, if it has no destination.
+fn remark_for(returns: [history.Returns], view: ViewId, action: Action) -> Text {
+  if not returns[Int(view)].is_reachable() { return "never reached" }
+  match action {
+    :back_to(_) => "not in history"
+    :leave(some(first)) if not history.descend(returns, view).has(first) => "not in history"
+    else => "nothing beneath"
   }
 }
 
-table kind_of_arrow(action: kit.Action) -> Str {
+table kind_of_arrow(action: Action) -> Str {
   :open(_)    => "open"
   :replace(_) => "replace"
   :restart(_) => "restart"
   :show(_)    => "show"
   :tab(_)     => "tab"
   :back       => "back"
+  :back_to(_) => "back"
+  :leave(_)   => "back"
 }
 
 fn keys_of(frame: Group) -> List<Area> {
@@ -99,9 +116,9 @@ fn key_labeled(frame: Group, label: Str) -> Area {
 
 // Reads a Back button as a person would: each line that isn't indented begins another name, beside
 // the arrow that goes there.
-fn expect_listing(lines: [Words], leaving: [Arrow], frames: Map<Text, Group>, is_reachable: Bool) {
+fn expect_listing(lines: [Words], leaving: [Arrow], frames: Map<Text, Group>, remark: Str) {
   if leaving.is_empty() {
-    expect unwrapped(lines) == if is_reachable { "nothing beneath" } else { "never reached" }
+    expect unwrapped(lines) == remark
     return
   }
 
@@ -120,7 +137,7 @@ test "each button has an arrow to each place that it leads, and Back names them"
   (kit, page) = drawn(seed)
   (frames, arrows, returns) = (frames_of(page), arrows_of(page), history.resolve(kit))
   var found = 0
-  for at, view in kit.views {
+  for id: ViewId, view in kit.views {
     frame = frames[view.name]
     buttons = view.buttons.filter(button => button.action is not :tab(_))
     expect keys_of(frame).size == buttons.size
@@ -130,11 +147,11 @@ test "each button has an arrow to each place that it leads, and Back names them"
       expect frame.panels.has(Panel { class: "key {kind_of_arrow(button.action)}", area: key })
       leaving = arrows.filter(arrow => key.has_on_edge(arrow.tail)).sorted_by(arrow => arrow.tail.y)
       expect leaving.map(arrow => arrow.destination(frames)).sorted()
-        == destinations(kit, button, returns[at])
+        == destinations(kit, returns, id, button.action)
       expect leaving.all(arrow => arrow.kind == kind_of_arrow(button.action))
-      if button.action is :back {
+      if kind_of_arrow(button.action) == "back" {
         listing = frame.words_in(key).filter(line => not line.is_bold)
-        expect_listing(listing, leaving, frames, returns[at].is_reachable())
+        expect_listing(listing, leaving, frames, remark_for(returns, id, button.action))
       }
 
       found += leaving.size

@@ -104,7 +104,7 @@ fn draw_card(kit: Kit, card: Card, tabs: [Tab]) -> Html {
 fn draw_key(key: Key) -> Html {
   move = key.button.action.move().name
   var parts: List<Html> = [rounded("key {move}", key.rect, 7)]
-  if key.button.action is :back {
+  if key.button.action.move() is :back {
     x = key.rect.x + list_indent
     parts.push(text("label back", :label, x, key.label))
     for exit in key.exits {

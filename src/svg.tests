@@ -75,6 +75,28 @@ test "Back and Close on a draft say that they're never reached" {
     .contains("|Home|Back|nothing beneath|Draft|Back|never reached|Ask|Sure|Close|never reached|")
 }
 
+test "leave and back to name their destinations, or say why they have none" {
+  svg = picture("""
+    screen Home
+      Out -> leave
+      Go -> open Form
+      Afresh -> restart Form
+    screen Form
+      Up -> back to Home
+      Quit -> leave Home
+      Again -> back to Form
+      Lost -> leave Draft
+    screen Draft
+      Up -> back to Home
+    """)
+  expect wording(svg)
+    .join("|")
+    .contains(
+      "|Home|Out|nothing beneath|Go|Afresh|Form|Up|to Home|Quit|nothing beneath"
+        + "|Again|not in history|Lost|not in history|Draft|Up|never reached|"
+    )
+}
+
 test "each screen is sketched with its own look" {
   svg = picture("screen A\n Go -> open B\nscreen B\n look form")
   expect svg.split_text("class=\"screen\"").map(part => part.contains("class=\"field\""))
