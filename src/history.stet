@@ -20,7 +20,7 @@ pub fn Place.beneath(self) -> ViewId? {
 }
 
 // Returns none for going back, which only uncovers a place that the user has been in before.
-fn Place.after(self, action: Action) -> Place? {
+pub fn Place.after(self, action: Action) -> Place? {
   match action {
     :open(screen) => Place { under: @screen, screen }
     :replace(screen) => Place { under: @under, screen }
@@ -156,36 +156,4 @@ pub fn descend(resolved: [Returns], view: ViewId, stop: ViewId? = none) -> Set<V
   }
 
   views
-}
-
-data Arrival { previous: Place, label: Text }
-
-// The shortest way to each place, for showing someone why a screen is listed.
-pub type Directions { arrivals: Map<Place, Arrival?>, nearest: Map<(ViewId, ViewId?), Place> }
-
-pub fn Directions.new(kit: Kit) -> Directions {
-  places = explore(kit)
-  var directions = Directions { arrivals: Map(), nearest: Map() }
-  directions.arrivals.put(places.key_at(0), none)
-  for place in places {
-    _ = directions.nearest.get_or_insert((place.top(), place.beneath()), place)
-    for button in kit.views[place.top()].buttons {
-      if place.after(button.action) is some(next) and not directions.arrivals.has(next) {
-        directions.arrivals.put(next, Arrival { previous: place, label: button.label })
-      }
-    }
-  }
-
-  directions
-}
-
-// Returns the labels to press for `view` to be on top of `beneath`, which `resolve` has to list.
-pub fn Directions.to(self, view: ViewId, beneath: ViewId) -> List<Text> {
-  var labels = List<Text>(), place = @nearest[(view, beneath)]
-  while @arrivals[place] is some(arrival) {
-    labels.push(arrival.label)
-    place = arrival.previous
-  }
-
-  labels.reversed()
 }

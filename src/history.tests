@@ -1,5 +1,5 @@
 import ./parse
-import ./person { pressed, stacks_seen }
+import ./person { stacks_seen }
 import ./samples
 
 // Lists what can lie beneath the named view, with "-" for nothing.
@@ -115,24 +115,6 @@ test "a destination may take every screen, one more visit and a dialog to find" 
   a_over_b: (ViewId, ViewId?) = (ViewId(0), ViewId(1))
   expect not pairs_seen(parse.parse(kit), max_height: 3).has(a_over_b)
   expect pairs_seen(parse.parse(kit), max_height: 4).has(a_over_b)
-}
-
-test "following the directions puts each listed screen beneath its view" (seed: u64) {
-  kit = samples.random_kit(seed, max_screens: 8)
-  directions = Directions(kit)
-  for view, returns in resolve(kit) {
-    for screen in returns.screens {
-      var stack: List<ViewId> = [ViewId(0)]
-      for label in directions.to(ViewId(view), screen) {
-        button = kit.views[stack[stack.size - 1]].buttons.first_where(
-          button => button.label == label
-        ) else panic("the directions name a button that isn't there")
-        stack = pressed(kit, stack, button.action)
-      }
-
-      expect stack.last_items(2) == [screen, ViewId(view)]
-    }
-  }
 }
 
 // Follows a screen's `open` buttons, and then any number of `replace` buttons.

@@ -1,6 +1,8 @@
 // Points out what the kit's author probably didn't intend. None of it stops the sheet.
-import ./history { Directions, Returns }
-import ./kit { Kit, ViewId }
+import ./directions { Directions, without_visit }
+import ./history { Returns }
+import ./kit { Button, Kit, ViewId }
+import ./landings
 
 pub data Warning { line: Int, message: Text }
 
@@ -20,7 +22,11 @@ pub fn find(kit: Kit, returns: [Returns]) -> List<Warning> {
         message: "nothing ever lies beneath '{view.name}' to go back to",
       })
     }
+
+    warnings.append(view.buttons.filter_map(button => nowhere_to_leave(kit, returns, id, button)))
   }
+
+  for case in missing_visits(kit, returns) { warnings.push(case.warning(kit)) }
 
   warnings.append(returns_to_replaced(kit, returns))
   warnings.sorted_by(warning => warning.line)
@@ -28,6 +34,37 @@ pub fn find(kit: Kit, returns: [Returns]) -> List<Warning> {
 
 fn back_line(kit: Kit, view: ViewId) -> Int? {
   view.buttons.first_where(button => button.action is :back)?.line
+}
+
+fn nowhere_to_leave(kit: Kit, returns: [Returns], view: ViewId, button: Button) -> Warning? {
+  :leave(first) = button.action else return none
+  found = landings.of(kit, returns, view, button.action)
+  if not (found.screens.is_empty() and found.can_find_nothing) { return none }
+  left = first else view
+  what = if left.kind is :dialog { "a screen that shows '{left.name}'" } else { "'{left.name}'" }
+  Warning { line: button.line, message: "nothing ever lies beneath {what} to go back to" }
+}
+
+data MissingVisit { view: ViewId, button: Button, named: ViewId }
+
+fn missing_visits(kit: Kit, returns: [Returns]) -> List<MissingVisit> {
+  var cases = List<MissingVisit>()
+  for view in kit.ids() {
+    for button in view.buttons {
+      if landings.missing_visit(returns, view, button.action) is some(named) {
+        cases.push(MissingVisit { view, button, named })
+      }
+    }
+  }
+
+  cases
+}
+
+fn MissingVisit.warning(self, kit: Kit) -> Warning {
+  var message = "'{@button.label}' can be pressed with '{@named.name}' not in history"
+  presses = without_visit(kit, @view, @button.action)
+  if not presses.is_empty() { message.add(", after pressing: {presses.join(" > ")}") }
+  Warning { line: @button.line, message }
 }
 
 // Replacing removes one visit to a screen. Another route, or an earlier visit, can still put that

@@ -56,3 +56,55 @@ test "a Back button that lists a screen which its own replaces always gets a war
   given = find(kit, returns).map(warning => "{warning.message.cut(',').0}")
   expect given.filter(message => message.contains("' replaces '")).sorted() == expected.sorted()
 }
+
+test "a visit that can be missing is pointed out once, with any presses that it takes" {
+  expect warnings_for("""
+    screen Home
+      Earlier -> back to Home
+      Bag -> open Bag
+      Express -> open Pay
+    screen Bag
+      Pay -> open Pay
+      Quit -> show Sure
+    screen Pay
+      Quit -> show Sure
+      Card -> open Card
+    screen Card
+      Quit -> show Sure
+    dialog Sure
+      Yes -> leave bag
+      Shop -> back to Home
+    screen Draft
+      Close -> leave Bag
+    """)
+    == [
+      "2: 'Earlier' can be pressed with 'Home' not in history",
+      "14: 'Yes' can be pressed with 'Bag' not in history, after pressing: Express > Quit",
+      "16: 'Draft' can't be reached from the first screen",
+    ]
+}
+
+test "a leave with nowhere to go is pointed out, unless its visit is always missing" {
+  expect warnings_for("""
+    screen Home
+      Quit -> leave
+      Ask -> show Sure
+      Go -> open Form
+    dialog Sure
+      Yes -> leave
+      Other -> leave Form
+    screen Form
+      Done -> leave
+      Quit -> leave Home
+      Afresh -> restart Other
+    screen Other
+      Again -> open Other
+      Done -> leave
+    """)
+    == [
+      "2: nothing ever lies beneath 'Home' to go back to",
+      "6: nothing ever lies beneath a screen that shows 'Sure' to go back to",
+      "7: 'Other' can be pressed with 'Form' not in history, after pressing: Ask",
+      "10: nothing ever lies beneath 'Home' to go back to",
+    ]
+}

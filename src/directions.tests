@@ -1,0 +1,37 @@
+import ./landings
+import ./person
+import ./samples
+
+fn follow(kit: Kit, labels: [Text]) -> List<ViewId> {
+  var stack: List<ViewId> = [ViewId(0)]
+  for label in labels {
+    button = kit.views[stack[stack.size - 1]].buttons.first_where(button => button.label == label)
+      else panic("the directions name a button that isn't there")
+    stack = person.pressed(kit, stack, button.action)
+  }
+
+  stack
+}
+
+test "following the directions puts each listed screen beneath its view" (seed: u64) {
+  kit = samples.random_kit(seed, max_screens: 8)
+  directions = Directions(kit)
+  for view, returns in history.resolve(kit) {
+    for screen in returns.screens {
+      expect follow(kit, directions.to(ViewId(view), screen)).last_items(2)
+        == [screen, ViewId(view)]
+    }
+  }
+}
+
+test "following the directions leads to a button without its visit" (seed: u64) {
+  kit = samples.random_kit(seed, max_screens: 8)
+  returns = history.resolve(kit)
+  for id: ViewId, view in kit.views {
+    for button in view.buttons {
+      if landings.missing_visit(returns, id, button.action) is none { continue }
+      stack = follow(kit, without_visit(kit, id, button.action))
+      expect stack.last() == id and person.outcome_of(kit, stack, button.action) is :not_in_history
+    }
+  }
+}
