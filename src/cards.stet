@@ -89,8 +89,11 @@ pub spec fn has_right_exits(kit: Kit, view: ViewId, key: Key) -> Bool {
       and (key.remark is not none) == key.exits.is_empty()
       and (if key.remark is some(remark) { gives_the_reason(kit, view, action, remark) })
       and every exit in key.exits { names_its_target(kit, exit, key.rect.width) }
-    :open(target) | :replace(target) | :restart(target) | :show(target) =>
-      key.exits.size == 1 and key.exits[0].target == target
+    :open(target)
+      | :replace(target)
+      | :replace_from(target, _)
+      | :restart(target)
+      | :show(target) => key.exits.size == 1 and key.exits[0].target == target
     :tab(_) => false
   }
 }
@@ -300,8 +303,7 @@ fn head_of(kit: Kit, resolved: [Returns], view: ViewId) -> Stack {
 fn foot_of(kit: Kit, resolved: [Returns], view: ViewId, top: Int) -> Stack {
   proved require are_exact(kit, resolved)
 
-  buttons =
-    view.buttons.filter(button => button.action is :open(_) | :replace(_) | :restart(_) | :show(_))
+  buttons = view.buttons.filter(button => button.action.move() is not :back | :tab)
   stack(kit, resolved, view, buttons, top, screen_width)
 }
 

@@ -1,4 +1,5 @@
 import ./landings
+import ./parse
 import ./person
 import ./samples
 
@@ -26,12 +27,26 @@ test "following the directions puts each listed screen beneath its view" (seed: 
 
 test "following the directions leads to a button without its visit" (seed: u64) {
   kit = samples.random_kit(seed, max_screens: 8)
-  returns = history.resolve(kit)
+  (returns, directions) = (history.resolve(kit), Directions(kit))
   for id: ViewId, view in kit.views {
     for button in view.buttons {
       if landings.missing_visit(returns, id, button.action) is none { continue }
-      stack = follow(kit, without_visit(kit, id, button.action))
+      stack = follow(kit, directions.without_visit(kit, id, button.action))
       expect stack.last() == id and person.outcome_of(kit, stack, button.action) is :not_in_history
     }
   }
+}
+
+test "a flow may open its first screen again, and replace that visit" {
+  kit = parse.parse("""
+    screen Home
+      Go -> open Item
+    screen Item
+      Similar -> open Item
+      Buy -> replace Pay
+    screen Pay
+      Finish -> replace Thanks from Item
+    screen Thanks
+    """)
+  expect Directions(kit).to(ViewId(3), start) == ["Go", "Similar", "Buy", "Finish"]
 }

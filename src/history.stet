@@ -2,6 +2,7 @@
 //
 // A history can be any length, so there are endlessly many. But what a button puts on top, and what
 // then lies beneath that, depends only on the top of the history. So the search visits those tops.
+// Only `replace … from` looks deeper. Once it's known to act, it's like a `replace` on its FIRST.
 part history_proofs
 
 import ./kit { Action, Kit, ViewId, start }
@@ -20,26 +21,27 @@ pub fn Place.beneath(self) -> ViewId? {
 }
 
 // Returns none for going back, which only uncovers a place that the user has been in before.
+// What `replace … from` does can't be told from one place, so `explore` sees to that.
 pub fn Place.after(self, action: Action) -> Place? {
   match action {
     :open(screen) => Place { under: @screen, screen }
     :replace(screen) => Place { under: @under, screen }
     :show(dialog) => Place { ..self, dialog }
     :tab(screen) | :restart(screen) => Place { under: none, screen }
-    :back | :back_to(_) | :leave(_) => none
+    :back | :back_to(_) | :leave(_) | :replace_from(_, _) => none
   }
 }
 
-// Returns every place that the user can get to, nearest first.
-fn explore(kit: Kit) -> Set<Place> {
-  claim every place in result { can_reach(kit, place) }
-  claim is_closed(kit, result)
+// Adds all that the places from position `from` on lead to, nearest first.
+fn spread(kit: Kit, edit places: Set<Place>, from: Size) {
+  proved require from <= places.size and every place in places { can_reach(kit, place) }
+  proved require every at in 0..from { leads_within(kit, places.key_at(at), places) }
+  claim only_grew(old places, places)
+  claim every place in places { can_reach(kit, place) and leads_within(kit, place, places) }
 
-  var places = Set<Place>(), done = 0
-  prove place_of(history_after(kit, Route { presses: [] })) == Place { under: none, screen: start }
-  places.add(Place { under: none, screen: start })
+  var done = from
   while done < places.size {
-    invariant places.has(Place { under: none, screen: start })
+    invariant only_grew(old places, places)
     invariant every known in places { can_reach(kit, known) }
     invariant done <= places.size
     invariant every at in 0..done { leads_within(kit, places.key_at(at), places) }
@@ -47,7 +49,7 @@ fn explore(kit: Kit) -> Set<Place> {
     place = places.key_at(done)
     buttons = kit.views[place.top()].buttons
     for number, button in buttons {
-      invariant places.has(Place { under: none, screen: start })
+      invariant only_grew(old places, places)
       invariant every known in places { can_reach(kit, known) }
       invariant done < places.size and places.key_at(done) == place
       invariant every at in 0..done { leads_within(kit, places.key_at(at), places) }
@@ -61,8 +63,6 @@ fn explore(kit: Kit) -> Set<Place> {
 
     done += 1
   }
-
-  places
 }
 
 // What can lie directly beneath a view, and so where its Back or Close button leads.
@@ -107,22 +107,46 @@ pub fn resolve(kit: Kit) -> List<Returns> {
 
   claim are_exact(kit, result)
 
-  var resolved = List.filled(kit.views.size, Returns {})
-  places = explore(kit)
-  proof places_are_exact(kit, places)
-  for at in 0..places.size {
-    invariant resolved.size == kit.views.size
-    invariant every view: ViewId, screen: ViewId {
-      if Int(view) < resolved.size {
-        resolved[Int(view)].screens.has(screen) == is_among(places, at, screen, view)
-      }
-    }
+  (resolved, _) = explore(kit)
+  prove every view: ViewId {
+    if Int(view) < resolved.size { is_exact(kit, view, resolved[Int(view)]) }
+  } by {
+    reachable_is_exact(kit, view, resolved[Int(view)])
+  }
 
-    invariant every view: ViewId {
-      if Int(view) < resolved.size {
-        resolved[Int(view)].can_be_first == is_among(places, at, none, view)
-      }
+  resolved
+}
+
+// A `replace … from`, which puts `screen` in the place of a visit to `first`.
+pub data Ending { first: ViewId, screen: ViewId }
+
+// Returns those that can act. The presses that lead to each need only the ones before it.
+pub fn endings(kit: Kit) -> List<Ending> { explore(kit).1.keys() }
+
+// Each round follows the other buttons as far as they go, and then the endings that they allow.
+fn explore(kit: Kit) -> (List<Returns>, Set<Ending>) {
+  var places = Set.of([Place { under: none, screen: start }]), done = 0
+  var resolved = List.filled(kit.views.size, Returns {}), acting = Set<Ending>()
+  while done < places.size {
+    spread(kit, edit places, done)
+    note_returns(places, done, edit resolved)
+    done = places.size
+    for view in kit.ids() { acting.extend(new_endings(kit, resolved, view, acting)) }
+    for ending in acting {
+      take_over(resolved[Int(ending.first)], ending.screen, edit places)
     }
+  }
+
+  proof places_are_exact(kit, places)
+  (resolved, acting)
+}
+
+fn note_returns(places: Set<Place>, from: Size, edit resolved: List<Returns>) {
+  proved require from <= places.size and are_noted(places, from, resolved)
+  claim resolved.size == (old resolved).size and are_noted(places, places.size, resolved)
+
+  for at in from..places.size {
+    invariant resolved.size == (old resolved).size and are_noted(places, at, resolved)
 
     place = places.key_at(at)
     edit entry = resolved[Int(place.top())]
@@ -132,14 +156,26 @@ pub fn resolve(kit: Kit) -> List<Returns> {
       entry.can_be_first = true
     }
   }
+}
 
-  prove every view: ViewId {
-    if Int(view) < resolved.size { is_exact(kit, view, resolved[Int(view)]) }
-  } by {
-    reachable_is_exact(kit, view, resolved[Int(view)])
-  }
+// Returns the endings that can act on `view`, as far as `resolved` shows, and aren't yet known to.
+fn new_endings(kit: Kit, resolved: [Returns], view: ViewId, known: Set<Ending>) -> List<Ending> {
+  unknown = view.buttons
+    .filter_map(button => ending_of(button.action))
+    .filter(ending => not known.has(ending))
+  if unknown.is_empty() or not resolved[Int(view)].is_reachable() { return [] }
+  in_history = descend(resolved, view)
+  unknown.filter(ending => in_history.has(ending.first))
+}
 
-  resolved
+fn ending_of(action: Action) -> Ending? {
+  if action is :replace_from(screen, first) { Ending { first, screen } } else { none }
+}
+
+// Puts `screen` on top of each thing that's listed in `beneath`.
+fn take_over(beneath: Returns, screen: ViewId, edit places: Set<Place>) {
+  for under in beneath.screens { places.add(Place { under, screen }) }
+  if beneath.can_be_first { places.add(Place { under: none, screen }) }
 }
 
 // Returns `view` and each screen that can lie beneath it at any depth, with no visit to `stop` on

@@ -103,8 +103,13 @@ test "the returns are those that a person finds by pressing every button" (seed:
   }
 
   // No screen has to lie twice beneath the top one, which may have a dialog over it. So a taller
-  // history adds nothing.
-  expect listed == pairs_seen(kit, max_height: kit.count(:screen) + 2)
+  // history adds nothing, except on the way through a flow.
+  expect listed == person.seen_with_room_for_flows(
+    kit,
+    listed.size,
+    kit.count(:screen) + 2,
+    height => pairs_seen(kit, height),
+  )
 }
 
 test "a destination may take every screen, one more visit and a dialog to find" {
@@ -117,7 +122,7 @@ test "a destination may take every screen, one more visit and a dialog to find" 
   expect pairs_seen(parse.parse(kit), max_height: 4).has(a_over_b)
 }
 
-// Follows a screen's `open` buttons, and then any number of `replace` buttons.
+// Follows a screen's `open` buttons, and then any number of replacements.
 fn opened_from(kit: Kit, opener: ViewId) -> Set<ViewId> {
   var opened = Set<ViewId>(), done = 0
   for button in kit.buttons_with_dialogs(opener) {
@@ -127,6 +132,10 @@ fn opened_from(kit: Kit, opener: ViewId) -> Set<ViewId> {
   while done < opened.size {
     for button in kit.buttons_with_dialogs(opened.key_at(done)) {
       if button.action is :replace(screen) { opened.add(screen) }
+    }
+
+    for ending in endings(kit) {
+      if ending.first == opened.key_at(done) { opened.add(ending.screen) }
     }
 
     done += 1

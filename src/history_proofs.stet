@@ -64,6 +64,22 @@ spec fn is_among(places: Set<Place>, count: Int, lower: ViewId?, view: ViewId) -
   }
 }
 
+spec fn are_noted(places: Set<Place>, count: Int, resolved: [Returns]) -> Bool {
+  every view: ViewId, lower: ViewId? {
+    if Int(view) < resolved.size {
+      lists(resolved[Int(view)], lower) == is_among(places, count, lower, view)
+    }
+  }
+}
+
+spec fn lists(returns: Returns, lower: ViewId?) -> Bool {
+  if lower is some(screen) { returns.screens.has(screen) } else { returns.can_be_first }
+}
+
+spec fn only_grew(before: Set<Place>, after: Set<Place>) -> Bool {
+  before.size <= after.size and every at in 0..before.size { after.key_at(at) == before.key_at(at) }
+}
+
 proof fn places_are_exact(kit: Kit, places: Set<Place>) {
   require is_closed(kit, places), every place in places { can_reach(kit, place) }
   claim every view: ViewId, lower: ViewId? {

@@ -2,7 +2,7 @@
 part journeys_proofs
 
 import unicode
-import ./history { Returns, are_exact }
+import ./history { Returns, are_exact, descend }
 import ./kit { Action, Kit, Steps, ViewId, start }
 import ./navigation { Route, action_of, can_be_reached, history_after, top_of }
 import ./replacing { dialog_is_owned, pressed_is_offered }
@@ -199,7 +199,7 @@ fn rows_of(kit: Kit, resolved: [Returns]) -> List<Row> {
   }
 
   heads = given_heads(kit, resolved)
-  tree = grow_tree(kit, heads)
+  tree = grow_tree(kit, resolved, heads)
   proof tree_has_only_the_reached(kit, tree, heads, tree.size)
   proof tree_has_all_the_reached(kit, tree)
   rows = split_rows(tree, heads)
@@ -210,7 +210,10 @@ fn rows_of(kit: Kit, resolved: [Returns]) -> List<Row> {
     }
 
     head = kit.views[row.key_at(0)]
-    ordered.push(Row { name: head.journey else head.name, screens: reading_order(kit, tree, row) })
+    ordered.push(Row {
+      name: head.journey else head.name,
+      screens: reading_order(kit, resolved, tree, row),
+    })
   }
 
   ordered
@@ -241,22 +244,28 @@ fn tab_targets(kit: Kit, views: [ViewId]) -> Set<ViewId> {
   Set.of(buttons.filter_map(button => button.tab_link()?.target))
 }
 
-fn next_screens(kit: Kit, screen: ViewId) -> List<ViewId> {
+fn next_screens(kit: Kit, resolved: [Returns], screen: ViewId) -> List<ViewId> {
   claim every next: ViewId { result.has(next) == leads_to(kit, screen, next) }
 
-  kit.buttons_with_dialogs(screen)
-    .filter_map(button => if button.action is :open(next) | :replace(next) | :restart(next) {
-      next
-    } else {
-      none
-    })
+  buttons = kit.buttons_with_dialogs(screen)
+  ends_a_flow = buttons.any(button => button.action is :replace_from(_, _))
+  in_history = if ends_a_flow { descend(resolved, screen) } else { Set<ViewId>() }
+  buttons.filter_map(button => next_screen(button.action, in_history))
+}
+
+fn next_screen(action: Action, in_history: Set<ViewId>) -> ViewId? {
+  match action {
+    :open(next) | :replace(next) | :restart(next) => next
+    :replace_from(next, first) if in_history.has(first) => next
+    else => none
+  }
 }
 
 data Node { parent: ViewId? = none, children: List<ViewId> = [], size: Int = 1 }
 type Tree = Map<ViewId, Node>
 
 // Hangs each screen from the one that leads to it in the fewest steps from a head.
-fn grow_tree(kit: Kit, heads: [ViewId]) -> Tree {
+fn grow_tree(kit: Kit, resolved: [Returns], heads: [ViewId]) -> Tree {
   proved require every head: ViewId { heads.count_of(head) <= 1 }
   claim is_linked(result, heads) and has_parents_first(result) and follows_buttons(kit, result)
   claim every screen, _ in result { leads_within(kit, screen, result) }
@@ -271,7 +280,7 @@ fn grow_tree(kit: Kit, heads: [ViewId]) -> Tree {
       and every at in 0..done { leads_within(kit, tree.key_at(at), tree) }
 
     screen = tree.key_at(done)
-    onward = next_screens(kit, screen)
+    onward = next_screens(kit, resolved, screen)
     for number, next in onward {
       invariant is_linked(tree, heads) and has_parents_first(tree) and follows_buttons(kit, tree)
       invariant done < tree.size and tree.key_at(done) == screen
@@ -381,7 +390,7 @@ type Visit = enter(ViewId) | leave(ViewId)
 // Puts each screen after those that lead to it, as far as loops allow, so that arrows run to the
 // right. That's the reverse of the order in which a depth-first walk leaves them. The walk takes
 // long branches first, which puts short side trips next to the screen that they leave.
-fn reading_order(kit: Kit, tree: Tree, row: Set<ViewId>) -> List<ViewId> {
+fn reading_order(kit: Kit, resolved: [Returns], tree: Tree, row: Set<ViewId>) -> List<ViewId> {
   proved require follows_buttons(kit, tree) and is_connected(tree, row)
   claim every screen: ViewId { result.count_of(screen) == Int(row.has(screen)) }
 
@@ -406,8 +415,9 @@ fn reading_order(kit: Kit, tree: Tree, row: Set<ViewId>) -> List<ViewId> {
       :leave(screen) => left.push(screen)
       :enter(screen) => if entered.add(screen) {
         visits.push(:leave(screen))
-        onward =
-          next_screens(kit, screen).filter(next => row.has(next)).sorted_by(next => tree[next].size)
+        onward = next_screens(kit, resolved, screen)
+          .filter(next => row.has(next))
+          .sorted_by(next => tree[next].size)
         for next in onward { visits.push(:enter(next)) }
 
         prove every next: ViewId {

@@ -148,6 +148,9 @@ fn distances_from(kit: Kit, head: ViewId) -> Map<ViewId, Int> {
     for button in kit.buttons_with_dialogs(distances.key_at(done)) {
       if button.action is :open(next) | :replace(next) | :restart(next) {
         _ = distances.get_or_insert(next, further)
+      } else if button.action is :replace_from(next, first)
+          and descend(history.resolve(kit), distances.key_at(done)).has(first) {
+        _ = distances.get_or_insert(next, further)
       }
     }
 
@@ -213,12 +216,17 @@ fn without_drafts(kit: Kit) -> Kit {
   new_ids = Map.of_pairs(List.filled_by(kept.size, at => (kept[at], ViewId(at))))
   var views = kept.map(id => kit.views[id])
   for edit view in views {
-    // A button that needs a visit to a draft can never act, so it goes too.
-    view.buttons.retain(button => button.action.named_visit() is not some(id) or new_ids.has(id))
+    // A button that names a draft can never act, so it goes too.
+    view.buttons.retain(
+      button => [button.action.target(), button.action.named_visit()].all(
+        name => name is not some(id) or new_ids.has(id)
+      )
+    )
     for edit button in view.buttons {
       button.action = match button.action {
         :open(id) => :open(new_ids[id])
         :replace(id) => :replace(new_ids[id])
+        :replace_from(id, first) => :replace_from(new_ids[id], new_ids[first])
         :restart(id) => :restart(new_ids[id])
         :show(id) => :show(new_ids[id])
         :tab(id) => :tab(new_ids[id])

@@ -28,6 +28,7 @@ pub data Button { label: Text, action: Action, line: Int }
 pub type Action =
   | open(ViewId)
   | replace(ViewId)
+  | replace_from(screen: ViewId, first: ViewId)
   | restart(ViewId)
   | show(ViewId)
   | tab(ViewId)
@@ -45,6 +46,7 @@ pub spec fn Kit.allows(self, kind: Kind, action: Action) -> Bool {
   match action {
     :open(screen) | :replace(screen) | :restart(screen) => @has(:screen, screen)
     :back_to(screen) | :leave(some(screen)) => @has(:screen, screen)
+    :replace_from(screen, first) => @has(:screen, screen) and @has(:screen, first)
     :show(dialog) => @has(:dialog, dialog)
     :tab(screen) => kind is :screen and @has(:screen, screen)
     :back | :leave(none) => true
@@ -153,7 +155,7 @@ pub type Move = open | replace | restart | show | tab | back
 pub fn Action.move(self) -> Move {
   match self {
     :open(_) => :open
-    :replace(_) => :replace
+    :replace(_) | :replace_from(_, _) => :replace
     :restart(_) => :restart
     :show(_) => :show
     :tab(_) => :tab
@@ -165,6 +167,7 @@ pub fn Action.move(self) -> Move {
 pub fn Action.target(self) -> ViewId? {
   match self {
     :open(target) | :replace(target) | :restart(target) | :show(target) | :tab(target) => target
+    :replace_from(target, _) => target
     :back | :back_to(_) | :leave(_) => none
   }
 }
@@ -172,7 +175,7 @@ pub fn Action.target(self) -> ViewId? {
 // Returns the screen that has to be in the history for the action to do anything.
 pub fn Action.named_visit(self) -> ViewId? {
   match self {
-    :back_to(screen) => screen
+    :back_to(screen) | :replace_from(_, screen) => screen
     :leave(first) => first
     :open(_) | :replace(_) | :restart(_) | :show(_) | :tab(_) | :back => none
   }

@@ -46,7 +46,13 @@ test "buttons land, and miss their visits, just as a person finds by pressing th
   kit = samples.random_kit(seed, max_screens: 4)
 
   // No screen has to lie twice beneath the named visit, or twice above it.
-  expect results_listed(kit) == results_seen(kit, max_height: 2 * kit.count(:screen) + 1)
+  listed = results_listed(kit)
+  expect listed == person.seen_with_room_for_flows(
+    kit,
+    listed.size,
+    2 * kit.count(:screen) + 1,
+    height => results_seen(kit, height),
+  )
 }
 
 test "leave finds its visit however long the history is" {

@@ -18,7 +18,7 @@ pub spec fn beneath_top_of(history: History) -> ViewId? {
 pub spec fn visit_for(history: History, action: Action) -> Int? {
   screens = history.screens
   match action {
-    :leave(some(first)) => screens.find_last(first)
+    :leave(some(first)) | :replace_from(_, first) => screens.find_last(first)
     :leave(none) if screens.size > 0 => screens.size - 1
     :back_to(screen) if history.dialog is none =>
       screens[..max(screens.size - 1, 0)].find_last(screen)
@@ -47,7 +47,11 @@ pub spec fn act(history: History, action: Action) -> History {
       screens: screens[..at],
       dialog: none,
     }
-    :back | :back_to(_) | :leave(_) => History { screens, dialog: none }
+    :replace_from(screen, _) if visit_for(history, action) is some(at) => History {
+      screens: screens[..at] + [screen],
+      dialog: none,
+    }
+    :back | :back_to(_) | :leave(_) | :replace_from(_, _) => History { screens, dialog: none }
   }
 }
 

@@ -261,7 +261,7 @@ fn fill_view(edit view: View, names: Names, bars: Bars, body: [Line]) {
 fn parse_action(names: Names, text: Str, line: Line) -> Action {
   match text.cut(' ') {
     ("open", some(name)) => :open(find_view(names, name, :screen, line))
-    ("replace", some(name)) => :replace(find_view(names, name, :screen, line))
+    ("replace", some(rest)) => parse_replace(names, rest, line)
     ("restart", some(name)) => :restart(find_view(names, name, :screen, line))
     ("show", some(name)) => :show(find_view(names, name, :dialog, line))
     ("back" | "close", none) => :back
@@ -271,9 +271,49 @@ fn parse_action(names: Names, text: Str, line: Line) -> Action {
     ("leave", none) => :leave(none)
     else => fail mistake(
       line.number,
-      "expected open SCREEN, replace SCREEN, restart SCREEN, show DIALOG, back, back to SCREEN, close, leave or leave FIRST after '->'",
+      "expected open SCREEN, replace SCREEN, replace SCREEN from FIRST, restart SCREEN, show DIALOG, back, back to SCREEN, close, leave or leave FIRST after '->'",
     )
   }
+}
+
+// A name may contain "from", so only the kit's names can tell where the words are split.
+fn parse_replace(names: Names, text: Str, line: Line) -> Action {
+  claim if succeeds { names_allow(names, :dialog, result) }
+
+  words = text.split(' ').list()
+  if names.has(unicode.name_key(text)) or not words.has("from") {
+    return :replace(find_view(names, text, :screen, line))
+  }
+
+  at = find_from(names, words, line)
+  :replace_from(
+    find_view(names, words[..at].join(" "), :screen, line),
+    find_view(names, words[at + 1..].join(" "), :screen, line),
+  )
+}
+
+// Returns the position of the "from" that stands between two names.
+fn find_from(names: Names, words: [Str], line: Line) -> Int {
+  candidates = List
+    .filled_by(words.size, at => at)
+    .filter(at => words[at] == "from" and 0 < at < words.size - 1)
+
+  // With only one, the caller can say which name is wrong.
+  if candidates is [only] { return only }
+
+  // Counting words first keeps a very long line from taking minutes.
+  lengths = Set.of(names.map((name, _) => name.split(' ').count()))
+  match candidates.filter(
+    at => lengths.has(at) and is_screen(names, words[..at]) and is_screen(names, words[at + 1..])
+  ) {
+    [at] => at
+    [] => fail mistake(line.number, "expected a screen's name on each side of 'from'")
+    else => fail mistake(line.number, "more than one 'from' has a screen's name on each side")
+  }
+}
+
+fn is_screen(names: Names, words: [Str]) -> Bool {
+  names.get(unicode.name_key(words.join(" ")))?.kind == :screen
 }
 
 fn find_view(names: Names, name: Str, kind: Kind, line: Line) -> ViewId {

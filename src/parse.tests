@@ -76,7 +76,7 @@ test "a mistake in a button is reported with its line" {
   expect complaint(
     "screen A\n Go -> {each("", "open", "restart", "back A", "back to", "close to A", "fly A")}"
   )
-    == "2: expected open SCREEN, replace SCREEN, restart SCREEN, show DIALOG, back, back to SCREEN, close, leave or leave FIRST after '->'"
+    == "2: expected open SCREEN, replace SCREEN, replace SCREEN from FIRST, restart SCREEN, show DIALOG, back, back to SCREEN, close, leave or leave FIRST after '->'"
 }
 
 test "leave, back to and restart need a screen's name" {
@@ -84,6 +84,40 @@ test "leave, back to and restart need a screen's name" {
   expect complaint("screen A\n Go -> {action} B") == "2: there is no screen called 'B'"
   expect complaint("screen A\n Go -> {action} D\ndialog D")
     == "2: 'D' is a dialog, but a screen is needed here"
+}
+
+const with_from =
+  "\nscreen B\nscreen A from B\nscreen B from B\nscreen from\ndialog B from A\ndialog D"
+
+test "replace takes one name if it can, and otherwise splits at a from" {
+  for (words, action) in [
+    ("a FROM b", Action.replace(ViewId(2))),
+    ("A from B", Action.replace(ViewId(2))),
+    ("A from A", Action.replace_from(ViewId(0), ViewId(0))),
+    ("A from B from A", Action.replace_from(ViewId(2), ViewId(0))),
+    ("A from A from B", Action.replace_from(ViewId(0), ViewId(2))),
+    ("A FROM B from B", Action.replace_from(ViewId(2), ViewId(1))),
+    ("from from from", Action.replace_from(ViewId(4), ViewId(4))),
+  ] {
+    expect parse("screen A\n Go -> replace {words}{with_from}").views[0].buttons[0].action == action
+  }
+}
+
+test "replace is refused unless exactly one lowercase from is between two screens" {
+  for (words, message) in [
+    ("A FROM A", "there is no screen called 'A FROM A'"),
+    ("C from A", "there is no screen called 'C'"),
+    ("A from C", "there is no screen called 'C'"),
+    ("D from A", "'D' is a dialog, but a screen is needed here"),
+    ("A from D", "'D' is a dialog, but a screen is needed here"),
+    ("B from A", "'B from A' is a dialog, but a screen is needed here"),
+    ("A from", "expected a screen's name on each side of 'from'"),
+    ("from A", "expected a screen's name on each side of 'from'"),
+    ("A from C from B", "expected a screen's name on each side of 'from'"),
+    ("A from B from B", "more than one 'from' has a screen's name on each side"),
+  ] {
+    expect complaint("screen A\n Go -> replace {words}{with_from}") == "2: {message}"
+  }
 }
 
 test "a screen can name a journey and choose a look" {

@@ -9,6 +9,8 @@ spec fn names_allow(names: Names, kind: Kind, action: Action) -> Bool {
   match action {
     :open(screen) | :replace(screen) | :restart(screen) => is_declared(names, :screen, screen)
     :back_to(screen) | :leave(some(screen)) => is_declared(names, :screen, screen)
+    :replace_from(screen, first) =>
+      is_declared(names, :screen, screen) and is_declared(names, :screen, first)
     :show(dialog) => is_declared(names, :dialog, dialog)
     :tab(screen) => kind is :screen and is_declared(names, :screen, screen)
     :back | :leave(none) => true

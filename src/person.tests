@@ -23,6 +23,8 @@ pub fn outcome_of(kit: Kit, stack: [ViewId], action: Action) -> Outcome {
   next: List<ViewId> = match action {
     :open(view) | :show(view) => screens + [view]
     :replace(screen) => screens[..screens.size - 1] + [screen]
+    :replace_from(screen, first) =>
+      (without_visit(screens, first) else return :not_in_history) + [screen]
     :tab(screen) | :restart(screen) => [screen]
     :back => stack[..stack.size - 1]
     :back_to(screen) =>
@@ -46,6 +48,24 @@ pub fn stacks_seen(kit: Kit, max_height: Int) -> Set<List<ViewId>> {
     for button in kit.views[stack[stack.size - 1]].buttons {
       waiting.push(pressed(kit, stack, button.action))
     }
+  }
+
+  seen
+}
+
+// A flow makes the history taller until it's finished, and may hold other flows. Trying all that
+// they could need would take too long, so this stops once it has seen as much as is expected.
+pub fn seen_with_room_for_flows<T: Key>(
+  kit: Kit,
+  expected: Int,
+  height: Int,
+  look: fn(Int) -> Set<T>,
+) -> Set<T> {
+  flows = kit.views.sum(view => view.buttons.count(button => button.action is :replace_from(_, _)))
+  var seen = look(height)
+  for room in 1..=flows * (kit.count(:screen) + 1) {
+    if seen.size >= expected { break }
+    seen = look(height + room)
   }
 
   seen

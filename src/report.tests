@@ -268,3 +268,58 @@ test "leave lists its screens in the kit file's order, and then what else can ha
       "  Draft: Close -> (never reached)",
     ]
 }
+
+test "after a checkout, Close leads to where the checkout began" {
+  expect routes_of("""
+    screen Home
+      Bag -> open Bag
+      Item -> open Product
+    screen Bag
+      Check out -> open Address
+    screen Product
+      Buy now -> open Address
+    screen Address
+      journey Checkout
+      Next -> open Payment
+    screen Payment
+      Back -> back
+      Close -> leave Address
+      Pay -> show Confirm
+    dialog Confirm
+      Pay now -> replace Thanks from Address
+      Change card -> back to Payment
+    screen Thanks
+      Close -> close
+      Keep shopping -> back to home
+    """)
+    == [
+      "Home: Home, Bag, Product",
+      "Checkout: Address, Payment, Thanks",
+      "  Payment: Back -> Address",
+      "  Payment: Close -> Bag | Product",
+      "  Confirm: Change card -> Payment",
+      "  Thanks: Close -> Bag | Product",
+      "  Thanks: Keep shopping -> Home",
+    ]
+}
+
+test "a name that contains from isn't split" {
+  expect routes_of("""
+    screen Inbox
+      Host -> open Host
+    screen Host
+      Write -> open Message
+    screen Message
+      Send -> replace Message from Host
+    screen Message from Host
+      Back -> back
+      Accept -> replace Gift from us from Host
+    screen Gift from us
+      Back -> back
+    """)
+    == [
+      "Inbox: Inbox, Host, Message, Message from Host, Gift from us",
+      "  Message from Host: Back -> Host",
+      "  Gift from us: Back -> Inbox",
+    ]
+}

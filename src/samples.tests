@@ -67,7 +67,7 @@ fn Writer.name_views(edit self, max_screens: Int) {
   @rng.shuffle(edit kinds[1..])
   for at, kind in kinds {
     long = " with a name that has to wrap"
-    ending = @one_of(["", "", long, long, " café <&>", " # back"])
+    ending = @one_of(["", "", long, long, " café <&>", " # back", " from S0"])
     letter = if kind is :screen { "S" } else { "D" }
     @kit.views.push(View { name: "{letter}{at}{ending}", kind, line: 0 })
   }
@@ -172,7 +172,7 @@ fn Writer.choose_journey_name(edit self, id: ViewId) -> Text {
 
 fn Writer.choose_action(edit self) -> (Action, Text) {
   (screen, name) = @choose(:screen) else panic("a kit has a screen")
-  match (@rng.below(if @finishes_flows { 13 } else { 9 }), @choose(:dialog)) {
+  match (@rng.below(if @finishes_flows { 16 } else { 9 }), @choose(:dialog)) {
     (0..=2, _) => (:open(screen), "open {name}")
     (3 | 4, _) => (:replace(screen), "replace {name}")
     (5 | 6, some((dialog, dialog_name))) => (:show(dialog), "show {dialog_name}")
@@ -180,6 +180,10 @@ fn Writer.choose_action(edit self) -> (Action, Text) {
     (10, _) => (:back_to(screen), "back to {name}")
     (11, _) => (:leave(screen), "leave {name}")
     (12, _) => (:leave(none), "leave")
+    (13..=15, _) => {
+      (first, first_name) = @choose(:screen) else panic("a kit has a screen")
+      (:replace_from(screen, first), "replace {name} from {first_name}")
+    }
     else => (:back, @one_of(["back", "close"]))
   }
 }

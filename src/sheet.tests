@@ -75,7 +75,7 @@ fn Arrow.destination(self, frames: Map<Text, Group>) -> Text {
 // checks of their own.
 fn destinations(kit: Kit, returns: [history.Returns], view: ViewId, action: Action) -> List<Text> {
   targets: List<ViewId> = match action {
-    :open(id) | :replace(id) | :restart(id) | :show(id) | :tab(id) => [id]
+    :open(id) | :replace(id) | :replace_from(id, _) | :restart(id) | :show(id) | :tab(id) => [id]
     :back => returns[Int(view)].screens.keys()
     :back_to(_) | :leave(_) => landings.of(kit, returns, view, action).screens
   }
@@ -94,14 +94,15 @@ fn remark_for(returns: [history.Returns], view: ViewId, action: Action) -> Text 
 }
 
 table kind_of_arrow(action: Action) -> Str {
-  :open(_)    => "open"
-  :replace(_) => "replace"
-  :restart(_) => "restart"
-  :show(_)    => "show"
-  :tab(_)     => "tab"
-  :back       => "back"
-  :back_to(_) => "back"
-  :leave(_)   => "back"
+  :open(_)            => "open"
+  :replace(_)         => "replace"
+  :replace_from(_, _) => "replace"
+  :restart(_)         => "restart"
+  :show(_)            => "show"
+  :tab(_)             => "tab"
+  :back               => "back"
+  :back_to(_)         => "back"
+  :leave(_)           => "back"
 }
 
 fn keys_of(frame: Group) -> List<Area> {

@@ -1,5 +1,5 @@
 // Points out what the kit's author probably didn't intend. None of it stops the sheet.
-import ./directions { Directions, without_visit }
+import ./directions { Directions }
 import ./history { Returns }
 import ./kit { Button, Kit, ViewId }
 import ./landings
@@ -26,9 +26,14 @@ pub fn find(kit: Kit, returns: [Returns]) -> List<Warning> {
     warnings.append(view.buttons.filter_map(button => nowhere_to_leave(kit, returns, id, button)))
   }
 
-  for case in missing_visits(kit, returns) { warnings.push(case.warning(kit)) }
+  missing = missing_visits(kit, returns)
+  replaced = returns_to_replaced(kit, returns)
+  if not (missing.is_empty() and replaced.is_empty()) {
+    directions = Directions(kit)
+    warnings.append(missing.map(case => case.warning(kit, directions)))
+    warnings.append(replaced.map(case => case.warning(kit, directions)))
+  }
 
-  warnings.append(returns_to_replaced(kit, returns))
   warnings.sorted_by(warning => warning.line)
 }
 
@@ -60,33 +65,37 @@ fn missing_visits(kit: Kit, returns: [Returns]) -> List<MissingVisit> {
   cases
 }
 
-fn MissingVisit.warning(self, kit: Kit) -> Warning {
+fn MissingVisit.warning(self, kit: Kit, directions: Directions) -> Warning {
   var message = "'{@button.label}' can be pressed with '{@named.name}' not in history"
-  presses = without_visit(kit, @view, @button.action)
+  presses = directions.without_visit(kit, @view, @button.action)
   if not presses.is_empty() { message.add(", after pressing: {presses.join(" > ")}") }
   Warning { line: @button.line, message }
 }
 
+data ReturnToReplaced { replaced: ViewId, screen: ViewId, line: Int }
+
 // Replacing removes one visit to a screen. Another route, or an earlier visit, can still put that
 // screen beneath its replacement, and then Back really does lead there.
-fn returns_to_replaced(kit: Kit, returns: [Returns]) -> List<Warning> {
-  var cases = Set<(ViewId, ViewId, Int)>()
+fn returns_to_replaced(kit: Kit, returns: [Returns]) -> Set<ReturnToReplaced> {
+  var cases = Set<ReturnToReplaced>()
   for replaced in kit.ids().filter(id => id.kind is :screen) {
     for button in kit.buttons_with_dialogs(replaced) {
       if button.action is :replace(screen)
           and screen != replaced
           and returns[Int(screen)].screens.has(replaced)
           and back_line(kit, screen) is some(line) {
-        cases.add((replaced, screen, line))
+        cases.add(ReturnToReplaced { replaced, screen, line })
       }
     }
   }
 
-  if cases.is_empty() { return [] }
-  directions = Directions(kit)
-  cases.map(((replaced, screen, line)) => Warning {
-    line,
-    message: "'{screen.name}' replaces '{replaced.name}', but can still go back to it after pressing: "
-      + directions.to(screen, replaced).join(" > "),
-  })
+  cases
+}
+
+fn ReturnToReplaced.warning(self, kit: Kit, directions: Directions) -> Warning {
+  Warning {
+    line: @line,
+    message: "'{@screen.name}' replaces '{@replaced.name}', but can still go back to it after pressing: "
+      + directions.to(@screen, @replaced).join(" > "),
+  }
 }
