@@ -27,6 +27,8 @@ None.
   by Home, the first Log in still lies beneath Home, and Home's Back lists it. The same goes for a
   screen that has both `open Home` and `replace Home`. The command warns and names the buttons that
   get there, unless a screen replaces itself. No kit is refused for it.
+- That warning is given at the replacement's Back, or else at a `leave` that removes just that screen.
+  Of the screens that `replace … from` removes, it covers FIRST alone.
 - A dialog isn't in the history, so Back never leads to one. Any of its buttons dismisses it, and
   then acts on its owner, except that plain `back` and `close` only dismiss it.
 - Close is the same as Back: both go back one step.

@@ -237,6 +237,11 @@ fn key_below(
   var exits = List<Exit>(), remark: Lines? = none, next_y = label.next_y()
   if button.action.target() is some(target) {
     exits.push(Exit { target, listed: Lines { y: label.y, rows: [] } })
+    if button.action is :replace_from(_, first) {
+      ends = Lines { y: next_y, rows: ending_of(kit, first, width) }
+      next_y = ends.next_y()
+      remark = ends
+    }
   } else {
     found = landings.of(kit, resolved, view, button.action)
     if found.screens.is_empty() {
@@ -274,6 +279,11 @@ table why_nowhere(is_reachable: Bool, can_find_nothing: Bool) -> Str {
 // What a Back button of this width says about one of its destinations.
 fn listing(kit: Kit, target: ViewId, width: Int) -> List<Text> {
   Font.small.wrap("to {target.name}", width - 2 * list_indent)
+}
+
+// What a `replace … from` button of this width says about its flow.
+fn ending_of(kit: Kit, first: ViewId, width: Int) -> List<Text> {
+  Font.small.wrap("ends {first.name}", width - 2 * list_indent)
 }
 
 fn title_of(kit: Kit, view: ViewId, y: Int, card_width: Int) -> Lines {

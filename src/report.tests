@@ -1,4 +1,5 @@
 import ./parse
+import ./warnings
 
 test "each Back button is listed with its destinations" {
   kit = parse.parse("""
@@ -194,8 +195,13 @@ test "a restart leaves nothing beneath its screen, which stays in the row" {
     == ["Welcome: Welcome, Log in, Home", "  Home: Back -> (nothing beneath)"]
 }
 
+fn warned_lines(source: Str) -> List<Int> {
+  kit = parse.parse(source)
+  warnings.find(kit, history.resolve(kit)).map(warning => warning.line)
+}
+
 test "back to finds no visit from before a restart" {
-  expect routes_of("""
+  source = """
     screen Welcome
       Log in -> open Log in
     screen Log in
@@ -210,14 +216,15 @@ test "back to finds no visit from before a restart" {
     dialog Sure
       Yes -> restart Welcome
       No -> close
-    """)
-    == [
-      "Welcome: Welcome, Log in, Home, Account",
-      "  Log in: Back -> Welcome",
-      "  Home: Back -> (nothing beneath)",
-      "  Account: Intro -> (Welcome not in history)",
-      "  Sure: No -> Account",
-    ]
+    """
+  expect routes_of(source) == [
+    "Welcome: Welcome, Log in, Home, Account",
+    "  Log in: Back -> Welcome",
+    "  Home: Back -> (nothing beneath)",
+    "  Account: Intro -> (Welcome not in history)",
+    "  Sure: No -> Account",
+  ]
+  expect warned_lines(source) == [7, 10]
 }
 
 test "plain leave in a dialog leaves whichever screen showed it" {
@@ -322,4 +329,98 @@ test "a name that contains from isn't split" {
       "  Message from Host: Back -> Host",
       "  Gift from us: Back -> Inbox",
     ]
+}
+
+test "a tab or a replacement can take away the visit that a button needs" {
+  source = """
+    tabs Main
+      Home -> Home
+      Bag -> Bag
+    screen Home
+      tabs Main
+      View bag -> open Bag
+    screen Bag
+      Check out -> open Payment
+      Express -> replace Payment
+    screen Payment
+      Close -> leave Bag
+      Shop -> back to Home
+      Pay -> replace Thanks from Bag
+    screen Thanks
+      Close -> close
+    """
+  expect routes_of(source) == [
+    "Home: Home",
+    "Bag: Bag, Payment, Thanks",
+    "  Payment: Close -> Home | (nothing beneath) | (Bag not in history)",
+    "  Payment: Shop -> Home | (Home not in history)",
+    "  Thanks: Close -> Home | (nothing beneath)",
+  ]
+  expect warned_lines(source) == [11, 12, 13]
+}
+
+test "finishing a flow removes only the latest visit to its first screen" {
+  source = """
+    screen Home
+      Item -> open Product
+    screen Product
+      Previous item -> back to Product
+      Reviews -> open Reviews
+    screen Reviews
+      Similar -> open Product
+      Close -> leave Product
+      Buy -> replace Bought from Product
+    screen Bought
+      Back -> back
+      Finish -> replace Rated from Reviews
+    screen Rated
+      Back -> back
+    """
+  expect routes_of(source) == [
+    "Home: Home, Product, Reviews, Bought, Rated",
+    "  Product: Previous item -> Product | (Product not in history)",
+    "  Reviews: Close -> Home | Reviews",
+    "  Bought: Back -> Home | Reviews",
+    "  Rated: Back -> Product",
+  ]
+  expect warned_lines(source) == [4, 12]
+}
+
+test "a flow that can never be finished makes nothing reachable" {
+  source = """
+    screen Home
+      Buy -> open Address
+    screen Address
+      Next -> replace Payment
+    screen Payment
+      Close -> leave Address
+      Pay -> replace Thanks from Address
+    screen Thanks
+      Done -> back to Home
+    """
+  expect routes_of(source) == [
+    "Home: Home, Address, Payment",
+    "  Payment: Close -> (Address not in history)",
+    "Not reachable: Thanks",
+    "  Thanks: Done -> (never reached)",
+  ]
+  expect warned_lines(source) == [6, 7, 8]
+}
+
+test "a shared dialog's flow leads on only from an owner that's in the flow" {
+  expect routes_of("""
+    screen Home
+      Ask -> show Sure
+      Go -> open Bag
+    screen Bag
+      journey Checkout
+      Go -> open Pay
+    screen Pay
+      journey Paying
+      Ask -> show Sure
+    dialog Sure
+      Yes -> replace Thanks from Bag
+    screen Thanks
+    """)
+    == ["Home: Home", "Checkout: Bag", "Paying: Pay, Thanks"]
 }

@@ -150,9 +150,12 @@ test "each button has an arrow to each place that it leads, and Back names them"
       expect leaving.map(arrow => arrow.destination(frames)).sorted()
         == destinations(kit, returns, id, button.action)
       expect leaving.all(arrow => arrow.kind == kind_of_arrow(button.action))
-      if kind_of_arrow(button.action) == "back" {
-        listing = frame.words_in(key).filter(line => not line.is_bold)
-        expect_listing(listing, leaving, frames, remark_for(returns, id, button.action))
+      small_print = frame.words_in(key).filter(line => not line.is_bold)
+      match button.action {
+        :back | :back_to(_) | :leave(_) =>
+          expect_listing(small_print, leaving, frames, remark_for(returns, id, button.action))
+        :replace_from(_, first) => expect unwrapped(small_print) == "ends {kit.views[first].name}"
+        else => expect small_print.is_empty()
       }
 
       found += leaving.size

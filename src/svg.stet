@@ -113,7 +113,9 @@ fn draw_key(key: Key) -> Html {
 
     if key.remark is some(remark) { parts.push(text("muted", :small, x, remark)) }
   } else {
-    parts.push(text("label centered", :label, key.rect.x + key.rect.width / 2, key.label))
+    middle = key.rect.x + key.rect.width / 2
+    parts.push(text("label centered", :label, middle, key.label))
+    if key.remark is some(remark) { parts.push(text("label centered", :small, middle, remark)) }
   }
 
   Html.join(parts)

@@ -82,6 +82,7 @@ const everything = """
     Yes -> open Shop
     Again -> show Sure
     Instead -> replace Shop
+    Finish -> replace Help from Account
     Afresh -> restart Shop
     No -> close
   screen Draft

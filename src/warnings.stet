@@ -1,6 +1,6 @@
 // Points out what the kit's author probably didn't intend. None of it stops the sheet.
 import ./directions { Directions }
-import ./history { Returns }
+import ./history { Returns, descend }
 import ./kit { Button, Kit, ViewId }
 import ./landings
 
@@ -72,24 +72,44 @@ fn MissingVisit.warning(self, kit: Kit, directions: Directions) -> Warning {
   Warning { line: @button.line, message }
 }
 
-data ReturnToReplaced { replaced: ViewId, screen: ViewId, line: Int }
+// Returns each screen that a button replaces, with its replacement.
+fn replacements(kit: Kit, returns: [Returns]) -> Set<(ViewId, ViewId)> {
+  var pairs = Set<(ViewId, ViewId)>()
+  for owner in kit.ids().filter(id => id.kind is :screen) {
+    for button in kit.buttons_with_dialogs(owner) {
+      if button.action is :replace(screen) { pairs.add((owner, screen)) }
+    }
+  }
 
-// Replacing removes one visit to a screen. Another route, or an earlier visit, can still put that
-// screen beneath its replacement, and then Back really does lead there.
-fn returns_to_replaced(kit: Kit, returns: [Returns]) -> Set<ReturnToReplaced> {
-  var cases = Set<ReturnToReplaced>()
-  for replaced in kit.ids().filter(id => id.kind is :screen) {
-    for button in kit.buttons_with_dialogs(replaced) {
-      if button.action is :replace(screen)
-          and screen != replaced
-          and returns[Int(screen)].screens.has(replaced)
-          and back_line(kit, screen) is some(line) {
-        cases.add(ReturnToReplaced { replaced, screen, line })
+  for view in kit.ids() {
+    for button in view.buttons {
+      if button.action is :replace_from(screen, first) and descend(returns, view).has(first) {
+        pairs.add((first, screen))
       }
     }
   }
 
-  cases
+  pairs
+}
+
+// A `leave` that removes just this screen lands where its Back would.
+fn leave_line(kit: Kit, screen: ViewId) -> Int? {
+  buttons = kit.buttons_with_dialogs(screen)
+  buttons.first_where(
+    button => button.action is :leave(first) and (first else screen) == screen
+  )?.line
+}
+
+data ReturnToReplaced { replaced: ViewId, screen: ViewId, line: Int }
+
+// Replacing removes one visit to a screen. Another route, or an earlier visit, can still put that
+// screen beneath its replacement, and then Back really does lead there.
+fn returns_to_replaced(kit: Kit, returns: [Returns]) -> List<ReturnToReplaced> {
+  replacements(kit, returns).filter_map(((replaced, screen)) => {
+    if screen == replaced or not returns[Int(screen)].screens.has(replaced) { return none }
+    line = back_line(kit, screen) else leave_line(kit, screen)
+    ReturnToReplaced { replaced, screen, line: try line }
+  })
 }
 
 fn ReturnToReplaced.warning(self, kit: Kit, directions: Directions) -> Warning {

@@ -33,6 +33,26 @@ test "an earlier visit to a replaced screen is pointed out, with the way there" 
     == ["7: nothing ever lies beneath 'Home' to go back to"]
 }
 
+test "an earlier visit to a flow's first screen is pointed out, if the flow can be finished" {
+  source = """
+    screen Item
+      Similar -> open Item
+      Buy -> open Pay
+      Last order -> replace Thanks
+    screen Pay
+      Finish -> replace Rate from Item
+    screen Thanks
+      Next -> replace Rate
+    screen Rate
+      Back -> {each("back", "leave", "leave Rate")}
+    """
+  expect warnings_for(source) == [
+    "10: 'Rate' replaces 'Item', but can still go back to it after pressing: Similar > Buy > Finish",
+  ]
+  expect warnings_for(source.replace("open Pay", "restart Pay"))
+    == ["6: 'Finish' can be pressed with 'Item' not in history, after pressing: Buy"]
+}
+
 test "an ordinary replacement needs no warning" {
   expect warnings_for(
     "screen A\n Go -> open B\nscreen B\n Go -> replace C\nscreen C\n Back -> back"
@@ -44,9 +64,12 @@ test "a Back button that lists a screen which its own replaces always gets a war
   returns = history.resolve(kit)
   var expected = List<Text>()
   for id: ViewId, view in kit.views {
-    if not view.buttons.any(button => button.action is :back) { continue }
+    leaves = kit.buttons_with_dialogs(id)
+      .any(button => button.action == :leave(none) or button.action == :leave(id))
+    if not leaves and not view.buttons.any(button => button.action is :back) { continue }
     for listed in returns[Int(id)].screens {
       is_replaced = kit.buttons_with_dialogs(listed).any(button => button.action == :replace(id))
+        or history.endings(kit).has(history.Ending { first: listed, screen: id })
       if is_replaced and listed != id {
         expected.push("'{view.name}' replaces '{kit.views[listed].name}'")
       }
