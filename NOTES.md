@@ -1,7 +1,9 @@
 # Notes
 
 ## Open questions about the spec
-None.
+- Flows inside flows can need billions of presses, which can't be printed in seconds. So a warning
+  shows a flow of more than 10,000 presses as "…" and its last press. Is that acceptable? No other
+  directions are shortened.
 
 ## Rules that must always hold
 1. A Back or Close button lists exactly the screens that can lie directly beneath its own in the

@@ -3,7 +3,11 @@ import ./history { Ending, Place }
 import ./kit { Action, Kit, ViewId, start }
 
 // The presses that begin on a flow's first screen, and end with `screen` in its place.
-data Flow { screen: ViewId, labels: List<Text> }
+data Flow { screen: ViewId, presses: Int, labels: List<Text> }
+
+// A flow that goes through another twice doubles its presses, so a few dozen buttons can need
+// billions. One that's longer than this is shown by its last press, and counts as this many.
+const max_flow_presses = 10_000
 
 // Each view has the flows that begin on it.
 type Flows = List<List<Flow>>
@@ -36,7 +40,7 @@ fn find_ways(kit: Kit, flows: Flows, from: ViewId, after: fn(Place, Action) -> P
     }
 
     for flow in flows[Int(place.top())] {
-      total = presses + flow.labels.size
+      total = presses + flow.presses
       if after(place, :replace(flow.screen)) is some(next) and search.is_shorter(next, total) {
         search.add(next, Way { presses: total, previous: place, last_step: flow.labels })
       }
@@ -76,7 +80,12 @@ fn flow_of(kit: Kit, flows: Flows, ending: Ending) -> Flow {
   goal = nearest_of(ways, place => place.top().buttons.any(button => button.action == finish))
   last = goal.top().buttons.first_where(button => button.action == finish)
     else panic("the goal has that button")
-  Flow { screen: ending.screen, labels: labels_to(ways, goal) + [last.label] }
+  presses = ways[goal].presses + 1
+  if presses > max_flow_presses {
+    return Flow { screen: ending.screen, presses: max_flow_presses, labels: ["…", last.label] }
+  }
+
+  Flow { screen: ending.screen, presses, labels: labels_to(ways, goal) + [last.label] }
 }
 
 pub type Directions { flows: Flows, ways: Ways, nearest: Map<(ViewId, ViewId?), Place> }

@@ -121,7 +121,10 @@ pub fn resolve(kit: Kit) -> List<Returns> {
 pub data Ending { first: ViewId, screen: ViewId }
 
 // Returns those that can act. The presses that lead to each need only the ones before it.
-pub fn endings(kit: Kit) -> List<Ending> { explore(kit).1.keys() }
+pub fn endings(kit: Kit) -> List<Ending> {
+  has_any = kit.views.any(view => view.buttons.any(button => button.action is :replace_from(_, _)))
+  if has_any { explore(kit).1.keys() } else { [] }
+}
 
 // Each round follows the other buttons as far as they go, and then the endings that they allow.
 fn explore(kit: Kit) -> (List<Returns>, Set<Ending>) {

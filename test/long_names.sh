@@ -3,7 +3,7 @@
 set -eu
 
 # A letter, words, a Chinese character, an accent, a soft hyphen and a zero-width space.
-for piece in 'x' ' x' '\346\227\205' '\314\201' '\302\255' '\342\200\213'; do
+for piece in 'x' ' x' ' from' '\346\227\205' '\314\201' '\302\255' '\342\200\213'; do
   name="A$(yes "$(printf "$piece")" | head -n 100000 | tr -d '\n')"
   cat > long.kit <<END
 kit $name
@@ -15,6 +15,9 @@ screen $name
   tabs $name
   $name -> open $name
   $name -> back
+  $name -> leave $name
+  $name -> replace $name from $name
 END
-  timeout 30 "$PROGRAM" long.kit -o long.svg || { printf 'exit %s for %s\n' $? "$piece"; exit 1; }
+  timeout 30 "$PROGRAM" long.kit -o long.svg 2> warnings ||
+    { printf 'exit %s for %s\n' $? "$piece"; exit 1; }
 done
