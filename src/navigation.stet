@@ -13,16 +13,35 @@ pub spec fn beneath_top_of(history: History) -> ViewId? {
   history.screens.get(history.screens.size - if history.dialog is none { 2 } else { 1 })
 }
 
+spec fn latest_visit(screens: [ViewId], screen: ViewId) -> Int? {
+  opaque
+
+  claim if result is some(at) {
+    0 <= at < screens.size
+      and screens[at] == screen
+      and every later in at + 1..screens.size { screens[later] != screen }
+  } else {
+    every at in 0..screens.size { screens[at] != screen }
+  }
+
+  decreases screens.size
+
+  last = try screens.last()
+  if last == screen { screens.size - 1 } else { latest_visit(screens[..screens.size - 1], screen) }
+}
+
 // The position of the visit that an action removes, with all above it, or that `back to` returns
 // to.
 pub spec fn visit_for(history: History, action: Action) -> Int? {
+  claim if result is some(at) { 0 <= at < history.screens.size }
+
   screens = history.screens
   match action {
-    :leave(some(first)) | :replace_from(_, first) => screens.find_last(first)
+    :leave(some(first)) | :replace_from(_, first) => latest_visit(screens, first)
     :leave(none) if screens.size > 0 => screens.size - 1
     :back_to(screen) if history.dialog is none =>
-      screens[..max(screens.size - 1, 0)].find_last(screen)
-    :back_to(screen) => screens.find_last(screen)
+      latest_visit(screens[..max(screens.size - 1, 0)], screen)
+    :back_to(screen) => latest_visit(screens, screen)
     else => none
   }
 }
