@@ -91,6 +91,8 @@ fn flow_of(kit: Kit, flows: Flows, ending: Ending) -> Flow {
 pub type Directions { flows: Flows, ways: Ways, nearest: Map<(ViewId, ViewId?), Place> }
 
 pub fn Directions.new(kit: Kit) -> Directions {
+  proved require kit.is_well_formed()
+
   var flows: Flows = List.filled(kit.views.size, List<Flow>())
   for ending in history.endings(kit) {
     flow = flow_of(kit, flows, ending)

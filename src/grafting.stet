@@ -2,8 +2,8 @@
 // why knowing what can lie directly beneath each view is enough to know every whole history.
 import ./kit { Action, Kit, ViewId }
 import ./navigation {
-  History, Route, act, action_of, beneath_top_of, can_land, can_lie_beneath, history_after, lands,
-  top_of, visit_for,
+  History, Route, act, action_of, beneath_top_of, can_be_reached, can_land, can_lie_beneath,
+  history_after, lands, top_of, visit_for,
 }
 
 pub spec fn can_happen(kit: Kit, history: History) -> Bool {
@@ -46,7 +46,7 @@ proof fn press_keeps_the_kinds(kit: Kit, before: History, action: Action) {
 }
 
 // The history as it was when its visit at this position began.
-spec fn up_to(history: History, at: Int) -> History {
+pub spec fn up_to(history: History, at: Int) -> History {
   require 0 <= at < history.screens.size
 
   History { screens: history.screens[..at + 1], dialog: none }
@@ -61,7 +61,7 @@ proof fn only_the_top_is_new(before: History, action: Action, at: Int) {
   claim at < before.screens.size and up_to(before, at) == up_to(after, at) by { cases action }
 }
 
-proof fn lower_part_can_happen(kit: Kit, history: History, at: Int) {
+pub proof fn lower_part_can_happen(kit: Kit, history: History, at: Int) {
   require can_happen(kit, history), 0 <= at < history.screens.size
   claim can_happen(kit, up_to(history, at))
 
@@ -162,6 +162,16 @@ proof fn graft_can_happen(kit: Kit, base: History, route: Route, at: Int) {
 // The history's screens, and then its dialog.
 pub spec fn stack_of(history: History) -> [ViewId] {
   if history.dialog is some(dialog) { history.screens + [dialog] } else { history.screens }
+}
+
+pub proof fn each_lies_on_the_one_before(kit: Kit, route: Route, at: Int) {
+  spec history = history_after(kit, route)
+
+  require 0 <= at < stack_of(history).size
+
+  claim can_lie_beneath(kit, stack_of(history).get(at - 1), stack_of(history)[at])
+
+  if at < history.screens.size { lower_part_can_happen(kit, history, at) }
 }
 
 // `lower` is at this position, and no visit to `stop` lies beneath the top from there on.
@@ -277,6 +287,37 @@ pub spec fn can_leave(kit: Kit, view: ViewId, named: ViewId?, first: ViewId) -> 
 
 pub spec fn leaves(history: History, named: ViewId?, first: ViewId) -> Bool {
   visit_for(history, :leave(named)) is some(at) and history.screens.get(at) == first
+}
+
+pub proof fn leaves_what_lies_within(kit: Kit, view: ViewId, first: ViewId) {
+  require kit.is_well_formed(), kit.has(:screen, first)
+  claim can_leave(kit, view, first, first) == can_lie_within(kit, first, view, none)
+
+  prove every route: Route {
+    leaves(history_after(kit, route), first, first)
+      == any at in 0..stack_of(history_after(kit, route)).size {
+        lies_at(stack_of(history_after(kit, route)), at, first, none)
+      }
+  } by {
+    kinds_are_right(kit, route)
+  }
+}
+
+pub proof fn lies_within_itself(kit: Kit, view: ViewId, stop: ViewId?) {
+  claim can_lie_within(kit, view, view, stop) == can_be_reached(kit, view)
+
+  prove every route: Route {
+    if top_of(history_after(kit, route)) == view { can_lie_within(kit, view, view, stop) }
+  } by {
+    lies_within(
+      kit,
+      history_after(kit, route),
+      stack_of(history_after(kit, route)).size - 1,
+      view,
+      view,
+      stop,
+    )
+  }
 }
 
 // `leave` lands on whatever can lie beneath the screen that it leaves.

@@ -8,6 +8,8 @@ pub data Warning { line: Int, message: Text }
 
 // Returns them in the order of their lines.
 pub fn find(kit: Kit, returns: [Returns]) -> List<Warning> {
+  proved require kit.is_well_formed()
+
   var warnings = List<Warning>()
   for id: ViewId, view in kit.views {
     beneath = returns[Int(id)]
