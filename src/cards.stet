@@ -201,8 +201,10 @@ fn stack(
   top: Int,
   card_width: Int,
 ) -> Stack {
-  proved require are_exact(kit, resolved)
-    and every button in buttons { button.action is not :tab(_) }
+  proved require kit.is_well_formed() and are_exact(kit, resolved) and every button in buttons {
+    kit.has_button(view, button.action) and button.action is not :tab(_)
+  }
+
   claim result.keys.map(key => key.button) == buttons
   claim every key in result.keys { has_right_exits(kit, view, key) }
 
@@ -224,7 +226,8 @@ fn key_below(
   top: Int,
   width: Int,
 ) -> Key {
-  proved require are_exact(kit, resolved) and button.action is not :tab(_)
+  proved require kit.is_well_formed() and are_exact(kit, resolved)
+  proved require kit.has_button(view, button.action) and button.action is not :tab(_)
   claim result.button == button and has_right_exits(kit, view, result)
 
   side: Side = if button.action.move() is :back { :left } else { :right }
@@ -296,7 +299,7 @@ fn screen_title(kit: Kit, view: ViewId) -> Lines {
 
 // A screen's Back buttons, which are below its title.
 fn head_of(kit: Kit, resolved: [Returns], view: ViewId) -> Stack {
-  proved require are_exact(kit, resolved)
+  proved require kit.is_well_formed() and are_exact(kit, resolved)
 
   top = screen_title(kit, view).next_y() - 2
   stack(
@@ -311,7 +314,7 @@ fn head_of(kit: Kit, resolved: [Returns], view: ViewId) -> Stack {
 
 // A screen's other buttons. Its tabs aren't among them, since the sheet draws those just once.
 fn foot_of(kit: Kit, resolved: [Returns], view: ViewId, top: Int) -> Stack {
-  proved require are_exact(kit, resolved)
+  proved require kit.is_well_formed() and are_exact(kit, resolved)
 
   buttons = view.buttons.filter(button => button.action.move() is not :back | :tab)
   stack(kit, resolved, view, buttons, top, screen_width)
@@ -331,14 +334,14 @@ fn tab_marks(links: [TabLink], top: Int) -> List<TabMark> {
 }
 
 fn foot_height(kit: Kit, resolved: [Returns], view: ViewId) -> Int {
-  proved require are_exact(kit, resolved)
+  proved require kit.is_well_formed() and are_exact(kit, resolved)
 
   foot_of(kit, resolved, view, 0).bottom
     + max(tabs_of(kit, view).size.ceil_div(tabs_per_line) * 2 * pitch, pitch)
 }
 
 fn screen_card(kit: Kit, resolved: [Returns], view: ViewId, height: Int, ports_y: Int) -> Card {
-  proved require kit.has(:screen, view) and are_exact(kit, resolved)
+  proved require kit.has(:screen, view) and kit.is_well_formed() and are_exact(kit, resolved)
   claim result.view == view and is_faithful(kit, result)
 
   head = head_of(kit, resolved, view)

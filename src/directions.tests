@@ -30,7 +30,7 @@ test "following the directions leads to a button without its visit" (seed: u64) 
   (returns, directions) = (history.resolve(kit), Directions(kit))
   for id: ViewId, view in kit.views {
     for button in view.buttons {
-      if landings.missing_visit(returns, id, button.action) is none { continue }
+      if landings.missing_visit(kit, returns, id, button.action) is none { continue }
       stack = follow(kit, directions.without_visit(kit, id, button.action))
       expect stack.last() == id and person.outcome_of(kit, stack, button.action) is :not_in_history
     }

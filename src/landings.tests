@@ -10,7 +10,7 @@ fn results_listed(kit: Kit) -> Results {
   var results = Results()
   for view in kit.ids() {
     for action in kit.views[view].buttons.map(button => button.action) {
-      if missing_visit(resolved, view, action) is not none {
+      if missing_visit(kit, resolved, view, action) is not none {
         results.add((view, action, :not_in_history))
       }
 

@@ -103,7 +103,7 @@ fn expected_destinations(kit: Kit, view: ViewId, action: Action) -> Text {
   found = landings.of(kit, returns, view, action)
   var names = found.screens.map(id => kit.views[id].name)
   if found.can_find_nothing { names.push("(nothing beneath)") }
-  if landings.missing_visit(returns, view, action) is some(id) {
+  if landings.missing_visit(kit, returns, view, action) is some(id) {
     names.push("({kit.views[id].name} not in history)")
   }
 

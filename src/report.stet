@@ -7,7 +7,7 @@ import ./navigation { can_be_missing, can_be_reached, can_land }
 
 // Lists each journey's screens, and then its buttons that go back, with where they lead.
 pub fn routes(kit: Kit, resolved: [Returns], journeys: [Journey]) -> Text {
-  proved require are_exact(kit, resolved) and are_complete(kit, journeys)
+  proved require kit.is_well_formed() and are_exact(kit, resolved) and are_complete(kit, journeys)
   claim result.bytes == journeys.flat_map(journey => journey_text(kit, resolved, journey))
 
   var text = ""
@@ -36,6 +36,7 @@ fn heading(kit: Kit, journey: Journey) -> Text {
 }
 
 fn back_lines(kit: Kit, resolved: [Returns], view: ViewId) -> Text {
+  proved require kit.is_well_formed() and are_exact(kit, resolved)
   claim result.bytes == view_text(kit, resolved, view)
 
   var text = ""
@@ -51,13 +52,15 @@ fn back_lines(kit: Kit, resolved: [Returns], view: ViewId) -> Text {
 }
 
 fn destinations(kit: Kit, resolved: [Returns], view: ViewId, action: Action) -> Text {
+  proved require kit.is_well_formed() and are_exact(kit, resolved)
+  proved require kit.has_button(view, action) and action.move() is :back
   claim result.bytes == destinations_text(kit, resolved[Int(view)], view, action)
 
   if not resolved[Int(view)].is_reachable() { return "(never reached)" }
   found = landings.of(kit, resolved, view, action)
   var names = found.screens.map(id => kit.views[id].name)
   if found.can_find_nothing { names.push("(nothing beneath)") }
-  if landings.missing_visit(resolved, view, action) is some(named) {
+  if landings.missing_visit(kit, resolved, view, action) is some(named) {
     names.push("({named.name} not in history)")
   }
 

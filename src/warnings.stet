@@ -1,18 +1,19 @@
 // Points out what the kit's author probably didn't intend. None of it stops the sheet.
 import ./directions { Directions }
-import ./history { Returns, descend }
+import ./history { Returns, are_exact }
 import ./kit { Button, Kit, ViewId }
-import ./landings
+import ./landings { in_history }
+import ./navigation { can_be_missing }
 
 pub data Warning { line: Int, message: Text }
 
 // Returns them in the order of their lines.
-pub fn find(kit: Kit, returns: [Returns]) -> List<Warning> {
-  proved require kit.is_well_formed()
+pub fn find(kit: Kit, resolved: [Returns]) -> List<Warning> {
+  proved require kit.is_well_formed() and are_exact(kit, resolved)
 
   var warnings = List<Warning>()
   for id: ViewId, view in kit.views {
-    beneath = returns[Int(id)]
+    beneath = resolved[Int(id)]
     if not beneath.is_reachable() {
       warnings.push(Warning {
         line: view.line,
@@ -25,11 +26,11 @@ pub fn find(kit: Kit, returns: [Returns]) -> List<Warning> {
       })
     }
 
-    warnings.append(view.buttons.filter_map(button => nowhere_to_leave(kit, returns, id, button)))
+    warnings.append(view.buttons.filter_map(button => nowhere_to_leave(kit, resolved, id, button)))
   }
 
-  missing = missing_visits(kit, returns)
-  replaced = returns_to_replaced(kit, returns)
+  missing = kit.ids().flat_map(view => missing_visits(kit, resolved, view))
+  replaced = returns_to_replaced(kit, resolved)
   if not (missing.is_empty() and replaced.is_empty()) {
     directions = Directions(kit)
     warnings.append(missing.map(case => case.warning(kit, directions)))
@@ -43,9 +44,12 @@ fn back_line(kit: Kit, view: ViewId) -> Int? {
   view.buttons.first_where(button => button.action is :back)?.line
 }
 
-fn nowhere_to_leave(kit: Kit, returns: [Returns], view: ViewId, button: Button) -> Warning? {
+fn nowhere_to_leave(kit: Kit, resolved: [Returns], view: ViewId, button: Button) -> Warning? {
+  proved require kit.is_well_formed() and are_exact(kit, resolved)
+  proved require kit.has_button(view, button.action)
+
   :leave(first) = button.action else return none
-  found = landings.of(kit, returns, view, button.action)
+  found = landings.of(kit, resolved, view, button.action)
   if not (found.screens.is_empty() and found.can_find_nothing) { return none }
   left = first else view
   what = if left.kind is :dialog { "a screen that shows '{left.name}'" } else { "'{left.name}'" }
@@ -54,13 +58,20 @@ fn nowhere_to_leave(kit: Kit, returns: [Returns], view: ViewId, button: Button) 
 
 data MissingVisit { view: ViewId, button: Button, named: ViewId }
 
-fn missing_visits(kit: Kit, returns: [Returns]) -> List<MissingVisit> {
+fn missing_visits(kit: Kit, resolved: [Returns], view: ViewId) -> List<MissingVisit> {
+  proved require kit.is_well_formed() and are_exact(kit, resolved)
+
+  // A button is picked out once if some presses make its visit missing, and otherwise not at all.
+  claim result.map(case => case.button)
+    == kit.views[view].buttons.filter(button => can_be_missing(kit, view, button.action))
+
   var cases = List<MissingVisit>()
-  for view in kit.ids() {
-    for button in view.buttons {
-      if landings.missing_visit(returns, view, button.action) is some(named) {
-        cases.push(MissingVisit { view, button, named })
-      }
+  for at, button in view.buttons {
+    invariant cases.map(case => case.button)
+      == kit.views[view].buttons[..at].filter(done => can_be_missing(kit, view, done.action))
+
+    if landings.missing_visit(kit, resolved, view, button.action) is some(named) {
+      cases.push(MissingVisit { view, button, named })
     }
   }
 
@@ -75,7 +86,9 @@ fn MissingVisit.warning(self, kit: Kit, directions: Directions) -> Warning {
 }
 
 // Returns each screen that a button replaces, with its replacement.
-fn replacements(kit: Kit, returns: [Returns]) -> Set<(ViewId, ViewId)> {
+fn replacements(kit: Kit, resolved: [Returns]) -> Set<(ViewId, ViewId)> {
+  proved require kit.is_well_formed() and are_exact(kit, resolved)
+
   var pairs = Set<(ViewId, ViewId)>()
   for owner in kit.ids().filter(id => id.kind is :screen) {
     for button in kit.buttons_with_dialogs(owner) {
@@ -85,7 +98,8 @@ fn replacements(kit: Kit, returns: [Returns]) -> Set<(ViewId, ViewId)> {
 
   for view in kit.ids() {
     for button in view.buttons {
-      if button.action is :replace_from(screen, first) and descend(returns, view).has(first) {
+      if button.action is :replace_from(screen, first)
+          and in_history(kit, resolved, view).has(first) {
         pairs.add((first, screen))
       }
     }
@@ -106,9 +120,11 @@ data ReturnToReplaced { replaced: ViewId, screen: ViewId, line: Int }
 
 // Replacing removes one visit to a screen. Another route, or an earlier visit, can still put that
 // screen beneath its replacement, and then Back really does lead there.
-fn returns_to_replaced(kit: Kit, returns: [Returns]) -> List<ReturnToReplaced> {
-  replacements(kit, returns).filter_map(((replaced, screen)) => {
-    if screen == replaced or not returns[Int(screen)].screens.has(replaced) { return none }
+fn returns_to_replaced(kit: Kit, resolved: [Returns]) -> List<ReturnToReplaced> {
+  proved require kit.is_well_formed() and are_exact(kit, resolved)
+
+  replacements(kit, resolved).filter_map(((replaced, screen)) => {
+    if screen == replaced or not resolved[Int(screen)].screens.has(replaced) { return none }
     line = back_line(kit, screen) else leave_line(kit, screen)
     ReturnToReplaced { replaced, screen, line: try line }
   })
