@@ -2,9 +2,11 @@
 part journeys_proofs
 
 import unicode
-import ./history { Returns, are_exact, descend }
+import ./grafting { can_happen, can_lie_within, up_to }
+import ./history { Returns, are_exact }
 import ./kit { Action, Kit, Steps, ViewId, start }
-import ./navigation { Route, action_of, can_be_reached, history_after, top_of }
+import ./landings
+import ./navigation { History, Route, act, action_of, can_be_reached, history_after, top_of }
 import ./replacing { dialog_is_owned, pressed_is_offered }
 
 // A screen and the dialogs that are tucked beneath it. A dialog that no screen shows has a column
@@ -245,11 +247,12 @@ fn tab_targets(kit: Kit, views: [ViewId]) -> Set<ViewId> {
 }
 
 fn next_screens(kit: Kit, resolved: [Returns], screen: ViewId) -> List<ViewId> {
+  proved require kit.is_well_formed() and are_exact(kit, resolved)
   claim every next: ViewId { result.has(next) == leads_to(kit, screen, next) }
 
   buttons = kit.buttons_with_dialogs(screen)
   ends_a_flow = buttons.any(button => button.action is :replace_from(_, _))
-  in_history = if ends_a_flow { descend(resolved, screen) } else { Set<ViewId>() }
+  in_history = if ends_a_flow { landings.in_history(kit, resolved, screen) } else { Set<ViewId>() }
   buttons.filter_map(button => next_screen(button.action, in_history))
 }
 
@@ -266,6 +269,7 @@ type Tree = Map<ViewId, Node>
 
 // Hangs each screen from the one that leads to it in the fewest steps from a head.
 fn grow_tree(kit: Kit, resolved: [Returns], heads: [ViewId]) -> Tree {
+  proved require kit.is_well_formed() and are_exact(kit, resolved)
   proved require every head: ViewId { heads.count_of(head) <= 1 }
   claim is_linked(result, heads) and has_parents_first(result) and follows_buttons(kit, result)
   claim every screen, _ in result { leads_within(kit, screen, result) }
@@ -391,6 +395,7 @@ type Visit = enter(ViewId) | leave(ViewId)
 // right. That's the reverse of the order in which a depth-first walk leaves them. The walk takes
 // long branches first, which puts short side trips next to the screen that they leave.
 fn reading_order(kit: Kit, resolved: [Returns], tree: Tree, row: Set<ViewId>) -> List<ViewId> {
+  proved require kit.is_well_formed() and are_exact(kit, resolved)
   proved require follows_buttons(kit, tree) and is_connected(tree, row)
   claim every screen: ViewId { result.count_of(screen) == Int(row.has(screen)) }
 

@@ -149,7 +149,7 @@ fn distances_from(kit: Kit, head: ViewId) -> Map<ViewId, Int> {
       if button.action is :open(next) | :replace(next) | :restart(next) {
         _ = distances.get_or_insert(next, further)
       } else if button.action is :replace_from(next, first)
-          and descend(history.resolve(kit), distances.key_at(done)).has(first) {
+          and history.descend(history.resolve(kit), distances.key_at(done)).has(first) {
         _ = distances.get_or_insert(next, further)
       }
     }

@@ -5,6 +5,9 @@ spec fn leads_to(kit: Kit, screen: ViewId, next: ViewId) -> Bool {
   kit.offers(screen, :open(next))
     or kit.offers(screen, :replace(next))
     or kit.offers(screen, :restart(next))
+    or any first: ViewId {
+      kit.offers(screen, :replace_from(next, first)) and can_lie_within(kit, first, screen, none)
+    }
 }
 
 spec fn leads_within(kit: Kit, screen: ViewId, tree: Tree) -> Bool {
@@ -110,6 +113,7 @@ proof fn is_reached(kit: Kit, route: Route, view: ViewId) {
 
 proof fn target_is_reached(kit: Kit, view: ViewId, action: Action, target: ViewId) {
   require can_be_reached(kit, view), kit.has_button(view, action), action.target() == target
+  require action.named_visit() is none
   claim can_be_reached(kit, target)
 
   number = kit.views[view].buttons.find_where(button => button.action == action) else return
@@ -151,12 +155,74 @@ proof fn next_is_reached(kit: Kit, screen: ViewId, next: ViewId) {
   require kit.is_well_formed(), can_be_reached(kit, screen), leads_to(kit, screen, next)
   claim is_reached_screen(kit, next)
 
-  action: Action = if kit.offers(screen, :open(next)) { :open(next) } else { :replace(next) }
-  prove every view: ViewId {
-    if kit.owns(screen, view) and kit.has_button(view, action) { is_reached_screen(kit, next) }
+  prove every view: ViewId, action: Action {
+    if kit.owns(screen, view)
+        and kit.has_button(view, action)
+        and action is :open(target) | :replace(target) | :restart(target) {
+      is_reached_screen(kit, target)
+    }
   } by {
     owned_is_reached(kit, screen, view)
-    target_is_reached(kit, view, action, next)
+    if action.target() is some(named) { target_is_reached(kit, view, action, named) }
+  }
+
+  prove every view: ViewId, first: ViewId {
+    if kit.owns(screen, view)
+        and kit.has_button(view, :replace_from(next, first))
+        and can_lie_within(kit, first, screen, none) {
+      is_reached_screen(kit, next)
+    }
+  } by {
+    ending_is_reached(kit, screen, view, next, first)
+  }
+}
+
+proof fn ending_is_reached(kit: Kit, screen: ViewId, view: ViewId, next: ViewId, first: ViewId) {
+  require kit.is_well_formed(),
+    kit.owns(screen, view),
+    kit.has_button(view, :replace_from(next, first))
+  require can_lie_within(kit, first, screen, none)
+  claim is_reached_screen(kit, next)
+
+  grafting.leaves_what_lies_within(kit, screen, first)
+  prove every route: Route, steps: Steps {
+    if top_of(history_after(kit, route)) == screen
+        and grafting.leaves(history_after(kit, route), first, first)
+        and kit.shows_after(steps.count, screen, view) {
+      can_be_reached(kit, next)
+    }
+  } by {
+    showing_can_happen(kit, steps.count, history_after(kit, route), screen, view)
+    grafting.pressing_can_happen(
+      kit,
+      showing(steps.count, history_after(kit, route), view),
+      view,
+      :replace_from(next, first),
+    )
+    prove top_of(
+      act(showing(steps.count, history_after(kit, route), view), :replace_from(next, first))
+    ) == next
+  }
+}
+
+// The history once this many `show` buttons have led to `view`.
+spec fn showing(steps: Int, history: History, view: ViewId) -> History {
+  if steps <= 0 { history } else { History { ..history, dialog: view } }
+}
+
+proof fn showing_can_happen(kit: Kit, steps: Int, history: History, screen: ViewId, view: ViewId) {
+  require can_happen(kit, history), top_of(history) == screen, kit.shows_after(steps, screen, view)
+  claim can_happen(kit, showing(steps, history, view))
+  decreases steps
+
+  if steps <= 0 { return }
+  prove every earlier: ViewId {
+    if kit.shows_after(steps - 1, screen, earlier) and kit.has_button(earlier, :show(view)) {
+      can_happen(kit, showing(steps, history, view))
+    }
+  } by {
+    showing_can_happen(kit, steps - 1, history, screen, earlier)
+    grafting.pressing_can_happen(kit, showing(steps - 1, history, earlier), earlier, :show(view))
   }
 }
 
@@ -205,6 +271,16 @@ proof fn history_is_in_tree(kit: Kit, tree: Tree, route: Route) {
   number = route.presses.last() else return
   history_is_in_tree(kit, tree, route.before_last())
   pressed_is_offered(kit, route.before_last(), number)
+  before = history_after(kit, route.before_last())
+  action = action_of(kit, before, number) else return
+  top = before.screens.size - 1
+  if action is :replace_from(next, first) and navigation.visit_for(before, action) is some(at) {
+    grafting.lower_part_can_happen(kit, before, top)
+    grafting.lies_within(kit, up_to(before, top), at, first, before.screens[top], none)
+    prove leads_to(kit, before.screens[top], next)
+  }
+
+  prove every screen in act(before, action).screens { tree.has(screen) } by { cases action }
 }
 
 spec fn is_reached_dialog(kit: Kit, view: ViewId) -> Bool {

@@ -1,7 +1,12 @@
 // Replacing a screen never makes it a return destination for its replacement. These claims hold
 // however many ways lead to the replacement, and whether a screen's button or a dialog's replaces.
+// Finishing a flow is the same, with its first screen as the one that's replaced.
+import ./grafting { can_leave }
 import ./kit { Kit, Steps, ViewId, owns_itself, owns_what_is_shown }
-import ./navigation { Route, action_of, beneath_top_of, can_lie_beneath, history_after, top_of }
+import ./navigation {
+  Route, action_of, beneath_top_of, can_land, can_lie_beneath, history_after, lands, top_of,
+  visit_for,
+}
 
 // A replacement takes over all that lay beneath the replaced screen, and nothing more.
 pub proof fn replacing_ends_the_visit(kit: Kit, route: Route, number: Int, replacement: ViewId) {
@@ -14,6 +19,37 @@ pub proof fn replacing_ends_the_visit(kit: Kit, route: Route, number: Int, repla
   claim after.dialog is none
 }
 
+// Finishing a flow removes its first screen's latest visit and all above it, and nothing more.
+pub proof fn finishing_ends_the_visits(
+  kit: Kit,
+  route: Route,
+  number: Int,
+  first: ViewId,
+  at: Int,
+) {
+  spec before = history_after(kit, route)
+  spec after = history_after(kit, route.then(number))
+  spec action = action_of(kit, before, number)
+
+  require 0 <= at < before.screens.size, before.screens[at] == first
+  require every later in at + 1..before.screens.size { before.screens[later] != first }
+
+  claim if action is some(:replace_from(screen, named)) and named == first {
+    after.screens == before.screens[..at] + [screen] and after.dialog is none
+  }
+
+  claim if action == :leave(first) and at > 0 {
+    after.screens == before.screens[..at] and after.dialog is none
+  }
+}
+
+spec fn turns_into(kit: Kit, replaced: ViewId, screen: ViewId) -> Bool {
+  kit.offers(replaced, :replace(screen)) or any view: ViewId {
+    kit.has_button(view, :replace_from(screen, replaced))
+      and can_leave(kit, view, replaced, replaced)
+  }
+}
+
 spec fn opens_after(kit: Kit, replacements: Int, opener: ViewId, screen: ViewId) -> Bool {
   claim if result {
     any first: ViewId { kit.offers(opener, :open(first)) }
@@ -23,7 +59,7 @@ spec fn opens_after(kit: Kit, replacements: Int, opener: ViewId, screen: ViewId)
 
   if replacements <= 0 { return kit.offers(opener, :open(screen)) }
   any replaced: ViewId {
-    opens_after(kit, replacements - 1, opener, replaced) and kit.offers(replaced, :replace(screen))
+    opens_after(kit, replacements - 1, opener, replaced) and turns_into(kit, replaced, screen)
   }
 }
 
@@ -46,6 +82,18 @@ pub proof fn only_openers_are_returned_to(kit: Kit, lower: ViewId, screen: ViewI
     }
   } by {
     dialog_is_owned(kit, route)
+    each_opens_the_next(kit, route)
+  }
+}
+
+// Nor does leaving a flow land inside it, unless that screen can begin the flow again.
+pub proof fn only_openers_are_left_for(kit: Kit, view: ViewId, first: ViewId, lower: ViewId) {
+  require kit.is_well_formed()
+  claim if can_land(kit, view, :leave(first), lower) { opens(kit, lower, first) }
+
+  prove every route: Route {
+    if lands(history_after(kit, route), :leave(first), lower) { opens(kit, lower, first) }
+  } by {
     each_opens_the_next(kit, route)
   }
 }
@@ -103,11 +151,13 @@ proof fn each_opens_the_next(kit: Kit, route: Route) {
     before = history_after(kit, route.before_last())
     top = before.screens[before.screens.size - 1]
 
-    // Only these two presses put a screen directly on top of another.
+    // Only these three presses put a screen directly on top of another.
     match action_of(kit, before, number) {
       some(:open(next)) => is_opened(kit, Steps { count: 0 }, top, next)
       some(:replace(next)) if before.screens.size > 1 =>
         opens_the_replacement(kit, before.screens[before.screens.size - 2], top, next)
+      some(:replace_from(next, first)) if visit_for(before, :leave(first)) is some(at) and at > 0 =>
+        opens_the_replacement(kit, before.screens[at - 1], first, next)
       else => {}
     }
   }
@@ -119,7 +169,7 @@ proof fn is_opened(kit: Kit, steps: Steps, opener: ViewId, screen: ViewId) {
 }
 
 proof fn opens_the_replacement(kit: Kit, opener: ViewId, replaced: ViewId, screen: ViewId) {
-  require opens(kit, opener, replaced), kit.offers(replaced, :replace(screen))
+  require opens(kit, opener, replaced), turns_into(kit, replaced, screen)
   claim opens(kit, opener, screen)
 
   prove every steps: Steps {
