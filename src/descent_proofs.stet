@@ -82,10 +82,7 @@ proof fn descent_misses_none(
   claim views.has(stack[at])
   decreases stack.size - at
 
-  if at < stack.size - 1 {
-    descent_misses_none(resolved, stop, views, stack, at + 1)
-    prove is_listed(resolved, stack[at], stack[at + 1])
-  }
+  if at < stack.size - 1 { descent_misses_none(resolved, stop, views, stack, at + 1) }
 }
 
 pub proof fn exact_is_listed(kit: Kit, resolved: [Returns]) {
@@ -106,10 +103,6 @@ proof fn each_step_is_listed(kit: Kit, resolved: [Returns], route: Route) {
   claim lists_each_step(resolved, stack_of(history_after(kit, route)))
 
   exact_is_listed(kit, resolved)
-  stack = stack_of(history_after(kit, route))
-  prove every at in 0..stack.size { is_listed(resolved, stack.get(at - 1), stack[at]) } by {
-    grafting.each_lies_on_the_one_before(kit, route, at)
-  }
 }
 
 pub proof fn descent_is_exact(
@@ -124,7 +117,6 @@ pub proof fn descent_is_exact(
     views.has(lower) == (lower == view or can_lie_within(kit, lower, view, stop))
   }
 
-  exact_is_listed(kit, resolved)
   descent_makes_up_none(kit, resolved, view, stop, views, views.size)
   prove every route: Route, lower: ViewId {
     every at in 0..stack_of(history_after(kit, route)).size {

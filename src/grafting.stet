@@ -52,15 +52,6 @@ pub spec fn up_to(history: History, at: Int) -> History {
   History { screens: history.screens[..at + 1], dialog: none }
 }
 
-proof fn only_the_top_is_new(before: History, action: Action, at: Int) {
-  spec after = act(before, action)
-
-  require before.screens.size > 0, 0 <= at < after.screens.size
-  require at < after.screens.size - 1 or after.dialog is not none
-
-  claim at < before.screens.size and up_to(before, at) == up_to(after, at) by { cases action }
-}
-
 pub proof fn lower_part_can_happen(kit: Kit, history: History, at: Int) {
   require can_happen(kit, history), 0 <= at < history.screens.size
   claim can_happen(kit, up_to(history, at))
@@ -81,14 +72,8 @@ proof fn lower_part_happened(kit: Kit, route: Route, at: Int) {
 
   decreases route.presses.size
 
-  if at == history.screens.size - 1 and history.dialog is none {
-    prove up_to(history, at) == history
-    return
-  }
+  if at == history.screens.size - 1 and history.dialog is none { return }
 
-  number = route.presses.last() else return
-  before = history_after(kit, route.before_last())
-  if action_of(kit, before, number) is some(action) { only_the_top_is_new(before, action, at) }
   lower_part_happened(kit, route.before_last(), at)
 }
 
@@ -111,16 +96,10 @@ proof fn press_ignores_the_base(base: History, before: History, action: Action, 
     or (after.screens.size <= before.screens.size
       and after == up_to(before, after.screens.size - 1))
 
-  match action {
-    :open(_) => prove grafted(base, after, at) == act(grafted(base, before, at), action)
-    :replace(_) => prove grafted(base, after, at) == act(grafted(base, before, at), action)
-    :replace_from(_, first) if visit_for(before, action) is some(visit) => {
-      moved = base.screens.size + visit - at - 1
-      prove grafted(base, before, at).screens[moved] == first
-      prove visit_for(grafted(base, before, at), action) == moved
-      prove grafted(base, after, at) == act(grafted(base, before, at), action)
-    }
-    else => {}
+  // These put a new screen on top. A `replace … from` that acts finds its visit above the kept one.
+  if action is :open(_) | :replace(_)
+      or (action is :replace_from(_, _) and visit_for(before, action) is not none) {
+    prove grafted(base, after, at) == act(grafted(base, before, at), action) by { cases action }
   }
 }
 
@@ -134,10 +113,7 @@ proof fn graft_can_happen(kit: Kit, base: History, route: Route, at: Int) {
 
   decreases route.presses.size
 
-  if at == history.screens.size - 1 and history.dialog is none {
-    prove grafted(base, history, at) == base
-    return
-  }
+  if at == history.screens.size - 1 and history.dialog is none { return }
 
   number = route.presses.last() else return
   before = history_after(kit, route.before_last())
@@ -155,7 +131,6 @@ proof fn graft_can_happen(kit: Kit, base: History, route: Route, at: Int) {
   } else {
     top = base.screens.size + history.screens.size - at - 2
     lower_part_can_happen(kit, moved, top)
-    prove grafted(base, history, at) == up_to(moved, top)
   }
 }
 
@@ -171,6 +146,7 @@ pub proof fn each_lies_on_the_one_before(kit: Kit, route: Route, at: Int) {
 
   claim can_lie_beneath(kit, stack_of(history).get(at - 1), stack_of(history)[at])
 
+  // Each screen was once the top of a history.
   if at < history.screens.size { lower_part_can_happen(kit, history, at) }
 }
 
@@ -224,7 +200,6 @@ pub proof fn routes_can_be_joined(kit: Kit, lower: Route, upper: Route, at: Int)
   claim stack_of(both) == stack_of(base) + stack_of(history)[at + 1..]
 
   kinds_are_right(kit, lower)
-  kinds_are_right(kit, upper)
   if at < history.screens.size { graft_can_happen(kit, base, upper, at) }
 }
 
@@ -258,12 +233,7 @@ proof fn deeper_by_route(
 
   claim can_lie_within(kit, lower, view, stop)
 
-  depth = stack_of(base).size - 2
-  prove lies_at(stack_of(base), depth, lower, stop)
-  if middle == view {
-    lies_within(kit, base, depth, lower, view, stop)
-    return
-  }
+  if middle == view { return }
 
   prove every route: Route {
     every at in 0..stack_of(history_after(kit, route)).size {
@@ -274,7 +244,6 @@ proof fn deeper_by_route(
     }
   } by {
     routes_can_be_joined(kit, first, route, at)
-    lies_within(kit, joined(kit, first, route, at), depth, lower, view, stop)
   }
 }
 
@@ -305,19 +274,6 @@ pub proof fn leaves_what_lies_within(kit: Kit, view: ViewId, first: ViewId) {
 
 pub proof fn lies_within_itself(kit: Kit, view: ViewId, stop: ViewId?) {
   claim can_lie_within(kit, view, view, stop) == can_be_reached(kit, view)
-
-  prove every route: Route {
-    if top_of(history_after(kit, route)) == view { can_lie_within(kit, view, view, stop) }
-  } by {
-    lies_within(
-      kit,
-      history_after(kit, route),
-      stack_of(history_after(kit, route)).size - 1,
-      view,
-      view,
-      stop,
-    )
-  }
 }
 
 // `leave` lands on whatever can lie beneath the screen that it leaves.
@@ -358,11 +314,6 @@ proof fn lands_by_routes(
   claim can_land(kit, view, :leave(named), beneath_top_of(base))
 
   at = visit_for(history, :leave(named)) else return
-  kinds_are_right(kit, below)
   kinds_are_right(kit, above)
   graft_can_happen(kit, base, above, at)
-  both = grafted(base, history, at)
-  prove both.screens[base.screens.size - 1] == first
-  prove visit_for(both, :leave(named)) == base.screens.size - 1
-  prove top_of(both) == view and lands(both, :leave(named), beneath_top_of(base))
 }

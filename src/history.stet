@@ -171,8 +171,6 @@ fn note_returns(places: Set<Place>, from: Size, edit resolved: List<Returns>) {
   claim resolved.size == (old resolved).size and are_noted(places, places.size, resolved)
 
   for at in from..places.size {
-    invariant resolved.size == (old resolved).size and are_noted(places, at, resolved)
-
     place = places.key_at(at)
     edit entry = resolved[Int(place.top())]
     if place.beneath() is some(screen) {
@@ -191,7 +189,6 @@ fn find_endings(kit: Kit, resolved: [Returns], edit acting: Set<Ending>) {
   claim every view: ViewId { has_endings_of(kit, resolved, view, acting) }
 
   for view: ViewId, _ in kit.views {
-    invariant every ending in acting { can_act(kit, ending) }
     invariant every earlier: ViewId {
       if Int(earlier) < Int(view) { has_endings_of(kit, resolved, earlier, acting) }
     }
@@ -244,9 +241,6 @@ fn follow_endings(kit: Kit, resolved: [Returns], acting: Set<Ending>, edit place
   claim every ending in acting { is_followed(resolved, ending, places) }
 
   for at in 0..acting.size {
-    invariant only_grew(old places, places) and every place in places { can_reach(kit, place) }
-    invariant every earlier in 0..at { is_followed(resolved, acting.key_at(earlier), places) }
-
     proof ending_reaches(kit, acting.key_at(at))
     take_over(resolved, acting.key_at(at), edit places)
   }
@@ -261,7 +255,6 @@ fn take_over(resolved: [Returns], ending: Ending, edit places: Set<Place>) {
 
   beneath = resolved[Int(ending.first)]
   for under in beneath.screens {
-    invariant only_grew(old places, places)
     invariant every place: Place {
       places.has(place)
         == ((old places).has(place)

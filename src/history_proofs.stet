@@ -109,9 +109,7 @@ proof fn descent_decides(
     entry = resolved[Int(view)]
     lower: ViewId? = if entry.can_be_first { none } else { entry.screens.key_at(0) }
     prove is_listed(resolved, lower, view)
-    grafting.lies_within_itself(kit, view, none)
     descent_makes_up_none(kit, resolved, view, none, views, views.size)
-    grafting.leaves_what_lies_within(kit, view, ending.first)
     return
   }
 
@@ -156,8 +154,6 @@ proof fn ending_reaches(kit: Kit, ending: Ending) {
         view,
         :replace_from(ending.screen, ending.first),
       )
-      prove place_of(act(history_after(kit, route), :replace_from(ending.screen, ending.first)))
-        == Place { under, screen: ending.screen }
     }
   }
 }
@@ -198,12 +194,6 @@ proof fn levels_are_listed(history: History, places: Set<Place>, resolved: [Retu
   require history.screens.size > 0, is_within(history, places)
   require every place in places { is_listed(resolved, place.beneath(), place.top()) }
   claim lists_each_step(resolved, stack_of(history))
-
-  prove every at, screen in history.screens {
-    is_listed(resolved, history.screens.get(at - 1), screen)
-  } by {
-    prove places.has(place_at(history, at))
-  }
 }
 
 proof fn press_stays_within(before: History, action: Action, places: Set<Place>) {
@@ -213,7 +203,7 @@ proof fn press_stays_within(before: History, action: Action, places: Set<Place>)
     places.has(Place { ..place_at(before, at), screen })
   }
 
-  claim is_within(act(before, action), places) by { cases action }
+  claim is_within(act(before, action), places)
 }
 
 // One of the first `count` places has `view` on top and `lower` directly beneath it.

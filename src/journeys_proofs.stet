@@ -199,9 +199,6 @@ proof fn ending_is_reached(kit: Kit, screen: ViewId, view: ViewId, next: ViewId,
       view,
       :replace_from(next, first),
     )
-    prove top_of(
-      act(showing(steps.count, history_after(kit, route), view), :replace_from(next, first))
-    ) == next
   }
 }
 
@@ -277,10 +274,7 @@ proof fn history_is_in_tree(kit: Kit, tree: Tree, route: Route) {
   if action is :replace_from(next, first) and navigation.visit_for(before, action) is some(at) {
     grafting.lower_part_can_happen(kit, before, top)
     grafting.lies_within(kit, up_to(before, top), at, first, before.screens[top], none)
-    prove leads_to(kit, before.screens[top], next)
   }
-
-  prove every screen in act(before, action).screens { tree.has(screen) } by { cases action }
 }
 
 spec fn is_reached_dialog(kit: Kit, view: ViewId) -> Bool {

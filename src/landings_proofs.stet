@@ -84,11 +84,6 @@ proof fn joined_comes_to(
   claim one_history_comes_to(kit, view, stop, beneath_top_of(base))
 
   grafting.routes_can_be_joined(kit, below, above, at)
-  both = grafting.joined(kit, below, above, at)
-  joint = stack_of(base).size - 1
-  prove lies_at(stack_of(both), joint, stack_of(both)[joint], stop)
-  prove stack_of(both).get(joint - 1) == beneath_top_of(base)
-  prove comes_to_in(both, stop, beneath_top_of(base))
 }
 
 proof fn back_to_lands(kit: Kit, view: ViewId, screen: ViewId) {
@@ -99,22 +94,6 @@ proof fn back_to_lands(kit: Kit, view: ViewId, screen: ViewId) {
   }
 
   one_history_will_do(kit, view, none, screen)
-  prove every route: Route, lower: ViewId? {
-    lands(history_after(kit, route), :back_to(screen), lower)
-      == (lower == screen and comes_to_in(history_after(kit, route), none, screen))
-  } by {
-    back_to_lands_in(history_after(kit, route), screen, lower)
-  }
-}
-
-proof fn back_to_lands_in(history: History, screen: ViewId, lower: ViewId?) {
-  require history.screens.size > 0
-  claim lands(history, :back_to(screen), lower)
-    == (lower == screen and comes_to_in(history, none, screen))
-
-  if visit_for(history, :back_to(screen)) is some(at) {
-    prove lies_at(stack_of(history), at + 1, stack_of(history)[at + 1], none)
-  }
 }
 
 proof fn leave_lands(kit: Kit, view: ViewId, named: ViewId?) {
@@ -156,7 +135,6 @@ proof fn leave_lands_after(kit: Kit, route: Route, view: ViewId, named: ViewId?,
 
   at = visit_for(history, :leave(named)) else return
   grafting.each_lies_on_the_one_before(kit, route, at)
-  prove can_leave(kit, view, named, history.screens[at])
 }
 
 proof fn plain_leave_leaves(kit: Kit, view: ViewId) {
@@ -207,8 +185,4 @@ proof fn missing_in(history: History, action: Action, named: ViewId) {
   require history.screens.size > 0, history.dialog != named, action.named_visit() == named
   claim (visit_for(history, action) is none)
     == ((top_of(history) != named or action is :back_to(_)) and comes_to_in(history, named, none))
-
-  stack = stack_of(history)
-  prove comes_to_in(history, named, none) == lies_at(stack, 0, stack[0], named)
-  if visit_for(history, action) is some(at) { prove stack[at] == named }
 }

@@ -66,10 +66,7 @@ fn missing_visits(kit: Kit, resolved: [Returns], view: ViewId) -> List<MissingVi
     == kit.views[view].buttons.filter(button => can_be_missing(kit, view, button.action))
 
   var cases = List<MissingVisit>()
-  for at, button in view.buttons {
-    invariant cases.map(case => case.button)
-      == kit.views[view].buttons[..at].filter(done => can_be_missing(kit, view, done.action))
-
+  for button in view.buttons {
     if landings.missing_visit(kit, resolved, view, button.action) is some(named) {
       cases.push(MissingVisit { view, button, named })
     }
