@@ -14,7 +14,7 @@ screen Welcome
 
 screen Sign in
   look form
-  Continue -> replace Explore
+  Continue -> restart Explore
   Forgot password -> open Reset password
 
 screen Reset password
@@ -23,6 +23,7 @@ screen Reset password
   Send link -> show Link sent
 
 dialog Link sent
+  Sign in -> back to Sign in
   Close -> close
 
 screen Explore
@@ -62,15 +63,16 @@ screen Dates
   look form
   journey Booking
   Back -> back
-  Continue -> replace Checkout
+  Continue -> open Checkout
 
 screen Checkout
   look list
   Back -> back
+  Cancel booking -> leave Dates
   Pay -> show Confirm payment
 
 dialog Confirm payment
-  Pay now -> replace Booked
+  Pay now -> replace Booked from Dates
   Cancel -> close
 
 screen Booked
@@ -99,6 +101,7 @@ screen Profile
   tabs Main
   Edit details -> open Your details
   Help -> open Help
+  Sign out -> restart Welcome
 
 screen Your details
   look form
@@ -106,7 +109,7 @@ screen Your details
   Save -> show Details saved
 
 dialog Details saved
-  Done -> close
+  Done -> leave
 
 screen Help
   Back -> back
