@@ -1,9 +1,9 @@
 # Notes
 
 ## Open questions about the spec
-- Flows inside flows can need billions of presses, which can't be printed in seconds. So a warning
-  shows a flow of more than 10,000 presses as "…" and its last press. Is that acceptable? No other
-  directions are shortened.
+- A journey's sheet has every dialog that its screens show, even one that the whole sheet has in
+  another row. `--routes --journey` lists that dialog's return routes too, so it can have more lines
+  than that journey has in plain `--routes`. Is that wanted, or should it have just those lines?
 
 ## Rules that must always hold
 1. A Back or Close button lists exactly the screens that can lie directly beneath its own in the
@@ -11,8 +11,8 @@
 2. Replacing a screen never makes it a return destination for its replacement, and finishing a flow
    never makes a removed screen one. Only another visit to it can be one.
 3. A tab bar link is drawn once, however many screens share it.
-4. Every screen and dialog is on the sheet once: a screen in its journey's row, and a dialog beneath
-   a screen that shows it.
+4. Every screen and dialog is on the whole sheet once: a screen in its journey's row, and a dialog
+   beneath a screen that shows it. On a journey's sheet, that goes for its screens and their dialogs.
 5. Every arrow leaves its own button and ends at the screen that the button leads to. It crosses no
    screen, and never runs along an arrow that goes elsewhere.
 6. A mistake in the kit file is reported with its line, and never turns into a wrong sheet. But a
@@ -23,6 +23,8 @@
 10. `leave` and `back to` list exactly the screens where some presses make them land, however long
     the history.
 11. The warning that a button's named visit can be missing is given just when some presses make it so.
+12. A journey's sheet has exactly the screens of that row of the whole sheet, in the same order.
+13. What `--journey` adds changes no sheet, list of routes or warning that's made without it.
 
 ## Other rules
 - "Replaced" means that visit. If Log in opens Sign up, which is replaced by Log in, which is replaced
@@ -31,6 +33,8 @@
   get there, unless a screen replaces itself. No kit is refused for it.
 - That warning is given at the replacement's Back, or else at a `leave` that removes just that screen.
   Of the screens that `replace … from` removes, it covers FIRST alone.
+- A warning shows a flow of more than 10,000 presses as "…" and its last press. No other directions
+  are shortened.
 - A dialog isn't in the history, so Back never leads to one. Any of its buttons dismisses it, and
   then acts on its owner, except that plain `back` and `close` only dismiss it.
 - Close is the same as Back: both go back one step.
@@ -67,6 +71,14 @@
 - All tab bars are merged into one on the sheet, where a link is a label, in any case, and its
   screen. It's spelled as on the first screen that has it. Each screen shows the numbers of its own
   tabs. A bar that no screen uses isn't drawn.
+- On a journey's sheet, a shared dialog is beneath its first owner in that journey.
+- There, a button that goes back still lists all its destinations, and has arrows to those that are
+  drawn. A tab whose screen isn't drawn has no arrow and no more words. A `replace … from` whose
+  screen isn't drawn says "to SCREEN", and then "ends FIRST".
+- The legend has just the kinds of arrow that are drawn. A button with no arrow keeps its color.
+- The whole sheet is at least 900 pixels wide. A journey's is as wide as its row, tab bar, legend or
+  heading needs, and its heading wraps as on the whole sheet.
+- The kit's warnings are printed even if `--journey` names no journey, before that error.
 - Arrows of one kind to one screen may merge.
 - Long names wrap, and are never cut off. On a Back button, the rest of a wrapped name is indented.
 - Lines end with LF or CR LF. Any other line break inside a line, such as a lone CR, is a mistake.
