@@ -90,6 +90,16 @@ pub fn group(kit: Kit, resolved: [Returns]) -> List<Journey> {
   journeys
 }
 
+// Returns the journey of that name as it's shown alone, which is with all the dialogs that its
+// screens show, even those that another row holds.
+pub fn pick(kit: Kit, journeys: [Journey], name: Str) -> Journey? {
+  key = unicode.name_key(name)
+  row = try journeys.first_where(row => row.is_reachable and unicode.name_key(row.name) == key)
+  var tucked = Set<ViewId>()
+  columns = tuck_dialogs(kit, row.columns.map(column => column.view), edit tucked)
+  Journey { ..row, columns }
+}
+
 // Also returns the dialogs that they hold.
 fn reached_journeys(kit: Kit, resolved: [Returns]) -> (List<Journey>, Set<ViewId>) {
   proved require kit.is_well_formed() and are_exact(kit, resolved)

@@ -246,3 +246,43 @@ test "what can't be reached never changes the rows of what can" (seed: u64) {
   expect reached_rows(kit).map(journey => describe(kit, journey))
     == group(tidied, history.resolve(tidied)).map(journey => describe(tidied, journey))
 }
+
+fn picked(source: Str, name: Str) -> Text? {
+  kit = parse.parse(source)
+  pick(kit, group(kit, history.resolve(kit)), name).map(journey => describe(kit, journey))
+}
+
+test "a journey is picked by its row's name, in any case" {
+  source = "screen A\n Go -> open B\nscreen B\n journey Café visit\n Go -> open C\nscreen C"
+  expect picked(source, "a") == "A: A"
+  expect picked(source, each("Café visit", "CAFE\u{301} VISIT")) == "Café visit: B C"
+  expect picked(source, each("B", "Café", "Cafe visit", "")) is none
+}
+
+test "the row of drafts is no journey, but a journey may have its name" {
+  expect picked("screen A\nscreen Draft", "Not reachable") is none
+  expect picked("screen A\nscreen Draft\n journey Later", "Later") is none
+  expect picked("screen A\n journey not reachable\nscreen Draft", "Not reachable")
+    == "not reachable: A"
+}
+
+test "a journey that's picked has the dialogs that it shares with an earlier row, once each" {
+  source = """
+    screen A
+      Ask -> show Sure
+      Go -> open B
+    screen B
+      journey Next
+      Go -> open C
+    screen C
+      Ask -> show Sure
+      Go -> open D
+    screen D
+      Ask -> show Really
+    dialog Sure
+      Yes -> show Really
+    dialog Really
+    """
+  expect picked(source, "A") == "A: A+Sure+Really"
+  expect picked(source, "Next") == "Next: B C+Sure+Really D"
+}
