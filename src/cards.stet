@@ -51,7 +51,8 @@ pub fn Lines.bottom(self, font: Font) -> Int {
 // The middle of the line that would come next on a card.
 fn Lines.next_y(self) -> Int { @y + @rows.size * pitch }
 
-// Where an arrow leaves a button. A Back button has one for each screen that it lists.
+// A place that a button leads to, and where its arrow leaves if that place is on the sheet. A Back
+// button has one for each screen that it lists.
 pub data Exit { target: ViewId, listed: Lines }
 
 // A button as it's drawn.
@@ -135,8 +136,15 @@ pub spec fn is_in_its_column(journey: Journey, card: Card) -> Bool {
     and card.is_tucked == (card.view != column.view)
 }
 
-// Returns a row's cards, each placed as if its column's corner were at 0, 0.
-pub fn measure(kit: Kit, resolved: [Returns], journey: Journey, row: Int) -> List<Card> {
+// Returns a row's cards, each placed as if its column's corner were at 0, 0. `drawn` has the views
+// that are on the sheet.
+pub fn measure(
+  kit: Kit,
+  resolved: [Returns],
+  drawn: Set<ViewId>,
+  journey: Journey,
+  row: Int,
+) -> List<Card> {
   proved require kit.is_well_formed() and are_exact(kit, resolved)
   claim every card in result {
     is_faithful(kit, card) and card.row == row and is_in_its_column(journey, card)
@@ -152,8 +160,8 @@ pub fn measure(kit: Kit, resolved: [Returns], journey: Journey, row: Int) -> Lis
 
   // A row's screens share their heights, so that an arrow can cross straight to the next one.
   screens = journey.columns.map(column => column.view).filter(view => view.kind is :screen)
-  ports_y = screens.map(view => head_of(kit, resolved, view).bottom).max() else 0
-  tallest_foot = screens.map(view => foot_height(kit, resolved, view)).max() else 0
+  ports_y = screens.map(view => head_of(kit, resolved, drawn, view).bottom).max() else 0
+  tallest_foot = screens.map(view => foot_height(kit, resolved, drawn, view)).max() else 0
   height = max(min_screen_height, ports_y + min_body_height + tallest_foot)
 
   var cards = List<Card>()
@@ -177,8 +185,8 @@ pub fn measure(kit: Kit, resolved: [Returns], journey: Journey, row: Int) -> Lis
       invariant cards.map(card => card.view) == before.map(card => card.view) + views[..at]
 
       card = match view.kind {
-        :screen => screen_card(kit, resolved, view, height, ports_y)
-        :dialog => dialog_card(kit, resolved, view)
+        :screen => screen_card(kit, resolved, drawn, view, height, ports_y)
+        :dialog => dialog_card(kit, resolved, drawn, view)
       }
 
       rect = Rect { ..card.rect, y }
@@ -196,6 +204,7 @@ data Stack { keys: List<Key> = [], bottom: Int }
 fn stack(
   kit: Kit,
   resolved: [Returns],
+  drawn: Set<ViewId>,
   view: ViewId,
   buttons: [Button],
   top: Int,
@@ -210,7 +219,7 @@ fn stack(
 
   var keys = List<Key>(), bottom = top
   for button in buttons {
-    key = key_below(kit, resolved, view, button, bottom, card_width - 2 * padding)
+    key = key_below(kit, resolved, drawn, view, button, bottom, card_width - 2 * padding)
     bottom = key.rect.bottom()
     keys.push(key)
   }
@@ -221,6 +230,7 @@ fn stack(
 fn key_below(
   kit: Kit,
   resolved: [Returns],
+  drawn: Set<ViewId>,
   view: ViewId,
   button: Button,
   top: Int,
@@ -239,7 +249,13 @@ fn key_below(
 
   var exits = List<Exit>(), remark: Lines? = none, next_y = label.next_y()
   if button.action.target() is some(target) {
-    exits.push(Exit { target, listed: Lines { y: label.y, rows: [] } })
+    var listed = Lines { y: label.y, rows: [] }
+    if not drawn.has(target) {
+      listed = Lines { y: next_y, rows: listing(kit, target, width) }
+      next_y = listed.next_y()
+    }
+
+    exits.push(Exit { target, listed })
     if button.action is :replace_from(_, first) {
       ends = Lines { y: next_y, rows: ending_of(kit, first, width) }
       next_y = ends.next_y()
@@ -279,7 +295,7 @@ table why_nowhere(is_reachable: Bool, can_find_nothing: Bool) -> Str {
   true  | false => "not in history"
 }
 
-// What a Back button of this width says about one of its destinations.
+// What a button of this width says about one of its destinations.
 fn listing(kit: Kit, target: ViewId, width: Int) -> List<Text> {
   Font.small.wrap("to {target.name}", width - 2 * list_indent)
 }
@@ -298,13 +314,14 @@ fn screen_title(kit: Kit, view: ViewId) -> Lines {
 }
 
 // A screen's Back buttons, which are below its title.
-fn head_of(kit: Kit, resolved: [Returns], view: ViewId) -> Stack {
+fn head_of(kit: Kit, resolved: [Returns], drawn: Set<ViewId>, view: ViewId) -> Stack {
   proved require kit.is_well_formed() and are_exact(kit, resolved)
 
   top = screen_title(kit, view).next_y() - 2
   stack(
     kit,
     resolved,
+    drawn,
     view,
     view.buttons.filter(button => button.action.move() is :back),
     top,
@@ -313,11 +330,11 @@ fn head_of(kit: Kit, resolved: [Returns], view: ViewId) -> Stack {
 }
 
 // A screen's other buttons. Its tabs aren't among them, since the sheet draws those just once.
-fn foot_of(kit: Kit, resolved: [Returns], view: ViewId, top: Int) -> Stack {
+fn foot_of(kit: Kit, resolved: [Returns], drawn: Set<ViewId>, view: ViewId, top: Int) -> Stack {
   proved require kit.is_well_formed() and are_exact(kit, resolved)
 
   buttons = view.buttons.filter(button => button.action.move() is not :back | :tab)
-  stack(kit, resolved, view, buttons, top, screen_width)
+  stack(kit, resolved, drawn, view, buttons, top, screen_width)
 }
 
 fn tabs_of(kit: Kit, view: ViewId) -> List<TabLink> {
@@ -333,20 +350,27 @@ fn tab_marks(links: [TabLink], top: Int) -> List<TabMark> {
   })
 }
 
-fn foot_height(kit: Kit, resolved: [Returns], view: ViewId) -> Int {
+fn foot_height(kit: Kit, resolved: [Returns], drawn: Set<ViewId>, view: ViewId) -> Int {
   proved require kit.is_well_formed() and are_exact(kit, resolved)
 
-  foot_of(kit, resolved, view, 0).bottom
+  foot_of(kit, resolved, drawn, view, 0).bottom
     + max(tabs_of(kit, view).size.ceil_div(tabs_per_line) * 2 * pitch, pitch)
 }
 
-fn screen_card(kit: Kit, resolved: [Returns], view: ViewId, height: Int, ports_y: Int) -> Card {
+fn screen_card(
+  kit: Kit,
+  resolved: [Returns],
+  drawn: Set<ViewId>,
+  view: ViewId,
+  height: Int,
+  ports_y: Int,
+) -> Card {
   proved require kit.has(:screen, view) and kit.is_well_formed() and are_exact(kit, resolved)
   claim result.view == view and is_faithful(kit, result)
 
-  head = head_of(kit, resolved, view)
-  foot_top = height - foot_height(kit, resolved, view)
-  foot = foot_of(kit, resolved, view, foot_top)
+  head = head_of(kit, resolved, drawn, view)
+  foot_top = height - foot_height(kit, resolved, drawn, view)
+  foot = foot_of(kit, resolved, drawn, view, foot_top)
   Card {
     view,
     kind: :screen,
@@ -364,13 +388,13 @@ fn screen_card(kit: Kit, resolved: [Returns], view: ViewId, height: Int, ports_y
   }
 }
 
-fn dialog_card(kit: Kit, resolved: [Returns], view: ViewId) -> Card {
+fn dialog_card(kit: Kit, resolved: [Returns], drawn: Set<ViewId>, view: ViewId) -> Card {
   proved require kit.has(:dialog, view) and kit.is_well_formed() and are_exact(kit, resolved)
   claim result.view == view and is_faithful(kit, result)
 
   title = title_of(kit, view, Side.right.align(pitch), dialog_width)
   top = title.next_y() - pitch / 2
-  buttons = stack(kit, resolved, view, view.buttons, top, dialog_width)
+  buttons = stack(kit, resolved, drawn, view, view.buttons, top, dialog_width)
   last_y = buttons.keys.last()?.rect.bottom() else top
   Card {
     view,

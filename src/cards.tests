@@ -3,7 +3,8 @@ import ./samples
 
 fn all_cards(kit: Kit) -> List<Card> {
   returns = history.resolve(kit)
-  journeys.group(kit, returns).flat_map(journey => measure(kit, returns, journey, row: 0))
+  drawn = Set.of(kit.ids())
+  journeys.group(kit, returns).flat_map(journey => measure(kit, returns, drawn, journey, row: 0))
 }
 
 test "a Back button lists its destinations in full, or says that it has none" {

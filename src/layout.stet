@@ -116,6 +116,7 @@ fn measure_cards(kit: Kit, resolved: [Returns], rows: [Journey]) -> Cards {
     each_view_has_a_column(kit, rows, view)
   }
 
+  drawn = Set.of(rows.flat_map(journey => journey.columns.flat_map(column => column.views())))
   var placed = Cards()
   for row, journey in rows {
     invariant are_right(kit, rows, placed)
@@ -127,7 +128,7 @@ fn measure_cards(kit: Kit, resolved: [Returns], rows: [Journey]) -> Cards {
       }
     }
 
-    for card in cards.measure(kit, resolved, journey, row) { placed[card.view] = card }
+    for card in cards.measure(kit, resolved, drawn, journey, row) { placed[card.view] = card }
   }
 
   placed

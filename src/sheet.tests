@@ -1,5 +1,6 @@
 // The rules of the sheet, tried on generated kits: from the file that's written to the SVG that the
 // user gets. None of these looks at the layout.
+import sim { Sim }
 import ./history
 import ./journeys
 import ./kit { Action, Kit, View, ViewId }
@@ -17,6 +18,22 @@ fn drawn(seed: u64) -> (Kit, Page) {
   returns = history.resolve(as_read)
   sheet = layout.arrange(as_read, returns, journeys.group(as_read, returns))
   (sample.kit, viewer.open(svg.draw(as_read, sheet)))
+}
+
+// The same for the sheet of one of its journeys.
+fn drawn_alone(seed: u64) -> (Kit, Page) {
+  sample = samples.random_sample(seed, max_screens: 10)
+  as_read = parse.parse(sample.source())
+  returns = history.resolve(as_read)
+  rows = journeys.group(as_read, returns)
+  name = rows[Sim.below(rows.count(row => row.is_reachable))].name
+  journey = journeys.pick(as_read, rows, name) else panic("the row is a journey")
+  (sample.kit, viewer.open(svg.draw(as_read, layout.arrange(as_read, returns, [journey]))))
+}
+
+// A test that calls this runs on both kinds of sheet.
+fn drawn_each_way(seed: u64) -> (Kit, Page) {
+  if each(false, true) { drawn_alone(seed) } else { drawn(seed) }
 }
 
 // No generated word is long enough to be broken.
@@ -116,30 +133,27 @@ fn key_labeled(frame: Group, label: Str) -> Area {
 }
 
 // Reads a Back button as a person would: each line that isn't indented begins another name, beside
-// the arrow that goes there.
-fn expect_listing(lines: [Words], leaving: [Arrow], frames: Map<Text, Group>, remark: Str) {
-  if leaving.is_empty() {
-    expect unwrapped(lines) == remark
-    return
-  }
-
+// the arrow that goes there if that screen is drawn.
+fn expect_listing(lines: [Words], names: [Text], leaving: [Arrow], frames: Map<Text, Group>) {
   var entries = List<List<Words>>()
   for line in lines {
     if line.at.x <= lines[0].at.x { entries.push([]) }
     entries[entries.size - 1].push(line)
   }
 
+  expect entries.map(entry => unwrapped(entry)).sorted() == names.map(name => "to {name}")
+  entries.retain(entry => frames.has(unwrapped(entry).trim_prefix("to ")))
   expect entries.map(entry => unwrapped(entry))
     == leaving.map(arrow => "to {arrow.destination(frames)}")
   for at, entry in entries { expect 0 < entry[0].at.y - leaving[at].tail.y < 8 }
 }
 
 test "each button has an arrow to each place that it leads, and Back names them" (seed: u64) {
-  (kit, page) = drawn(seed)
+  (kit, page) = drawn_each_way(seed)
   (frames, arrows, returns) = (frames_of(page), arrows_of(page), history.resolve(kit))
   var found = 0
   for id: ViewId, view in kit.views {
-    frame = frames[view.name]
+    frame = frames.get(view.name) else continue  // Which views are drawn is tested below.
     buttons = view.buttons.filter(button => button.action is not :tab(_))
     expect keys_of(frame).size == buttons.size
     for button in buttons {
@@ -147,15 +161,19 @@ test "each button has an arrow to each place that it leads, and Back names them"
       expect frame.outline().holds(key)
       expect frame.panels.has(Panel { class: "key {kind_of_arrow(button.action)}", area: key })
       leaving = arrows.filter(arrow => key.has_on_edge(arrow.tail)).sorted_by(arrow => arrow.tail.y)
+      names = destinations(kit, returns, id, button.action)
       expect leaving.map(arrow => arrow.destination(frames)).sorted()
-        == destinations(kit, returns, id, button.action)
+        == names.filter(name => frames.has(name))
       expect leaving.all(arrow => arrow.kind == kind_of_arrow(button.action))
       small_print = frame.words_in(key).filter(line => not line.is_bold)
+      elsewhere = names.filter(name => not frames.has(name)).map(name => "to {name}")
       match button.action {
-        :back | :back_to(_) | :leave(_) =>
-          expect_listing(small_print, leaving, frames, remark_for(returns, id, button.action))
-        :replace_from(_, first) => expect unwrapped(small_print) == "ends {kit.views[first].name}"
-        else => expect small_print.is_empty()
+        :back | :back_to(_) | :leave(_) if names.is_empty() =>
+          expect unwrapped(small_print) == remark_for(returns, id, button.action)
+        :back | :back_to(_) | :leave(_) => expect_listing(small_print, names, leaving, frames)
+        :replace_from(_, first) =>
+          expect unwrapped(small_print) == (elsewhere + ["ends {kit.views[first].name}"]).join(" ")
+        else => expect unwrapped(small_print) == elsewhere.join(" ")
       }
 
       found += leaving.size
@@ -166,7 +184,7 @@ test "each button has an arrow to each place that it leads, and Back names them"
 }
 
 test "each line of text stays inside its button and its outline" (seed: u64) {
-  (_, page) = drawn(seed)
+  (_, page) = drawn_each_way(seed)
   for group in page.of_class(["screen", "dialog", "tab", "row"]) {
     expect group.words.all(line => group.outline().holds(line.area()))
     for key in keys_of(group) {
@@ -176,7 +194,7 @@ test "each line of text stays inside its button and its outline" (seed: u64) {
 }
 
 test "an arrow stays on the page, and crosses no screen, dialog or tab" (seed: u64) {
-  (_, page) = drawn(seed)
+  (_, page) = drawn_each_way(seed)
   outlines = page.of_class(["screen", "dialog", "tab"]).map(group => group.outline())
   for arrow in arrows_of(page) {
     for at, leg in arrow.legs {
@@ -199,7 +217,7 @@ fn run_together(a: Area, b: Area) -> Bool {
 }
 
 test "an arrow never runs along one that goes elsewhere, or one of another kind" (seed: u64) {
-  (_, page) = drawn(seed)
+  (_, page) = drawn_each_way(seed)
   (frames, arrows) = (frames_of(page), arrows_of(page))
   purposes = arrows.map(arrow => (arrow.kind, arrow.destination(frames)))
   for at, arrow in arrows {
@@ -263,7 +281,7 @@ test "each view is drawn once, in its journey's row or beneath what shows it" (s
   expect bands.size == rows.size
   for row, journey in rows {
     band = bands[row]
-    expect unwrapped(band.words.filter(line => line.class == "name")) == journey.name
+    expect name_of(band) == journey.name
     expect page.area.holds(band.outline())
     for column in journey.columns {
       expect column.views().all(id => band.outline().holds(outlines[Int(id)]))
@@ -276,4 +294,43 @@ test "each view is drawn once, in its journey's row or beneath what shows it" (s
       }
     }
   }
+}
+
+fn name_of(band: Group) -> Text { unwrapped(band.words.filter(line => line.class == "name")) }
+
+fn journey_bands(page: Page) -> List<Group> {
+  page.of_class(["row"])
+    .filter(band => band.panels[0].class == "band" and name_of(band) != "Tab bar")
+}
+
+// Returns their titles from left to right.
+fn screens_in(page: Page, area: Area) -> List<Text> {
+  screens = page.of_class(["screen"]).filter(screen => area.holds(screen.outline()))
+  screens.sorted_by(screen => screen.outline().left).map(title_of)
+}
+
+test "a journey's sheet has just the screens of its row of the whole sheet, in order" (seed: u64) {
+  (whole, alone) = (drawn(seed).1, drawn_alone(seed).1)
+  [band] = journey_bands(alone) else panic("the sheet has one journey")
+  [row] = journey_bands(whole).filter(row => name_of(row) == name_of(band))
+    else panic("the whole sheet has that journey once")
+  expect screens_in(alone, band.outline()) == screens_in(whole, row.outline())
+  expect alone.of_class(["screen", "dialog"]).all(frame => band.outline().holds(frame.outline()))
+  expect alone.area.holds(band.outline())
+}
+
+test "a journey's sheet has just its screens' dialogs, each beneath its first owner" (seed: u64) {
+  (kit, page) = drawn_alone(seed)
+  frames = frames_of(page)
+  var shown = Set<Text>()
+  for name in screens_in(page, page.area) {
+    screen = kit.views.find_where(view => view.name == name) else panic("the kit has that screen")
+    owner = frames[name].outline()
+    beneath = Area { ..owner, top: owner.bottom, bottom: page.area.bottom }
+    for dialog in kit.dialogs_of(ViewId(screen)).map(id => kit.views[id].name) {
+      if shown.add(dialog) { expect beneath.holds(frames[dialog].outline()) }
+    }
+  }
+
+  expect page.of_class(["dialog"]).map(title_of).sorted() == shown.keys().sorted()
 }

@@ -31,7 +31,10 @@ pub fn draw(kit: Kit, sheet: Sheet) -> Text {
   parts.push(arrows.legend(sheet.legend, margin, sheet.legend_y))
 
   var styles: List<Html> = [style]
-  if sheet.legend.has(:restart) { styles.push(restart_style) }
+  if sheet.cards.any((_, card) => card.keys.any(key => key.button.action is :restart(_))) {
+    styles.push(restart_style)
+  }
+
   view_box = "0 0 {sheet.width} {sheet.height}"
   page: Html = """
     <svg xmlns="http://www.w3.org/2000/svg" width="{sheet.width}" height="{sheet.height}" viewBox="{view_box}">
@@ -115,6 +118,10 @@ fn draw_key(key: Key) -> Html {
   } else {
     middle = key.rect.x + key.rect.width / 2
     parts.push(text("label centered", :label, middle, key.label))
+    for exit in key.exits {
+      parts.push(text("label centered", :small, middle, exit.listed))
+    }
+
     if key.remark is some(remark) { parts.push(text("label centered", :small, middle, remark)) }
   }
 

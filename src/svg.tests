@@ -9,6 +9,13 @@ fn picture(source: Str) -> Text {
   draw(kit, layout.arrange(kit, returns, journeys.group(kit, returns)))
 }
 
+fn journey_picture(name: Str, source: Str) -> Text {
+  kit = parse.parse(source)
+  returns = history.resolve(kit)
+  journey = journeys.pick(kit, journeys.group(kit, returns), name) else panic("it's a journey")
+  draw(kit, layout.arrange(kit, returns, [journey]))
+}
+
 // The contents of each text element, in order.
 fn wording(svg: Str) -> List<Text> {
   var parts = svg.split_text("</text>").list()
@@ -179,4 +186,61 @@ test "a tab that only a draft has is still drawn" {
 test "names can't break out of the markup" {
   svg = picture("kit </title><script>\nscreen <b> & \u{ffff}")
   expect not svg.contains("<script>") and svg.contains("&lt;b&gt; &amp; \u{fffd}")
+}
+
+fn arrow_kinds(svg: Str) -> List<Text> {
+  viewer.open(svg).of_class(["arrow"]).map(arrow => "{arrow.class.trim_prefix("arrow ")}")
+}
+
+test "a button that leads out of a journey names its screen, and has no arrow" {
+  svg = journey_picture(
+    "Buying",
+    """
+      screen Home
+        Go -> open Cart
+        Help -> open Help
+      screen Help
+      screen Cart
+        journey Buying
+        Ask -> open Help
+        Next -> open Pay
+      screen Pay
+        Swap -> replace Help
+        Finish -> replace Home from Cart
+        Log out -> restart Home
+      """,
+  )
+  expect wording(svg)
+    .join("|")
+    .ends_with(
+      "|2 screens|Cart|Ask|to Help|Next|Pay|Swap|to Help|Finish|to Home|ends Cart|Log out|to Home"
+        + "|Opens a screen"
+    )
+  expect arrow_kinds(svg) == ["open"]
+
+  // The restart button needs its color, though no arrow has it.
+  expect svg.contains(".key.restart")
+}
+
+test "on a journey's sheet, Back and Close still list the screens that aren't drawn" {
+  svg = journey_picture(
+    "Buying",
+    """
+      screen Home
+        Go -> open Cart
+        Sync -> show Offline
+      screen Cart
+        journey Buying
+        Back -> back
+        Sync -> show Offline
+      dialog Offline
+        Close -> close
+      """,
+  )
+  expect wording(svg)
+    .join("|")
+    .ends_with(
+      "|1 screen|Cart|Back|to Home|Sync|Offline|Close|to Home|to Cart|Shows a dialog|Goes back"
+    )
+  expect arrow_kinds(svg) == ["show", "back"]
 }

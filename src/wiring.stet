@@ -3,7 +3,7 @@
 // Arrows run up and down in gutters, and across in channels. Gutter n is to the left of column n,
 // and channel n is above row n. An arrow leaves its button into a gutter. If its target isn't
 // beside that gutter, it crosses over in a channel: the one below the target's row if it comes
-// from further down, and otherwise the one above.
+// from further down, and otherwise the one above. No arrow leads to a screen that has no card.
 import ./cards { Card, Key, Rect, Side, pitch }
 import ./kit { Move, TabLink, ViewId }
 import ./lanes { Demand, Lanes, Span }
@@ -45,7 +45,7 @@ pub fn plan(cards: Cards, tab_links: [TabLink]) -> List<Wire> {
 
   // The tab bar is above the rows, and its arrows come down the first gutter.
   for at, link in tab_links {
-    target = cards[link.target]
+    target = cards.get(link.target) else continue
     bundle = Bundle { target: link.target, move: :tab, entry: entry_from(0, 0, target) }
     way: Way = if bundle.entry is :top { :by_channel(target.row) } else { :by_gutter }
     wires.push(Wire { source: :tab(at), gutter: 0, bundle, way })
@@ -80,7 +80,7 @@ fn wires_from(card: Card, cards: Cards) -> List<Wire> {
         == leaving(card.keys[..at])
           + key.exits[..number].map(done => (key.button.action.move(), done.target))
 
-      target = cards[exit.target]
+      target = cards.get(exit.target) else continue
       bundle = Bundle {
         target: exit.target,
         move: key.button.action.move(),
