@@ -19,7 +19,8 @@ pub const band_padding = 22
 // The strip of the sheet that holds a journey, or the tab bar.
 pub data Band { rect: Rect, name: Lines, caption: Text, is_reachable: Bool = true }
 
-pub data Tab { link: TabLink, rect: Rect }
+// A link has the same number on every sheet of its kit.
+pub data Tab { link: TabLink, number: Int, rect: Rect }
 
 pub data Sheet {
   width: Int,
@@ -70,14 +71,17 @@ pub fn arrange(kit: Kit, resolved: [Returns], rows: [Journey]) -> Sheet {
   var placed = measure_cards(kit, resolved, rows)
   spec measured = placed
 
+  all_links = kit.tab_links()
+  numbers = tab_numbers(all_links, placed)
+  links = numbers.map(number => all_links[number - 1])
+
   // The lanes that the arrows need set the height of each channel, and then the width of each
   // gutter.
-  links = kit.tab_links()
   wires = wiring.plan(placed, links)
   var grid = Grid { channels: wiring.channel_lanes(wires, placed) }
   var bands = List<Band>(), y = (legend_y + 2 * pitch).round_up(pitch)
   if not links.is_empty() {
-    band = place_tabs(links, y, edit grid)
+    band = place_tabs(links, wires.count(wire => wire.bundle.move is :tab), y, edit grid)
     y = band.rect.bottom() + pitch
     bands.push(band)
   }
@@ -90,7 +94,12 @@ pub fn arrange(kit: Kit, resolved: [Returns], rows: [Journey]) -> Sheet {
   legend_right = margin + legend.sum(width_in_legend)
   width = max(min_width, max(right, legend_right) + margin)
   for edit band in bands { band.rect.width = width - 2 * margin }
-  tabs = List.filled_by(links.size, at => Tab { link: links[at], rect: grid.tabs[at] })
+  tabs = List.filled_by(links.size, at => Tab {
+    link: links[at],
+    number: numbers[at],
+    rect: grid.tabs[at],
+  })
+
   prove tabs.map(tab => tab.link) == links
   proof moving_keeps_the_arrows(measured, placed, links)
   Sheet {
@@ -134,8 +143,17 @@ fn measure_cards(kit: Kit, resolved: [Returns], rows: [Journey]) -> Cards {
   placed
 }
 
+// Returns the numbers, from 1, of the links that some card has a mark for.
+fn tab_numbers(links: [TabLink], placed: Cards) -> List<Int> {
+  List.filled_by(links.size, at => at + 1).filter(number => is_marked(placed, links[number - 1]))
+}
+
+fn is_marked(placed: Cards, link: TabLink) -> Bool {
+  placed.any((_, card) => card.tab_marks.any(mark => mark.link.is_same_as(link)))
+}
+
 // Lines up the tabs as if the first column began at 0. The band that it returns has no width yet.
-fn place_tabs(links: [TabLink], y: Int, edit grid: Grid) -> Band {
+fn place_tabs(links: [TabLink], arrow_count: Int, y: Int, edit grid: Grid) -> Band {
   var x = 0
   for link in links {
     rect = Rect {
@@ -149,7 +167,7 @@ fn place_tabs(links: [TabLink], y: Int, edit grid: Grid) -> Band {
     x = rect.right() + 6
   }
 
-  height = (grid.tabs[0].bottom() + wiring.tab_drop(links.size) - y).round_up(pitch)
+  height = (grid.tabs[0].bottom() + wiring.tab_drop(arrow_count) - y).round_up(pitch)
   Band {
     rect: Rect { x: margin, y, width: 0, height },
     name: Lines { y: y + 2 * pitch + 2, rows: ["Tab bar"] },

@@ -253,7 +253,7 @@ test "each tab link is drawn once, and each screen shows the numbers of its own"
   expect links.values().sorted() == written.keys().sorted() and arrows.size == written.size
   for view in kit.views {
     frame = frames[view.name]
-    numbers = frame.dots.flat_map(dot => frame.words_in(Area.between(dot, dot).grown(9)))
+    numbers = tab_numbers_on(frame)
     expect numbers.map(number => links[number.text]) == tab_links_of(kit, view)
     for number in numbers {
       expect number.class.starts_with("label") == links[number.text].ends_with("-> {view.name}")
@@ -333,4 +333,37 @@ test "a journey's sheet has just its screens' dialogs, each beneath its first ow
   }
 
   expect page.of_class(["dialog"]).map(title_of).sorted() == shown.keys().sorted()
+}
+
+fn tab_numbers_on(frame: Group) -> List<Words> {
+  frame.dots.flat_map(dot => frame.words_in(Area.between(dot, dot).grown(9)))
+}
+
+// Returns each tab's number and label, and the screens that its arrows lead to.
+fn tabs_on(page: Page) -> List<(Text, Text, List<Text>)> {
+  (frames, arrows) = (frames_of(page), arrows_of(page))
+  page.of_class(["tab"]).map(tab => {
+    leaving = arrows.filter(arrow => tab.outline().has_on_edge(arrow.tail))
+    (tab.words[0].text, title_of(tab), leaving.map(arrow => arrow.destination(frames)))
+  })
+}
+
+test "a journey's sheet has those tabs of the whole sheet that its screens show" (seed: u64) {
+  (whole, alone) = (drawn(seed).1, drawn_alone(seed).1)
+  (all_frames, frames) = (frames_of(whole), frames_of(alone))
+  var shown = Set<Text>()
+  for name, frame in frames {
+    numbers = tab_numbers_on(frame).map(number => (number.text, number.class))
+    expect numbers == tab_numbers_on(all_frames[name]).map(number => (number.text, number.class))
+    shown.extend(numbers.map(number => number.0))
+  }
+
+  expected = tabs_on(whole)
+    .filter(((number, _, _)) => shown.has(number))
+    .map(((number, label, screens)) => (number, label, screens.filter(name => frames.has(name))))
+  expect tabs_on(alone) == expected
+  expect arrows_of(alone).count(arrow => arrow.kind == "tab") == expected.sum(tab => tab.2.size)
+  expect alone.of_class(["row"]).size == if shown.is_empty() { 1 } else { 2 }
+  expect alone.of_class(["tab"])
+    .all(tab => alone.of_class(["row"])[0].outline().holds(tab.outline()))
 }

@@ -25,7 +25,7 @@ pub fn draw(kit: Kit, sheet: Sheet) -> Text {
     text("muted", :subheading, margin, sheet.subheading),
   ]
   for band in sheet.bands { parts.push(draw_band(band)) }
-  for at, tab in sheet.tabs { parts.push(draw_tab(tab, at)) }
+  for tab in sheet.tabs { parts.push(draw_tab(tab)) }
   for _, card in sheet.cards { parts.push(draw_card(kit, card, sheet.tabs)) }
   for arrow in sheet.arrows { parts.push(arrows.draw(arrow.move, arrow.points)) }
   parts.push(arrows.legend(sheet.legend, margin, sheet.legend_y))
@@ -54,7 +54,7 @@ fn draw_band(band: Band) -> Html {
   ])
 }
 
-fn tab_number(at: Int, x: Int, y: Int, is_current: Bool) -> Html {
+fn tab_number(number: Int, x: Int, y: Int, is_current: Bool) -> Html {
   Html.join([
     circle(if is_current { "ink" } else { "wire" }, x, y, 9),
     line_of_text(
@@ -62,16 +62,16 @@ fn tab_number(at: Int, x: Int, y: Int, is_current: Bool) -> Html {
       :label,
       x,
       y,
-      "{at + 1}",
+      "{number}",
     ),
   ])
 }
 
-fn draw_tab(tab: Tab, at: Int) -> Html {
+fn draw_tab(tab: Tab) -> Html {
   middle = tab.rect.height / 2
   group_at("tab", tab.rect.x, tab.rect.y, [
     rounded("outline", Rect { ..tab.rect, x: 0, y: 0 }, 10),
-    tab_number(at, 18, middle, is_current: true),
+    tab_number(tab.number, 18, middle, is_current: true),
     line_of_text("title", :title, tab_label_x, middle, tab.link.label),
   ])
 }
@@ -96,9 +96,9 @@ fn draw_card(kit: Kit, card: Card, tabs: [Tab]) -> Html {
   parts.push(text("title centered", :title, middle, card.title))
   for key in card.keys { parts.push(draw_key(key)) }
   for mark in card.tab_marks {
-    at = tabs.find_where(tab => tab.link.is_same_as(mark.link))
+    tab = tabs.first_where(tab => tab.link.is_same_as(mark.link))
       else panic("the tab bar has every link")
-    parts.push(tab_number(at, mark.x, mark.y, is_current: mark.link.target == card.view))
+    parts.push(tab_number(tab.number, mark.x, mark.y, is_current: mark.link.target == card.view))
   }
 
   group_at(card.kind.name, card.rect.x, card.rect.y, parts)

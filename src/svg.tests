@@ -244,3 +244,29 @@ test "on a journey's sheet, Back and Close still list the screens that aren't dr
     )
   expect arrow_kinds(svg) == ["show", "back"]
 }
+
+const two_bars = """
+  tabs Guest
+    Shop -> A
+    Help -> B
+  tabs Member
+    Me -> C
+    HELP -> B
+  screen A
+    tabs Guest
+    Join -> open C
+  screen B
+  screen C
+    tabs Member
+  """
+
+test "a journey's tab bar has just its own links, numbered and spelled as on the whole sheet" {
+  svg = journey_picture("C", two_bars)
+  expect wording(svg).join("|").ends_with("|1 screen|2|Help|3|Me|C|3|2|Switches tab")
+  expect arrow_kinds(svg) == ["tab"]
+}
+
+test "a journey whose screens have no tabs has no tab bar, even if a tab leads to it" {
+  svg = journey_picture("B", two_bars)
+  expect wording(svg)[2..] == ["B", "1 screen", "B"] and arrow_kinds(svg) == []
+}

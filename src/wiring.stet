@@ -16,8 +16,9 @@ type Entry = side(Side) | top
 // Arrows of one kind that arrive at the same spot merge as soon as they meet.
 pub data Bundle { target: ViewId, move: Move, entry: Entry }
 
-// A button's point is measured from the corner of its card. A tab is known by its position.
-type Source = button(ViewId, Point) | tab(Int)
+// A button's point is measured from the corner of its card. A tab is known by its position, and its
+// arrow goes down by `drop` before it turns.
+type Source = button(ViewId, Point) | tab(at: Int, drop: Int)
 
 pub data Wire { source: Source, gutter: Int, bundle: Bundle, way: Way }
 
@@ -48,7 +49,7 @@ pub fn plan(cards: Cards, tab_links: [TabLink]) -> List<Wire> {
     target = cards.get(link.target) else continue
     bundle = Bundle { target: link.target, move: :tab, entry: entry_from(0, 0, target) }
     way: Way = if bundle.entry is :top { :by_channel(target.row) } else { :by_gutter }
-    wires.push(Wire { source: :tab(at), gutter: 0, bundle, way })
+    wires.push(Wire { source: :tab(at, tab_drop(wires.size)), gutter: 0, bundle, way })
   }
 
   for at in 0..cards.size {
@@ -158,9 +159,9 @@ fn Wire.origin(self, cards: Cards, grid: Grid) -> Point {
       x: cards[view].rect.x + point.x,
       y: cards[view].rect.y + point.y,
     }
-    :tab(at) => Point {
+    :tab(at, drop) => Point {
       x: grid.tabs[at].x + grid.tabs[at].width / 2,
-      y: grid.tabs[at].bottom() + tab_drop(at),
+      y: grid.tabs[at].bottom() + drop,
     }
   }
 }
@@ -284,7 +285,7 @@ fn Wire.arrow(self, cards: Cards, grid: Grid) -> Arrow {
     }
   }
 
-  if @source is :tab(at) {
+  if @source is :tab(at, _) {
     points.insert(0, Point { x: start.x, y: grid.tabs[at].bottom() })
   }
 
