@@ -48,6 +48,8 @@ pub fn Lines.bottom(self, font: Font) -> Int {
   @y + @rows.size * font.line_height - font.line_height / 2
 }
 
+pub fn Lines.width(self, font: Font) -> Int { @rows.map(row => font.width(row)).max() else 0 }
+
 // The middle of the line that would come next on a card.
 fn Lines.next_y(self) -> Int { @y + @rows.size * pitch }
 

@@ -11,10 +11,13 @@ import ./lettering { Font }
 import ./wiring { Arrow, Cards, Grid }
 
 pub const margin = 3 * pitch
-const min_width = 900
+const min_whole_width = 900
+const max_heading_width = min_whole_width - 2 * margin
 const name_width = 150
 pub const tab_label_x = 34
 pub const band_padding = 22
+
+pub type Scope = whole_kit | one_journey
 
 // The strip of the sheet that holds a journey, or the tab bar.
 pub data Band { rect: Rect, name: Lines, caption: Text, is_reachable: Bool = true }
@@ -51,19 +54,16 @@ spec fn is_in_its_row(rows: [Journey], card: Card) -> Bool {
   rows.get(card.row) is some(journey) and cards.is_in_its_column(journey, card)
 }
 
-pub fn arrange(kit: Kit, resolved: [Returns], rows: [Journey]) -> Sheet {
+pub fn arrange(kit: Kit, resolved: [Returns], rows: [Journey], scope: Scope = :whole_kit) -> Sheet {
   proved require kit.is_well_formed() and are_exact(kit, resolved) and are_complete(kit, rows)
   claim is_faithful(kit, result)
   claim every _, card in result.cards { is_in_its_row(rows, card) }
 
-  heading = Lines {
-    y: margin + pitch,
-    rows: Font.heading.wrap(kit.title(), min_width - 2 * margin),
-  }
+  heading = Lines { y: margin + pitch, rows: Font.heading.wrap(kit.title(), max_heading_width) }
 
   subheading = Lines {
     y: heading.bottom(:heading) + pitch,
-    rows: Font.subheading.wrap(summary(kit, rows), min_width - 2 * margin),
+    rows: Font.subheading.wrap(summary(kit, rows), max_heading_width),
   }
 
   legend_y = subheading.bottom(:subheading) + 20
@@ -92,6 +92,11 @@ pub fn arrange(kit: Kit, resolved: [Returns], rows: [Journey]) -> Sheet {
 
   legend = Move.all.filter(move => wires.any(wire => wire.bundle.move == move))
   legend_right = margin + legend.sum(width_in_legend)
+  min_width = match scope {
+    :whole_kit => min_whole_width
+    :one_journey => max(heading.width(:heading), subheading.width(:subheading)) + 2 * margin
+  }
+
   width = max(min_width, max(right, legend_right) + margin)
   for edit band in bands { band.rect.width = width - 2 * margin }
   tabs = List.filled_by(links.size, at => Tab {
@@ -116,6 +121,10 @@ pub fn arrange(kit: Kit, resolved: [Returns], rows: [Journey]) -> Sheet {
   }
 }
 
+fn views_in(rows: [Journey]) -> List<ViewId> {
+  rows.flat_map(journey => journey.columns.flat_map(column => column.views()))
+}
+
 fn measure_cards(kit: Kit, resolved: [Returns], rows: [Journey]) -> Cards {
   proved require kit.is_well_formed() and are_exact(kit, resolved) and are_complete(kit, rows)
   claim are_right(kit, rows, result)
@@ -125,7 +134,7 @@ fn measure_cards(kit: Kit, resolved: [Returns], rows: [Journey]) -> Cards {
     each_view_has_a_column(kit, rows, view)
   }
 
-  drawn = Set.of(rows.flat_map(journey => journey.columns.flat_map(column => column.views())))
+  drawn = Set.of(views_in(rows))
   var placed = Cards()
   for row, journey in rows {
     invariant are_right(kit, rows, placed)
@@ -224,9 +233,10 @@ fn place_columns(rows: [Journey], edit placed: Cards, edit grid: Grid) -> Int {
 }
 
 fn summary(kit: Kit, rows: [Journey]) -> Text {
+  views = views_in(rows)
   counts = [
-    kit.count(:screen).with_noun("screen", "screens"),
-    kit.count(:dialog).with_noun("dialog", "dialogs"),
+    views.count(view => view.kind is :screen).with_noun("screen", "screens"),
+    views.count(view => view.kind is :dialog).with_noun("dialog", "dialogs"),
     rows.count(journey => journey.is_reachable).with_noun("journey", "journeys"),
   ].join(" · ")
   if kit.about.is_empty() { counts } else { "{kit.about}\n{counts}" }

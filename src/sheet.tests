@@ -28,7 +28,8 @@ fn drawn_alone(seed: u64) -> (Kit, Page) {
   rows = journeys.group(as_read, returns)
   name = rows[Sim.below(rows.count(row => row.is_reachable))].name
   journey = journeys.pick(as_read, rows, name) else panic("the row is a journey")
-  (sample.kit, viewer.open(svg.draw(as_read, layout.arrange(as_read, returns, [journey]))))
+  sheet = layout.arrange(as_read, returns, [journey], :one_journey)
+  (sample.kit, viewer.open(svg.draw(as_read, sheet)))
 }
 
 // A test that calls this runs on both kinds of sheet.
@@ -366,4 +367,11 @@ test "a journey's sheet has those tabs of the whole sheet that its screens show"
   expect alone.of_class(["row"]).size == if shown.is_empty() { 1 } else { 2 }
   expect alone.of_class(["tab"])
     .all(tab => alone.of_class(["row"])[0].outline().holds(tab.outline()))
+}
+
+test "the heading and the legend stay on the page" (seed: u64) {
+  (_, page) = drawn_each_way(seed)
+  for line in page.heading + page.of_class(["legend"])[0].words {
+    expect page.area.holds(line.area())
+  }
 }

@@ -13,7 +13,7 @@ fn journey_picture(name: Str, source: Str) -> Text {
   kit = parse.parse(source)
   returns = history.resolve(kit)
   journey = journeys.pick(kit, journeys.group(kit, returns), name) else panic("it's a journey")
-  draw(kit, layout.arrange(kit, returns, [journey]))
+  draw(kit, layout.arrange(kit, returns, [journey], :one_journey))
 }
 
 // The contents of each text element, in order.
@@ -269,4 +269,37 @@ test "a journey's tab bar has just its own links, numbered and spelled as on the
 test "a journey whose screens have no tabs has no tab bar, even if a tab leads to it" {
   svg = journey_picture("B", two_bars)
   expect wording(svg)[2..] == ["B", "1 screen", "B"] and arrow_kinds(svg) == []
+}
+
+test "a journey's heading has the kit's name and description, and counts what's drawn" {
+  svg = journey_picture(
+    "Buying",
+    """
+      kit Shop
+      about Small
+      screen Home
+        Go -> open Cart
+        Sync -> show Offline
+        Tip -> show Hint
+      screen Cart
+        journey Buying
+        Next -> open Pay
+      screen Pay
+        Sync -> show Offline
+      dialog Offline
+      dialog Hint
+      screen Draft
+      """,
+  )
+  expect wording(svg)[..3] == ["Shop", "Small", "2 screens · 1 dialog · 1 journey"]
+}
+
+test "a journey's sheet is only as wide as its row or its heading needs" {
+  expect viewer.open(picture("screen A")).area.right == 900
+  expect viewer.open(journey_picture("A", "screen A")).area.right == 544
+
+  page = viewer.open(journey_picture("A", "{each("kit", "about")}{" Wide".repeat(40)}\nscreen A"))
+  expect 544 < page.area.right <= 900
+  expect page.heading.size > 2
+  expect page.heading.all(line => line.area().right <= page.of_class(["row"])[0].outline().right)
 }

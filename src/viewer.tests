@@ -57,7 +57,7 @@ pub data Group {
   dots: List<Spot> = [],
 }
 
-pub data Page { area: Area, groups: List<Group> = [] }
+pub data Page { area: Area, heading: List<Words> = [], groups: List<Group> = [] }
 
 pub fn Page.of_class(self, classes: [Str]) -> List<Group> {
   @groups.filter(group => classes.has(group.class.cut(' ').0))
@@ -87,6 +87,8 @@ pub fn open(svg: Str) -> Page {
         page.groups.push(Group { class: class_of(tag) })
       }
       :end(name) if name == "g" => depth -= 1
+      :start(tag) if depth == 0 and tag.name == "text" =>
+        page.heading.push(words_of(tag, tokens[at + 1], Spot { x: 0, y: 0 }))
       :start(tag) if depth == 1 =>
         page.groups[page.groups.size - 1].add(tag, tokens[at + 1], origin)
       else => {}
