@@ -3,8 +3,9 @@ import cli
 import io
 import system
 import ./history
-import ./journeys
-import ./layout
+import ./journeys { Journey }
+import ./kit { Kit }
+import ./layout { Scope }
 import ./parse
 import ./report
 import ./svg
@@ -15,9 +16,12 @@ data Options {
   kit: cli.FileOrDash,  // the kit file, or - for standard input
   out: cli.File?,       // save to this file instead of printing
   routes: Bool,         // list the journeys and return routes as text, instead of drawing
+  journey: Text?,       // draw or list just the journey of this name
 }
 
-Options is cli.Cli { kit as "KIT", out as "-o --out FILE" }
+Options is cli.Cli {
+  kit as "KIT", out as "-o --out FILE", journey as "--journey NAME"
+}
 
 table Exit    | code: u8 {
   bad_kit     | 1
@@ -57,6 +61,16 @@ fn check_destination(options: Options, source: Str) {
   }
 }
 
+fn chosen_rows(kit: Kit, take rows: List<Journey>, wanted: Str?) -> List<Journey> {
+  name = wanted else return rows
+  if journeys.pick(kit, rows, name) is some(journey) { return [journey] }
+  names = rows.filter(row => row.is_reachable).map(row => "'{row.name}'").join(", ")
+  fail Failure {
+    exit: :bad_input,
+    message: "there is no journey called '{name}'. The kit's journeys are: {names}",
+  }
+}
+
 fn run(options: Options) {
   // Nothing is written for a kit with a mistake, or before --out has been checked.
   claim before io.save_or_print(_, _) { parse.parse returned _ and check_destination returned _ }
@@ -72,11 +86,12 @@ fn run(options: Options) {
     io.print_error("screenflow: line {warning.line}: warning: {warning.message}")
   }
 
-  rows = journeys.group(kit, returns)
+  rows = chosen_rows(kit, journeys.group(kit, returns), options.journey)
   output = if options.routes {
     report.routes(kit, returns, rows)
   } else {
-    svg.draw(kit, layout.arrange(kit, returns, rows))
+    scope: Scope = if options.journey is none { :whole_kit } else { :one_journey }
+    svg.draw(kit, layout.arrange(kit, returns, rows, scope))
   }
 
   io.save_or_print(options.out?.path(), add => add(output)) catch e {
