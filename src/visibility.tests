@@ -106,6 +106,16 @@ test "no arrow or word of a generated kit is hidden" (seed: u64) {
   expect hidden(painted(samples.random_sample(seed, max_screens: 5).source())) == []
 }
 
+test "no arrow or word is hidden on the sheet of any journey" (seed: u64) {
+  kit = samples.random_kit(seed, max_screens: 5)
+  returns = history.resolve(kit)
+  rows = journeys.group(kit, returns)
+  for journey in rows.filter_map(row => journeys.pick(kit, rows, row.name)) {
+    sheet = layout.arrange(kit, returns, [journey], :one_journey)
+    expect hidden(painter.paint(svg.draw(kit, sheet))) == []
+  }
+}
+
 test "each kind of arrow has a color of its own" {
   by_kind = arrow_colors(painted(everything))
   expect by_kind.size == 6
