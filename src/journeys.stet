@@ -23,6 +23,16 @@ pub fn Column.views(self) -> List<ViewId> {
 
 pub data Journey { name: Text, is_reachable: Bool, columns: List<Column> }
 
+pub spec fn Journey.column_heads(self) -> [ViewId] { @columns.map(column => column.view) }
+
+pub spec fn Journey.has(self, view: ViewId) -> Bool {
+  any column in @columns { column.has(view) }
+}
+
+pub spec fn Journey.is_called(self, name: Str) -> Bool {
+  @is_reachable and unicode.name_key(@name) == unicode.name_key(name)
+}
+
 // A side branch with fewer screens than this stays in the row that it branches from.
 const min_journey_screens = 3
 
@@ -62,8 +72,20 @@ pub spec fn are_complete(kit: Kit, journeys: [Journey]) -> Bool {
   }) and every journey in journeys { are_sound(kit, journey.columns, journey.is_reachable) }
 }
 
+// There's one journey. It has each of its screens once, each dialog that they show once, and no
+// more.
+pub spec fn are_one_journey(kit: Kit, journeys: [Journey]) -> Bool {
+  [journey] = journeys else return false
+  journey.is_reachable
+    and are_sound(kit, journey.columns, is_reachable: true)
+    and every view: ViewId {
+      times_in(journey.columns, view)
+        == Int(journey.column_heads().has(view) or is_shown_by(kit, journey.column_heads(), view))
+    }
+}
+
 // No two rows of reachable screens have the same name.
-spec fn are_named_apart(journeys: [Journey]) -> Bool {
+pub spec fn are_named_apart(journeys: [Journey]) -> Bool {
   every i in 0..journeys.size {
     every j in 0..i {
       if journeys[i].is_reachable and journeys[j].is_reachable {
@@ -93,8 +115,25 @@ pub fn group(kit: Kit, resolved: [Returns]) -> List<Journey> {
 // Returns the journey of that name as it's shown alone, which is with all the dialogs that its
 // screens show, even those that another row holds.
 pub fn pick(kit: Kit, journeys: [Journey], name: Str) -> Journey? {
+  proved require kit.is_well_formed() and are_complete(kit, journeys) and are_named_apart(journeys)
+  claim (result is not none) == any named in journeys { named.is_called(name) }
+  claim if result is some(picked) { are_one_journey(kit, [picked]) }
+  claim every named in journeys {
+    if named.is_called(name) {
+      result is some(picked)
+        and picked.name == named.name
+        and picked.column_heads() == named.column_heads()
+    }
+  }
+
   key = unicode.name_key(name)
   row = try journeys.first_where(row => row.is_reachable and unicode.name_key(row.name) == key)
+  proof reached_dialogs_are_shown(kit)
+  prove every column in row.columns { kit.has(:screen, column.view) }
+  prove every view: ViewId {
+    row.column_heads().count_of(view) <= times_in(row.columns, view) <= 1
+  }
+
   var tucked = Set<ViewId>()
   columns = tuck_dialogs(kit, row.columns.map(column => column.view), edit tucked)
   Journey { ..row, columns }
@@ -452,6 +491,7 @@ fn reading_order(kit: Kit, resolved: [Returns], tree: Tree, row: Set<ViewId>) ->
 
 // Returns a column for each screen. A dialog with several owners goes beneath the first.
 fn tuck_dialogs(kit: Kit, screens: [ViewId], edit tucked: Set<ViewId>) -> List<Column> {
+  claim result.map(column => column.view) == screens
   claim every column in result { screens.has(column.view) and has_own_dialogs(kit, column) }
   claim every view: ViewId {
     tucked.has(view) == ((old tucked).has(view) or is_shown_by(kit, screens, view))

@@ -193,6 +193,10 @@ pub fn Button.tab_link(self) -> TabLink? {
 
 spec fn read_alike(a: Str, b: Str) -> Bool { unicode.name_key(a) == unicode.name_key(b) }
 
+pub spec fn TabLink.counts_as(self, other: TabLink) -> Bool {
+  @target == other.target and read_alike(@label, other.label)
+}
+
 pub spec fn Kit.has_just_these_tabs(self, links: [TabLink]) -> Bool {
   none_is_repeated = every i in 0..links.size {
     every j in 0..i {

@@ -4,7 +4,7 @@ part layout_proofs
 import ./arrows { width_in_legend }
 import ./cards { Card, Lines, Rect, pitch, screen_width }
 import ./history { Returns, are_exact }
-import ./journeys { Journey, are_complete, each_view_has_a_column }
+import ./journeys { Journey, are_complete, are_one_journey, each_view_has_a_column }
 import ./kit { Kit, Move, TabLink, ViewId }
 import ./lanes { Span }
 import ./lettering { Font }
@@ -38,16 +38,53 @@ pub data Sheet {
   arrows: List<Arrow>,
 }
 
-// Each screen and dialog has one card, with its own buttons and where they lead. Each tab link has
-// one tab, and one arrow.
+// Each card has its own buttons and where they lead. Each button or tab has one arrow to each of
+// its destinations that has a card.
 pub spec fn is_faithful(kit: Kit, sheet: Sheet) -> Bool {
-  (every view: ViewId {
-    if Int(view) < kit.views.size { sheet.cards.has(view) }
-  })
-    and (every view, card in sheet.cards { card.view == view and cards.is_faithful(kit, card) })
-    and kit.has_just_these_tabs(sheet.tabs.map(tab => tab.link))
+  (every view, card in sheet.cards { card.view == view and cards.is_faithful(kit, card) })
     and sheet.arrows.map(arrow => (arrow.move, arrow.target))
       == wiring.arrows_needed(sheet.cards, sheet.tabs.map(tab => tab.link))
+}
+
+// They're the numbers of just the links that have a mark, in order.
+spec fn are_marked_numbers(numbers: [Int], links: [TabLink], placed: Cards) -> Bool {
+  (every number in numbers {
+    1 <= number <= links.size and has_a_mark(placed, links[number - 1])
+  })
+    and (every at in 0..links.size {
+      if has_a_mark(placed, links[at]) { numbers.has(at + 1) }
+    })
+    and every i in 0..numbers.size {
+      every j in 0..i { numbers[j] < numbers[i] }
+    }
+}
+
+spec fn has_a_mark(placed: Cards, link: TabLink) -> Bool {
+  any _, card in placed {
+    any mark in card.tab_marks { mark.link.counts_as(link) }
+  }
+}
+
+// No screen, dialog, tab link or arrow of the kit is left out.
+spec fn is_whole(kit: Kit, sheet: Sheet) -> Bool {
+  has_every_view(kit, sheet.cards)
+    and kit.has_just_these_tabs(sheet.tabs.map(tab => tab.link))
+    and (every tab in sheet.tabs { sheet.cards.has(tab.link.target) })
+    and has_every_destination(sheet.cards)
+}
+
+spec fn has_every_view(kit: Kit, placed: Cards) -> Bool {
+  every view: ViewId {
+    if Int(view) < kit.views.size { placed.has(view) }
+  }
+}
+
+spec fn has_every_destination(placed: Cards) -> Bool {
+  every _, card in placed {
+    every key in card.keys {
+      every exit in key.exits { placed.has(exit.target) }
+    }
+  }
 }
 
 spec fn is_in_its_row(rows: [Journey], card: Card) -> Bool {
@@ -55,8 +92,23 @@ spec fn is_in_its_row(rows: [Journey], card: Card) -> Bool {
 }
 
 pub fn arrange(kit: Kit, resolved: [Returns], rows: [Journey], scope: Scope = :whole_kit) -> Sheet {
-  proved require kit.is_well_formed() and are_exact(kit, resolved) and are_complete(kit, rows)
+  proved require kit.is_well_formed() and are_exact(kit, resolved)
+  proved require match scope {
+    :whole_kit => are_complete(kit, rows)
+    :one_journey => are_one_journey(kit, rows)
+  }
+
   claim is_faithful(kit, result)
+  claim if scope is :whole_kit { is_whole(kit, result) }
+  claim every view: ViewId {
+    result.cards.has(view) == any journey in rows { journey.has(view) }
+  }
+
+  claim if scope is :one_journey {
+    are_marked_numbers(result.tabs.map(tab => tab.number), kit.tab_links(), result.cards)
+  }
+
+  claim every tab in result.tabs { kit.tab_links().get(tab.number - 1) == tab.link }
   claim every _, card in result.cards { is_in_its_row(rows, card) }
 
   heading = Lines { y: margin + pitch, rows: Font.heading.wrap(kit.title(), max_heading_width) }
@@ -72,7 +124,11 @@ pub fn arrange(kit: Kit, resolved: [Returns], rows: [Journey], scope: Scope = :w
   spec measured = placed
 
   all_links = kit.tab_links()
-  numbers = tab_numbers(all_links, placed)
+  numbers = match scope {
+    :whole_kit => List.filled_by(all_links.size, at => at + 1)
+    :one_journey => marked_numbers(all_links, placed)
+  }
+
   links = numbers.map(number => all_links[number - 1])
 
   // The lanes that the arrows need set the height of each channel, and then the width of each
@@ -107,6 +163,16 @@ pub fn arrange(kit: Kit, resolved: [Returns], rows: [Journey], scope: Scope = :w
 
   prove tabs.map(tab => tab.link) == links
   proof moving_keeps_the_arrows(measured, placed, links)
+  proof moving_keeps_the_cards_right(kit, rows, measured, placed)
+  prove if scope is :one_journey { are_marked_numbers(numbers, all_links, placed) } by {
+    moving_keeps_the_marks(measured, placed, all_links, numbers)
+  }
+
+  prove if scope is :whole_kit { links == all_links and has_every_destination(placed) } by {
+    no_destination_is_left_out(kit, rows, placed)
+  }
+
+  prove tabs.map(tab => tab.number) == numbers
   Sheet {
     width,
     height: bands[bands.size - 1].rect.bottom() + margin,
@@ -126,10 +192,14 @@ fn views_in(rows: [Journey]) -> List<ViewId> {
 }
 
 fn measure_cards(kit: Kit, resolved: [Returns], rows: [Journey]) -> Cards {
-  proved require kit.is_well_formed() and are_exact(kit, resolved) and are_complete(kit, rows)
+  proved require kit.is_well_formed() and are_exact(kit, resolved)
   claim are_right(kit, rows, result)
   claim every view: ViewId {
-    if Int(view) < kit.views.size { result.has(view) }
+    result.has(view) == any journey in rows { journey.has(view) }
+  }
+
+  claim every view: ViewId {
+    if are_complete(kit, rows) and Int(view) < kit.views.size { result.has(view) }
   } by {
     each_view_has_a_column(kit, rows, view)
   }
@@ -153,7 +223,9 @@ fn measure_cards(kit: Kit, resolved: [Returns], rows: [Journey]) -> Cards {
 }
 
 // Returns the numbers, from 1, of the links that some card has a mark for.
-fn tab_numbers(links: [TabLink], placed: Cards) -> List<Int> {
+fn marked_numbers(links: [TabLink], placed: Cards) -> List<Int> {
+  claim are_marked_numbers(result, links, placed)
+
   List.filled_by(links.size, at => at + 1).filter(number => is_marked(placed, links[number - 1]))
 }
 

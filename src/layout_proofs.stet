@@ -1,4 +1,4 @@
-// Why placing the cards leaves all that they show as it was.
+// Why placing the cards leaves all that they show as it was, and why the whole sheet lacks nothing.
 part of layout
 
 spec fn are_right(kit: Kit, rows: [Journey], placed: Cards) -> Bool {
@@ -22,8 +22,25 @@ proof fn moving_keeps_the_arrows(before: Cards, after: Cards, links: [TabLink]) 
 
   flat_map_same(
     after.values(),
-    card => wiring.leaving(card.keys),
+    card => wiring.leaving(card.keys, after.keys()),
     before.values(),
-    card => wiring.leaving(card.keys),
+    card => wiring.leaving(card.keys, before.keys()),
   )
+}
+
+proof fn moving_keeps_the_cards_right(kit: Kit, rows: [Journey], before: Cards, after: Cards) {
+  require are_only_moved(before, after), are_right(kit, rows, before)
+  claim are_right(kit, rows, after)
+}
+
+proof fn moving_keeps_the_marks(before: Cards, after: Cards, links: [TabLink], numbers: [Int]) {
+  require are_only_moved(before, after), are_marked_numbers(numbers, links, before)
+  claim are_marked_numbers(numbers, links, after)
+
+  prove every link: TabLink { has_a_mark(after, link) == has_a_mark(before, link) }
+}
+
+proof fn no_destination_is_left_out(kit: Kit, rows: [Journey], placed: Cards) {
+  require kit.is_well_formed(), are_right(kit, rows, placed), has_every_view(kit, placed)
+  claim has_every_destination(placed)
 }

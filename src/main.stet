@@ -3,7 +3,7 @@ import cli
 import io
 import system
 import ./history
-import ./journeys { Journey }
+import ./journeys { Journey, are_complete, are_named_apart, are_one_journey }
 import ./kit { Kit }
 import ./layout { Scope }
 import ./parse
@@ -62,6 +62,19 @@ fn check_destination(options: Options, source: Str) {
 }
 
 fn chosen_rows(kit: Kit, take rows: List<Journey>, wanted: Str?) -> List<Journey> {
+  proved require kit.is_well_formed() and are_complete(kit, rows) and are_named_apart(rows)
+  claim succeeds
+    == if wanted is some(asked) {
+      any row in rows { row.is_called(asked) }
+    }
+
+  claim if succeeds and wanted is none { identical(result, rows) }
+  claim if succeeds and wanted is some(asked) {
+    are_one_journey(kit, result) and every row in rows {
+      if row.is_called(asked) { result[0].column_heads() == row.column_heads() }
+    }
+  }
+
   name = wanted else return rows
   if journeys.pick(kit, rows, name) is some(journey) { return [journey] }
   names = rows.filter(row => row.is_reachable).map(row => "'{row.name}'").join(", ")
@@ -72,8 +85,10 @@ fn chosen_rows(kit: Kit, take rows: List<Journey>, wanted: Str?) -> List<Journey
 }
 
 fn run(options: Options) {
-  // Nothing is written for a kit with a mistake, or before --out has been checked.
+  // Nothing is written for a kit with a mistake or an unknown journey, or before --out has been
+  // checked.
   claim before io.save_or_print(_, _) { parse.parse returned _ and check_destination returned _ }
+  claim before io.save_or_print(_, _) { chosen_rows returned _ }
 
   source = read_source(options.kit)
   check_destination(options, source)

@@ -1,13 +1,14 @@
 // The return routes as plain text.
 import ./history { Returns, are_exact }
-import ./journeys { Journey, are_complete }
+import ./journeys { Journey, are_complete, are_one_journey }
 import ./kit { Action, Kit, ViewId }
 import ./landings
 import ./navigation { can_be_missing, can_be_reached, can_land }
 
 // Lists each journey's screens, and then its buttons that go back, with where they lead.
 pub fn routes(kit: Kit, resolved: [Returns], journeys: [Journey]) -> Text {
-  proved require kit.is_well_formed() and are_exact(kit, resolved) and are_complete(kit, journeys)
+  proved require kit.is_well_formed() and are_exact(kit, resolved)
+  proved require are_complete(kit, journeys) or are_one_journey(kit, journeys)
   claim result.bytes == journeys.flat_map(journey => journey_text(kit, resolved, journey))
 
   var text = ""

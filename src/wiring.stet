@@ -26,13 +26,17 @@ pub data Wire { source: Source, gutter: Int, bundle: Bundle, way: Way }
 type Way = straight | by_gutter | by_channel(Int)
 
 // The kind and the target of each arrow that has to leave these buttons.
-pub spec fn leaving(keys: [Key]) -> [(Move, ViewId)] {
-  keys.flat_map(key => key.exits.map(exit => (key.button.action.move(), exit.target)))
+pub spec fn leaving(keys: [Key], drawn: [ViewId]) -> [(Move, ViewId)] {
+  keys.flat_map(
+    key => key.exits
+      .filter(exit => drawn.has(exit.target))
+      .map(exit => (key.button.action.move(), exit.target))
+  )
 }
 
 pub spec fn arrows_needed(cards: Cards, tab_links: [TabLink]) -> [(Move, ViewId)] {
-  tab_links.map(link => (Move.tab, link.target))
-    + cards.values().flat_map(card => leaving(card.keys))
+  tab_links.filter(link => cards.keys().has(link.target)).map(link => (Move.tab, link.target))
+    + cards.values().flat_map(card => leaving(card.keys, cards.keys()))
 }
 
 pub spec fn purposes(wires: [Wire]) -> [(Move, ViewId)] {
@@ -54,8 +58,10 @@ pub fn plan(cards: Cards, tab_links: [TabLink]) -> List<Wire> {
 
   for at in 0..cards.size {
     invariant purposes(wires)
-      == tab_links.map(link => (Move.tab, link.target))
-        + cards.values()[..at].flat_map(card => leaving(card.keys))
+      == tab_links
+          .filter(link => cards.keys().has(link.target))
+          .map(link => (Move.tab, link.target))
+        + cards.values()[..at].flat_map(card => leaving(card.keys, cards.keys()))
 
     wires.append(wires_from(cards.value_at(at), cards))
   }
@@ -64,11 +70,11 @@ pub fn plan(cards: Cards, tab_links: [TabLink]) -> List<Wire> {
 }
 
 fn wires_from(card: Card, cards: Cards) -> List<Wire> {
-  claim purposes(result) == leaving(card.keys)
+  claim purposes(result) == leaving(card.keys, cards.keys())
 
   var wires = List<Wire>()
   for at, key in card.keys {
-    invariant purposes(wires) == leaving(card.keys[..at])
+    invariant purposes(wires) == leaving(card.keys[..at], cards.keys())
 
     x = match key.side() {
       :left => key.rect.x
@@ -78,8 +84,10 @@ fn wires_from(card: Card, cards: Cards) -> List<Wire> {
     gutter = gutter_beside(card, key.side())
     for number, exit in key.exits {
       invariant purposes(wires)
-        == leaving(card.keys[..at])
-          + key.exits[..number].map(done => (key.button.action.move(), done.target))
+        == leaving(card.keys[..at], cards.keys())
+          + key.exits[..number]
+            .filter(done => cards.keys().has(done.target))
+            .map(done => (key.button.action.move(), done.target))
 
       target = cards.get(exit.target) else continue
       bundle = Bundle {
