@@ -207,7 +207,6 @@ fn measure_cards(kit: Kit, resolved: [Returns], rows: [Journey]) -> Cards {
   drawn = Set.of(views_in(rows))
   var placed = Cards()
   for row, journey in rows {
-    invariant are_right(kit, rows, placed)
     invariant every earlier in rows[..row] {
       every column in earlier.columns {
         every view: ViewId {

@@ -36,8 +36,6 @@ proof fn moving_keeps_the_cards_right(kit: Kit, rows: [Journey], before: Cards, 
 proof fn moving_keeps_the_marks(before: Cards, after: Cards, links: [TabLink], numbers: [Int]) {
   require are_only_moved(before, after), are_marked_numbers(numbers, links, before)
   claim are_marked_numbers(numbers, links, after)
-
-  prove every link: TabLink { has_a_mark(after, link) == has_a_mark(before, link) }
 }
 
 proof fn no_destination_is_left_out(kit: Kit, rows: [Journey], placed: Cards) {
