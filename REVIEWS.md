@@ -1,0 +1,54 @@
+# Reviews
+
+## 2027-01-07, after `--journey` (6f19e9f)
+
+**No bug found.**
+
+### What I tried
+- 4,000 random kits with every action, shared dialogs, several tab bars, joined rows and drafts,
+  against a separate model that keeps whole histories. All routes agreed, and the presses in 5,530
+  warnings did what they say. Without `--journey`, sheets, routes and warnings were byte for byte
+  those of the program before the ticket.
+- Those kits' whole sheets and their 7,701 journeys' sheets, read back: screens and their order,
+  dialogs, tabs, "to" and "ends", counts, the legend, and each arrow's ends, crossings and overlaps.
+  I looked at five other journeys' sheets in Chromium.
+- The sample kit cut at every byte, given twice, with CR LF, and with 3,000 sets of lost, repeated,
+  joined or unindented lines. Nothing panicked.
+- Names with markup, emoji, other scripts, a leading dash or 100,000 letters, and a journey called
+  "Not reachable".
+- `--out` as the kit, a link to it, a missing folder, and an existing file with an unknown journey.
+  A sheet piped back in is refused.
+- Flows of 10,000 and 10,001 presses. Just the second is shortened.
+- 300 screens that can all lie beneath each other: 1 s for a sheet, 4 to 5 s with a button that
+  finishes a flow on each, and 15 s with three on each and 20 more shared dialogs.
+
+I couldn't try wide scripts, such as Tamil, in a viewer, for lack of fonts.
+
+### For the owner to decide
+Each of these follows README.md or NOTES.md, or is left open by them, but could hurt a user.
+
+1. **Close on Thanks can lead to Payment, with no warning.** Home opens Address, which opens Payment.
+   Payment has `Edit -> open Address` and `Pay -> replace Thanks from Address`. The routes say
+   `Thanks: Close -> Home | Payment`, which is true after an edit. Should the warning cover the
+   flow's other screens, and not just FIRST?
+2. **Nor is there one if the way back starts on a later screen.** Log in opens Sign up, which is
+   replaced by Log in, which is replaced by Home. Home has no Back, and opens More, which has
+   `Exit -> leave Home`. Exit lists Log in, with no warning.
+3. **Three slips give a wrong sheet with no warning,** since each is also a valid line:
+   - `#Skip -> open C`, commented out without a space, is a live button, and adds to C's Back.
+   - `about us -> open Help`, as a screen's last button but not indented, becomes the description
+     of a kit that has none. The button is lost, and so is Help's way back to that screen.
+   - `journey Checkout tabs Main`, with a lost line break, names a journey and loses the tab bar.
+     README.md only gives the case where `journey` runs into a button.
+4. **A shared dialog can make a journey's sheet tall again.** With 60 screens that show Offline, a
+   journey of three is 1,512 pixels tall, since Close lists all 60. It's 630 without that button.
+   Should Close list just the owners that are drawn? This goes with the open question in NOTES.md.
+5. **A journey's legend can leave a button's color unexplained.** If its only `restart` leads out of
+   the journey, the button is red, but "Starts afresh" isn't in the legend.
+6. **A name pasted from the kit can be refused.** If `journey Step 1` has a no-break space, the same
+   text in `--journey` gets "there is no journey called 'Step 1'. The kit's journeys are: 'Step 1'".
+   Two spaces are refused too. The sheet has one plain space there.
+7. **"In any case" doesn't cover the Turkish i.** `journey Giriş` and `journey GİRİŞ` make two rows,
+   and `--journey iletişim` doesn't find İletişim.
+8. **A kit that's changed in a pipe can be overwritten.** `sed s/Fernweh/X/ my.kit | screenflow - -o
+   my.kit` saves the sheet over the kit. Only an exact copy is recognized.
