@@ -52,3 +52,45 @@ Each of these follows README.md or NOTES.md, or is left open by them, but could 
    and `--journey iletişim` doesn't find İletişim.
 8. **A kit that's changed in a pipe can be overwritten.** `sed s/Fernweh/X/ my.kit | screenflow - -o
    my.kit` saves the sheet over the kit. Only an exact copy is recognized.
+
+## 2027-01-08, a second look at the same code (3096230)
+
+**No bug found.**
+
+### What I tried
+- Which row a screen joins, in 3,000 random kits of 8 to 60 screens, against a separate model. The
+  nearest journey, ties, side branches, and the rows' names, order and joining all agreed.
+- Those kits with one thing changed. Drafts put anywhere in the file changed no journey's routes, and
+  shuffled headings changed no button's destinations. With screens and dialogs called `back`, `from`,
+  `back to`, `#` and the like, just the names changed in the routes and warnings.
+- 300 sheets in eight scripts, with emoji and symbols, parsed as XML and measured in Chromium. Of
+  33,902 lines of text, 6 overflowed, by 7 pixels at most. All six had a made-up word of wide Arabic
+  letters. The sample kit fits in DejaVu Sans too, which is wider than Arial.
+- Repeated and empty options, file names that aren't UTF-8, UTF-16 kits, named pipes, full and closed
+  outputs, and 30 runs saving to one file at once. A save that fails halfway keeps the old sheet.
+- Other shapes of 300 screens: a menu with 15 submenus, 300 tabs, and a chain of 300 `replace … from`
+  that each need the one before. The slowest took 10 s and 272 MB.
+
+### For the owner to decide
+These are new, and the eight above are still open. None breaks a rule in README.md or NOTES.md.
+
+9. **A button whose label begins with `# ` is lost.** `# general -> open Channel`,
+   `# of guests -> show Guests` and a keypad's `# -> open Keypad` are comments. If something else leads
+   there too, there's no warning, and Channel's Back lacks that screen. Should an indented comment that
+   reads as a button get a warning?
+10. **Commenting out just a heading gives its buttons to the screen above.** After Cart's lines,
+    `# screen Old` and an indented `Ask -> open Help` add Cart to Help's Back, with no warning.
+11. **Hebrew and Arabic are set in left-to-right lines.** A plain phrase looks right. But the `?` of
+    `למחוק?` is drawn on the right, where the word begins, and in `שלם עם PayPal`, a Hebrew reader
+    meets PayPal first. README.md only says that other scripts may overflow.
+12. **Wrapping can split a price or a common word.** A no-break space becomes a plain one, so a button
+    `Confirm and pay 10 000 €` that's typed with them reads "Confirm and pay 10", and then "000 €". A
+    row called Recommendations reads "Recommendation", and then "s".
+13. **A draft can renumber and respell a journey's tabs.** Home has the tabs Shop and Bag. Put an
+    unreachable screen above it, with an old bar of Sale and BAG. Home's own sheet then shows "2 BAG,
+    3 Shop", and not "1 Shop, 2 Bag". Should reachable screens' links come first?
+14. **A Back or plain `leave` that only sometimes does nothing gets no warning.** If Bag is both opened
+    from Home and a tab's screen, its Back just says "to Home" on the sheet. Only `--routes` shows the
+    rest. A named visit that's only sometimes missing does get a warning.
+15. **A repeated option drops the first without a word.** `--journey Booking --journey Account` gives
+    just Account, and exits with 0.
