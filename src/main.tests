@@ -51,6 +51,23 @@ test "a kit that comes through standard input isn't overwritten either" with sce
   })
 }
 
+fn another_kit_is_kept() -> CommandResult {
+  refusal(2, "--out would overwrite a kit: that file's name ends in .kit")
+}
+
+test "a kit that was changed in a pipe isn't overwritten, and nor is another kit" with scenarios {
+  with_tool(() => {
+    write_file("my.kit", "kit Old\nscreen Home\n")
+    expect run_command("- -o my.kit", input: "kit Newer\nscreen Home\n") == another_kit_is_kept()
+    expect read_file("my.kit") == "kit Old\nscreen Home\n"
+
+    write_file("one.kit", "screen Home\n")
+    write_file("TWO.KIT", "screen Welcome\n")
+    expect run_command("one.kit --routes -o TWO.KIT") == another_kit_is_kept()
+    expect read_file("TWO.KIT") == "screen Welcome\n"
+  })
+}
+
 test "a kit that is wrong or can't be read is refused" with scenarios {
   with_tool(() => {
     expect run_command("-", input: "screen A\n Go -> open B")
