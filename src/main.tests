@@ -1,4 +1,5 @@
 // These tests run the real main on a simulated machine.
+import sim
 import server/scenarios { CommandResult, read_file, run_command, write_file }
 import ./kit { Action, Kit, ViewId }
 import ./landings
@@ -65,6 +66,43 @@ test "a kit that was changed in a pipe isn't overwritten, and nor is another kit
     write_file("TWO.KIT", "screen Welcome\n")
     expect run_command("one.kit --routes -o TWO.KIT") == another_kit_is_kept()
     expect read_file("TWO.KIT") == "screen Welcome\n"
+  })
+}
+
+test "a file that's there is kept just when its name ends in .kit, whatever the run"
+    with scenarios {
+  stem = each("other", "./old.svg", "")
+  (ending, is_kept) =
+    each((".kit", true), (".KIT", true), (".kIt", true), (".kit.svg", false), ("kit", false))
+  command = each("shop.kit", "- --routes", "- --journey Home")
+  with_tool(() => {
+    // While the name is free, any will do.
+    out = "{stem}{ending}"
+    printed = run_command(command, input: shop).stdout
+    expect run_command("{command} -o {out}", input: shop) == CommandResult {}
+    expect read_file(out) == printed
+
+    contents = each("", "screen Other")
+    write_file(out, contents)
+    expect run_command("{command} -o {out}", input: shop)
+      == if is_kept { another_kit_is_kept() } else { CommandResult {} }
+    expect read_file(out) == if is_kept { contents } else { printed }
+  })
+}
+
+test "a kit that's created during the run is kept too" with scenarios {
+  with_tool(() => {
+    operation = each(1..=40)
+    (finished, creation) = sim.pause_at_file_operation(
+      operation,
+      1m,
+      () => run_command("shop.kit -o new.kit"),
+      _ => write_file("new.kit", "screen New"),
+    )
+
+    if operation == 40 { expect creation is none }  // So no operation was left out.
+    if creation is not none { expect read_file("new.kit") == "screen New" }
+    expect finished == CommandResult {} or finished == another_kit_is_kept()
   })
 }
 

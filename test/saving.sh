@@ -6,9 +6,15 @@ printf 'screen Home\n' > shop.kit
 ln -s shop.kit soft.kit
 ln shop.kit hard.kit
 
+printf 'screen Second\n' > second.kit
+printf 'screen Second\n' > second.txt
+ln -s second.kit to_kit.svg
+ln -s second.txt to_text.kit
+
 ln -s loop loop
-mkdir folder
-unusable="loop loop/x folder missing/x shop.kit/x $(printf '%0300d' 0)"
+mkdir folder folder.kit
+unusable="loop loop/x folder folder.kit missing/x missing/x.kit shop.kit/x second.kit/ second.kit/.
+  $(printf '%0300d' 0)"
 
 expect_exit() {
   code=0
@@ -28,6 +34,12 @@ do
   for out in shop.kit ./shop.kit soft.kit hard.kit; do
     expect_exit 2 "$command -o $out"
     test "$(cat $out)" = 'screen Home'
+  done
+
+  # So is another kit, whichever end of a link has a kit's name.
+  for out in second.kit folder/../second.kit to_kit.svg to_text.kit; do
+    expect_exit 2 "$command -o $out"
+    test "$(cat $out)" = 'screen Second'
   done
 
   # Any other file is replaced, even one of the kit's size.
