@@ -25,6 +25,7 @@
 11. The warning that a button's named visit can be missing is given just when some presses make it so.
 12. A journey's sheet has exactly the screens of that row of the whole sheet, in the same order.
 13. What `--journey` adds changes no sheet, list of routes or warning that's made without it.
+14. No run replaces an existing file that `-o` names with the ending `.kit`, in any case.
 
 ## Other rules
 - "Replaced" means that visit. If Log in opens Sign up, which is replaced by Log in, which is replaced
@@ -90,3 +91,4 @@
 - A kit has a few hundred screens at most, so the search is fast enough. A larger one isn't refused.
 - One mistake in a kit is reported at a time, and then nothing is written.
 - `--out` refuses to overwrite the kit file. A piped kit has no name, so it refuses an exact copy too.
+- A link is a kit if its own name or its file's ends in `.kit`. A folder or a named pipe never is.

@@ -31,6 +31,9 @@ table Exit    | code: u8 {
 
 data Failure { exit: Exit, message: Text }
 
+// A `new_file` has a kit's name that was free, and a kit may still take it before the save.
+type Destination = standard_output | file(Path) | new_file(Path)
+
 fn read_source(file: cli.FileOrDash) -> Text {
   bytes = io.reader_or_stdin(file.path()).read_all() catch e {
     fail Failure { exit: :bad_input, message: "{e}" }
@@ -49,15 +52,46 @@ fn is_the_kit(out: Path, input: Path?, source: Str) -> Bool {
     and io.read(out) == source.bytes
 }
 
+fn is_a_kit_name(name: Str) -> Bool { name.lower_ascii().ends_with(".kit") }
+
+fn is_a_kit(out: Path) -> Bool {
+  if io.stat(out)?.kind != :file { return false }
+  if is_a_kit_name(out.display()) { return true }
+
+  // A save follows a link. /dev/stdout may lead to a file that no longer has a name.
+  is_a_kit_name(io.real_path(out)) catch io.Error { reason: :missing, .. } { false }
+}
+
+fn would_overwrite_a_kit() -> Failure {
+  Failure {
+    exit: :bad_input,
+    message: "--out would overwrite a kit: that file's name ends in .kit",
+  }
+}
+
 // The kit has been read by now, so a path that can't be looked up is the output's.
-fn check_destination(options: Options, source: Str) {
-  out = options.out else return
-  is_input = is_the_kit(out.path(), options.kit.path(), source) catch e {
+fn check_destination(options: Options, source: Str) -> Destination {
+  out = options.out?.path() else return :standard_output
+  {
+    if is_the_kit(out, options.kit.path(), source) {
+      fail Failure { exit: :bad_input, message: "--out would overwrite the kit file" }
+    }
+
+    if is_a_kit_name(out.display()) and not io.exists(out) { return :new_file(out) }
+    if is_a_kit(out) { fail would_overwrite_a_kit() }
+    :file(out)
+  } catch io.Error(e) {
     fail Failure { exit: :lost_output, message: "{e}" }
   }
+}
 
-  if is_input {
-    fail Failure { exit: :bad_input, message: "--out would overwrite the kit file" }
+fn write(destination: Destination, output: Str) {
+  match destination {
+    :standard_output => io.save_or_print(none, add => add(output))
+    :file(path) => io.save_or_print(path, add => add(output))
+    :new_file(path) => io.save_new(path, output) catch io.Error { reason: :exists, .. } {
+      fail would_overwrite_a_kit()
+    }
   }
 }
 
@@ -89,9 +123,11 @@ fn run(options: Options) {
   // checked.
   claim before io.save_or_print(_, _) { parse.parse returned _ and check_destination returned _ }
   claim before io.save_or_print(_, _) { chosen_rows returned _ }
+  claim before io.save_new(_, _, _) { parse.parse returned _ and check_destination returned _ }
+  claim before io.save_new(_, _, _) { chosen_rows returned _ }
 
   source = read_source(options.kit)
-  check_destination(options, source)
+  destination = check_destination(options, source)
   kit = parse.parse(source) catch e {
     fail Failure { exit: :bad_kit, message: "line {e.line}: {e.message}" }
   }
@@ -109,7 +145,7 @@ fn run(options: Options) {
     svg.draw(kit, layout.arrange(kit, returns, rows, scope))
   }
 
-  io.save_or_print(options.out?.path(), add => add(output)) catch e {
+  write(destination, output) catch io.Error(e) {
     fail Failure { exit: :lost_output, message: "{e}" }
   }
 }

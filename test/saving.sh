@@ -51,3 +51,6 @@ do
 done
 
 for input in $unusable; do expect_exit 2 "\"\$PROGRAM\" $input -o other"; done
+
+# A caller may collect the output in a file that has no name.
+expect_exit 0 'exec > gone; rm gone; "$PROGRAM" shop.kit -o /dev/stdout'
