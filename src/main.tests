@@ -138,6 +138,54 @@ test "a setting that has run into the next button is refused" with scenarios {
   })
 }
 
+test "a button that isn't indented doesn't become the kit's description" with scenarios {
+  with_tool(() => {
+    expect run_command("- --routes", input: """
+      screen Home
+        Cart -> open Cart
+        Help -> open Help
+      screen Cart
+        Back -> back
+      about us -> open Help
+      screen Help
+        Back -> back
+      """)
+      == refusal(
+        1,
+        "line 6: the line seems to be a button. If so, indent it. If it's text, write '→'",
+      )
+  })
+}
+
+test "a setting that has run into a journey's name is refused, unless it has a capital"
+    with scenarios {
+  with_tool(() => {
+    advice = "If it's all one name, write 'Tabs' or 'Look' with a capital"
+    expect run_command("- --routes", input: """
+      tabs Main
+        Shop -> Home
+        Bag -> Bag
+      screen Home
+        tabs Main
+      screen Bag
+        journey Checkout tabs Main
+      """)
+      == refusal(1, "line 7: the line seems to have two settings. {advice}")
+    expect run_command("- --routes", input: """
+      about Browse -> pay -> track
+      tabs Main
+        Shop -> Home
+        Bag -> Bag
+      screen Home
+        journey A first look around
+        tabs Main
+      screen Bag
+        journey Checkout Tabs Main
+      """)
+      == CommandResult { stdout: "A first look around: Home\nCheckout Tabs Main: Bag\n" }
+  })
+}
+
 test "a warning goes to standard error, and the output is still made" with scenarios {
   with_tool(() => {
     expect run_command("- --routes", input: "screen A\nscreen B") == CommandResult {
