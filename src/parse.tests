@@ -223,17 +223,80 @@ fn body_of(sample: samples.Sample, view: View) -> List<Int> {
   body
 }
 
-test "any two of a view's lines are refused as one, unless the first names a journey" (seed: u64) {
+test "any two of a view's lines are refused as one, but for a journey and then a button" (
+  seed: u64,
+) {
   sample = samples.random_sample(seed, max_screens: 4)
   for view in sample.kit.views {
     body = body_of(sample, view)
     for first in body {
       line = sample.lines[first]
-      if line.trim().starts_with("journey") and not line.contains("->") { continue }
-      var joined = copy sample
-      joined.lines[first].add(sample.lines[body[Sim.below(body.size)]])
-      expect complaint(joined.source()).starts_with("{first + 1}: ")
+      seconds = if line.trim().starts_with("journey") and not line.contains("->") {
+        body.filter(at => at != first and not sample.lines[at].contains("->"))
+      } else {
+        [body[Sim.below(body.size)]]
+      }
+
+      for second in seconds {
+        var joined = copy sample
+        joined.lines[first].add(sample.lines[second])
+        expect complaint(joined.source()).starts_with("{first + 1}: ")
+      }
     }
+  }
+}
+
+test "a view's last button is refused at the margin, whichever heading it begins like" (seed: u64) {
+  sample = samples.random_sample(seed, max_screens: 4)
+  for view in sample.kit.views {
+    last = body_of(sample, view).last() else continue
+    if not sample.lines[last].contains("->") { continue }
+    for keyword in ["kit", "about", "screen", "dialog", "tabs"] {
+      var slipped = copy sample
+      slipped.lines[last].insert(0, keyword)
+      expect complaint(slipped.source()).starts_with("{last + 1}: ")
+    }
+  }
+}
+
+test "a kit's name or description may have an arrow, unless an action's word follows it" {
+  keyword = each("kit", "about")
+  for text in [
+    "us → open A",
+    "Browse -> pay -> track",
+    "open -> backstage",
+    "Go -> Back",
+    "Go ->",
+  ] {
+    expect complaint("screen A\n{keyword} {text}") == "accepted"
+  }
+
+  // The line itself is reported, and not the buttons that follow it.
+  for text in ["-> close", "us->leave", "us -> them -> show Nowhere", "us ->\u{a0}back -> on"] {
+    expect complaint("screen A\n{keyword} {text}\n Go -> back")
+      .starts_with("2: the line seems to be a button.")
+  }
+}
+
+test "a setting that ends a journey's name is matched just as one on its own line is" {
+  bars = "\ntabs Café bar\n Go -> A\ntabs tabs\n Go -> A"
+  for name in ["Pay tabs CAFE\u{301}\u{a0}bar", "tabs tabs tabs", "A look at it look  map"] {
+    expect complaint("screen A\n journey {name}{bars}")
+      .starts_with("2: the line seems to have two settings.")
+  }
+
+  for name in [
+    "tabs Café bar",
+    "look map",
+    "Pay Tabs Café bar",
+    "Pay Look map",
+    "Pay look Map",
+    "Pay tabs Café",
+    "Pay tabs Café bar too",
+    "Pay look map too",
+    "Pay outlook map",
+  ] {
+    expect complaint("screen A\n journey {name}{bars}") == "accepted"
   }
 }
 
