@@ -101,6 +101,13 @@ fn Section.required_name(self) -> Str {
 }
 
 fn set_once(edit field: Text, section: Section) {
+  if section.name.split_text("->").list()[1..].any(part => begins_with_action(part.trim())) {
+    fail mistake(
+      section.line,
+      "the line seems to be a button. If so, indent it. If it's text, write '→'",
+    )
+  }
+
   if not field.is_empty() {
     fail mistake(section.line, "there is already a line for '{section.keyword}'")
   }
@@ -168,6 +175,18 @@ fn hides_a_setting(bars: Bars, label: Str) -> Bool {
     }
     else => false
   }
+}
+
+// Whether a journey's name is some words and then a whole setting, as when a line break was lost.
+fn ends_with_a_setting(bars: Bars, name: Str) -> Bool {
+  if Look.all.any(look => name.ends_with(" look {look.name}")) { return true }
+
+  // The bar's name may be in any case, but `tabs` may not.
+  (key, words) = (unicode.name_key(name), name.split(' ').list())
+  bars.any(
+    (bar, _) => key.ends_with(" tabs {bar}")
+      and words[words.size - bar.split(' ').count() - 1] == "tabs"
+  )
 }
 
 fn parse_bars(names: Names, sections: [Section]) -> Bars {
@@ -239,6 +258,10 @@ fn fill_view(edit view: View, names: Names, bars: Bars, body: [Line]) {
     match (setting, value) {
       ("look", some(name)) => view.look = Look.from_name(name)
         else fail mistake(line.number, "the looks are {Look.all.map(look => look.name).join(", ")}")
+      ("journey", some(name)) if ends_with_a_setting(bars, name) => fail mistake(
+        line.number,
+        "the line seems to have two settings. If it's all one name, write 'Tabs' or 'Look' with a capital",
+      )
       ("journey", some(name)) => view.journey = name
       ("tabs", some(name)) => view.buttons.extend(
         bars.get(unicode.name_key(name))
