@@ -195,6 +195,48 @@ test "a warning goes to standard error, and the output is still made" with scena
   })
 }
 
+test "a way back to any screen of a finished flow is warned of" with scenarios {
+  with_tool(() => {
+    expect run_command("- --routes", input: """
+      screen Home
+        Buy -> open Address
+      screen Address
+        Next -> open Payment
+      screen Payment
+        Edit -> open Address
+        Pay -> replace Thanks from Address
+      screen Thanks
+        Close -> close
+      """)
+      == CommandResult {
+        stdout: "Home: Home, Address, Payment, Thanks\n  Thanks: Close -> Home | Payment\n",
+        stderr: "screenflow: line 9: warning: 'Thanks' replaces 'Payment', but can still go back to it"
+          + " after pressing: Buy > Next > Edit > Next > Pay\n",
+      }
+
+    expect run_command("- --routes", input: """
+      screen Home
+        Buy -> open Address
+      screen Address
+        Next -> open Shipping
+      screen Shipping
+        Edit -> open Address
+        Next -> open Payment
+      screen Payment
+        Pay -> show Confirm
+      dialog Confirm
+        Yes -> replace Thanks from Address
+      screen Thanks
+        Close -> close
+      """)
+      == CommandResult {
+        stdout: "Home: Home, Address, Shipping, Payment, Thanks\n  Thanks: Close -> Home | Shipping\n",
+        stderr: "screenflow: line 13: warning: 'Thanks' replaces 'Shipping', but can still go back to it"
+          + " after pressing: Buy > Next > Edit > Next > Next > Pay > Yes\n",
+      }
+  })
+}
+
 // The order of a Back button's destinations isn't promised. A generated screen's name begins with
 // S.
 fn with_destinations_sorted(line: Str) -> Text {
