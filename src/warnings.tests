@@ -59,6 +59,43 @@ test "an ordinary replacement needs no warning" {
   ).is_empty()
 }
 
+test "a screen that's only in the history beneath a flow, or on a side trip, isn't replaced" {
+  expect warnings_for("""
+    screen Home
+      Buy -> open Address
+      Express -> open Payment
+    screen Address
+      Help -> open Help
+      Next -> open Payment
+    screen Help
+      Try again -> open Address
+    screen Payment
+      Pay -> replace Thanks from Address
+    screen Thanks
+      Close -> close
+    """)
+    == ["10: 'Pay' can be pressed with 'Address' not in history, after pressing: Express"]
+}
+
+// Returns `lowest`, and each view that can be piled on it without a visit to `first`.
+fn piled_on(returns: [Returns], lowest: ViewId, first: ViewId) -> Set<ViewId> {
+  var views = Set.of([lowest])
+  for _ in returns {
+    for at, beneath in returns {
+      if ViewId(at) != first and beneath.screens.has_any(views) { views.add(ViewId(at)) }
+    }
+  }
+
+  views
+}
+
+// Whether `screen` can be on the way from `first` to a button that puts `last` in their place.
+fn is_in_a_flow(kit: Kit, returns: [Returns], screen: ViewId, first: ViewId, last: ViewId) -> Bool {
+  buttons = piled_on(returns, screen, first).keys().flat_map(view => kit.views[view].buttons)
+  piled_on(returns, first, first).has(screen)
+    and buttons.any(button => button.action == :replace_from(last, first))
+}
+
 test "a Back button that lists a screen which its own replaces always gets a warning" (seed: u64) {
   kit = samples.random_kit(seed, max_screens: 8)
   returns = history.resolve(kit)
@@ -69,7 +106,7 @@ test "a Back button that lists a screen which its own replaces always gets a war
     if not leaves and not view.buttons.any(button => button.action is :back) { continue }
     for listed in returns[Int(id)].screens {
       is_replaced = kit.buttons_with_dialogs(listed).any(button => button.action == :replace(id))
-        or history.endings(kit).has(history.Ending { first: listed, screen: id })
+        or kit.ids().any(first => is_in_a_flow(kit, returns, listed, first, id))
       if is_replaced and listed != id {
         expected.push("'{view.name}' replaces '{kit.views[listed].name}'")
       }
