@@ -33,7 +33,8 @@
   screen that has both `open Home` and `replace Home`. The command warns and names the buttons that
   get there, unless a screen replaces itself. No kit is refused for it.
 - That warning is given at the replacement's Back, or else at a `leave` that removes just that screen.
-  Of the screens that `replace … from` removes, it covers FIRST alone.
+  It covers every screen that some press of a `replace … from` can remove, and is given once for each
+  screen and replacement. Its presses are the shortest way back, which needn't use that button.
 - A warning shows a flow of more than 10,000 presses as "…" and its last press. No other directions
   are shortened.
 - A dialog isn't in the history, so Back never leads to one. Any of its buttons dismisses it, and

@@ -153,3 +153,31 @@ pub fn in_history(
   proof grafting.lies_within_itself(kit, view, stop)
   views
 }
+
+// Returns the screens that a `replace … from first` on `view` can remove. `above` is `resolved`
+// upside down.
+pub fn removed(
+  kit: Kit,
+  resolved: [Returns],
+  above: [Returns],
+  view: ViewId,
+  first: ViewId,
+) -> List<ViewId> {
+  proved require kit.is_well_formed() and are_exact(kit, resolved)
+
+  from_first = descend(above, first)
+  if not (resolved[Int(view)].is_reachable() and from_first.has(view)) { return [] }
+  if view == first { return [first] }
+  between = in_history(kit, resolved, view, stop: first).keys()
+  [first] + between.filter(upper => upper.kind is :screen and from_first.has(upper))
+}
+
+// Returns the views that can lie directly on each one, so that `descend` climbs.
+pub fn upside_down(resolved: [Returns]) -> List<Returns> {
+  var above = List.filled(resolved.size, Returns {})
+  for upper, beneath in resolved {
+    for lower in beneath.screens { above[Int(lower)].screens.add(ViewId(upper)) }
+  }
+
+  above
+}

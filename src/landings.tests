@@ -2,16 +2,23 @@ import ./parse
 import ./person
 import ./samples
 
-type Result = lands(ViewId) | nothing_beneath | not_in_history
+type Result = lands(ViewId) | removes(ViewId) | nothing_beneath | not_in_history
 type Results = Set<(ViewId, Action, Result)>
 
 fn results_listed(kit: Kit) -> Results {
   resolved = history.resolve(kit)
+  above = upside_down(resolved)
   var results = Results()
   for view in kit.ids() {
     for action in kit.views[view].buttons.map(button => button.action) {
       if missing_visit(kit, resolved, view, action) is not none {
         results.add((view, action, :not_in_history))
+      }
+
+      if action is :replace_from(_, first) {
+        for screen in removed(kit, resolved, above, view, first) {
+          results.add((view, action, :removes(screen)))
+        }
       }
 
       if action.move() is not :back { continue }
@@ -30,6 +37,11 @@ fn results_seen(kit: Kit, max_height: Int) -> Results {
     view = stack[stack.size - 1]
     for action in kit.views[view].buttons.map(button => button.action) {
       match person.outcome_of(kit, stack, action) {
+        :moves(next) if action is :replace_from(_, _) => {
+          for gone in stack[next.size - 1..].filter(id => kit.views[id].kind is :screen) {
+            results.add((view, action, :removes(gone)))
+          }
+        }
         :moves(next) => if action is :back | :back_to(_) | :leave(_) {
           results.add((view, action, :lands(next[next.size - 1])))
         }
@@ -42,7 +54,7 @@ fn results_seen(kit: Kit, max_height: Int) -> Results {
   results
 }
 
-test "buttons land, and miss their visits, just as a person finds by pressing them" (seed: u64) {
+test "buttons land, remove screens and miss their visits just as a person finds" (seed: u64) {
   kit = samples.random_kit(seed, max_screens: 4)
 
   // No screen has to lie twice beneath the named visit, or twice above it.

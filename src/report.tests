@@ -383,7 +383,7 @@ test "finishing a flow removes only the latest visit to its first screen" {
     "  Bought: Back -> Home | Reviews",
     "  Rated: Back -> Product",
   ]
-  expect warned_lines(source) == [4, 12]
+  expect warned_lines(source) == [4, 11, 12]
 }
 
 test "a flow that can never be finished makes nothing reachable" {

@@ -2,7 +2,7 @@
 import ./directions { Directions }
 import ./history { Returns, are_exact }
 import ./kit { Button, Kit, ViewId }
-import ./landings { in_history }
+import ./landings
 import ./navigation { can_be_missing }
 
 pub data Warning { line: Int, message: Text }
@@ -93,11 +93,12 @@ fn replacements(kit: Kit, resolved: [Returns]) -> Set<(ViewId, ViewId)> {
     }
   }
 
+  above = landings.upside_down(resolved)
   for view in kit.ids() {
     for button in view.buttons {
-      if button.action is :replace_from(screen, first)
-          and in_history(kit, resolved, view).has(first) {
-        pairs.add((first, screen))
+      :replace_from(screen, first) = button.action else continue
+      for replaced in landings.removed(kit, resolved, above, view, first) {
+        pairs.add((replaced, screen))
       }
     }
   }
