@@ -120,6 +120,11 @@ test "a name that wraps on a Back button doesn't read as two destinations" {
   expect second.at.x > first.at.x
 }
 
+test "a long word in a row's name stays whole" {
+  name = each("Recommendations", "Benachrichtigungen")
+  expect wording(picture("screen A\n journey {name}"))[2..] == [name, "1 screen", "A"]
+}
+
 test "each arrow is drawn, and the legend has just the kinds in use" {
   svg = picture("screen A\n Go -> open B\n Also -> open B\nscreen B\n Back -> back")
   drawn = svg.cut_text("class=\"legend\"").0
