@@ -1,5 +1,6 @@
 // The rules of the sheet, tried on generated kits: from the file that's written to the SVG that the
 // user gets. None of these looks at the layout.
+import random
 import sim { Sim }
 import ./history
 import ./journeys
@@ -11,25 +12,32 @@ import ./samples
 import ./svg
 import ./viewer { Area, Group, Page, Panel, Spot, Words }
 
+fn whole_page(source: Str) -> Page {
+  kit = parse.parse(source)
+  returns = history.resolve(kit)
+  viewer.open(svg.draw(kit, layout.arrange(kit, returns, journeys.group(kit, returns))))
+}
+
+// The sheet of any one of the kit's journeys.
+fn journey_page(source: Str) -> Page {
+  kit = parse.parse(source)
+  returns = history.resolve(kit)
+  rows = journeys.group(kit, returns)
+  name = rows[Sim.below(rows.count(row => row.is_reachable))].name
+  journey = journeys.pick(kit, rows, name) else panic("the row is a journey")
+  viewer.open(svg.draw(kit, layout.arrange(kit, returns, [journey], :one_journey)))
+}
+
 // Returns a kit as it was written, and the page that's drawn from its file.
 fn drawn(seed: u64) -> (Kit, Page) {
   sample = samples.random_sample(seed, max_screens: 10)
-  as_read = parse.parse(sample.source())
-  returns = history.resolve(as_read)
-  sheet = layout.arrange(as_read, returns, journeys.group(as_read, returns))
-  (sample.kit, viewer.open(svg.draw(as_read, sheet)))
+  (sample.kit, whole_page(sample.source()))
 }
 
 // The same for the sheet of one of its journeys.
 fn drawn_alone(seed: u64) -> (Kit, Page) {
   sample = samples.random_sample(seed, max_screens: 10)
-  as_read = parse.parse(sample.source())
-  returns = history.resolve(as_read)
-  rows = journeys.group(as_read, returns)
-  name = rows[Sim.below(rows.count(row => row.is_reachable))].name
-  journey = journeys.pick(as_read, rows, name) else panic("the row is a journey")
-  sheet = layout.arrange(as_read, returns, [journey], :one_journey)
-  (sample.kit, viewer.open(svg.draw(as_read, sheet)))
+  (sample.kit, journey_page(sample.source()))
 }
 
 // A test that calls this runs on both kinds of sheet.
@@ -302,6 +310,44 @@ fn name_of(band: Group) -> Text { unwrapped(band.words.filter(line => line.class
 fn journey_bands(page: Page) -> List<Group> {
   page.of_class(["row"])
     .filter(band => band.panels[0].class == "band" and name_of(band) != "Tab bar")
+}
+
+// It has up to 20 letters, which may be the widest, and perhaps some punctuation.
+fn random_word(edit rng: random.Rng) -> Text {
+  letters = ["Benachrichtigung", "Уведомления", "WЩЉmŒ"][rng.below(3)].char_list()
+  var word = ""
+  for _ in 0..[1 + rng.below(20), 20][rng.below(2)] {
+    word.push_char(letters[rng.below(letters.size)])
+  }
+
+  if rng.below(3) == 0 { "({word})," } else { word }
+}
+
+test "a row's words of up to 20 letters are whole, at full size, and clear of all else" (
+  seed: u64,
+) {
+  var rng = random.new(seed), words = List<Text>()
+  for _ in 0..=rng.below(3) { words.push(random_word(edit rng)) }
+  name = words.join(" ")
+
+  // The new row has arrows beside its name, and is named either way.
+  sample = samples.random_sample(seed, max_screens: 4)
+  heading = each("screen {name}", "screen First\n journey {name}")
+  source = "{heading}\n tabs Bar 0\n Go -> open {sample.kit.views[0].name}\n{sample.source()}"
+  whole = whole_page(source)
+  names = journey_bands(whole).map(name_of)
+  expect names[0] == name
+  for page in [whole, journey_page(source)] {
+    others = page.of_class(["screen", "dialog", "tab"]).map(group => group.outline())
+      + arrows_of(page).flat_map(arrow => arrow.legs)
+    for band in journey_bands(page) {
+      expect names.has(name_of(band))
+      for line in band.words.filter(line => line.class == "name") {
+        expect line.size == 17 and band.outline().holds(line.area())
+        expect not others.any(other => other.touches(line.area().grown(8)))
+      }
+    }
+  }
 }
 
 // Returns their titles from left to right.
