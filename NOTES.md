@@ -83,6 +83,9 @@
 - The kit's warnings are printed even if `--journey` names no journey, before that error.
 - Arrows of one kind to one screen may merge.
 - Long names wrap, and are never cut off. On a Back button, the rest of a wrapped name is indented.
+- To keep a word of a row's name whole, all of that sheet's rows move right, and the type keeps its
+  size. Accents, digits and punctuation don't count toward the 20 letters. Something with more digits
+  and signs than letters is no word, and may be broken.
 - Lines end with LF or CR LF. Any other line break inside a line, such as a lone CR, is a mistake.
 - An indented line with `->` is a button. Its label may have an arrow too, but one that's followed by
   an action, or in a tab by a view's name, is a mistake.

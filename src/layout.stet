@@ -1,6 +1,7 @@
 // Places the cards on the sheet, in a grid with a row for each journey.
 part layout_proofs
 
+import unicode
 import ./arrows { width_in_legend }
 import ./cards { Card, Lines, Rect, pitch, screen_width }
 import ./history { Returns, are_exact }
@@ -13,7 +14,8 @@ import ./wiring { Arrow, Cards, Grid }
 pub const margin = 3 * pitch
 const min_whole_width = 900
 const max_heading_width = min_whole_width - 2 * margin
-const name_width = 150
+const min_name_width = 150
+const max_unbroken_letters = 20
 pub const tab_label_x = 34
 pub const band_padding = 22
 
@@ -142,9 +144,10 @@ pub fn arrange(kit: Kit, resolved: [Returns], rows: [Journey], scope: Scope = :w
     bands.push(band)
   }
 
-  bands.append(place_rows(kit, rows, y, edit placed, edit grid))
+  name_width = width_for_names(rows)
+  bands.append(place_rows(kit, rows, name_width, y, edit placed, edit grid))
   grid.gutters = wiring.gutter_lanes(wires, placed, grid)
-  right = place_columns(rows, edit placed, edit grid)
+  right = place_columns(rows, name_width, edit placed, edit grid)
 
   legend = Move.all.filter(move => wires.any(wire => wire.bundle.move == move))
   legend_right = margin + legend.sum(width_in_legend)
@@ -255,10 +258,30 @@ fn place_tabs(links: [TabLink], arrow_count: Int, y: Int, edit grid: Grid) -> Ba
   }
 }
 
+// The rows' names share a column, which grows to hold each word that has to stay whole.
+fn width_for_names(rows: [Journey]) -> Int {
+  var width = min_name_width
+  for journey in rows {
+    for word in unicode.words(journey.name) {
+      if stays_whole(word) { width = max(width, Font.journey.width(word)) }
+    }
+  }
+
+  width
+}
+
+// Digits and punctuation aren't counted. But something that's mostly made of them is no word.
+fn stays_whole(word: Str) -> Bool {
+  graphemes = unicode.graphemes(word).list()
+  letters = graphemes.count(grapheme => grapheme.chars.any(unicode.is_letter))
+  letters <= max_unbroken_letters and graphemes.size <= 2 * letters
+}
+
 // Moves the cards down to their rows. The bands that it returns have no width yet.
 fn place_rows(
   kit: Kit,
   rows: [Journey],
+  name_width: Int,
   first_y: Int,
   edit placed: Cards,
   edit grid: Grid,
@@ -287,7 +310,7 @@ fn place_rows(
 }
 
 // Moves the cards and tabs across to their columns, and returns where the last of them ends.
-fn place_columns(rows: [Journey], edit placed: Cards, edit grid: Grid) -> Int {
+fn place_columns(rows: [Journey], name_width: Int, edit placed: Cards, edit grid: Grid) -> Int {
   claim are_only_moved(old placed, placed)
 
   columns = rows.map(journey => journey.columns.size).max() else panic("a kit has a screen")

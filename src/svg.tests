@@ -125,6 +125,14 @@ test "a long word in a row's name stays whole" {
   expect wording(picture("screen A\n journey {name}"))[2..] == [name, "1 screen", "A"]
 }
 
+test "accents aren't counted as letters, and a longer word doesn't widen the sheet" {
+  accented = "e\u{301}".repeat(20)
+  expect wording(picture("screen A\n journey {accented}"))[2] == accented
+
+  name = each("e".repeat(21), "A" + "-".repeat(100))
+  expect viewer.open(journey_picture(name, "screen A\n journey {name}")).area.right == 544
+}
+
 test "each arrow is drawn, and the legend has just the kinds in use" {
   svg = picture("screen A\n Go -> open B\n Also -> open B\nscreen B\n Back -> back")
   drawn = svg.cut_text("class=\"legend\"").0
