@@ -133,6 +133,12 @@ test "accents aren't counted as letters, and a longer word doesn't widen the she
   expect viewer.open(journey_picture(name, "screen A\n journey {name}")).area.right == 544
 }
 
+test "a price that's typed with no-break spaces stays on one line" {
+  space = each("\u{a0}", "\u{202f}")
+  svg = picture("screen A\n Confirm and pay 10{space}000{space}€ -> open A")
+  expect wording(svg).join("|").contains("|Confirm and pay|10 000 €|")
+}
+
 test "each arrow is drawn, and the legend has just the kinds in use" {
   svg = picture("screen A\n Go -> open B\n Also -> open B\nscreen B\n Back -> back")
   drawn = svg.cut_text("class=\"legend\"").0
