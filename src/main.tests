@@ -186,6 +186,28 @@ test "a setting that has run into a journey's name is refused, unless it has a c
   })
 }
 
+test "names match whichever space is typed, and text is printed with plain ones" with scenarios {
+  source = """
+    screen Home
+      Confirm and pay 10\u{a0}000\u{a0}€ -> open Step 1
+    screen Step\u{a0}1
+      Go\u{202f}back -> back
+    """
+  with_tool(() => {
+    expect run_command("- --routes", input: source)
+      == CommandResult { stdout: "Home: Home, Step 1\n  Step 1: Go back -> Home\n" }
+  })
+}
+
+test "the kind of space changes nothing in a generated kit's routes or warnings" (seed: u64)
+    with scenarios {
+  source = samples.random_sample(seed, max_screens: 6).source().replace("\u{a0}", " ")
+  with_tool(() => {
+    expect run_command("- --routes", input: source.replace(" ", each("\u{a0}", "\u{202f}")))
+      == run_command("- --routes", input: source)
+  })
+}
+
 test "a warning goes to standard error, and the output is still made" with scenarios {
   with_tool(() => {
     expect run_command("- --routes", input: "screen A\nscreen B") == CommandResult {
