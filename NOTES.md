@@ -86,6 +86,9 @@
 - To keep a word of a row's name whole, all of that sheet's rows move right, and the type keeps its
   size. Accents, digits and punctuation don't count toward the 20 letters. Something with more digits
   and signs than letters is no word, and may be broken.
+- What no-break spaces join wraps at those spaces if it's too wide for a line. One that's typed beside
+  an ordinary space joins nothing. The sheet, the warnings and the errors have plain spaces in their
+  place, and `--journey` takes plain ones.
 - Lines end with LF or CR LF. Any other line break inside a line, such as a lone CR, is a mistake.
 - An indented line with `->` is a button. Its label may have an arrow too, but one that's followed by
   an action, or in a tab by a view's name, is a mistake.

@@ -8,6 +8,7 @@ import ./kit { Action, Kit, Steps, ViewId, start }
 import ./landings
 import ./navigation { History, Route, act, action_of, can_be_reached, history_after, top_of }
 import ./replacing { dialog_is_owned, pressed_is_offered }
+import ./spaces
 
 // A screen and the dialogs that are tucked beneath it. A dialog that no screen shows has a column
 // of its own.
@@ -21,7 +22,7 @@ pub fn Column.views(self) -> List<ViewId> {
   views
 }
 
-pub data Journey { name: Text, is_reachable: Bool, columns: List<Column> }
+pub data Journey { name: Text, typed_name: Text, is_reachable: Bool, columns: List<Column> }
 
 pub spec fn Journey.column_heads(self) -> [ViewId] { @columns.map(column => column.view) }
 
@@ -106,7 +107,8 @@ pub fn group(kit: Kit, resolved: [Returns]) -> List<Journey> {
   strays = stray_columns(kit, resolved, tucked)
   var journeys = reached
   if not strays.is_empty() {
-    journeys.push(Journey { name: "Not reachable", is_reachable: false, columns: strays })
+    name = "Not reachable"
+    journeys.push(Journey { name, typed_name: name, is_reachable: false, columns: strays })
   }
 
   journeys
@@ -166,7 +168,12 @@ fn reached_journeys(kit: Kit, resolved: [Returns]) -> (List<Journey>, Set<ViewId
     }
 
     columns = tuck_dialogs(kit, row.screens, edit tucked)
-    journeys.push(Journey { name: row.name, is_reachable: true, columns })
+    journeys.push(Journey {
+      name: row.name,
+      typed_name: row.typed_name,
+      is_reachable: true,
+      columns,
+    })
   }
 
   (journeys, tucked)
@@ -211,7 +218,7 @@ fn stray_columns(kit: Kit, resolved: [Returns], take tucked: Set<ViewId>) -> Lis
   strays
 }
 
-data Row { name: Text, screens: List<ViewId> }
+data Row { name: Text, typed_name: Text, screens: List<ViewId> }
 
 // A joined row has the place and the spelling of its first part.
 fn join_by_name(rows: [Row]) -> List<Row> {
@@ -233,8 +240,7 @@ fn join_by_name(rows: [Row]) -> List<Row> {
         == rows[..at].sum(done => done.screens.count_of(view))
     }
 
-    edit whole =
-      joined.get_or_insert(unicode.name_key(row.name), Row { name: row.name, screens: [] })
+    edit whole = joined.get_or_insert(unicode.name_key(row.name), Row { ..row, screens: [] })
     whole.screens.extend(row.screens)
   }
 
@@ -261,8 +267,10 @@ fn rows_of(kit: Kit, resolved: [Returns]) -> List<Row> {
     }
 
     head = kit.views[row.key_at(0)]
+    typed_name = head.journey else head.typed_name
     ordered.push(Row {
-      name: head.journey else head.name,
+      name: spaces.plain(typed_name),
+      typed_name,
       screens: reading_order(kit, resolved, tree, row),
     })
   }

@@ -190,7 +190,7 @@ test "rows that share a name are joined in the kit's order, and no others are" (
   var expected = List<(Text, List<ViewId>)>()
   for screens in apart.sorted_by(screens => Int(screens[0])) {
     head = kit.views[screens[0]]
-    name = head.journey else head.name
+    name = (head.journey else head.name).replace("\u{a0}", " ")
     match expected.find_where(row => unicode.lower(row.0) == unicode.lower(name)) {
       some(at) => expected[at].1.extend(screens)
       none => expected.push((name, screens))

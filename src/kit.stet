@@ -1,9 +1,13 @@
 // An interface kit: its screens and dialogs, and what their buttons do.
+//
+// Text that's "as typed" keeps its no-break spaces, for the sheet to wrap it by. Text that's
+// compared or printed has plain ones.
 part kit_proofs
 
 import unicode
 
-// A view is a screen or a dialog. The app starts on the first view, which is a screen.
+// A view is a screen or a dialog. The app starts on the first view, which is a screen. The
+// name and the description are as typed.
 pub data Kit { name: Text, about: Text, views: List<View> }
 
 pub type ViewId = index of Kit.views
@@ -14,14 +18,15 @@ pub type Look = text | picture | list | grid | form | map | chat | profile | suc
 
 pub data View {
   name: Text,
+  typed_name: Text,
   kind: Kind,
   line: Int,
   buttons: List<Button> = [],
   look: Look = :text,
-  journey: Text? = none,  // The name of the journey that starts here.
+  journey: Text? = none,  // The name of the journey that starts here, as typed.
 }
 
-pub data Button { label: Text, action: Action, line: Int }
+pub data Button { label: Text, typed_label: Text, action: Action, line: Int }
 
 // `show` names a dialog, and the other actions name screens. A screen has a `tab` button for each
 // link of its tab bar.

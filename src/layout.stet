@@ -292,7 +292,7 @@ fn place_rows(
   for row, journey in rows {
     top = y + grid.channel_height(row)
     grid.row_tops.push(top)
-    name = Lines { y: top + pitch, rows: Font.journey.wrap(journey.name, name_width) }
+    name = Lines { y: top + pitch, rows: Font.journey.wrap(journey.typed_name, name_width) }
     var bottom = (name.bottom(:journey) + 2 * pitch).round_up(pitch)
     for view in journey.columns.flat_map(column => column.views()) {
       placed[view].rect.y += top

@@ -1,6 +1,7 @@
 // Fits text to a width. The viewer picks the font, so widths are generous guesses for Helvetica.
 import unicode
 import unicode/wrapping
+import ./spaces
 
 pub table Font | size: Int | line_height: Int | is_bold: Bool {
   heading      | 30        | 36               | true
@@ -36,7 +37,7 @@ fn advance_beyond_ascii(c: Char) -> Int {
     '\u{fe0f}' => 70  // This turns the character before it into an emoji.
     _ if columns == 0 => 0
     _ if columns == 2 => 125
-    _ if narrow.has(c) => 28
+    _ if narrow.has(c) or spaces.is_no_break(c) => 28
     _ if broad.has(c) => 78
     _ if wide.has(c) => 97
     _ if widest.has(c) => 112
@@ -56,12 +57,29 @@ fn Font.pixels(self, hundredths: Int) -> Int { (hundredths * @size).ceil_div(100
 
 pub fn Font.width(self, text: Str) -> Int { @pixels(total_advance(text)) }
 
+// Gives plain spaces to whatever no-break ones would make too wide for a line.
+fn Font.loosened(self, text: Str, max_width: Int) -> Text {
+  var lines = List<Text>()
+  for line in text.split('\n') {
+    var parts = List<Text>()
+    for joined in line.split(' ') {
+      parts.push(if @width(joined) > max_width { spaces.plain(joined) } else { joined })
+    }
+
+    lines.push(parts.join(" "))
+  }
+
+  lines.join("\n")
+}
+
 // Breaks text into lines at its spaces, and inside any word that's too wide. Nothing is cut off.
+// What no-break spaces join stays on one line if it fits on one. The lines have plain spaces.
 pub fn Font.wrap(self, text: Str, max_width: Int) -> List<Text> {
   var lines = List<Text>()
-  for row in wrapping.at_spaces(text, F64(max_width), word => F64(@width(word))) {
+  loose = @loosened(text, max_width)
+  for row in wrapping.at_spaces(loose, F64(max_width), word => F64(@width(word))) {
     var line = "", used = 0
-    for grapheme in unicode.graphemes(row) {
+    for grapheme in unicode.graphemes(spaces.plain(row)) {
       needed = total_advance(grapheme)
       if not line.is_empty() and @pixels(used + needed) > max_width {
         lines.push(replace(edit line, ""))

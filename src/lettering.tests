@@ -17,3 +17,9 @@ test "no letter of the Latin, Greek or Cyrillic alphabet is guessed much too wid
   letters = arial.widths.keys().filter(c => c is 'A'..='Z' | 'a'..='z' | 'Α'..='ω' | 'А'..='я')
   expect letters.filter(c => advance(c) > arial.widths[c] + 25) == []
 }
+
+test "what's joined is kept whole just when it fits, whatever follows it" {
+  (text, width) = ("a 10\u{a0}000\nmore", Font.label.width("10 000"))
+  expect Font.label.wrap(text, width) == ["a", "10 000", "more"]
+  expect Font.label.wrap(text, width - 1) == ["a 10", "000", "more"]
+}

@@ -3,11 +3,12 @@ part parse_proofs
 
 import unicode
 import ./kit { Action, Button, Kind, Kit, Look, View, ViewId }
+import ./spaces
 
 pub data Mistake { line: Int, message: Text }
 
-data Line { number: Int, text: Text }
-data Section { keyword: Text, name: Text, line: Int, body: List<Line> = [] }
+data Line { number: Int, text: Text, typed: Text }
+data Section { keyword: Text, name: Text, typed_name: Text, line: Int, body: List<Line> = [] }
 
 data Declared { id: ViewId, kind: Kind, line: Int }
 
@@ -69,7 +70,8 @@ fn split_sections(source: Str) -> List<Section> {
       fail mistake(number, "the line has an unusual line break inside it")
     }
 
-    text = unicode.words(raw).join(" ")
+    typed = spaces.tidy(raw)
+    text = spaces.plain(typed)
 
     // A comment needs its space, so that a button such as "#1 seller" isn't silently dropped.
     if text.is_empty() or text == "#" or text.starts_with("# ") { continue }
@@ -77,14 +79,20 @@ fn split_sections(source: Str) -> List<Section> {
       fail mistake(number, "the line has a control character")
     }
 
+    line = Line { number, text, typed }
     (indent, _) = unicode.split_prefix_where(raw, c => c.is_space())
     if indent.is_empty() {
       (keyword, name) = text.cut(' ')
-      sections.push(Section { keyword, name: name else "", line: number })
+      sections.push(Section {
+        keyword,
+        name: name else "",
+        typed_name: line.typed_name(),
+        line: number,
+      })
     } else {
       edit section =
         sections.last() else fail mistake(number, "an indented line needs a heading above it")
-      section.body.push(Line { number, text })
+      section.body.push(line)
     }
   }
 
@@ -94,6 +102,9 @@ fn split_sections(source: Str) -> List<Section> {
 fn is_line_break(c: Char) -> Bool {
   c is '\r' | '\u{b}' | '\u{c}' | '\u{85}' | '\u{2028}' | '\u{2029}'
 }
+
+// Returns all that follows the line's first word.
+fn Line.typed_name(self) -> Text { unicode.trim(@typed.trim_prefix(@text.cut(' ').0)) }
 
 fn Section.required_name(self) -> Str {
   if @name.is_empty() { fail mistake(@line, "expected something after '{@keyword}'") }
@@ -116,7 +127,8 @@ fn set_once(edit field: Text, section: Section) {
     fail mistake(line.number, "nothing can be indented below '{section.keyword}'")
   }
 
-  field = section.required_name()
+  _ = section.required_name()
+  field = section.typed_name
 }
 
 fn declare(edit kit: Kit, edit names: Names, section: Section, kind: Kind) {
@@ -131,13 +143,14 @@ fn declare(edit kit: Kit, edit names: Names, section: Section, kind: Kind) {
   }
 
   names[key] = Declared { id: ViewId(kit.views.size), kind, line: section.line }
-  kit.views.push(View { name, kind, line: section.line })
+  kit.views.push(View { name, typed_name: section.typed_name, kind, line: section.line })
 }
 
 // Splits "Label -> rest" at its last arrow, since a label may have one of its own and a name can't.
 // But if an earlier arrow `leads_somewhere` too, that would hide a button in the label.
+// The label is returned as typed.
 fn split_at_arrow(line: Line, leads_somewhere: fn(Str) -> Bool) -> (Text, Text)? {
-  var parts = line.text.split_text("->").list()
+  var parts = line.typed.split_text("->").list()
   rest = try parts.pop()
   if parts.is_empty() { return none }
   label = parts.join("->")
@@ -145,14 +158,14 @@ fn split_at_arrow(line: Line, leads_somewhere: fn(Str) -> Bool) -> (Text, Text)?
     fail mistake(line.number, "the button needs a label before '->'")
   }
 
-  if parts[1..].any(part => leads_somewhere(part.trim())) {
+  if parts[1..].any(part => leads_somewhere(spaces.plain(part).trim())) {
     fail mistake(
       line.number,
       "the line seems to have two buttons. If the first '->' is part of a label, write '→'",
     )
   }
 
-  (label.trim(), rest.trim())
+  (unicode.trim(label), spaces.plain(rest).trim())
 }
 
 fn begins_with_action(text: Str) -> Bool {
@@ -217,10 +230,11 @@ fn parse_tabs(names: Names, body: [Line]) -> List<Button> {
 
   var tabs = List<Button>()
   for line in body {
-    (label, name) = split_at_arrow(line, text => begins_with_name(names, text))
+    (typed_label, name) = split_at_arrow(line, text => begins_with_name(names, text))
       else fail mistake(line.number, "expected a tab, as in 'Shop -> Catalog'")
     tabs.push(Button {
-      label,
+      label: spaces.plain(typed_label),
+      typed_label,
       action: :tab(find_view(names, name, :screen, line)),
       line: line.number,
     })
@@ -237,7 +251,8 @@ fn fill_view(edit view: View, names: Names, bars: Bars, body: [Line]) {
 
   var settings = Set<Text>()
   for line in body {
-    if split_at_arrow(line, begins_with_action) is some((label, rest)) {
+    if split_at_arrow(line, begins_with_action) is some((typed_label, rest)) {
+      label = spaces.plain(typed_label)
       if hides_a_setting(bars, label) {
         fail mistake(
           line.number,
@@ -247,6 +262,7 @@ fn fill_view(edit view: View, names: Names, bars: Bars, body: [Line]) {
 
       view.buttons.push(Button {
         label,
+        typed_label,
         action: parse_action(names, rest, line),
         line: line.number,
       })
@@ -262,7 +278,7 @@ fn fill_view(edit view: View, names: Names, bars: Bars, body: [Line]) {
         line.number,
         "the line seems to have two settings. If it's all one name, write 'Tabs' or 'Look' with a capital",
       )
-      ("journey", some(name)) => view.journey = name
+      ("journey", some(_)) => view.journey = line.typed_name()
       ("tabs", some(name)) => view.buttons.extend(
         bars.get(unicode.name_key(name))
           else fail mistake(line.number, "there is no tab bar called '{name}'")

@@ -22,11 +22,11 @@ test "a kit is read with its views and buttons" {
   expect kit.views.map(view => "{view.kind.name} {view.name}")
     == ["screen Home", "screen Café", "dialog Sure?"]
   expect kit.views.flat_map(view => view.buttons) == [
-    Button { label: "Next ->", action: :open(ViewId(1)), line: 6 },
-    Button { label: "Leave", action: :show(ViewId(2)), line: 7 },
-    Button { label: "Back", action: :back, line: 9 },
-    Button { label: "Done", action: :replace(ViewId(0)), line: 10 },
-    Button { label: "No", action: :back, line: 12 },
+    Button { label: "Next ->", typed_label: "Next ->", action: :open(ViewId(1)), line: 6 },
+    Button { label: "Leave", typed_label: "Leave", action: :show(ViewId(2)), line: 7 },
+    Button { label: "Back", typed_label: "Back", action: :back, line: 9 },
+    Button { label: "Done", typed_label: "Done", action: :replace(ViewId(0)), line: 10 },
+    Button { label: "No", typed_label: "No", action: :back, line: 12 },
   ]
 }
 

@@ -20,6 +20,7 @@ type Writer {
   finishes_flows: Bool = false,
   kit: Kit = Kit { name: "", about: "", views: [] },
   lines: List<Text> = [],
+  space: Text = " ",  // What the latest line has between its words.
   bars: List<List<Button>> = [[], []],
   bar_uses: List<BarUse> = [],
 }
@@ -36,12 +37,12 @@ pub fn random_sample(seed: u64, max_screens: Int) -> Sample {
   for section in writer.order_sections() {
     match section {
       :title => {
-        writer.kit.name = "Tea & <Toast>"
-        _ = writer.heading("kit {writer.kit.name}")
+        _ = writer.heading("kit Tea & <Toast>")
+        writer.kit.name = writer.as_typed("Tea & <Toast>")
       }
       :about => {
-        writer.kit.about = "From cart -> door"
-        _ = writer.heading("about {writer.kit.about}")
+        _ = writer.heading("about From cart -> door")
+        writer.kit.about = writer.as_typed("From cart -> door")
       }
       :bar(bar) => writer.write_bar(bar)
       :view(id) => writer.write_view(id, min_buttons, journey_odds)
@@ -69,7 +70,7 @@ fn Writer.name_views(edit self, max_screens: Int) {
     long = " with a name that has to wrap"
     ending = @one_of(["", "", long, long, " café <&>", " # back", " from S0"])
     letter = if kind is :screen { "S" } else { "D" }
-    @kit.views.push(View { name: "{letter}{at}{ending}", kind, line: 0 })
+    @kit.views.push(View { name: "{letter}{at}{ending}", typed_name: "", kind, line: 0 })
   }
 }
 
@@ -90,9 +91,15 @@ fn Writer.write(edit self, indent: Str, text: Str) -> Int {
     @lines.push(@one_of(["", " \t", "#", "# screen Old", "  # Old -> back"]))
   }
 
-  spaced = text.replace(" ", @one_of([" ", " ", "  ", "\t", "\u{a0}"]))
+  @space = @one_of([" ", " ", "  ", "\t", "\u{a0}"])
+  spaced = text.replace(" ", @space)
   @lines.push("{indent}{spaced}{@one_of(["", " "])}")
   @lines.size
+}
+
+// Returns a part of the latest line, with its no-break spaces.
+fn Writer.as_typed(self, text: Str) -> Text {
+  if @space == "\u{a0}" { text.replace(" ", @space) } else { text }
 }
 
 fn Writer.heading(edit self, text: Str) -> Int { @write("", text) }
@@ -111,7 +118,8 @@ fn Writer.choose(edit self, kind: Kind) -> (ViewId, Text)? {
 }
 
 fn Writer.write_button(edit self, label: Str, action: Action, words: Str) -> Button {
-  Button { label, action, line: @indented("{label}{@one_of([" -> ", "->"])}{words}") }
+  line = @indented("{label}{@one_of([" -> ", "->"])}{words}")
+  Button { label, typed_label: @as_typed(label), action, line }
 }
 
 fn Writer.write_bar(edit self, bar: Int) {
@@ -128,6 +136,7 @@ type Entry = button | look | journey | tabs
 fn Writer.write_view(edit self, id: ViewId, min_buttons: Int, journey_odds: Int) {
   var view = @kit.views[id], entries = List.filled(@rng.between(min_buttons, 4), Entry.button)
   view.line = @heading("{view.kind.name} {view.name}")
+  view.typed_name = @as_typed(view.name)
   for (setting, odds) in [(Entry.look, 2), (Entry.tabs, 5), (Entry.journey, journey_odds)] {
     if view.kind is :screen and @rng.below(odds) == 0 { entries.push(setting) }
   }
@@ -149,8 +158,8 @@ fn Writer.write_view(edit self, id: ViewId, min_buttons: Int, journey_odds: Int)
       }
       :journey => {
         name = @choose_journey_name(id)
-        view.journey = name
         _ = @indented("journey {name}")
+        view.journey = @as_typed(name)
       }
       :tabs => {
         bar = @rng.below(2)
