@@ -340,6 +340,28 @@ test "a journey's tab bar has just its own links, numbered and spelled as on the
   expect arrow_kinds(svg) == ["tab"]
 }
 
+test "a draft's old bar neither renumbers nor respells the real tabs" {
+  source = """
+    tabs Old
+      Sale -> Home
+      BAG -> Bag
+    tabs Main
+      Shop -> Home
+      Bag -> Bag
+    screen Welcome
+      Go -> replace Home
+    screen Draft
+      tabs Old
+    screen Home
+      tabs Main
+    screen Bag
+    """
+  expect wording(journey_picture("Home", source)).join("|").contains("|1|Shop|2|Bag|Home|1|2|")
+  expect wording(picture(source))
+    .join("|")
+    .contains("|1|Shop|2|Bag|3|Sale|Welcome|Go|Home|1|2|Bag|Draft|3|2|")
+}
+
 test "a journey whose screens have no tabs has no tab bar, even if a tab leads to it" {
   svg = journey_picture("B", two_bars)
   expect wording(svg)[2..] == ["B", "1 screen", "B"] and arrow_kinds(svg) == []
