@@ -1,3 +1,4 @@
+import ./drafts { reached_views, without_drafts }
 import ./parse
 import ./samples
 
@@ -111,11 +112,6 @@ fn reached_rows(kit: Kit) -> List<Journey> {
   group(kit, history.resolve(kit)).filter(journey => journey.is_reachable)
 }
 
-fn reached_views(kit: Kit) -> List<ViewId> {
-  returns = history.resolve(kit)
-  kit.ids().filter(id => returns[Int(id)].is_reachable())
-}
-
 fn Journey.screens(self) -> List<ViewId> { @columns.map(column => column.view) }
 
 // Gives each `journey` line a name that nothing else has, so that no rows are joined.
@@ -209,35 +205,6 @@ test "a dialog is beneath the first screen on the sheet that shows it" (seed: u6
         == column.view
     }
   }
-}
-
-fn without_drafts(kit: Kit) -> Kit {
-  kept = reached_views(kit)
-  new_ids = Map.of_pairs(List.filled_by(kept.size, at => (kept[at], ViewId(at))))
-  var views = kept.map(id => kit.views[id])
-  for edit view in views {
-    // A button that names a draft can never act, so it goes too.
-    view.buttons.retain(
-      button => [button.action.target(), button.action.named_visit()].all(
-        name => name is not some(id) or new_ids.has(id)
-      )
-    )
-    for edit button in view.buttons {
-      button.action = match button.action {
-        :open(id) => :open(new_ids[id])
-        :replace(id) => :replace(new_ids[id])
-        :replace_from(id, first) => :replace_from(new_ids[id], new_ids[first])
-        :restart(id) => :restart(new_ids[id])
-        :show(id) => :show(new_ids[id])
-        :tab(id) => :tab(new_ids[id])
-        :back => :back
-        :back_to(id) => :back_to(new_ids[id])
-        :leave(first) => :leave(first.map(id => new_ids[id]))
-      }
-    }
-  }
-
-  Kit { ..kit, views }
 }
 
 test "what can't be reached never changes the rows of what can" (seed: u64) {

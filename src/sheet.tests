@@ -2,9 +2,10 @@
 // user gets. None of these looks at the layout.
 import random
 import sim { Sim }
+import ./drafts { without_drafts }
 import ./history
 import ./journeys
-import ./kit { Action, Kit, View, ViewId }
+import ./kit { Action, Button, Kit, View, ViewId }
 import ./landings
 import ./layout
 import ./parse
@@ -12,15 +13,13 @@ import ./samples
 import ./svg
 import ./viewer { Area, Group, Page, Panel, Spot, Words }
 
-fn whole_page(source: Str) -> Page {
-  kit = parse.parse(source)
+fn whole_page(kit: Kit) -> Page {
   returns = history.resolve(kit)
   viewer.open(svg.draw(kit, layout.arrange(kit, returns, journeys.group(kit, returns))))
 }
 
 // The sheet of any one of the kit's journeys.
-fn journey_page(source: Str) -> Page {
-  kit = parse.parse(source)
+fn journey_page(kit: Kit) -> Page {
   returns = history.resolve(kit)
   rows = journeys.group(kit, returns)
   name = rows[Sim.below(rows.count(row => row.is_reachable))].name
@@ -31,13 +30,13 @@ fn journey_page(source: Str) -> Page {
 // Returns a kit as it was written, and the page that's drawn from its file.
 fn drawn(seed: u64) -> (Kit, Page) {
   sample = samples.random_sample(seed, max_screens: 10)
-  (sample.kit, whole_page(sample.source()))
+  (sample.kit, whole_page(parse.parse(sample.source())))
 }
 
 // The same for the sheet of one of its journeys.
 fn drawn_alone(seed: u64) -> (Kit, Page) {
   sample = samples.random_sample(seed, max_screens: 10)
-  (sample.kit, journey_page(sample.source()))
+  (sample.kit, journey_page(parse.parse(sample.source())))
 }
 
 // A test that calls this runs on both kinds of sheet.
@@ -334,10 +333,11 @@ test "a row's words of up to 20 letters are whole, at full size, and clear of al
   sample = samples.random_sample(seed, max_screens: 4)
   heading = each("screen {name}", "screen First\n journey {name}")
   source = "{heading}\n tabs Bar 0\n Go -> open {sample.kit.views[0].name}\n{sample.source()}"
-  whole = whole_page(source)
+  kit = parse.parse(source)
+  whole = whole_page(kit)
   names = journey_bands(whole).map(name_of)
   expect names[0] == name
-  for page in [whole, journey_page(source)] {
+  for page in [whole, journey_page(kit)] {
     others = page.of_class(["screen", "dialog", "tab"]).map(group => group.outline())
       + arrows_of(page).flat_map(arrow => arrow.legs)
     for band in journey_bands(page) {
@@ -413,6 +413,30 @@ test "a journey's sheet has those tabs of the whole sheet that its screens show"
   expect alone.of_class(["row"]).size == if shown.is_empty() { 1 } else { 2 }
   expect alone.of_class(["tab"])
     .all(tab => alone.of_class(["row"])[0].outline().holds(tab.outline()))
+}
+
+test "drafts change no reachable screen's tabs, and their own links follow in order" (seed: u64) {
+  // Few generated screens have tabs, so here each draft gets some, in another order and case.
+  var kit = samples.random_kit(seed, max_screens: 10), rng = random.new(seed)
+  tabs = kit.views.flat_map(view => view.buttons.filter(button => button.action is :tab(_)))
+  for at, beneath in history.resolve(kit) {
+    if beneath.is_reachable() or kit.views[at].kind is :dialog { continue }
+    tab = rng.choice(tabs) else continue
+    label = if rng.below(2) == 0 { tab.label.upper_ascii() } else { "Old {at}" }
+    kit.views[at].buttons.insert(0, Button { ..tab, label, typed_label: label })
+  }
+
+  (page, tidied) = (whole_page(kit), whole_page(without_drafts(kit)))
+  (frames, drawn_tabs, real_tabs) = (frames_of(page), tabs_on(page), tabs_on(tidied))
+  expect drawn_tabs[..real_tabs.size] == real_tabs
+  for name, frame in frames_of(tidied) {
+    expect tab_numbers_on(frames[name]).map(number => number.text)
+      == tab_numbers_on(frame).map(number => number.text)
+  }
+
+  links = drawn_tabs.map(((_, label, screens)) => "{label.lower_ascii()} -> {screens[0]}")
+  written = Set.of(kit.views.flat_map(view => tab_links_of(kit, view))).keys()
+  expect links[real_tabs.size..] == written.filter(link => not links[..real_tabs.size].has(link))
 }
 
 test "the heading and the legend stay on the page" (seed: u64) {
