@@ -26,6 +26,8 @@
 12. A journey's sheet has exactly the screens of that row of the whole sheet, in the same order.
 13. What `--journey` adds changes no sheet, list of routes or warning that's made without it.
 14. No run replaces an existing file that `-o` names with the ending `.kit`, in any case.
+15. Adding screens that can't be reached never changes the numbers or spelling of a reachable screen's
+    tabs.
 
 ## Other rules
 - "Replaced" means that visit. If Log in opens Sign up, which is replaced by Log in, which is replaced
@@ -71,7 +73,8 @@
 - A Back button on a screen that's only sometimes first in the history lists just its screens on the
   sheet. `--routes` adds "(nothing beneath)".
 - All tab bars are merged into one on the sheet, where a link is a label, in any case, and its
-  screen. It's spelled as on the first screen that has it. Each screen shows the numbers of its own
+  screen. Links are numbered and spelled as they first appear on reachable screens, in the kit file's
+  order. Those that only drafts have follow, in the same way. Each screen shows the numbers of its own
   tabs. A bar that no screen uses isn't drawn.
 - On a journey's sheet, a shared dialog is beneath its first owner in that journey.
 - There, a button that goes back still lists all its destinations, and has arrows to those that are

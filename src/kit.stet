@@ -230,13 +230,14 @@ pub spec fn Kit.has_just_these_tabs(self, links: [TabLink]) -> Bool {
   none_is_repeated and none_is_missing and none_is_made_up
 }
 
-// Returns the links that the sheet's one tab bar shows, in the order that they first appear.
-pub fn Kit.tab_links(self) -> List<TabLink> {
+// Returns the links that the sheet's one tab bar shows, ordered and spelled as they first appear
+// on the `reached` views, and then on the others.
+pub fn Kit.tab_links(self, reached: [ViewId]) -> List<TabLink> {
   claim @has_just_these_tabs(result)
 
   var links = List<TabLink>()
-  for view in @views {
-    for button in view.buttons {
+  for view in reached + @ids() {
+    for button in @views[view].buttons {
       if button.tab_link() is some(link) and not links.any(known => known.is_same_as(link)) {
         links.push(link)
       }

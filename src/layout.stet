@@ -107,10 +107,10 @@ pub fn arrange(kit: Kit, resolved: [Returns], rows: [Journey], scope: Scope = :w
   }
 
   claim if scope is :one_journey {
-    are_marked_numbers(result.tabs.map(tab => tab.number), kit.tab_links(), result.cards)
+    are_marked_numbers(result.tabs.map(tab => tab.number), tab_links(kit, resolved), result.cards)
   }
 
-  claim every tab in result.tabs { kit.tab_links().get(tab.number - 1) == tab.link }
+  claim every tab in result.tabs { tab_links(kit, resolved).get(tab.number - 1) == tab.link }
   claim every _, card in result.cards { is_in_its_row(rows, card) }
 
   heading = Lines { y: margin + pitch, rows: Font.heading.wrap(kit.title(), max_heading_width) }
@@ -125,7 +125,7 @@ pub fn arrange(kit: Kit, resolved: [Returns], rows: [Journey], scope: Scope = :w
   var placed = measure_cards(kit, resolved, rows)
   spec measured = placed
 
-  all_links = kit.tab_links()
+  all_links = tab_links(kit, resolved)
   numbers = match scope {
     :whole_kit => List.filled_by(all_links.size, at => at + 1)
     :one_journey => marked_numbers(all_links, placed)
@@ -222,6 +222,10 @@ fn measure_cards(kit: Kit, resolved: [Returns], rows: [Journey]) -> Cards {
   }
 
   placed
+}
+
+fn tab_links(kit: Kit, resolved: [Returns]) -> List<TabLink> {
+  kit.tab_links(kit.ids().filter(view => resolved[Int(view)].is_reachable()))
 }
 
 // Returns the numbers, from 1, of the links that some card has a mark for.

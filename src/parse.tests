@@ -144,7 +144,8 @@ test "a link that several screens or bars share is one link" {
       Orders -> Orders
     """)
   expect kit.views.map(view => view.buttons.size) == [1, 2, 2]
-  expect kit.tab_links().map(link => "{link.label} {Int(link.target)}") == ["Shop 0", "Me 1"]
+  expect kit.tab_links(kit.ids()).map(link => "{link.label} {Int(link.target)}")
+    == ["Shop 0", "Me 1"]
 }
 
 test "a mistake in a tab bar is reported with its line" {
