@@ -202,14 +202,14 @@ pub spec fn TabLink.counts_as(self, other: TabLink) -> Bool {
   @target == other.target and read_alike(@label, other.label)
 }
 
-pub spec fn Kit.has_just_these_tabs(self, links: [TabLink]) -> Bool {
+pub spec fn are_just_the_tabs_of(views: [View], links: [TabLink]) -> Bool {
   none_is_repeated = every i in 0..links.size {
     every j in 0..i {
       links[i].target != links[j].target or not read_alike(links[i].label, links[j].label)
     }
   }
 
-  none_is_missing = every view in @views {
+  none_is_missing = every view in views {
     every button in view.buttons {
       if button.action is :tab(target) {
         any link in links {
@@ -220,7 +220,7 @@ pub spec fn Kit.has_just_these_tabs(self, links: [TabLink]) -> Bool {
   }
 
   none_is_made_up = every link in links {
-    any view in @views {
+    any view in views {
       any button in view.buttons {
         button.label == link.label and button.action == :tab(link.target)
       }
@@ -233,11 +233,17 @@ pub spec fn Kit.has_just_these_tabs(self, links: [TabLink]) -> Bool {
 // Returns the links that the sheet's one tab bar shows, ordered and spelled as they first appear
 // on the `reached` views, and then on the others.
 pub fn Kit.tab_links(self, reached: [ViewId]) -> List<TabLink> {
-  claim @has_just_these_tabs(result)
+  claim are_just_the_tabs_of(@views, result)
+
+  links_on(reached.map(view => @views[view]) + @views)
+}
+
+fn links_on(views: [View]) -> List<TabLink> {
+  claim are_just_the_tabs_of(views, result)
 
   var links = List<TabLink>()
-  for view in reached + @ids() {
-    for button in @views[view].buttons {
+  for view in views {
+    for button in view.buttons {
       if button.tab_link() is some(link) and not links.any(known => known.is_same_as(link)) {
         links.push(link)
       }

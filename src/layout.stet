@@ -6,7 +6,7 @@ import ./arrows { width_in_legend }
 import ./cards { Card, Lines, Rect, pitch, screen_width }
 import ./history { Returns, are_exact }
 import ./journeys { Journey, are_complete, are_one_journey, each_view_has_a_column }
-import ./kit { Kit, Move, TabLink, ViewId }
+import ./kit { Kit, Move, TabLink, ViewId, are_just_the_tabs_of }
 import ./lanes { Span }
 import ./lettering { Font }
 import ./wiring { Arrow, Cards, Grid }
@@ -70,7 +70,7 @@ spec fn has_a_mark(placed: Cards, link: TabLink) -> Bool {
 // No screen, dialog, tab link or arrow of the kit is left out.
 spec fn is_whole(kit: Kit, sheet: Sheet) -> Bool {
   has_every_view(kit, sheet.cards)
-    and kit.has_just_these_tabs(sheet.tabs.map(tab => tab.link))
+    and are_just_the_tabs_of(kit.views, sheet.tabs.map(tab => tab.link))
     and (every tab in sheet.tabs { sheet.cards.has(tab.link.target) })
     and has_every_destination(sheet.cards)
 }
