@@ -1,9 +1,9 @@
 # Notes
 
 ## Open questions about the spec
-- A journey's sheet has every dialog that its screens show, even one that the whole sheet has in
-  another row. `--routes --journey` lists that dialog's return routes too, so it can have more lines
-  than that journey has in plain `--routes`. Is that wanted, or should it have just those lines?
+- A lost line break can also run a heading into a setting. `screen Welcome look picture` is read as a
+  name, and nothing is said if that's the first screen and no button names it. Should it be refused,
+  as such a `journey` line is?
 
 ## Rules that must always hold
 1. A Back or Close button lists exactly the screens that can lie directly beneath its own in the
@@ -76,6 +76,8 @@
   screen. Links are numbered and spelled as they first appear on reachable screens, in the kit file's
   order. Those that only drafts have follow, in the same way. Each screen shows the numbers of its own
   tabs. A bar that no screen uses isn't drawn.
+- `--routes --journey` lists the return routes of every dialog that the journey's screens show, even
+  one that plain `--routes` lists under another journey.
 - On a journey's sheet, a shared dialog is beneath its first owner in that journey.
 - There, a button that goes back still lists all its destinations, and has arrows to those that are
   drawn. A tab whose screen isn't drawn has no arrow and no more words. A `replace … from` whose

@@ -1,5 +1,8 @@
 # Reviews
 
+The owner has since had points 1, 8, 12 and 13 fixed, and the last two slips of point 3. The other
+points stay as they are.
+
 ## 2027-01-07, after `--journey` (6f19e9f)
 
 **No bug found.**
