@@ -1,33 +1,26 @@
 # Notes
 
-## Open questions about the spec
-- A lost line break can also run a heading into a setting. `screen Welcome look picture` is read as a
-  name, and nothing is said if that's the first screen and no button names it. Should it be refused,
-  as such a `journey` line is?
-
 ## Rules that must always hold
-1. A Back or Close button lists exactly the screens that can lie directly beneath its own in the
-   history: none is missing, and none is made up.
+1. A button that goes back lists exactly the screens where some presses make it land, however long
+   the history: none is missing, and none is made up. For Back and Close, those are the screens that
+   can lie directly beneath its own.
 2. Replacing a screen never makes it a return destination for its replacement, and finishing a flow
    never makes a removed screen one. Only another visit to it can be one.
-3. A tab bar link is drawn once, however many screens share it.
-4. Every screen and dialog is on the whole sheet once: a screen in its journey's row, and a dialog
-   beneath a screen that shows it. On a journey's sheet, that goes for its screens and their dialogs.
-5. Every arrow leaves its own button and ends at the screen that the button leads to. It crosses no
+3. The warning that a button's named visit can be missing is given just when some presses make it so.
+4. A tab bar link is drawn once, however many screens share it.
+5. Every screen and dialog is on the whole sheet once: a screen in its journey's row, and a dialog
+   beneath a screen that shows it. A journey's sheet has exactly the screens of that row, in the same
+   order, and their dialogs, each once and beneath a screen that shows it.
+6. No two rows of reachable screens have the same name.
+7. Adding screens that can't be reached never changes the rows of those that can, or the numbers and
+   spelling of their tabs.
+8. Every arrow leaves its own button and ends at the screen that the button leads to. It crosses no
    screen, and never runs along an arrow that goes elsewhere.
-6. A mistake in the kit file is reported with its line, and never turns into a wrong sheet. But a
-   `journey` line that has run into a button can't be told from a label, and is read as one.
-7. No two rows of reachable screens have the same name.
-8. Adding screens that can't be reached never changes the rows of those that can.
 9. Every arrow and word is visible against what's behind it, and each kind of arrow has its own color.
-10. `leave` and `back to` list exactly the screens where some presses make them land, however long
-    the history.
-11. The warning that a button's named visit can be missing is given just when some presses make it so.
-12. A journey's sheet has exactly the screens of that row of the whole sheet, in the same order.
-13. What `--journey` adds changes no sheet, list of routes or warning that's made without it.
-14. No run replaces an existing file that `-o` names with the ending `.kit`, in any case.
-15. Adding screens that can't be reached never changes the numbers or spelling of a reachable screen's
-    tabs.
+10. A mistake in the kit file is reported with its line, and never turns into a wrong sheet. But a
+    `journey` line that has run into a button is read as a button, and a heading that has run into a
+    setting is read as a name, since both are valid lines.
+11. No run replaces an existing file that `-o` names with the ending `.kit`, in any case.
 
 ## Other rules
 - "Replaced" means that visit. If Log in opens Sign up, which is replaced by Log in, which is replaced
