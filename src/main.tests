@@ -29,6 +29,25 @@ test "the kit comes from a file or from standard input" with scenarios {
   })
 }
 
+test "a file from Windows is read, with its comments and its other uses of #" with scenarios {
+  source = """
+    \u{feff}# From Windows
+    screen Home
+      #1 seller -> open ITEM
+      # Old -> back
+    screen Item # new
+      Back -> back
+    screen Item
+      More -> open item # NEW
+
+    """
+  with_tool(() => {
+    write_file("windows.kit", source.replace("\n", "\r\n"))
+    expect run_command("windows.kit --routes")
+      == CommandResult { stdout: "Home: Home, Item, Item # new\n  Item # new: Back -> Item\n" }
+  })
+}
+
 test "the sheet is printed or saved, but never over the kit" with scenarios {
   with_tool(() => {
     printed = run_command("shop.kit").stdout
@@ -87,6 +106,14 @@ test "a file that's there is kept just when its name ends in .kit, whatever the 
     expect run_command("{command} -o {out}", input: shop)
       == if is_kept { another_kit_is_kept() } else { CommandResult {} }
     expect read_file(out) == if is_kept { contents } else { printed }
+  })
+}
+
+test "a kit's name that a run has just saved to is kept by the next run" with scenarios {
+  with_tool(() => {
+    expect run_command("- --routes -o routes.kit", input: "screen Home\n") == CommandResult {}
+    expect run_command("- --routes -o routes.kit", input: "screen Other\n") == another_kit_is_kept()
+    expect read_file("routes.kit") == "Home: Home\n"
   })
 }
 
@@ -196,6 +223,44 @@ test "names match whichever space is typed, and text is printed with plain ones"
   with_tool(() => {
     expect run_command("- --routes", input: source)
       == CommandResult { stdout: "Home: Home, Step 1\n  Step 1: Go back -> Home\n" }
+  })
+}
+
+test "--journey takes plain spaces for a name that has no-break ones" with scenarios {
+  source = """
+    screen Home
+      Go -> open Cart
+      Sync -> show Offline
+    screen Cart
+      journey Step\u{a0}1
+      Back -> back
+      Sync -> show Offline
+    dialog Offline
+      Close -> close
+    """
+  with_tool(() => {
+    expect run_command("- --routes --journey 'step 1'", input: source) == CommandResult {
+      stdout: "Step 1: Cart\n  Cart: Back -> Home\n  Offline: Close -> Home | Cart\n",
+    }
+  })
+}
+
+test "a warning's presses have plain spaces" with scenarios {
+  source = """
+    screen Log in
+      New\u{a0}here -> open Sign up
+      Submit -> replace Home
+    screen Sign up
+      Have an account -> replace Log in
+    screen Home
+      Back -> back
+    """
+  with_tool(() => {
+    expect run_command("- --routes", input: source) == CommandResult {
+      stdout: "Log in: Log in, Sign up, Home\n  Home: Back -> Log in | (nothing beneath)\n",
+      stderr: "screenflow: line 7: warning: 'Home' replaces 'Log in', but can still go back to it"
+        + " after pressing: New here > Have an account > Submit\n",
+    }
   })
 }
 

@@ -424,3 +424,62 @@ test "a shared dialog's flow leads on only from an owner that's in the flow" {
     """)
     == ["Home: Home", "Checkout: Bag", "Paying: Pay, Thanks"]
 }
+
+test "a side branch of three screens is listed as a journey of its own" {
+  expect routes_of("""
+    screen Home
+      Account -> open Account
+      Bag -> open Bag
+      Help -> open Help
+    screen Help
+      Back -> back
+    screen Bag
+      Next -> open Address
+    screen Address
+      Next -> open Payment
+    screen Payment
+      Pay -> replace Thanks
+    screen Thanks
+      Close -> close
+    screen Account
+      Orders -> open Orders
+    screen Orders
+      Latest -> open Order
+    screen Order
+      Back -> back
+    """)
+    == [
+      "Home: Home, Help, Bag, Address, Payment, Thanks",
+      "  Help: Back -> Home",
+      "  Thanks: Close -> Address",
+      "Account: Account, Orders, Order",
+      "  Order: Back -> Orders",
+    ]
+}
+
+test "a dialog's dialog closes to the screen, and one that nothing shows is never reached" {
+  source = """
+    screen Home
+      Delete -> show Sure
+    dialog Sure
+      Yes -> show Really
+      No -> close
+    dialog Really
+      No -> close
+    dialog Lost
+      Close -> close
+    """
+  expect routes_of(source) == [
+    "Home: Home",
+    "  Sure: No -> Home",
+    "  Really: No -> Home",
+    "Not reachable: Lost",
+    "  Lost: Close -> (never reached)",
+  ]
+  expect warned_lines(source) == [8]
+}
+
+test "a heading that has run into a setting is a name" {
+  expect routes_of("screen Welcome look picture\n Go -> open Home\nscreen Home\n Back -> back")
+    == ["Welcome look picture: Welcome look picture, Home", "  Home: Back -> Welcome look picture"]
+}
