@@ -246,7 +246,7 @@ fn key_below(
   text_width = width - 2 * list_indent
   label = Lines {
     y: side.align(top + 3 + button_reach),
-    rows: Font.label.wrap(button.typed_label, text_width),
+    rows: Font.label.wrap(button.label.typed, text_width),
   }
 
   var exits = List<Exit>(), remark: Lines? = none, next_y = label.next_y()
@@ -299,16 +299,16 @@ table why_nowhere(is_reachable: Bool, can_find_nothing: Bool) -> Str {
 
 // What a button of this width says about one of its destinations.
 fn listing(kit: Kit, target: ViewId, width: Int) -> List<Text> {
-  Font.small.wrap("to {target.typed_name}", width - 2 * list_indent)
+  Font.small.wrap("to {target.name.typed}", width - 2 * list_indent)
 }
 
 // What a `replace … from` button of this width says about its flow.
 fn ending_of(kit: Kit, first: ViewId, width: Int) -> List<Text> {
-  Font.small.wrap("ends {first.typed_name}", width - 2 * list_indent)
+  Font.small.wrap("ends {first.name.typed}", width - 2 * list_indent)
 }
 
 fn title_of(kit: Kit, view: ViewId, y: Int, card_width: Int) -> Lines {
-  Lines { y, rows: Font.title.wrap(view.typed_name, card_width - 2 * padding) }
+  Lines { y, rows: Font.title.wrap(view.name.typed, card_width - 2 * padding) }
 }
 
 fn screen_title(kit: Kit, view: ViewId) -> Lines {

@@ -35,7 +35,11 @@ fn find_ways(kit: Kit, flows: Flows, from: ViewId, after: fn(Place, Action) -> P
     place = search.ways.key_at(position)
     for button in kit.views[place.top()].buttons {
       if after(place, button.action) is some(next) and search.is_shorter(next, presses + 1) {
-        search.add(next, Way { presses: presses + 1, previous: place, last_step: [button.label] })
+        search.add(next, Way {
+          presses: presses + 1,
+          previous: place,
+          last_step: [button.label.plain],
+        })
       }
     }
 
@@ -82,10 +86,14 @@ fn flow_of(kit: Kit, flows: Flows, ending: Ending) -> Flow {
     else panic("the goal has that button")
   presses = ways[goal].presses + 1
   if presses > max_flow_presses {
-    return Flow { screen: ending.screen, presses: max_flow_presses, labels: ["…", last.label] }
+    return Flow {
+      screen: ending.screen,
+      presses: max_flow_presses,
+      labels: ["…", last.label.plain],
+    }
   }
 
-  Flow { screen: ending.screen, presses, labels: labels_to(ways, goal) + [last.label] }
+  Flow { screen: ending.screen, presses, labels: labels_to(ways, goal) + [last.label.plain] }
 }
 
 pub type Directions { flows: Flows, ways: Ways, nearest: Map<(ViewId, ViewId?), Place> }

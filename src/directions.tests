@@ -6,8 +6,9 @@ import ./samples
 fn follow(kit: Kit, labels: [Text]) -> List<ViewId> {
   var stack: List<ViewId> = [ViewId(0)]
   for label in labels {
-    button = kit.views[stack[stack.size - 1]].buttons.first_where(button => button.label == label)
-      else panic("the directions name a button that isn't there")
+    button = kit.views[stack[stack.size - 1]].buttons.first_where(
+      button => button.label.plain == label
+    ) else panic("the directions name a button that isn't there")
     stack = person.pressed(kit, stack, button.action)
   }
 

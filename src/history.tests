@@ -5,9 +5,10 @@ import ./samples
 // Lists what can lie beneath the named view, with "-" for nothing.
 fn beneath(source: Str, name: Str) -> Text {
   kit = parse.parse(source)
-  at = kit.views.find_where(view => view.name == name) else panic("the test names one of its views")
+  at = kit.views.find_where(view => view.name.plain == name)
+    else panic("the test names one of its views")
   returns = resolve(kit)[at]
-  var names = returns.screens.map(id => kit.views[id].name).sorted()
+  var names = returns.screens.map(id => kit.views[id].name.plain).sorted()
   if returns.can_be_first { names.push("-") }
   names.join(" ")
 }

@@ -7,8 +7,8 @@ import ./history { Returns, are_exact }
 import ./kit { Action, Kit, Steps, ViewId, start }
 import ./landings
 import ./navigation { History, Route, act, action_of, can_be_reached, history_after, top_of }
+import ./phrase { Phrase }
 import ./replacing { dialog_is_owned, pressed_is_offered }
-import ./spaces
 
 // A screen and the dialogs that are tucked beneath it. A dialog that no screen shows has a column
 // of its own.
@@ -22,7 +22,7 @@ pub fn Column.views(self) -> List<ViewId> {
   views
 }
 
-pub data Journey { name: Text, typed_name: Text, is_reachable: Bool, columns: List<Column> }
+pub data Journey { name: Phrase, is_reachable: Bool, columns: List<Column> }
 
 pub spec fn Journey.column_heads(self) -> [ViewId] { @columns.map(column => column.view) }
 
@@ -31,7 +31,7 @@ pub spec fn Journey.has(self, view: ViewId) -> Bool {
 }
 
 pub spec fn Journey.is_called(self, name: Str) -> Bool {
-  @is_reachable and unicode.name_key(@name) == unicode.name_key(name)
+  @is_reachable and unicode.name_key(@name.plain) == unicode.name_key(name)
 }
 
 // A side branch with fewer screens than this stays in the row that it branches from.
@@ -90,7 +90,7 @@ pub spec fn are_named_apart(journeys: [Journey]) -> Bool {
   every i in 0..journeys.size {
     every j in 0..i {
       if journeys[i].is_reachable and journeys[j].is_reachable {
-        unicode.name_key(journeys[i].name) != unicode.name_key(journeys[j].name)
+        unicode.name_key(journeys[i].name.plain) != unicode.name_key(journeys[j].name.plain)
       }
     }
   }
@@ -107,8 +107,7 @@ pub fn group(kit: Kit, resolved: [Returns]) -> List<Journey> {
   strays = stray_columns(kit, resolved, tucked)
   var journeys = reached
   if not strays.is_empty() {
-    name = "Not reachable"
-    journeys.push(Journey { name, typed_name: name, is_reachable: false, columns: strays })
+    journeys.push(Journey { name: Phrase("Not reachable"), is_reachable: false, columns: strays })
   }
 
   journeys
@@ -129,7 +128,9 @@ pub fn pick(kit: Kit, journeys: [Journey], name: Str) -> Journey? {
   }
 
   key = unicode.name_key(name)
-  row = try journeys.first_where(row => row.is_reachable and unicode.name_key(row.name) == key)
+  row = try journeys.first_where(
+    row => row.is_reachable and unicode.name_key(row.name.plain) == key
+  )
   proof reached_dialogs_are_shown(kit)
   prove every column in row.columns { kit.has(:screen, column.view) }
   prove every view: ViewId {
@@ -168,12 +169,7 @@ fn reached_journeys(kit: Kit, resolved: [Returns]) -> (List<Journey>, Set<ViewId
     }
 
     columns = tuck_dialogs(kit, row.screens, edit tucked)
-    journeys.push(Journey {
-      name: row.name,
-      typed_name: row.typed_name,
-      is_reachable: true,
-      columns,
-    })
+    journeys.push(Journey { name: row.name, is_reachable: true, columns })
   }
 
   (journeys, tucked)
@@ -218,13 +214,13 @@ fn stray_columns(kit: Kit, resolved: [Returns], take tucked: Set<ViewId>) -> Lis
   strays
 }
 
-data Row { name: Text, typed_name: Text, screens: List<ViewId> }
+data Row { name: Phrase, screens: List<ViewId> }
 
 // A joined row has the place and the spelling of its first part.
 fn join_by_name(rows: [Row]) -> List<Row> {
   claim every i in 0..result.size {
     every j in 0..i {
-      unicode.name_key(result[i].name) != unicode.name_key(result[j].name)
+      unicode.name_key(result[i].name.plain) != unicode.name_key(result[j].name.plain)
     }
   }
 
@@ -234,13 +230,13 @@ fn join_by_name(rows: [Row]) -> List<Row> {
 
   var joined = Map<Text, Row>()
   for at, row in rows {
-    invariant every key, known in joined { key == unicode.name_key(known.name) }
+    invariant every key, known in joined { key == unicode.name_key(known.name.plain) }
     invariant every view: ViewId {
       joined.values().sum(known => known.screens.count_of(view))
         == rows[..at].sum(done => done.screens.count_of(view))
     }
 
-    edit whole = joined.get_or_insert(unicode.name_key(row.name), Row { ..row, screens: [] })
+    edit whole = joined.get_or_insert(unicode.name_key(row.name.plain), Row { ..row, screens: [] })
     whole.screens.extend(row.screens)
   }
 
@@ -267,10 +263,8 @@ fn rows_of(kit: Kit, resolved: [Returns]) -> List<Row> {
     }
 
     head = kit.views[row.key_at(0)]
-    typed_name = head.journey else head.typed_name
     ordered.push(Row {
-      name: spaces.plain(typed_name),
-      typed_name,
+      name: head.journey else head.name,
       screens: reading_order(kit, resolved, tree, row),
     })
   }

@@ -4,8 +4,9 @@ import ./samples
 
 // Describes a row, as in "Name: Screen Screen+Dialog".
 fn describe(kit: Kit, journey: Journey) -> Text {
-  columns = journey.columns.map(column => column.views().map(id => kit.views[id].name).join("+"))
-  "{journey.name}: {columns.join(" ")}"
+  columns =
+    journey.columns.map(column => column.views().map(id => kit.views[id].name.plain).join("+"))
+  "{journey.name.plain}: {columns.join(" ")}"
 }
 
 fn rows(source: Str) -> List<Text> {
@@ -117,7 +118,7 @@ fn Journey.screens(self) -> List<ViewId> { @columns.map(column => column.view) }
 // Gives each `journey` line a name that nothing else has, so that no rows are joined.
 fn with_journeys_apart(take kit: Kit) -> Kit {
   for at, edit view in kit.views {
-    if view.journey is not none { view.journey = "Journey {at}" }
+    if view.journey is not none { view.journey = Phrase("Journey {at}") }
   }
 
   kit
@@ -186,14 +187,14 @@ test "rows that share a name are joined in the kit's order, and no others are" (
   var expected = List<(Text, List<ViewId>)>()
   for screens in apart.sorted_by(screens => Int(screens[0])) {
     head = kit.views[screens[0]]
-    name = (head.journey else head.name).replace("\u{a0}", " ")
+    name = (head.journey else head.name).typed.replace("\u{a0}", " ")
     match expected.find_where(row => unicode.lower(row.0) == unicode.lower(name)) {
       some(at) => expected[at].1.extend(screens)
       none => expected.push((name, screens))
     }
   }
 
-  expect reached_rows(kit).map(journey => (journey.name, journey.screens())) == expected
+  expect reached_rows(kit).map(journey => (journey.name.plain, journey.screens())) == expected
 }
 
 test "a dialog is beneath the first screen on the sheet that shows it" (seed: u64) {

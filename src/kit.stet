@@ -1,14 +1,11 @@
 // An interface kit: its screens and dialogs, and what their buttons do.
-//
-// Text that's "as typed" keeps its no-break spaces, for the sheet to wrap it by. Text that's
-// compared or printed has plain ones.
 part kit_proofs
 
 import unicode
+import ./phrase { Phrase }
 
-// A view is a screen or a dialog. The app starts on the first view, which is a screen. The
-// name and the description are as typed.
-pub data Kit { name: Text, about: Text, views: List<View> }
+// A view is a screen or a dialog. The app starts on the first view, which is a screen.
+pub data Kit { name: Phrase? = none, about: Phrase? = none, views: List<View> = [] }
 
 pub type ViewId = index of Kit.views
 pub type Kind = screen | dialog
@@ -17,16 +14,15 @@ pub type Kind = screen | dialog
 pub type Look = text | picture | list | grid | form | map | chat | profile | success
 
 pub data View {
-  name: Text,
-  typed_name: Text,
+  name: Phrase,
   kind: Kind,
   line: Int,
   buttons: List<Button> = [],
   look: Look = :text,
-  journey: Text? = none,  // The name of the journey that starts here, as typed.
+  journey: Phrase? = none,  // The name of the journey that starts here.
 }
 
-pub data Button { label: Text, typed_label: Text, action: Action, line: Int }
+pub data Button { label: Phrase, action: Action, line: Int }
 
 // `show` names a dialog, and the other actions name screens. A screen has a `tab` button for each
 // link of its tab bar.
@@ -67,9 +63,7 @@ pub spec fn Kit.is_well_formed(self) -> Bool {
   }
 }
 
-pub fn Kit.title(self) -> Str {
-  if @name.is_empty() { "Screen flow" } else { @name }
-}
+pub fn Kit.title(self) -> Phrase { @name else Phrase("Screen flow") }
 
 pub fn Kit.ids(self) -> List<ViewId> {
   claim every view: ViewId { result.count_of(view) == Int(Int(view) < @views.size) }
@@ -193,7 +187,7 @@ pub fn TabLink.is_same_as(self, other: TabLink) -> Bool {
 }
 
 pub fn Button.tab_link(self) -> TabLink? {
-  if @action is :tab(target) { TabLink { label: @label, target } } else { none }
+  if @action is :tab(target) { TabLink { label: @label.plain, target } } else { none }
 }
 
 spec fn read_alike(a: Str, b: Str) -> Bool { unicode.name_key(a) == unicode.name_key(b) }
@@ -213,7 +207,7 @@ pub spec fn are_just_the_tabs_of(views: [View], links: [TabLink]) -> Bool {
     every button in view.buttons {
       if button.action is :tab(target) {
         any link in links {
-          read_alike(link.label, button.label) and link.target == target
+          read_alike(link.label, button.label.plain) and link.target == target
         }
       }
     }
@@ -222,7 +216,7 @@ pub spec fn are_just_the_tabs_of(views: [View], links: [TabLink]) -> Bool {
   none_is_made_up = every link in links {
     any view in views {
       any button in view.buttons {
-        button.label == link.label and button.action == :tab(link.target)
+        button.label.plain == link.label and button.action == :tab(link.target)
       }
     }
   }

@@ -113,7 +113,10 @@ pub fn arrange(kit: Kit, resolved: [Returns], rows: [Journey], scope: Scope = :w
   claim every tab in result.tabs { tab_links(kit, resolved).get(tab.number - 1) == tab.link }
   claim every _, card in result.cards { is_in_its_row(rows, card) }
 
-  heading = Lines { y: margin + pitch, rows: Font.heading.wrap(kit.title(), max_heading_width) }
+  heading = Lines {
+    y: margin + pitch,
+    rows: Font.heading.wrap(kit.title().typed, max_heading_width),
+  }
 
   subheading = Lines {
     y: heading.bottom(:heading) + pitch,
@@ -266,7 +269,7 @@ fn place_tabs(links: [TabLink], arrow_count: Int, y: Int, edit grid: Grid) -> Ba
 fn width_for_names(rows: [Journey]) -> Int {
   var width = min_name_width
   for journey in rows {
-    for word in unicode.words(journey.name) {
+    for word in unicode.words(journey.name.plain) {
       if stays_whole(word) { width = max(width, Font.journey.width(word)) }
     }
   }
@@ -296,7 +299,7 @@ fn place_rows(
   for row, journey in rows {
     top = y + grid.channel_height(row)
     grid.row_tops.push(top)
-    name = Lines { y: top + pitch, rows: Font.journey.wrap(journey.typed_name, name_width) }
+    name = Lines { y: top + pitch, rows: Font.journey.wrap(journey.name.typed, name_width) }
     var bottom = (name.bottom(:journey) + 2 * pitch).round_up(pitch)
     for view in journey.columns.flat_map(column => column.views()) {
       placed[view].rect.y += top
@@ -337,5 +340,5 @@ fn summary(kit: Kit, rows: [Journey]) -> Text {
     views.count(view => view.kind is :dialog).with_noun("dialog", "dialogs"),
     rows.count(journey => journey.is_reachable).with_noun("journey", "journeys"),
   ].join(" · ")
-  if kit.about.is_empty() { counts } else { "{kit.about}\n{counts}" }
+  if kit.about is some(about) { "{about.typed}\n{counts}" } else { counts }
 }

@@ -111,7 +111,7 @@ fn chosen_rows(kit: Kit, take rows: List<Journey>, wanted: Str?) -> List<Journey
 
   name = wanted else return rows
   if journeys.pick(kit, rows, name) is some(journey) { return [journey] }
-  names = rows.filter(row => row.is_reachable).map(row => "'{row.name}'").join(", ")
+  names = rows.filter(row => row.is_reachable).map(row => "'{row.name.plain}'").join(", ")
   fail Failure {
     exit: :bad_input,
     message: "there is no journey called '{name}'. The kit's journeys are: {names}",

@@ -334,10 +334,10 @@ fn with_destinations_sorted(line: Str) -> Text {
 fn expected_destinations(kit: Kit, view: ViewId, action: Action) -> Text {
   returns = history.resolve(kit)
   found = landings.of(kit, returns, view, action)
-  var names = found.screens.map(id => kit.views[id].name)
+  var names = found.screens.map(id => kit.views[id].name.plain)
   if found.can_find_nothing { names.push("(nothing beneath)") }
   if landings.missing_visit(kit, returns, view, action) is some(id) {
-    names.push("({kit.views[id].name} not in history)")
+    names.push("({kit.views[id].name.plain} not in history)")
   }
 
   if not found.screens.is_empty() { names.sort() }
@@ -351,7 +351,7 @@ test "--routes lists every Back button of a generated kit, and where it leads" (
   for id: ViewId, view in sample.kit.views {
     for button in view.buttons.filter(button => button.action is :back | :back_to(_) | :leave(_)) {
       destinations = expected_destinations(sample.kit, id, button.action)
-      expected.push("  {view.name}: {button.label} -> {destinations}")
+      expected.push("  {view.name.plain}: {button.label.plain} -> {destinations}")
     }
   }
 

@@ -3,12 +3,12 @@ part parse_proofs
 
 import unicode
 import ./kit { Action, Button, Kind, Kit, Look, View, ViewId }
-import ./spaces
+import ./phrase { Phrase }
 
 pub data Mistake { line: Int, message: Text }
 
-data Line { number: Int, text: Text, typed: Text }
-data Section { keyword: Text, name: Text, typed_name: Text, line: Int, body: List<Line> = [] }
+data Line { number: Int, text: Phrase }
+data Section { keyword: Text, name: Phrase, line: Int, body: List<Line> = [] }
 
 data Declared { id: ViewId, kind: Kind, line: Int }
 
@@ -20,7 +20,7 @@ pub fn parse(source: Str) -> Kit {
   claim if succeeds { result.is_well_formed() }
 
   sections = split_sections(source)
-  var kit = Kit { name: "", about: "", views: [] }, names = Names()
+  var kit = Kit {}, names = Names()
 
   // A button may name a view that comes later, so all of them are declared first.
   for section in sections {
@@ -50,7 +50,7 @@ pub fn parse(source: Str) -> Kit {
     invariant every view in kit.views { is_allowed(names, view) }
 
     if Kind.from_name(section.keyword) is none { continue }
-    id = names[unicode.name_key(section.name)].id
+    id = names[unicode.name_key(section.name.plain)].id
     fill_view(edit kit.views[id], names, bars, section.body)
   }
 
@@ -70,8 +70,8 @@ fn split_sections(source: Str) -> List<Section> {
       fail mistake(number, "the line has an unusual line break inside it")
     }
 
-    typed = spaces.tidy(raw)
-    text = spaces.plain(typed)
+    line = Line { number, text: Phrase(raw) }
+    text = line.text.plain
 
     // A comment needs its space, so that a button such as "#1 seller" isn't silently dropped.
     if text.is_empty() or text == "#" or text.starts_with("# ") { continue }
@@ -79,14 +79,11 @@ fn split_sections(source: Str) -> List<Section> {
       fail mistake(number, "the line has a control character")
     }
 
-    line = Line { number, text, typed }
     (indent, _) = unicode.split_prefix_where(raw, c => c.is_space())
     if indent.is_empty() {
-      (keyword, name) = text.cut(' ')
       sections.push(Section {
-        keyword,
-        name: name else "",
-        typed_name: line.typed_name(),
+        keyword: line.text.first_word(),
+        name: line.text.after_first_word(),
         line: number,
       })
     } else {
@@ -103,23 +100,20 @@ fn is_line_break(c: Char) -> Bool {
   c is '\r' | '\u{b}' | '\u{c}' | '\u{85}' | '\u{2028}' | '\u{2029}'
 }
 
-// Returns all that follows the line's first word.
-fn Line.typed_name(self) -> Text { unicode.trim(@typed.trim_prefix(@text.cut(' ').0)) }
-
 fn Section.required_name(self) -> Str {
-  if @name.is_empty() { fail mistake(@line, "expected something after '{@keyword}'") }
-  @name
+  if @name.plain.is_empty() { fail mistake(@line, "expected something after '{@keyword}'") }
+  @name.plain
 }
 
-fn set_once(edit field: Text, section: Section) {
-  if section.name.split_text("->").list()[1..].any(part => begins_with_action(part.trim())) {
+fn set_once(edit field: Phrase?, section: Section) {
+  if has_arrow_to(section.name, begins_with_action) {
     fail mistake(
       section.line,
       "the line seems to be a button. If so, indent it. If it's text, write '→'",
     )
   }
 
-  if not field.is_empty() {
+  if field is not none {
     fail mistake(section.line, "there is already a line for '{section.keyword}'")
   }
 
@@ -128,7 +122,7 @@ fn set_once(edit field: Text, section: Section) {
   }
 
   _ = section.required_name()
-  field = section.typed_name
+  field = section.name
 }
 
 fn declare(edit kit: Kit, edit names: Names, section: Section, kind: Kind) {
@@ -143,29 +137,29 @@ fn declare(edit kit: Kit, edit names: Names, section: Section, kind: Kind) {
   }
 
   names[key] = Declared { id: ViewId(kit.views.size), kind, line: section.line }
-  kit.views.push(View { name, typed_name: section.typed_name, kind, line: section.line })
+  kit.views.push(View { name: section.name, kind, line: section.line })
 }
 
 // Splits "Label -> rest" at its last arrow, since a label may have one of its own and a name can't.
 // But if an earlier arrow `leads_somewhere` too, that would hide a button in the label.
-// The label is returned as typed.
-fn split_at_arrow(line: Line, leads_somewhere: fn(Str) -> Bool) -> (Text, Text)? {
-  var parts = line.typed.split_text("->").list()
-  rest = try parts.pop()
-  if parts.is_empty() { return none }
-  label = parts.join("->")
-  if label.is_blank() {
+fn split_at_arrow(line: Line, leads_somewhere: fn(Str) -> Bool) -> (Phrase, Phrase)? {
+  (label, rest) = try line.text.cut_last("->")
+  if label.plain.is_empty() {
     fail mistake(line.number, "the button needs a label before '->'")
   }
 
-  if parts[1..].any(part => leads_somewhere(spaces.plain(part).trim())) {
+  if has_arrow_to(label, leads_somewhere) {
     fail mistake(
       line.number,
       "the line seems to have two buttons. If the first '->' is part of a label, write '→'",
     )
   }
 
-  (unicode.trim(label), spaces.plain(rest).trim())
+  (label, rest)
+}
+
+fn has_arrow_to(text: Phrase, is_target: fn(Str) -> Bool) -> Bool {
+  text.plain.split_text("->").list()[1..].any(part => is_target(part.trim()))
 }
 
 fn begins_with_action(text: Str) -> Bool {
@@ -212,7 +206,7 @@ fn parse_bars(names: Names, sections: [Section]) -> Bars {
     if section.keyword != "tabs" { continue }
     key = unicode.name_key(section.required_name())
     if bars.has(key) {
-      fail mistake(section.line, "there is already a tab bar called '{section.name}'")
+      fail mistake(section.line, "there is already a tab bar called '{section.name.plain}'")
     }
 
     if section.body.is_empty() {
@@ -230,12 +224,11 @@ fn parse_tabs(names: Names, body: [Line]) -> List<Button> {
 
   var tabs = List<Button>()
   for line in body {
-    (typed_label, name) = split_at_arrow(line, text => begins_with_name(names, text))
+    (label, name) = split_at_arrow(line, text => begins_with_name(names, text))
       else fail mistake(line.number, "expected a tab, as in 'Shop -> Catalog'")
     tabs.push(Button {
-      label: spaces.plain(typed_label),
-      typed_label,
-      action: :tab(find_view(names, name, :screen, line)),
+      label,
+      action: :tab(find_view(names, name.plain, :screen, line)),
       line: line.number,
     })
   }
@@ -251,9 +244,8 @@ fn fill_view(edit view: View, names: Names, bars: Bars, body: [Line]) {
 
   var settings = Set<Text>()
   for line in body {
-    if split_at_arrow(line, begins_with_action) is some((typed_label, rest)) {
-      label = spaces.plain(typed_label)
-      if hides_a_setting(bars, label) {
+    if split_at_arrow(line, begins_with_action) is some((label, rest)) {
+      if hides_a_setting(bars, label.plain) {
         fail mistake(
           line.number,
           "the line seems to have a setting and a button. If it's all one label, give it a capital first letter",
@@ -262,15 +254,14 @@ fn fill_view(edit view: View, names: Names, bars: Bars, body: [Line]) {
 
       view.buttons.push(Button {
         label,
-        typed_label,
-        action: parse_action(names, rest, line),
+        action: parse_action(names, rest.plain, line),
         line: line.number,
       })
 
       continue
     }
 
-    (setting, value) = line.text.cut(' ')
+    (setting, value) = line.text.plain.cut(' ')
     match (setting, value) {
       ("look", some(name)) => view.look = Look.from_name(name)
         else fail mistake(line.number, "the looks are {Look.all.map(look => look.name).join(", ")}")
@@ -278,7 +269,7 @@ fn fill_view(edit view: View, names: Names, bars: Bars, body: [Line]) {
         line.number,
         "the line seems to have two settings. If it's all one name, write 'Tabs' or 'Look' with a capital",
       )
-      ("journey", some(_)) => view.journey = line.typed_name()
+      ("journey", some(_)) => view.journey = line.text.after_first_word()
       ("tabs", some(name)) => view.buttons.extend(
         bars.get(unicode.name_key(name))
           else fail mistake(line.number, "there is no tab bar called '{name}'")

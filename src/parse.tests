@@ -18,15 +18,15 @@ const shop = """
 
 test "a kit is read with its views and buttons" {
   kit = parse(shop)
-  expect kit.name == "Corner shop" and kit.about == "Three views"
-  expect kit.views.map(view => "{view.kind.name} {view.name}")
+  expect kit.name?.plain == "Corner shop" and kit.about?.plain == "Three views"
+  expect kit.views.map(view => "{view.kind.name} {view.name.plain}")
     == ["screen Home", "screen Café", "dialog Sure?"]
   expect kit.views.flat_map(view => view.buttons) == [
-    Button { label: "Next ->", typed_label: "Next ->", action: :open(ViewId(1)), line: 6 },
-    Button { label: "Leave", typed_label: "Leave", action: :show(ViewId(2)), line: 7 },
-    Button { label: "Back", typed_label: "Back", action: :back, line: 9 },
-    Button { label: "Done", typed_label: "Done", action: :replace(ViewId(0)), line: 10 },
-    Button { label: "No", typed_label: "No", action: :back, line: 12 },
+    Button { label: Phrase("Next ->"), action: :open(ViewId(1)), line: 6 },
+    Button { label: Phrase("Leave"), action: :show(ViewId(2)), line: 7 },
+    Button { label: Phrase("Back"), action: :back, line: 9 },
+    Button { label: Phrase("Done"), action: :replace(ViewId(0)), line: 10 },
+    Button { label: Phrase("No"), action: :back, line: 12 },
   ]
 }
 
@@ -37,7 +37,7 @@ test "a generated kit is read just as it was written" (seed: u64) {
 
 test "a label that begins with # isn't a comment" {
   buttons = parse("#\nscreen A\n #1 seller -> open A\n # Old -> back").views[0].buttons
-  expect buttons.map(button => button.label) == ["#1 seller"]
+  expect buttons.map(button => button.label.plain) == ["#1 seller"]
 }
 
 test "a file from Windows reads the same" {
@@ -122,7 +122,7 @@ test "replace is refused unless exactly one lowercase from is between two screen
 
 test "a screen can name a journey and choose a look" {
   view = parse("screen A\n journey First steps\n look map").views[0]
-  expect view.journey == "First steps" and view.look is :map
+  expect view.journey?.plain == "First steps" and view.look is :map
   expect complaint("screen A\n look nice")
     == "2: the looks are text, picture, list, grid, form, map, chat, profile, success"
 }
@@ -181,7 +181,7 @@ test "a label may still have an arrow that leads nowhere" {
   kit = parse(
     "screen A\n Bus -> A -> open A\n Go -> backstage -> back\n tabs T\ntabs T\n Z -> Aa -> A"
   )
-  expect kit.views[0].buttons.map(button => button.label)
+  expect kit.views[0].buttons.map(button => button.label.plain)
     == ["Bus -> A", "Go -> backstage", "Z -> Aa"]
 }
 
@@ -310,9 +310,9 @@ test "a wrong line anywhere in a generated kit is reported with its number" (see
   sample.lines.insert(above, "")
   wrong_lines: List<Text> = [
     " Go -> open Nowhere",
-    " Go -> {if view.kind is :screen { "show" } else { "replace" }} {view.name}",
-    " Go -> {view.name}",
-    " Go -> back {view.name}",
+    " Go -> {if view.kind is :screen { "show" } else { "replace" }} {view.name.plain}",
+    " Go -> {view.name.plain}",
+    " Go -> back {view.name.plain}",
     " Go > back",
     " -> back",
     " look nice",
@@ -320,8 +320,8 @@ test "a wrong line anywhere in a generated kit is reported with its number" (see
     " tabs Nowhere",
     " screen Indented",
     "Unindented -> back",
-    "screen {unicode.upper(view.name)}",
-    "dialog {view.name}",
+    "screen {unicode.upper(view.name.plain)}",
+    "dialog {view.name.plain}",
   ]
   for wrong in wrong_lines {
     sample.lines[above] = wrong

@@ -33,7 +33,7 @@ pub fn routes(kit: Kit, resolved: [Returns], journeys: [Journey]) -> Text {
 fn heading(kit: Kit, journey: Journey) -> Text {
   claim result.bytes == heading_text(kit, journey)
 
-  "{journey.name}: {journey.columns.map(column => column.view.name).join(", ")}\n"
+  "{journey.name.plain}: {journey.columns.map(column => column.view.name.plain).join(", ")}\n"
 }
 
 fn back_lines(kit: Kit, resolved: [Returns], view: ViewId) -> Text {
@@ -44,7 +44,7 @@ fn back_lines(kit: Kit, resolved: [Returns], view: ViewId) -> Text {
   for button in view.buttons {
     if button.action.move() is :back {
       text.add(
-        "  {view.name}: {button.label} -> {destinations(kit, resolved, view, button.action)}\n"
+        "  {view.name.plain}: {button.label.plain} -> {destinations(kit, resolved, view, button.action)}\n"
       )
     }
   }
@@ -59,10 +59,10 @@ fn destinations(kit: Kit, resolved: [Returns], view: ViewId, action: Action) -> 
 
   if not resolved[Int(view)].is_reachable() { return "(never reached)" }
   found = landings.of(kit, resolved, view, action)
-  var names = found.screens.map(id => kit.views[id].name)
+  var names = found.screens.map(id => kit.views[id].name.plain)
   if found.can_find_nothing { names.push("(nothing beneath)") }
   if landings.missing_visit(kit, resolved, view, action) is some(named) {
-    names.push("({named.name} not in history)")
+    names.push("({named.name.plain} not in history)")
   }
 
   names.join(" | ")
@@ -75,7 +75,7 @@ spec fn journey_text(kit: Kit, resolved: [Returns], journey: Journey) -> [u8] {
 }
 
 spec fn heading_text(kit: Kit, journey: Journey) -> [u8] {
-  journey.name.bytes
+  journey.name.plain.bytes
     + ": "
     + journey.columns.map(column => name_of(kit, column.view)).join(", ")
     + "\n"
@@ -88,9 +88,9 @@ spec fn view_text(kit: Kit, resolved: [Returns], id: ViewId) -> [u8] {
     .filter(button => button.action is :back | :back_to(_) | :leave(_))
     .flat_map(
       button => "  ".bytes
-        + view.name
+        + view.name.plain
         + ": "
-        + button.label
+        + button.label.plain
         + " -> "
         + destinations_text(kit, beneath, id, button.action)
         + "\n"
@@ -114,4 +114,4 @@ spec fn destinations_text(kit: Kit, beneath: Returns, view: ViewId, action: Acti
   parts.join(" | ")
 }
 
-spec fn name_of(kit: Kit, id: ViewId) -> Text { kit.views.get(Int(id))?.name else "" }
+spec fn name_of(kit: Kit, id: ViewId) -> Text { kit.views.get(Int(id))?.name.plain else "" }

@@ -3,6 +3,7 @@
 import random
 import unicode
 import ./kit { Action, Button, Kind, Kit, Look, View, ViewId }
+import ./phrase { Phrase }
 
 pub data Sample { kit: Kit, lines: List<Text>, line_ending: Text }
 
@@ -18,7 +19,7 @@ data BarUse { screen: ViewId, at: Int, bar: Int }
 type Writer {
   rng: random.Rng,
   finishes_flows: Bool = false,
-  kit: Kit = Kit { name: "", about: "", views: [] },
+  kit: Kit = Kit {},
   lines: List<Text> = [],
   space: Text = " ",  // What the latest line has between its words.
   bars: List<List<Button>> = [[], []],
@@ -70,7 +71,7 @@ fn Writer.name_views(edit self, max_screens: Int) {
     long = " with a name that has to wrap"
     ending = @one_of(["", "", long, long, " café <&>", " # back", " from S0"])
     letter = if kind is :screen { "S" } else { "D" }
-    @kit.views.push(View { name: "{letter}{at}{ending}", typed_name: "", kind, line: 0 })
+    @kit.views.push(View { name: Phrase("{letter}{at}{ending}"), kind, line: 0 })
   }
 }
 
@@ -97,9 +98,13 @@ fn Writer.write(edit self, indent: Str, text: Str) -> Int {
   @lines.size
 }
 
-// Returns a part of the latest line, with its no-break spaces.
-fn Writer.as_typed(self, text: Str) -> Text {
-  if @space == "\u{a0}" { text.replace(" ", @space) } else { text }
+// Returns a part of the latest line. The reader makes its phrases the same way, so both forms are
+// checked here against what was written.
+fn Writer.as_typed(self, text: Str) -> Phrase {
+  typed: Text = if @space == "\u{a0}" { text.replace(" ", @space) } else { text }
+  part = Phrase(typed)
+  expect part.plain == text and part.typed == typed
+  part
 }
 
 fn Writer.heading(edit self, text: Str) -> Int { @write("", text) }
@@ -114,12 +119,12 @@ fn Writer.in_any_case(edit self, name: Str) -> Text {
 fn Writer.choose(edit self, kind: Kind) -> (ViewId, Text)? {
   ids = @kit.ids().filter(id => @kit.views[id].kind == kind)
   id = try @rng.choice(ids)
-  (id, @in_any_case(@kit.views[id].name))
+  (id, @in_any_case(@kit.views[id].name.plain))
 }
 
 fn Writer.write_button(edit self, label: Str, action: Action, words: Str) -> Button {
   line = @indented("{label}{@one_of([" -> ", "->"])}{words}")
-  Button { label, typed_label: @as_typed(label), action, line }
+  Button { label: @as_typed(label), action, line }
 }
 
 fn Writer.write_bar(edit self, bar: Int) {
@@ -135,8 +140,8 @@ type Entry = button | look | journey | tabs
 
 fn Writer.write_view(edit self, id: ViewId, min_buttons: Int, journey_odds: Int) {
   var view = @kit.views[id], entries = List.filled(@rng.between(min_buttons, 4), Entry.button)
-  view.line = @heading("{view.kind.name} {view.name}")
-  view.typed_name = @as_typed(view.name)
+  view.line = @heading("{view.kind.name} {view.name.plain}")
+  view.name = @as_typed(view.name.plain)
   for (setting, odds) in [(Entry.look, 2), (Entry.tabs, 5), (Entry.journey, journey_odds)] {
     if view.kind is :screen and @rng.below(odds) == 0 { entries.push(setting) }
   }

@@ -9,6 +9,7 @@ import ./kit { Action, Button, Kit, View, ViewId }
 import ./landings
 import ./layout
 import ./parse
+import ./phrase { Phrase }
 import ./samples
 import ./svg
 import ./viewer { Area, Group, Page, Panel, Spot, Words }
@@ -22,7 +23,7 @@ fn whole_page(kit: Kit) -> Page {
 fn journey_page(kit: Kit) -> Page {
   returns = history.resolve(kit)
   rows = journeys.group(kit, returns)
-  name = rows[Sim.below(rows.count(row => row.is_reachable))].name
+  name = rows[Sim.below(rows.count(row => row.is_reachable))].name.plain
   journey = journeys.pick(kit, rows, name) else panic("the row is a journey")
   viewer.open(svg.draw(kit, layout.arrange(kit, returns, [journey], :one_journey)))
 }
@@ -105,7 +106,7 @@ fn destinations(kit: Kit, returns: [history.Returns], view: ViewId, action: Acti
     :back_to(_) | :leave(_) => landings.of(kit, returns, view, action).screens
   }
 
-  targets.map(id => kit.views[id].name).sorted()
+  targets.map(id => kit.views[id].name.plain).sorted()
 }
 
 // What a button that goes back has to say, if it has no destination.
@@ -161,11 +162,11 @@ test "each button has an arrow to each place that it leads, and Back names them"
   (frames, arrows, returns) = (frames_of(page), arrows_of(page), history.resolve(kit))
   var found = 0
   for id: ViewId, view in kit.views {
-    frame = frames.get(view.name) else continue  // Which views are drawn is tested below.
+    frame = frames.get(view.name.plain) else continue  // Which views are drawn is tested below.
     buttons = view.buttons.filter(button => button.action is not :tab(_))
     expect keys_of(frame).size == buttons.size
     for button in buttons {
-      key = key_labeled(frame, button.label)
+      key = key_labeled(frame, button.label.plain)
       expect frame.outline().holds(key)
       expect frame.panels.has(Panel { class: "key {kind_of_arrow(button.action)}", area: key })
       leaving = arrows.filter(arrow => key.has_on_edge(arrow.tail)).sorted_by(arrow => arrow.tail.y)
@@ -179,8 +180,8 @@ test "each button has an arrow to each place that it leads, and Back names them"
         :back | :back_to(_) | :leave(_) if names.is_empty() =>
           expect unwrapped(small_print) == remark_for(returns, id, button.action)
         :back | :back_to(_) | :leave(_) => expect_listing(small_print, names, leaving, frames)
-        :replace_from(_, first) =>
-          expect unwrapped(small_print) == (elsewhere + ["ends {kit.views[first].name}"]).join(" ")
+        :replace_from(_, first) => expect unwrapped(small_print)
+          == (elsewhere + ["ends {kit.views[first].name.plain}"]).join(" ")
         else => expect unwrapped(small_print) == elsewhere.join(" ")
       }
 
@@ -239,7 +240,7 @@ test "an arrow never runs along one that goes elsewhere, or one of another kind"
 // Describes each with its label in lower case, as in "shop -> Home".
 fn tab_links_of(kit: Kit, view: View) -> List<Text> {
   view.buttons.filter_map(button => if button.action is :tab(id) {
-    "{button.label.lower_ascii()} -> {kit.views[id].name}"
+    "{button.label.plain.lower_ascii()} -> {kit.views[id].name.plain}"
   } else {
     none
   })
@@ -260,11 +261,12 @@ test "each tab link is drawn once, and each screen shows the numbers of its own"
   written = Set.of(kit.views.flat_map(view => tab_links_of(kit, view)))
   expect links.values().sorted() == written.keys().sorted() and arrows.size == written.size
   for view in kit.views {
-    frame = frames[view.name]
+    frame = frames[view.name.plain]
     numbers = tab_numbers_on(frame)
     expect numbers.map(number => links[number.text]) == tab_links_of(kit, view)
     for number in numbers {
-      expect number.class.starts_with("label") == links[number.text].ends_with("-> {view.name}")
+      expect number.class.starts_with("label")
+        == links[number.text].ends_with("-> {view.name.plain}")
     }
 
     expect frame.dots.all(dot => frame.outline().holds(Area.between(dot, dot).grown(9)))
@@ -276,10 +278,10 @@ test "each view is drawn once, in its journey's row or beneath what shows it" (s
   expect page.of_class(["screen", "dialog"])
       .map(frame => "{frame.class} {title_of(frame)}")
       .sorted()
-    == kit.views.map(view => "{view.kind.name} {view.name}").sorted()
+    == kit.views.map(view => "{view.kind.name} {view.name.plain}").sorted()
 
   frames = frames_of(page)
-  outlines = kit.views.map(view => frames[view.name].outline())
+  outlines = kit.views.map(view => frames[view.name.plain].outline())
   for at, outline in outlines {
     expect not outlines[..at].any(other => other.touches(outline))
   }
@@ -289,7 +291,7 @@ test "each view is drawn once, in its journey's row or beneath what shows it" (s
   expect bands.size == rows.size
   for row, journey in rows {
     band = bands[row]
-    expect name_of(band) == journey.name
+    expect name_of(band) == journey.name.plain
     expect page.area.holds(band.outline())
     for column in journey.columns {
       expect column.views().all(id => band.outline().holds(outlines[Int(id)]))
@@ -332,7 +334,7 @@ test "a row's words of up to 20 letters are whole, at full size, and clear of al
   // The new row has arrows beside its name, and is named either way.
   sample = samples.random_sample(seed, max_screens: 4)
   heading = each("screen {name}", "screen First\n journey {name}")
-  source = "{heading}\n tabs Bar 0\n Go -> open {sample.kit.views[0].name}\n{sample.source()}"
+  source = "{heading}\n tabs Bar 0\n Go -> open {sample.kit.views[0].name.plain}\n{sample.source()}"
   kit = parse.parse(source)
   whole = whole_page(kit)
   names = journey_bands(whole).map(name_of)
@@ -371,10 +373,11 @@ test "a journey's sheet has just its screens' dialogs, each beneath its first ow
   frames = frames_of(page)
   var shown = Set<Text>()
   for name in screens_in(page, page.area) {
-    screen = kit.views.find_where(view => view.name == name) else panic("the kit has that screen")
+    screen =
+      kit.views.find_where(view => view.name.plain == name) else panic("the kit has that screen")
     owner = frames[name].outline()
     beneath = Area { ..owner, top: owner.bottom, bottom: page.area.bottom }
-    for dialog in kit.dialogs_of(ViewId(screen)).map(id => kit.views[id].name) {
+    for dialog in kit.dialogs_of(ViewId(screen)).map(id => kit.views[id].name.plain) {
       if shown.add(dialog) { expect beneath.holds(frames[dialog].outline()) }
     }
   }
@@ -422,8 +425,8 @@ test "drafts change no reachable screen's tabs, and their own links follow in or
   for at, beneath in history.resolve(kit) {
     if beneath.is_reachable() or kit.views[at].kind is :dialog { continue }
     tab = rng.choice(tabs) else continue
-    label = if rng.below(2) == 0 { tab.label.upper_ascii() } else { "Old {at}" }
-    kit.views[at].buttons.insert(0, Button { ..tab, label, typed_label: label })
+    label = if rng.below(2) == 0 { tab.label.plain.upper_ascii() } else { "Old {at}" }
+    kit.views[at].buttons.insert(0, Button { ..tab, label: Phrase(label) })
   }
 
   (page, tidied) = (whole_page(kit), whole_page(without_drafts(kit)))

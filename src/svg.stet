@@ -6,7 +6,6 @@ import ./kit { Kit }
 import ./layout { Band, Sheet, Tab, band_padding, margin, tab_label_x }
 import ./looks
 import ./shapes { circle, group_at, line_of_text, rounded, text }
-import ./spaces
 
 const style: Html = embed "style.html"
 
@@ -39,7 +38,7 @@ pub fn draw(kit: Kit, sheet: Sheet) -> Text {
   view_box = "0 0 {sheet.width} {sheet.height}"
   page: Html = """
     <svg xmlns="http://www.w3.org/2000/svg" width="{sheet.width}" height="{sheet.height}" viewBox="{view_box}">
-    <title>{spaces.plain(kit.title())}</title>
+    <title>{kit.title().plain}</title>
     {styles}{parts}</svg>
 
     """

@@ -110,7 +110,7 @@ test "no arrow or word is hidden on the sheet of any journey" (seed: u64) {
   kit = samples.random_kit(seed, max_screens: 5)
   returns = history.resolve(kit)
   rows = journeys.group(kit, returns)
-  for journey in rows.filter_map(row => journeys.pick(kit, rows, row.name)) {
+  for journey in rows.filter_map(row => journeys.pick(kit, rows, row.name.plain)) {
     sheet = layout.arrange(kit, returns, [journey], :one_journey)
     expect hidden(painter.paint(svg.draw(kit, sheet))) == []
   }

@@ -17,12 +17,12 @@ pub fn find(kit: Kit, resolved: [Returns]) -> List<Warning> {
     if not beneath.is_reachable() {
       warnings.push(Warning {
         line: view.line,
-        message: "'{view.name}' can't be reached from the first screen",
+        message: "'{view.name.plain}' can't be reached from the first screen",
       })
     } else if beneath.screens.is_empty() and back_line(kit, id) is some(line) {
       warnings.push(Warning {
         line,
-        message: "nothing ever lies beneath '{view.name}' to go back to",
+        message: "nothing ever lies beneath '{view.name.plain}' to go back to",
       })
     }
 
@@ -52,7 +52,12 @@ fn nowhere_to_leave(kit: Kit, resolved: [Returns], view: ViewId, button: Button)
   found = landings.of(kit, resolved, view, button.action)
   if not (found.screens.is_empty() and found.can_find_nothing) { return none }
   left = first else view
-  what = if left.kind is :dialog { "a screen that shows '{left.name}'" } else { "'{left.name}'" }
+  what = if left.kind is :dialog {
+    "a screen that shows '{left.name.plain}'"
+  } else {
+    "'{left.name.plain}'"
+  }
+
   Warning { line: button.line, message: "nothing ever lies beneath {what} to go back to" }
 }
 
@@ -76,7 +81,7 @@ fn missing_visits(kit: Kit, resolved: [Returns], view: ViewId) -> List<MissingVi
 }
 
 fn MissingVisit.warning(self, kit: Kit, directions: Directions) -> Warning {
-  var message = "'{@button.label}' can be pressed with '{@named.name}' not in history"
+  var message = "'{@button.label.plain}' can be pressed with '{@named.name.plain}' not in history"
   presses = directions.without_visit(kit, @view, @button.action)
   if not presses.is_empty() { message.add(", after pressing: {presses.join(" > ")}") }
   Warning { line: @button.line, message }
@@ -131,7 +136,7 @@ fn returns_to_replaced(kit: Kit, resolved: [Returns]) -> List<ReturnToReplaced> 
 fn ReturnToReplaced.warning(self, kit: Kit, directions: Directions) -> Warning {
   Warning {
     line: @line,
-    message: "'{@screen.name}' replaces '{@replaced.name}', but can still go back to it after pressing: "
+    message: "'{@screen.name.plain}' replaces '{@replaced.name.plain}', but can still go back to it after pressing: "
       + directions.to(@screen, @replaced).join(" > "),
   }
 }

@@ -108,7 +108,7 @@ test "a Back button that lists a screen which its own replaces always gets a war
       is_replaced = kit.buttons_with_dialogs(listed).any(button => button.action == :replace(id))
         or kit.ids().any(first => is_in_a_flow(kit, returns, listed, first, id))
       if is_replaced and listed != id {
-        expected.push("'{view.name}' replaces '{kit.views[listed].name}'")
+        expected.push("'{view.name.plain}' replaces '{kit.views[listed].name.plain}'")
       }
     }
   }

@@ -1,0 +1,33 @@
+// Text from the kit file, such as a name or a label, which may have no-break spaces.
+import unicode
+import ./spaces
+
+// Compare and print `plain`, which has one ordinary space between words. `typed` keeps the no-break
+// spaces, and is only for wrapping on the sheet.
+pub type Phrase { pub readonly plain: Text, pub readonly typed: Text }
+
+pub fn Phrase.new(text: Str) -> Phrase { from_tidy(spaces.tidy(text)) }
+
+fn from_tidy(take typed: Text) -> Phrase { Phrase { plain: spaces.plain(typed), typed } }
+
+pub fn Phrase.first_word(self) -> Str { @plain.cut(' ').0 }
+
+pub fn Phrase.after_first_word(self) -> Phrase {
+  from_tidy(unicode.trim(@typed.trim_prefix(@first_word())))
+}
+
+// Returns what's before and after the last `sign`, which has no spaces of its own.
+pub fn Phrase.cut_last(self, sign: Str) -> (Phrase, Phrase)? {
+  (before, some(after)) = @typed.cut_last_text(sign) else return none
+  (from_tidy(unicode.trim(before)), from_tidy(unicode.trim(after)))
+}
+
+test "the parts of a phrase keep the no-break spaces inside them, and have none around them" {
+  space = each(" ", "\u{a0}", "\t\u{202f}")
+  price = Phrase("10\u{a0}000  €")
+  expect price.plain == "10 000 €" and price.typed == "10\u{a0}000 €"
+
+  line = Phrase("{space}Pay{space}10\u{a0}000 €{space}->{space}10\u{a0}000 €")
+  expect line.first_word() == "Pay"
+  expect line.after_first_word().cut_last("->") == (price, price)
+}
