@@ -2,9 +2,9 @@ import ./parse
 import ./samples
 
 fn all_cards(kit: Kit) -> List<Card> {
-  returns = history.resolve(kit)
+  resolved = history.resolve(kit)
   drawn = Set.of(kit.ids())
-  journeys.group(kit, returns).flat_map(journey => measure(kit, returns, drawn, journey, row: 0))
+  journeys.group(kit, resolved).flat_map(journey => measure(kit, resolved, drawn, journey, row: 0))
 }
 
 test "a Back button lists its destinations in full, or says that it has none" {
@@ -23,7 +23,7 @@ test "a Back button lists its destinations in full, or says that it has none" {
 
 test "buttons fit in their card, apart, and each has an exit for all that it leads to" (seed: u64) {
   kit = samples.random_kit(seed, max_screens: 8)
-  returns = history.resolve(kit)
+  resolved = history.resolve(kit)
   for card in all_cards(kit) {
     expect card.keys.size
       == kit.views[card.view].buttons.count(button => button.action is not :tab(_))
@@ -36,7 +36,7 @@ test "buttons fit in their card, apart, and each has an exit for all that it lea
       targets = key.exits.map(exit => exit.target)
       match key.button.action.target() {
         some(target) => expect targets == [target]
-        none => expect targets == landings.of(kit, returns, card.view, key.button.action).screens
+        none => expect targets == landings.of(kit, resolved, card.view, key.button.action).screens
       }
     }
   }

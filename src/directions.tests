@@ -18,8 +18,8 @@ fn follow(kit: Kit, labels: [Text]) -> List<ViewId> {
 test "following the directions puts each listed screen beneath its view" (seed: u64) {
   kit = samples.random_kit(seed, max_screens: 8)
   directions = Directions(kit)
-  for view, returns in history.resolve(kit) {
-    for screen in returns.screens {
+  for view, beneath in history.resolve(kit) {
+    for screen in beneath.screens {
       expect follow(kit, directions.to(ViewId(view), screen)).last_items(2)
         == [screen, ViewId(view)]
     }
@@ -28,10 +28,10 @@ test "following the directions puts each listed screen beneath its view" (seed: 
 
 test "following the directions leads to a button without its visit" (seed: u64) {
   kit = samples.random_kit(seed, max_screens: 8)
-  (returns, directions) = (history.resolve(kit), Directions(kit))
+  (resolved, directions) = (history.resolve(kit), Directions(kit))
   for id: ViewId, view in kit.views {
     for button in view.buttons {
-      if landings.missing_visit(kit, returns, id, button.action) is none { continue }
+      if landings.missing_visit(kit, resolved, id, button.action) is none { continue }
       stack = follow(kit, directions.without_visit(kit, id, button.action))
       expect stack.last() == id and person.outcome_of(kit, stack, button.action) is :not_in_history
     }

@@ -3,8 +3,8 @@ import ./history
 import ./kit { Kit, ViewId }
 
 pub fn reached_views(kit: Kit) -> List<ViewId> {
-  returns = history.resolve(kit)
-  kit.ids().filter(id => returns[Int(id)].is_reachable())
+  resolved = history.resolve(kit)
+  kit.ids().filter(id => resolved[Int(id)].is_reachable())
 }
 
 pub fn without_drafts(kit: Kit) -> Kit {

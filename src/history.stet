@@ -67,7 +67,8 @@ fn spread(kit: Kit, edit places: Set<Place>, from: Size) {
   }
 }
 
-// What can lie directly beneath a view, and so where its Back or Close button leads.
+// What can lie directly beneath a view, and so where its Back or Close button leads. A list
+// that's called `resolved` has one for each of the kit's views, as `resolve` gives them.
 pub data Returns {
   screens: Set<ViewId> = Set(),
   can_be_first: Bool = false,  // In some history, nothing is beneath it.
@@ -76,17 +77,17 @@ pub data Returns {
 pub fn Returns.is_reachable(self) -> Bool { @can_be_first or not @screens.is_empty() }
 
 // What `resolve` guarantees, for the code that's given its answer.
-pub spec fn are_exact(kit: Kit, returns: [Returns]) -> Bool {
-  returns.size == kit.views.size and every view: ViewId {
-    if Int(view) < returns.size { is_exact(kit, view, returns[Int(view)]) }
+pub spec fn are_exact(kit: Kit, resolved: [Returns]) -> Bool {
+  resolved.size == kit.views.size and every view: ViewId {
+    if Int(view) < resolved.size { is_exact(kit, view, resolved[Int(view)]) }
   }
 }
 
-pub spec fn is_exact(kit: Kit, view: ViewId, returns: Returns) -> Bool {
-  returns.is_reachable() == can_be_reached(kit, view)
-    and returns.can_be_first == can_lie_beneath(kit, none, view)
+pub spec fn is_exact(kit: Kit, view: ViewId, beneath: Returns) -> Bool {
+  beneath.is_reachable() == can_be_reached(kit, view)
+    and beneath.can_be_first == can_lie_beneath(kit, none, view)
     and every screen: ViewId {
-      returns.screens.has(screen) == can_lie_beneath(kit, screen, view)
+      beneath.screens.has(screen) == can_lie_beneath(kit, screen, view)
     }
 }
 

@@ -7,9 +7,9 @@ fn beneath(source: Str, name: Str) -> Text {
   kit = parse.parse(source)
   at = kit.views.find_where(view => view.name.plain == name)
     else panic("the test names one of its views")
-  returns = resolve(kit)[at]
-  var names = returns.screens.map(id => kit.views[id].name.plain).sorted()
-  if returns.can_be_first { names.push("-") }
+  found = resolve(kit)[at]
+  var names = found.screens.map(id => kit.views[id].name.plain).sorted()
+  if found.can_be_first { names.push("-") }
   names.join(" ")
 }
 
@@ -98,9 +98,9 @@ fn pairs_seen(kit: Kit, max_height: Int) -> Set<(ViewId, ViewId?)> {
 test "the returns are those that a person finds by pressing every button" (seed: u64) {
   kit = samples.random_kit(seed, max_screens: 5)
   var listed = Set<(ViewId, ViewId?)>()
-  for view, returns in resolve(kit) {
-    for screen in returns.screens { listed.add((ViewId(view), screen)) }
-    if returns.can_be_first { listed.add((ViewId(view), none)) }
+  for view, found in resolve(kit) {
+    for screen in found.screens { listed.add((ViewId(view), screen)) }
+    if found.can_be_first { listed.add((ViewId(view), none)) }
   }
 
   // No screen has to lie twice beneath the top one, which may have a dialog over it. So a taller
@@ -148,10 +148,10 @@ fn opened_from(kit: Kit, opener: ViewId) -> Set<ViewId> {
 // ./replacing proves that only these are listed. This shows that its bound has no slack.
 test "a screen returns to just those that open it, or open what it replaces" (seed: u64) {
   kit = samples.random_kit(seed, max_screens: 12)
-  returns = resolve(kit)
+  resolved = resolve(kit)
   screens = kit.ids().filter(id => kit.views[id].kind is :screen)
-  for opener in screens.filter(id => returns[Int(id)].is_reachable()) {
-    expect Set.of(screens.filter(id => returns[Int(id)].screens.has(opener)))
+  for opener in screens.filter(id => resolved[Int(id)].is_reachable()) {
+    expect Set.of(screens.filter(id => resolved[Int(id)].screens.has(opener)))
       == opened_from(kit, opener)
   }
 }

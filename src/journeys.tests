@@ -89,19 +89,19 @@ test "dialogs go beneath their first owner, and what can't be reached goes last"
 
 test "each view is there once, and a dialog is beneath a screen that it can close to" (seed: u64) {
   kit = samples.random_kit(seed, max_screens: 14)
-  returns = history.resolve(kit)
+  resolved = history.resolve(kit)
   var placed = List<Int>()
-  for journey in group(kit, returns) {
+  for journey in group(kit, resolved) {
     for column in journey.columns {
       for view in column.views() {
         placed.push(Int(view))
-        expect returns[Int(view)].is_reachable() == journey.is_reachable
+        expect resolved[Int(view)].is_reachable() == journey.is_reachable
       }
 
       if not journey.is_reachable { continue }
       expect kit.views[column.view].kind is :screen
       for dialog in column.dialogs {
-        expect kit.views[dialog].kind is :dialog and returns[Int(dialog)].screens.has(column.view)
+        expect kit.views[dialog].kind is :dialog and resolved[Int(dialog)].screens.has(column.view)
       }
     }
   }

@@ -5,8 +5,8 @@ import ./samples
 import ./wiring { Point }
 
 fn sheet_of(kit: Kit) -> Sheet {
-  returns = history.resolve(kit)
-  arrange(kit, returns, journeys.group(kit, returns))
+  resolved = history.resolve(kit)
+  arrange(kit, resolved, journeys.group(kit, resolved))
 }
 
 fn Rect.holds(self, inner: Rect) -> Bool {
@@ -61,25 +61,25 @@ fn Arrow.segments(self) -> List<Rect> {
 }
 
 // What a button should have arrows to, from the kit and its history alone.
-fn destinations(kit: Kit, returns: [Returns], view: ViewId, action: Action) -> List<ViewId> {
+fn destinations(kit: Kit, resolved: [Returns], view: ViewId, action: Action) -> List<ViewId> {
   if action.target() is some(target) {
     [target]
   } else {
-    landings.of(kit, returns, view, action).screens
+    landings.of(kit, resolved, view, action).screens
   }
 }
 
 test "each button has one arrow to each place that it leads, and there are no others" (seed: u64) {
   kit = samples.random_kit(seed, max_screens: 12)
   sheet = sheet_of(kit)
-  returns = history.resolve(kit)
+  resolved = history.resolve(kit)
   var found = 0
   for view, card in sheet.cards {
     for key in card.keys {
       rect = Rect { ..key.rect, x: card.rect.x + key.rect.x, y: card.rect.y + key.rect.y }
       leaving = sheet.arrows.filter(arrow => rect.has_on_edge(arrow.points[0]))
       expect leaving.map(arrow => arrow.target)
-        == destinations(kit, returns, view, key.button.action)
+        == destinations(kit, resolved, view, key.button.action)
       expect leaving.all(arrow => arrow.move == key.button.action.move())
       found += leaving.size
     }
@@ -92,7 +92,7 @@ test "each button has one arrow to each place that it leads, and there are no ot
     found += 1
   }
 
-  expect sheet.tabs.map(tab => tab.link) == tab_links(kit, returns)
+  expect sheet.tabs.map(tab => tab.link) == tab_links(kit, resolved)
   expect found == sheet.arrows.size
 }
 

@@ -132,17 +132,17 @@ fn run(options: Options) {
     fail Failure { exit: :bad_kit, message: "line {e.line}: {e.message}" }
   }
 
-  returns = history.resolve(kit)
-  for warning in warnings.find(kit, returns) {
+  resolved = history.resolve(kit)
+  for warning in warnings.find(kit, resolved) {
     io.print_error("screenflow: line {warning.line}: warning: {warning.message}")
   }
 
-  rows = chosen_rows(kit, journeys.group(kit, returns), options.journey)
+  rows = chosen_rows(kit, journeys.group(kit, resolved), options.journey)
   output = if options.routes {
-    report.routes(kit, returns, rows)
+    report.routes(kit, resolved, rows)
   } else {
     scope: Scope = if options.journey is none { :whole_kit } else { :one_journey }
-    svg.draw(kit, layout.arrange(kit, returns, rows, scope))
+    svg.draw(kit, layout.arrange(kit, resolved, rows, scope))
   }
 
   write(destination, output) catch io.Error(e) {

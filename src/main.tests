@@ -332,11 +332,11 @@ fn with_destinations_sorted(line: Str) -> Text {
 }
 
 fn expected_destinations(kit: Kit, view: ViewId, action: Action) -> Text {
-  returns = history.resolve(kit)
-  found = landings.of(kit, returns, view, action)
+  resolved = history.resolve(kit)
+  found = landings.of(kit, resolved, view, action)
   var names = found.screens.map(id => kit.views[id].name.plain)
   if found.can_find_nothing { names.push("(nothing beneath)") }
-  if landings.missing_visit(kit, returns, view, action) is some(id) {
+  if landings.missing_visit(kit, resolved, view, action) is some(id) {
     names.push("({kit.views[id].name.plain} not in history)")
   }
 

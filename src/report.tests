@@ -13,8 +13,8 @@ test "each Back button is listed with its destinations" {
     screen Draft
       Back -> back
     """)
-  returns = history.resolve(kit)
-  expect routes(kit, returns, journeys.group(kit, returns)).lines() == [
+  resolved = history.resolve(kit)
+  expect routes(kit, resolved, journeys.group(kit, resolved)).lines() == [
     "Home: Home, Cart",
     "  Home: Back -> Cart | (nothing beneath)",
     "  Cart: Done -> Home | Cart",
@@ -32,15 +32,15 @@ test "Back in a dialog only dismisses it, just as Close does" {
     dialog Unsaved
       Discard -> {each("back", "close")}
     """)
-  returns = history.resolve(kit)
-  expect routes(kit, returns, journeys.group(kit, returns)).lines()
+  resolved = history.resolve(kit)
+  expect routes(kit, resolved, journeys.group(kit, resolved)).lines()
     == ["Inbox: Inbox, Draft", "  Unsaved: Discard -> Draft"]
 }
 
 fn routes_of(source: Str) -> List<Text> {
   kit = parse.parse(source)
-  returns = history.resolve(kit)
-  routes(kit, returns, journeys.group(kit, returns)).lines().map(line => "{line}")
+  resolved = history.resolve(kit)
+  routes(kit, resolved, journeys.group(kit, resolved)).lines().map(line => "{line}")
 }
 
 test "screens that name the same journey, in any case, are in one row" {

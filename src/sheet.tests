@@ -15,17 +15,17 @@ import ./svg
 import ./viewer { Area, Group, Page, Panel, Spot, Words }
 
 fn whole_page(kit: Kit) -> Page {
-  returns = history.resolve(kit)
-  viewer.open(svg.draw(kit, layout.arrange(kit, returns, journeys.group(kit, returns))))
+  resolved = history.resolve(kit)
+  viewer.open(svg.draw(kit, layout.arrange(kit, resolved, journeys.group(kit, resolved))))
 }
 
 // The sheet of any one of the kit's journeys.
 fn journey_page(kit: Kit) -> Page {
-  returns = history.resolve(kit)
-  rows = journeys.group(kit, returns)
+  resolved = history.resolve(kit)
+  rows = journeys.group(kit, resolved)
   name = rows[Sim.below(rows.count(row => row.is_reachable))].name.plain
   journey = journeys.pick(kit, rows, name) else panic("the row is a journey")
-  viewer.open(svg.draw(kit, layout.arrange(kit, returns, [journey], :one_journey)))
+  viewer.open(svg.draw(kit, layout.arrange(kit, resolved, [journey], :one_journey)))
 }
 
 // Returns a kit as it was written, and the page that's drawn from its file.
@@ -99,22 +99,22 @@ fn Arrow.destination(self, frames: Map<Text, Group>) -> Text {
 
 // Returns the names of the views that a button leads to. `history.resolve` and `landings.of` have
 // checks of their own.
-fn destinations(kit: Kit, returns: [history.Returns], view: ViewId, action: Action) -> List<Text> {
+fn destinations(kit: Kit, resolved: [history.Returns], view: ViewId, action: Action) -> List<Text> {
   targets: List<ViewId> = match action {
     :open(id) | :replace(id) | :replace_from(id, _) | :restart(id) | :show(id) | :tab(id) => [id]
-    :back => returns[Int(view)].screens.keys()
-    :back_to(_) | :leave(_) => landings.of(kit, returns, view, action).screens
+    :back => resolved[Int(view)].screens.keys()
+    :back_to(_) | :leave(_) => landings.of(kit, resolved, view, action).screens
   }
 
   targets.map(id => kit.views[id].name.plain).sorted()
 }
 
 // What a button that goes back has to say, if it has no destination.
-fn remark_for(returns: [history.Returns], view: ViewId, action: Action) -> Text {
-  if not returns[Int(view)].is_reachable() { return "never reached" }
+fn remark_for(resolved: [history.Returns], view: ViewId, action: Action) -> Text {
+  if not resolved[Int(view)].is_reachable() { return "never reached" }
   match action {
     :back_to(_) => "not in history"
-    :leave(some(first)) if not history.descend(returns, view).has(first) => "not in history"
+    :leave(some(first)) if not history.descend(resolved, view).has(first) => "not in history"
     else => "nothing beneath"
   }
 }
@@ -159,7 +159,7 @@ fn expect_listing(lines: [Words], names: [Text], leaving: [Arrow], frames: Map<T
 
 test "each button has an arrow to each place that it leads, and Back names them" (seed: u64) {
   (kit, page) = drawn_each_way(seed)
-  (frames, arrows, returns) = (frames_of(page), arrows_of(page), history.resolve(kit))
+  (frames, arrows, resolved) = (frames_of(page), arrows_of(page), history.resolve(kit))
   var found = 0
   for id: ViewId, view in kit.views {
     frame = frames.get(view.name.plain) else continue  // Which views are drawn is tested below.
@@ -170,7 +170,7 @@ test "each button has an arrow to each place that it leads, and Back names them"
       expect frame.outline().holds(key)
       expect frame.panels.has(Panel { class: "key {kind_of_arrow(button.action)}", area: key })
       leaving = arrows.filter(arrow => key.has_on_edge(arrow.tail)).sorted_by(arrow => arrow.tail.y)
-      names = destinations(kit, returns, id, button.action)
+      names = destinations(kit, resolved, id, button.action)
       expect leaving.map(arrow => arrow.destination(frames)).sorted()
         == names.filter(name => frames.has(name))
       expect leaving.all(arrow => arrow.kind == kind_of_arrow(button.action))
@@ -178,7 +178,7 @@ test "each button has an arrow to each place that it leads, and Back names them"
       elsewhere = names.filter(name => not frames.has(name)).map(name => "to {name}")
       match button.action {
         :back | :back_to(_) | :leave(_) if names.is_empty() =>
-          expect unwrapped(small_print) == remark_for(returns, id, button.action)
+          expect unwrapped(small_print) == remark_for(resolved, id, button.action)
         :back | :back_to(_) | :leave(_) => expect_listing(small_print, names, leaving, frames)
         :replace_from(_, first) => expect unwrapped(small_print)
           == (elsewhere + ["ends {kit.views[first].name.plain}"]).join(" ")

@@ -6,15 +6,15 @@ import ./viewer
 
 fn picture(source: Str) -> Text {
   kit = parse.parse(source)
-  returns = history.resolve(kit)
-  draw(kit, layout.arrange(kit, returns, journeys.group(kit, returns)))
+  resolved = history.resolve(kit)
+  draw(kit, layout.arrange(kit, resolved, journeys.group(kit, resolved)))
 }
 
 fn journey_picture(name: Str, source: Str) -> Text {
   kit = parse.parse(source)
-  returns = history.resolve(kit)
-  journey = journeys.pick(kit, journeys.group(kit, returns), name) else panic("it's a journey")
-  draw(kit, layout.arrange(kit, returns, [journey], :one_journey))
+  resolved = history.resolve(kit)
+  journey = journeys.pick(kit, journeys.group(kit, resolved), name) else panic("it's a journey")
+  draw(kit, layout.arrange(kit, resolved, [journey], :one_journey))
 }
 
 // The contents of each text element, in order.

@@ -10,8 +10,8 @@ import ./svg
 
 fn painted(source: Str) -> List<Mark> {
   kit = parse.parse(source)
-  returns = history.resolve(kit)
-  painter.paint(svg.draw(kit, layout.arrange(kit, returns, journeys.group(kit, returns))))
+  resolved = history.resolve(kit)
+  painter.paint(svg.draw(kit, layout.arrange(kit, resolved, journeys.group(kit, resolved))))
 }
 
 // Black is 1 from white, and the page is 0.05 from a white row.
@@ -108,10 +108,10 @@ test "no arrow or word of a generated kit is hidden" (seed: u64) {
 
 test "no arrow or word is hidden on the sheet of any journey" (seed: u64) {
   kit = samples.random_kit(seed, max_screens: 5)
-  returns = history.resolve(kit)
-  rows = journeys.group(kit, returns)
+  resolved = history.resolve(kit)
+  rows = journeys.group(kit, resolved)
   for journey in rows.filter_map(row => journeys.pick(kit, rows, row.name.plain)) {
-    sheet = layout.arrange(kit, returns, [journey], :one_journey)
+    sheet = layout.arrange(kit, resolved, [journey], :one_journey)
     expect hidden(painter.paint(svg.draw(kit, sheet))) == []
   }
 }

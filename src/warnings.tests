@@ -78,10 +78,10 @@ test "a screen that's only in the history beneath a flow, or on a side trip, isn
 }
 
 // Returns `lowest`, and each view that can be piled on it without a visit to `first`.
-fn piled_on(returns: [Returns], lowest: ViewId, first: ViewId) -> Set<ViewId> {
+fn piled_on(resolved: [Returns], lowest: ViewId, first: ViewId) -> Set<ViewId> {
   var views = Set.of([lowest])
-  for _ in returns {
-    for at, beneath in returns {
+  for _ in resolved {
+    for at, beneath in resolved {
       if ViewId(at) != first and beneath.screens.has_any(views) { views.add(ViewId(at)) }
     }
   }
@@ -90,30 +90,36 @@ fn piled_on(returns: [Returns], lowest: ViewId, first: ViewId) -> Set<ViewId> {
 }
 
 // Whether `screen` can be on the way from `first` to a button that puts `last` in their place.
-fn is_in_a_flow(kit: Kit, returns: [Returns], screen: ViewId, first: ViewId, last: ViewId) -> Bool {
-  buttons = piled_on(returns, screen, first).keys().flat_map(view => kit.views[view].buttons)
-  piled_on(returns, first, first).has(screen)
+fn is_in_a_flow(
+  kit: Kit,
+  resolved: [Returns],
+  screen: ViewId,
+  first: ViewId,
+  last: ViewId,
+) -> Bool {
+  buttons = piled_on(resolved, screen, first).keys().flat_map(view => kit.views[view].buttons)
+  piled_on(resolved, first, first).has(screen)
     and buttons.any(button => button.action == :replace_from(last, first))
 }
 
 test "a Back button that lists a screen which its own replaces always gets a warning" (seed: u64) {
   kit = samples.random_kit(seed, max_screens: 8)
-  returns = history.resolve(kit)
+  resolved = history.resolve(kit)
   var expected = List<Text>()
   for id: ViewId, view in kit.views {
     leaves = kit.buttons_with_dialogs(id)
       .any(button => button.action == :leave(none) or button.action == :leave(id))
     if not leaves and not view.buttons.any(button => button.action is :back) { continue }
-    for listed in returns[Int(id)].screens {
+    for listed in resolved[Int(id)].screens {
       is_replaced = kit.buttons_with_dialogs(listed).any(button => button.action == :replace(id))
-        or kit.ids().any(first => is_in_a_flow(kit, returns, listed, first, id))
+        or kit.ids().any(first => is_in_a_flow(kit, resolved, listed, first, id))
       if is_replaced and listed != id {
         expected.push("'{view.name.plain}' replaces '{kit.views[listed].name.plain}'")
       }
     }
   }
 
-  given = find(kit, returns).map(warning => "{warning.message.cut(',').0}")
+  given = find(kit, resolved).map(warning => "{warning.message.cut(',').0}")
   expect given.filter(message => message.contains("' replaces '")).sorted() == expected.sorted()
 }
 
