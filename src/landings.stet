@@ -10,6 +10,8 @@ import ./navigation {
   history_after, lands, top_of, visit_for,
 }
 
+// Where a button that goes back can land. If it `can_find_nothing`, some press would empty the
+// history, and so does nothing.
 pub data Landings { screens: List<ViewId>, can_find_nothing: Bool = false }
 
 // The action is that of a Back, `back to` or `leave` button on `view`.
@@ -30,23 +32,50 @@ pub fn of(kit: Kit, resolved: [Returns], view: ViewId, action: Action) -> Landin
       kit.ids().filter(screen => can_land(kit, view, action, screen))
     }
 
-  found = match action {
+  match action {
     :back_to(screen) => back_to(kit, resolved, view, screen)
     :leave(first) => leave(kit, resolved, view, first)
     else => {
       beneath = resolved[Int(view)]
-      return Landings { screens: beneath.screens.keys(), can_find_nothing: beneath.can_be_first }
+      Landings { screens: beneath.screens.keys(), can_find_nothing: beneath.can_be_first }
     }
   }
+}
 
-  proof lands_in_the_kit(kit, view, action)
-  screens = in_kit_order(kit, found.screens)
-  proof filter_same(
-    kit.ids(),
-    screen => found.screens.has(screen),
-    screen => can_land(kit, view, action, screen),
-  )
-  Landings { screens, can_find_nothing: found.can_be_first }
+fn back_to(kit: Kit, resolved: [Returns], view: ViewId, screen: ViewId) -> Landings {
+  proved require kit.is_well_formed() and are_exact(kit, resolved)
+  claim lists_landings(kit, view, :back_to(screen), result)
+
+  proof back_to_lands(kit, view, screen)
+  var screens = Set<ViewId>()
+  if can_come_to(kit, resolved, view, stop: none, lower: screen) { screens.add(screen) }
+  proof kit_order_keeps_the_landings(kit, view, :back_to(screen), screens)
+  Landings { screens: in_kit_order(kit, screens) }
+}
+
+fn leave(kit: Kit, resolved: [Returns], view: ViewId, first: ViewId?) -> Landings {
+  proved require kit.is_well_formed()
+    and are_exact(kit, resolved)
+    and kit.has_button(view, :leave(first))
+  claim lists_landings(kit, view, :leave(first), result)
+
+  var screens = Set<ViewId>(), can_find_nothing = false
+  left = screens_left(kit, resolved, view, first)
+  for at, screen in left {
+    invariant every lower: ViewId {
+      screens.has(lower) == any done in left[..at] { can_lie_beneath(kit, lower, done) }
+    }
+
+    invariant can_find_nothing == any done in left[..at] { can_lie_beneath(kit, none, done) }
+
+    beneath = resolved[Int(screen)]
+    screens.add_all(beneath.screens)
+    if beneath.can_be_first { can_find_nothing = true }
+  }
+
+  proof leave_lands(kit, view, first)
+  proof kit_order_keeps_the_landings(kit, view, :leave(first), screens)
+  Landings { screens: in_kit_order(kit, screens), can_find_nothing }
 }
 
 fn in_kit_order(kit: Kit, screens: Set<ViewId>) -> List<ViewId> {
@@ -56,41 +85,6 @@ fn in_kit_order(kit: Kit, screens: Set<ViewId>) -> List<ViewId> {
   }
 
   kit.ids().filter(screen => screens.has(screen))
-}
-
-// This and `leave` answer in the form that a Back button's destinations have.
-fn back_to(kit: Kit, resolved: [Returns], view: ViewId, screen: ViewId) -> Returns {
-  proved require kit.is_well_formed() and are_exact(kit, resolved)
-  claim lists_landings(kit, view, :back_to(screen), result)
-
-  proof back_to_lands(kit, view, screen)
-  var found = Returns {}
-  if can_come_to(kit, resolved, view, stop: none, lower: screen) { found.screens.add(screen) }
-  found
-}
-
-fn leave(kit: Kit, resolved: [Returns], view: ViewId, first: ViewId?) -> Returns {
-  proved require kit.is_well_formed()
-    and are_exact(kit, resolved)
-    and kit.has_button(view, :leave(first))
-  claim lists_landings(kit, view, :leave(first), result)
-
-  var found = Returns {}
-  left = screens_left(kit, resolved, view, first)
-  for at, screen in left {
-    invariant every lower: ViewId {
-      found.screens.has(lower) == any done in left[..at] { can_lie_beneath(kit, lower, done) }
-    }
-
-    invariant found.can_be_first == any done in left[..at] { can_lie_beneath(kit, none, done) }
-
-    beneath = resolved[Int(screen)]
-    found.screens.add_all(beneath.screens)
-    if beneath.can_be_first { found.can_be_first = true }
-  }
-
-  proof leave_lands(kit, view, first)
-  found
 }
 
 // Returns each screen that can be the lowest which a `leave` removes.
@@ -154,30 +148,42 @@ pub fn in_history(
   views
 }
 
-// Returns the screens that a `replace … from first` on `view` can remove. `above` is `resolved`
-// upside down.
+// Returns the screens that a `replace … from first` on `view` can remove.
 pub fn removed(
   kit: Kit,
   resolved: [Returns],
-  above: [Returns],
+  above: Above,
   view: ViewId,
   first: ViewId,
 ) -> List<ViewId> {
   proved require kit.is_well_formed() and are_exact(kit, resolved)
 
-  from_first = descend(above, first)
+  from_first = above.climb(first)
   if not (resolved[Int(view)].is_reachable() and from_first.has(view)) { return [] }
   if view == first { return [first] }
   between = in_history(kit, resolved, view, stop: first).keys()
   [first] + between.filter(upper => upper.kind is :screen and from_first.has(upper))
 }
 
-// Returns the views that can lie directly on each one, so that `descend` climbs.
-pub fn upside_down(resolved: [Returns]) -> List<Returns> {
-  var above = List.filled(resolved.size, Returns {})
+// The views that can lie directly on each view.
+pub type Above { by_view: List<List<ViewId>> }
+
+pub fn Above.new(resolved: [Returns]) -> Above {
+  var by_view = List.filled(resolved.size, List<ViewId>())
   for upper, beneath in resolved {
-    for lower in beneath.screens { above[Int(lower)].screens.add(ViewId(upper)) }
+    for lower in beneath.screens { by_view[Int(lower)].push(ViewId(upper)) }
   }
 
-  above
+  Above { by_view }
+}
+
+// Returns `screen` and each view that can lie above it at any height.
+fn Above.climb(self, screen: ViewId) -> Set<ViewId> {
+  var views = Set.of([screen]), done = 0
+  while done < views.size {
+    for upper in @by_view[Int(views.key_at(done))] { views.add(upper) }
+    done += 1
+  }
+
+  views
 }

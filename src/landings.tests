@@ -7,7 +7,7 @@ type Results = Set<(ViewId, Action, Result)>
 
 fn results_listed(kit: Kit) -> Results {
   resolved = history.resolve(kit)
-  above = upside_down(resolved)
+  above = Above(resolved)
   var results = Results()
   for view in kit.ids() {
     for action in kit.views[view].buttons.map(button => button.action) {

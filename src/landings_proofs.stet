@@ -1,10 +1,33 @@
 // Why what can lie beneath each view tells where a button lands, and whether its visit is missing.
 part of landings
 
-spec fn lists_landings(kit: Kit, view: ViewId, action: Action, found: Returns) -> Bool {
-  found.can_be_first == can_land(kit, view, action, none) and every screen: ViewId {
-    found.screens.has(screen) == can_land(kit, view, action, screen)
-  }
+// It has each screen where the button can land once, in the kit file's order.
+spec fn lists_landings(kit: Kit, view: ViewId, action: Action, found: Landings) -> Bool {
+  found.can_find_nothing == can_land(kit, view, action, none)
+    and found.screens == kit.ids().filter(screen => can_land(kit, view, action, screen))
+    and every screen: ViewId {
+      found.screens.count_of(screen) == Int(can_land(kit, view, action, screen))
+    }
+}
+
+proof fn kit_order_keeps_the_landings(
+  kit: Kit,
+  view: ViewId,
+  action: Action,
+  screens: Set<ViewId>,
+) {
+  require kit.is_well_formed(), action is :back_to(_) | :leave(_)
+  require every screen: ViewId { screens.has(screen) == can_land(kit, view, action, screen) }
+  claim every screen in screens { kit.has(:screen, screen) }
+  claim kit.ids().filter(screen => screens.has(screen))
+    == kit.ids().filter(screen => can_land(kit, view, action, screen))
+
+  lands_in_the_kit(kit, view, action)
+  filter_same(
+    kit.ids(),
+    screen => screens.has(screen),
+    screen => can_land(kit, view, action, screen),
+  )
 }
 
 proof fn lands_in_the_kit(kit: Kit, view: ViewId, action: Action) {

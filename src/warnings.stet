@@ -98,7 +98,7 @@ fn replacements(kit: Kit, resolved: [Returns]) -> Set<(ViewId, ViewId)> {
     }
   }
 
-  above = landings.upside_down(resolved)
+  above = landings.Above(resolved)
   for view in kit.ids() {
     for button in view.buttons {
       :replace_from(screen, first) = button.action else continue
