@@ -58,10 +58,14 @@ fn Lines.next_y(self) -> Int { @y + @rows.size * pitch }
 pub data Exit { target: ViewId, listed: Lines }
 
 // A button as it's drawn.
-pub data Key { button: Button, rect: Rect, label: Lines, exits: List<Exit>, remark: Lines? = none }
-
-pub fn Key.side(self) -> Side {
-  if @button.action.move() is :back { :left } else { :right }
+pub data Key {
+  button: Button,
+  side: Side,  // Where its arrows leave.
+  rect: Rect,
+  label: Lines,
+  exits: List<Exit> = [],
+  excuse: Lines? = none,  // Why a button that goes back has no exits.
+  ending: Lines? = none,  // The "ends FIRST" of a `replace … from`.
 }
 
 // A screen only marks which tabs it has. Their arrows leave the sheet's one tab bar.
@@ -89,8 +93,8 @@ pub spec fn has_right_exits(kit: Kit, view: ViewId, key: Key) -> Bool {
     :back | :back_to(_) | :leave(_) => (every screen: ViewId {
       key.exits.count(exit => exit.target == screen) == Int(can_land(kit, view, action, screen))
     })
-      and (key.remark is not none) == key.exits.is_empty()
-      and (if key.remark is some(remark) { gives_the_reason(kit, view, action, remark) })
+      and (key.excuse is not none) == key.exits.is_empty()
+      and (if key.excuse is some(excuse) { gives_the_reason(kit, view, action, excuse) })
       and every exit in key.exits { names_its_target(kit, exit, key.rect.width) }
     :open(target)
       | :replace(target)
@@ -101,9 +105,9 @@ pub spec fn has_right_exits(kit: Kit, view: ViewId, key: Key) -> Bool {
   }
 }
 
-spec fn gives_the_reason(kit: Kit, view: ViewId, action: Action, remark: Lines) -> Bool {
-  if not can_be_reached(kit, view) { return remark.rows == ["never reached"] }
-  remark.rows == [
+spec fn gives_the_reason(kit: Kit, view: ViewId, action: Action, excuse: Lines) -> Bool {
+  if not can_be_reached(kit, view) { return excuse.rows == ["never reached"] }
+  excuse.rows == [
     if action is :back or can_land(kit, view, action, none) {
       "nothing beneath"
     } else {
@@ -219,9 +223,15 @@ fn stack(
   claim result.keys.map(key => key.button) == buttons
   claim every key in result.keys { has_right_exits(kit, view, key) }
 
+  width = card_width - 2 * padding
   var keys = List<Key>(), bottom = top
   for button in buttons {
-    key = key_below(kit, resolved, drawn, view, button, bottom, card_width - 2 * padding)
+    key = if button.action.target() is some(target) {
+      forward_key(kit, drawn, button, target, bottom, width)
+    } else {
+      back_key(kit, resolved, view, button, bottom, width)
+    }
+
     bottom = key.rect.bottom()
     keys.push(key)
   }
@@ -229,66 +239,80 @@ fn stack(
   Stack { keys, bottom: bottom.round_up(pitch) }
 }
 
-fn key_below(
+// Returns a key below `top` that has just its label so far.
+fn labeled_key(button: Button, side: Side, top: Int, width: Int) -> Key {
+  label = Lines {
+    y: side.align(top + 3 + button_reach),
+    rows: Font.label.wrap(button.label.typed, width - 2 * list_indent),
+  }
+
+  height = (label.rows.size - 1) * pitch + 2 * button_reach
+  Key { button, side, label, rect: Rect { x: padding, y: label.y - button_reach, width, height } }
+}
+
+// Makes a key's rectangle taller, and returns the lines as they're placed at its bottom.
+fn Rect.make_room_for(edit self, take rows: List<Text>) -> Lines {
+  y = @bottom() - button_reach + pitch
+  @height += rows.size * pitch
+  Lines { y, rows }
+}
+
+// A button that names its target only says where it leads if no arrow can show that.
+fn forward_key(
+  kit: Kit,
+  drawn: Set<ViewId>,
+  button: Button,
+  target: ViewId,
+  top: Int,
+  width: Int,
+) -> Key {
+  claim result.button == button and result.exits.size == 1 and result.exits[0].target == target
+
+  var key = labeled_key(button, :right, top, width)
+  listed = if drawn.has(target) {
+    Lines { y: key.label.y, rows: [] }
+  } else {
+    key.rect.make_room_for(listing(kit, target, width))
+  }
+
+  key.exits.push(Exit { target, listed })
+  if button.action is :replace_from(_, first) {
+    key.ending = key.rect.make_room_for(ending_of(kit, first, width))
+  }
+
+  key
+}
+
+// A button that goes back lists each screen where it can land, or says why there are none.
+fn back_key(
   kit: Kit,
   resolved: [Returns],
-  drawn: Set<ViewId>,
   view: ViewId,
   button: Button,
   top: Int,
   width: Int,
 ) -> Key {
   proved require kit.is_well_formed() and are_exact(kit, resolved)
-  proved require kit.has_button(view, button.action) and button.action is not :tab(_)
+  proved require kit.has_button(view, button.action) and button.action.move() is :back
   claim result.button == button and has_right_exits(kit, view, result)
 
-  side: Side = if button.action.move() is :back { :left } else { :right }
-  text_width = width - 2 * list_indent
-  label = Lines {
-    y: side.align(top + 3 + button_reach),
-    rows: Font.label.wrap(button.label.typed, text_width),
+  var key = labeled_key(button, :left, top, width)
+  found = landings.of(kit, resolved, view, button.action)
+  if found.screens.is_empty() {
+    reason = why_nowhere(resolved[Int(view)].is_reachable(), found.can_find_nothing)
+    key.excuse = key.rect.make_room_for([reason])
+    return key
   }
 
-  var exits = List<Exit>(), remark: Lines? = none, next_y = label.next_y()
-  if button.action.target() is some(target) {
-    var listed = Lines { y: label.y, rows: [] }
-    if not drawn.has(target) {
-      listed = Lines { y: next_y, rows: listing(kit, target, width) }
-      next_y = listed.next_y()
-    }
+  for at, target in found.screens {
+    invariant every exit in key.exits { names_its_target(kit, exit, width) }
+    invariant key.exits.map(exit => exit.target) == found.screens[..at]
 
-    exits.push(Exit { target, listed })
-    if button.action is :replace_from(_, first) {
-      ends = Lines { y: next_y, rows: ending_of(kit, first, width) }
-      next_y = ends.next_y()
-      remark = ends
-    }
-  } else {
-    found = landings.of(kit, resolved, view, button.action)
-    if found.screens.is_empty() {
-      reason = why_nowhere(resolved[Int(view)].is_reachable(), found.can_find_nothing)
-      remark = Lines { y: next_y, rows: [reason] }
-      next_y += pitch
-    }
-
-    for at, target in found.screens {
-      invariant every exit in exits { names_its_target(kit, exit, width) }
-      invariant exits.map(exit => exit.target) == found.screens[..at]
-
-      listed = Lines { y: next_y, rows: listing(kit, target, width) }
-      next_y = listed.next_y()
-      exits.push(Exit { target, listed })
-    }
+    listed = key.rect.make_room_for(listing(kit, target, width))
+    key.exits.push(Exit { target, listed })
   }
 
-  y = label.y - button_reach
-  Key {
-    button,
-    label,
-    exits,
-    remark,
-    rect: Rect { x: padding, y, width, height: next_y - pitch + button_reach - y },
-  }
+  key
 }
 
 table why_nowhere(is_reachable: Bool, can_find_nothing: Bool) -> Str {

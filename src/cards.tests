@@ -16,7 +16,7 @@ test "a Back button lists its destinations in full, or says that it has none" {
       Back -> back
       Again -> open Pay
     """))
-  expect cards[0].keys[0].remark?.rows == ["nothing beneath"] and cards[0].keys[0].exits.is_empty()
+  expect cards[0].keys[0].excuse?.rows == ["nothing beneath"] and cards[0].keys[0].exits.is_empty()
   expect cards[1].keys[0].exits.map(exit => exit.listed.rows)
     == [["to Choose a delivery", "address and time"], ["to Pay"]]
 }

@@ -114,7 +114,7 @@ fn draw_key(key: Key) -> Html {
       parts.push(text("label back", :small, x, exit.listed, hanging_indent))
     }
 
-    if key.remark is some(remark) { parts.push(text("muted", :small, x, remark)) }
+    if key.excuse is some(excuse) { parts.push(text("muted", :small, x, excuse)) }
   } else {
     middle = key.rect.x + key.rect.width / 2
     parts.push(text("label centered", :label, middle, key.label))
@@ -122,7 +122,7 @@ fn draw_key(key: Key) -> Html {
       parts.push(text("label centered", :small, middle, exit.listed))
     }
 
-    if key.remark is some(remark) { parts.push(text("label centered", :small, middle, remark)) }
+    if key.ending is some(ending) { parts.push(text("label centered", :small, middle, ending)) }
   }
 
   Html.join(parts)

@@ -76,12 +76,12 @@ fn wires_from(card: Card, cards: Cards) -> List<Wire> {
   for at, key in card.keys {
     invariant purposes(wires) == leaving(card.keys[..at], cards.keys())
 
-    x = match key.side() {
+    x = match key.side {
       :left => key.rect.x
       :right => key.rect.right()
     }
 
-    gutter = gutter_beside(card, key.side())
+    gutter = gutter_beside(card, key.side)
     for number, exit in key.exits {
       invariant purposes(wires)
         == leaving(card.keys[..at], cards.keys())
