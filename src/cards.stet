@@ -142,18 +142,20 @@ pub spec fn is_in_its_column(journey: Journey, card: Card) -> Bool {
     and card.is_tucked == (card.view != column.view)
 }
 
-// Returns a row's cards, each placed as if its column's corner were at 0, 0. `drawn` has the views
-// that are on the sheet.
-pub fn measure(
-  kit: Kit,
-  resolved: [Returns],
-  drawn: Set<ViewId>,
-  journey: Journey,
-  row: Int,
-) -> List<Card> {
+// What the cards of one sheet are measured from. `drawn` has the views that are on that sheet.
+pub type Measurer { pub readonly kit: read Kit, resolved: [Returns], drawn: Set<ViewId> }
+  claim @kit.is_well_formed() and are_exact(@kit, @resolved)
+
+pub fn Measurer.new(kit: Kit, resolved: [Returns], take drawn: Set<ViewId>) -> Measurer {
   proved require kit.is_well_formed() and are_exact(kit, resolved)
+
+  Measurer { kit, resolved, drawn }
+}
+
+// Returns a row's cards, each placed as if its column's corner were at 0, 0.
+pub fn Measurer.cards_of(self, journey: Journey, row: Int) -> List<Card> {
   claim every card in result {
-    is_faithful(kit, card) and card.row == row and is_in_its_column(journey, card)
+    is_faithful(@kit, card) and card.row == row and is_in_its_column(journey, card)
   }
 
   claim every column in journey.columns {
@@ -166,14 +168,14 @@ pub fn measure(
 
   // A row's screens share their heights, so that an arrow can cross straight to the next one.
   screens = journey.columns.map(column => column.view).filter(view => view.kind is :screen)
-  ports_y = screens.map(view => head_of(kit, resolved, drawn, view).bottom).max() else 0
-  tallest_foot = screens.map(view => foot_height(kit, resolved, drawn, view)).max() else 0
+  ports_y = screens.map(view => @head_of(view).bottom).max() else 0
+  tallest_foot = screens.map(view => @foot_height(view)).max() else 0
   height = max(min_screen_height, ports_y + min_body_height + tallest_foot)
 
   var cards = List<Card>()
   for number, column in journey.columns {
     invariant every card in cards {
-      is_faithful(kit, card) and card.row == row and is_in_its_column(journey, card)
+      is_faithful(@kit, card) and card.row == row and is_in_its_column(journey, card)
     }
 
     invariant every earlier in journey.columns[..number] {
@@ -191,8 +193,8 @@ pub fn measure(
       invariant cards.map(card => card.view) == before.map(card => card.view) + views[..at]
 
       card = match view.kind {
-        :screen => screen_card(kit, resolved, drawn, view, height, ports_y)
-        :dialog => dialog_card(kit, resolved, drawn, view)
+        :screen => @screen_card(view, height, ports_y)
+        :dialog => @dialog_card(view)
       }
 
       rect = Rect { ..card.rect, y }
@@ -207,29 +209,21 @@ pub fn measure(
 // Buttons one above another. `bottom` is a multiple of the pitch.
 data Stack { keys: List<Key> = [], bottom: Int }
 
-fn stack(
-  kit: Kit,
-  resolved: [Returns],
-  drawn: Set<ViewId>,
-  view: ViewId,
-  buttons: [Button],
-  top: Int,
-  card_width: Int,
-) -> Stack {
-  proved require kit.is_well_formed() and are_exact(kit, resolved) and every button in buttons {
-    kit.has_button(view, button.action) and button.action is not :tab(_)
+fn Measurer.stack(self, view: ViewId, buttons: [Button], top: Int, card_width: Int) -> Stack {
+  proved require every button in buttons {
+    @kit.has_button(view, button.action) and button.action is not :tab(_)
   }
 
   claim result.keys.map(key => key.button) == buttons
-  claim every key in result.keys { has_right_exits(kit, view, key) }
+  claim every key in result.keys { has_right_exits(@kit, view, key) }
 
   width = card_width - 2 * padding
   var keys = List<Key>(), bottom = top
   for button in buttons {
     key = if button.action.target() is some(target) {
-      forward_key(kit, drawn, button, target, bottom, width)
+      @forward_key(button, target, bottom, width)
     } else {
-      back_key(kit, resolved, view, button, bottom, width)
+      @back_key(view, button, bottom, width)
     }
 
     bottom = key.rect.bottom()
@@ -258,57 +252,42 @@ fn Rect.make_room_for(edit self, take rows: List<Text>) -> Lines {
 }
 
 // A button that names its target only says where it leads if no arrow can show that.
-fn forward_key(
-  kit: Kit,
-  drawn: Set<ViewId>,
-  button: Button,
-  target: ViewId,
-  top: Int,
-  width: Int,
-) -> Key {
+fn Measurer.forward_key(self, button: Button, target: ViewId, top: Int, width: Int) -> Key {
   claim result.button == button and result.exits.size == 1 and result.exits[0].target == target
 
   var key = labeled_key(button, :right, top, width)
-  listed = if drawn.has(target) {
+  listed = if @drawn.has(target) {
     Lines { y: key.label.y, rows: [] }
   } else {
-    key.rect.make_room_for(listing(kit, target, width))
+    key.rect.make_room_for(listing(@kit, target, width))
   }
 
   key.exits.push(Exit { target, listed })
   if button.action is :replace_from(_, first) {
-    key.ending = key.rect.make_room_for(ending_of(kit, first, width))
+    key.ending = key.rect.make_room_for(ending_of(@kit, first, width))
   }
 
   key
 }
 
 // A button that goes back lists each screen where it can land, or says why there are none.
-fn back_key(
-  kit: Kit,
-  resolved: [Returns],
-  view: ViewId,
-  button: Button,
-  top: Int,
-  width: Int,
-) -> Key {
-  proved require kit.is_well_formed() and are_exact(kit, resolved)
-  proved require kit.has_button(view, button.action) and button.action.move() is :back
-  claim result.button == button and has_right_exits(kit, view, result)
+fn Measurer.back_key(self, view: ViewId, button: Button, top: Int, width: Int) -> Key {
+  proved require @kit.has_button(view, button.action) and button.action.move() is :back
+  claim result.button == button and has_right_exits(@kit, view, result)
 
   var key = labeled_key(button, :left, top, width)
-  found = landings.of(kit, resolved, view, button.action)
+  found = landings.of(@kit, @resolved, view, button.action)
   if found.screens.is_empty() {
-    reason = why_nowhere(resolved[Int(view)].is_reachable(), found.can_find_nothing)
+    reason = why_nowhere(@resolved[Int(view)].is_reachable(), found.can_find_nothing)
     key.excuse = key.rect.make_room_for([reason])
     return key
   }
 
   for at, target in found.screens {
-    invariant every exit in key.exits { names_its_target(kit, exit, width) }
+    invariant every exit in key.exits { names_its_target(@kit, exit, width) }
     invariant key.exits.map(exit => exit.target) == found.screens[..at]
 
-    listed = key.rect.make_room_for(listing(kit, target, width))
+    listed = key.rect.make_room_for(listing(@kit, target, width))
     key.exits.push(Exit { target, listed })
   }
 
@@ -340,27 +319,15 @@ fn screen_title(kit: Kit, view: ViewId) -> Lines {
 }
 
 // A screen's Back buttons, which are below its title.
-fn head_of(kit: Kit, resolved: [Returns], drawn: Set<ViewId>, view: ViewId) -> Stack {
-  proved require kit.is_well_formed() and are_exact(kit, resolved)
-
-  top = screen_title(kit, view).next_y() - 2
-  stack(
-    kit,
-    resolved,
-    drawn,
-    view,
-    view.buttons.filter(button => button.action.move() is :back),
-    top,
-    screen_width,
-  )
+fn Measurer.head_of(self, view: ViewId) -> Stack {
+  top = screen_title(@kit, view).next_y() - 2
+  @stack(view, view.buttons.filter(button => button.action.move() is :back), top, screen_width)
 }
 
 // A screen's other buttons. Its tabs aren't among them, since the sheet draws those just once.
-fn foot_of(kit: Kit, resolved: [Returns], drawn: Set<ViewId>, view: ViewId, top: Int) -> Stack {
-  proved require kit.is_well_formed() and are_exact(kit, resolved)
-
+fn Measurer.foot_of(self, view: ViewId, top: Int) -> Stack {
   buttons = view.buttons.filter(button => button.action.move() is not :back | :tab)
-  stack(kit, resolved, drawn, view, buttons, top, screen_width)
+  @stack(view, buttons, top, screen_width)
 }
 
 fn tabs_of(kit: Kit, view: ViewId) -> List<TabLink> {
@@ -376,34 +343,25 @@ fn tab_marks(links: [TabLink], top: Int) -> List<TabMark> {
   })
 }
 
-fn foot_height(kit: Kit, resolved: [Returns], drawn: Set<ViewId>, view: ViewId) -> Int {
-  proved require kit.is_well_formed() and are_exact(kit, resolved)
-
-  foot_of(kit, resolved, drawn, view, 0).bottom
-    + max(tabs_of(kit, view).size.ceil_div(tabs_per_line) * 2 * pitch, pitch)
+fn Measurer.foot_height(self, view: ViewId) -> Int {
+  @foot_of(view, 0).bottom
+    + max(tabs_of(@kit, view).size.ceil_div(tabs_per_line) * 2 * pitch, pitch)
 }
 
-fn screen_card(
-  kit: Kit,
-  resolved: [Returns],
-  drawn: Set<ViewId>,
-  view: ViewId,
-  height: Int,
-  ports_y: Int,
-) -> Card {
-  proved require kit.has(:screen, view) and kit.is_well_formed() and are_exact(kit, resolved)
-  claim result.view == view and is_faithful(kit, result)
+fn Measurer.screen_card(self, view: ViewId, height: Int, ports_y: Int) -> Card {
+  proved require @kit.has(:screen, view)
+  claim result.view == view and is_faithful(@kit, result)
 
-  head = head_of(kit, resolved, drawn, view)
-  foot_top = height - foot_height(kit, resolved, drawn, view)
-  foot = foot_of(kit, resolved, drawn, view, foot_top)
+  head = @head_of(view)
+  foot_top = height - @foot_height(view)
+  foot = @foot_of(view, foot_top)
   Card {
     view,
     kind: :screen,
     rect: Rect { x: 0, y: 0, width: screen_width, height },
-    title: screen_title(kit, view),
+    title: screen_title(@kit, view),
     keys: head.keys + foot.keys,
-    tab_marks: tab_marks(tabs_of(kit, view), foot.bottom),
+    tab_marks: tab_marks(tabs_of(@kit, view), foot.bottom),
     body: Rect {
       x: padding,
       y: head.bottom + 6,
@@ -414,13 +372,13 @@ fn screen_card(
   }
 }
 
-fn dialog_card(kit: Kit, resolved: [Returns], drawn: Set<ViewId>, view: ViewId) -> Card {
-  proved require kit.has(:dialog, view) and kit.is_well_formed() and are_exact(kit, resolved)
-  claim result.view == view and is_faithful(kit, result)
+fn Measurer.dialog_card(self, view: ViewId) -> Card {
+  proved require @kit.has(:dialog, view)
+  claim result.view == view and is_faithful(@kit, result)
 
-  title = title_of(kit, view, Side.right.align(pitch), dialog_width)
+  title = title_of(@kit, view, Side.right.align(pitch), dialog_width)
   top = title.next_y() - pitch / 2
-  buttons = stack(kit, resolved, drawn, view, view.buttons, top, dialog_width)
+  buttons = @stack(view, view.buttons, top, dialog_width)
   last_y = buttons.keys.last()?.rect.bottom() else top
   Card {
     view,

@@ -3,8 +3,8 @@ import ./samples
 
 fn all_cards(kit: Kit) -> List<Card> {
   resolved = history.resolve(kit)
-  drawn = Set.of(kit.ids())
-  journeys.group(kit, resolved).flat_map(journey => measure(kit, resolved, drawn, journey, row: 0))
+  measurer = Measurer(kit, resolved, drawn: Set.of(kit.ids()))
+  journeys.group(kit, resolved).flat_map(journey => measurer.cards_of(journey, row: 0))
 }
 
 test "a Back button lists its destinations in full, or says that it has none" {

@@ -210,7 +210,7 @@ fn measure_cards(kit: Kit, resolved: [Returns], rows: [Journey]) -> Cards {
     each_view_has_a_column(kit, rows, view)
   }
 
-  drawn = Set.of(views_in(rows))
+  measurer = cards.Measurer(kit, resolved, drawn: Set.of(views_in(rows)))
   var placed = Cards()
   for row, journey in rows {
     invariant every earlier in rows[..row] {
@@ -221,7 +221,7 @@ fn measure_cards(kit: Kit, resolved: [Returns], rows: [Journey]) -> Cards {
       }
     }
 
-    for card in cards.measure(kit, resolved, drawn, journey, row) { placed[card.view] = card }
+    for card in measurer.cards_of(journey, row) { placed[card.view] = card }
   }
 
   placed
