@@ -223,26 +223,3 @@ pub spec fn are_just_the_tabs_of(views: [View], links: [TabLink]) -> Bool {
 
   none_is_repeated and none_is_missing and none_is_made_up
 }
-
-// Returns the links that the sheet's one tab bar shows, ordered and spelled as they first appear
-// on the `reached` views, and then on the others.
-pub fn Kit.tab_links(self, reached: [ViewId]) -> List<TabLink> {
-  claim are_just_the_tabs_of(@views, result)
-
-  links_on(reached.map(view => @views[view]) + @views)
-}
-
-fn links_on(views: [View]) -> List<TabLink> {
-  claim are_just_the_tabs_of(views, result)
-
-  var links = List<TabLink>()
-  for view in views {
-    for button in view.buttons {
-      if button.tab_link() is some(link) and not links.any(known => known.is_same_as(link)) {
-        links.push(link)
-      }
-    }
-  }
-
-  links
-}

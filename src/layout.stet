@@ -9,6 +9,7 @@ import ./journeys { Journey, are_complete, are_one_journey, each_view_has_a_colu
 import ./kit { Kit, Move, TabLink, ViewId, are_just_the_tabs_of }
 import ./lanes { Span }
 import ./lettering { Font }
+import ./tab_bar { are_marked_numbers }
 import ./wiring { Arrow, Cards, Grid }
 
 pub const margin = 3 * pitch
@@ -46,25 +47,6 @@ pub spec fn is_faithful(kit: Kit, sheet: Sheet) -> Bool {
   (every view, card in sheet.cards { card.view == view and cards.is_faithful(kit, card) })
     and sheet.arrows.map(arrow => (arrow.move, arrow.target))
       == wiring.arrows_needed(sheet.cards, sheet.tabs.map(tab => tab.link))
-}
-
-// They're the numbers of just the links that have a mark, in order.
-spec fn are_marked_numbers(numbers: [Int], links: [TabLink], placed: Cards) -> Bool {
-  (every number in numbers {
-    1 <= number <= links.size and has_a_mark(placed, links[number - 1])
-  })
-    and (every at in 0..links.size {
-      if has_a_mark(placed, links[at]) { numbers.has(at + 1) }
-    })
-    and every i in 0..numbers.size {
-      every j in 0..i { numbers[j] < numbers[i] }
-    }
-}
-
-spec fn has_a_mark(placed: Cards, link: TabLink) -> Bool {
-  any _, card in placed {
-    any mark in card.tab_marks { mark.link.counts_as(link) }
-  }
 }
 
 // No screen, dialog, tab link or arrow of the kit is left out.
@@ -107,10 +89,17 @@ pub fn arrange(kit: Kit, resolved: [Returns], rows: [Journey], scope: Scope = :w
   }
 
   claim if scope is :one_journey {
-    are_marked_numbers(result.tabs.map(tab => tab.number), tab_links(kit, resolved), result.cards)
+    are_marked_numbers(
+      result.tabs.map(tab => tab.number),
+      tab_bar.links_of(kit, resolved),
+      result.cards,
+    )
   }
 
-  claim every tab in result.tabs { tab_links(kit, resolved).get(tab.number - 1) == tab.link }
+  claim every tab in result.tabs {
+    tab_bar.links_of(kit, resolved).get(tab.number - 1) == tab.link
+  }
+
   claim every _, card in result.cards { is_in_its_row(rows, card) }
 
   heading = Lines {
@@ -128,10 +117,10 @@ pub fn arrange(kit: Kit, resolved: [Returns], rows: [Journey], scope: Scope = :w
   var placed = measure_cards(kit, resolved, rows)
   spec measured = placed
 
-  all_links = tab_links(kit, resolved)
+  all_links = tab_bar.links_of(kit, resolved)
   numbers = match scope {
     :whole_kit => List.filled_by(all_links.size, at => at + 1)
-    :one_journey => marked_numbers(all_links, placed)
+    :one_journey => tab_bar.marked_numbers(all_links, placed)
   }
 
   links = numbers.map(number => all_links[number - 1])
@@ -225,21 +214,6 @@ fn measure_cards(kit: Kit, resolved: [Returns], rows: [Journey]) -> Cards {
   }
 
   placed
-}
-
-fn tab_links(kit: Kit, resolved: [Returns]) -> List<TabLink> {
-  kit.tab_links(kit.ids().filter(view => resolved[Int(view)].is_reachable()))
-}
-
-// Returns the numbers, from 1, of the links that some card has a mark for.
-fn marked_numbers(links: [TabLink], placed: Cards) -> List<Int> {
-  claim are_marked_numbers(result, links, placed)
-
-  List.filled_by(links.size, at => at + 1).filter(number => is_marked(placed, links[number - 1]))
-}
-
-fn is_marked(placed: Cards, link: TabLink) -> Bool {
-  placed.any((_, card) => card.tab_marks.any(mark => mark.link.is_same_as(link)))
 }
 
 // Lines up the tabs as if the first column began at 0. The band that it returns has no width yet.

@@ -92,7 +92,7 @@ test "each button has one arrow to each place that it leads, and there are no ot
     found += 1
   }
 
-  expect sheet.tabs.map(tab => tab.link) == tab_links(kit, resolved)
+  expect sheet.tabs.map(tab => tab.link) == tab_bar.links_of(kit, resolved)
   expect found == sheet.arrows.size
 }
 

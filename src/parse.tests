@@ -127,27 +127,6 @@ test "a screen can name a journey and choose a look" {
     == "2: the looks are text, picture, list, grid, form, map, chat, profile, success"
 }
 
-test "a link that several screens or bars share is one link" {
-  kit = parse("""
-    screen Home
-      tabs Guest
-    screen Account
-      tabs member
-    screen Orders
-      tabs Member
-    tabs Guest
-      Shop -> Home
-    tabs Member
-      Shop -> Home
-      Me -> Account
-    tabs Unused
-      Orders -> Orders
-    """)
-  expect kit.views.map(view => view.buttons.size) == [1, 2, 2]
-  expect kit.tab_links(kit.ids()).map(link => "{link.label} {Int(link.target)}")
-    == ["Shop 0", "Me 1"]
-}
-
 test "a mistake in a tab bar is reported with its line" {
   bar = "screen A\ntabs T\n Go -> A\n"
   expect complaint("screen A\n tabs T") == "2: there is no tab bar called 'T'"
