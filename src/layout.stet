@@ -10,7 +10,7 @@ import ./kit { Kit, Move, TabLink, ViewId, are_just_the_tabs_of }
 import ./lanes { Span }
 import ./lettering { Font }
 import ./tab_bar { are_marked_numbers }
-import ./wiring { Arrow, Cards, Grid }
+import ./wiring { Arrow, Cards, Grid, Wire }
 
 pub const margin = 3 * pitch
 const min_whole_width = 900
@@ -28,13 +28,17 @@ pub data Band { rect: Rect, name: Lines, caption: Text, is_reachable: Bool = tru
 // A link has the same number on every sheet of its kit.
 pub data Tab { link: TabLink, number: Int, rect: Rect }
 
+// The kit's name, above its description and the counts of what's drawn.
+pub data Heading { title: Lines, summary: Lines }
+
+// The kinds of arrow that are drawn.
+pub data Legend { moves: List<Move>, y: Int }
+
 pub data Sheet {
   width: Int,
   height: Int,
-  heading: Lines,
-  subheading: Lines,
-  legend: List<Move>,
-  legend_y: Int,
+  heading: Heading,
+  legend: Legend,
   bands: List<Band>,
   tabs: List<Tab>,
   cards: Cards,
@@ -102,85 +106,114 @@ pub fn arrange(kit: Kit, resolved: [Returns], rows: [Journey], scope: Scope = :w
 
   claim every _, card in result.cards { is_in_its_row(rows, card) }
 
-  heading = Lines {
-    y: margin + pitch,
-    rows: Font.heading.wrap(kit.title().typed, max_heading_width),
+  heading = heading_for(kit, rows)
+  unplaced = measure_cards(kit, resolved, rows)
+  spec measured = unplaced
+  links = tab_bar.links_of(kit, resolved)
+
+  // Besides its rows, a journey's sheet differs from the whole one in just these two ways.
+  (tab_numbers, min_width) = match scope {
+    :whole_kit => (List.filled_by(links.size, at => at + 1), min_whole_width)
+    :one_journey => (tab_bar.marked_numbers(links, unplaced), heading.width() + 2 * margin)
   }
 
-  subheading = Lines {
-    y: heading.bottom(:heading) + pitch,
-    rows: Font.subheading.wrap(summary(kit, rows), max_heading_width),
+  sheet = place_all(kit, rows, heading, unplaced, links, tab_numbers, min_width)
+  proof moving_keeps_the_cards_right(kit, rows, measured, sheet.cards)
+  prove if scope is :one_journey { are_marked_numbers(tab_numbers, links, sheet.cards) } by {
+    moving_keeps_the_marks(measured, sheet.cards, links, tab_numbers)
   }
 
-  legend_y = subheading.bottom(:subheading) + 20
-
-  var placed = measure_cards(kit, resolved, rows)
-  spec measured = placed
-
-  all_links = tab_bar.links_of(kit, resolved)
-  numbers = match scope {
-    :whole_kit => List.filled_by(all_links.size, at => at + 1)
-    :one_journey => tab_bar.marked_numbers(all_links, placed)
+  prove if scope is :whole_kit {
+    sheet.tabs.map(tab => tab.link) == links and has_every_destination(sheet.cards)
+  } by {
+    no_destination_is_left_out(kit, rows, sheet.cards)
   }
 
-  links = numbers.map(number => all_links[number - 1])
+  sheet
+}
+
+// Puts the cards in their rows, below a bar of the kit's links that have these numbers, and routes
+// the arrows between them.
+fn place_all(
+  kit: Kit,
+  rows: [Journey],
+  take heading: Heading,
+  take placed: Cards,
+  kit_links: [TabLink],
+  tab_numbers: [Int],
+  min_width: Int,
+) -> Sheet {
+  claim are_only_moved(old placed, result.cards)
+  claim result.tabs.map(tab => tab.number) == tab_numbers
+  claim every tab in result.tabs { kit_links.get(tab.number - 1) == tab.link }
+  claim result.arrows.map(arrow => (arrow.move, arrow.target))
+    == wiring.arrows_needed(result.cards, result.tabs.map(tab => tab.link))
+
+  links = tab_numbers.map(number => kit_links[number - 1])
+  wires = wiring.plan(placed, links)
+  legend = legend_below(heading, wires)
 
   // The lanes that the arrows need set the height of each channel, and then the width of each
   // gutter.
-  wires = wiring.plan(placed, links)
   var grid = Grid { channels: wiring.channel_lanes(wires, placed) }
-  var bands = List<Band>(), y = (legend_y + 2 * pitch).round_up(pitch)
+  name_width = width_for_names(rows)
+  var bands = List<Band>(), y = legend.bottom()
   if not links.is_empty() {
-    band = place_tabs(links, wires.count(wire => wire.bundle.move is :tab), y, edit grid)
-    y = band.rect.bottom() + pitch
-    bands.push(band)
+    bands.push(place_tabs(links, wires, y, edit grid))
+    y = bands[0].rect.bottom() + pitch
   }
 
-  name_width = width_for_names(rows)
   bands.append(place_rows(kit, rows, name_width, y, edit placed, edit grid))
   grid.gutters = wiring.gutter_lanes(wires, placed, grid)
   right = place_columns(rows, name_width, edit placed, edit grid)
 
-  legend = Move.all.filter(move => wires.any(wire => wire.bundle.move == move))
-  legend_right = margin + legend.sum(width_in_legend)
-  min_width = match scope {
-    :whole_kit => min_whole_width
-    :one_journey => max(heading.width(:heading), subheading.width(:subheading)) + 2 * margin
-  }
-
-  width = max(min_width, max(right, legend_right) + margin)
+  width = max(min_width, max(right, legend.right()) + margin)
   for edit band in bands { band.rect.width = width - 2 * margin }
+  height = bands[bands.size - 1].rect.bottom() + margin
   tabs = List.filled_by(links.size, at => Tab {
     link: links[at],
-    number: numbers[at],
+    number: tab_numbers[at],
     rect: grid.tabs[at],
   })
 
   prove tabs.map(tab => tab.link) == links
-  proof moving_keeps_the_arrows(measured, placed, links)
-  proof moving_keeps_the_cards_right(kit, rows, measured, placed)
-  prove if scope is :one_journey { are_marked_numbers(numbers, all_links, placed) } by {
-    moving_keeps_the_marks(measured, placed, all_links, numbers)
+  prove tabs.map(tab => tab.number) == tab_numbers
+  proof moving_keeps_the_arrows(old placed, placed, links)
+  arrows = wiring.route(wires, placed, grid)
+  Sheet { width, height, heading, legend, bands, tabs, cards: placed, arrows }
+}
+
+fn heading_for(kit: Kit, rows: [Journey]) -> Heading {
+  title = Lines { y: margin + pitch, rows: Font.heading.wrap(kit.title().typed, max_heading_width) }
+  summary = Lines {
+    y: title.bottom(:heading) + pitch,
+    rows: Font.subheading.wrap(summary_of(kit, rows), max_heading_width),
   }
 
-  prove if scope is :whole_kit { links == all_links and has_every_destination(placed) } by {
-    no_destination_is_left_out(kit, rows, placed)
-  }
+  Heading { title, summary }
+}
 
-  prove tabs.map(tab => tab.number) == numbers
-  Sheet {
-    width,
-    height: bands[bands.size - 1].rect.bottom() + margin,
-    heading,
-    subheading,
-    legend,
-    legend_y,
-    bands,
-    tabs,
-    arrows: wiring.route(wires, placed, grid),
-    cards: placed,
+fn Heading.width(self) -> Int { max(@title.width(:heading), @summary.width(:subheading)) }
+
+fn summary_of(kit: Kit, rows: [Journey]) -> Text {
+  views = views_in(rows)
+  counts = [
+    views.count(view => view.kind is :screen).with_noun("screen", "screens"),
+    views.count(view => view.kind is :dialog).with_noun("dialog", "dialogs"),
+    rows.count(journey => journey.is_reachable).with_noun("journey", "journeys"),
+  ].join(" · ")
+  if kit.about is some(about) { "{about.typed}\n{counts}" } else { counts }
+}
+
+fn legend_below(heading: Heading, wires: [Wire]) -> Legend {
+  Legend {
+    moves: Move.all.filter(move => wires.any(wire => wire.bundle.move == move)),
+    y: heading.summary.bottom(:subheading) + 20,
   }
 }
+
+fn Legend.right(self) -> Int { margin + @moves.sum(width_in_legend) }
+fn Legend.bottom(self) -> Int { (@y + 2 * pitch).round_up(pitch) }
 
 fn views_in(rows: [Journey]) -> List<ViewId> {
   rows.flat_map(journey => journey.columns.flat_map(column => column.views()))
@@ -217,7 +250,7 @@ fn measure_cards(kit: Kit, resolved: [Returns], rows: [Journey]) -> Cards {
 }
 
 // Lines up the tabs as if the first column began at 0. The band that it returns has no width yet.
-fn place_tabs(links: [TabLink], arrow_count: Int, y: Int, edit grid: Grid) -> Band {
+fn place_tabs(links: [TabLink], wires: [Wire], y: Int, edit grid: Grid) -> Band {
   var x = 0
   for link in links {
     rect = Rect {
@@ -231,6 +264,7 @@ fn place_tabs(links: [TabLink], arrow_count: Int, y: Int, edit grid: Grid) -> Ba
     x = rect.right() + 6
   }
 
+  arrow_count = wires.count(wire => wire.bundle.move is :tab)
   height = (grid.tabs[0].bottom() + wiring.tab_drop(arrow_count) - y).round_up(pitch)
   Band {
     rect: Rect { x: margin, y, width: 0, height },
@@ -305,14 +339,4 @@ fn place_columns(rows: [Journey], name_width: Int, edit placed: Cards, edit grid
   for _, edit card in placed { card.rect.x += grid.gutter_edges[card.column].to }
   for edit tab in grid.tabs { tab.x += grid.gutter_edges[0].to }
   max(grid.gutter_edges[columns].to, (grid.tabs.last()?.right() else 0) + band_padding)
-}
-
-fn summary(kit: Kit, rows: [Journey]) -> Text {
-  views = views_in(rows)
-  counts = [
-    views.count(view => view.kind is :screen).with_noun("screen", "screens"),
-    views.count(view => view.kind is :dialog).with_noun("dialog", "dialogs"),
-    rows.count(journey => journey.is_reachable).with_noun("journey", "journeys"),
-  ].join(" · ")
-  if kit.about is some(about) { "{about.typed}\n{counts}" } else { counts }
 }

@@ -21,14 +21,14 @@ pub fn draw(kit: Kit, sheet: Sheet) -> Text {
 
   var parts: List<Html> = [
     rounded("page", Rect { x: 0, y: 0, width: sheet.width, height: sheet.height }, 0),
-    text("heading", :heading, margin, sheet.heading),
-    text("muted", :subheading, margin, sheet.subheading),
+    text("heading", :heading, margin, sheet.heading.title),
+    text("muted", :subheading, margin, sheet.heading.summary),
   ]
   for band in sheet.bands { parts.push(draw_band(band)) }
   for tab in sheet.tabs { parts.push(draw_tab(tab)) }
   for _, card in sheet.cards { parts.push(draw_card(kit, card, sheet.tabs)) }
   for arrow in sheet.arrows { parts.push(arrows.draw(arrow.move, arrow.points)) }
-  parts.push(arrows.legend(sheet.legend, margin, sheet.legend_y))
+  parts.push(arrows.legend(sheet.legend.moves, margin, sheet.legend.y))
 
   var styles: List<Html> = [style]
   if sheet.cards.any((_, card) => card.keys.any(key => key.button.action is :restart(_))) {
