@@ -31,9 +31,6 @@ table Exit    | code: u8 {
 
 data Failure { exit: Exit, message: Text }
 
-// A `new_file` has a kit's name that was free, and a kit may still take it before the save.
-type Destination = standard_output | file(Path) | new_file(Path)
-
 fn read_source(file: cli.FileOrDash) -> Text {
   bytes = io.reader_or_stdin(file.path()).read_all() catch e {
     fail Failure { exit: :bad_input, message: "{e}" }
@@ -42,7 +39,35 @@ fn read_source(file: cli.FileOrDash) -> Text {
   bytes.into_text() else fail Failure { exit: :bad_input, message: "the kit file isn't UTF-8 text" }
 }
 
-fn is_the_kit(out: Path, input: Path?, source: Str) -> Bool {
+// The files that --out never replaces. The kit that's being read is protected whatever it's called.
+// Any other kit is only known by its name's ending, and may not be a kit at all, so its message
+// gives that reason. A file that's both gets the first message.
+table Protected | message: Str {
+  as_input      | "--out would overwrite the kit file"
+  by_name       | "--out would overwrite a kit: that file's name ends in .kit"
+}
+
+fn Protected.refusal(self) -> Failure { Failure { exit: :bad_input, message: @message } }
+
+// A `new_file` has a name that ends in .kit and was free. A kit may still take it before the save.
+type Destination = standard_output | file(Path) | new_file(Path)
+
+// The kit has been read by now, so a path that can't be looked up is the output's.
+fn check_destination(options: Options, source: Str) -> Destination {
+  out = options.out?.path() else return :standard_output
+  {
+    if is_protected_as_input(out, options.kit.path(), source) { fail Protected.as_input.refusal() }
+
+    // This comes before the next test, or a kit that's created between the two would be replaced.
+    if has_kit_ending(out.display()) and not io.exists(out) { return :new_file(out) }
+    if is_protected_by_name(out) { fail Protected.by_name.refusal() }
+    :file(out)
+  } catch io.Error(e) {
+    fail Failure { exit: :lost_output, message: "{e}" }
+  }
+}
+
+fn is_protected_as_input(out: Path, input: Path?, source: Str) -> Bool {
   if input is some(path) and io.is_same_file(path, out) { return true }
 
   // A kit that came through a pipe has no name, so it's known by what it says.
@@ -52,45 +77,23 @@ fn is_the_kit(out: Path, input: Path?, source: Str) -> Bool {
     and io.read(out) == source.bytes
 }
 
-fn is_a_kit_name(name: Str) -> Bool { name.lower_ascii().ends_with(".kit") }
-
-fn is_a_kit(out: Path) -> Bool {
+// A save follows a link, so the name at either end of one counts.
+fn is_protected_by_name(out: Path) -> Bool {
   if io.stat(out)?.kind != :file { return false }
-  if is_a_kit_name(out.display()) { return true }
+  if has_kit_ending(out.display()) { return true }
 
-  // A save follows a link. /dev/stdout may lead to a file that no longer has a name.
-  is_a_kit_name(io.real_path(out)) catch io.Error { reason: :missing, .. } { false }
+  // /dev/stdout may lead to a file that no longer has a name.
+  has_kit_ending(io.real_path(out)) catch io.Error { reason: :missing, .. } { false }
 }
 
-fn would_overwrite_a_kit() -> Failure {
-  Failure {
-    exit: :bad_input,
-    message: "--out would overwrite a kit: that file's name ends in .kit",
-  }
-}
-
-// The kit has been read by now, so a path that can't be looked up is the output's.
-fn check_destination(options: Options, source: Str) -> Destination {
-  out = options.out?.path() else return :standard_output
-  {
-    if is_the_kit(out, options.kit.path(), source) {
-      fail Failure { exit: :bad_input, message: "--out would overwrite the kit file" }
-    }
-
-    if is_a_kit_name(out.display()) and not io.exists(out) { return :new_file(out) }
-    if is_a_kit(out) { fail would_overwrite_a_kit() }
-    :file(out)
-  } catch io.Error(e) {
-    fail Failure { exit: :lost_output, message: "{e}" }
-  }
-}
+fn has_kit_ending(name: Str) -> Bool { name.lower_ascii().ends_with(".kit") }
 
 fn write(destination: Destination, output: Str) {
   match destination {
     :standard_output => io.save_or_print(none, add => add(output))
     :file(path) => io.save_or_print(path, add => add(output))
     :new_file(path) => io.save_new(path, output) catch io.Error { reason: :exists, .. } {
-      fail would_overwrite_a_kit()
+      fail Protected.by_name.refusal()
     }
   }
 }
