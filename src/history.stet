@@ -83,6 +83,8 @@ pub spec fn are_exact(kit: Kit, resolved: [Returns]) -> Bool {
   }
 }
 
+// Back lists exactly the screens that can lie directly beneath its own, and knows whether nothing
+// can.
 pub spec fn is_exact(kit: Kit, view: ViewId, beneath: Returns) -> Bool {
   beneath.is_reachable() == can_be_reached(kit, view)
     and beneath.can_be_first == can_lie_beneath(kit, none, view)
@@ -94,21 +96,6 @@ pub spec fn is_exact(kit: Kit, view: ViewId, beneath: Returns) -> Bool {
 // Returns an entry for each of the kit's views.
 pub fn resolve(kit: Kit) -> List<Returns> {
   proved require kit.is_well_formed()
-  claim result.size == kit.views.size
-
-  // Back lists exactly the screens that can lie directly beneath its own.
-  claim every view: ViewId, screen: ViewId {
-    if Int(view) < result.size {
-      result[Int(view)].screens.has(screen) == can_lie_beneath(kit, screen, view)
-    }
-  }
-
-  claim every view: ViewId {
-    if Int(view) < result.size {
-      result[Int(view)].can_be_first == can_lie_beneath(kit, none, view)
-    }
-  }
-
   claim are_exact(kit, result)
 
   (resolved, _) = explore(kit)

@@ -138,47 +138,3 @@ pub spec fn can_be_missing(kit: Kit, view: ViewId, action: Action) -> Bool {
       and visit_for(history_after(kit, route), action) is none
   }
 }
-
-// The only way to `replacement` is a button of `replaced` that replaces it.
-pub spec fn only_replaces(kit: Kit, replaced: ViewId, replacement: ViewId) -> Bool {
-  replacement != ViewId(0) and every at, view in kit.views {
-    every button in view.buttons {
-      button.action != :show(replaced)
-        and if button.action.target() == replacement {
-          at == Int(replaced) and button.action is :replace(_)
-        }
-    }
-  }
-}
-
-// The harm that must never happen: Back on a receipt doesn't return to the checkout that it
-// replaced, unless another visit to the checkout was already lying beneath that one.
-pub proof fn no_return_to_the_replaced(kit: Kit, replaced: ViewId, replacement: ViewId) {
-  require only_replaces(kit, replaced, replacement)
-  claim if can_lie_beneath(kit, replaced, replacement) { can_lie_beneath(kit, replaced, replaced) }
-
-  prove every route: Route {
-    if top_of(history_after(kit, route)) == replacement
-        and beneath_top_of(history_after(kit, route)) == replaced {
-      can_lie_beneath(kit, replaced, replaced)
-    }
-  } by {
-    inherits_what_is_beneath(kit, replaced, replacement, route)
-  }
-}
-
-proof fn inherits_what_is_beneath(kit: Kit, replaced: ViewId, replacement: ViewId, route: Route) {
-  require only_replaces(kit, replaced, replacement)
-
-  spec history = history_after(kit, route)
-  claim history.dialog != replaced and history.dialog != replacement
-  claim every at, screen in history.screens {
-    if screen == replacement { can_lie_beneath(kit, history.screens.get(at - 1), replaced) }
-  }
-
-  decreases route.presses.size
-
-  if route.presses.size > 0 {
-    inherits_what_is_beneath(kit, replaced, replacement, route.before_last())
-  }
-}

@@ -107,6 +107,35 @@ pub proof fn no_return_to_what_opens_nothing(kit: Kit, replaced: ViewId, screen:
   only_openers_are_returned_to(kit, replaced, screen)
 }
 
+// The only way to `replacement` is a button of `replaced` that replaces it.
+pub spec fn only_replaces(kit: Kit, replaced: ViewId, replacement: ViewId) -> Bool {
+  replacement != ViewId(0) and every at, view in kit.views {
+    every button in view.buttons {
+      button.action != :show(replaced)
+        and if button.action.target() == replacement {
+          at == Int(replaced) and button.action is :replace(_)
+        }
+    }
+  }
+}
+
+// If replacing the checkout is the only way to the receipt, Back returns to the checkout only if
+// one visit to it can lie directly beneath another. The claims above only say which buttons the kit
+// then has to have, and not that some presses make that history.
+pub proof fn no_return_to_the_replaced(kit: Kit, replaced: ViewId, replacement: ViewId) {
+  require only_replaces(kit, replaced, replacement)
+  claim if can_lie_beneath(kit, replaced, replacement) { can_lie_beneath(kit, replaced, replaced) }
+
+  prove every route: Route {
+    if top_of(history_after(kit, route)) == replacement
+        and beneath_top_of(history_after(kit, route)) == replaced {
+      can_lie_beneath(kit, replaced, replaced)
+    }
+  } by {
+    inherits_what_is_beneath(kit, replaced, replacement, route)
+  }
+}
+
 pub proof fn dialog_is_owned(kit: Kit, route: Route) {
   require kit.is_well_formed()
 
@@ -178,5 +207,21 @@ proof fn opens_the_replacement(kit: Kit, opener: ViewId, replaced: ViewId, scree
     }
   } by {
     is_opened(kit, Steps { count: steps.count + 1 }, opener, screen)
+  }
+}
+
+proof fn inherits_what_is_beneath(kit: Kit, replaced: ViewId, replacement: ViewId, route: Route) {
+  require only_replaces(kit, replaced, replacement)
+
+  spec history = history_after(kit, route)
+  claim history.dialog != replaced and history.dialog != replacement
+  claim every at, screen in history.screens {
+    if screen == replacement { can_lie_beneath(kit, history.screens.get(at - 1), replaced) }
+  }
+
+  decreases route.presses.size
+
+  if route.presses.size > 0 {
+    inherits_what_is_beneath(kit, replaced, replacement, route.before_last())
   }
 }

@@ -9,7 +9,8 @@ import ./shapes { circle, group_at, line_of_text, rounded, text }
 
 const style: Html = embed "style.html"
 
-// This is kept apart so that a kit with no `restart` draws byte for byte as it always has.
+// The color of `restart`, which only a sheet with such a button includes. Moving it to style.html
+// would look the same but change every sheet's bytes, which the owner has asked us to keep.
 const restart_style: Html = embed "restart_style.html"
 
 // This keeps the rest of a wrapped name from reading as another destination. It fits in the margin
