@@ -1,11 +1,8 @@
 import ./parse
 import ./samples
+import ./steps { sheet_of }
 
-fn all_cards(kit: Kit) -> List<Card> {
-  resolved = history.resolve(kit)
-  measurer = Measurer(kit, resolved, drawn: Set.of(kit.ids()))
-  journeys.group(kit, resolved).flat_map(journey => measurer.cards_of(journey, row: 0))
-}
+fn all_cards(kit: Kit) -> List<Card> { sheet_of(kit).cards.values() }
 
 test "a Back button lists its destinations in full, or says that it has none" {
   cards = all_cards(parse.parse("""

@@ -1,6 +1,7 @@
 import ./drafts { reached_views, without_drafts }
 import ./parse
 import ./samples
+import ./steps { rows_in }
 
 // Describes a row, as in "Name: Screen Screen+Dialog".
 fn describe(kit: Kit, journey: Journey) -> Text {
@@ -11,7 +12,7 @@ fn describe(kit: Kit, journey: Journey) -> Text {
 
 fn rows(source: Str) -> List<Text> {
   kit = parse.parse(source)
-  group(kit, history.resolve(kit)).map(journey => describe(kit, journey))
+  rows_in(kit).map(journey => describe(kit, journey))
 }
 
 test "the start, each tab and each named journey begin a row" {
@@ -109,9 +110,7 @@ test "each view is there once, and a dialog is beneath a screen that it can clos
   expect placed.sorted() == List.filled_by(kit.views.size, at => at)
 }
 
-fn reached_rows(kit: Kit) -> List<Journey> {
-  group(kit, history.resolve(kit)).filter(journey => journey.is_reachable)
-}
+fn reached_rows(kit: Kit) -> List<Journey> { rows_in(kit).filter(journey => journey.is_reachable) }
 
 fn Journey.screens(self) -> List<ViewId> { @columns.map(column => column.view) }
 
@@ -199,7 +198,7 @@ test "rows that share a name are joined in the kit's order, and no others are" (
 
 test "a dialog is beneath the first screen on the sheet that shows it" (seed: u64) {
   kit = samples.random_kit(seed, max_screens: 14)
-  columns = group(kit, history.resolve(kit)).flat_map(journey => journey.columns)
+  columns = rows_in(kit).flat_map(journey => journey.columns)
   for column in columns {
     for dialog in column.dialogs {
       expect columns.first_where(other => kit.dialogs_of(other.view).has(dialog))?.view
@@ -212,12 +211,12 @@ test "what can't be reached never changes the rows of what can" (seed: u64) {
   kit = samples.random_kit(seed, max_screens: 14)
   tidied = without_drafts(kit)
   expect reached_rows(kit).map(journey => describe(kit, journey))
-    == group(tidied, history.resolve(tidied)).map(journey => describe(tidied, journey))
+    == rows_in(tidied).map(journey => describe(tidied, journey))
 }
 
 fn picked(source: Str, name: Str) -> Text? {
   kit = parse.parse(source)
-  pick(kit, group(kit, history.resolve(kit)), name).map(journey => describe(kit, journey))
+  pick(kit, rows_in(kit), name).map(journey => describe(kit, journey))
 }
 
 test "a journey is picked by its row's name, in any case" {

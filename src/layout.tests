@@ -2,12 +2,8 @@ import ./kit { Action }
 import ./landings
 import ./parse
 import ./samples
+import ./steps { rows_in, sheet_of }
 import ./wiring { Point }
-
-fn sheet_of(kit: Kit) -> Sheet {
-  resolved = history.resolve(kit)
-  arrange(kit, resolved, journeys.group(kit, resolved))
-}
 
 fn Rect.holds(self, inner: Rect) -> Bool {
   @x < inner.x and inner.right() < @right() and @y < inner.y and inner.bottom() < @bottom()
@@ -23,7 +19,7 @@ test "each journey is a row, with dialogs beneath their owners and nothing overl
   kit = samples.random_kit(seed, max_screens: 12)
   sheet = sheet_of(kit)
   expect sheet.cards.size == kit.views.size
-  for number, journey in journeys.group(kit, history.resolve(kit)) {
+  for number, journey in rows_in(kit) {
     row = if sheet.tabs.is_empty() { number } else { number + 1 }
     band = sheet.bands[row].rect
     expect Rect { x: 0, y: 0, width: sheet.width, height: sheet.height }.holds(band)

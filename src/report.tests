@@ -1,8 +1,7 @@
-import ./parse
-import ./warnings
+import ./steps { routes_of, warned_lines }
 
 test "each Back button is listed with its destinations" {
-  kit = parse.parse("""
+  source = """
     screen Home
       Back -> back
       Cart -> open Cart
@@ -12,9 +11,8 @@ test "each Back button is listed with its destinations" {
       Again -> open Cart
     screen Draft
       Back -> back
-    """)
-  resolved = history.resolve(kit)
-  expect routes(kit, resolved, journeys.group(kit, resolved)).lines() == [
+    """
+  expect routes_of(source) == [
     "Home: Home, Cart",
     "  Home: Back -> Cart | (nothing beneath)",
     "  Cart: Done -> Home | Cart",
@@ -24,23 +22,15 @@ test "each Back button is listed with its destinations" {
 }
 
 test "Back in a dialog only dismisses it, just as Close does" {
-  kit = parse.parse("""
+  source = """
     screen Inbox
       Write -> open Draft
     screen Draft
       Leave -> show Unsaved
     dialog Unsaved
       Discard -> {each("back", "close")}
-    """)
-  resolved = history.resolve(kit)
-  expect routes(kit, resolved, journeys.group(kit, resolved)).lines()
-    == ["Inbox: Inbox, Draft", "  Unsaved: Discard -> Draft"]
-}
-
-fn routes_of(source: Str) -> List<Text> {
-  kit = parse.parse(source)
-  resolved = history.resolve(kit)
-  routes(kit, resolved, journeys.group(kit, resolved)).lines().map(line => "{line}")
+    """
+  expect routes_of(source) == ["Inbox: Inbox, Draft", "  Unsaved: Discard -> Draft"]
 }
 
 test "screens that name the same journey, in any case, are in one row" {
@@ -193,11 +183,6 @@ test "a restart leaves nothing beneath its screen, which stays in the row" {
       Back -> back
     """)
     == ["Welcome: Welcome, Log in, Home", "  Home: Back -> (nothing beneath)"]
-}
-
-fn warned_lines(source: Str) -> List<Int> {
-  kit = parse.parse(source)
-  warnings.find(kit, history.resolve(kit)).map(warning => warning.line)
 }
 
 test "back to finds no visit from before a restart" {

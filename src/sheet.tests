@@ -4,28 +4,20 @@ import random
 import sim { Sim }
 import ./drafts { without_drafts }
 import ./history
-import ./journeys
 import ./kit { Action, Button, Kit, View, ViewId }
 import ./landings
-import ./layout
 import ./parse
 import ./phrase { Phrase }
 import ./samples
-import ./svg
+import ./steps { rows_in, svg_of }
 import ./viewer { Area, Group, Page, Panel, Spot, Words }
 
-fn whole_page(kit: Kit) -> Page {
-  resolved = history.resolve(kit)
-  viewer.open(svg.draw(kit, layout.arrange(kit, resolved, journeys.group(kit, resolved))))
-}
+fn whole_page(kit: Kit) -> Page { viewer.open(svg_of(kit)) }
 
 // The sheet of any one of the kit's journeys.
 fn journey_page(kit: Kit) -> Page {
-  resolved = history.resolve(kit)
-  rows = journeys.group(kit, resolved)
-  name = rows[Sim.below(rows.count(row => row.is_reachable))].name.plain
-  journey = journeys.pick(kit, rows, name) else panic("the row is a journey")
-  viewer.open(svg.draw(kit, layout.arrange(kit, resolved, [journey], :one_journey)))
+  rows = rows_in(kit).filter(row => row.is_reachable)
+  viewer.open(svg_of(kit, journey: rows[Sim.below(rows.size)].name.plain))
 }
 
 // Returns a kit as it was written, and the page that's drawn from its file.
@@ -286,7 +278,7 @@ test "each view is drawn once, in its journey's row or beneath what shows it" (s
     expect not outlines[..at].any(other => other.touches(outline))
   }
 
-  rows = journeys.group(kit, history.resolve(kit))
+  rows = rows_in(kit)
   bands = page.of_class(["row"]).filter(band => band.words[0].text != "Tab bar")
   expect bands.size == rows.size
   for row, journey in rows {

@@ -1,21 +1,6 @@
 import unicode
-import ./parse
-import ./history
-import ./journeys
+import ./steps { journey_picture, picture }
 import ./viewer
-
-fn picture(source: Str) -> Text {
-  kit = parse.parse(source)
-  resolved = history.resolve(kit)
-  draw(kit, layout.arrange(kit, resolved, journeys.group(kit, resolved)))
-}
-
-fn journey_picture(name: Str, source: Str) -> Text {
-  kit = parse.parse(source)
-  resolved = history.resolve(kit)
-  journey = journeys.pick(kit, journeys.group(kit, resolved), name) else panic("it's a journey")
-  draw(kit, layout.arrange(kit, resolved, [journey], :one_journey))
-}
 
 // The contents of each text element, in order.
 fn wording(svg: Str) -> List<Text> {

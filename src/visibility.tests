@@ -1,18 +1,10 @@
 // Every arrow and word on a sheet has to be visible, and each kind of arrow has a color of its own.
 import colors { Color }
-import ./history
-import ./journeys
-import ./layout
 import ./painter { Mark }
-import ./parse
 import ./samples
-import ./svg
+import ./steps { picture, rows_in, svg_of }
 
-fn painted(source: Str) -> List<Mark> {
-  kit = parse.parse(source)
-  resolved = history.resolve(kit)
-  painter.paint(svg.draw(kit, layout.arrange(kit, resolved, journeys.group(kit, resolved))))
-}
+fn painted(source: Str) -> List<Mark> { painter.paint(picture(source)) }
 
 // Black is 1 from white, and the page is 0.05 from a white row.
 fn are_told_apart(a: Color, b: Color) -> Bool {
@@ -108,11 +100,8 @@ test "no arrow or word of a generated kit is hidden" (seed: u64) {
 
 test "no arrow or word is hidden on the sheet of any journey" (seed: u64) {
   kit = samples.random_kit(seed, max_screens: 5)
-  resolved = history.resolve(kit)
-  rows = journeys.group(kit, resolved)
-  for journey in rows.filter_map(row => journeys.pick(kit, rows, row.name.plain)) {
-    sheet = layout.arrange(kit, resolved, [journey], :one_journey)
-    expect hidden(painter.paint(svg.draw(kit, sheet))) == []
+  for row in rows_in(kit).filter(row => row.is_reachable) {
+    expect hidden(painter.paint(svg_of(kit, journey: row.name.plain))) == []
   }
 }
 

@@ -1,10 +1,5 @@
-import ./parse
 import ./samples
-
-fn warnings_for(source: Str) -> List<Text> {
-  kit = parse.parse(source)
-  find(kit, history.resolve(kit)).map(warning => "{warning.line}: {warning.message}")
-}
+import ./steps { warnings_for }
 
 test "a Back button with nowhere to go, and a view that can't be reached" {
   expect warnings_for(
