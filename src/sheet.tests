@@ -22,13 +22,13 @@ fn journey_page(kit: Kit) -> Page {
 
 // Returns a kit as it was written, and the page that's drawn from its file.
 fn drawn(seed: u64) -> (Kit, Page) {
-  sample = samples.random_sample(seed, max_screens: 10)
+  sample = samples.random_sample(seed, max_screens: 12)
   (sample.kit, whole_page(parse.parse(sample.source())))
 }
 
 // The same for the sheet of one of its journeys.
 fn drawn_alone(seed: u64) -> (Kit, Page) {
-  sample = samples.random_sample(seed, max_screens: 10)
+  sample = samples.random_sample(seed, max_screens: 12)
   (sample.kit, journey_page(parse.parse(sample.source())))
 }
 
@@ -89,8 +89,8 @@ fn Arrow.destination(self, frames: Map<Text, Group>) -> Text {
   name
 }
 
-// Returns the names of the views that a button leads to. `history.resolve` and `landings.of` have
-// checks of their own.
+// Returns the names of the views that a button leads to, in order. `history.resolve` and
+// `landings.of` have checks of their own.
 fn destinations(kit: Kit, resolved: [history.Returns], view: ViewId, action: Action) -> List<Text> {
   targets: List<ViewId> = match action {
     :open(id) | :replace(id) | :replace_from(id, _) | :restart(id) | :show(id) | :tab(id) => [id]
@@ -98,7 +98,7 @@ fn destinations(kit: Kit, resolved: [history.Returns], view: ViewId, action: Act
     :back_to(_) | :leave(_) => landings.of(kit, resolved, view, action).screens
   }
 
-  targets.map(id => kit.views[id].name.plain).sorted()
+  targets.map(id => kit.views[id].name.plain)
 }
 
 // What a button that goes back has to say, if it has no destination.
@@ -142,7 +142,7 @@ fn expect_listing(lines: [Words], names: [Text], leaving: [Arrow], frames: Map<T
     entries[entries.size - 1].push(line)
   }
 
-  expect entries.map(entry => unwrapped(entry)).sorted() == names.map(name => "to {name}")
+  expect entries.map(entry => unwrapped(entry)) == names.map(name => "to {name}")
   entries.retain(entry => frames.has(unwrapped(entry).trim_prefix("to ")))
   expect entries.map(entry => unwrapped(entry))
     == leaving.map(arrow => "to {arrow.destination(frames)}")
@@ -163,7 +163,7 @@ test "each button has an arrow to each place that it leads, and Back names them"
       expect frame.panels.has(Panel { class: "key {kind_of_arrow(button.action)}", area: key })
       leaving = arrows.filter(arrow => key.has_on_edge(arrow.tail)).sorted_by(arrow => arrow.tail.y)
       names = destinations(kit, resolved, id, button.action)
-      expect leaving.map(arrow => arrow.destination(frames)).sorted()
+      expect leaving.map(arrow => arrow.destination(frames))
         == names.filter(name => frames.has(name))
       expect leaving.all(arrow => arrow.kind == kind_of_arrow(button.action))
       small_print = frame.words_in(key).filter(line => not line.is_bold)
@@ -246,6 +246,7 @@ test "each tab link is drawn once, and each screen shows the numbers of its own"
   for tab in page.of_class(["tab"]) {
     [arrow] = arrows.filter(arrow => tab.outline().has_on_edge(arrow.tail))
       else panic("a tab has one arrow")
+    expect page.of_class(["row"])[0].outline().holds(tab.outline())
     expect page.area.holds(tab.outline()) and tab.words[0].text == "{links.size + 1}"
     links[tab.words[0].text] = "{title_of(tab).lower_ascii()} -> {arrow.destination(frames)}"
   }
