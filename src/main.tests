@@ -1,25 +1,11 @@
 // These tests run the real main on a simulated machine.
 import sim
 import server/scenarios { CommandResult, read_file, run_command, write_file }
-import ./kit { Action, Kit, ViewId }
+import ./command { refusal, shop, with_tool }
+import ./kit { Action, ViewId }
 import ./landings
 import ./samples
 import ./viewer
-
-const shop = """
-  screen Home
-    Cart -> open Cart
-  screen Cart
-    Back -> back
-  """
-
-fn with_tool(scene: fn()) {
-  scenarios.run(main, autostart: false, files: [("shop.kit", shop)], scene)
-}
-
-fn refusal(exit_code: u8, message: Str) -> CommandResult {
-  CommandResult { exit_code, stderr: "screenflow: {message}\n" }
-}
 
 test "the kit comes from a file or from standard input" with scenarios {
   with_tool(() => {

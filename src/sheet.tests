@@ -1,7 +1,6 @@
 // The rules of the sheet, tried on generated kits: from the file that's written to the SVG that the
 // user gets. None of these looks at the layout.
 import random
-import sim { Sim }
 import ./drafts { without_drafts }
 import ./history
 import ./kit { Action, Button, Kit, View, ViewId }
@@ -9,84 +8,10 @@ import ./landings
 import ./parse
 import ./phrase { Phrase }
 import ./samples
-import ./steps { rows_in, svg_of }
-import ./viewer { Area, Group, Page, Panel, Spot, Words }
-
-fn whole_page(kit: Kit) -> Page { viewer.open(svg_of(kit)) }
-
-// The sheet of any one of the kit's journeys.
-fn journey_page(kit: Kit) -> Page {
-  rows = rows_in(kit).filter(row => row.is_reachable)
-  viewer.open(svg_of(kit, journey: rows[Sim.below(rows.size)].name.plain))
-}
-
-// Returns a kit as it was written, and the page that's drawn from its file.
-fn drawn(seed: u64) -> (Kit, Page) {
-  sample = samples.random_sample(seed, max_screens: 12)
-  (sample.kit, whole_page(parse.parse(sample.source())))
-}
-
-// The same for the sheet of one of its journeys.
-fn drawn_alone(seed: u64) -> (Kit, Page) {
-  sample = samples.random_sample(seed, max_screens: 12)
-  (sample.kit, journey_page(parse.parse(sample.source())))
-}
-
-// A test that calls this runs on both kinds of sheet.
-fn drawn_each_way(seed: u64) -> (Kit, Page) {
-  if each(false, true) { drawn_alone(seed) } else { drawn(seed) }
-}
-
-// No generated word is long enough to be broken.
-fn unwrapped(lines: [Words]) -> Text { lines.map(line => line.text).join(" ") }
-
-fn title_of(group: Group) -> Text {
-  unwrapped(group.words_in(group.outline()).filter(line => line.class.starts_with("title")))
-}
-
-// Returns the screens and dialogs by their titles.
-fn frames_of(page: Page) -> Map<Text, Group> {
-  Map.of(page.of_class(["screen", "dialog"]), frame => (title_of(frame), frame))
-}
-
-// `legs` are its straight stretches, from its tail to the tip of its head.
-data Arrow { kind: Text, tail: Spot, tip: Spot, legs: List<Area> }
-
-fn arrows_of(page: Page) -> List<Arrow> { page.of_class(["arrow"]).map(follow) }
-
-fn follow(group: Group) -> Arrow {
-  [line, head, ..] = group.strokes else panic("an arrow has a line and a head")
-  [tip, barb, other_barb] = head.spots else panic("a head is a triangle")
-  spots = line.spots.reversed() + [tip]
-
-  // The line runs from the dot into the head.
-  expect line.class == "line" and head.class == "head" and group.dots == [spots[0]]
-  base = Spot { x: (barb.x + other_barb.x) / 2, y: (barb.y + other_barb.y) / 2 }
-  expect Area.between(base, tip).has_on_edge(line.spots[0])
-
-  var legs = List<Area>(), corner = spots[0]
-  for at in 1..spots.size {
-    expect spots[at].x == spots[at - 1].x or spots[at].y == spots[at - 1].y
-    goes_straight_on = spots.get(at + 1) is some(next)
-      and (next.x == corner.x or next.y == corner.y)
-      and Area.between(corner, next).has_on_edge(spots[at])
-    if not goes_straight_on {
-      legs.push(Area.between(corner, spots[at]))
-      corner = spots[at]
-    }
-  }
-
-  Arrow { kind: group.class.trim_prefix("arrow "), tail: spots[0], tip, legs }
-}
-
-fn Arrow.destination(self, frames: Map<Text, Group>) -> Text {
-  [name] = frames.filter_map((title, frame) => if frame.outline().has_on_edge(@tip) {
-    title
-  } else {
-    none
-  }) else panic("the arrow doesn't end at one screen")
-
-  name
+import ./steps { drawn, drawn_alone, drawn_each_way, journey_page, rows_in, whole_page }
+import ./viewer {
+  Area, Arrow, Group, Panel, Words, arrows_of, frames_of, journey_bands, key_labeled, keys_of,
+  name_of, screens_in, tab_numbers_on, tabs_on, title_of, unwrapped,
 }
 
 // Returns the names of the views that a button leads to, in order. `history.resolve` and
@@ -121,16 +46,6 @@ table kind_of_arrow(action: Action) -> Str {
   :back               => "back"
   :back_to(_)         => "back"
   :leave(_)           => "back"
-}
-
-fn keys_of(frame: Group) -> List<Area> {
-  frame.panels.filter(panel => panel.class.starts_with("key ")).map(panel => panel.area)
-}
-
-fn key_labeled(frame: Group, label: Str) -> Area {
-  keys_of(frame)
-      .first_where(key => unwrapped(frame.words_in(key).filter(line => line.is_bold)) == label)
-    else panic("the button isn't drawn")
 }
 
 // Reads a Back button as a person would: each line that isn't indented begins another name, beside
@@ -299,13 +214,6 @@ test "each view is drawn once, in its journey's row or beneath what shows it" (s
   }
 }
 
-fn name_of(band: Group) -> Text { unwrapped(band.words.filter(line => line.class == "name")) }
-
-fn journey_bands(page: Page) -> List<Group> {
-  page.of_class(["row"])
-    .filter(band => band.panels[0].class == "band" and name_of(band) != "Tab bar")
-}
-
 // It has up to 20 letters, which may be the widest, and perhaps some punctuation.
 fn random_word(edit rng: random.Rng) -> Text {
   letters = ["Benachrichtigung", "Уведомления", "WЩЉmŒ"][rng.below(3)].char_list()
@@ -345,12 +253,6 @@ test "a row's words of up to 20 letters are whole, at full size, and clear of al
   }
 }
 
-// Returns their titles from left to right.
-fn screens_in(page: Page, area: Area) -> List<Text> {
-  screens = page.of_class(["screen"]).filter(screen => area.holds(screen.outline()))
-  screens.sorted_by(screen => screen.outline().left).map(title_of)
-}
-
 test "a journey's sheet has just the screens of its row of the whole sheet, in order" (seed: u64) {
   (whole, alone) = (drawn(seed).1, drawn_alone(seed).1)
   [band] = journey_bands(alone) else panic("the sheet has one journey")
@@ -376,19 +278,6 @@ test "a journey's sheet has just its screens' dialogs, each beneath its first ow
   }
 
   expect page.of_class(["dialog"]).map(title_of).sorted() == shown.keys().sorted()
-}
-
-fn tab_numbers_on(frame: Group) -> List<Words> {
-  frame.dots.flat_map(dot => frame.words_in(Area.between(dot, dot).grown(9)))
-}
-
-// Returns each tab's number and label, and the screens that its arrows lead to.
-fn tabs_on(page: Page) -> List<(Text, Text, List<Text>)> {
-  (frames, arrows) = (frames_of(page), arrows_of(page))
-  page.of_class(["tab"]).map(tab => {
-    leaving = arrows.filter(arrow => tab.outline().has_on_edge(arrow.tail))
-    (tab.words[0].text, title_of(tab), leaving.map(arrow => arrow.destination(frames)))
-  })
 }
 
 test "a journey's sheet has those tabs of the whole sheet that its screens show" (seed: u64) {

@@ -1,13 +1,6 @@
 import unicode
 import ./steps { journey_picture, picture }
-import ./viewer
-
-// The contents of each text element, in order.
-fn wording(svg: Str) -> List<Text> {
-  var parts = svg.split_text("</text>").list()
-  _ = parts.pop()
-  parts.map(part => "{part.cut_last('>').1 else ""}")
-}
+import ./viewer { arrow_kinds, wording }
 
 test "the sheet says what each button is, and lists where Back leads" {
   svg = picture("""
@@ -245,10 +238,6 @@ test "a tab that only a draft has is still drawn" {
 test "names can't break out of the markup" {
   svg = picture("kit </title><script>\nscreen <b> & \u{ffff}")
   expect not svg.contains("<script>") and svg.contains("&lt;b&gt; &amp; \u{fffd}")
-}
-
-fn arrow_kinds(svg: Str) -> List<Text> {
-  viewer.open(svg).of_class(["arrow"]).map(arrow => "{arrow.class.trim_prefix("arrow ")}")
 }
 
 test "a button that leads out of a journey names its screen, and has no arrow" {

@@ -159,3 +159,102 @@ fn numbers(attribute: Str?) -> List<Int> {
 }
 
 fn number(tag: Tag, name: Str) -> Int { numbers(tag.get(name))[0] }
+
+// The contents of each text element, in order.
+pub fn wording(svg: Str) -> List<Text> {
+  var parts = svg.split_text("</text>").list()
+  _ = parts.pop()
+  parts.map(part => "{part.cut_last('>').1 else ""}")
+}
+
+// No generated word is long enough to be broken.
+pub fn unwrapped(lines: [Words]) -> Text { lines.map(line => line.text).join(" ") }
+
+pub fn title_of(group: Group) -> Text {
+  unwrapped(group.words_in(group.outline()).filter(line => line.class.starts_with("title")))
+}
+
+// Returns the screens and dialogs by their titles.
+pub fn frames_of(page: Page) -> Map<Text, Group> {
+  Map.of(page.of_class(["screen", "dialog"]), frame => (title_of(frame), frame))
+}
+
+pub fn keys_of(frame: Group) -> List<Area> {
+  frame.panels.filter(panel => panel.class.starts_with("key ")).map(panel => panel.area)
+}
+
+pub fn key_labeled(frame: Group, label: Str) -> Area {
+  keys_of(frame)
+      .first_where(key => unwrapped(frame.words_in(key).filter(line => line.is_bold)) == label)
+    else panic("the button isn't drawn")
+}
+
+pub fn name_of(band: Group) -> Text { unwrapped(band.words.filter(line => line.class == "name")) }
+
+pub fn journey_bands(page: Page) -> List<Group> {
+  page.of_class(["row"])
+    .filter(band => band.panels[0].class == "band" and name_of(band) != "Tab bar")
+}
+
+// Returns their titles from left to right.
+pub fn screens_in(page: Page, area: Area) -> List<Text> {
+  screens = page.of_class(["screen"]).filter(screen => area.holds(screen.outline()))
+  screens.sorted_by(screen => screen.outline().left).map(title_of)
+}
+
+// `legs` are its straight stretches, from its tail to the tip of its head.
+pub data Arrow { kind: Text, tail: Spot, tip: Spot, legs: List<Area> }
+
+pub fn arrows_of(page: Page) -> List<Arrow> { page.of_class(["arrow"]).map(follow) }
+
+fn follow(group: Group) -> Arrow {
+  [line, head, ..] = group.strokes else panic("an arrow has a line and a head")
+  [tip, barb, other_barb] = head.spots else panic("a head is a triangle")
+  spots = line.spots.reversed() + [tip]
+
+  // The line runs from the dot into the head.
+  expect line.class == "line" and head.class == "head" and group.dots == [spots[0]]
+  base = Spot { x: (barb.x + other_barb.x) / 2, y: (barb.y + other_barb.y) / 2 }
+  expect Area.between(base, tip).has_on_edge(line.spots[0])
+
+  var legs = List<Area>(), corner = spots[0]
+  for at in 1..spots.size {
+    expect spots[at].x == spots[at - 1].x or spots[at].y == spots[at - 1].y
+    goes_straight_on = spots.get(at + 1) is some(next)
+      and (next.x == corner.x or next.y == corner.y)
+      and Area.between(corner, next).has_on_edge(spots[at])
+    if not goes_straight_on {
+      legs.push(Area.between(corner, spots[at]))
+      corner = spots[at]
+    }
+  }
+
+  Arrow { kind: group.class.trim_prefix("arrow "), tail: spots[0], tip, legs }
+}
+
+pub fn Arrow.destination(self, frames: Map<Text, Group>) -> Text {
+  [name] = frames.filter_map((title, frame) => if frame.outline().has_on_edge(@tip) {
+    title
+  } else {
+    none
+  }) else panic("the arrow doesn't end at one screen")
+
+  name
+}
+
+pub fn tab_numbers_on(frame: Group) -> List<Words> {
+  frame.dots.flat_map(dot => frame.words_in(Area.between(dot, dot).grown(9)))
+}
+
+// Returns each tab's number and label, and the screens that its arrows lead to.
+pub fn tabs_on(page: Page) -> List<(Text, Text, List<Text>)> {
+  (frames, arrows) = (frames_of(page), arrows_of(page))
+  page.of_class(["tab"]).map(tab => {
+    leaving = arrows.filter(arrow => tab.outline().has_on_edge(arrow.tail))
+    (tab.words[0].text, title_of(tab), leaving.map(arrow => arrow.destination(frames)))
+  })
+}
+
+pub fn arrow_kinds(svg: Str) -> List<Text> {
+  open(svg).of_class(["arrow"]).map(arrow => "{arrow.class.trim_prefix("arrow ")}")
+}
