@@ -1,6 +1,7 @@
 import ./parse
 import ./person { stacks_seen }
 import ./samples
+import ./steps { routes_of, warned_lines }
 
 // Lists what can lie beneath the named view, with "-" for nothing.
 fn beneath(source: Str, name: Str) -> Text {
@@ -57,6 +58,40 @@ test "a dialog closes to its owners, and is never beneath anything" {
   expect beneath(shop, "Cards") == "Checkout"
 }
 
+test "Back in a dialog only dismisses it, just as Close does" {
+  source = """
+    screen Inbox
+      Write -> open Draft
+    screen Draft
+      Leave -> show Unsaved
+    dialog Unsaved
+      Discard -> {each("back", "close")}
+    """
+  expect routes_of(source) == ["Inbox: Inbox, Draft", "  Unsaved: Discard -> Draft"]
+}
+
+test "a dialog's dialog closes to the screen, and one that nothing shows is never reached" {
+  source = """
+    screen Home
+      Delete -> show Sure
+    dialog Sure
+      Yes -> show Really
+      No -> close
+    dialog Really
+      No -> close
+    dialog Lost
+      Close -> close
+    """
+  expect routes_of(source) == [
+    "Home: Home",
+    "  Sure: No -> Home",
+    "  Really: No -> Home",
+    "Not reachable: Lost",
+    "  Lost: Close -> (never reached)",
+  ]
+  expect warned_lines(source) == [8]
+}
+
 test "a shared dialog replaces only the screen that showed it" {
   kit = """
     screen Home
@@ -79,6 +114,18 @@ test "a tab starts a new history" {
   kit = "screen Home\n tabs Main\n Go -> open Cart\nscreen Cart\nscreen Me\ntabs Main\n Me -> Me\n Cart -> Cart"
   expect beneath(kit, "Me") == "-"
   expect beneath(kit, "Cart") == "Home -"
+}
+
+test "a restart leaves nothing beneath its screen, which stays in the row" {
+  expect routes_of("""
+    screen Welcome
+      Log in -> open Log in
+    screen Log in
+      Continue -> restart Home
+    screen Home
+      Back -> back
+    """)
+    == ["Welcome: Welcome, Log in, Home", "  Home: Back -> (nothing beneath)"]
 }
 
 test "a screen can lie beneath itself, and that earlier visit outlasts a replacement" {

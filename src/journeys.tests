@@ -1,7 +1,7 @@
 import ./drafts { reached_views, without_drafts }
 import ./parse
 import ./samples
-import ./steps { rows_in }
+import ./steps { routes_of, rows_in }
 
 // Describes a row, as in "Name: Screen Screen+Dialog".
 fn describe(kit: Kit, journey: Journey) -> Text {
@@ -65,6 +65,38 @@ test "a shortcut doesn't pull a screen ahead of the others that lead to it" {
       Pick -> open Item
     """)
     == ["Home: Home List Map Item"]
+}
+
+test "a side branch of three screens is listed as a journey of its own" {
+  expect routes_of("""
+    screen Home
+      Account -> open Account
+      Bag -> open Bag
+      Help -> open Help
+    screen Help
+      Back -> back
+    screen Bag
+      Next -> open Address
+    screen Address
+      Next -> open Payment
+    screen Payment
+      Pay -> replace Thanks
+    screen Thanks
+      Close -> close
+    screen Account
+      Orders -> open Orders
+    screen Orders
+      Latest -> open Order
+    screen Order
+      Back -> back
+    """)
+    == [
+      "Home: Home, Help, Bag, Address, Payment, Thanks",
+      "  Help: Back -> Home",
+      "  Thanks: Close -> Address",
+      "Account: Account, Orders, Order",
+      "  Order: Back -> Orders",
+    ]
 }
 
 test "dialogs go beneath their first owner, and what can't be reached goes last" {
@@ -136,6 +168,41 @@ test "the start, a tab's screen or a named journey is only mid-row by joining" (
   }
 }
 
+test "a screen that's equally near two journeys joins the first in the file, not in the bar" {
+  expect routes_of("""
+    tabs Main
+      Account -> Account
+      Shop -> Shop
+    screen Shop
+      tabs Main
+      Help -> open Help
+    screen Help
+      Back -> back
+    screen Account
+      tabs Main
+      Help -> open Help
+    """)
+    == ["Shop: Shop, Help", "  Help: Back -> Shop | Account", "Account: Account"]
+}
+
+test "a shared dialog's flow leads on only from an owner that's in the flow" {
+  expect routes_of("""
+    screen Home
+      Ask -> show Sure
+      Go -> open Bag
+    screen Bag
+      journey Checkout
+      Go -> open Pay
+    screen Pay
+      journey Paying
+      Ask -> show Sure
+    dialog Sure
+      Yes -> replace Thanks from Bag
+    screen Thanks
+    """)
+    == ["Home: Home", "Checkout: Bag", "Paying: Pay, Thanks"]
+}
+
 // Returns how many screens away each screen is that `head` leads to.
 fn distances_from(kit: Kit, head: ViewId) -> Map<ViewId, Int> {
   var distances = Map.of_pairs([(head, 0)]), done = 0
@@ -180,6 +247,85 @@ test "a screen joins the nearest journey, and of two as near, the first in the f
   }
 }
 
+test "screens that name the same journey, in any case, are in one row" {
+  expect routes_of("""
+    screen Home
+      Bag -> open Bag
+    screen Bag
+      journey Checkout
+      Back -> back
+      Next -> open Address
+    screen Address
+      journey checkout
+      Back -> back
+      Next -> open Payment
+    screen Payment
+      journey CHECKOUT
+      Back -> back
+      Pay -> replace Thanks
+    screen Thanks
+      Close -> close
+    """)
+    == [
+      "Home: Home",
+      "Checkout: Bag, Address, Payment, Thanks",
+      "  Bag: Back -> Home",
+      "  Address: Back -> Bag",
+      "  Payment: Back -> Address",
+      "  Thanks: Close -> Address",
+    ]
+}
+
+test "a row that's named after its screen is joined too, before dialogs are placed" {
+  expect routes_of("""
+    screen Home
+      Buy -> open Cart
+      Help -> open Help
+    screen Cart
+      journey Buying
+      Back -> back
+      Ask -> show Chat
+    screen Help
+      journey home
+      Back -> back
+      Ask -> show Chat
+    dialog Chat
+      Close -> close
+    """)
+    == [
+      "Home: Home, Help",
+      "  Help: Back -> Home",
+      "  Chat: Close -> Cart | Help",
+      "Buying: Cart",
+      "  Cart: Back -> Home",
+    ]
+}
+
+test "the row of what can't be reached is never joined to another" {
+  expect routes_of("""
+    screen Home
+      journey Shop
+      Call -> open Offline
+    screen Draft
+      journey Shop
+      Back -> back
+      Ask -> show Sure
+    dialog Sure
+      Close -> close
+    screen Offline
+      journey Not reachable
+      Back -> back
+    """)
+    == [
+      "Shop: Home",
+      "Not reachable: Offline",
+      "  Offline: Back -> Home",
+      "Not reachable: Draft",
+      "  Draft: Back -> (never reached)",
+      "  Sure: Close -> (never reached)",
+    ]
+}
+
 test "rows that share a name are joined in the kit's order, and no others are" (seed: u64) {
   kit = samples.random_kit(seed, max_screens: 14)
   apart = reached_rows(with_journeys_apart(kit)).map(journey => journey.screens())
@@ -205,6 +351,28 @@ test "a dialog is beneath the first screen on the sheet that shows it" (seed: u6
         == column.view
     }
   }
+}
+
+test "a tab that only a draft has doesn't split a journey" {
+  expect routes_of("""
+    tabs Old
+      Pay -> Pay
+    screen Home
+      Cart -> open Cart
+    screen Cart
+      Back -> back
+      Next -> open Pay
+    screen Pay
+      Back -> back
+    screen Draft
+      tabs Old
+    """)
+    == [
+      "Home: Home, Cart, Pay",
+      "  Cart: Back -> Home",
+      "  Pay: Back -> Cart",
+      "Not reachable: Draft",
+    ]
 }
 
 test "what can't be reached never changes the rows of what can" (seed: u64) {

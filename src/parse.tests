@@ -1,5 +1,6 @@
-import sim
+import sim { Sim }
 import ./samples
+import ./steps { routes_of }
 
 const shop = """
   # A comment.
@@ -103,6 +104,27 @@ test "replace takes one name if it can, and otherwise splits at a from" {
   }
 }
 
+test "a name that contains from isn't split" {
+  expect routes_of("""
+    screen Inbox
+      Host -> open Host
+    screen Host
+      Write -> open Message
+    screen Message
+      Send -> replace Message from Host
+    screen Message from Host
+      Back -> back
+      Accept -> replace Gift from us from Host
+    screen Gift from us
+      Back -> back
+    """)
+    == [
+      "Inbox: Inbox, Host, Message, Message from Host, Gift from us",
+      "  Message from Host: Back -> Host",
+      "  Gift from us: Back -> Inbox",
+    ]
+}
+
 test "replace is refused unless exactly one lowercase from is between two screens" {
   for (words, message) in [
     ("A FROM A", "there is no screen called 'A FROM A'"),
@@ -162,6 +184,28 @@ test "a label may still have an arrow that leads nowhere" {
   )
   expect kit.views[0].buttons.map(button => button.label.plain)
     == ["Bus -> A", "Go -> backstage", "Z -> Aa"]
+}
+
+test "a label may still begin like a setting" {
+  expect routes_of("""
+    tabs Main
+      Home -> Home
+    screen Home
+      tabs Main
+      look around -> open Map
+    screen Map
+      look map -> back
+      Look map again -> back
+      tabs I follow -> back
+      journey so far -> back
+    """)
+    == [
+      "Home: Home, Map",
+      "  Map: look map -> Home",
+      "  Map: Look map again -> Home",
+      "  Map: tabs I follow -> Home",
+      "  Map: journey so far -> Home",
+    ]
 }
 
 test "a setting in a label is matched just as one on its own line is" {
@@ -278,6 +322,11 @@ test "a setting that ends a journey's name is matched just as one on its own lin
   ] {
     expect complaint("screen A\n journey {name}{bars}") == "accepted"
   }
+}
+
+test "a heading that has run into a setting is a name" {
+  expect routes_of("screen Welcome look picture\n Go -> open Home\nscreen Home\n Back -> back")
+    == ["Welcome look picture: Welcome look picture, Home", "  Home: Back -> Welcome look picture"]
 }
 
 test "a wrong line anywhere in a generated kit is reported with its number" (seed: u64) {

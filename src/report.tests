@@ -21,170 +21,6 @@ test "each Back button is listed with its destinations" {
   ]
 }
 
-test "Back in a dialog only dismisses it, just as Close does" {
-  source = """
-    screen Inbox
-      Write -> open Draft
-    screen Draft
-      Leave -> show Unsaved
-    dialog Unsaved
-      Discard -> {each("back", "close")}
-    """
-  expect routes_of(source) == ["Inbox: Inbox, Draft", "  Unsaved: Discard -> Draft"]
-}
-
-test "screens that name the same journey, in any case, are in one row" {
-  expect routes_of("""
-    screen Home
-      Bag -> open Bag
-    screen Bag
-      journey Checkout
-      Back -> back
-      Next -> open Address
-    screen Address
-      journey checkout
-      Back -> back
-      Next -> open Payment
-    screen Payment
-      journey CHECKOUT
-      Back -> back
-      Pay -> replace Thanks
-    screen Thanks
-      Close -> close
-    """)
-    == [
-      "Home: Home",
-      "Checkout: Bag, Address, Payment, Thanks",
-      "  Bag: Back -> Home",
-      "  Address: Back -> Bag",
-      "  Payment: Back -> Address",
-      "  Thanks: Close -> Address",
-    ]
-}
-
-test "a row that's named after its screen is joined too, before dialogs are placed" {
-  expect routes_of("""
-    screen Home
-      Buy -> open Cart
-      Help -> open Help
-    screen Cart
-      journey Buying
-      Back -> back
-      Ask -> show Chat
-    screen Help
-      journey home
-      Back -> back
-      Ask -> show Chat
-    dialog Chat
-      Close -> close
-    """)
-    == [
-      "Home: Home, Help",
-      "  Help: Back -> Home",
-      "  Chat: Close -> Cart | Help",
-      "Buying: Cart",
-      "  Cart: Back -> Home",
-    ]
-}
-
-test "the row of what can't be reached is never joined to another" {
-  expect routes_of("""
-    screen Home
-      journey Shop
-      Call -> open Offline
-    screen Draft
-      journey Shop
-      Back -> back
-      Ask -> show Sure
-    dialog Sure
-      Close -> close
-    screen Offline
-      journey Not reachable
-      Back -> back
-    """)
-    == [
-      "Shop: Home",
-      "Not reachable: Offline",
-      "  Offline: Back -> Home",
-      "Not reachable: Draft",
-      "  Draft: Back -> (never reached)",
-      "  Sure: Close -> (never reached)",
-    ]
-}
-
-test "a tab that only a draft has doesn't split a journey" {
-  expect routes_of("""
-    tabs Old
-      Pay -> Pay
-    screen Home
-      Cart -> open Cart
-    screen Cart
-      Back -> back
-      Next -> open Pay
-    screen Pay
-      Back -> back
-    screen Draft
-      tabs Old
-    """)
-    == [
-      "Home: Home, Cart, Pay",
-      "  Cart: Back -> Home",
-      "  Pay: Back -> Cart",
-      "Not reachable: Draft",
-    ]
-}
-
-test "a label may still begin like a setting" {
-  expect routes_of("""
-    tabs Main
-      Home -> Home
-    screen Home
-      tabs Main
-      look around -> open Map
-    screen Map
-      look map -> back
-      Look map again -> back
-      tabs I follow -> back
-      journey so far -> back
-    """)
-    == [
-      "Home: Home, Map",
-      "  Map: look map -> Home",
-      "  Map: Look map again -> Home",
-      "  Map: tabs I follow -> Home",
-      "  Map: journey so far -> Home",
-    ]
-}
-
-test "a screen that's equally near two journeys joins the first in the file, not in the bar" {
-  expect routes_of("""
-    tabs Main
-      Account -> Account
-      Shop -> Shop
-    screen Shop
-      tabs Main
-      Help -> open Help
-    screen Help
-      Back -> back
-    screen Account
-      tabs Main
-      Help -> open Help
-    """)
-    == ["Shop: Shop, Help", "  Help: Back -> Shop | Account", "Account: Account"]
-}
-
-test "a restart leaves nothing beneath its screen, which stays in the row" {
-  expect routes_of("""
-    screen Welcome
-      Log in -> open Log in
-    screen Log in
-      Continue -> restart Home
-    screen Home
-      Back -> back
-    """)
-    == ["Welcome: Welcome, Log in, Home", "  Home: Back -> (nothing beneath)"]
-}
-
 test "back to finds no visit from before a restart" {
   source = """
     screen Welcome
@@ -295,27 +131,6 @@ test "after a checkout, Close leads to where the checkout began" {
     ]
 }
 
-test "a name that contains from isn't split" {
-  expect routes_of("""
-    screen Inbox
-      Host -> open Host
-    screen Host
-      Write -> open Message
-    screen Message
-      Send -> replace Message from Host
-    screen Message from Host
-      Back -> back
-      Accept -> replace Gift from us from Host
-    screen Gift from us
-      Back -> back
-    """)
-    == [
-      "Inbox: Inbox, Host, Message, Message from Host, Gift from us",
-      "  Message from Host: Back -> Host",
-      "  Gift from us: Back -> Inbox",
-    ]
-}
-
 test "a tab or a replacement can take away the visit that a button needs" {
   source = """
     tabs Main
@@ -390,81 +205,4 @@ test "a flow that can never be finished makes nothing reachable" {
     "  Thanks: Done -> (never reached)",
   ]
   expect warned_lines(source) == [6, 7, 8]
-}
-
-test "a shared dialog's flow leads on only from an owner that's in the flow" {
-  expect routes_of("""
-    screen Home
-      Ask -> show Sure
-      Go -> open Bag
-    screen Bag
-      journey Checkout
-      Go -> open Pay
-    screen Pay
-      journey Paying
-      Ask -> show Sure
-    dialog Sure
-      Yes -> replace Thanks from Bag
-    screen Thanks
-    """)
-    == ["Home: Home", "Checkout: Bag", "Paying: Pay, Thanks"]
-}
-
-test "a side branch of three screens is listed as a journey of its own" {
-  expect routes_of("""
-    screen Home
-      Account -> open Account
-      Bag -> open Bag
-      Help -> open Help
-    screen Help
-      Back -> back
-    screen Bag
-      Next -> open Address
-    screen Address
-      Next -> open Payment
-    screen Payment
-      Pay -> replace Thanks
-    screen Thanks
-      Close -> close
-    screen Account
-      Orders -> open Orders
-    screen Orders
-      Latest -> open Order
-    screen Order
-      Back -> back
-    """)
-    == [
-      "Home: Home, Help, Bag, Address, Payment, Thanks",
-      "  Help: Back -> Home",
-      "  Thanks: Close -> Address",
-      "Account: Account, Orders, Order",
-      "  Order: Back -> Orders",
-    ]
-}
-
-test "a dialog's dialog closes to the screen, and one that nothing shows is never reached" {
-  source = """
-    screen Home
-      Delete -> show Sure
-    dialog Sure
-      Yes -> show Really
-      No -> close
-    dialog Really
-      No -> close
-    dialog Lost
-      Close -> close
-    """
-  expect routes_of(source) == [
-    "Home: Home",
-    "  Sure: No -> Home",
-    "  Really: No -> Home",
-    "Not reachable: Lost",
-    "  Lost: Close -> (never reached)",
-  ]
-  expect warned_lines(source) == [8]
-}
-
-test "a heading that has run into a setting is a name" {
-  expect routes_of("screen Welcome look picture\n Go -> open Home\nscreen Home\n Back -> back")
-    == ["Welcome look picture: Welcome look picture, Home", "  Home: Back -> Welcome look picture"]
 }
