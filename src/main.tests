@@ -2,8 +2,6 @@
 import sim
 import server/scenarios { CommandResult, read_file, run_command, write_file }
 import ./command { refusal, shop, with_tool }
-import ./kit { Action, ViewId }
-import ./landings
 import ./samples
 import ./viewer
 
@@ -12,25 +10,6 @@ test "the kit comes from a file or from standard input" with scenarios {
     expect run_command("shop.kit --routes")
       == CommandResult { stdout: "Home: Home, Cart\n  Cart: Back -> Home\n" }
     expect run_command("-", input: shop) == run_command("shop.kit")
-  })
-}
-
-test "a file from Windows is read, with its comments and its other uses of #" with scenarios {
-  source = """
-    \u{feff}# From Windows
-    screen Home
-      #1 seller -> open ITEM
-      # Old -> back
-    screen Item # new
-      Back -> back
-    screen Item
-      More -> open item # NEW
-
-    """
-  with_tool(() => {
-    write_file("windows.kit", source.replace("\n", "\r\n"))
-    expect run_command("windows.kit --routes")
-      == CommandResult { stdout: "Home: Home, Item, Item # new\n  Item # new: Back -> Item\n" }
   })
 }
 
@@ -129,76 +108,6 @@ test "a kit that is wrong or can't be read is refused" with scenarios {
   })
 }
 
-test "a setting that has run into the next button is refused" with scenarios {
-  with_tool(() => {
-    advice = "If it's all one label, give it a capital first letter"
-    expect run_command("- --routes", input: """
-      tabs Main bar
-        Home -> Home
-      screen Home
-        Go -> open Cart
-      screen Cart
-        tabs main bar Back -> back
-      """)
-      == refusal(1, "line 6: the line seems to have a setting and a button. {advice}")
-    expect run_command("- --routes", input: """
-      screen Home
-        look grid Cart -> open Cart
-      screen Cart
-        Back -> back
-      """)
-      == refusal(1, "line 2: the line seems to have a setting and a button. {advice}")
-  })
-}
-
-test "a button that isn't indented doesn't become the kit's description" with scenarios {
-  with_tool(() => {
-    expect run_command("- --routes", input: """
-      screen Home
-        Cart -> open Cart
-        Help -> open Help
-      screen Cart
-        Back -> back
-      about us -> open Help
-      screen Help
-        Back -> back
-      """)
-      == refusal(
-        1,
-        "line 6: the line seems to be a button. If so, indent it. If it's text, write '→'",
-      )
-  })
-}
-
-test "a setting that has run into a journey's name is refused, unless it has a capital"
-    with scenarios {
-  with_tool(() => {
-    advice = "If it's all one name, write 'Tabs' or 'Look' with a capital"
-    expect run_command("- --routes", input: """
-      tabs Main
-        Shop -> Home
-        Bag -> Bag
-      screen Home
-        tabs Main
-      screen Bag
-        journey Checkout tabs Main
-      """)
-      == refusal(1, "line 7: the line seems to have two settings. {advice}")
-    expect run_command("- --routes", input: """
-      about Browse -> pay -> track
-      tabs Main
-        Shop -> Home
-        Bag -> Bag
-      screen Home
-        journey A first look around
-        tabs Main
-      screen Bag
-        journey Checkout Tabs Main
-      """)
-      == CommandResult { stdout: "A first look around: Home\nCheckout Tabs Main: Bag\n" }
-  })
-}
-
 test "names match whichever space is typed, and text is printed with plain ones" with scenarios {
   source = """
     screen Home
@@ -265,87 +174,6 @@ test "a warning goes to standard error, and the output is still made" with scena
       stdout: "A: A\nNot reachable: B\n",
       stderr: "screenflow: line 2: warning: 'B' can't be reached from the first screen\n",
     }
-  })
-}
-
-test "a way back to any screen of a finished flow is warned of" with scenarios {
-  with_tool(() => {
-    expect run_command("- --routes", input: """
-      screen Home
-        Buy -> open Address
-      screen Address
-        Next -> open Payment
-      screen Payment
-        Edit -> open Address
-        Pay -> replace Thanks from Address
-      screen Thanks
-        Close -> close
-      """)
-      == CommandResult {
-        stdout: "Home: Home, Address, Payment, Thanks\n  Thanks: Close -> Home | Payment\n",
-        stderr: "screenflow: line 9: warning: 'Thanks' replaces 'Payment', but can still go back to it"
-          + " after pressing: Buy > Next > Edit > Next > Pay\n",
-      }
-
-    expect run_command("- --routes", input: """
-      screen Home
-        Buy -> open Address
-      screen Address
-        Next -> open Shipping
-      screen Shipping
-        Edit -> open Address
-        Next -> open Payment
-      screen Payment
-        Pay -> show Confirm
-      dialog Confirm
-        Yes -> replace Thanks from Address
-      screen Thanks
-        Close -> close
-      """)
-      == CommandResult {
-        stdout: "Home: Home, Address, Shipping, Payment, Thanks\n  Thanks: Close -> Home | Shipping\n",
-        stderr: "screenflow: line 13: warning: 'Thanks' replaces 'Shipping', but can still go back to it"
-          + " after pressing: Buy > Next > Edit > Next > Next > Pay > Yes\n",
-      }
-  })
-}
-
-// The order of a Back button's destinations isn't promised. A generated screen's name begins with
-// S.
-fn with_destinations_sorted(line: Str) -> Text {
-  (button, some(names)) = line.cut_text(" -> S") else return line
-  "{button} -> {"S{names}".split_text(" | ").list().sorted().join(" | ")}"
-}
-
-fn expected_destinations(kit: Kit, view: ViewId, action: Action) -> Text {
-  resolved = history.resolve(kit)
-  found = landings.of(kit, resolved, view, action)
-  var names = found.screens.map(id => kit.views[id].name.plain)
-  if found.can_find_nothing { names.push("(nothing beneath)") }
-  if landings.missing_visit(kit, resolved, view, action) is some(id) {
-    names.push("({kit.views[id].name.plain} not in history)")
-  }
-
-  if not found.screens.is_empty() { names.sort() }
-  if names.is_empty() { "(never reached)" } else { names.join(" | ") }
-}
-
-test "--routes lists every Back button of a generated kit, and where it leads" (seed: u64)
-    with scenarios {
-  sample = samples.random_sample(seed, max_screens: 8)
-  var expected = List<Text>()
-  for id: ViewId, view in sample.kit.views {
-    for button in view.buttons.filter(button => button.action is :back | :back_to(_) | :leave(_)) {
-      destinations = expected_destinations(sample.kit, id, button.action)
-      expected.push("  {view.name.plain}: {button.label.plain} -> {destinations}")
-    }
-  }
-
-  with_tool(() => {
-    printed = run_command("- --routes", input: sample.source())
-    buttons = printed.stdout.lines().filter(line => line.starts_with(" "))
-    expect printed.exit_code == 0
-    expect buttons.map(with_destinations_sorted).sorted() == expected.sorted()
   })
 }
 

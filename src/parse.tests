@@ -1,4 +1,6 @@
 import sim { Sim }
+import server/scenarios { CommandResult, run_command, write_file }
+import ./command { refusal, with_tool }
 import ./samples
 import ./steps { routes_of }
 
@@ -43,6 +45,25 @@ test "a label that begins with # isn't a comment" {
 
 test "a file from Windows reads the same" {
   expect parse("\u{feff}" + shop.replace("\n", "\r\n")) == parse(shop)
+}
+
+test "a file from Windows is read, with its comments and its other uses of #" with scenarios {
+  source = """
+    \u{feff}# From Windows
+    screen Home
+      #1 seller -> open ITEM
+      # Old -> back
+    screen Item # new
+      Back -> back
+    screen Item
+      More -> open item # NEW
+
+    """
+  with_tool(() => {
+    write_file("windows.kit", source.replace("\n", "\r\n"))
+    expect run_command("windows.kit --routes")
+      == CommandResult { stdout: "Home: Home, Item, Item # new\n  Item # new: Back -> Item\n" }
+  })
 }
 
 fn complaint(source: Str) -> Text {
@@ -186,6 +207,28 @@ test "a label may still have an arrow that leads nowhere" {
     == ["Bus -> A", "Go -> backstage", "Z -> Aa"]
 }
 
+test "a setting that has run into the next button is refused" with scenarios {
+  with_tool(() => {
+    advice = "If it's all one label, give it a capital first letter"
+    expect run_command("- --routes", input: """
+      tabs Main bar
+        Home -> Home
+      screen Home
+        Go -> open Cart
+      screen Cart
+        tabs main bar Back -> back
+      """)
+      == refusal(1, "line 6: the line seems to have a setting and a button. {advice}")
+    expect run_command("- --routes", input: """
+      screen Home
+        look grid Cart -> open Cart
+      screen Cart
+        Back -> back
+      """)
+      == refusal(1, "line 2: the line seems to have a setting and a button. {advice}")
+  })
+}
+
 test "a label may still begin like a setting" {
   expect routes_of("""
     tabs Main
@@ -270,6 +313,25 @@ test "any two of a view's lines are refused as one, but for a journey and then a
   }
 }
 
+test "a button that isn't indented doesn't become the kit's description" with scenarios {
+  with_tool(() => {
+    expect run_command("- --routes", input: """
+      screen Home
+        Cart -> open Cart
+        Help -> open Help
+      screen Cart
+        Back -> back
+      about us -> open Help
+      screen Help
+        Back -> back
+      """)
+      == refusal(
+        1,
+        "line 6: the line seems to be a button. If so, indent it. If it's text, write '→'",
+      )
+  })
+}
+
 test "a view's last button is refused at the margin, whichever heading it begins like" (seed: u64) {
   sample = samples.random_sample(seed, max_screens: 4)
   for view in sample.kit.views {
@@ -300,6 +362,35 @@ test "a kit's name or description may have an arrow, unless an action's word fol
     expect complaint("screen A\n{keyword} {text}\n Go -> back")
       .starts_with("2: the line seems to be a button.")
   }
+}
+
+test "a setting that has run into a journey's name is refused, unless it has a capital"
+    with scenarios {
+  with_tool(() => {
+    advice = "If it's all one name, write 'Tabs' or 'Look' with a capital"
+    expect run_command("- --routes", input: """
+      tabs Main
+        Shop -> Home
+        Bag -> Bag
+      screen Home
+        tabs Main
+      screen Bag
+        journey Checkout tabs Main
+      """)
+      == refusal(1, "line 7: the line seems to have two settings. {advice}")
+    expect run_command("- --routes", input: """
+      about Browse -> pay -> track
+      tabs Main
+        Shop -> Home
+        Bag -> Bag
+      screen Home
+        journey A first look around
+        tabs Main
+      screen Bag
+        journey Checkout Tabs Main
+      """)
+      == CommandResult { stdout: "A first look around: Home\nCheckout Tabs Main: Bag\n" }
+  })
 }
 
 test "a setting that ends a journey's name is matched just as one on its own line is" {

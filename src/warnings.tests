@@ -1,3 +1,5 @@
+import server/scenarios { CommandResult, run_command }
+import ./command { with_tool }
 import ./samples
 import ./steps { warnings_for }
 
@@ -46,6 +48,48 @@ test "an earlier visit to a flow's first screen is pointed out, if the flow can 
   ]
   expect warnings_for(source.replace("open Pay", "restart Pay"))
     == ["6: 'Finish' can be pressed with 'Item' not in history, after pressing: Buy"]
+}
+
+test "a way back to any screen of a finished flow is warned of" with scenarios {
+  with_tool(() => {
+    expect run_command("- --routes", input: """
+      screen Home
+        Buy -> open Address
+      screen Address
+        Next -> open Payment
+      screen Payment
+        Edit -> open Address
+        Pay -> replace Thanks from Address
+      screen Thanks
+        Close -> close
+      """)
+      == CommandResult {
+        stdout: "Home: Home, Address, Payment, Thanks\n  Thanks: Close -> Home | Payment\n",
+        stderr: "screenflow: line 9: warning: 'Thanks' replaces 'Payment', but can still go back to it"
+          + " after pressing: Buy > Next > Edit > Next > Pay\n",
+      }
+
+    expect run_command("- --routes", input: """
+      screen Home
+        Buy -> open Address
+      screen Address
+        Next -> open Shipping
+      screen Shipping
+        Edit -> open Address
+        Next -> open Payment
+      screen Payment
+        Pay -> show Confirm
+      dialog Confirm
+        Yes -> replace Thanks from Address
+      screen Thanks
+        Close -> close
+      """)
+      == CommandResult {
+        stdout: "Home: Home, Address, Shipping, Payment, Thanks\n  Thanks: Close -> Home | Shipping\n",
+        stderr: "screenflow: line 13: warning: 'Thanks' replaces 'Shipping', but can still go back to it"
+          + " after pressing: Buy > Next > Edit > Next > Next > Pay > Yes\n",
+      }
+  })
 }
 
 test "an ordinary replacement needs no warning" {
