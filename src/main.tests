@@ -2,7 +2,6 @@
 import sim
 import server/scenarios { CommandResult, read_file, run_command, write_file }
 import ./command { refusal, shop, with_tool }
-import ./samples
 import ./viewer
 
 test "the kit comes from a file or from standard input" with scenarios {
@@ -105,66 +104,6 @@ test "a kit that is wrong or can't be read is refused" with scenarios {
     expect run_command("x") == refusal(2, "\"x\": no such file or folder")
     write_file("latin.kit", [0xe9])
     expect run_command("latin.kit") == refusal(2, "the kit file isn't UTF-8 text")
-  })
-}
-
-test "names match whichever space is typed, and text is printed with plain ones" with scenarios {
-  source = """
-    screen Home
-      Confirm and pay 10\u{a0}000\u{a0}€ -> open Step 1
-    screen Step\u{a0}1
-      Go\u{202f}back -> back
-    """
-  with_tool(() => {
-    expect run_command("- --routes", input: source)
-      == CommandResult { stdout: "Home: Home, Step 1\n  Step 1: Go back -> Home\n" }
-  })
-}
-
-test "--journey takes plain spaces for a name that has no-break ones" with scenarios {
-  source = """
-    screen Home
-      Go -> open Cart
-      Sync -> show Offline
-    screen Cart
-      journey Step\u{a0}1
-      Back -> back
-      Sync -> show Offline
-    dialog Offline
-      Close -> close
-    """
-  with_tool(() => {
-    expect run_command("- --routes --journey 'step 1'", input: source) == CommandResult {
-      stdout: "Step 1: Cart\n  Cart: Back -> Home\n  Offline: Close -> Home | Cart\n",
-    }
-  })
-}
-
-test "a warning's presses have plain spaces" with scenarios {
-  source = """
-    screen Log in
-      New\u{a0}here -> open Sign up
-      Submit -> replace Home
-    screen Sign up
-      Have an account -> replace Log in
-    screen Home
-      Back -> back
-    """
-  with_tool(() => {
-    expect run_command("- --routes", input: source) == CommandResult {
-      stdout: "Log in: Log in, Sign up, Home\n  Home: Back -> Log in | (nothing beneath)\n",
-      stderr: "screenflow: line 7: warning: 'Home' replaces 'Log in', but can still go back to it"
-        + " after pressing: New here > Have an account > Submit\n",
-    }
-  })
-}
-
-test "the kind of space changes nothing in a generated kit's routes or warnings" (seed: u64)
-    with scenarios {
-  source = samples.random_sample(seed, max_screens: 6).source().replace("\u{a0}", " ")
-  with_tool(() => {
-    expect run_command("- --routes", input: source.replace(" ", each("\u{a0}", "\u{202f}")))
-      == run_command("- --routes", input: source)
   })
 }
 

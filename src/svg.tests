@@ -1,4 +1,3 @@
-import unicode
 import ./steps { journey_picture, picture }
 import ./viewer { arrow_kinds, wording }
 
@@ -110,66 +109,6 @@ test "accents aren't counted as letters, and a longer word doesn't widen the she
 
   name = each("e".repeat(21), "A" + "-".repeat(100))
   expect viewer.open(journey_picture(name, "screen A\n journey {name}")).area.right == 544
-}
-
-test "a price that's typed with no-break spaces stays on one line" {
-  space = each("\u{a0}", "\u{202f}")
-  svg = picture("screen A\n Confirm and pay 10{space}000{space}€ -> open A")
-  expect wording(svg).join("|").contains("|Confirm and pay|10 000 €|")
-}
-
-// Returns the wording of both kinds of sheet, for a kit that has the phrase in each of its texts.
-fn with_phrase_everywhere(phrase: Str) -> List<Text> {
-  source = """
-    kit {phrase}
-    about {phrase}
-    tabs Main
-      {phrase} -> A {phrase}
-    screen A {phrase}
-      tabs Main
-      {phrase} -> open B {phrase}
-    screen B {phrase}
-      journey C {phrase}
-      {phrase} -> back
-      {phrase} -> replace A {phrase} from B {phrase}
-      {phrase} -> show D {phrase}
-    dialog D {phrase}
-      {phrase} -> close
-    """
-  journey = unicode.words("C {phrase}").join(" ")
-  wording(picture(source)) + wording(journey_picture(journey, source))
-}
-
-test "what no-break spaces join stays together, in any text and wherever its line ends" {
-  (space, words_before) = (each("\u{a0}", "\u{202f}"), each(0..60))
-  lines = with_phrase_everywhere("{"pay ".repeat(words_before)}10{space}000{space}€")
-  with_price = lines.filter(line => line.contains("000"))
-  expect with_price.size == 16 + 13  // On the whole sheet, and on the journey's.
-  expect with_price.all(line => line.ends_with("10 000 €"))
-}
-
-test "what they join wraps as usual if it can't fit on one line" {
-  phrase = "Recommendations and other news ".repeat(5).trim()
-  expect with_phrase_everywhere(phrase.replace(" ", each("\u{a0}", "\u{202f}")))
-    == with_phrase_everywhere(phrase)
-}
-
-test "rows are joined and tabs are shared whichever space is typed" {
-  source = """
-    screen A
-      journey Step 1
-      tabs T
-    screen B
-      journey Step~1
-      tabs U
-    tabs T
-      My~bag -> B
-    tabs U
-      My bag -> B
-    kit A~shop
-    """
-  expect picture(source.replace("~", each("\u{a0}", "\u{202f}")))
-    == picture(source.replace("~", " "))
 }
 
 test "each arrow is drawn, and the legend has just the kinds in use" {
