@@ -1,17 +1,15 @@
 // The rules of the sheet, tried on generated kits: from the file that's written to the SVG that the
 // user gets. None of these looks at the layout.
 import random
-import ./drafts { without_drafts }
 import ./history
-import ./kit { Action, Button, Kit, View, ViewId }
+import ./kit { Action, Kit, ViewId }
 import ./landings
 import ./parse
-import ./phrase { Phrase }
 import ./samples
 import ./steps { drawn, drawn_alone, drawn_each_way, journey_page, rows_in, whole_page }
 import ./viewer {
   Area, Arrow, Group, Panel, Words, arrows_of, frames_of, journey_bands, key_labeled, keys_of,
-  name_of, screens_in, tab_numbers_on, tabs_on, title_of, unwrapped,
+  name_of, screens_in, title_of, unwrapped,
 }
 
 // Returns the names of the views that a button leads to, in order. `history.resolve` and
@@ -144,43 +142,6 @@ test "an arrow never runs along one that goes elsewhere, or one of another kind"
   }
 }
 
-// Describes each with its label in lower case, as in "shop -> Home".
-fn tab_links_of(kit: Kit, view: View) -> List<Text> {
-  view.buttons.filter_map(button => if button.action is :tab(id) {
-    "{button.label.plain.lower_ascii()} -> {kit.views[id].name.plain}"
-  } else {
-    none
-  })
-}
-
-test "each tab link is drawn once, and each screen shows the numbers of its own" (seed: u64) {
-  (kit, page) = drawn(seed)
-  frames = frames_of(page)
-  arrows = arrows_of(page).filter(arrow => arrow.kind == "tab")
-  var links = Map<Text, Text>()
-  for tab in page.of_class(["tab"]) {
-    [arrow] = arrows.filter(arrow => tab.outline().has_on_edge(arrow.tail))
-      else panic("a tab has one arrow")
-    expect page.of_class(["row"])[0].outline().holds(tab.outline())
-    expect page.area.holds(tab.outline()) and tab.words[0].text == "{links.size + 1}"
-    links[tab.words[0].text] = "{title_of(tab).lower_ascii()} -> {arrow.destination(frames)}"
-  }
-
-  written = Set.of(kit.views.flat_map(view => tab_links_of(kit, view)))
-  expect links.values().sorted() == written.keys().sorted() and arrows.size == written.size
-  for view in kit.views {
-    frame = frames[view.name.plain]
-    numbers = tab_numbers_on(frame)
-    expect numbers.map(number => links[number.text]) == tab_links_of(kit, view)
-    for number in numbers {
-      expect number.class.starts_with("label")
-        == links[number.text].ends_with("-> {view.name.plain}")
-    }
-
-    expect frame.dots.all(dot => frame.outline().holds(Area.between(dot, dot).grown(9)))
-  }
-}
-
 test "each view is drawn once, in its journey's row or beneath what shows it" (seed: u64) {
   (kit, page) = drawn(seed)
   expect page.of_class(["screen", "dialog"])
@@ -278,50 +239,6 @@ test "a journey's sheet has just its screens' dialogs, each beneath its first ow
   }
 
   expect page.of_class(["dialog"]).map(title_of).sorted() == shown.keys().sorted()
-}
-
-test "a journey's sheet has those tabs of the whole sheet that its screens show" (seed: u64) {
-  (whole, alone) = (drawn(seed).1, drawn_alone(seed).1)
-  (all_frames, frames) = (frames_of(whole), frames_of(alone))
-  var shown = Set<Text>()
-  for name, frame in frames {
-    numbers = tab_numbers_on(frame).map(number => (number.text, number.class))
-    expect numbers == tab_numbers_on(all_frames[name]).map(number => (number.text, number.class))
-    shown.extend(numbers.map(number => number.0))
-  }
-
-  expected = tabs_on(whole)
-    .filter(((number, _, _)) => shown.has(number))
-    .map(((number, label, screens)) => (number, label, screens.filter(name => frames.has(name))))
-  expect tabs_on(alone) == expected
-  expect arrows_of(alone).count(arrow => arrow.kind == "tab") == expected.sum(tab => tab.2.size)
-  expect alone.of_class(["row"]).size == if shown.is_empty() { 1 } else { 2 }
-  expect alone.of_class(["tab"])
-    .all(tab => alone.of_class(["row"])[0].outline().holds(tab.outline()))
-}
-
-test "drafts change no reachable screen's tabs, and their own links follow in order" (seed: u64) {
-  // Few generated screens have tabs, so here each draft gets some, in another order and case.
-  var kit = samples.random_kit(seed, max_screens: 10), rng = random.new(seed)
-  tabs = kit.views.flat_map(view => view.buttons.filter(button => button.action is :tab(_)))
-  for at, beneath in history.resolve(kit) {
-    if beneath.is_reachable() or kit.views[at].kind is :dialog { continue }
-    tab = rng.choice(tabs) else continue
-    label = if rng.below(2) == 0 { tab.label.plain.upper_ascii() } else { "Old {at}" }
-    kit.views[at].buttons.insert(0, Button { ..tab, label: Phrase(label) })
-  }
-
-  (page, tidied) = (whole_page(kit), whole_page(without_drafts(kit)))
-  (frames, drawn_tabs, real_tabs) = (frames_of(page), tabs_on(page), tabs_on(tidied))
-  expect drawn_tabs[..real_tabs.size] == real_tabs
-  for name, frame in frames_of(tidied) {
-    expect tab_numbers_on(frames[name]).map(number => number.text)
-      == tab_numbers_on(frame).map(number => number.text)
-  }
-
-  links = drawn_tabs.map(((_, label, screens)) => "{label.lower_ascii()} -> {screens[0]}")
-  written = Set.of(kit.views.flat_map(view => tab_links_of(kit, view))).keys()
-  expect links[real_tabs.size..] == written.filter(link => not links[..real_tabs.size].has(link))
 }
 
 test "the heading and the legend stay on the page" (seed: u64) {

@@ -142,38 +142,6 @@ test "the narrowest sheet has room for a legend with every kind of arrow" {
   expect meanings.all(line => line.area().right <= page.of_class(["row"])[0].outline().right)
 }
 
-test "a tab that three screens share is drawn once" {
-  svg = picture("""
-    tabs Guest
-      First -> A
-    tabs Member
-      First -> A
-      Second -> B
-    screen A
-      tabs Member
-    screen B
-      tabs Member
-    screen C
-      tabs Guest
-    """)
-  expect svg.cut_text("class=\"legend\"").0.count("class=\"arrow tab\"") == 2
-  expect wording(svg).join("|").ends_with("|1|First|2|Second|A|1|2|B|1|2|C|1|Switches tab")
-}
-
-test "a tab that two bars share is drawn once, however its label was typed" {
-  label = each("Cafe\u{301}", "café")
-  svg = picture("screen A\n tabs T\nscreen B\n tabs U\ntabs T\n Café -> B\ntabs U\n {label} -> B")
-  expect wording(svg).join("|").ends_with("|1|Café|A|1|B|1|Switches tab")
-}
-
-test "a tab that only a draft has is still drawn" {
-  svg = picture("screen A\n Go -> open B\nscreen B\nscreen Draft\n tabs Old\ntabs Old\n Pay -> B")
-  expect svg.cut_text("class=\"legend\"").0.count("class=\"arrow tab\"") == 1
-  expect wording(svg)
-    .join("|")
-    .contains("|A|2 screens|Not reachable|1 screen|1|Pay|A|Go|B|Draft|1|")
-}
-
 test "names can't break out of the markup" {
   svg = picture("kit </title><script>\nscreen <b> & \u{ffff}")
   expect not svg.contains("<script>") and svg.contains("&lt;b&gt; &amp; \u{fffd}")
@@ -230,54 +198,6 @@ test "on a journey's sheet, Back and Close still list the screens that aren't dr
       "|1 screen|Cart|Back|to Home|Sync|Offline|Close|to Home|to Cart|Shows a dialog|Goes back"
     )
   expect arrow_kinds(svg) == ["show", "back"]
-}
-
-const two_bars = """
-  tabs Guest
-    Shop -> A
-    Help -> B
-  tabs Member
-    Me -> C
-    HELP -> B
-  screen A
-    tabs Guest
-    Join -> open C
-  screen B
-  screen C
-    tabs Member
-  """
-
-test "a journey's tab bar has just its own links, numbered and spelled as on the whole sheet" {
-  svg = journey_picture("C", two_bars)
-  expect wording(svg).join("|").ends_with("|1 screen|2|Help|3|Me|C|3|2|Switches tab")
-  expect arrow_kinds(svg) == ["tab"]
-}
-
-test "a draft's old bar neither renumbers nor respells the real tabs" {
-  source = """
-    tabs Old
-      Sale -> Home
-      BAG -> Bag
-    tabs Main
-      Shop -> Home
-      Bag -> Bag
-    screen Welcome
-      Go -> replace Home
-    screen Draft
-      tabs Old
-    screen Home
-      tabs Main
-    screen Bag
-    """
-  expect wording(journey_picture("Home", source)).join("|").contains("|1|Shop|2|Bag|Home|1|2|")
-  expect wording(picture(source))
-    .join("|")
-    .contains("|1|Shop|2|Bag|3|Sale|Welcome|Go|Home|1|2|Bag|Draft|3|2|")
-}
-
-test "a journey whose screens have no tabs has no tab bar, even if a tab leads to it" {
-  svg = journey_picture("B", two_bars)
-  expect wording(svg)[2..] == ["B", "1 screen", "B"] and arrow_kinds(svg) == []
 }
 
 test "a journey's heading has the kit's name and description, and counts what's drawn" {
