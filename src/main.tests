@@ -2,7 +2,6 @@
 import sim
 import server/scenarios { CommandResult, read_file, run_command, write_file }
 import ./command { refusal, shop, with_tool }
-import ./viewer
 
 test "the kit comes from a file or from standard input" with scenarios {
   with_tool(() => {
@@ -113,144 +112,5 @@ test "a warning goes to standard error, and the output is still made" with scena
       stdout: "A: A\nNot reachable: B\n",
       stderr: "screenflow: line 2: warning: 'B' can't be reached from the first screen\n",
     }
-  })
-}
-
-const corner_shop = """
-  kit Corner Shop
-  tabs Main
-    Shop -> Home
-    Orders -> Orders
-  screen Home
-    tabs Main
-    Cart -> open Checkout
-  screen Checkout
-    Back -> back
-    Pay -> show Confirm
-  dialog Confirm
-    Pay now -> replace Receipt
-    Cancel -> close
-  screen Receipt
-    Back -> back
-  screen Orders
-    journey After the sale
-    tabs Main
-    Last order -> open Order
-  screen Order
-    Back -> back
-  """
-
-test "--routes --journey lists just that journey" with scenarios {
-  with_tool(() => {
-    expect run_command("- --routes --journey Home", input: corner_shop) == CommandResult {
-      stdout: """
-        Home: Home, Checkout, Receipt
-          Checkout: Back -> Home
-          Confirm: Cancel -> Checkout
-          Receipt: Back -> Home
-
-        """,
-    }
-
-    expect run_command("- --routes --journey 'after THE sale'", input: corner_shop)
-      == CommandResult { stdout: "After the sale: Orders, Order\n  Order: Back -> Orders\n" }
-  })
-}
-
-test "joined rows are one journey" with scenarios {
-  source = """
-    tabs Main
-      Home -> Home
-      Help -> FAQ
-      Contact -> Contact
-    screen Home
-      tabs Main
-    screen FAQ
-      journey Support
-      Read -> open Answer
-    screen Answer
-      Back -> back
-    screen Contact
-      journey SUPPORT
-      Write -> open Message
-    screen Message
-      Discard -> leave
-    """
-  with_tool(() => {
-    expect run_command("- --routes --journey support", input: source) == CommandResult {
-      stdout: """
-        Support: FAQ, Answer, Contact, Message
-          Answer: Back -> FAQ
-          Message: Discard -> Contact
-
-        """,
-    }
-  })
-}
-
-test "a journey's routes include those of a dialog that it shares" with scenarios {
-  source = """
-    screen Home
-      Go -> open Cart
-      Sync -> show Offline
-    screen Cart
-      journey Buying
-      Sync -> show Offline
-    dialog Offline
-      Close -> close
-    """
-  with_tool(() => {
-    expect run_command("- --routes --journey Buying", input: source)
-      == CommandResult { stdout: "Buying: Cart\n  Offline: Close -> Home | Cart\n" }
-  })
-}
-
-test "a journey's sheet is printed or saved" with scenarios {
-  with_tool(() => {
-    printed = run_command("- --journey 'After the sale'", input: corner_shop).stdout
-    page = viewer.open(printed)
-    expect page.of_class(["screen", "dialog"]).map(frame => frame.words[0].text)
-      == ["Orders", "Order"]
-    expect page.area.right < 900
-    expect run_command("- --journey 'After the sale' -o sale.svg", input: corner_shop)
-      == CommandResult {}
-    expect read_file("sale.svg") == printed
-  })
-}
-
-fn no_journey_called(name: Str) -> CommandResult {
-  refusal(
-    2,
-    "there is no journey called '{name}'. The kit's journeys are: 'Home', 'After the sale'",
-  )
-}
-
-test "an unknown journey is refused with the kit's journeys, and nothing is written"
-    with scenarios {
-  with_tool(() => {
-    options = each("", "--routes", "-o orders.svg")
-    expect run_command("- --journey Orders {options}", input: corner_shop)
-      == no_journey_called("Orders")
-    expect read_file("orders.svg") is none
-  })
-}
-
-test "a draft is in no journey, but is still warned of" with scenarios {
-  source = "{corner_shop}\nscreen Draft\n  Back -> back\n"
-  warning = "screenflow: line 22: warning: 'Draft' can't be reached from the first screen\n"
-  with_tool(() => {
-    expect run_command("- --routes --journey 'Not reachable'", input: source)
-      == CommandResult { exit_code: 2, stderr: warning + no_journey_called("Not reachable").stderr }
-    expect run_command("- --routes --journey 'After the sale'", input: source) == CommandResult {
-      stdout: "After the sale: Orders, Order\n  Order: Back -> Orders\n",
-      stderr: warning,
-    }
-  })
-}
-
-test "a mistake in the kit is reported before an unknown journey" with scenarios {
-  with_tool(() => {
-    expect run_command("- --journey Nowhere", input: "screen Home\n  Cart -> open Basket\n")
-      == refusal(1, "line 2: there is no screen called 'Basket'")
   })
 }

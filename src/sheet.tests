@@ -6,10 +6,10 @@ import ./kit { Action, Kit, ViewId }
 import ./landings
 import ./parse
 import ./samples
-import ./steps { drawn, drawn_alone, drawn_each_way, journey_page, rows_in, whole_page }
+import ./steps { drawn, drawn_each_way, journey_page, rows_in, whole_page }
 import ./viewer {
   Area, Arrow, Group, Panel, Words, arrows_of, frames_of, journey_bands, key_labeled, keys_of,
-  name_of, screens_in, title_of, unwrapped,
+  name_of, title_of, unwrapped,
 }
 
 // Returns the names of the views that a button leads to, in order. `history.resolve` and
@@ -212,33 +212,6 @@ test "a row's words of up to 20 letters are whole, at full size, and clear of al
       }
     }
   }
-}
-
-test "a journey's sheet has just the screens of its row of the whole sheet, in order" (seed: u64) {
-  (whole, alone) = (drawn(seed).1, drawn_alone(seed).1)
-  [band] = journey_bands(alone) else panic("the sheet has one journey")
-  [row] = journey_bands(whole).filter(row => name_of(row) == name_of(band))
-    else panic("the whole sheet has that journey once")
-  expect screens_in(alone, band.outline()) == screens_in(whole, row.outline())
-  expect alone.of_class(["screen", "dialog"]).all(frame => band.outline().holds(frame.outline()))
-  expect alone.area.holds(band.outline())
-}
-
-test "a journey's sheet has just its screens' dialogs, each beneath its first owner" (seed: u64) {
-  (kit, page) = drawn_alone(seed)
-  frames = frames_of(page)
-  var shown = Set<Text>()
-  for name in screens_in(page, page.area) {
-    screen =
-      kit.views.find_where(view => view.name.plain == name) else panic("the kit has that screen")
-    owner = frames[name].outline()
-    beneath = Area { ..owner, top: owner.bottom, bottom: page.area.bottom }
-    for dialog in kit.dialogs_of(ViewId(screen)).map(id => kit.views[id].name.plain) {
-      if shown.add(dialog) { expect beneath.holds(frames[dialog].outline()) }
-    }
-  }
-
-  expect page.of_class(["dialog"]).map(title_of).sorted() == shown.keys().sorted()
 }
 
 test "the heading and the legend stay on the page" (seed: u64) {

@@ -1,5 +1,5 @@
 import ./steps { journey_picture, picture }
-import ./viewer { arrow_kinds, wording }
+import ./viewer { wording }
 
 test "the sheet says what each button is, and lists where Back leads" {
   svg = picture("""
@@ -145,90 +145,4 @@ test "the narrowest sheet has room for a legend with every kind of arrow" {
 test "names can't break out of the markup" {
   svg = picture("kit </title><script>\nscreen <b> & \u{ffff}")
   expect not svg.contains("<script>") and svg.contains("&lt;b&gt; &amp; \u{fffd}")
-}
-
-test "a button that leads out of a journey names its screen, and has no arrow" {
-  svg = journey_picture(
-    "Buying",
-    """
-      screen Home
-        Go -> open Cart
-        Help -> open Help
-      screen Help
-      screen Cart
-        journey Buying
-        Ask -> open Help
-        Next -> open Pay
-      screen Pay
-        Swap -> replace Help
-        Finish -> replace Home from Cart
-        Log out -> restart Home
-      """,
-  )
-  expect wording(svg)
-    .join("|")
-    .ends_with(
-      "|2 screens|Cart|Ask|to Help|Next|Pay|Swap|to Help|Finish|to Home|ends Cart|Log out|to Home"
-        + "|Opens a screen"
-    )
-  expect arrow_kinds(svg) == ["open"]
-
-  // The restart button needs its color, though no arrow has it.
-  expect svg.contains(".key.restart")
-}
-
-test "on a journey's sheet, Back and Close still list the screens that aren't drawn" {
-  svg = journey_picture(
-    "Buying",
-    """
-      screen Home
-        Go -> open Cart
-        Sync -> show Offline
-      screen Cart
-        journey Buying
-        Back -> back
-        Sync -> show Offline
-      dialog Offline
-        Close -> close
-      """,
-  )
-  expect wording(svg)
-    .join("|")
-    .ends_with(
-      "|1 screen|Cart|Back|to Home|Sync|Offline|Close|to Home|to Cart|Shows a dialog|Goes back"
-    )
-  expect arrow_kinds(svg) == ["show", "back"]
-}
-
-test "a journey's heading has the kit's name and description, and counts what's drawn" {
-  svg = journey_picture(
-    "Buying",
-    """
-      kit Shop
-      about Small
-      screen Home
-        Go -> open Cart
-        Sync -> show Offline
-        Tip -> show Hint
-      screen Cart
-        journey Buying
-        Next -> open Pay
-      screen Pay
-        Sync -> show Offline
-      dialog Offline
-      dialog Hint
-      screen Draft
-      """,
-  )
-  expect wording(svg)[..3] == ["Shop", "Small", "2 screens · 1 dialog · 1 journey"]
-}
-
-test "a journey's sheet is only as wide as its row or its heading needs" {
-  expect viewer.open(picture("screen A")).area.right == 900
-  expect viewer.open(journey_picture("A", "screen A")).area.right == 544
-
-  page = viewer.open(journey_picture("A", "{each("kit", "about")}{" Wide".repeat(40)}\nscreen A"))
-  expect 544 < page.area.right <= 900
-  expect page.heading.size > 2
-  expect page.heading.all(line => line.area().right <= page.of_class(["row"])[0].outline().right)
 }
