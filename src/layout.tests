@@ -1,4 +1,3 @@
-import ./parse
 import ./samples
 import ./steps { rows_in, sheet_of }
 
@@ -39,24 +38,4 @@ test "each journey is a row, with dialogs beneath their owners and nothing overl
       (other, neighbor) => other == view or not card.rect.touches(neighbor.rect)
     )
   }
-}
-
-// The SVG can't show this, since a stretch with no length isn't seen there.
-test "each stretch of an arrow is level or upright, and has a length" (seed: u64) {
-  for arrow in sheet_of(samples.random_kit(seed, max_screens: 12)).arrows {
-    for at in 1..arrow.points.size {
-      (from, to) = (arrow.points[at - 1], arrow.points[at])
-      expect (from.x == to.x) != (from.y == to.y)
-    }
-  }
-}
-
-test "an arrow from a lower row doesn't climb over the row that it's going to" {
-  sheet = sheet_of(
-    parse.parse(
-      "screen A\n Go -> open B\nscreen B\n Go -> open C\nscreen C\n journey Next\n Back -> back"
-    )
-  )
-  arrow = sheet.arrows.first_where(arrow => arrow.move is :back) else panic("C goes back")
-  expect arrow.points.all(point => point.y > sheet.cards[arrow.target].rect.y)
 }

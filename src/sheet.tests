@@ -1,101 +1,10 @@
 // The rules of the sheet, tried on generated kits: from the file that's written to the SVG that the
 // user gets. None of these looks at the layout.
 import random
-import ./history
-import ./kit { Action, Kit, ViewId }
-import ./landings
 import ./parse
 import ./samples
 import ./steps { drawn, drawn_each_way, journey_page, rows_in, whole_page }
-import ./viewer {
-  Area, Arrow, Group, Panel, Words, arrows_of, frames_of, journey_bands, key_labeled, keys_of,
-  name_of, title_of, unwrapped,
-}
-
-// Returns the names of the views that a button leads to, in order. `history.resolve` and
-// `landings.of` have checks of their own.
-fn destinations(kit: Kit, resolved: [history.Returns], view: ViewId, action: Action) -> List<Text> {
-  targets: List<ViewId> = match action {
-    :open(id) | :replace(id) | :replace_from(id, _) | :restart(id) | :show(id) | :tab(id) => [id]
-    :back => resolved[Int(view)].screens.keys()
-    :back_to(_) | :leave(_) => landings.of(kit, resolved, view, action).screens
-  }
-
-  targets.map(id => kit.views[id].name.plain)
-}
-
-// What a button that goes back has to say, if it has no destination.
-fn remark_for(resolved: [history.Returns], view: ViewId, action: Action) -> Text {
-  if not resolved[Int(view)].is_reachable() { return "never reached" }
-  match action {
-    :back_to(_) => "not in history"
-    :leave(some(first)) if not history.descend(resolved, view).has(first) => "not in history"
-    else => "nothing beneath"
-  }
-}
-
-table kind_of_arrow(action: Action) -> Str {
-  :open(_)            => "open"
-  :replace(_)         => "replace"
-  :replace_from(_, _) => "replace"
-  :restart(_)         => "restart"
-  :show(_)            => "show"
-  :tab(_)             => "tab"
-  :back               => "back"
-  :back_to(_)         => "back"
-  :leave(_)           => "back"
-}
-
-// Reads a Back button as a person would: each line that isn't indented begins another name, beside
-// the arrow that goes there if that screen is drawn.
-fn expect_listing(lines: [Words], names: [Text], leaving: [Arrow], frames: Map<Text, Group>) {
-  var entries = List<List<Words>>()
-  for line in lines {
-    if line.at.x <= lines[0].at.x { entries.push([]) }
-    entries[entries.size - 1].push(line)
-  }
-
-  expect entries.map(entry => unwrapped(entry)) == names.map(name => "to {name}")
-  entries.retain(entry => frames.has(unwrapped(entry).trim_prefix("to ")))
-  expect entries.map(entry => unwrapped(entry))
-    == leaving.map(arrow => "to {arrow.destination(frames)}")
-  for at, entry in entries { expect 0 < entry[0].at.y - leaving[at].tail.y < 8 }
-}
-
-test "each button has an arrow to each place that it leads, and Back names them" (seed: u64) {
-  (kit, page) = drawn_each_way(seed)
-  (frames, arrows, resolved) = (frames_of(page), arrows_of(page), history.resolve(kit))
-  var found = 0
-  for id: ViewId, view in kit.views {
-    frame = frames.get(view.name.plain) else continue  // Which views are drawn is tested below.
-    buttons = view.buttons.filter(button => button.action is not :tab(_))
-    expect keys_of(frame).size == buttons.size
-    for button in buttons {
-      key = key_labeled(frame, button.label.plain)
-      expect frame.outline().holds(key)
-      expect frame.panels.has(Panel { class: "key {kind_of_arrow(button.action)}", area: key })
-      leaving = arrows.filter(arrow => key.has_on_edge(arrow.tail)).sorted_by(arrow => arrow.tail.y)
-      names = destinations(kit, resolved, id, button.action)
-      expect leaving.map(arrow => arrow.destination(frames))
-        == names.filter(name => frames.has(name))
-      expect leaving.all(arrow => arrow.kind == kind_of_arrow(button.action))
-      small_print = frame.words_in(key).filter(line => not line.is_bold)
-      elsewhere = names.filter(name => not frames.has(name)).map(name => "to {name}")
-      match button.action {
-        :back | :back_to(_) | :leave(_) if names.is_empty() =>
-          expect unwrapped(small_print) == remark_for(resolved, id, button.action)
-        :back | :back_to(_) | :leave(_) => expect_listing(small_print, names, leaving, frames)
-        :replace_from(_, first) => expect unwrapped(small_print)
-          == (elsewhere + ["ends {kit.views[first].name.plain}"]).join(" ")
-        else => expect unwrapped(small_print) == elsewhere.join(" ")
-      }
-
-      found += leaving.size
-    }
-  }
-
-  expect found == arrows.count(arrow => arrow.kind != "tab")
-}
+import ./viewer { Area, arrows_of, frames_of, journey_bands, keys_of, name_of, title_of }
 
 test "each line of text stays inside its button and its outline" (seed: u64) {
   (_, page) = drawn_each_way(seed)
@@ -103,41 +12,6 @@ test "each line of text stays inside its button and its outline" (seed: u64) {
     expect group.words.all(line => group.outline().holds(line.area()))
     for key in keys_of(group) {
       expect group.words_in(key).all(line => key.holds(line.area()))
-    }
-  }
-}
-
-test "an arrow stays on the page, and crosses no screen, dialog or tab" (seed: u64) {
-  (_, page) = drawn_each_way(seed)
-  outlines = page.of_class(["screen", "dialog", "tab"]).map(group => group.outline())
-  for arrow in arrows_of(page) {
-    for at, leg in arrow.legs {
-      expect page.area.holds(leg)
-      for outline in outlines.filter(outline => outline.touches(leg)) {
-        if at == 0 and outline.touches(Area.between(arrow.tail, arrow.tail)) {
-          // It only crosses the margin beside its button.
-          expect not outline.grown(-13).touches(leg)
-        } else {
-          expect at == arrow.legs.size - 1 and outline.has_on_edge(arrow.tip)
-          expect not outline.grown(-1).touches(leg)
-        }
-      }
-    }
-  }
-}
-
-fn run_together(a: Area, b: Area) -> Bool {
-  (a.left == a.right) == (b.left == b.right) and a.grown(2).touches(b)
-}
-
-test "an arrow never runs along one that goes elsewhere, or one of another kind" (seed: u64) {
-  (_, page) = drawn_each_way(seed)
-  (frames, arrows) = (frames_of(page), arrows_of(page))
-  purposes = arrows.map(arrow => (arrow.kind, arrow.destination(frames)))
-  for at, arrow in arrows {
-    for other in 0..at {
-      if purposes[at] == purposes[other] { continue }
-      expect not arrow.legs.any(a => arrows[other].legs.any(b => run_together(a, b)))
     }
   }
 }

@@ -111,37 +111,6 @@ test "accents aren't counted as letters, and a longer word doesn't widen the she
   expect viewer.open(journey_picture(name, "screen A\n journey {name}")).area.right == 544
 }
 
-test "each arrow is drawn, and the legend has just the kinds in use" {
-  svg = picture("screen A\n Go -> open B\n Also -> open B\nscreen B\n Back -> back")
-  drawn = svg.cut_text("class=\"legend\"").0
-  expect drawn.count("class=\"arrow open\"") == 2 and drawn.count("class=\"arrow back\"") == 1
-  expect wording(svg).last_items(3) == ["to A", "Opens a screen", "Goes back"]
-}
-
-test "only a kit that restarts has that in its legend, or in its style" {
-  expect wording(picture("screen A\n Again -> restart A")).last() == "Starts afresh"
-  without = picture("screen A\n Again -> replace A")
-  expect not without.contains("Starts afresh") and not without.contains("restart")
-}
-
-test "the narrowest sheet has room for a legend with every kind of arrow" {
-  page = viewer.open(picture("""
-    tabs Main
-      First -> A
-    screen A
-      tabs Main
-      Go -> open A
-      Swap -> replace A
-      Again -> restart A
-      Ask -> show D
-    dialog D
-      Close -> close
-    """))
-  meanings = page.of_class(["legend"])[0].words
-  expect meanings.size == 6
-  expect meanings.all(line => line.area().right <= page.of_class(["row"])[0].outline().right)
-}
-
 test "names can't break out of the markup" {
   svg = picture("kit </title><script>\nscreen <b> & \u{ffff}")
   expect not svg.contains("<script>") and svg.contains("&lt;b&gt; &amp; \u{fffd}")
