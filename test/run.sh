@@ -2,36 +2,7 @@
 # Runs the built program, $PROGRAM, in an empty folder, on the example in README.md.
 set -eu
 
-cat > shop.kit <<'END'
-kit Corner Shop
-about A small storefront
-
-tabs Main
-  Shop -> Home
-  Orders -> Orders
-
-screen Home
-  look grid
-  tabs Main
-  Cart -> open Checkout
-
-screen Checkout
-  Back -> back
-  Pay -> show Confirm
-
-dialog Confirm
-  Pay now -> replace Receipt
-  Cancel -> close
-
-screen Receipt
-  look success
-  Back -> back
-
-screen Orders
-  journey After the sale
-  tabs Main
-  Last order -> open Receipt
-END
+cp "$(dirname "$0")/../examples/shop.kit" .
 
 cat > expected <<'END'
 Home: Home, Checkout
