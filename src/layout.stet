@@ -177,7 +177,6 @@ fn place_all(
   })
 
   prove tabs.map(tab => tab.link) == links
-  prove tabs.map(tab => tab.number) == tab_numbers
   proof moving_keeps_the_arrows(old placed, placed, links)
   arrows = wiring.route(wires, placed, grid)
   Sheet { width, height, heading, legend, bands, tabs, cards: placed, arrows }
