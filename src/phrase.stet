@@ -6,20 +6,28 @@ import ./spaces
 // spaces, and is only for wrapping on the sheet.
 pub type Phrase { pub readonly plain: Text, pub readonly typed: Text }
 
-pub fn Phrase.new(text: Str) -> Phrase { from_tidy(spaces.tidy(text)) }
+pub fn Phrase.new(text: Str) -> Phrase {
+  typed = spaces.tidy(text)
+  Phrase { plain: spaces.plain(typed), typed }
+}
 
-fn from_tidy(take typed: Text) -> Phrase { Phrase { plain: spaces.plain(typed), typed } }
+// Takes the same piece of both forms, which is quicker than working out the plain one again.
+fn piece(plain: Str, typed: Str) -> Phrase {
+  Phrase { plain: plain.trim(), typed: unicode.trim(typed) }
+}
 
 pub fn Phrase.first_word(self) -> Str { @plain.cut(' ').0 }
 
 pub fn Phrase.after_first_word(self) -> Phrase {
-  from_tidy(unicode.trim(@typed.trim_prefix(@first_word())))
+  word = @first_word()
+  piece(@plain.trim_prefix(word), @typed.trim_prefix(word))
 }
 
 // Returns what's before and after the last `sign`, which has no spaces of its own.
 pub fn Phrase.cut_last(self, sign: Str) -> (Phrase, Phrase)? {
-  (before, some(after)) = @typed.cut_last_text(sign) else return none
-  (from_tidy(unicode.trim(before)), from_tidy(unicode.trim(after)))
+  (plain_before, plain_after) = @plain.cut_last_text(sign)
+  (typed_before, typed_after) = @typed.cut_last_text(sign)
+  (piece(plain_before, typed_before), piece(try plain_after, try typed_after))
 }
 
 test "the parts of a phrase keep the no-break spaces inside them, and have none around them" {
